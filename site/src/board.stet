@@ -1,0 +1,58 @@
+// The objects that are on the table. Only this file can change them, so its claims always hold.
+import ./grid { Cell, Region }
+import ./piece { ObjectId, Piece }
+
+pub spec fn are_apart(a: Piece, b: Piece) -> Bool {
+  every cell: Cell { not (a.cells.has(cell) and b.cells.has(cell)) }
+}
+
+pub type Board { pub readonly pieces: Map<ObjectId, Piece> }
+  // Each object is used at most once.
+  claim every id, piece in @pieces { piece.id == id }
+  // Objects never overlap.
+  claim every i, a in @pieces {
+    every j, b in @pieces { i == j or are_apart(a, b) }
+  }
+
+pub fn Board.new() -> Board { Board { pieces: Map() } }
+
+// The cells that are covered by objects, leaving out `ignored`.
+pub fn Board.walls(self, ignored: ObjectId? = none) -> Region {
+  claim every cell: Cell {
+    result.has(cell) == any id, piece in @pieces { id != ignored and piece.cells.has(cell) }
+  }
+
+  var walls = Region()
+  for id, piece in @pieces {
+    if id != ignored { walls.add_all(piece.cells) }
+  }
+
+  walls
+}
+
+// Puts an object on the table, or moves it if it's there. Returns false if another is in the way.
+pub fn Board.place(edit self, piece: Piece) -> Bool {
+  claim result == every id, other in old @pieces { id == piece.id or are_apart(other, piece) }
+  claim if result { @pieces.get(piece.id) == piece } else { identical(self, old self) }
+  claim every id: ObjectId { id == piece.id or @pieces.get(id) == (old @pieces).get(id) }
+
+  walls = @walls(ignored: piece.id)
+  if piece.cells.any(cell => walls.has(cell)) { return false }
+  @pieces[piece.id] = piece
+  true
+}
+
+pub fn Board.remove(edit self, removed: ObjectId) {
+  claim not @pieces.has(removed)
+  claim every id: ObjectId { id == removed or @pieces.get(id) == (old @pieces).get(id) }
+
+  _ = @pieces.swap_remove(removed)
+}
+
+pub fn Board.owner_of(self, cell: Cell) -> ObjectId? {
+  for id, piece in @pieces {
+    if piece.cells.has(cell) { return id }
+  }
+
+  none
+}
