@@ -14,8 +14,8 @@ pub fn smooth(points: [Vector]) -> List<Vector> {
   for i in 0..last {
     (from, to) = (points[i], points[i + 1])
     span = (to - from).length()
-    leaving = from + direction_at(points, i) * (span / 3.0)
-    arriving = to - direction_at(points, i + 1) * (span / 3.0)
+    leaving = from + tangent_at(points, i) * (span / 3.0)
+    arriving = to - tangent_at(points, i + 1) * (span / 3.0)
     pieces = (span / piece_length).ceil().to_int_clamped(1, 100)
     for piece in 0..pieces {
       curve.push(bezier(from, leaving, arriving, to, F64(piece) / F64(pieces)))
@@ -24,6 +24,14 @@ pub fn smooth(points: [Vector]) -> List<Vector> {
 
   curve.push(points[last])
   curve
+}
+
+// At an end, this mirrors the next point's direction, so that the curve ends in an arc.
+fn tangent_at(points: [Vector], i: Int) -> Vector {
+  direction = direction_at(points, i)
+  if 0 < i < points.size - 1 { return direction }
+  inner = direction_at(points, if i == 0 { 1 } else { i - 1 })
+  direction * (2.0 * (direction.x * inner.x + direction.y * inner.y)) - inner
 }
 
 fn direction_at(points: [Vector], i: Int) -> Vector {

@@ -2,6 +2,8 @@
 import json { Json }
 import ./recipe { Dials, Recipe }
 import ./shape { Shape }
+import ./kitchen
+import ./sundries
 import ./turned
 
 pub table Glaze | body: Literal | accent: Literal {
@@ -23,6 +25,16 @@ pub table Kind | glazes: [Glaze] {
   goblet       | [:delft, :sky, :celadon]
   candlestick  | [:brass, :pewter]
   bottle       | [:olive, :sky]
+  teapot       | [:delft, :celadon, :coral, :lemon]
+  cup          | [:rose, :delft, :sky]
+  spoon        | [:pewter]
+  banana       | [:lemon]
+  key          | [:brass]
+  scissors     | [:coral, :brass, :sky]
+  shoe         | [:cherry, :rose]
+  boot         | [:tan, :olive]
+  pipe         | [:tan]
+  telephone    | [:cherry, :celadon]
 }
 
 pub data Design { kind: Kind, recipe: Recipe }
@@ -53,5 +65,15 @@ fn generate(kind: Kind, edit dials: Dials) -> Shape {
     :goblet => turned.goblet(edit dials)
     :candlestick => turned.candlestick(edit dials)
     :bottle => turned.bottle(edit dials)
+    :teapot => kitchen.teapot(edit dials)
+    :cup => kitchen.cup(edit dials)
+    :spoon => kitchen.spoon(edit dials)
+    :banana => kitchen.banana(edit dials)
+    :key => sundries.key(edit dials)
+    :scissors => sundries.scissors(edit dials)
+    :shoe => sundries.shoe(edit dials)
+    :boot => sundries.boot(edit dials)
+    :pipe => sundries.pipe(edit dials)
+    :telephone => sundries.telephone(edit dials)
   }
 }
