@@ -48,11 +48,10 @@ fn bezier(a: Vector, b: Vector, c: Vector, d: Vector, t: F64) -> Vector {
 // What a lathe would make of a right-hand side, around the line x = 0.
 pub fn turned(side: [Vector]) -> Outline { side + side.reversed().map(point => point.mirrored()) }
 
+const unit_circle: List<Vector> = List.filled_by(37, i => heading(F64(i) * 10.0))
+
 pub fn oval(center: Vector, across: F64, down: F64) -> Outline {
-  List.filled_by(37, i => {
-    direction = heading(F64(i) * 10.0)
-    center + xy(direction.x * across, direction.y * down)
-  })
+  unit_circle.map(point => center + xy(point.x * across, point.y * down))
 }
 
 pub fn disc(center: Vector, radius: F64) -> Outline { oval(center, radius, radius) }
