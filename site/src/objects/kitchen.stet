@@ -8,7 +8,7 @@ pub fn teapot(edit dials: Dials) -> Shape {
   height = dials.next(36, 50)
   collar = xy(dials.next(10, 15), 0)
   belly = xy(dials.next(21, 28), height * dials.next(0.42, 0.68))
-  base = xy(belly.x * dials.next(0.55, 0.8), height)
+  base = xy(belly.x * dials.next(0.5, 0.68), height)
   body = smooth([collar, belly, base]) + [xy(base.x + 1, height + 3)]
   lid = smooth([xy(0, -dials.next(5, 9)), xy(collar.x * 0.6, -4), xy(collar.x + 1.5, 1)])
   marks = [band(1, 3.5, :accent), band(height - 1, 5, :accent)] + flower(xy(0, height * 0.52), 10)

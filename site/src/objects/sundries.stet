@@ -53,7 +53,7 @@ pub fn scissors(edit dials: Dials) -> Shape {
 // The ground is at y = 0, and the toe points right.
 pub fn shoe(edit dials: Dials) -> Shape {
   length = dials.next(72, 94)
-  lift = dials.next(14, 32)
+  lift = dials.next(18, 32)
   top = xy(dials.next(3, 8), -lift - dials.next(17, 23))
   dip = xy(length * dials.next(0.5, 0.6), -dials.next(12, 17))
   vamp = xy(dip.x + 8, dip.y - dials.next(1, 5))

@@ -5,12 +5,12 @@ import ./recipe { Dials }
 import ./shape { Mark, Part, Shape, band, dots, flower }
 
 pub fn vase(edit dials: Dials) -> Shape {
-  height = dials.next(76, 104)
-  lip = xy(dials.next(11, 21), 0)
-  neck = xy(dials.next(5, 9), height * dials.next(0.13, 0.3))
-  belly = xy(dials.next(18, 26), height * dials.next(0.48, 0.68))
-  ankle = xy(dials.next(7, 12), height * dials.next(0.89, 0.94))
-  foot = xy(ankle.x + dials.next(2, 8), height)
+  height = dials.next(76, 100)
+  lip = xy(dials.next(11, 18), 0)
+  neck = xy(dials.next(5, 8), height * dials.next(0.16, 0.28))
+  belly = xy(dials.next(20, 26), height * dials.next(0.48, 0.64))
+  ankle = xy(dials.next(7, 10), height * dials.next(0.89, 0.94))
+  foot = xy(ankle.x + dials.next(2, 6), height)
   marks = [
     band(0, 3, :gold),
     band(neck.y, 2, :accent),
