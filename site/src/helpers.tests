@@ -34,3 +34,7 @@ pub fn board_of(pieces: [Piece]) -> Board {
   for piece in pieces { expect board.place(piece) }
   board
 }
+
+pub fn pose_of(board: Board, id: ObjectId) -> Pose {
+  board.pieces.get(id)?.pose else panic("it isn't on the table")
+}

@@ -1,0 +1,118 @@
+// Works out where a pushed or turned object ends up. This only proposes, and the board decides.
+import ./board { Board }
+import ./grid { Cell, Region, column_of, row_of, side }
+import ./objects/design { Design }
+import ./piece { Degrees, ObjectId, Piece, Pose }
+
+const middle = 150
+
+// How far a turning object may shift to make room for itself.
+const elbow_room = 14
+
+// An object stays against an obstacle until it's pushed this far past it, and then it jumps over.
+const jump_distance = 11.0
+const landing_room = 8
+
+// An object at one angle, which can be tried in many places without being generated again.
+pub type Stencil { cells: List<Cell>, left: Int, right: Int, top: Int, bottom: Int }
+
+pub fn Stencil.new(design: Design, angle: Degrees) -> Stencil {
+  piece = Piece.at(0, design, Pose { x: middle, y: middle, angle })
+    else panic("an object is larger than the table")
+
+  var left = middle, right = middle, top = middle, bottom = middle
+  for cell in piece.cells {
+    (left, right) = (min(left, column_of(cell)), max(right, column_of(cell)))
+    (top, bottom) = (min(top, row_of(cell)), max(bottom, row_of(cell)))
+  }
+
+  Stencil { cells: piece.cells, left, right, top, bottom }
+}
+
+// Whether the object would be on the table and clear of the walls, with its middle here.
+pub fn Stencil.fits(self, walls: Region, x: Int, y: Int) -> Bool {
+  (across, down) = (x - middle, y - middle)
+  if @left + across < 0 or @right + across >= side { return false }
+  if @top + down < 0 or @bottom + down >= side { return false }
+  shift = down * side + across
+  not @cells.any(cell => walls.has(cell + shift))
+}
+
+pub data Spot { x: Int, y: Int }
+
+pub fn Spot.distance_to(self, other: Spot) -> F64 { F64(@x - other.x).hypot(F64(@y - other.y)) }
+
+// The spots in a square around `center`, with those nearest to `goal` first.
+pub fn spots_around(center: Spot, reach: Int, goal: Spot, stride: Int = 1) -> List<Spot> {
+  var spots = List<Spot>()
+  for down in -reach..=reach {
+    for across in -reach..=reach {
+      spots.push(Spot { x: center.x + across * stride, y: center.y + down * stride })
+    }
+  }
+
+  spots.sorted_by(spot => (spot.x - goal.x).pow(2) + (spot.y - goal.y).pow(2))
+}
+
+fn try_place(edit board: Board, id: ObjectId, design: Design, spot: Spot, angle: Degrees) -> Bool {
+  piece = Piece.at(id, design, Pose { x: spot.x, y: spot.y, angle }) else return false
+  board.place(piece)
+}
+
+fn place_at_first(
+  edit board: Board,
+  id: ObjectId,
+  design: Design,
+  angle: Degrees,
+  spots: [Spot],
+) -> Bool {
+  (stencil, walls) = (Stencil(design, angle), board.walls(ignored: id))
+  for spot in spots {
+    if stencil.fits(walls, spot.x, spot.y) and try_place(edit board, id, design, spot, angle) {
+      return true
+    }
+  }
+
+  false
+}
+
+// Sets an object down upright, as near to `goal` as there's room. Returns false if there's none.
+pub fn set_down(edit board: Board, id: ObjectId, design: Design, goal: Spot) -> Bool {
+  anywhere = spots_around(Spot { x: middle, y: middle }, 36, goal, stride: 4)
+  place_at_first(edit board, id, design, 0, [goal] + anywhere)
+}
+
+// Returns false, and leaves the object as it was, if there's no room to turn it.
+pub fn turn_to(edit board: Board, id: ObjectId, angle: Degrees) -> Bool {
+  piece = copy board.pieces.get(id) else return false
+  here = Spot { x: piece.pose.x, y: piece.pose.y }
+  place_at_first(edit board, id, piece.design, angle, spots_around(here, elbow_room, here))
+}
+
+// Pushes an object toward `goal`. It slides along whatever it meets.
+pub fn slide(edit board: Board, id: ObjectId, goal: Spot) {
+  piece = copy board.pieces.get(id) else return
+  (stencil, walls) = (Stencil(piece.design, piece.pose.angle), board.walls(ignored: id))
+  var here = Spot { x: piece.pose.x, y: piece.pose.y }
+  while step_toward(stencil, walls, here, goal) is some(next) { here = next }
+
+  if here.distance_to(goal) > jump_distance {
+    landing =
+      spots_around(goal, landing_room, goal).first_where(it => stencil.fits(walls, it.x, it.y))
+    if landing is some(spot) and spot.distance_to(goal) + jump_distance < here.distance_to(goal) {
+      here = spot
+    }
+  }
+
+  _ = try_place(edit board, id, piece.design, here, piece.pose.angle)
+}
+
+// A step may be two cells long, so that an object doesn't snag on the corners of cells.
+fn step_toward(stencil: Stencil, walls: Region, here: Spot, goal: Spot) -> Spot? {
+  for spot in spots_around(here, 2, goal) {
+    if spot.distance_to(goal) >= here.distance_to(goal) { return none }
+    if stencil.fits(walls, spot.x, spot.y) { return spot }
+  }
+
+  none
+}
