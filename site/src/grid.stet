@@ -72,3 +72,8 @@ pub fn Region.add_all(edit self, cells: [Cell]) {
 
   for cell in cells { @add(cell) }
 }
+
+// Whether the cell is in the region, and next to one that isn't.
+pub fn Region.is_rim(self, cell: Cell) -> Bool {
+  @has(cell) and (is_on_edge(cell) or neighbors_of(cell).any(next => not @has(next)))
+}

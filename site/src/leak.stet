@@ -1,0 +1,112 @@
+// Makes a leak easy to see: it takes a roomy way out if there is one, in straight stretches.
+import ./gap { explore, is_leak }
+import ./grid { Cell, Region, cell_at, cell_count, column_of, row_of }
+
+// A route keeps this far from the objects, or else the next that it can.
+const margins = [6, 2]
+const widest_pinch = 26
+
+// The two covered cells that face each other where a route is narrowest.
+pub data Pinch { one_side: Cell, other_side: Cell }
+
+// `bends` are the ends of the straight stretches, from the eye outward.
+pub data Leak { route: List<Cell>, bends: List<Cell>, pinch: Pinch? }
+
+pub fn Leak.new(walls: Region, eye: Cell, shortest: [Cell]) -> Leak {
+  proved require is_leak(shortest, walls, eye)
+  claim is_leak(result.route, walls, eye)
+
+  for margin in margins {
+    padded = thickened(walls, margin)
+    if explore(padded, eye) is :leaking(route) {
+      return Leak { route, bends: bends_of(route, padded), pinch: pinch_of(route, walls) }
+    }
+  }
+
+  Leak { route: shortest, bends: bends_of(shortest, walls), pinch: pinch_of(shortest, walls) }
+}
+
+fn thickened(walls: Region, margin: Int) -> Region {
+  claim every cell: Cell {
+    if walls.has(cell) { result.has(cell) }
+  }
+
+  var padded = copy walls
+  padded.add_all(fringe(walls, margin))
+  padded
+}
+
+// The cells within `margin` of a wall's rim. Most of them are listed many times.
+fn fringe(walls: Region, margin: Int) -> List<Cell> {
+  var cells = List<Cell>()
+  for cell in 0..cell_count {
+    if not walls.is_rim(cell) { continue }
+    for down in -margin..=margin {
+      for across in -margin..=margin {
+        if across * across + down * down > margin * margin { continue }
+        if cell_at(column_of(cell) + across, row_of(cell) + down) is some(near) { cells.push(near) }
+      }
+    }
+  }
+
+  cells
+}
+
+// Pulls the route taut, like a string.
+fn bends_of(route: [Cell], walls: Region) -> List<Cell> {
+  var position = route.size - 1
+  var bends: List<Cell> = [route[position]]
+  while position > 0 {
+    from = route[position]
+    position = route[..position].find_where(to => is_in_sight(from, to, walls)) else position - 1
+    bends.push(route[position])
+  }
+
+  bends
+}
+
+// This steps a side at a time, so that it can't slip between two cells that meet at a corner.
+fn is_in_sight(from: Cell, to: Cell, walls: Region) -> Bool {
+  (across, down) = (column_of(to) - column_of(from), row_of(to) - row_of(from))
+  var columns = 0, rows = 0
+  while columns < across.abs() or rows < down.abs() {
+    if (2 * columns + 1) * down.abs() < (2 * rows + 1) * across.abs() {
+      columns += 1
+    } else {
+      rows += 1
+    }
+
+    if walls.has_place(
+      column_of(from) + columns * across.sign(),
+      row_of(from) + rows * down.sign(),
+    ) {
+      return false
+    }
+  }
+
+  true
+}
+
+fn pinch_of(route: [Cell], walls: Region) -> Pinch? {
+  var narrowest: Pinch? = none, least = widest_pinch * widest_pinch
+  for cell in route {
+    for (across, down) in [(1, 0), (0, 1), (1, 1), (1, -1)] {
+      one_side = first_wall(cell, across, down, walls) else continue
+      other_side = first_wall(cell, -across, -down, walls) else continue
+      span = (column_of(one_side) - column_of(other_side)).pow(2)
+        + (row_of(one_side) - row_of(other_side)).pow(2)
+      if span < least { (narrowest, least) = (Pinch { one_side, other_side }, span) }
+    }
+  }
+
+  narrowest
+}
+
+fn first_wall(from: Cell, across: Int, down: Int, walls: Region) -> Cell? {
+  for steps in 1..widest_pinch {
+    cell = try cell_at(column_of(from) + across * steps, row_of(from) + down * steps)
+    if walls.has(cell) { return cell }
+  }
+
+  none
+}
