@@ -5,7 +5,7 @@ pub type Percent = Int where 0 <= it <= 100
 pub type Stars = Int where 0 <= it <= 3
 
 // The likeness that earns each star.
-pub const star_marks = [70, 80, 88]
+pub const star_marks = [75, 85, 93]
 
 spec fn cells_in_both(gap: Region, target: Region, end: Int) -> Int {
   require 0 <= end <= cell_count

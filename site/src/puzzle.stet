@@ -1,0 +1,77 @@
+// The objects that come with each sitter, and those of free mode.
+import random
+import ./answers { answer_for }
+import ./grid { cell_at }
+import ./objects/design { Design, Kind }
+import ./objects/recipe { random_recipe }
+import ./piece { ObjectId, Pose, turn_between }
+import ./sitters { Sitter }
+import ./tabletop { Entry, Layout, Tabletop }
+
+// An object that's let go this near to its place in the answer clicks into it.
+const click_distance = 8.0
+const click_degrees = 15
+
+// The first sitters are begun for the player, and the later ones have objects that aren't needed.
+table head_start(sitter: Sitter) -> List<Kind> {
+  :ada     => [:vase, :shoe, :pipe, :scissors]
+  :senator => [:banana, :bottle]
+  :pip     => [:key]
+  else     => []
+}
+
+table spare_count(sitter: Sitter) -> Size {
+  :ada or :senator   => 0
+  :pip or :josephine => 1
+  else               => 2
+}
+
+// Every object is in its place in the answer, or on the shelf if it's a spare.
+pub fn solved_layout(sitter: Sitter) -> Layout {
+  var entries = answer_for(sitter), rng = random.new(Int(sitter))
+  unused = Kind.all.filter(kind => not entries.any(entry => entry.design.kind == kind))
+  for kind in rng.sample(unused, spare_count(sitter)) {
+    entries.push(Entry { design: Design { kind, recipe: random_recipe(edit rng) } })
+  }
+
+  // The shelf's order mustn't give away the order round the head, or which are the spares.
+  Layout { entries: entries.sorted_by(entry => Int(entry.design.kind)), eye: sitter.eye() }
+}
+
+pub fn opening_layout(sitter: Sitter) -> Layout {
+  solved = solved_layout(sitter)
+  entries = solved.entries.map(entry => {
+    if head_start(sitter).has(entry.design.kind) {
+      copy entry
+    } else {
+      Entry { design: entry.design }
+    }
+  })
+
+  Layout { entries, eye: solved.eye }
+}
+
+// One new object of every kind, all on the shelf.
+pub fn free_layout(seed: Int) -> Layout {
+  var rng = random.new(seed), entries = List<Entry>()
+  for kind in Kind.all {
+    entries.push(Entry { design: Design { kind, recipe: random_recipe(edit rng) } })
+  }
+
+  Layout { entries, eye: cell_at(165, 135) else panic("the eye is off the table") }
+}
+
+pub fn clicks_into(pose: Pose, home: Pose) -> Bool {
+  (pose.center() - home.center()).length() <= click_distance
+    and turn_between(pose.angle, home.angle).abs() <= click_degrees
+}
+
+// An object of the answer that isn't in its place, which is `preferred` if that's one.
+pub fn next_hint(tabletop: Tabletop, solved: Layout, preferred: ObjectId?) -> ObjectId? {
+  var astray = List<ObjectId>()
+  for id, entry in solved.entries {
+    if entry.pose is not none and tabletop.pose_of(id) != entry.pose { astray.push(id) }
+  }
+
+  astray.first_where(id => id == preferred) else try astray.first()
+}

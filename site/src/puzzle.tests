@@ -1,0 +1,40 @@
+import ./likeness { stars_for }
+import ./verdict { Verdict, judge }
+
+fn verdict_on(layout: Layout, sitter: Sitter) -> Verdict {
+  judge(Tabletop.from_layout(layout).board, layout.eye, sitter.target())
+}
+
+test "every sitter can be caught for three stars" {
+  sitter = each(Sitter.all)
+  solved = solved_layout(sitter)
+  expect Tabletop.from_layout(solved).layout() == solved
+  expect verdict_on(solved, sitter) is :enclosed(_, some(score)) and stars_for(score) == 3
+}
+
+test "no puzzle starts solved" {
+  sitter = each(Sitter.all)
+  expect verdict_on(opening_layout(sitter), sitter) is :leaking(_)
+  expect opening_layout(sitter).designs() == solved_layout(sitter).designs()
+}
+
+test "an object on the eye leaves nothing to score" {
+  var layout = opening_layout(:ada)
+  layout.entries = [Entry { design: layout.entries[0].design, pose: Pose { x: 175, y: 126 } }]
+  expect verdict_on(layout, :ada) == :eye_covered
+}
+
+test "a hint is for an object that's out of place, and never for a spare" {
+  (opening, solved) = (opening_layout(:pip), solved_layout(:pip))
+  spare = solved.entries.find_where(entry => entry.pose is none) else panic("no spare")
+  key = solved.entries.find_where(entry => entry.design.kind == :key) else panic("no key")
+  boot = solved.entries.find_where(entry => entry.design.kind == :boot) else panic("no boot")
+  tabletop = Tabletop.from_layout(opening)
+  expect next_hint(tabletop, solved, boot) == boot
+  expect next_hint(tabletop, solved, spare) == 0 and next_hint(tabletop, solved, key) == 0
+  expect next_hint(Tabletop.from_layout(solved), solved, boot) is none
+}
+
+expect clicks_into(Pose { x: 50, y: 58, angle: 352 }, Pose { x: 50, y: 50, angle: 7 })
+expect not clicks_into(Pose { x: 50, y: 58, angle: 351 }, Pose { x: 50, y: 50, angle: 7 })
+expect not clicks_into(Pose { x: 51, y: 58 }, Pose { x: 50, y: 50 })
