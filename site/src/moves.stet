@@ -14,7 +14,7 @@ const jump_distance = 11.0
 const landing_room = 8
 
 // An object at one angle, which can be tried in many places without being generated again.
-pub type Stencil { cells: List<Cell>, left: Int, right: Int, top: Int, bottom: Int }
+pub type Stencil { pub readonly cells: List<Cell>, left: Int, right: Int, top: Int, bottom: Int }
 
 pub fn Stencil.new(design: Design, angle: Degrees) -> Stencil {
   piece = Piece.at(0, design, Pose { x: middle, y: middle, angle })
@@ -29,13 +29,22 @@ pub fn Stencil.new(design: Design, angle: Degrees) -> Stencil {
   Stencil { cells: piece.cells, left, right, top, bottom }
 }
 
-// Whether the object would be on the table and clear of the walls, with its middle here.
-pub fn Stencil.fits(self, walls: Region, x: Int, y: Int) -> Bool {
+// What to add to each cell's number to have the middle here, or none if that's off the table.
+pub fn Stencil.shift_to(self, x: Int, y: Int) -> Int? {
   (across, down) = (x - middle, y - middle)
-  if @left + across < 0 or @right + across >= side { return false }
-  if @top + down < 0 or @bottom + down >= side { return false }
-  shift = down * side + across
-  not @cells.any(cell => walls.has(cell + shift))
+  if @left + across < 0 or @right + across >= side { return none }
+  if @top + down < 0 or @bottom + down >= side { return none }
+  down * side + across
+}
+
+fn Stencil.fits(self, walls: Region, x: Int, y: Int) -> Bool {
+  @shift_to(x, y) is some(shift) and not @cells.any(cell => walls.has(cell + shift))
+}
+
+// Just the outermost cells, which are all that matter in a small move.
+pub fn Stencil.rim(self) -> Stencil {
+  region = Region.of(@cells)
+  Stencil { ..self, cells: @cells.filter(cell => region.is_rim(cell)) }
 }
 
 pub data Spot { x: Int, y: Int }

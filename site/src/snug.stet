@@ -1,0 +1,73 @@
+// Closes the small cracks between objects, which would be tedious to close by hand.
+import ./board { Board }
+import ./grid { Cell, Region }
+import ./moves { Spot, Stencil, spots_around }
+import ./nearness { Nearness }
+import ./piece { ObjectId, Piece, Pose }
+import ./vector { Vector, middle_of }
+
+// The widest cracks, in cells, that close when an object is let go and when all are pushed
+// together.
+const cling_reach = 5
+const push_reach = 18
+
+// Pushing gives up after this many rounds.
+pub const most_rounds = 40
+
+data Lean { toward: Vector, strength: F64 }
+
+// An object that's let go settles against those that it nearly touches.
+pub fn cling(edit board: Board, id: ObjectId) {
+  for _ in 0..3 { tighten(edit board, id, cling_reach, none) }
+}
+
+// Each object takes one small step. They lean toward the eye, harder in each round, so a ring that
+// has stuck with a crack in it shrinks until that shuts.
+pub fn push_round(edit board: Board, eye: Cell, round: Int) {
+  for id in board.pieces.keys().sorted() {
+    tighten(edit board, id, push_reach, Lean {
+      toward: middle_of(eye),
+      strength: 0.1 + 0.04 * F64(round),
+    })
+  }
+}
+
+fn tighten(edit board: Board, id: ObjectId, reach: u8, lean: Lean?) {
+  piece = copy board.pieces.get(id) else return
+  neighbors = neighbors_within(board, piece, reach)
+  if neighbors.is_empty() { return }
+
+  var best = piece.pose, least = F64.infinity()
+  here = Spot { x: piece.pose.x, y: piece.pose.y }
+  for turn in [0, -1, 1, -2, 2] {
+    angle = (piece.pose.angle + turn).floor_mod(360)
+    rim = Stencil(piece.design, angle).rim()
+    for spot in spots_around(here, 2, here) {
+      shift = rim.shift_to(spot.x, spot.y) else continue
+      pose = Pose { x: spot.x, y: spot.y, angle }
+      effort = spot.distance_to(here) * 0.2 + F64(turn.abs()) * 0.15
+      inward = lean.map(it => (pose.center() - it.toward).length() * it.strength) else 0.0
+      cost = neighbors.sum(near => crack_cost(near.of(rim.cells, shift))) + effort + inward
+      if cost < least { (best, least) = (pose, cost) }
+    }
+  }
+
+  if Piece.at(id, piece.design, best) is some(moved) { _ = board.place(moved) }
+}
+
+fn neighbors_within(board: Board, piece: Piece, reach: u8) -> List<Nearness> {
+  around = Nearness.to(piece.cells, reach + 2)
+  var neighbors = List<Nearness>()
+  for id, other in board.pieces {
+    if id != piece.id and around.of(other.cells) <= reach + 1 {
+      neighbors.push(Nearness.to(other.cells, reach + 6))
+    }
+  }
+
+  neighbors
+}
+
+// Squaring shares a wide crack out among its neighbors, which can then each close a little of it.
+fn crack_cost(steps: u8) -> F64 {
+  if steps == 0 { F64.infinity() } else { F64(steps - 1).powi(2) }
+}

@@ -1,0 +1,55 @@
+import random
+import ./helpers { board_of, bottle_at, pose_of }
+import ./moves { slide, turn_to }
+import ./puzzle { solved_layout }
+import ./sitters { Sitter }
+import ./tabletop { Tabletop }
+import ./verdict { judge }
+
+fn steps_between(board: Board, a: ObjectId, b: ObjectId) -> u8 {
+  cells_of = board.pieces.values().map(piece => copy piece.cells)
+  Nearness.to(cells_of[a], 50).of(cells_of[b])
+}
+
+test "an object clings to one that it nearly touches, which doesn't move" {
+  var board = board_of([bottle_at(0, 100, 150), bottle_at(1, 140, 150)])
+  cling(edit board, 1)
+  expect steps_between(board, 0, 1) == 1
+  expect pose_of(board, 0) == Pose { x: 100, y: 150 }
+}
+
+test "an object that's well clear of the others stays where it's left" {
+  var board = board_of([bottle_at(0, 100, 150), bottle_at(1, 142, 150)])
+  cling(edit board, 1)
+  expect pose_of(board, 1) == Pose { x: 142, y: 150 }
+}
+
+// The answer as a hasty player would build it, with every object a little out and askew.
+fn roughly(sitter: Sitter, seed: Int) -> Board {
+  var board = Tabletop.from_layout(solved_layout(sitter)).board, rng = random.new(seed)
+  for piece in board.pieces.values() {
+    outward = (piece.pose.center() - middle_of(sitter.eye())).unit() * 4.0
+    x = piece.pose.x + outward.x.to_int_clamped() + rng.between(-3, 3)
+    y = piece.pose.y + outward.y.to_int_clamped() + rng.between(-3, 3)
+    slide(edit board, piece.id, Spot { x, y })
+    _ = turn_to(edit board, piece.id, (piece.pose.angle + rng.between(-5, 5)).floor_mod(360))
+  }
+
+  board
+}
+
+// The score once the ring has shut, if it does.
+fn push_until_shut(sitter: Sitter, seed: Int) -> Int? {
+  var board = roughly(sitter, seed)
+  for round in 0..most_rounds {
+    push_round(edit board, sitter.eye(), round)
+    if judge(board, sitter.eye(), sitter.target()) is :enclosed(_, score) { return try score }
+  }
+
+  none
+}
+
+test "pushing shuts a rough ring, and leaves it a fair likeness" {
+  set_time_limit(120s)
+  expect push_until_shut(each(Sitter.all), 1) is some(score) and score >= 80
+}
