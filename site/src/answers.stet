@@ -14,12 +14,12 @@ fn put(kind: Kind, recipe: Recipe, x: Coordinate, y: Coordinate, angle: Degrees)
 pub fn answer_for(sitter: Sitter) -> List<Entry> {
   match sitter {
     :ada => [
-      put(:vase, "zxzazaazfwajcivxeygagylq", 96, 184, 346),
+      put(:vase, "pxzazaazfwajcivxeygagylq", 96, 184, 346),
       put(:teapot, "hwaaoakzaazkzxlmbqjafnma", 60, 122, 105),
       put(:shoe, "xfkaezzzgxhakldaaavazoxe", 126, 72, 143),
       put(:pipe, "swavaazcirzihabzlenxcdzp", 188, 69, 50),
       put(:goblet, "kjkvairpnrxtahkhkzskrygh", 217, 153, 1),
-      put(:scissors, "ufqksrzajxpmiwjfhuupxzje", 156, 248, 259),
+      put(:scissors, "nfqksrzajxpmiwjfhuupxzje", 156, 248, 259),
     ]
     :senator => [
       put(:bottle, "jpqypxozmyvdqbrjqdaepzgg", 216, 169, 8),

@@ -1,6 +1,7 @@
 // Small helpers for drawing on a canvas.
 import browser
 import math
+import ../outline { Outline }
 import ../vector { Vector }
 
 pub type Pen = CanvasRenderingContext2D
@@ -54,4 +55,10 @@ pub fn stroke(pen: Pen, path: Path2D, color: Str, width: F64) {
   pen.stroke_style = color
   pen.line_width = width
   pen.stroke(path)
+}
+
+pub fn polygons(outlines: [Outline]) -> Path2D {
+  path = Path2D()
+  for outline in outlines { path.add_path(polygon(outline)) }
+  path
 }

@@ -1,0 +1,65 @@
+.report {
+  grid-area: report;
+  display: grid;
+  gap: 0.75rem;
+  padding: 1rem;
+  border-radius: 12px;
+  background: var(--panel);
+}
+
+h2 {
+  font-size: 1.6rem;
+}
+
+hgroup p {
+  font-family: var(--font-heading);
+  font-size: 1rem;
+  font-style: italic;
+}
+
+.likeness p {
+  color: var(--faint);
+}
+
+.likeness strong {
+  color: var(--ivory);
+  font: 500 2.4rem / 1.1 var(--font-heading);
+}
+
+.likeness ol {
+  display: flex;
+  gap: 1rem;
+  margin: 0.25rem 0 0;
+  padding: 0;
+  list-style: none;
+}
+
+.likeness li {
+  display: flex;
+  align-items: center;
+  gap: 0.25rem;
+  margin: 0;
+  color: var(--faint);
+}
+
+.likeness .earned {
+  color: var(--gold);
+}
+
+.earned :global(svg) {
+  fill: currentColor;
+}
+
+/* It keeps room for two lines, so that the buttons below stay still during a drag. */
+.verdict {
+  display: flex;
+  align-items: center;
+  min-height: 2lh;
+  padding-left: 0.75rem;
+  border-left: 3px solid;
+  color: var(--leak);
+}
+
+.verdict.closed {
+  color: var(--closed);
+}

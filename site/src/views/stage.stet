@@ -1,0 +1,56 @@
+// The table. The lower canvas is painted when an object moves, and the upper one has what's
+// animated.
+import browser
+import ../grid { side }
+import ../paint/cloth { paint_cloth }
+import ../paint/marks { paint_eye_mark, paint_leak }
+import ../paint/strokes { fresh_pen }
+import ../session
+
+var width = 0
+
+fn follow_size(element: HTMLElement) {
+  ResizeObserver(_ => @width = element.client_width).observe(element)
+}
+
+fn repaint_cloth() {
+  canvas = document.element("canvas#cloth")
+  pen = fresh_pen(canvas, F64(side)) else return
+  gap = if session.verdict is :enclosed(cells, _) { cells[..] } else { [] }
+  paint_cloth(pen, session.tabletop.board, session.sitter.map(it => it.profile()), gap)
+}
+
+fn repaint_marks(seconds: F64) {
+  canvas = document.element("canvas#marks")
+  pen = fresh_pen(canvas, F64(side)) else return
+  if session.verdict is :leaking(leak) { paint_leak(pen, leak, seconds) }
+  paint_eye_mark(pen, session.tabletop.eye)
+}
+
+pub view Stage() {
+  task keep_cloth_painted {
+    restart on session.tabletop, session.sitter, @width
+
+    await next_draw()
+    repaint_cloth()
+  }
+
+  task animate_marks {
+    loop {
+      now = await Window.next_frame()
+      is_calm = Window.matches_media("(prefers-reduced-motion: reduce)")
+      repaint_marks(if is_calm { 0.0 } else { now / 1000.0 })
+    }
+  }
+
+  <div
+    class="stage"
+    id="stage"
+    role="application"
+    aria-label="The table"
+    on.mount={follow_size(element)}
+  >
+    <canvas id="cloth" aria-hidden="true"></canvas>
+    <canvas id="marks" aria-hidden="true"></canvas>
+  </div>
+}

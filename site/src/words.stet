@@ -1,0 +1,23 @@
+// Says what the verdict is.
+import ./grid { Cell }
+import ./leak { Leak }
+import ./tabletop { Tabletop }
+import ./verdict { Verdict }
+
+pub fn describe(verdict: Verdict, tabletop: Tabletop) -> Text {
+  match verdict {
+    :eye_covered => "The eye is under the {name_at(tabletop, tabletop.eye) else "objects"}."
+    :leaking(leak) => "The gap leaks {place_of(leak, tabletop) else "to the outside"}."
+    :enclosed(_, _) => "The gap is closed."
+  }
+}
+
+fn place_of(leak: Leak, tabletop: Tabletop) -> Text? {
+  pinch = try leak.pinch
+  names = [try name_at(tabletop, pinch.one_side), try name_at(tabletop, pinch.other_side)].sorted()
+  if names[0] == names[1] { none } else { "between the {names[0]} and the {names[1]}" }
+}
+
+fn name_at(tabletop: Tabletop, cell: Cell) -> Text? {
+  tabletop.name_of(try tabletop.board.owner_of(cell))
+}
