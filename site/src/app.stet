@@ -1,4 +1,6 @@
+import widgets/toasts
 import ./views/report { Report }
+import ./views/shelf { Shelf }
 import ./views/stage { Stage }
 
 view Page() {
@@ -11,7 +13,9 @@ view Page() {
     </header>
     <main class="studio">
       <Stage/>
+      <Shelf/>
       <Report/>
     </main>
+    <toasts.ToastList/>
   </div>
 }

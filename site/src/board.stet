@@ -1,6 +1,7 @@
 // The objects that are on the table. Only this file can change them, so its claims always hold.
 import ./grid { Cell, Region }
 import ./piece { ObjectId, Piece }
+import ./vector { Vector, middle_of }
 
 pub spec fn are_apart(a: Piece, b: Piece) -> Bool {
   every cell: Cell { not (a.cells.has(cell) and b.cells.has(cell)) }
@@ -47,6 +48,19 @@ pub fn Board.remove(edit self, removed: ObjectId) {
   claim every id: ObjectId { id == removed or @pieces.get(id) == (old @pieces).get(id) }
 
   _ = @pieces.swap_remove(removed)
+}
+
+// The object that's nearest to a point, if any is within `reach` of it.
+pub fn Board.object_near(self, point: Vector, reach: F64) -> ObjectId? {
+  var nearest: ObjectId? = none, least = reach
+  for id, piece in @pieces {
+    for cell in piece.cells {
+      distance = (middle_of(cell) - point).length()
+      if distance < least { (nearest, least) = (id, distance) }
+    }
+  }
+
+  nearest
 }
 
 pub fn Board.owner_of(self, cell: Cell) -> ObjectId? {

@@ -3,6 +3,7 @@ import ./board { Board }
 import ./grid { Cell, Region, column_of, row_of, side }
 import ./objects/design { Design }
 import ./piece { Degrees, ObjectId, Piece, Pose }
+import ./vector { Vector }
 
 const middle = 150
 
@@ -49,6 +50,16 @@ pub fn Stencil.rim(self) -> Stencil {
 
 pub data Spot { x: Int, y: Int }
 
+pub fn Spot.of(pose: Pose) -> Spot { Spot { x: pose.x, y: pose.y } }
+
+// A pointer can be far off the table, but there's no need to follow it there.
+pub fn Spot.near(point: Vector) -> Spot {
+  Spot {
+    x: point.x.round().to_int_clamped(0, side - 1),
+    y: point.y.round().to_int_clamped(0, side - 1),
+  }
+}
+
 pub fn Spot.distance_to(self, other: Spot) -> F64 { F64(@x - other.x).hypot(F64(@y - other.y)) }
 
 // The spots in a square around `center`, with those nearest to `goal` first.
@@ -85,16 +96,23 @@ fn place_at_first(
   false
 }
 
-// Sets an object down upright, as near to `goal` as there's room. Returns false if there's none.
-pub fn set_down(edit board: Board, id: ObjectId, design: Design, goal: Spot) -> Bool {
+// Sets an object down as near to `goal` as there's room. Returns false if there's none.
+pub fn set_down(
+  edit board: Board,
+  id: ObjectId,
+  design: Design,
+  goal: Spot,
+  angle: Degrees = 0,
+) -> Bool {
   anywhere = spots_around(Spot { x: middle, y: middle }, 36, goal, stride: 4)
-  place_at_first(edit board, id, design, 0, [goal] + anywhere)
+  place_at_first(edit board, id, design, angle, [goal] + anywhere)
 }
 
-// Returns false, and leaves the object as it was, if there's no room to turn it.
-pub fn turn_to(edit board: Board, id: ObjectId, angle: Degrees) -> Bool {
+// Returns false, and leaves the object as it was, if there's no room to turn it. Through a long
+// turn, an `anchor` brings it back to where it began once it has cleared an obstacle.
+pub fn turn_to(edit board: Board, id: ObjectId, angle: Degrees, anchor: Spot? = none) -> Bool {
   piece = copy board.pieces.get(id) else return false
-  here = Spot { x: piece.pose.x, y: piece.pose.y }
+  here = anchor else Spot.of(piece.pose)
   place_at_first(edit board, id, piece.design, angle, spots_around(here, elbow_room, here))
 }
 
@@ -102,7 +120,7 @@ pub fn turn_to(edit board: Board, id: ObjectId, angle: Degrees) -> Bool {
 pub fn slide(edit board: Board, id: ObjectId, goal: Spot) {
   piece = copy board.pieces.get(id) else return
   (stencil, walls) = (Stencil(piece.design, piece.pose.angle), board.walls(ignored: id))
-  var here = Spot { x: piece.pose.x, y: piece.pose.y }
+  var here = Spot.of(piece.pose)
   while step_toward(stencil, walls, here, goal) is some(next) { here = next }
 
   if here.distance_to(goal) > jump_distance {

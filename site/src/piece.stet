@@ -1,7 +1,7 @@
 // An object as it lies on the table.
 import json { Json }
 import ./footprint { footprint }
-import ./grid { Cell, Coordinate }
+import ./grid { Cell, Coordinate, side }
 import ./objects/design { Design }
 import ./objects/shape { Shape }
 import ./vector { Vector, heading, xy }
@@ -59,6 +59,13 @@ pub fn Piece.at(id: ObjectId, design: Design, pose: Pose) -> Piece? {
 
 pub fn Piece.moved(self, across: Int, down: Int, turn: Int = 0) -> Piece? {
   Piece.at(@id, @design, try @pose.moved(across, down, turn))
+}
+
+// The knob that turns an object floats above its top, but stays on the table.
+pub fn Piece.knob(self) -> Vector {
+  reach = @design.shape().bounds().high.y + 13.0
+  knob = @pose.center() + heading(F64(@pose.angle) - 90.0) * reach
+  xy(knob.x.clamp(11.0, F64(side) - 11.0), knob.y.clamp(11.0, F64(side) - 11.0))
 }
 
 pub fn Piece.shape(self) -> Shape { posed_shape(@design, @pose) }

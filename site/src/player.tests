@@ -1,5 +1,5 @@
 // Helpers for page tests. Places on the table are in cells.
-import test_tabs { BrowserTab, TestColor, css, open_blank_tab, wait }
+import test_tabs { BrowserTab, TestColor, css, open_blank_tab, role, wait }
 
 pub fn open_studio() -> BrowserTab {
   tab = open_blank_tab()
@@ -17,3 +17,44 @@ pub fn color_on(tab: BrowserTab, canvas: Str, x: F64, y: F64) -> TestColor {
 }
 
 pub fn verdict(tab: BrowserTab) -> Text { tab.texts(css(".verdict")).join("") }
+
+pub fn point(tab: BrowserTab, x: F64, y: F64) {
+  tab.point_at(css("#stage"), x * cell_size(tab), y * cell_size(tab))
+}
+
+pub fn click_table(tab: BrowserTab, x: F64, y: F64) {
+  point(tab, x, y)
+  tab.pointer_down()
+  tab.pointer_up()
+}
+
+pub fn drag(tab: BrowserTab, from: (F64, F64), to: (F64, F64)) {
+  point(tab, from.0, from.1)
+  tab.pointer_down()
+  point(tab, to.0, to.1)
+  tab.pointer_up()
+}
+
+pub fn drag_from_shelf(tab: BrowserTab, name: Str, x: F64, y: F64) {
+  tab.hover(role(:button, name))
+  tab.pointer_down()
+  point(tab, x, y)
+  tab.pointer_up()
+}
+
+// The names of the objects that are still on the shelf.
+pub fn shelved(tab: BrowserTab) -> List<Text> { tab.texts(css(".shelf button:not(.on-table)")) }
+
+// The teapot's knob starts about 44 cells above it, and this swings it round by about 105 degrees.
+pub fn finish_ada(tab: BrowserTab) {
+  drag_from_shelf(tab, "goblet", 221.0, 150.0)
+  drag_from_shelf(tab, "teapot", 140.0, 140.0)
+  drag(tab, (140.0, 96.0), (180.0, 151.0))
+  drag(tab, (140.0, 140.0), (62.0, 120.0))
+}
+
+// Whether an object's own color shows here, and not just the dark cloth.
+pub fn is_covered(tab: BrowserTab, x: F64, y: F64) -> Bool {
+  color = color_on(tab, "#cloth", x, y)
+  color.r + color.g + color.b > 260
+}

@@ -1,7 +1,10 @@
 // What's being played, and how it stands.
-import ./puzzle { opening_layout }
+import extra/undo
+import ./board { Board }
+import ./piece { ObjectId, Piece, Pose }
+import ./puzzle { opening_layout, solved_layout }
 import ./sitters { Sitter }
-import ./tabletop { Tabletop }
+import ./tabletop { Layout, Tabletop }
 import ./verdict { judge }
 
 // This is none in free mode.
@@ -11,3 +14,71 @@ pub var tabletop = Tabletop.from_layout(opening_layout(:ada))
 live target = @sitter.map(it => it.target())
 pub live verdict = judge(@tabletop.board, @tabletop.eye, @target)
 pub live score = if @verdict is :enclosed(_, score) { score } else { none }
+
+pub var selected: ObjectId? = none
+pub live selected_piece = selected_in(@tabletop.board, @selected)
+
+// The layout after the last whole step. A gesture that's under way has moved on from this.
+var committed = opening_layout(:ada)
+var history = undo.History<Layout>.new()
+
+pub live can_undo = @history.can_undo() or @tabletop.layout() != @committed
+pub live can_redo = @history.can_redo() and @tabletop.layout() == @committed
+
+live solved = @sitter.map(it => solved_layout(it))
+
+fn selected_in(board: Board, id: ObjectId?) -> Piece? { copy board.pieces.get(try id) }
+
+// Where an object belongs in the answer.
+pub fn home_of(id: ObjectId) -> Pose? { (try @solved).entries[id].pose }
+
+pub fn select(id: ObjectId?) { @selected = id }
+
+// The change can be taken back by `revert`, until `commit` makes it a step to undo.
+pub fn rearrange<R: Owned>(change: fn(edit Board) -> R) -> R {
+  var board = copy @tabletop.board
+  outcome = change(edit board)
+  @tabletop.board = board
+  outcome
+}
+
+pub fn commit() {
+  commit_soon.stop()
+  record_step()
+}
+
+// A run of small nudges is one step.
+pub action commit_soon() {
+  restart if running
+
+  await sleep(500ms)
+  record_step()
+}
+
+fn record_step() {
+  layout = @tabletop.layout()
+  if layout == @committed { return }
+  @history.record(@committed)
+  @committed = layout
+}
+
+pub fn revert() { @tabletop = Tabletop.from_layout(@committed) }
+
+pub fn step_back() {
+  commit()
+  @history.undo(edit @committed)
+  revert()
+}
+
+pub fn step_forward() {
+  commit()
+  @history.redo(edit @committed)
+  revert()
+}
+
+pub fn start_over() {
+  commit()
+  if @sitter is some(sitter) { @tabletop = Tabletop.from_layout(opening_layout(sitter)) }
+  @selected = none
+  commit()
+}

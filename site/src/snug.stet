@@ -38,7 +38,7 @@ fn tighten(edit board: Board, id: ObjectId, reach: u8, lean: Lean?) {
   if neighbors.is_empty() { return }
 
   var best = piece.pose, least = F64.infinity()
-  here = Spot { x: piece.pose.x, y: piece.pose.y }
+  here = Spot.of(piece.pose)
   for turn in [0, -1, 1, -2, 2] {
     angle = (piece.pose.angle + turn).floor_mod(360)
     rim = Stencil(piece.design, angle).rim()

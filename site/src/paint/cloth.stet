@@ -5,10 +5,11 @@ import ../grid { Cell, side }
 import ../objects/shape { Shape }
 import ../outline { Outline }
 import ../board { Board }
+import ../piece { Piece }
 import ./objects { paint_shape }
 import ./strokes { Pen, fill, polygon, polygons, stroke }
 
-pub fn paint_cloth(pen: Pen, board: Board, target: Outline?, gap: [Cell]) {
+pub fn paint_cloth(pen: Pen, board: Board, target: Outline?, gap: [Cell], selected: Piece?) {
   paint_ground(pen, "#232c4a", "#161c33")
   if not gap.is_empty() { fill(pen, polygons(contours(gap)), "#0a0d1a") }
   if target is some(profile) { paint_target(pen, profile) }
@@ -16,6 +17,7 @@ pub fn paint_cloth(pen: Pen, board: Board, target: Outline?, gap: [Cell]) {
   pieces = board.pieces.values()
   shapes = pieces.map(piece => piece.shape())
   for shape in shapes { paint_shadow(pen, shape) }
+  if selected is some(piece) { paint_halo(pen, piece.shape()) }
   for i, shape in shapes { paint_shape(pen, shape, pieces[i].design.glaze()) }
 }
 
@@ -42,4 +44,9 @@ fn paint_shadow(pen: Pen, shape: Shape) {
   pen.translate(0.9, 1.3)
   for part in shape.parts { fill(pen, polygon(part.outline), "#0c1020") }
   pen.restore()
+}
+
+fn paint_halo(pen: Pen, shape: Shape) {
+  stroke(pen, polygons(shape.outlines()), "rgb(255 255 255 / 0.16)", 4.0)
+  stroke(pen, polygons(shape.outlines()), "white", 1.1)
 }

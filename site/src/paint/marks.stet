@@ -2,7 +2,8 @@
 import browser
 import ../grid { Cell }
 import ../leak { Leak }
-import ../vector { Vector, middle_of }
+import ../piece { Piece }
+import ../vector { heading, middle_of, xy }
 import ./strokes { Pen, circle, fill, line_through, stroke }
 
 const leak_color = "#ff9d5c"
@@ -35,4 +36,21 @@ pub fn paint_eye_mark(pen: Pen, eye: Cell) {
   fill(pen, lids, "#161c33")
   stroke(pen, lids, chalk, 0.8)
   fill(pen, circle(center, 2.2), chalk)
+}
+
+// `pixel` is the size of one of the screen's, since a knob has to suit a finger on any table.
+pub fn paint_knob(pen: Pen, piece: Piece, pixel: F64) {
+  knob = piece.knob()
+  pen.save()
+  pen.set_line_dash([2.0 * pixel, 5.0 * pixel])
+  stroke(pen, line_through([piece.pose.center(), knob]), "rgb(255 255 255 / 0.8)", 1.5 * pixel)
+  pen.restore()
+  fill(pen, circle(piece.pose.center(), 3.0 * pixel), "white")
+  fill(pen, circle(knob, 13.0 * pixel), "#f6ecd6")
+
+  arc = List.filled_by(15, i => knob + heading(F64(i) * 20.0 + 20.0) * (6.5 * pixel))
+  tip = arc[14] + xy(2.0, 1.2) * pixel
+  arrowhead = [tip + xy(0.4, -4.6) * pixel, tip, tip + xy(-4.6, 0.4) * pixel]
+  stroke(pen, line_through(arc), "#161c33", 1.8 * pixel)
+  stroke(pen, line_through(arrowhead), "#161c33", 1.8 * pixel)
 }

@@ -2,7 +2,9 @@
 import browser
 import ../objects/design { Design, Glaze }
 import ../objects/shape { Part, Shape, Tone }
-import ./strokes { Pen, fill, fresh_pen, polygon, stroke }
+import ./strokes { Pen, fill, pen_of_size, polygon, stroke }
+
+const thumbnail_pixels = 168
 
 fn color_of(tone: Tone, glaze: Glaze) -> Str {
   match tone {
@@ -44,7 +46,7 @@ pub fn paint_thumbnail(canvas: HTMLCanvasElement, design: Design) {
   shape = design.shape()
   extent = shape.bounds().extent()
   units = max(max(extent.x, extent.y), 84.0) + 4.0
-  pen = fresh_pen(canvas, units) else return
+  pen = pen_of_size(canvas, thumbnail_pixels, units) else return
   pen.translate(units / 2.0, units / 2.0)
   paint_shape(pen, shape, design.glaze())
 }

@@ -15,3 +15,11 @@ canvas {
   height: 100%;
   border-radius: inherit;
 }
+
+.over-object {
+  cursor: grab;
+}
+
+.grabbing {
+  cursor: grabbing;
+}

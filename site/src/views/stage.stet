@@ -2,8 +2,9 @@
 // animated.
 import browser
 import ../grid { side }
+import ../hand
 import ../paint/cloth { paint_cloth }
-import ../paint/marks { paint_eye_mark, paint_leak }
+import ../paint/marks { paint_eye_mark, paint_knob, paint_leak }
 import ../paint/strokes { fresh_pen }
 import ../session
 
@@ -17,7 +18,13 @@ fn repaint_cloth() {
   canvas = document.element("canvas#cloth")
   pen = fresh_pen(canvas, F64(side)) else return
   gap = if session.verdict is :enclosed(cells, _) { cells[..] } else { [] }
-  paint_cloth(pen, session.tabletop.board, session.sitter.map(it => it.profile()), gap)
+  paint_cloth(
+    pen,
+    session.tabletop.board,
+    session.sitter.map(it => it.profile()),
+    gap,
+    session.selected_piece,
+  )
 }
 
 fn repaint_marks(seconds: F64) {
@@ -25,11 +32,14 @@ fn repaint_marks(seconds: F64) {
   pen = fresh_pen(canvas, F64(side)) else return
   if session.verdict is :leaking(leak) { paint_leak(pen, leak, seconds) }
   paint_eye_mark(pen, session.tabletop.eye)
+  if session.selected_piece is some(piece) {
+    paint_knob(pen, piece, F64(side) / F64(max(@width, 1)))
+  }
 }
 
 pub view Stage() {
   task keep_cloth_painted {
-    restart on session.tabletop, session.sitter, @width
+    restart on session.tabletop, session.sitter, session.selected, @width
 
     await next_draw()
     repaint_cloth()
@@ -48,7 +58,14 @@ pub view Stage() {
     id="stage"
     role="application"
     aria-label="The table"
+    tabindex="0"
+    class.grabbing={hand.is_holding}
+    class.over-object={hand.is_over_object}
     on.mount={follow_size(element)}
+    on.pointerdown={hand.press_table(event)}
+    on.pointermove={hand.move(event)}
+    on.pointerup={hand.release(event)}
+    on.pointercancel={hand.interrupt(event)}
   >
     <canvas id="cloth" aria-hidden="true"></canvas>
     <canvas id="marks" aria-hidden="true"></canvas>

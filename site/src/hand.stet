@@ -1,0 +1,168 @@
+// Follows the pointer as it slides and turns objects. One gesture goes on at a time.
+import page
+import widgets/toasts
+import ./grid { side }
+import ./moves { Spot, set_down, slide, turn_to }
+import ./piece { Degrees, ObjectId, Piece, Pose }
+import ./puzzle { clicks_into }
+import ./session
+import ./snug { cling }
+import ./vector { Vector, xy }
+
+// These are in pixels. A press that wanders less than the first is a click.
+const click_wander = 3.0
+const knob_reach = 20.0
+const mouse_reach = 6.0
+const finger_reach = 16.0
+
+// An object goes back on the shelf when the pointer is this many cells off the table.
+const table_margin = 9.0
+
+// Objects that are clicked on the shelf go to the corner that's nearest to it.
+const landing_spot = Spot { x: 40, y: 245 }
+
+// `offset` is from the pointer to the object's middle, or from its bearing to the object's angle.
+type Hold =
+  | sliding(id: ObjectId, offset: Vector, angle: Degrees)
+  | turning(id: ObjectId, offset: F64, pivot: Pose)
+
+data Gesture { pointer: Int, start: Vector, hold: Hold }
+
+var gesture: Gesture? = none
+
+// Whether the latest gesture has moved anything. If so, the click that follows it isn't meant.
+pub var has_dragged = false
+pub var is_over_object = false
+pub live is_holding = @gesture is not none
+
+// A place on the table, with the size there of one of the screen's pixels.
+data Touch { point: Vector, pixel: F64, reach: F64 }
+
+fn touch_of(event: PointerEvent) -> Touch {
+  table = page.rect("#stage") else panic("there's no table on the page")
+  pixel = F64(side) / table.width
+  point = xy(event.client_x - table.x, event.client_y - table.y) * pixel
+  Touch { point, pixel, reach: pixel * (if event.touch { finger_reach } else { mouse_reach }) }
+}
+
+fn hold_at(touch: Touch) -> Hold? {
+  if session.selected_piece is some(piece)
+      and (piece.knob() - touch.point).length() < knob_reach * touch.pixel {
+    bearing = (touch.point - piece.pose.center()).degrees()
+    return :turning(piece.id, F64(piece.pose.angle) - bearing, piece.pose)
+  }
+
+  id = try session.tabletop.board.object_near(touch.point, touch.reach)
+  pose = try session.tabletop.pose_of(id)
+  :sliding(id, pose.center() - touch.point, pose.angle)
+}
+
+pub fn press_table(event: PointerEvent) {
+  if @is_holding or event.button != 0 { return }
+  @has_dragged = false
+  hold = hold_at(touch_of(event)) else return session.select(none)
+  begin(event, hold)
+}
+
+pub fn press_shelf(event: PointerEvent, id: ObjectId) {
+  if @is_holding or event.button != 0 { return }
+  @has_dragged = false
+  if session.tabletop.pose_of(id) is none { begin(event, :sliding(id, Vector {}, 0)) }
+}
+
+fn begin(event: PointerEvent, hold: Hold) {
+  session.commit()
+  if hold is :sliding(id, _, _) { session.select(id) }
+  @gesture = Gesture { pointer: event.id, start: touch_of(event).point, hold }
+}
+
+pub fn move(event: PointerEvent) {
+  touch = touch_of(event)
+  Gesture { pointer, start, hold } = @gesture else {
+    @is_over_object = hold_at(touch) is not none
+    return
+  }
+
+  if pointer != event.id { return }
+  if not @has_dragged and (touch.point - start).length() < click_wander * touch.pixel { return }
+  match hold {
+    :sliding(id, offset, angle) => carry(id, touch.point, offset, angle)
+    :turning(id, offset, pivot) => {
+      degrees = (touch.point - pivot.center()).degrees() + offset
+      angle = degrees.round().to_int_clamped(-720, 720).floor_mod(360)
+      _ = session.rearrange((edit board) => turn_to(edit board, id, angle, anchor: Spot.of(pivot)))
+      @has_dragged = true
+    }
+  }
+}
+
+fn carry(id: ObjectId, pointer: Vector, offset: Vector, angle: Degrees) {
+  if is_off_table(pointer) { return session.rearrange((edit board) => board.remove(id)) }
+  @has_dragged = true
+  (goal, design) = (Spot.near(pointer + offset), session.tabletop.objects[id])
+  session.rearrange((edit board) => {
+    if board.pieces.has(id) or set_down(edit board, id, design, goal, angle) {
+      slide(edit board, id, goal)
+    }
+  })
+}
+
+fn is_off_table(point: Vector) -> Bool {
+  min(point.x, point.y) < -table_margin or max(point.x, point.y) > F64(side) + table_margin
+}
+
+pub fn release(event: PointerEvent) {
+  Gesture { pointer, hold, .. } = @gesture else return
+  if pointer != event.id { return }
+  @gesture = none
+  if @has_dragged and session.selected_piece is some(piece) {
+    // A tight slot can keep an object out, so what counts is where the player was pushing it.
+    aim = if hold is :sliding(_, offset, _) {
+      Spot.near(touch_of(event).point + offset)
+    } else {
+      Spot.of(piece.pose)
+    }
+
+    is_home = click_home(piece, Pose { x: aim.x, y: aim.y, angle: piece.pose.angle })
+      or click_home(piece, piece.pose)
+    if not is_home {
+      session.rearrange((edit board) => cling(edit board, piece.id))
+    }
+  }
+
+  session.commit()
+}
+
+// Puts an object in its place in the answer, if `aim` is nearly that and the place is free.
+pub fn click_home(piece: Piece, aim: Pose) -> Bool {
+  home = session.home_of(piece.id) else return false
+  if not clicks_into(aim, home) { return false }
+  at_home = Piece.at(piece.id, piece.design, home) else return false
+  session.rearrange((edit board) => board.place(at_home))
+}
+
+pub fn interrupt(event: PointerEvent) {
+  if @gesture?.pointer == event.id { let_go() }
+}
+
+// Gives up the gesture, if there is one, and puts things back as they were before it.
+pub fn let_go() {
+  if not @is_holding { return }
+  @gesture = none
+  session.revert()
+}
+
+// Selects an object, and first sets it on the table if it's on the shelf.
+pub fn fetch(id: ObjectId) {
+  let_go()
+  session.commit()
+  session.select(id)
+  design = copy session.tabletop.objects[id]
+  if not session.rearrange(
+    (edit board) => board.pieces.has(id) or set_down(edit board, id, design, landing_spot)
+  ) {
+    toasts.show("There's no room on the table for the {design.kind.name}.")
+  }
+
+  session.commit()
+}

@@ -1,0 +1,69 @@
+import test_tabs { css, role }
+import ./player {
+  color_on, drag, drag_from_shelf, finish_ada, is_covered, open_studio, point, shelved, verdict,
+}
+
+with test_tabs
+
+test "two objects, dragged and turned into place, close Ada's gap" {
+  tab = open_studio()
+  finish_ada(tab)
+  expect verdict(tab) == "The gap is closed."
+  expect tab.texts(css(".likeness p")) == ["97% likeness"]
+  expect tab.count(css(".earned")) == 3 and shelved(tab) == []
+}
+
+test "pulling an object away opens a leak beside it, and takes away the score" {
+  tab = open_studio()
+  finish_ada(tab)
+  drag(tab, (217.0, 120.0), (231.0, 120.0))
+  expect verdict(tab) == "The gap leaks between the goblet and the scissors."
+  expect tab.count(css(".earned")) == 0
+}
+
+test "clicking an object on the shelf twice brings out only one" {
+  tab = open_studio()
+  tab.click(role(:button, "teapot"))
+  expect is_covered(tab, 50.0, 262.0)
+  tab.click(role(:button, "teapot, on the table"))
+  drag(tab, (50.0, 262.0), (-40.0, 262.0))
+  expect shelved(tab) == ["goblet", "teapot"] and not is_covered(tab, 50.0, 262.0)
+}
+
+test "an object that's carried out and back to the shelf stays on the shelf" {
+  tab = open_studio()
+  tab.hover(role(:button, "goblet"))
+  tab.pointer_down()
+  point(tab, 240.0, 150.0)
+  expect shelved(tab) == ["teapot"]
+  point(tab, -80.0, 80.0)
+  tab.pointer_up()
+  expect shelved(tab) == ["goblet", "teapot"]
+}
+
+test "an object that's dropped on another doesn't cover it" {
+  tab = open_studio()
+  before = color_on(tab, "#cloth", 96.0, 208.0)
+  drag_from_shelf(tab, "teapot", 96.0, 208.0)
+  expect shelved(tab) == ["goblet"] and color_on(tab, "#cloth", 96.0, 208.0) == before
+}
+
+test "the page says what's on the eye" {
+  tab = open_studio()
+  drag_from_shelf(tab, "goblet", 175.0, 155.0)
+  expect verdict(tab) == "The eye is under the goblet."
+}
+
+test "a second finger doesn't take over a drag, and an interrupted drag is undone" {
+  tab = open_studio()
+  size = tab.bounding_box(css("#stage")).width / 300.0
+  tab.finger_down(css("#stage"), 96.0 * size, 200.0 * size)
+  tab.finger_move(css("#stage"), 45.0 * size, 200.0 * size)
+  tab.finger_down(css("#stage"), 126.0 * size, 66.0 * size, finger: 2)
+  tab.finger_move(css("#stage"), 126.0 * size, 20.0 * size, finger: 2)
+  tab.finger_up(finger: 2)
+  expect is_covered(tab, 45.0, 208.0) and not is_covered(tab, 96.0, 208.0)
+  expect is_covered(tab, 126.0, 66.0)
+  tab.cancel_touch()
+  expect is_covered(tab, 96.0, 208.0) and not is_covered(tab, 45.0, 208.0)
+}

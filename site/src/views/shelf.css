@@ -1,0 +1,64 @@
+.shelf {
+  grid-area: shelf;
+}
+
+.shelf p {
+  margin: 0 0 0.5rem;
+  color: var(--faint);
+}
+
+.objects {
+  display: grid;
+  grid-template-columns: repeat(2, 1fr);
+  gap: 0.375rem;
+}
+
+button {
+  display: grid;
+  grid-template-columns: minmax(0, 1fr);
+  justify-items: center;
+  gap: 0;
+  min-width: 0;
+  height: auto;
+  padding: 0.375rem 0.375rem 0.25rem;
+  border: 1px solid var(--line);
+  border-radius: 10px;
+  color: var(--faint);
+  background: #1e2642;
+  font-size: 0.8rem;
+  cursor: grab;
+  touch-action: none;
+  user-select: none;
+}
+
+button:hover {
+  background: #283254;
+}
+
+button.on-table {
+  border-style: dashed;
+  background: none;
+  cursor: pointer;
+}
+
+button.on-table canvas {
+  opacity: 0.22;
+}
+
+button[aria-pressed="true"] {
+  border: 1px solid var(--ivory);
+  color: var(--ivory);
+}
+
+canvas {
+  width: 100%;
+  aspect-ratio: 1;
+}
+
+.crowded {
+  grid-template-columns: repeat(3, 1fr);
+}
+
+.crowded span {
+  display: none;
+}
