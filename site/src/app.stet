@@ -1,10 +1,22 @@
+import widgets/shortcuts
 import widgets/toasts
+import widgets/tooltips
+import ./commands { can_run, run, shortcut_keys }
 import ./views/report { Report }
 import ./views/shelf { Shelf }
 import ./views/stage { Stage }
+import ./views/tools { Tools }
+
+var listener = shortcuts.Listener()
+
+fn press_key(event: KeyEvent) {
+  if @listener.press(event, shortcut_keys.filter(key => can_run(key.id))) is some(order) {
+    run(order)
+  }
+}
 
 view Page() {
-  <div class="app dark">
+  <div class="app dark" on.keydown={press_key(event)}>
     <header>
       <hgroup>
         <h1>"The Face Between Things"</h1>
@@ -13,9 +25,11 @@ view Page() {
     </header>
     <main class="studio">
       <Stage/>
+      <Tools/>
       <Shelf/>
       <Report/>
     </main>
     <toasts.ToastList/>
+    <tooltips.Tooltips/>
   </div>
 }

@@ -57,6 +57,13 @@ fn hold_at(touch: Touch) -> Hold? {
   :sliding(id, pose.center() - touch.point, pose.angle)
 }
 
+// Whether the pointer is within the circle that the selected object would sweep as it turned.
+pub fn is_near_selection(event: PointerEvent) -> Bool {
+  piece = session.selected_piece else return false
+  (touch_of(event).point - piece.pose.center()).length()
+    < piece.design.shape().bounds().high.length()
+}
+
 pub fn press_table(event: PointerEvent) {
   if @is_holding or event.button != 0 { return }
   @has_dragged = false

@@ -1,6 +1,7 @@
 // The table. The lower canvas is painted when an object moves, and the upper one has what's
 // animated.
 import browser
+import ../commands { turn_by_wheel }
 import ../grid { side }
 import ../hand
 import ../paint/cloth { paint_cloth }
@@ -65,6 +66,7 @@ pub view Stage() {
     on.pointerdown={hand.press_table(event)}
     on.pointermove={hand.move(event)}
     on.pointerup={hand.release(event)}
+    on.wheel={turn_by_wheel(event)}
     on.pointercancel={hand.interrupt(event)}
   >
     <canvas id="cloth" aria-hidden="true"></canvas>

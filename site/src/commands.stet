@@ -1,0 +1,115 @@
+// What the buttons and the keys do.
+import widgets/shortcuts { Command }
+import widgets/toasts
+import ./hand
+import ./moves { Spot, slide, turn_to }
+import ./piece { Piece }
+import ./puzzle { clicks_into }
+import ./session
+
+pub type Order =
+  | nudge(across: Int, down: Int)
+  | turn(degrees: Int)
+  | put_back
+  | let_go
+  | undo
+  | redo
+  | start_over
+
+pub const long_turn = 15
+
+pub const shortcut_keys: List<Command<Order>> = [
+  Command { id: :nudge(-1, 0), label: "Nudge left", keys: "left" },
+  Command { id: :nudge(1, 0), label: "Nudge right", keys: "right" },
+  Command { id: :nudge(0, -1), label: "Nudge up", keys: "up" },
+  Command { id: :nudge(0, 1), label: "Nudge down", keys: "down" },
+  Command { id: :nudge(-10, 0), label: "Slide left", keys: "shift+left" },
+  Command { id: :nudge(10, 0), label: "Slide right", keys: "shift+right" },
+  Command { id: :nudge(0, -10), label: "Slide up", keys: "shift+up" },
+  Command { id: :nudge(0, 10), label: "Slide down", keys: "shift+down" },
+  Command { id: :turn(-1), label: "Turn left a little", keys: "q" },
+  Command { id: :turn(1), label: "Turn right a little", keys: "e" },
+  Command { id: :turn(-long_turn), label: "Turn left", keys: "shift+q" },
+  Command { id: :turn(long_turn), label: "Turn right", keys: "shift+e" },
+  Command { id: :put_back, label: "Put back", keys: "backspace" },
+  Command { id: :put_back, label: "Put back", keys: "delete" },
+  Command { id: :let_go, label: "Let go", keys: "escape" },
+  Command { id: :undo, label: "Undo", keys: "mod+z" },
+  Command { id: :redo, label: "Redo", keys: "mod+shift+z" },
+]
+
+pub fn can_run(order: Order) -> Bool {
+  match order {
+    :nudge(_, _) | :turn(_) | :put_back => session.selected_piece is not none
+    :let_go => hand.is_holding or session.selected is not none
+    :undo => session.can_undo
+    :redo => session.can_redo
+    :start_over => true
+  }
+}
+
+pub fn run(order: Order) {
+  // An object can be turned while it's being dragged. Anything else ends the drag.
+  was_holding = hand.is_holding
+  if order is not :turn(_) { hand.let_go() }
+  match order {
+    :nudge(across, down) => nudge(across, down)
+    :turn(degrees) => turn(degrees)
+    :put_back => put_back()
+    :let_go => session.select(none)
+    :undo => if not was_holding { session.step_back() }
+    :redo => session.step_forward()
+    :start_over => session.start_over()
+  }
+}
+
+fn nudge(across: Int, down: Int) {
+  piece = copy session.selected_piece else return
+  goal = Spot { x: piece.pose.x + across, y: piece.pose.y + down }
+  session.rearrange((edit board) => slide(edit board, piece.id, goal))
+  finish_small_move(piece)
+}
+
+fn turn(degrees: Int) {
+  piece = copy session.selected_piece else return
+  angle = (piece.pose.angle + degrees).floor_mod(360)
+  if not session.rearrange((edit board) => turn_to(edit board, piece.id, angle)) {
+    report_no_room()
+  }
+
+  if not hand.is_holding { finish_small_move(piece) }
+}
+
+// A key that's held down would otherwise pile up a notice for each repeat.
+action report_no_room() {
+  skip if running
+
+  toasts.show("There's no room to turn it here.", duration: 3s)
+  await sleep(3s)
+}
+
+// An object clicks home only as it comes into range, so that it can be nudged away again.
+fn finish_small_move(before: Piece) {
+  was_in_range = session.home_of(before.id) is some(home) and clicks_into(before.pose, home)
+  if not was_in_range and session.selected_piece is some(piece) {
+    _ = hand.click_home(piece, piece.pose)
+  }
+
+  session.commit_soon()
+}
+
+fn put_back() {
+  id = session.selected else return
+  session.commit()
+  session.rearrange((edit board) => board.remove(id))
+  session.select(none)
+  session.commit()
+}
+
+// The wheel scrolls the page as usual, unless it's over an object that's selected.
+pub fn turn_by_wheel(event: PointerEvent) {
+  if event.ctrl or event.dy == 0.0 or not hand.is_near_selection(event) { return }
+  event.prevent_default()
+  size = (event.dy.abs() / 20.0).ceil().to_int_clamped(1, long_turn)
+  run(:turn(if event.dy < 0.0 { -size } else { size }))
+}

@@ -1,0 +1,94 @@
+import test_tabs { BrowserTab, css, role, wait }
+import ./player {
+  click_table, drag, drag_from_shelf, finish_ada, is_covered, open_studio, point, shelved, verdict,
+}
+
+with test_tabs
+
+fn press_times(tab: BrowserTab, key: Str, times: Int) {
+  for _ in 0..times { tab.press(key) }
+}
+
+test "keys alone pick an object, bring it near enough to click into place, and put it back" {
+  tab = open_studio()
+  finish_ada(tab)
+  drag(tab, (217.0, 153.0), (262.0, 153.0))
+  tab.press("escape")
+  tab.press_in(role(:button, "goblet, on the table"), "enter")
+  press_times(tab, "shift+left", 3)
+  expect verdict(tab) != "The gap is closed."
+  tab.press("shift+left")
+  expect verdict(tab) == "The gap is closed."
+  tab.press("delete")
+  expect shelved(tab) == ["goblet"]
+}
+
+test "a nudge opens a crack, without the object clicking straight back" {
+  tab = open_studio()
+  finish_ada(tab)
+  click_table(tab, 217.0, 120.0)
+  expect verdict(tab) == "The gap is closed."
+  press_times(tab, "right", 4)
+  expect verdict(tab).starts_with("The gap leaks between the goblet and the ")
+
+  // The four nudges are one step.
+  wait(1s)
+  tab.press("ctrl+z")
+  expect verdict(tab) == "The gap is closed."
+}
+
+test "a key that's held goes on nudging" {
+  tab = open_studio()
+  drag_from_shelf(tab, "goblet", 240.0, 160.0)
+  expect not is_covered(tab, 240.0, 100.0)
+  tab.key_down("up")
+  for _ in 0..9 { tab.key_repeat("up") }
+  tab.key_up("up")
+  expect is_covered(tab, 240.0, 100.0)
+}
+
+test "the buttons and the wheel turn the selected object clockwise and back" {
+  tab = open_studio()
+  expect tab.is_disabled("Turn right")
+  drag_from_shelf(tab, "goblet", 250.0, 200.0)
+  tab.click("Turn right")
+  expect is_covered(tab, 275.0, 152.0) and not is_covered(tab, 225.0, 152.0)
+  tab.click("Turn left")
+  tab.click("Turn left")
+  expect is_covered(tab, 225.0, 152.0) and not is_covered(tab, 275.0, 152.0)
+
+  // The wheel turns over the middle of the table.
+  drag(tab, (250.0, 200.0), (150.0, 150.0))
+  expect not is_covered(tab, 175.0, 102.0)
+  for _ in 0..2 { tab.scroll_by(css("#stage"), 0.0, 300.0) }
+  expect is_covered(tab, 175.0, 102.0)
+}
+
+test "putting back, starting over, undoing and redoing" {
+  tab = open_studio()
+  expect tab.is_disabled("Undo") and tab.is_disabled("Redo")
+  click_table(tab, 96.0, 200.0)
+  tab.click("Put back")
+  expect shelved(tab) == ["vase", "goblet", "teapot"]
+  tab.click("Start over")
+  expect shelved(tab) == ["goblet", "teapot"]
+  tab.click("Undo")
+  expect shelved(tab) == ["vase", "goblet", "teapot"]
+  tab.click("Undo")
+  expect shelved(tab) == ["goblet", "teapot"] and tab.is_disabled("Undo")
+  tab.click("Redo")
+  expect shelved(tab) == ["vase", "goblet", "teapot"]
+}
+
+test "Escape or Undo in the middle of a drag takes back just that drag" {
+  tab = open_studio()
+  drag_from_shelf(tab, "goblet", 240.0, 160.0)
+  point(tab, 96.0, 200.0)
+  tab.pointer_down()
+  point(tab, 45.0, 200.0)
+  tab.press(each("escape", "ctrl+z"))
+  point(tab, 40.0, 200.0)
+  tab.pointer_up()
+  expect is_covered(tab, 96.0, 208.0) and not is_covered(tab, 42.0, 208.0)
+  expect shelved(tab) == ["teapot"]
+}
