@@ -6,6 +6,7 @@ import ./moves { Spot, slide, turn_to }
 import ./piece { Piece }
 import ./puzzle { clicks_into }
 import ./session
+import ./snug { pushed_shut }
 
 pub type Order =
   | nudge(across: Int, down: Int)
@@ -15,6 +16,8 @@ pub type Order =
   | undo
   | redo
   | start_over
+  | push_together
+  | hint
 
 pub const long_turn = 15
 
@@ -34,6 +37,8 @@ pub const shortcut_keys: List<Command<Order>> = [
   Command { id: :put_back, label: "Put back", keys: "backspace" },
   Command { id: :put_back, label: "Put back", keys: "delete" },
   Command { id: :let_go, label: "Let go", keys: "escape" },
+  Command { id: :push_together, label: "Push together", keys: "p" },
+  Command { id: :hint, label: "Hint", keys: "h" },
   Command { id: :undo, label: "Undo", keys: "mod+z" },
   Command { id: :redo, label: "Redo", keys: "mod+shift+z" },
 ]
@@ -45,6 +50,8 @@ pub fn can_run(order: Order) -> Bool {
     :undo => session.can_undo
     :redo => session.can_redo
     :start_over => true
+    :push_together => session.verdict is :leaking(_)
+    :hint => session.next_to_hint is not none
   }
 }
 
@@ -60,6 +67,8 @@ pub fn run(order: Order) {
     :undo => if not was_holding { session.step_back() }
     :redo => session.step_forward()
     :start_over => session.start_over()
+    :push_together => push_together()
+    :hint => show_hint()
   }
 }
 
@@ -104,6 +113,23 @@ fn put_back() {
   session.rearrange((edit board) => board.remove(id))
   session.select(none)
   session.commit()
+}
+
+fn push_together() {
+  session.commit()
+  shut = pushed_shut(session.tabletop.board, session.tabletop.eye) else {
+    toasts.show("The leak is too wide to push shut. Bring the objects nearer, or add another.")
+    return
+  }
+
+  session.rearrange((edit board) => { board = copy shut })
+  session.commit()
+}
+
+fn show_hint() {
+  id = session.next_to_hint else return
+  session.hint_at(id)
+  toasts.show("The gold outline is a place for the {session.tabletop.name_of(id)}.")
 }
 
 // The wheel scrolls the page as usual, unless it's over an object that's selected.

@@ -1,6 +1,7 @@
 import test_tabs { BrowserTab, css, role, wait }
 import ./player {
-  click_table, drag, drag_from_shelf, finish_ada, is_covered, open_studio, point, shelved, verdict,
+  click_table, color_on, drag, drag_from_shelf, finish_ada, is_covered, open_studio, point, shelved,
+  verdict,
 }
 
 with test_tabs
@@ -91,4 +92,35 @@ test "Escape or Undo in the middle of a drag takes back just that drag" {
   tab.pointer_up()
   expect is_covered(tab, 96.0, 208.0) and not is_covered(tab, 42.0, 208.0)
   expect shelved(tab) == ["teapot"]
+}
+
+test "pushing together closes a crack, as a step that can be undone" {
+  tab = open_studio()
+  finish_ada(tab)
+  expect tab.is_disabled("Push together")
+  click_table(tab, 217.0, 120.0)
+  press_times(tab, "right", 6)
+  tab.click("Push together")
+  expect verdict(tab) == "The gap is closed."
+  tab.click("Undo")
+  expect verdict(tab).starts_with("The gap leaks between the goblet and the ")
+}
+
+test "pushing together says when a leak is too wide, and moves nothing" {
+  tab = open_studio()
+  tab.click("Push together")
+  expect tab.has_text(css(".toast"), "The leak is too wide to push shut.")
+  expect tab.is_disabled("Undo")
+}
+
+test "a hint outlines an object's place until it's there, and the next is for another" {
+  tab = open_studio()
+  expect color_on(tab, "#marks", 217.0, 112.0).a == 0
+  tab.click("Hint")
+  expect tab.is_visible("The gold outline is a place for the goblet.")
+  expect color_on(tab, "#marks", 217.0, 112.0).a > 0 and tab.texts(css(".hinted")) == ["goblet"]
+  drag_from_shelf(tab, "goblet", 217.0, 153.0)
+  expect color_on(tab, "#marks", 228.0, 112.0).a == 0 and tab.count(css(".hinted")) == 0
+  tab.click("Hint")
+  expect tab.texts(css(".hinted")) == ["teapot"]
 }

@@ -2,7 +2,7 @@
 import extra/undo
 import ./board { Board }
 import ./piece { ObjectId, Piece, Pose }
-import ./puzzle { opening_layout, solved_layout }
+import ./puzzle { next_hint, opening_layout, solved_layout }
 import ./sitters { Sitter }
 import ./tabletop { Layout, Tabletop }
 import ./verdict { judge }
@@ -26,6 +26,28 @@ pub live can_undo = @history.can_undo() or @tabletop.layout() != @committed
 pub live can_redo = @history.can_redo() and @tabletop.layout() == @committed
 
 live solved = @sitter.map(it => solved_layout(it))
+
+var hinted: ObjectId? = none
+
+pub live next_to_hint = if @solved is some(answer) {
+  next_hint(@tabletop, answer, @selected)
+} else {
+  none
+}
+
+// The hinted object as it would be in its place, until it's there.
+pub live hint = ghost_of(@hinted)
+
+fn ghost_of(hinted: ObjectId?) -> Piece? {
+  id = try hinted
+  home = try home_of(id)
+  if @tabletop.pose_of(id) == home { none } else { Piece.at(id, @tabletop.objects[id], home) }
+}
+
+pub fn hint_at(id: ObjectId) {
+  @hinted = id
+  @selected = id
+}
 
 fn selected_in(board: Board, id: ObjectId?) -> Piece? { copy board.pieces.get(try id) }
 
@@ -57,6 +79,7 @@ pub action commit_soon() {
 
 fn record_step() {
   layout = @tabletop.layout()
+  if @hint is none { @hinted = none }
   if layout == @committed { return }
   @history.record(@committed)
   @committed = layout
@@ -80,5 +103,6 @@ pub fn start_over() {
   commit()
   if @sitter is some(sitter) { @tabletop = Tabletop.from_layout(opening_layout(sitter)) }
   @selected = none
+  @hinted = none
   commit()
 }

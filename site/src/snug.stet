@@ -1,6 +1,7 @@
 // Closes the small cracks between objects, which would be tedious to close by hand.
 import ./board { Board }
-import ./grid { Cell, Region }
+import ./gap { explore, is_sealed }
+import ./grid { Cell }
 import ./moves { Spot, Stencil, spots_around }
 import ./nearness { Nearness }
 import ./piece { ObjectId, Piece, Pose }
@@ -11,8 +12,8 @@ import ./vector { Vector, middle_of }
 const cling_reach = 5
 const push_reach = 18
 
-// Pushing gives up after this many rounds.
-pub const most_rounds = 40
+const most_rounds = 40
+const most_drift = 16.0
 
 data Lean { toward: Vector, strength: F64 }
 
@@ -21,9 +22,33 @@ pub fn cling(edit board: Board, id: ObjectId) {
   for _ in 0..3 { tighten(edit board, id, cling_reach, none) }
 }
 
+// Pushes the objects together until the gap around the eye is closed. It's none if that can't be
+// done without carrying some object far from where the player put it.
+pub fn pushed_shut(board: Board, eye: Cell) -> Board? {
+  claim if result is some(shut) {
+    any gap: List<Cell> { is_sealed(gap, shut.walls()) and gap.has(eye) }
+  }
+
+  var pushed = copy board
+  for round in 0..most_rounds {
+    push_round(edit pushed, eye, round)
+    if has_drifted(board, pushed) { return none }
+    if explore(pushed.walls(), eye) is :enclosed(_) { return pushed }
+  }
+
+  none
+}
+
+fn has_drifted(before: Board, after: Board) -> Bool {
+  after.pieces.any((id, piece) => {
+    before.pieces.get(id) is some(was)
+      and (piece.pose.center() - was.pose.center()).length() > most_drift
+  })
+}
+
 // Each object takes one small step. They lean toward the eye, harder in each round, so a ring that
 // has stuck with a crack in it shrinks until that shuts.
-pub fn push_round(edit board: Board, eye: Cell, round: Int) {
+fn push_round(edit board: Board, eye: Cell, round: Int) {
   for id in board.pieces.keys().sorted() {
     tighten(edit board, id, push_reach, Lean {
       toward: middle_of(eye),

@@ -40,16 +40,18 @@ fn roughly(sitter: Sitter, seed: Int) -> Board {
 
 // The score once the ring has shut, if it does.
 fn push_until_shut(sitter: Sitter, seed: Int) -> Int? {
-  var board = roughly(sitter, seed)
-  for round in 0..most_rounds {
-    push_round(edit board, sitter.eye(), round)
-    if judge(board, sitter.eye(), sitter.target()) is :enclosed(_, score) { return try score }
-  }
-
-  none
+  board = try pushed_shut(roughly(sitter, seed), sitter.eye())
+  if judge(board, sitter.eye(), sitter.target()) is :enclosed(_, score) { try score } else { none }
 }
 
 test "pushing shuts a rough ring, and leaves it a fair likeness" {
   set_time_limit(120s)
-  expect push_until_shut(each(Sitter.all), 1) is some(score) and score >= 80
+  expect push_until_shut(each(Sitter.all), each(1, 4)) is some(score) and score >= 85
+}
+
+test "pushing doesn't crush a ring that has an object missing" {
+  sitter = each(Sitter.ada, Sitter.senator)
+  var board = Tabletop.from_layout(solved_layout(sitter)).board
+  board.remove(0)
+  expect pushed_shut(board, sitter.eye()) is none
 }

@@ -2,9 +2,10 @@
 import browser
 import ../grid { Cell }
 import ../leak { Leak }
+import ../objects/shape { Shape }
 import ../piece { Piece }
 import ../vector { heading, middle_of, xy }
-import ./strokes { Pen, circle, fill, line_through, stroke }
+import ./strokes { Pen, circle, fill, line_through, polygon, polygons, stroke }
 
 const leak_color = "#ff9d5c"
 const chalk = "#dfe6ff"
@@ -53,4 +54,15 @@ pub fn paint_knob(pen: Pen, piece: Piece, pixel: F64) {
   arrowhead = [tip + xy(0.4, -4.6) * pixel, tip, tip + xy(-4.6, 0.4) * pixel]
   stroke(pen, line_through(arc), "#161c33", 1.8 * pixel)
   stroke(pen, line_through(arrowhead), "#161c33", 1.8 * pixel)
+}
+
+pub fn paint_hint(pen: Pen, shape: Shape) {
+  // Rubbing out the parts afterward leaves just the line around them all.
+  path = polygons(shape.outlines())
+  stroke(pen, path, "#f2cd78", 1.6)
+  pen.save()
+  pen.global_composite_operation = :destination_out
+  for part in shape.parts { fill(pen, polygon(part.outline), "black") }
+  pen.restore()
+  for part in shape.parts { fill(pen, polygon(part.outline), "rgb(242 205 120 / 0.14)") }
 }

@@ -63,3 +63,13 @@ hgroup p {
 .verdict.closed {
   color: var(--closed);
 }
+
+.actions {
+  display: flex;
+  flex-wrap: wrap;
+  gap: 0.5rem;
+}
+
+.actions button {
+  flex: 1 1 auto;
+}

@@ -1,5 +1,6 @@
 // The card beside the table, which says who's sitting and how the gap stands.
 import icons { Icon }
+import ../commands { can_run, run }
 import ../likeness { Percent, star_marks, stars_for }
 import ../session
 import ../words { describe }
@@ -13,6 +14,19 @@ pub view Report() {
     <p class="verdict" class.closed={session.verdict is :enclosed(_, _)} role="status">
       {describe(session.verdict, session.tabletop)}
     </p>
+    <div class="actions">
+      <button
+        data-tip="Closes small cracks"
+        data-tip-keys="P"
+        disabled={not can_run(:push_together)}
+        on.click={run(:push_together)}
+      >
+        <Icon name={icons.shrink}/>"Push together"
+      </button>
+      <button disabled={not can_run(:hint)} on.click={run(:hint)}>
+        <Icon name={icons.lightbulb}/>"Hint"
+      </button>
+    </div>
   </section>
 }
 

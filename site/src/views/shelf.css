@@ -50,6 +50,12 @@ button[aria-pressed="true"] {
   color: var(--ivory);
 }
 
+button.hinted {
+  border-color: var(--gold);
+  box-shadow: 0 0 0 1px var(--gold);
+  color: var(--gold);
+}
+
 canvas {
   width: 100%;
   aspect-ratio: 1;

@@ -5,7 +5,7 @@ import ../commands { turn_by_wheel }
 import ../grid { side }
 import ../hand
 import ../paint/cloth { paint_cloth }
-import ../paint/marks { paint_eye_mark, paint_knob, paint_leak }
+import ../paint/marks { paint_eye_mark, paint_hint, paint_knob, paint_leak }
 import ../paint/strokes { fresh_pen }
 import ../session
 
@@ -31,6 +31,7 @@ fn repaint_cloth() {
 fn repaint_marks(seconds: F64) {
   canvas = document.element("canvas#marks")
   pen = fresh_pen(canvas, F64(side)) else return
+  if session.hint is some(ghost) { paint_hint(pen, ghost.shape()) }
   if session.verdict is :leaking(leak) { paint_leak(pen, leak, seconds) }
   paint_eye_mark(pen, session.tabletop.eye)
   if session.selected_piece is some(piece) {
