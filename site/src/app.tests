@@ -1,5 +1,5 @@
-import test_tabs { TestColor, css }
-import ./player { color_on, open_studio, verdict }
+import test_tabs { TestColor, css, wait }
+import ./player { click_table, color_on, finish_ada, is_covered, open_studio, verdict }
 
 with test_tabs
 
@@ -13,4 +13,36 @@ test "the first sitter is begun, and has no score while the gap leaks" {
   expect color_on(tab, "#cloth", 96.0, 208.0) == TestColor { r: 232, g: 131, b: 107, a: 255 }
   expect color_on(tab, "#marks", 260.0, 126.5).r > 240
   expect color_on(tab, "#marks", 260.0, 140.0).a == 0
+}
+
+const skin = TestColor { r: 246, g: 236, b: 214, a: 255 }
+const ink = TestColor { r: 42, g: 28, b: 43, a: 255 }
+
+test "a click on the closed gap lights it and darkens the objects, and another turns them back" {
+  tab = open_studio()
+  finish_ada(tab)
+  expect not is_covered(tab, 140.0, 100.0) and is_covered(tab, 220.0, 120.0)
+  click_table(tab, 140.0, 100.0)
+  wait(2s)
+  expect color_on(tab, "#marks", 140.0, 100.0) == skin
+  expect color_on(tab, "#marks", 220.0, 120.0) == ink
+
+  // The tip of the nose is lit, and the hole in the scissors' handle is another gap, so it isn't.
+  expect color_on(tab, "#marks", 206.0, 150.0) == skin
+  expect color_on(tab, "#marks", 174.0, 218.0).g < 100
+  click_table(tab, 220.0, 120.0)
+  expect color_on(tab, "#marks", 140.0, 100.0).a == 0 and tab.is_enabled("Reverse the colors")
+}
+
+test "the colors can't be reversed while the gap leaks, and Undo turns them back" {
+  tab = open_studio()
+  expect tab.is_disabled("Reverse the colors")
+  click_table(tab, 140.0, 100.0)
+  tab.press("r")
+  expect not tab.is_visible("Back to the objects")
+  finish_ada(tab)
+  tab.press("r")
+  expect tab.is_visible("Back to the objects")
+  tab.click("Undo")
+  expect tab.is_disabled("Reverse the colors") and color_on(tab, "#marks", 140.0, 100.0).a == 0
 }

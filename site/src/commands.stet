@@ -18,6 +18,7 @@ pub type Order =
   | start_over
   | push_together
   | hint
+  | reverse_colors
 
 pub const long_turn = 15
 
@@ -38,6 +39,7 @@ pub const shortcut_keys: List<Command<Order>> = [
   Command { id: :put_back, label: "Put back", keys: "delete" },
   Command { id: :let_go, label: "Let go", keys: "escape" },
   Command { id: :push_together, label: "Push together", keys: "p" },
+  Command { id: :reverse_colors, label: "Reverse the colors", keys: "r" },
   Command { id: :hint, label: "Hint", keys: "h" },
   Command { id: :undo, label: "Undo", keys: "mod+z" },
   Command { id: :redo, label: "Redo", keys: "mod+shift+z" },
@@ -51,6 +53,7 @@ pub fn can_run(order: Order) -> Bool {
     :redo => session.can_redo
     :start_over => true
     :push_together => session.verdict is :leaking(_)
+    :reverse_colors => session.verdict is :enclosed(_, _)
     :hint => session.next_to_hint is not none
   }
 }
@@ -69,6 +72,7 @@ pub fn run(order: Order) {
     :start_over => session.start_over()
     :push_together => push_together()
     :hint => show_hint()
+    :reverse_colors => session.reverse_colors()
   }
 }
 

@@ -3,7 +3,7 @@ import ./grid { Cell, Region, column_of, row_of }
 import ./outline { Outline }
 import ./vector { Vector, xy }
 
-const smoothing_passes = 3
+const smoothing_passes = 4
 
 // One side of a cell, named by the way that you'd walk along it with the cell on your right.
 data Edge { column: Int, row: Int, across: Int = 1, down: Int = 0 }

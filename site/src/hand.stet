@@ -67,8 +67,14 @@ pub fn is_near_selection(event: PointerEvent) -> Bool {
 pub fn press_table(event: PointerEvent) {
   if @is_holding or event.button != 0 { return }
   @has_dragged = false
-  hold = hold_at(touch_of(event)) else return session.select(none)
-  begin(event, hold)
+  touch = touch_of(event)
+  if session.portrait is not none { return session.reverse_colors() }
+  if hold_at(touch) is some(hold) { return begin(event, hold) }
+  if is_in_closed_gap(touch.point) { session.reverse_colors() } else { session.select(none) }
+}
+
+fn is_in_closed_gap(point: Vector) -> Bool {
+  session.verdict is :enclosed(gap, _) and point.cell() is some(cell) and gap.has(cell)
 }
 
 pub fn press_shelf(event: PointerEvent, id: ObjectId) {
@@ -86,7 +92,7 @@ fn begin(event: PointerEvent, hold: Hold) {
 pub fn move(event: PointerEvent) {
   touch = touch_of(event)
   Gesture { pointer, start, hold } = @gesture else {
-    @is_over_object = hold_at(touch) is not none
+    @is_over_object = session.portrait is none and hold_at(touch) is not none
     return
   }
 

@@ -2,6 +2,7 @@
 import extra/undo
 import ./board { Board }
 import ./piece { ObjectId, Piece, Pose }
+import ./portrait { Portrait }
 import ./puzzle { next_hint, opening_layout, solved_layout }
 import ./sitters { Sitter }
 import ./tabletop { Layout, Tabletop }
@@ -14,6 +15,9 @@ pub var tabletop = Tabletop.from_layout(opening_layout(:ada))
 live target = @sitter.map(it => it.target())
 pub live verdict = judge(@tabletop.board, @tabletop.eye, @target)
 pub live score = if @verdict is :enclosed(_, score) { score } else { none }
+
+// This is the face while the colors are reversed. Any change to the table turns them back.
+pub var portrait: Portrait? = none
 
 pub var selected: ObjectId? = none
 pub live selected_piece = selected_in(@tabletop.board, @selected)
@@ -46,7 +50,7 @@ fn ghost_of(hinted: ObjectId?) -> Piece? {
 
 pub fn hint_at(id: ObjectId) {
   @hinted = id
-  @selected = id
+  select(id)
 }
 
 fn selected_in(board: Board, id: ObjectId?) -> Piece? { copy board.pieces.get(try id) }
@@ -54,13 +58,17 @@ fn selected_in(board: Board, id: ObjectId?) -> Piece? { copy board.pieces.get(tr
 // Where an object belongs in the answer.
 pub fn home_of(id: ObjectId) -> Pose? { (try @solved).entries[id].pose }
 
-pub fn select(id: ObjectId?) { @selected = id }
+pub fn select(id: ObjectId?) {
+  @selected = id
+  @portrait = none
+}
 
 // The change can be taken back by `revert`, until `commit` makes it a step to undo.
 pub fn rearrange<R: Owned>(change: fn(edit Board) -> R) -> R {
   var board = copy @tabletop.board
   outcome = change(edit board)
   @tabletop.board = board
+  @portrait = none
   outcome
 }
 
@@ -85,7 +93,12 @@ fn record_step() {
   @committed = layout
 }
 
-pub fn revert() { @tabletop = Tabletop.from_layout(@committed) }
+pub fn revert() { lay_out(@committed) }
+
+fn lay_out(layout: Layout) {
+  @tabletop = Tabletop.from_layout(layout)
+  @portrait = none
+}
 
 pub fn step_back() {
   commit()
@@ -101,8 +114,15 @@ pub fn step_forward() {
 
 pub fn start_over() {
   commit()
-  if @sitter is some(sitter) { @tabletop = Tabletop.from_layout(opening_layout(sitter)) }
+  if @sitter is some(sitter) { lay_out(opening_layout(sitter)) }
   @selected = none
   @hinted = none
   commit()
+}
+
+// Reverses the colors if the gap is closed, or else turns them back.
+pub fn reverse_colors() {
+  commit()
+  @portrait = if @portrait is none { Portrait.of(@tabletop) } else { none }
+  @selected = none
 }

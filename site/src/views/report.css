@@ -73,3 +73,7 @@ hgroup p {
 .actions button {
   flex: 1 1 auto;
 }
+
+.actions .whole {
+  flex-basis: 100%;
+}

@@ -16,6 +16,15 @@ pub view Report() {
     </p>
     <div class="actions">
       <button
+        class="whole"
+        class.primary={session.portrait is none}
+        disabled={not can_run(:reverse_colors)}
+        on.click={run(:reverse_colors)}
+      >
+        <Icon name={icons.contrast}/>
+        if session.portrait is none { "Reverse the colors" } else { "Back to the objects" }
+      </button>
+      <button
         data-tip="Closes small cracks"
         data-tip-keys="P"
         disabled={not can_run(:push_together)}

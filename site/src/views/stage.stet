@@ -6,6 +6,7 @@ import ../grid { side }
 import ../hand
 import ../paint/cloth { paint_cloth }
 import ../paint/marks { paint_eye_mark, paint_hint, paint_knob, paint_leak }
+import ../paint/reversal { Reversal, paint_portrait }
 import ../paint/strokes { fresh_pen }
 import ../session
 
@@ -16,8 +17,7 @@ fn follow_size(element: HTMLElement) {
 }
 
 fn repaint_cloth() {
-  canvas = document.element("canvas#cloth")
-  pen = fresh_pen(canvas, F64(side)) else return
+  pen = fresh_pen(document.element("canvas#cloth"), F64(side)) else return
   gap = if session.verdict is :enclosed(cells, _) { cells[..] } else { [] }
   paint_cloth(
     pen,
@@ -28,11 +28,18 @@ fn repaint_cloth() {
   )
 }
 
-fn repaint_marks(seconds: F64) {
-  canvas = document.element("canvas#marks")
-  pen = fresh_pen(canvas, F64(side)) else return
+// `seconds` is the time since the colors were last reversed, either way.
+fn repaint_marks(seconds: F64, is_calm: Bool) {
+  pen = fresh_pen(document.element("canvas#marks"), F64(side)) else return
+  if session.portrait is some(portrait) {
+    return paint_portrait(pen, portrait, if is_calm { Reversal {} } else { Reversal.at(seconds) })
+  }
+
   if session.hint is some(ghost) { paint_hint(pen, ghost.shape()) }
-  if session.verdict is :leaking(leak) { paint_leak(pen, leak, seconds) }
+  if session.verdict is :leaking(leak) {
+    paint_leak(pen, leak, if is_calm { 0.0 } else { seconds })
+  }
+
   paint_eye_mark(pen, session.tabletop.eye)
   if session.selected_piece is some(piece) {
     paint_knob(pen, piece, F64(side) / F64(max(@width, 1)))
@@ -48,10 +55,12 @@ pub view Stage() {
   }
 
   task animate_marks {
+    restart on session.portrait is none
+
+    is_calm = Window.matches_media("(prefers-reduced-motion: reduce)")
+    start = await Window.next_frame()
     loop {
-      now = await Window.next_frame()
-      is_calm = Window.matches_media("(prefers-reduced-motion: reduce)")
-      repaint_marks(if is_calm { 0.0 } else { now / 1000.0 })
+      repaint_marks((await Window.next_frame() - start) / 1000.0, is_calm)
     }
   }
 

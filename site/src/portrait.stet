@@ -1,0 +1,43 @@
+// A closed gap, seen as a face.
+import ./contour { contours }
+import ./gap { explore }
+import ./grid { Cell, Region, column_of, row_of }
+import ./outline { Outline }
+import ./tabletop { Tabletop }
+import ./vector { Vector, middle_of, xy }
+
+// A head of this many cells gets its features at full size.
+const usual_area = 15_000.0
+
+pub data Portrait {
+  face: List<Outline>,
+  objects: List<Outline>,
+  eye: Vector,
+  faces_left: Bool,
+  scale: F64,
+}
+
+// This is none unless the gap around the eye is closed.
+pub fn Portrait.of(tabletop: Tabletop) -> Portrait? {
+  :enclosed(gap) = explore(tabletop.board.walls(), tabletop.eye) else return none
+  region = Region.of(gap)
+  Portrait {
+    face: contours(gap),
+    objects: tabletop.board.pieces.values().flat_map(piece => piece.shape().outlines()),
+    eye: middle_of(tabletop.eye),
+    // An eye is nearer to the front of a head than to its back.
+    faces_left: room_beside(tabletop.eye, -1, region) < room_beside(tabletop.eye, 1, region),
+    scale: (F64(gap.size) / usual_area).sqrt().clamp(0.35, 1.1),
+  }
+}
+
+fn room_beside(eye: Cell, direction: Int, gap: Region) -> Int {
+  var steps = 0
+  while gap.has_place(column_of(eye) + steps * direction, row_of(eye)) { steps += 1 }
+  steps
+}
+
+// The place that's this far in front of the eye and below it, on a head of the usual size.
+pub fn Portrait.from_eye(self, forward: F64, down: F64) -> Vector {
+  @eye + xy(if @faces_left { -forward } else { forward }, down) * @scale
+}
