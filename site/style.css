@@ -15,7 +15,7 @@
   --closed: #93dbb0;
 
   /* The table is as large as the window has room for, beside the shelf and the report. */
-  --table-size: clamp(20rem, min(100dvh - 9.75rem, 100vw - 35rem), 62rem);
+  --table-size: clamp(20rem, min(100dvh - 8.5rem, 100vw - 35rem), 62rem);
 }
 
 html,
@@ -24,6 +24,15 @@ body {
 }
 
 .app {
+  --background: #0e1222;
+  --popover: #1e2642;
+  --card: #171d33;
+  --muted: #1e2642;
+  --secondary: #283254;
+  --accent: #323e66;
+  --border: #2b3454;
+  --muted-foreground: #a3adcc;
+
   width: fit-content;
   margin: 0 auto;
   padding: 0 1rem 0.75rem;

@@ -4,6 +4,7 @@ import widgets/tooltips
 import ./commands { can_run, run, shortcut_keys }
 import ./views/report { Report }
 import ./views/shelf { Shelf }
+import ./views/sitter_picker { SitterPicker }
 import ./views/stage { Stage }
 import ./views/tools { Tools }
 
@@ -28,6 +29,7 @@ view Page() {
       <Tools/>
       <Shelf/>
       <Report/>
+      <SitterPicker/>
     </main>
     <toasts.ToastList/>
     <tooltips.Tooltips/>

@@ -6,6 +6,7 @@ import ./moves { Spot, slide, turn_to }
 import ./piece { Piece }
 import ./puzzle { clicks_into }
 import ./session
+import ./sitters { Sitter }
 import ./snug { pushed_shut }
 
 pub type Order =
@@ -142,4 +143,9 @@ pub fn turn_by_wheel(event: PointerEvent) {
   event.prevent_default()
   size = (event.dy.abs() / 20.0).ceil().to_int_clamped(1, long_turn)
   run(:turn(if event.dy < 0.0 { -size } else { size }))
+}
+
+pub fn choose_sitter(sitter: Sitter) {
+  hand.let_go()
+  if session.sitter != sitter { session.sit(sitter) }
 }

@@ -1,16 +1,21 @@
 // What's being played, and how it stands.
+import storage
 import extra/undo
 import ./board { Board }
 import ./piece { ObjectId, Piece, Pose }
 import ./portrait { Portrait }
+import ./progress { Progress }
 import ./puzzle { next_hint, opening_layout, solved_layout }
 import ./sitters { Sitter }
 import ./tabletop { Layout, Tabletop }
 import ./verdict { judge }
 
+live saved = storage.slot("progress", Progress {})
+pub live progress = @saved.value
+
 // This is none in free mode.
-pub var sitter: Sitter? = Sitter.ada
-pub var tabletop = Tabletop.from_layout(opening_layout(:ada))
+pub var sitter: Sitter? = @progress.latest
+pub var tabletop = Tabletop.from_layout(@progress.layout_for(@progress.latest))
 
 live target = @sitter.map(it => it.target())
 pub live verdict = judge(@tabletop.board, @tabletop.eye, @target)
@@ -23,7 +28,7 @@ pub var selected: ObjectId? = none
 pub live selected_piece = selected_in(@tabletop.board, @selected)
 
 // The layout after the last whole step. A gesture that's under way has moved on from this.
-var committed = opening_layout(:ada)
+var committed = @tabletop.layout()
 var history = undo.History<Layout>.new()
 
 pub live can_undo = @history.can_undo() or @tabletop.layout() != @committed
@@ -91,6 +96,12 @@ fn record_step() {
   if layout == @committed { return }
   @history.record(@committed)
   @committed = layout
+  save()
+}
+
+fn save() {
+  (sitter_now, layout, score_now) = (@sitter else return, copy @committed, @score)
+  @saved.change(it => it.record(sitter_now, layout, score_now))
 }
 
 pub fn revert() { lay_out(@committed) }
@@ -104,12 +115,14 @@ pub fn step_back() {
   commit()
   @history.undo(edit @committed)
   revert()
+  save()
 }
 
 pub fn step_forward() {
   commit()
   @history.redo(edit @committed)
   revert()
+  save()
 }
 
 pub fn start_over() {
@@ -125,4 +138,19 @@ pub fn reverse_colors() {
   commit()
   @portrait = if @portrait is none { Portrait.of(@tabletop) } else { none }
   @selected = none
+}
+
+pub fn sit(chosen: Sitter) {
+  commit()
+  @sitter = chosen
+  @saved.change(it => it.latest = chosen)
+  begin_with(@progress.layout_for(chosen))
+}
+
+fn begin_with(layout: Layout) {
+  lay_out(layout)
+  @committed = @tabletop.layout()
+  @history.clear()
+  @selected = none
+  @hinted = none
 }

@@ -123,6 +123,8 @@ fn Sitter.turned_to_face(self, point: Vector) -> Vector {
   if @faces_left { xy(F64(side) - point.x, point.y) } else { point }
 }
 
+pub fn Sitter.next(self) -> Sitter? { try Sitter.all.get(Int(self) + 1) }
+
 pub fn Sitter.profile(self) -> Outline {
   back = hair_and_neck(self).flat_map(curve => smooth(curve.map(((x, y)) => xy(x, y))))
   (face(features_of(self)) + back).map(point => @turned_to_face(point))

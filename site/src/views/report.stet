@@ -1,6 +1,6 @@
 // The card beside the table, which says who's sitting and how the gap stands.
 import icons { Icon }
-import ../commands { can_run, run }
+import ../commands { can_run, choose_sitter, run }
 import ../likeness { Percent, star_marks, stars_for }
 import ../session
 import ../words { describe }
@@ -14,29 +14,47 @@ pub view Report() {
     <p class="verdict" class.closed={session.verdict is :enclosed(_, _)} role="status">
       {describe(session.verdict, session.tabletop)}
     </p>
-    <div class="actions">
-      <button
-        class="whole"
-        class.primary={session.portrait is none}
-        disabled={not can_run(:reverse_colors)}
-        on.click={run(:reverse_colors)}
-      >
-        <Icon name={icons.contrast}/>
-        if session.portrait is none { "Reverse the colors" } else { "Back to the objects" }
-      </button>
-      <button
-        data-tip="Closes small cracks"
-        data-tip-keys="P"
-        disabled={not can_run(:push_together)}
-        on.click={run(:push_together)}
-      >
-        <Icon name={icons.shrink}/>"Push together"
-      </button>
-      <button disabled={not can_run(:hint)} on.click={run(:hint)}>
-        <Icon name={icons.lightbulb}/>"Hint"
-      </button>
-    </div>
+    <Actions/>
   </section>
+}
+
+view Actions() {
+  <div class="actions">
+    <button
+      class="whole"
+      class.primary={session.portrait is none}
+      disabled={not can_run(:reverse_colors)}
+      on.click={run(:reverse_colors)}
+    >
+      <Icon name={icons.contrast}/>
+      if session.portrait is none { "Reverse the colors" } else { "Back to the objects" }
+    </button>
+    if session.portrait is none { <Aids/> } else { <Onward/> }
+  </div>
+}
+
+view Aids() {
+  <button
+    data-tip="Closes small cracks"
+    data-tip-keys="P"
+    disabled={not can_run(:push_together)}
+    on.click={run(:push_together)}
+  >
+    <Icon name={icons.shrink}/>"Push together"
+  </button>
+  if session.sitter is not none {
+    <button disabled={not can_run(:hint)} on.click={run(:hint)}>
+      <Icon name={icons.lightbulb}/>"Hint"
+    </button>
+  }
+}
+
+view Onward() {
+  if session.sitter is some(sitter) and sitter.next() is some(next) {
+    <button class="primary" on.click={choose_sitter(next)}>
+      "Next sitter"<Icon name={icons.arrow_right}/>
+    </button>
+  }
 }
 
 view Likeness(score: Percent?) {

@@ -1,0 +1,41 @@
+// What's kept from one visit to the next: each table as it was left, and each sitter's best score.
+import json { Json }
+import ./likeness { Percent }
+import ./puzzle { opening_layout }
+import ./sitters { Sitter }
+import ./tabletop { Layout }
+
+// The keys are the sitters' names.
+pub data Progress {
+  latest: Sitter = :ada,
+  layouts: Map<Text, Layout> = Map(),
+  best_scores: Map<Text, Percent> = Map(),
+}
+
+Progress is Json
+
+pub fn Progress.best_for(self, sitter: Sitter) -> Percent? { try @best_scores.get(sitter.name) }
+
+pub fn Progress.record(edit self, sitter: Sitter, layout: Layout, score: Percent?) {
+  // Taking a face apart never costs the player a score, and only a real score is ever recorded.
+  claim every name, best in old @best_scores { @best_scores.get(name) is some(now) and now >= best }
+  claim every name, best in @best_scores {
+    (old @best_scores).get(name) == best or (name == sitter.name and score == best)
+  }
+
+  claim if score is some(percent) {
+    @best_scores.get(sitter.name) is some(best) and best >= percent
+  }
+
+  @layouts[sitter.name] = layout
+  if score is some(percent) {
+    @best_scores[sitter.name] = max(percent, @best_for(sitter) else 0)
+  }
+}
+
+// A layout is dropped if it's for other objects than the sitter has, as after an update.
+pub fn Progress.layout_for(self, sitter: Sitter) -> Layout {
+  opening = opening_layout(sitter)
+  saved = @layouts.get(sitter.name) else return opening
+  if saved.designs() == opening.designs() and saved.eye == opening.eye { saved } else { opening }
+}
