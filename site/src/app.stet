@@ -1,7 +1,9 @@
 import widgets/shortcuts
+import widgets/tabs
 import widgets/toasts
 import widgets/tooltips
 import ./commands { can_run, run, shortcut_keys }
+import ./rooms { Room }
 import ./views/report { Report }
 import ./views/shelf { Shelf }
 import ./views/sitter_picker { SitterPicker }
@@ -18,20 +20,39 @@ fn press_key(event: KeyEvent) {
 
 view Page() {
   <div class="app dark" on.keydown={press_key(event)}>
-    <header>
-      <hgroup>
-        <h1>"The Face Between Things"</h1>
-        <p>"Push objects together until the gap between them is somebody."</p>
-      </hgroup>
-    </header>
-    <main class="studio">
-      <Stage/>
-      <Tools/>
-      <Shelf/>
-      <Report/>
-      <SitterPicker/>
+    <Header/>
+    <main>
+      <tabs.Panel id="rooms"><Studio/></tabs.Panel>
     </main>
     <toasts.ToastList/>
     <tooltips.Tooltips/>
+  </div>
+}
+
+view Header() {
+  <header>
+    <hgroup>
+      <h1>"The Face Between Things"</h1>
+      <p>"Push objects together until the gap between them is somebody."</p>
+    </hgroup>
+    <tabs.Tabs
+      id="rooms"
+      aria-label="Modes"
+      items={Room.all}
+      selected={rooms.room}
+      on.select={rooms.enter(value)}
+    >
+      view label(room) { {room.title} }
+    </tabs.Tabs>
+  </header>
+}
+
+view Studio() {
+  <div class="studio">
+    <Shelf/>
+    <Stage/>
+    <Tools/>
+    <Report/>
+    if rooms.room == :sitters { <SitterPicker/> }
   </div>
 }

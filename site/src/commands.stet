@@ -1,10 +1,11 @@
 // What the buttons and the keys do.
 import widgets/shortcuts { Command }
 import widgets/toasts
+import ./grid { column_of, row_of }
 import ./hand
 import ./moves { Spot, slide, turn_to }
 import ./piece { Piece }
-import ./puzzle { clicks_into }
+import ./puzzle { clicks_into, opening_layout, restocked }
 import ./session
 import ./sitters { Sitter }
 import ./snug { pushed_shut }
@@ -17,6 +18,7 @@ pub type Order =
   | undo
   | redo
   | start_over
+  | restock
   | push_together
   | hint
   | reverse_colors
@@ -48,11 +50,13 @@ pub const shortcut_keys: List<Command<Order>> = [
 
 pub fn can_run(order: Order) -> Bool {
   match order {
-    :nudge(_, _) | :turn(_) | :put_back => session.selected_piece is not none
+    :nudge(_, _) => session.selected_piece is not none or session.sitter is none
+    :turn(_) | :put_back => session.selected_piece is not none
     :let_go => hand.is_holding or session.selected is not none
     :undo => session.can_undo
     :redo => session.can_redo
     :start_over => true
+    :restock => session.sitter is none
     :push_together => session.verdict is :leaking(_)
     :reverse_colors => session.verdict is :enclosed(_, _)
     :hint => session.next_to_hint is not none
@@ -70,7 +74,8 @@ pub fn run(order: Order) {
     :let_go => session.select(none)
     :undo => if not was_holding { session.step_back() }
     :redo => session.step_forward()
-    :start_over => session.start_over()
+    :start_over => start_over()
+    :restock => session.change_to(restocked(session.tabletop.layout(), Random.below(1_000_000_000)))
     :push_together => push_together()
     :hint => show_hint()
     :reverse_colors => session.reverse_colors()
@@ -78,10 +83,16 @@ pub fn run(order: Order) {
 }
 
 fn nudge(across: Int, down: Int) {
-  piece = copy session.selected_piece else return
+  piece = copy session.selected_piece else return nudge_eye(across, down)
   goal = Spot { x: piece.pose.x + across, y: piece.pose.y + down }
   session.rearrange((edit board) => slide(edit board, piece.id, goal))
   finish_small_move(piece)
+}
+
+fn nudge_eye(across: Int, down: Int) {
+  eye = session.tabletop.eye
+  session.move_eye(Spot { x: column_of(eye) + across, y: row_of(eye) + down })
+  session.commit_soon()
 }
 
 fn turn(degrees: Int) {
@@ -118,6 +129,13 @@ fn put_back() {
   session.rearrange((edit board) => board.remove(id))
   session.select(none)
   session.commit()
+}
+
+fn start_over() {
+  session.change_to(match session.sitter {
+    some(sitter) => opening_layout(sitter)
+    none => session.tabletop.layout().cleared()
+  })
 }
 
 fn push_together() {

@@ -7,7 +7,7 @@ import ./piece { Degrees, ObjectId, Piece, Pose }
 import ./puzzle { clicks_into }
 import ./session
 import ./snug { cling }
-import ./vector { Vector, xy }
+import ./vector { Vector, middle_of, xy }
 
 // These are in pixels. A press that wanders less than the first is a click.
 const click_wander = 3.0
@@ -17,6 +17,7 @@ const finger_reach = 16.0
 
 // An object goes back on the shelf when the pointer is this many cells off the table.
 const table_margin = 9.0
+const eye_radius = 5.0
 
 // Objects that are clicked on the shelf go to the corner that's nearest to it.
 const landing_spot = Spot { x: 40, y: 245 }
@@ -25,6 +26,7 @@ const landing_spot = Spot { x: 40, y: 245 }
 type Hold =
   | sliding(id: ObjectId, offset: Vector, angle: Degrees)
   | turning(id: ObjectId, offset: F64, pivot: Pose)
+  | eye
 
 data Gesture { pointer: Int, start: Vector, hold: Hold }
 
@@ -51,6 +53,9 @@ fn hold_at(touch: Touch) -> Hold? {
     bearing = (touch.point - piece.pose.center()).degrees()
     return :turning(piece.id, F64(piece.pose.angle) - bearing, piece.pose)
   }
+
+  is_on_eye = (middle_of(session.tabletop.eye) - touch.point).length() < eye_radius + touch.reach
+  if is_on_eye and session.sitter is none { return :eye }
 
   id = try session.tabletop.board.object_near(touch.point, touch.reach)
   pose = try session.tabletop.pose_of(id)
@@ -86,6 +91,7 @@ pub fn press_shelf(event: PointerEvent, id: ObjectId) {
 fn begin(event: PointerEvent, hold: Hold) {
   session.commit()
   if hold is :sliding(id, _, _) { session.select(id) }
+  if hold is :eye { session.select(none) }
   @gesture = Gesture { pointer: event.id, start: touch_of(event).point, hold }
 }
 
@@ -100,6 +106,7 @@ pub fn move(event: PointerEvent) {
   if not @has_dragged and (touch.point - start).length() < click_wander * touch.pixel { return }
   match hold {
     :sliding(id, offset, angle) => carry(id, touch.point, offset, angle)
+    :eye => session.move_eye(Spot.near(touch.point))
     :turning(id, offset, pivot) => {
       degrees = (touch.point - pivot.center()).degrees() + offset
       angle = degrees.round().to_int_clamped(-720, 720).floor_mod(360)

@@ -1,5 +1,7 @@
 // Helpers for page tests. Places on the table are in cells.
+import json
 import test_tabs { BrowserTab, TestColor, css, open_blank_tab, role, wait }
+import ./tabletop { Layout }
 
 pub fn open_studio() -> BrowserTab {
   tab = open_blank_tab()
@@ -57,4 +59,12 @@ pub fn finish_ada(tab: BrowserTab) {
 pub fn is_covered(tab: BrowserTab, x: F64, y: F64) -> Bool {
   color = color_on(tab, "#cloth", x, y)
   color.r + color.g + color.b > 260
+}
+
+// Opens free mode on a table that was left with this layout.
+pub fn open_free_mode(layout: Layout) -> BrowserTab {
+  tab = open_studio()
+  tab.store(:local, "free-table", json.encode(layout))
+  tab.click("Free mode")
+  tab
 }

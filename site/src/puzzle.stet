@@ -61,6 +61,17 @@ pub fn free_layout(seed: Int) -> Layout {
   Layout { entries, eye: cell_at(165, 135) else panic("the eye is off the table") }
 }
 
+// Keeps what's on the table, and has a new object of every other kind on the shelf.
+pub fn restocked(layout: Layout, seed: Int) -> Layout {
+  entries = free_layout(seed).entries.map(fresh => {
+    kept =
+      layout.entries.first_where(it => it.pose is not none and it.design.kind == fresh.design.kind)
+    copy kept else fresh
+  })
+
+  Layout { entries, eye: layout.eye }
+}
+
 pub fn clicks_into(pose: Pose, home: Pose) -> Bool {
   (pose.center() - home.center()).length() <= click_distance
     and turn_between(pose.angle, home.angle).abs() <= click_degrees

@@ -2,16 +2,19 @@
 import storage
 import extra/undo
 import ./board { Board }
+import ./grid { cell_at }
+import ./moves { Spot }
 import ./piece { ObjectId, Piece, Pose }
 import ./portrait { Portrait }
 import ./progress { Progress }
-import ./puzzle { next_hint, opening_layout, solved_layout }
+import ./puzzle { free_layout, next_hint, solved_layout }
 import ./sitters { Sitter }
 import ./tabletop { Layout, Tabletop }
 import ./verdict { judge }
 
 live saved = storage.slot("progress", Progress {})
 pub live progress = @saved.value
+live free_table = storage.slot("free-table", free_layout(1))
 
 // This is none in free mode.
 pub var sitter: Sitter? = @progress.latest
@@ -77,6 +80,13 @@ pub fn rearrange<R: Owned>(change: fn(edit Board) -> R) -> R {
   outcome
 }
 
+// A sitter's eye stays where it is.
+pub fn move_eye(spot: Spot) {
+  if @sitter is not none { return }
+  @tabletop.eye = cell_at(spot.x, spot.y) else return
+  @portrait = none
+}
+
 pub fn commit() {
   commit_soon.stop()
   record_step()
@@ -100,8 +110,11 @@ fn record_step() {
 }
 
 fn save() {
-  (sitter_now, layout, score_now) = (@sitter else return, copy @committed, @score)
-  @saved.change(it => it.record(sitter_now, layout, score_now))
+  (layout, score_now) = (copy @committed, @score)
+  match @sitter {
+    some(playing) => @saved.change(it => it.record(playing, layout, score_now))
+    none => @free_table.set(layout)
+  }
 }
 
 pub fn revert() { lay_out(@committed) }
@@ -125,9 +138,10 @@ pub fn step_forward() {
   save()
 }
 
-pub fn start_over() {
+// Replaces the whole layout, as a step that can be undone.
+pub fn change_to(layout: Layout) {
   commit()
-  if @sitter is some(sitter) { lay_out(opening_layout(sitter)) }
+  lay_out(layout)
   @selected = none
   @hinted = none
   commit()
@@ -145,6 +159,12 @@ pub fn sit(chosen: Sitter) {
   @sitter = chosen
   @saved.change(it => it.latest = chosen)
   begin_with(@progress.layout_for(chosen))
+}
+
+pub fn play_freely() {
+  commit()
+  @sitter = none
+  begin_with(@free_table.value)
 }
 
 fn begin_with(layout: Layout) {

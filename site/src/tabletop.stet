@@ -38,3 +38,7 @@ pub fn Tabletop.layout(self) -> Layout {
 
 pub fn Tabletop.pose_of(self, id: ObjectId) -> Pose? { @board.pieces.get(id)?.pose }
 pub fn Tabletop.name_of(self, id: ObjectId) -> Str { @objects[id].kind.name }
+
+pub fn Layout.cleared(self) -> Layout {
+  Layout { entries: @entries.map(entry => Entry { design: entry.design }), eye: @eye }
+}

@@ -77,3 +77,7 @@ hgroup p {
 .actions .whole {
   flex-basis: 100%;
 }
+
+.advice {
+  color: var(--faint);
+}

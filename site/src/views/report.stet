@@ -10,6 +10,9 @@ pub view Report() {
     if session.sitter is some(sitter) {
       <hgroup><h2>{sitter.title}</h2><p>{sitter.caption}</p></hgroup>
       <Likeness score={session.score}/>
+    } else {
+      <hgroup><h2>"Whoever turns up"</h2><p>"No target, and no score"</p></hgroup>
+      <p class="advice">"Enclose any gap, and drag the eye into it to see who it is."</p>
     }
     <p class="verdict" class.closed={session.verdict is :enclosed(_, _)} role="status">
       {describe(session.verdict, session.tabletop)}

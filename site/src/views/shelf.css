@@ -13,7 +13,7 @@
   gap: 0.375rem;
 }
 
-button {
+.objects button {
   display: grid;
   grid-template-columns: minmax(0, 1fr);
   justify-items: center;
@@ -31,26 +31,26 @@ button {
   user-select: none;
 }
 
-button:hover {
+.objects button:hover {
   background: #283254;
 }
 
-button.on-table {
+.objects button.on-table {
   border-style: dashed;
   background: none;
   cursor: pointer;
 }
 
-button.on-table canvas {
+.objects button.on-table canvas {
   opacity: 0.22;
 }
 
-button[aria-pressed="true"] {
+.objects button[aria-pressed="true"] {
   border: 1px solid var(--ivory);
   color: var(--ivory);
 }
 
-button.hinted {
+.objects button.hinted {
   border-color: var(--gold);
   box-shadow: 0 0 0 1px var(--gold);
   color: var(--gold);
@@ -67,4 +67,9 @@ canvas {
 
 .crowded span {
   display: none;
+}
+
+.restock {
+  width: 100%;
+  margin-top: 0.5rem;
 }

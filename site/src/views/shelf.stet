@@ -1,5 +1,7 @@
 // The objects on offer. Each keeps its place on the shelf while it's on the table.
 import browser
+import icons { Icon }
+import ../commands { run }
 import ../hand
 import ../objects/design { Design }
 import ../paint/objects { paint_thumbnail }
@@ -14,6 +16,11 @@ pub view Shelf() {
         <ShelfObject id={id} design={design}/>
       }
     </div>
+    if session.sitter is none {
+      <button class="ghost restock" data-tip="Keeps those on the table" on.click={run(:restock)}>
+        <Icon name={icons.dices}/>"New objects"
+      </button>
+    }
   </section>
 }
 
