@@ -33,7 +33,8 @@ body {
   --border: #2b3454;
   --muted-foreground: #a3adcc;
 
-  width: fit-content;
+  box-sizing: content-box;
+  max-width: calc(var(--table-size) + 32.5rem);
   margin: 0 auto;
   padding: 0 1rem 0.75rem;
   color: var(--ivory);

@@ -9,10 +9,12 @@ import ./views/shelf { Shelf }
 import ./views/sitter_picker { SitterPicker }
 import ./views/stage { Stage }
 import ./views/tools { Tools }
+import ./views/wall { Wall }
 
 var listener = shortcuts.Listener()
 
 fn press_key(event: KeyEvent) {
+  if rooms.room == :gallery { return }
   if @listener.press(event, shortcut_keys.filter(key => can_run(key.id))) is some(order) {
     run(order)
   }
@@ -22,7 +24,9 @@ view Page() {
   <div class="app dark" on.keydown={press_key(event)}>
     <Header/>
     <main>
-      <tabs.Panel id="rooms"><Studio/></tabs.Panel>
+      <tabs.Panel id="rooms">
+        if rooms.room == :gallery { <Wall/> } else { <Studio/> }
+      </tabs.Panel>
     </main>
     <toasts.ToastList/>
     <tooltips.Tooltips/>
@@ -30,7 +34,8 @@ view Page() {
 }
 
 view Header() {
-  <header>
+  // The arrow keys choose a tab here, and mustn't nudge anything too.
+  <header on.keydown={if event.key.starts_with("Arrow") { event.stop_propagation() }}>
     <hgroup>
       <h1>"The Face Between Things"</h1>
       <p>"Push objects together until the gap between them is somebody."</p>

@@ -50,3 +50,9 @@ test "new objects replace those on the shelf, and leave the table alone" {
   tab.click("Undo")
   expect tab.count(css(".objects button")) == 6
 }
+
+test "choosing a tab by the arrow keys doesn't nudge the eye" {
+  tab = open_studio()
+  tab.press_in(role(:tab, "Sitters"), "right")
+  expect tab.is_visible("Whoever turns up") and tab.is_disabled("Undo")
+}

@@ -70,11 +70,11 @@ hgroup p {
   gap: 0.5rem;
 }
 
-.actions button {
+.actions > :global(button) {
   flex: 1 1 auto;
 }
 
-.actions .whole {
+.actions > button.whole {
   flex-basis: 100%;
 }
 

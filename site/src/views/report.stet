@@ -4,6 +4,7 @@ import ../commands { can_run, choose_sitter, run }
 import ../likeness { Percent, star_marks, stars_for }
 import ../session
 import ../words { describe }
+import ./save_face { SaveFace }
 
 pub view Report() {
   <section class="report" aria-label="The gap">
@@ -53,6 +54,7 @@ view Aids() {
 }
 
 view Onward() {
+  <SaveFace/>
   if session.sitter is some(sitter) and sitter.next() is some(next) {
     <button class="primary" on.click={choose_sitter(next)}>
       "Next sitter"<Icon name={icons.arrow_right}/>

@@ -1,0 +1,62 @@
+// The faces that the player has saved.
+import browser
+import json { Json }
+import page
+import storage
+import widgets/toasts
+import ./grid { side }
+import ./paint/cloth { paint_cloth }
+import ./paint/reversal { paint_portrait }
+import ./paint/strokes { pen_of_size }
+import ./portrait { Portrait }
+import ./tabletop { Layout, Tabletop }
+
+const download_pixels = 1500
+
+// A face is kept as the objects that make it, so it can be put back on the table.
+pub data Face { key id: Text, name: Text, saved_at: Moment, layout: Layout }
+Face is Json
+
+live records = storage.records<Face>("faces")
+
+pub live newest_first = @records.all.values().sorted_by(face => face.saved_at).reversed()
+pub live is_loading = @records.is_loading
+
+// If the browser won't keep it, the records show a notice of their own.
+pub action save(name: Text, layout: Layout) {
+  overlap if running
+
+  face = Face { id: page.uuid(), name, saved_at: Clock.now(), layout }
+  @records.set(face.id, face)
+  await until @records.is_saved or @records.has_failed
+  if @records.is_saved { toasts.show("“{name}” is in the gallery.", kind: :success) }
+}
+
+pub action delete(face: Face) {
+  overlap if running
+
+  @records.remove(face.id)
+  if await toasts.show_with_button("“{face.name}” was deleted.", "Bring back") {
+    @records.set(face.id, face)
+  }
+}
+
+pub fn paint_face(canvas: HTMLCanvasElement, face: Face, pixels: Int) {
+  pen = pen_of_size(canvas, pixels, F64(side)) else return
+  tabletop = Tabletop.from_layout(face.layout)
+  match Portrait.of(tabletop) {
+    some(portrait) => paint_portrait(pen, portrait)
+    // A face that was saved by another version of the page may not close in this one.
+    none => paint_cloth(pen, tabletop.board, none, [], none)
+  }
+}
+
+pub action download(face: Face) {
+  skip if running
+
+  canvas = document.create_element("canvas")
+  paint_face(canvas, face, download_pixels)
+  picture = await canvas.blob("image/png")
+    else return toasts.show("The picture couldn't be made.", kind: :error)
+  Files.download(File([picture], "{face.name}.png", type: "image/png"))
+}

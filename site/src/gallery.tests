@@ -1,0 +1,81 @@
+import test_tabs { BrowserTab, TestColor, becomes_true, css, role, wait }
+import ./player { open_free_mode, verdict }
+import ./puzzle { solved_layout }
+
+with test_tabs
+
+fn save_as(tab: BrowserTab, name: Str) {
+  tab.click("Save face")
+  tab.type("Name", name)
+  tab.press("enter")
+  wait(1s)
+}
+
+fn with_a_face_showing() -> BrowserTab {
+  tab = open_free_mode(solved_layout(:ada))
+  tab.click("Reverse the colors")
+  tab
+}
+
+fn names(tab: BrowserTab) -> List<Text> { tab.texts(css(".wall h2")) }
+
+test "saved faces hang newest first, after a reload too, and a blank name gets a stand-in" {
+  tab = with_a_face_showing()
+
+  // The name has letters that are shortcuts, such as r, which would turn the colors back.
+  save_as(tab, " Aunt Harriet ")
+  expect tab.is_visible("“Aunt Harriet” is in the gallery.")
+  save_as(tab, "  ")
+  tab.reload()
+  tab.click("Gallery")
+  expect becomes_true(2s, () => names(tab) == ["Somebody", "Aunt Harriet"])
+
+  picture = role(:img, "A portrait of Aunt Harriet")
+  size = tab.bounding_box(picture).width
+  expect tab.color_at(picture, size * 0.47, size * 0.34)
+    == TestColor { r: 246, g: 236, b: 214, a: 255 }
+}
+
+test "canceling saves nothing" {
+  tab = with_a_face_showing()
+  tab.click("Save face")
+  tab.type("Name", "Nobody")
+  tab.click("Cancel")
+  tab.click("Gallery")
+  expect becomes_true(2s, () => tab.is_visible("Nobody here yet"))
+}
+
+test "opening a face puts it on the table, and Undo brings back what was there" {
+  tab = with_a_face_showing()
+  save_as(tab, "Vera")
+  tab.click("Start over")
+  tab.click("Gallery")
+
+  // The table is out of sight, so this mustn't undo anything.
+  tab.press("ctrl+z")
+  tab.click("Open Vera")
+  expect verdict(tab) == "The gap is closed." and tab.count(css(".on-table")) == 6
+  tab.click("Undo")
+  expect tab.count(css(".on-table")) == 0
+}
+
+test "a face can be downloaded, deleted and brought back" {
+  tab = with_a_face_showing()
+  save_as(tab, "Vera")
+  tab.click("Gallery")
+  tab.click("Download Vera")
+  expect becomes_true(10s, () => tab.downloads().size == 1)
+  expect tab.downloads()[0].name == "Vera.png" and tab.downloads()[0].body[1..4] == "PNG".bytes
+  tab.click("Delete Vera")
+  expect tab.is_visible("Nobody here yet")
+  tab.click("Bring back")
+  expect names(tab) == ["Vera"]
+}
+
+test "a face that the browser won't keep isn't said to be saved" {
+  tab = with_a_face_showing()
+  tab.set_storage_full(true)
+  save_as(tab, "Vera")
+  expect not tab.has_text(css("body"), "is in the gallery")
+  expect tab.count(role(:alert)) > 0
+}
