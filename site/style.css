@@ -79,3 +79,33 @@ hgroup p {
     / 12rem var(--table-size) 18rem;
   gap: 0.625rem 1.25rem;
 }
+
+/* On a narrow screen the table takes the whole width, and the rest goes below it. */
+@media (width < 56rem) {
+  .app {
+    max-width: clamp(22rem, 100dvh - 9rem, 40rem);
+    padding-inline: 0.625rem;
+  }
+
+  .app > header {
+    justify-content: space-between;
+    gap: 0.125rem 1rem;
+  }
+
+  .app > header hgroup {
+    flex-basis: 100%;
+  }
+
+  h1 {
+    font-size: 1.4rem;
+  }
+
+  .app > header hgroup p {
+    font-size: 0.8rem;
+  }
+
+  .studio {
+    grid-template: "stage" "tools" "shelf" "report" "sitters" / minmax(0, 1fr);
+    gap: 0.375rem;
+  }
+}

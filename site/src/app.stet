@@ -4,6 +4,7 @@ import widgets/toasts
 import widgets/tooltips
 import ./commands { can_run, run, shortcut_keys }
 import ./rooms { Room }
+import ./views/help { Help }
 import ./views/report { Report }
 import ./views/shelf { Shelf }
 import ./views/sitter_picker { SitterPicker }
@@ -49,6 +50,7 @@ view Header() {
     >
       view label(room) { {room.title} }
     </tabs.Tabs>
+    <Help/>
   </header>
 }
 

@@ -7,7 +7,7 @@ test "the first sitter is begun, and has no score while the gap leaks" {
   tab = open_studio()
   expect tab.texts(css("h2")) == ["Ada"]
   expect verdict(tab) == "The gap leaks to the outside."
-  expect tab.texts(css(".likeness p")) == ["– no score until the gap is closed"]
+  expect tab.texts(css(".likeness p")) == ["– no score yet"]
 
   // The vase is coral, and the leak's route runs straight from the eye to the nearest edge.
   expect color_on(tab, "#cloth", 96.0, 208.0) == TestColor { r: 232, g: 131, b: 107, a: 255 }
@@ -45,4 +45,23 @@ test "the colors can't be reversed while the gap leaks, and Undo turns them back
   expect tab.is_visible("Back to the objects")
   tab.click("Undo")
   expect tab.is_disabled("Reverse the colors") and color_on(tab, "#marks", 140.0, 100.0).a == 0
+}
+
+test "the help opens and closes" {
+  tab = open_studio()
+  tab.click("How to play")
+  expect tab.has_text(css("dialog"), "Close the gap around the eye.")
+  tab.click("Got it")
+  expect tab.count(css("dialog")) == 0
+}
+
+test "every tab fits a phone, where Ada can be finished too" {
+  tab = open_studio()
+  tab.resize(360, 740)
+  finish_ada(tab)
+  expect verdict(tab) == "The gap is closed."
+  for room in ["Sitters", "Free mode", "Gallery"] {
+    tab.click(room)
+    expect not tab.overflows_horizontally(css("html"))
+  }
 }

@@ -81,3 +81,35 @@ hgroup p {
 .advice {
   color: var(--faint);
 }
+
+/* Here the verdict and its buttons come first, to be on the screen along with the table. */
+@media (width < 56rem) {
+  .report {
+    gap: 0.5rem;
+    padding: 0.75rem;
+  }
+
+  .report hgroup {
+    order: 1;
+  }
+
+  .likeness {
+    display: flex;
+    align-items: center;
+    justify-content: space-between;
+    gap: 0.5rem;
+  }
+
+  .likeness strong {
+    font-size: 1.6rem;
+  }
+
+  .likeness ol {
+    gap: 0.5rem;
+    margin: 0;
+  }
+
+  .verdict {
+    min-height: 1lh;
+  }
+}

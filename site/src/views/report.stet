@@ -69,7 +69,7 @@ view Likeness(score: Percent?) {
     if score is some(percent) {
       <p><strong>"{percent}%"</strong>" likeness"</p>
     } else {
-      <p><strong>"–"</strong>" no score until the gap is closed"</p>
+      <p><strong>"–"</strong>" no score yet"</p>
     }
     <ol aria-label="{@stars} of 3 stars">
       for i, mark in star_marks key i {

@@ -73,3 +73,29 @@ canvas {
   width: 100%;
   margin-top: 0.5rem;
 }
+
+@media (width < 56rem) {
+  .objects {
+    justify-content: center;
+    gap: 0.25rem;
+  }
+
+  .objects:not(.crowded) {
+    grid-auto-columns: minmax(0, 4rem);
+    grid-auto-flow: column;
+    grid-template-columns: none;
+  }
+
+  .crowded {
+    grid-template-columns: repeat(7, 1fr);
+  }
+
+  .objects button {
+    padding: 0.1875rem;
+  }
+
+  .shelf p,
+  .objects span {
+    display: none;
+  }
+}

@@ -1,0 +1,44 @@
+// The button that explains the game.
+import icons { Icon }
+import widgets/dialog
+import widgets/shortcuts
+import ../commands { shortcut_keys }
+
+pub view Help() {
+  var is_open = false
+
+  <button class="ghost" aria-label="How to play" on.click={@is_open = true}>
+    <Icon name={icons.circle_question_mark}/><span class="wide-only">"How to play"</span>
+  </button>
+  if @is_open {
+    <dialog.Dialog aria-label="How to play" on.close={@is_open = false}>
+      <div class="help">
+        <h2 tabindex="-1" autofocus>"How to play"</h2>
+        <Steps/>
+        <details>
+          <summary>"Keys"</summary>
+          <p>"Choose an object on the shelf first. In free mode, with none chosen, the arrows move the eye."</p>
+          <shortcuts.Sheet commands={shortcut_keys}/>
+        </details>
+        <button class="primary" on.click={@is_open = false}>"Got it"</button>
+      </div>
+    </dialog.Dialog>
+  }
+}
+
+view Steps() {
+  <ol>
+    <li>
+      <strong>"Ring the dashed profile with objects. "</strong>
+      "Drag to slide one, and drag its knob to turn it. They can't overlap, and you needn't use them all."
+    </li>
+    <li>
+      <strong>"Close the gap around the eye. "</strong>
+      "While it leaks, orange beads show the way out. Push together shuts small cracks for you."
+    </li>
+    <li>
+      <strong>"Reverse the colors. "</strong>
+      "Your likeness is the area that the gap and the profile share, out of all that either covers."
+    </li>
+  </ol>
+}
