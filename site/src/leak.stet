@@ -36,20 +36,31 @@ fn thickened(walls: Region, margin: Int) -> Region {
   padded
 }
 
-// The cells within `margin` of a wall's rim. Most of them are listed many times.
+// The cells within `margin` of a wall, which a circle sweeps out as it goes along the wall's rim.
 fn fringe(walls: Region, margin: Int) -> List<Cell> {
+  circle = circle_of(margin)
   var cells = List<Cell>()
   for cell in 0..cell_count {
     if not walls.is_rim(cell) { continue }
-    for down in -margin..=margin {
-      for across in -margin..=margin {
-        if across * across + down * down > margin * margin { continue }
-        if cell_at(column_of(cell) + across, row_of(cell) + down) is some(near) { cells.push(near) }
-      }
+    for (across, down) in circle {
+      if cell_at(column_of(cell) + across, row_of(cell) + down) is some(near) { cells.push(near) }
     }
   }
 
   cells
+}
+
+fn circle_of(radius: Int) -> List<(Int, Int)> {
+  var steps = List<(Int, Int)>()
+  for down in -radius..=radius {
+    for across in -radius..=radius {
+      if (radius - 1).pow(2) < across * across + down * down <= radius * radius {
+        steps.push((across, down))
+      }
+    }
+  }
+
+  steps
 }
 
 // Pulls the route taut, like a string.
