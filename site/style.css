@@ -72,12 +72,24 @@ hgroup p {
 
 .studio {
   display: grid;
-  grid-template:
-    "shelf stage report" auto
-    "shelf stage sitters" 1fr
-    "shelf tools sitters" auto
-    / 12rem var(--table-size) 18rem;
-  gap: 0.625rem 1.25rem;
+  grid-template: "shelf middle beside" / 12rem var(--table-size) 18rem;
+  align-items: start;
+  gap: 1.25rem;
+}
+
+.middle,
+.beside {
+  display: grid;
+  grid-template-columns: minmax(0, 1fr);
+  gap: 0.625rem;
+}
+
+.middle {
+  grid-area: middle;
+}
+
+.beside {
+  grid-area: beside;
 }
 
 /* On a narrow screen the table takes the whole width, and the rest goes below it. */
@@ -105,7 +117,7 @@ hgroup p {
   }
 
   .studio {
-    grid-template: "stage" "tools" "shelf" "report" "sitters" / minmax(0, 1fr);
+    grid-template: "middle" "shelf" "beside" / minmax(0, 1fr);
     gap: 0.375rem;
   }
 }

@@ -57,9 +57,10 @@ view Header() {
 view Studio() {
   <div class="studio">
     <Shelf/>
-    <Stage/>
-    <Tools/>
-    <Report/>
-    if rooms.room == :sitters { <SitterPicker/> }
+    <div class="middle"><Stage/><Tools/></div>
+    <div class="beside">
+      <Report/>
+      if rooms.room == :sitters { <SitterPicker/> }
+    </div>
   </div>
 }

@@ -7,7 +7,7 @@ test "the first sitter is begun, and has no score while the gap leaks" {
   tab = open_studio()
   expect tab.texts(css("h2")) == ["Ada"]
   expect verdict(tab) == "The gap leaks to the outside."
-  expect tab.texts(css(".likeness p")) == ["– no score yet"]
+  expect tab.texts(css(".likeness p")) == ["Close the gap to score."]
 
   // The vase is coral, and the leak's route runs straight from the eye to the nearest edge.
   expect color_on(tab, "#cloth", 96.0, 208.0) == TestColor { r: 232, g: 131, b: 107, a: 255 }
@@ -29,7 +29,7 @@ test "a click on the closed gap lights it and darkens the objects, and another t
 
   // The tip of the nose is lit, and the hole in the scissors' handle is another gap, so it isn't.
   expect color_on(tab, "#marks", 206.0, 150.0) == skin
-  expect color_on(tab, "#marks", 174.0, 218.0).g < 100
+  expect color_on(tab, "#marks", 174.0, 218.0).r < 200
   click_table(tab, 220.0, 120.0)
   expect color_on(tab, "#marks", 140.0, 100.0).a == 0 and tab.is_enabled("Reverse the colors")
 }
@@ -64,4 +64,9 @@ test "every tab fits a phone, where Ada can be finished too" {
     tab.click(room)
     expect not tab.overflows_horizontally(css("html"))
   }
+}
+
+test "random clicks and keys never break the page" {
+  set_time_limit(120s)
+  open_studio().run_random_steps(60)
 }

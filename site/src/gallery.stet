@@ -1,5 +1,6 @@
 // The faces that the player has saved.
 import browser
+import codec
 import json { Json }
 import page
 import storage
@@ -11,7 +12,7 @@ import ./paint/strokes { pen_of_size }
 import ./portrait { Portrait }
 import ./tabletop { Layout, Tabletop }
 
-const download_pixels = 1500
+const download_pixels = 1200
 
 // A face is kept as the objects that make it, so it can be put back on the table.
 pub data Face { key id: Text, name: Text, saved_at: Moment, layout: Layout }
@@ -51,12 +52,15 @@ pub fn paint_face(canvas: HTMLCanvasElement, face: Face, pixels: Int) {
   }
 }
 
-pub action download(face: Face) {
-  skip if running
-
+pub fn download(face: Face) {
   canvas = document.create_element("canvas")
   paint_face(canvas, face, download_pixels)
-  picture = await canvas.blob("image/png")
-    else return toasts.show("The picture couldn't be made.", kind: :error)
-  Files.download(File([picture], "{face.name}.png", type: "image/png"))
+  picture = png_of(canvas) else return toasts.show("The picture couldn't be made.", kind: :error)
+  Files.download(Files.from_bytes("{face.name}.png", "image/png", picture))
+}
+
+// A blob would be encoded only once the browser is idle, which on a busy machine can take seconds.
+fn png_of(canvas: HTMLCanvasElement) -> List<u8>? {
+  address = try canvas.to_data_url("image/png").as_text()
+  codec.from_base64(try address.strip_prefix("data:image/png;base64,"))
 }

@@ -64,7 +64,7 @@ test "a face can be downloaded, deleted and brought back" {
   save_as(tab, "Vera")
   tab.click("Gallery")
   tab.click("Download Vera")
-  expect becomes_true(10s, () => tab.downloads().size == 1)
+  expect tab.downloads().size == 1
   expect tab.downloads()[0].name == "Vera.png" and tab.downloads()[0].body[1..4] == "PNG".bytes
   tab.click("Delete Vera")
   expect tab.is_visible("Nobody here yet")

@@ -165,6 +165,14 @@ pub fn interrupt(event: PointerEvent) {
   if @gesture?.pointer == event.id { let_go() }
 }
 
+// A button that's released in another window is never reported.
+task let_go_on_leaving {
+  loop {
+    await Window.wait_for(["blur"])
+    let_go()
+  }
+}
+
 // Gives up the gesture, if there is one, and puts things back as they were before it.
 pub fn let_go() {
   if not @is_holding { return }

@@ -9,12 +9,20 @@ import ./vector { Vector, middle_of, xy }
 // A head of this many cells gets its features at full size.
 const usual_area = 15_000.0
 
+pub table Backdrop | middle: Literal | rim: Literal {
+  oxblood          | "#9a4748"       | "#5d2735"
+  teal             | "#3c8a86"       | "#1f4f58"
+  plum             | "#8a5596"       | "#4d2f66"
+  ochre            | "#b9803a"       | "#774726"
+}
+
 pub data Portrait {
   face: List<Outline>,
   objects: List<Outline>,
   eye: Vector,
   faces_left: Bool,
   scale: F64,
+  backdrop: Backdrop,
 }
 
 // This is none unless the gap around the eye is closed.
@@ -28,6 +36,8 @@ pub fn Portrait.of(tabletop: Tabletop) -> Portrait? {
     // An eye is nearer to the front of a head than to its back.
     faces_left: room_beside(tabletop.eye, -1, region) < room_beside(tabletop.eye, 1, region),
     scale: (F64(gap.size) / usual_area).sqrt().clamp(0.35, 1.1),
+    // Any choice would do that varies from face to face, and is the same each time for one face.
+    backdrop: Backdrop.all[gap.size % Backdrop.all.size],
   }
 }
 

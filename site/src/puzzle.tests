@@ -1,4 +1,6 @@
 import ./likeness { stars_for }
+import ./outline { winding_area }
+import ./vector { Vector, middle_of }
 import ./verdict { Verdict, judge }
 
 fn verdict_on(layout: Layout, sitter: Sitter) -> Verdict {
@@ -38,3 +40,29 @@ test "a hint is for an object that's out of place, and never for a spare" {
 expect clicks_into(Pose { x: 50, y: 58, angle: 352 }, Pose { x: 50, y: 50, angle: 7 })
 expect not clicks_into(Pose { x: 50, y: 58, angle: 351 }, Pose { x: 50, y: 50, angle: 7 })
 expect not clicks_into(Pose { x: 51, y: 58 }, Pose { x: 50, y: 50 })
+
+// This works the score out another way, from the profile's outline and not from its cells.
+test "the score agrees with the areas of the gap and the profile" {
+  sitter = each(Sitter.all)
+  :enclosed(gap, some(score)) = verdict_on(solved_layout(sitter), sitter) else panic("no score")
+  profile = sitter.profile()
+  shared = F64(gap.count(cell => is_inside(middle_of(cell), profile)))
+  either = F64(gap.size) + winding_area(profile).abs() / 2.0 - shared
+
+  // The target also has the cells that its outline only grazes, which are about 2% of it.
+  expect F64(score).is_near(100.0 * shared / either, 2.0)
+}
+
+fn is_inside(point: Vector, outline: [Vector]) -> Bool {
+  var crossings = 0, from = outline[outline.size - 1]
+  for to in outline {
+    is_level = (from.y > point.y) != (to.y > point.y)
+    if is_level and from.toward(to, (point.y - from.y) / (to.y - from.y)).x > point.x {
+      crossings += 1
+    }
+
+    from = to
+  }
+
+  crossings % 2 == 1
+}

@@ -31,8 +31,8 @@ test "in free mode the eye chooses the gap, by the pointer or the keys" {
   drag(tab, (225.0, 126.0), (174.0, 218.0))
   tab.click("Reverse the colors")
   wait(2s)
-  expect color_on(tab, "#marks", 171.0, 224.0).g > 150
-  expect color_on(tab, "#marks", 140.0, 100.0).g < 100
+  expect color_on(tab, "#marks", 171.0, 224.0).r > 220
+  expect color_on(tab, "#marks", 140.0, 100.0).r < 200
 }
 
 test "a sitter's eye can't be moved" {

@@ -9,6 +9,7 @@ test "the best score outlasts starting over, and a reload" {
   tab.click("Start over")
   tab.reload()
   expect shelved(tab) == ["goblet", "teapot"]
+  expect tab.is_visible("Your best is 97%.")
   expect tab.texts(role(:button, "Ada, best 97%")) == ["★★★"]
   expect tab.count(css(".caught")) == 1 and tab.count(css(".sitters i", text: "★★★")) == 7
 }

@@ -33,7 +33,7 @@ fn eased(seconds: F64, from: F64, to: F64) -> F64 {
 pub fn paint_portrait(pen: Pen, portrait: Portrait, reversal: Reversal = Reversal {}) {
   pen.save()
   pen.global_alpha = reversal.light
-  paint_ground(pen, "#9a4748", "#5d2735")
+  paint_ground(pen, portrait.backdrop.middle, portrait.backdrop.rim)
   for outline in portrait.objects { fill(pen, polygon(outline), ink) }
 
   growth = 0.035 * reversal.step

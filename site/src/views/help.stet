@@ -17,7 +17,9 @@ pub view Help() {
         <Steps/>
         <details>
           <summary>"Keys"</summary>
-          <p>"Choose an object on the shelf first. In free mode, with none chosen, the arrows move the eye."</p>
+          <p>
+            "Choose an object on the shelf first. In free mode, with none chosen, the arrows move the eye."
+          </p>
           <shortcuts.Sheet commands={shortcut_keys}/>
         </details>
         <button class="primary" on.click={@is_open = false}>"Got it"</button>

@@ -1,5 +1,4 @@
 .report {
-  grid-area: report;
   display: grid;
   gap: 0.75rem;
   padding: 1rem;
@@ -18,6 +17,10 @@ hgroup p {
 }
 
 .likeness p {
+  display: flex;
+  align-items: center;
+  gap: 0.5rem;
+  height: 2.6rem;
   color: var(--faint);
 }
 
@@ -89,7 +92,8 @@ hgroup p {
     padding: 0.75rem;
   }
 
-  .report hgroup {
+  .report hgroup,
+  .advice {
     order: 1;
   }
 
@@ -98,6 +102,11 @@ hgroup p {
     align-items: center;
     justify-content: space-between;
     gap: 0.5rem;
+  }
+
+  .likeness p {
+    height: 1.8rem;
+    font-size: 0.85rem;
   }
 
   .likeness strong {

@@ -10,7 +10,7 @@ pub view Report() {
   <section class="report" aria-label="The gap">
     if session.sitter is some(sitter) {
       <hgroup><h2>{sitter.title}</h2><p>{sitter.caption}</p></hgroup>
-      <Likeness score={session.score}/>
+      <Likeness score={session.score} best={session.progress.best_for(sitter)}/>
     } else {
       <hgroup><h2>"Whoever turns up"</h2><p>"No target, and no score"</p></hgroup>
       <p class="advice">"Enclose any gap, and drag the eye into it to see who it is."</p>
@@ -26,7 +26,7 @@ view Actions() {
   <div class="actions">
     <button
       class="whole"
-      class.primary={session.portrait is none}
+      class.primary={session.portrait is none and can_run(:reverse_colors)}
       disabled={not can_run(:reverse_colors)}
       on.click={run(:reverse_colors)}
     >
@@ -62,14 +62,16 @@ view Onward() {
   }
 }
 
-view Likeness(score: Percent?) {
+view Likeness(score: Percent?, best: Percent?) {
   live stars = stars_for(score else 0)
 
   <div class="likeness">
     if score is some(percent) {
       <p><strong>"{percent}%"</strong>" likeness"</p>
+    } else if best is some(percent) {
+      <p>"Your best is {percent}%."</p>
     } else {
-      <p><strong>"–"</strong>" no score yet"</p>
+      <p>"Close the gap to score."</p>
     }
     <ol aria-label="{@stars} of 3 stars">
       for i, mark in star_marks key i {

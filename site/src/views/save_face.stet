@@ -8,7 +8,9 @@ import ../session
 pub view SaveFace() {
   var is_naming = false
 
-  <button on.click={@is_naming = true}><Icon name={icons.frame}/>"Save face"</button>
+  <button class.primary={session.sitter is none} on.click={@is_naming = true}>
+    <Icon name={icons.bookmark}/>"Save face"
+  </button>
   if @is_naming { <NameDialog on.close={@is_naming = false}/> }
 }
 

@@ -7,6 +7,10 @@
   color: var(--faint);
 }
 
+.shelf .tip {
+  margin: 0.75rem 0 0;
+}
+
 .objects {
   display: grid;
   grid-template-columns: repeat(2, 1fr);

@@ -16,6 +16,7 @@ pub view Shelf() {
         <ShelfObject id={id} design={design}/>
       }
     </div>
+    <p class="tip">"To turn one, click it and drag its round knob."</p>
     if session.sitter is none {
       <button class="ghost restock" data-tip="Keeps those on the table" on.click={run(:restock)}>
         <Icon name={icons.dices}/>"New objects"

@@ -1,5 +1,4 @@
 .sitters {
-  grid-area: sitters;
   display: grid;
   grid-template-columns: repeat(4, 1fr);
   align-content: start;

@@ -1,5 +1,4 @@
 .stage {
-  grid-area: stage;
   position: relative;
   aspect-ratio: 1;
   border-radius: 12px;

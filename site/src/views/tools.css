@@ -1,5 +1,4 @@
 .tools {
-  grid-area: tools;
   display: flex;
   gap: 0.125rem;
   container-type: inline-size;

@@ -29,6 +29,7 @@ canvas {
 }
 
 h2 {
+  margin: 0.25rem 0 0;
   font-size: 1.3rem;
   overflow-wrap: anywhere;
 }
