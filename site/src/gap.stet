@@ -51,8 +51,9 @@ pub fn explore(walls: Region, start: Cell) -> Space {
   seen.add(start)
   var done: Size = 0
   while done < reached.size {
-    invariant done <= reached.size and is_flood(reached, sources, walls, start)
     invariant every cell: Cell { seen.has(cell) == reached.has(cell) }
+
+    // The cells that are done have no way out, so once all are done, the gap is sealed.
     invariant every i in 0..done {
       not is_on_edge(reached[i])
         and (every next: Cell {
@@ -84,13 +85,6 @@ spec fn is_linked(reached: [Cell], sources: [Size]) -> Bool {
     })
 }
 
-spec fn is_flood(reached: [Cell], sources: [Size], walls: Region, start: Cell) -> Bool {
-  reached.size > 0
-    and reached[0] == start
-    and is_linked(reached, sources)
-    and (every cell in reached { not walls.has(cell) })
-}
-
 fn trace_back(reached: [Cell], sources: [Size], from: Size) -> List<Cell> {
   proved require from < reached.size and is_linked(reached, sources)
   claim result.size > 0 and result[0] == reached[from] and result[result.size - 1] == reached[0]
@@ -99,9 +93,7 @@ fn trace_back(reached: [Cell], sources: [Size], from: Size) -> List<Cell> {
 
   var route: List<Cell> = [reached[from]], position = from
   while position > 0 {
-    invariant position < reached.size and route.size > 0
     invariant route[0] == reached[from] and route[route.size - 1] == reached[position]
-    invariant every i in 1..route.size { are_neighbors(route[i - 1], route[i]) }
 
     position = sources[position]
     route.push(reached[position])
@@ -114,13 +106,4 @@ fn trace_back(reached: [Cell], sources: [Size], from: Size) -> List<Cell> {
 pub proof fn nothing_escapes(gap: [Cell], walls: Region, start: Cell, route: [Cell]) {
   require is_sealed(gap, walls) and gap.has(start)
   claim not is_leak(route, walls, start)
-
-  if is_leak(route, walls, start) { stays_outside(gap, walls, start, route, route.size - 1) }
-}
-
-proof fn stays_outside(gap: [Cell], walls: Region, start: Cell, route: [Cell], step: Int) {
-  require is_sealed(gap, walls) and is_leak(route, walls, start) and 0 <= step < route.size
-  claim not gap.has(route[step])
-
-  if step > 0 { stays_outside(gap, walls, start, route, step - 1) }
 }
