@@ -1,7 +1,9 @@
 import test_tabs { css, role }
 import ./player {
-  color_on, drag, drag_from_shelf, finish_ada, is_covered, open_studio, point, shelved, verdict,
+  color_on, drag, drag_from_shelf, finish_ada, is_covered, open_free_mode, open_studio, point,
+  shelved, verdict,
 }
+import ./puzzle { solved_layout }
 
 with test_tabs
 
@@ -66,4 +68,14 @@ test "a second finger doesn't take over a drag, and an interrupted drag is undon
   expect is_covered(tab, 126.0, 66.0)
   tab.cancel_touch()
   expect is_covered(tab, 96.0, 208.0) and not is_covered(tab, 45.0, 208.0)
+}
+
+test "in free mode nothing clicks into place, but an object that's let go clings to its neighbors" {
+  tab = open_free_mode(solved_layout(:ada))
+  point(tab, 217.0, 120.0)
+  tab.pointer_down()
+  point(tab, 221.0, 120.0)
+  expect verdict(tab) == "The gap leaks between the goblet and the scissors."
+  tab.pointer_up()
+  expect verdict(tab) == "The gap is closed."
 }

@@ -1,5 +1,7 @@
+import json
 import test_tabs { css, role, wait }
-import ./player { drag_from_shelf, finish_ada, open_studio, shelved, verdict }
+import ./player { color_on, drag_from_shelf, finish_ada, open_studio, shelved, verdict }
+import ./puzzle { solved_layout }
 
 with test_tabs
 
@@ -54,4 +56,32 @@ test "saved text that can't be read gives a fresh start" {
   tab.store(:local, "progress", `{"latest": "nobody", "best_scores": {"ada": 400}}`)
   tab.reload()
   expect shelved(tab) == ["goblet", "teapot"] and tab.count(css(".caught")) == 0
+}
+
+test "each sitter's own profile is drawn as the target" {
+  tab = open_studio()
+
+  // The target is a little lighter. Ada's nose is at the right, and the Queen's at the left.
+  lit = color_on(tab, "#cloth", 207.0, 152.0).b
+  tab.click("The Queen")
+  unlit = color_on(tab, "#cloth", 207.0, 152.0).b
+  expect lit > unlit + 6 and color_on(tab, "#cloth", 93.0, 152.0).b > unlit + 6
+}
+
+test "a poorer likeness earns fewer stars, and doesn't replace the best" {
+  var earlier = Progress { latest: :pip }
+  earlier.record(:pip, solved_layout(:pip), 96)
+  earlier.record(:ada, solved_layout(:ada), 86)
+  tab = open_studio()
+  tab.store(:local, "progress", json.encode(earlier))
+  tab.reload()
+  expect tab.texts(css(".likeness strong")) == ["96%"] and tab.count(css(".earned")) == 3
+
+  // These are the stars that Ada and Pip have yet to earn.
+  expect tab.texts(css(".caught i")) == ["★", ""]
+
+  // Left inside the head, the spare goblet takes 4,546 of its 15,000 cells, which costs 30 points.
+  drag_from_shelf(tab, "goblet", 135.0, 140.0)
+  expect tab.texts(css(".likeness strong")) == ["66%"] and tab.count(css(".earned")) == 0
+  expect tab.is_visible("Pip, best 96%")
 }
