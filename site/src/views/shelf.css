@@ -78,6 +78,13 @@ canvas {
   margin-top: 0.5rem;
 }
 
+/* A laptop's window is too short for five rows at full size. */
+@media (width >= 56rem) and (height < 47rem) {
+  .objects:not(.crowded) canvas {
+    width: 3.5rem;
+  }
+}
+
 @media (width < 56rem) {
   .objects {
     justify-content: center;
