@@ -1,4 +1,4 @@
-import test_tabs { css, role }
+import test_tabs { BrowserTab, css, role }
 import ./player {
   color_on, drag, drag_from_shelf, finish_ada, is_covered, open_free_mode, open_studio, point,
   shelved, verdict,
@@ -78,4 +78,28 @@ test "in free mode nothing clicks into place, but an object that's let go clings
   expect verdict(tab) == "The gap leaks between the goblet and the scissors."
   tab.pointer_up()
   expect verdict(tab) == "The gap is closed."
+}
+
+// With the shoe out of its place, the teapot closes the gap only when it's out of its own.
+fn hold_teapot_against_shoe() -> BrowserTab {
+  tab = open_studio()
+  tab.click(role(:button, "shoe, on the table"))
+  tab.press("shift+right")
+  finish_ada(tab)
+  expect verdict(tab) == "The gap leaks between the shoe and the teapot."
+  point(tab, 52.0, 125.0)
+  tab.pointer_down()
+  point(tab, 56.0, 125.0)
+  expect verdict(tab) == "The gap is closed." and tab.texts(css(".likeness p")) == ["95% likeness"]
+  tab
+}
+
+test "a gap that's closed in the hand stays closed, and its likeness is the best after a reload" {
+  tab = hold_teapot_against_shoe()
+  tab.pointer_up()
+  for _ in 0..2 {
+    expect verdict(tab) == "The gap is closed." and tab.count(css(".earned")) == 3
+    expect tab.texts(css(".likeness p")) == ["95% likeness"] and tab.is_visible("Ada, best 95%")
+    tab.reload()
+  }
 }
