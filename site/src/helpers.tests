@@ -1,7 +1,15 @@
+import random
 import ./board { Board }
 import ./grid { Cell, Coordinate, cell_at }
+import ./moves { Spot, slide, turn_to }
 import ./objects/design { Design }
 import ./piece { Degrees, ObjectId, Piece, Pose }
+import ./puzzle { solved_layout }
+import ./sitters { Sitter }
+import ./snug { pushed_shut }
+import ./tabletop { Tabletop }
+import ./vector { middle_of }
+import ./verdict { judge }
 
 pub fn cell(column: Int, row: Int) -> Cell { cell_at(column, row) else panic("off the table") }
 
@@ -37,4 +45,43 @@ pub fn board_of(pieces: [Piece]) -> Board {
 
 pub fn pose_of(board: Board, id: ObjectId) -> Pose {
   board.pieces.get(id)?.pose else panic("it isn't on the table")
+}
+
+// The answer as a hasty player would build it, with every object a little out and askew.
+pub fn roughly(sitter: Sitter, seed: Int) -> Board {
+  var board = Tabletop.from_layout(solved_layout(sitter)).board, rng = random.new(seed)
+  for piece in board.pieces.values() {
+    outward = (piece.pose.center() - middle_of(sitter.eye())).unit() * 4.0
+    x = piece.pose.x + outward.x.to_int_clamped() + rng.between(-3, 3)
+    y = piece.pose.y + outward.y.to_int_clamped() + rng.between(-3, 3)
+    slide(edit board, piece.id, Spot { x, y })
+    _ = turn_to(edit board, piece.id, (piece.pose.angle + rng.between(-5, 5)).floor_mod(360))
+  }
+
+  board
+}
+
+// A closed ring of the player's own, which isn't quite the answer.
+pub fn own_ring(sitter: Sitter, seed: Int) -> Tabletop {
+  board = pushed_shut(roughly(sitter, seed), sitter.eye()) else panic("the ring didn't shut")
+  Tabletop { objects: solved_layout(sitter).designs(), board, eye: sitter.eye() }
+}
+
+pub type Move = push(across: Int, down: Int) | turn(degrees: Int)
+
+// The table after just the move that the player asked for, with nothing added to it.
+pub fn after_move(board: Board, id: ObjectId, move: Move) -> Board {
+  var moved = copy board
+  pose = pose_of(board, id)
+  match move {
+    :push(across, down) => slide(edit moved, id, Spot { x: pose.x + across, y: pose.y + down })
+    :turn(degrees) => _ = turn_to(edit moved, id, (pose.angle + degrees).floor_mod(360))
+  }
+
+  moved
+}
+
+// This is none unless the gap is closed.
+pub fn score_of(board: Board, sitter: Sitter) -> Int? {
+  if judge(board, sitter.eye(), sitter.target()) is :enclosed(_, score) { try score } else { none }
 }

@@ -1,6 +1,8 @@
 // Helpers for page tests. Places on the table are in cells.
 import json
 import test_tabs { BrowserTab, TestColor, css, open_blank_tab, role, wait }
+import ./progress { Progress }
+import ./sitters { Sitter }
 import ./tabletop { Layout }
 
 pub fn open_studio() -> BrowserTab {
@@ -20,8 +22,21 @@ pub fn color_on(tab: BrowserTab, canvas: Str, x: F64, y: F64) -> TestColor {
 
 pub fn verdict(tab: BrowserTab) -> Text { tab.texts(css(".verdict")).join("") }
 
+// This is none unless a likeness is showing.
+pub fn likeness_shown(tab: BrowserTab) -> Int? {
+  (try tab.texts(css(".likeness strong")).join("").strip_suffix("%")).to_int()
+}
+
 pub fn point(tab: BrowserTab, x: F64, y: F64) {
   tab.point_at(css("#stage"), x * cell_size(tab), y * cell_size(tab))
+}
+
+pub fn finger_down_at(tab: BrowserTab, x: F64, y: F64) {
+  tab.finger_down(css("#stage"), x * cell_size(tab), y * cell_size(tab))
+}
+
+pub fn finger_to(tab: BrowserTab, x: F64, y: F64) {
+  tab.finger_move(css("#stage"), x * cell_size(tab), y * cell_size(tab))
 }
 
 pub fn click_table(tab: BrowserTab, x: F64, y: F64) {
@@ -67,4 +82,19 @@ pub fn open_free_mode(layout: Layout) -> BrowserTab {
   tab.store(:local, "free-table", json.encode(layout))
   tab.click("Free mode")
   tab
+}
+
+// Opens a sitter's table that was left with this layout, and has no best score.
+pub fn open_sitter(sitter: Sitter, layout: Layout) -> BrowserTab {
+  var progress = Progress { latest: sitter }
+  progress.record(sitter, layout, none)
+  tab = open_studio()
+  tab.store(:local, "progress", json.encode(progress))
+  tab.reload()
+  tab
+}
+
+pub fn saved_progress(tab: BrowserTab) -> Progress {
+  wait(1s)
+  json.decode<Progress>(tab.stored(:local, "progress") else panic("nothing is saved"))
 }

@@ -1,10 +1,7 @@
-import random
-import ./helpers { board_of, bottle_at, pose_of }
-import ./moves { slide, turn_to }
+import ./helpers { board_of, bottle_at, pose_of, roughly, score_of }
 import ./puzzle { solved_layout }
 import ./sitters { Sitter }
 import ./tabletop { Tabletop }
-import ./verdict { judge }
 
 fn steps_between(board: Board, a: ObjectId, b: ObjectId) -> u8 {
   cells_of = board.pieces.values().map(piece => copy piece.cells)
@@ -24,24 +21,9 @@ test "an object that's well clear of the others stays where it's left" {
   expect pose_of(board, 1) == Pose { x: 142, y: 150 }
 }
 
-// The answer as a hasty player would build it, with every object a little out and askew.
-fn roughly(sitter: Sitter, seed: Int) -> Board {
-  var board = Tabletop.from_layout(solved_layout(sitter)).board, rng = random.new(seed)
-  for piece in board.pieces.values() {
-    outward = (piece.pose.center() - middle_of(sitter.eye())).unit() * 4.0
-    x = piece.pose.x + outward.x.to_int_clamped() + rng.between(-3, 3)
-    y = piece.pose.y + outward.y.to_int_clamped() + rng.between(-3, 3)
-    slide(edit board, piece.id, Spot { x, y })
-    _ = turn_to(edit board, piece.id, (piece.pose.angle + rng.between(-5, 5)).floor_mod(360))
-  }
-
-  board
-}
-
 // The score once the ring has shut, if it does.
 fn push_until_shut(sitter: Sitter, seed: Int) -> Int? {
-  board = try pushed_shut(roughly(sitter, seed), sitter.eye())
-  if judge(board, sitter.eye(), sitter.target()) is :enclosed(_, score) { try score } else { none }
+  score_of(try pushed_shut(roughly(sitter, seed), sitter.eye()), sitter)
 }
 
 test "pushing shuts a rough ring, and leaves it a fair likeness" {
