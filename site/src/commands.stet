@@ -5,8 +5,9 @@ import ./grid { column_of, row_of }
 import ./hand
 import ./moves { Spot, slide, turn_to }
 import ./piece { Piece }
-import ./puzzle { clicks_into, opening_layout, restocked }
+import ./puzzle { opening_layout, restocked }
 import ./session
+import ./settle { click_home }
 import ./sitters { Sitter }
 import ./snug { pushed_shut }
 
@@ -115,9 +116,12 @@ action report_no_room() {
 
 // An object clicks home only as it comes into range, so that it can be nudged away again.
 fn finish_small_move(before: Piece) {
-  was_in_range = session.home_of(before.id) is some(home) and clicks_into(before.pose, home)
-  if not was_in_range and session.selected_piece is some(piece) {
-    _ = hand.click_home(piece, piece.pose)
+  if session.home_near(before.id, before.pose) is none
+      and session.selected_piece is some(piece)
+      and session.home_near(piece.id, piece.pose) is some(home) {
+    _ = session.rearrange((edit board) => {
+      click_home(edit board, piece.id, home, session.tabletop.eye, session.target)
+    })
   }
 
   session.commit_soon()

@@ -3,10 +3,9 @@ import page
 import widgets/toasts
 import ./grid { side }
 import ./moves { Spot, set_down, slide, turn_to }
-import ./piece { Degrees, ObjectId, Piece, Pose }
-import ./puzzle { clicks_into }
+import ./piece { Degrees, ObjectId, Pose }
 import ./session
-import ./snug { cling }
+import ./settle { settle }
 import ./vector { Vector, middle_of, xy }
 
 // These are in pixels. A press that wanders less than the first is a click.
@@ -143,22 +142,14 @@ pub fn release(event: PointerEvent) {
       Spot.of(piece.pose)
     }
 
-    is_home = click_home(piece, Pose { x: aim.x, y: aim.y, angle: piece.pose.angle })
-      or click_home(piece, piece.pose)
-    if not is_home {
-      session.rearrange((edit board) => cling(edit board, piece.id))
-    }
+    aimed = Pose { x: aim.x, y: aim.y, angle: piece.pose.angle }
+    home = session.home_near(piece.id, aimed) else session.home_near(piece.id, piece.pose)
+    session.rearrange((edit board) => {
+      settle(edit board, piece.id, home, session.tabletop.eye, session.target)
+    })
   }
 
   session.commit()
-}
-
-// Puts an object in its place in the answer, if `aim` is nearly that and the place is free.
-pub fn click_home(piece: Piece, aim: Pose) -> Bool {
-  home = session.home_of(piece.id) else return false
-  if not clicks_into(aim, home) { return false }
-  at_home = Piece.at(piece.id, piece.design, home) else return false
-  session.rearrange((edit board) => board.place(at_home))
 }
 
 pub fn interrupt(event: PointerEvent) {

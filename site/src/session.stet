@@ -7,7 +7,7 @@ import ./moves { Spot }
 import ./piece { ObjectId, Piece, Pose }
 import ./portrait { Portrait }
 import ./progress { Progress }
-import ./puzzle { free_layout, next_hint, solved_layout }
+import ./puzzle { clicks_into, free_layout, next_hint, solved_layout }
 import ./sitters { Sitter }
 import ./tabletop { Layout, Tabletop }
 import ./verdict { judge }
@@ -20,7 +20,7 @@ live free_table = storage.slot("free-table", free_layout(1))
 pub var sitter: Sitter? = @progress.latest
 pub var tabletop = Tabletop.from_layout(@progress.layout_for(@progress.latest))
 
-live target = @sitter.map(it => it.target())
+pub live target = @sitter.map(it => it.target())
 pub live verdict = judge(@tabletop.board, @tabletop.eye, @target)
 pub live score = if @verdict is :enclosed(_, score) { score } else { none }
 
@@ -64,7 +64,13 @@ pub fn hint_at(id: ObjectId) {
 fn selected_in(board: Board, id: ObjectId?) -> Piece? { copy board.pieces.get(try id) }
 
 // Where an object belongs in the answer.
-pub fn home_of(id: ObjectId) -> Pose? { (try @solved).entries[id].pose }
+fn home_of(id: ObjectId) -> Pose? { (try @solved).entries[id].pose }
+
+// The same, if the object would click into it from `pose`.
+pub fn home_near(id: ObjectId, pose: Pose) -> Pose? {
+  home = try home_of(id)
+  if clicks_into(pose, home) { home } else { none }
+}
 
 pub fn select(id: ObjectId?) {
   @selected = id
