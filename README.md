@@ -2,7 +2,7 @@
 
 A puzzle in a web page, where the picture is the gap between the pieces. Push vases, keys and teapots together until the empty space that they enclose is somebody's profile. Then reverse the colors, and the gap steps forward as a face.
 
-- **Sitters** has eight profiles to match. Drag objects from the shelf, slide them, and turn them by the knob. While the gap leaks, orange beads show the way out. *Push together* shuts small cracks, and *Hint* outlines a good place for one object. An object that's let go near that place clicks into it, but any closed ring is scored.
+- **Sitters** has eight profiles to match. Drag objects from the shelf, slide them, and turn them by the knob. While the gap leaks, orange beads show the way out. *Push together* shuts small cracks, and *Hint* outlines a good place for one object. An object that's let go near that place clicks into it, unless that would cost you something (rule 6), and any closed ring is scored.
 - **Free mode** has newly generated objects and no target. Enclose a gap, and drag the eye into it.
 - **Gallery** has the faces that you've saved, to reopen or download. They're kept in your browser, with your tables and best scores.
 
@@ -24,6 +24,7 @@ The table is 300 by 300 cells, and an object covers every cell that any part of 
 3. Only one gap is scored, which is the one that the eye is in, and only when it's fully enclosed.
 4. The score is the area that the gap and the target share, out of the area that either covers, rounded down. Stars come at 75%, 85% and 93%.
 5. If the gap leaks, the page shows a route from the eye through the leak to the outside.
+6. Letting go of an object never opens a closed gap, never lowers the likeness that was showing, and moves no other object. The object clicks into its hinted place if that's near and free, or else clings to objects that it nearly touches. While the gap is closed, it does either only if the gap stays closed with at least the same likeness, and otherwise it stays where it was held. The same goes for a click into place after a key, a button or the wheel. The player's own move can still open the gap or lower the likeness.
 
 ### What's proved
 
@@ -33,6 +34,7 @@ The table is 300 by 300 cells, and an object covers every cell that any part of 
 - A gap that's called closed is one connected, empty space that has the eye in it and nothing but objects around it, and no route leads out of it. A gap that's said to leak comes with an unbroken route over empty cells between the eye and the edge (gap.stet, verdict.stet).
 - Only a closed gap has a score, and that's the figure in rule 4. It's 100% only if the gap is exactly the target (verdict.stet, likeness.stet).
 - Recording a table never lowers a best score (progress.stet).
+- Clicking into place and clinging never open a closed gap, never lower its likeness, and move no other object (settle.stet). For the first two, each click and cling is tried on a copy of the table and checked on every call, and the check is proved to refuse just those that would cost something.
 
 *Push together* changes the table only if the gap ends up closed, which is checked on every call.
 
@@ -41,11 +43,12 @@ The table is 300 by 300 cells, and an object covers every cell that any part of 
 - That an outline is turned into the right cells, for objects and for targets, and that a generated object is in one piece.
 - The route as it's drawn, which is the proved one pulled taut, and the names of the objects on either side of a leak.
 - That every sitter can be finished for three stars, and that *Push together* shuts a roughly built ring.
+- That an object does click or cling where that costs nothing, and that the page adds nothing else to a move.
 - Sliding, turning, undo, saving, the gallery, and all that the page shows.
 
 ## The code
 
-The rules are plain functions in site/src, from grid.stet up to verdict.stet. objects/ generates the fourteen kinds of object from recipes. session.stet, hand.stet, commands.stet, rooms.stet and gallery.stet have the page's state, paint/ draws on the canvases, and views/ has the markup.
+The rules are plain functions in site/src, from grid.stet up to verdict.stet and settle.stet. objects/ generates the fourteen kinds of object from recipes. session.stet, hand.stet, commands.stet, rooms.stet and gallery.stet have the page's state, paint/ draws on the canvases, and views/ has the markup.
 
 The sitters' objects are in answers.stet. They come from tools/fitter, which searches recipes and poses for a ring that fits a profile. Run it again after changing a profile or a kind of object:
 
