@@ -43,7 +43,7 @@ The table is 300 by 300 cells, and an object covers every cell that any part of 
 - That an outline is turned into the right cells, for objects and for targets, and that a generated object is in one piece.
 - The route as it's drawn, which is the proved one pulled taut, and the names of the objects on either side of a leak.
 - That every sitter can be finished for three stars, and that *Push together* shuts a roughly built ring.
-- That an object does click or cling where that costs nothing, and that the page adds nothing else to a move.
+- That an object does click or cling where that costs nothing, and that the page follows rule 6 for each way of moving one.
 - Sliding, turning, undo, saving, the gallery, and all that the page shows.
 
 ## The code

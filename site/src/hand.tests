@@ -1,7 +1,7 @@
 import test_tabs { BrowserTab, css, role }
 import ./player {
-  color_on, drag, drag_from_shelf, finish_ada, is_covered, open_free_mode, open_studio, point,
-  shelved, verdict,
+  color_on, drag, drag_from_shelf, finish_ada, is_covered, likeness_shown, open_free_mode,
+  open_sitter, open_studio, point, saved_progress, shelved, verdict,
 }
 import ./puzzle { solved_layout }
 
@@ -102,4 +102,47 @@ test "a gap that's closed in the hand stays closed, and its likeness is the best
     expect tab.texts(css(".likeness p")) == ["95% likeness"] and tab.is_visible("Ada, best 95%")
     tab.reload()
   }
+}
+
+test "the drag that closed the gap is one step to undo and redo, and the best stays" {
+  tab = hold_teapot_against_shoe()
+  tab.pointer_up()
+  tab.click("Undo")
+  expect verdict(tab) == "The gap leaks between the shoe and the teapot."
+  expect tab.is_visible("Your best is 95%.")
+  tab.click("Redo")
+  expect verdict(tab) == "The gap is closed." and likeness_shown(tab) == 95
+}
+
+test "Escape takes back a drag that has closed the gap, and no score is kept" {
+  tab = hold_teapot_against_shoe()
+  tab.press("escape")
+  tab.pointer_up()
+  expect verdict(tab) == "The gap leaks between the shoe and the teapot."
+  expect tab.is_visible("Close the gap to score.") and saved_progress(tab).best_for(:ada) is none
+}
+
+test "an object clicks into place from a poorer likeness, or from a leak" {
+  (x, held) = each((213.0, some(94)), (223.0, none))
+  tab = open_studio()
+  finish_ada(tab)
+  point(tab, 217.0, 120.0)
+  tab.pointer_down()
+  point(tab, x, 120.0)
+  expect likeness_shown(tab) == held
+  tab.pointer_up()
+  expect likeness_shown(tab) == 97
+}
+
+// Clinging here would wall off part of the head, and leave 42%.
+test "an object doesn't cling where that would lower the likeness" {
+  tab = open_sitter(:pip, solved_layout(:pip))
+  drag_from_shelf(tab, "goblet", 149.0, 131.0)
+  expect likeness_shown(tab) == 66
+}
+
+test "in free mode an object doesn't cling where that would cover the eye" {
+  tab = open_free_mode(solved_layout(:queen))
+  drag_from_shelf(tab, "cup", 149.0, 116.0)
+  expect tab.is_visible("cup, on the table") and verdict(tab) == "The gap is closed."
 }

@@ -2,6 +2,7 @@
 import random
 import test_tabs { BrowserTab, css, role }
 import ./helpers { Move, after_move, own_ring, score_of }
+import ./objects/design { Kind }
 import ./piece { Piece }
 import ./player {
   finger_down_at, finger_to, likeness_shown, open_free_mode, open_sitter, point, saved_progress,
@@ -124,4 +125,38 @@ test "a key or a button that closes the gap earns at least what that move alone 
   }
 
   expect closed_by_move >= 3
+}
+
+fn piece_in(ring: Tabletop, kind: Kind) -> Piece {
+  copy ring.board.pieces.values().first_where(it => it.design.kind == kind)
+    else panic("it's not there")
+}
+
+// In its hinted place the teapot would close this ring too, but for only 90%.
+test "a key doesn't click an object into a place with a poorer likeness" {
+  var ring = own_ring(:punch, 41)
+  teapot = piece_in(ring, :teapot)
+  for move in [Move.turn(-2), :push(-3, 0), :push(10, 0)] {
+    ring.board = after_move(ring.board, teapot.id, move)
+  }
+
+  tab = open_sitter(:punch, ring.layout())
+  choose(tab, teapot)
+  tab.press("shift+left")
+  expect likeness_shown(tab) == 92
+}
+
+// A test's wheel turns over the middle of the table, which this goblet is near enough to.
+test "the wheel doesn't click an object into a place that opens the gap" {
+  var ring = own_ring(:ada, 1)
+  goblet = piece_in(ring, :goblet)
+  for move in [Move.turn(-15), :push(-3, 0)] {
+    ring.board = after_move(ring.board, goblet.id, move)
+  }
+
+  tab = open_sitter(:ada, ring.layout())
+  choose(tab, goblet)
+  expect likeness_shown(tab) is none
+  tab.scroll_by(css("#stage"), 0.0, 300.0)
+  expect likeness_shown(tab) == 93
 }
