@@ -1,10 +1,22 @@
 // The objects that are on the table. Only this file can change them, so its claims always hold.
 import ./grid { Cell, Region }
-import ./piece { ObjectId, Piece }
+import ./piece { ObjectId, Piece, Pose }
 import ./vector { Vector, middle_of }
 
 pub spec fn are_apart(a: Piece, b: Piece) -> Bool {
   every cell: Cell { not (a.cells.has(cell) and b.cells.has(cell)) }
+}
+
+// No object has come, gone or turned into another.
+pub spec fn has_same_objects(after: Board, before: Board) -> Bool {
+  every id: ObjectId {
+    after.pieces.get(id)?.design == before.pieces.get(id)?.design
+  }
+}
+
+// Every object but `moved` is just as it was.
+pub spec fn leaves_others(after: Board, before: Board, moved: ObjectId) -> Bool {
+  every id: ObjectId { id == moved or after.pieces.get(id) == before.pieces.get(id) }
 }
 
 pub type Board { pub readonly pieces: Map<ObjectId, Piece> }
@@ -16,6 +28,8 @@ pub type Board { pub readonly pieces: Map<ObjectId, Piece> }
   }
 
 pub fn Board.new() -> Board { Board { pieces: Map() } }
+
+pub fn Board.pose_of(self, id: ObjectId) -> Pose? { @pieces.get(id)?.pose }
 
 // The cells that are covered by objects, leaving out `ignored`.
 pub fn Board.walls(self, ignored: ObjectId? = none) -> Region {

@@ -1,5 +1,5 @@
 // Works out where a pushed or turned object ends up. This only proposes, and the board decides.
-import ./board { Board }
+import ./board { Board, has_same_objects, leaves_others }
 import ./grid { Cell, Region, column_of, row_of, side }
 import ./objects/design { Design }
 import ./piece { Degrees, ObjectId, Piece, Pose }
@@ -62,8 +62,17 @@ pub fn Spot.near(point: Vector) -> Spot {
 
 pub fn Spot.distance_to(self, other: Spot) -> F64 { F64(@x - other.x).hypot(F64(@y - other.y)) }
 
+// Whether the spot is in the square that reaches this far from `center`.
+pub spec fn is_within(spot: Spot, reach: Int, center: Spot) -> Bool {
+  (spot.x - center.x).abs() <= reach and (spot.y - center.y).abs() <= reach
+}
+
 // The spots in a square around `center`, with those nearest to `goal` first.
 pub fn spots_around(center: Spot, reach: Int, goal: Spot, stride: Int = 1) -> List<Spot> {
+  claim if stride == 1 {
+    every spot in result { is_within(spot, reach, center) }
+  }
+
   var spots = List<Spot>()
   for down in -reach..=reach {
     for across in -reach..=reach {
@@ -86,6 +95,16 @@ fn place_at_first(
   angle: Degrees,
   spots: [Spot],
 ) -> Bool {
+  claim leaves_others(board, old board, id)
+  claim if result {
+    board.pieces.get(id) is some(piece)
+      and piece.design == design
+      and piece.pose.angle == angle
+      and spots.has(Spot.of(piece.pose))
+  } else {
+    identical(board, old board)
+  }
+
   (stencil, walls) = (Stencil(design, angle), board.walls(ignored: id))
   for spot in spots {
     if stencil.fits(walls, spot.x, spot.y) and try_place(edit board, id, design, spot, angle) {
@@ -104,6 +123,13 @@ pub fn set_down(
   goal: Spot,
   angle: Degrees = 0,
 ) -> Bool {
+  claim leaves_others(board, old board, id)
+  claim if result {
+    board.pieces.get(id) is some(piece) and piece.design == design and piece.pose.angle == angle
+  } else {
+    identical(board, old board)
+  }
+
   anywhere = spots_around(Spot { x: middle, y: middle }, 36, goal, stride: 4)
   place_at_first(edit board, id, design, angle, [goal] + anywhere)
 }
@@ -111,6 +137,16 @@ pub fn set_down(
 // Returns false, and leaves the object as it was, if there's no room to turn it. Through a long
 // turn, an `anchor` brings it back to where it began once it has cleared an obstacle.
 pub fn turn_to(edit board: Board, id: ObjectId, angle: Degrees, anchor: Spot? = none) -> Bool {
+  claim has_same_objects(board, old board) and leaves_others(board, old board, id)
+  claim if result {
+    (old board).pose_of(id) is some(was)
+      and board.pose_of(id) is some(now)
+      and now.angle == angle
+      and is_within(Spot.of(now), 14, anchor else Spot.of(was))
+  } else {
+    identical(board, old board)
+  }
+
   piece = copy board.pieces.get(id) else return false
   here = anchor else Spot.of(piece.pose)
   place_at_first(edit board, id, piece.design, angle, spots_around(here, elbow_room, here))
@@ -118,6 +154,9 @@ pub fn turn_to(edit board: Board, id: ObjectId, angle: Degrees, anchor: Spot? = 
 
 // Pushes an object toward `goal`. It slides along whatever it meets.
 pub fn slide(edit board: Board, id: ObjectId, goal: Spot) {
+  claim has_same_objects(board, old board) and leaves_others(board, old board, id)
+  claim board.pose_of(id)?.angle == (old board).pose_of(id)?.angle
+
   piece = copy board.pieces.get(id) else return
   (stencil, walls) = (Stencil(piece.design, piece.pose.angle), board.walls(ignored: id))
   var here = Spot.of(piece.pose)

@@ -36,7 +36,7 @@ pub fn Tabletop.layout(self) -> Layout {
   Layout { entries, eye: @eye }
 }
 
-pub fn Tabletop.pose_of(self, id: ObjectId) -> Pose? { @board.pieces.get(id)?.pose }
+pub fn Tabletop.pose_of(self, id: ObjectId) -> Pose? { @board.pose_of(id) }
 pub fn Tabletop.name_of(self, id: ObjectId) -> Str { @objects[id].kind.name }
 
 pub fn Layout.cleared(self) -> Layout {
