@@ -2,7 +2,8 @@ import random
 import ./board { Board }
 import ./grid { Cell, Coordinate, cell_at }
 import ./moves { Spot, slide, turn_to }
-import ./objects/design { Design }
+import ./objects/design { Design, Kind }
+import ./objects/recipe { random_recipe }
 import ./piece { Degrees, ObjectId, Piece, Pose }
 import ./puzzle { solved_layout }
 import ./sitters { Sitter }
@@ -35,6 +36,16 @@ pub fn bottle() -> Design { Design { kind: :bottle, recipe: "n".repeat(24) } }
 
 pub fn bottle_at(id: ObjectId, x: Coordinate, y: Coordinate, angle: Degrees = 0) -> Piece {
   Piece.at(id, bottle(), Pose { x, y, angle }) else panic("off the table")
+}
+
+pub fn any_design(edit rng: random.Rng) -> Design {
+  Design { kind: Kind.all[rng.below(Kind.all.size)], recipe: random_recipe(edit rng) }
+}
+
+// Half of these are square to the table, where an outline can run right along the side of a cell.
+pub fn any_pose(edit rng: random.Rng) -> Pose {
+  angle = if rng.below(2) == 0 { 90 * rng.below(4) } else { rng.below(360) }
+  Pose { x: rng.below(300), y: rng.below(300), angle }
 }
 
 pub fn board_of(pieces: [Piece]) -> Board {

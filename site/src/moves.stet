@@ -160,17 +160,24 @@ pub fn slide(edit board: Board, id: ObjectId, goal: Spot) {
   piece = copy board.pieces.get(id) else return
   (stencil, walls) = (Stencil(piece.design, piece.pose.angle), board.walls(ignored: id))
   var here = Spot.of(piece.pose)
-  while step_toward(stencil, walls, here, goal) is some(next) { here = next }
+  var trail: List<Spot> = [here]
+  while step_toward(stencil, walls, here, goal) is some(next) {
+    here = next
+    trail.push(next)
+  }
 
   if here.distance_to(goal) > jump_distance {
     landing =
       spots_around(goal, landing_room, goal).first_where(it => stencil.fits(walls, it.x, it.y))
     if landing is some(spot) and spot.distance_to(goal) + jump_distance < here.distance_to(goal) {
-      here = spot
+      trail.push(spot)
     }
   }
 
-  _ = try_place(edit board, id, piece.design, here, piece.pose.angle)
+  // Rounding can give an object a row of cells that its stencil lacks, so the board may refuse it.
+  for spot in reverse trail {
+    if try_place(edit board, id, piece.design, spot, piece.pose.angle) { return }
+  }
 }
 
 // A step may be two cells long, so that an object doesn't snag on the corners of cells.

@@ -1,4 +1,5 @@
-import ./helpers { board_of, bottle, bottle_at, pose_of }
+import random
+import ./helpers { any_design, any_pose, board_of, bottle, bottle_at, pose_of }
 
 fn two_bottles() -> Board { board_of([bottle_at(0, 60, 150), bottle_at(1, 150, 150)]) }
 
@@ -42,4 +43,42 @@ test "objects are set down in the free room until there's none" {
   while set_down(edit board, count, bottle(), Spot { x: 150, y: 150 }) { count += 1 }
   expect count >= 15 and board.pieces.size == count
   expect pose_of(board, 0) == Pose { x: 150, y: 150 }
+}
+
+// This goblet's stencil fits at y = 30, but rounding puts its outline a hair over the edge there.
+// The step before that is two cells back.
+test "an object that can't quite go where its stencil stops still slides up to there" {
+  goblet = Design { kind: :goblet, recipe: "xuucmocjucmipfdutxnoywcm" }
+  var board = Board()
+  expect set_down(edit board, 0, goblet, Spot { x: 150, y: 150 }, 90)
+  slide(edit board, 0, Spot { x: 150, y: 0 })
+  expect pose_of(board, 0) == Pose { x: 150, y: 32, angle: 90 }
+}
+
+test "any object that's pushed at any edge of an empty table ends up against it" (seed: u32) {
+  var rng = random.new(seed)
+  (design, angle) = (any_design(edit rng), any_pose(edit rng).angle)
+  for (across, down) in [(-1, 0), (1, 0), (0, -1), (0, 1)] {
+    var board = Board()
+    expect set_down(edit board, 0, design, Spot { x: 150, y: 150 }, angle)
+    slide(edit board, 0, Spot { x: 150 + 149 * across, y: 150 + 149 * down })
+
+    // Rounding can leave it one cell short.
+    expect board.pieces[0].moved(2 * across, 2 * down) is none
+  }
+}
+
+test "a push never takes an object farther from where it's pushed" (seed: u32) {
+  var rng = random.new(seed), board = Board()
+  for id in 0..5 {
+    pose = any_pose(edit rng)
+    _ = set_down(edit board, id, any_design(edit rng), Spot.of(pose), pose.angle)
+  }
+
+  for id in board.pieces.keys() {
+    goal = Spot.of(any_pose(edit rng))
+    before = Spot.of(pose_of(board, id)).distance_to(goal)
+    slide(edit board, id, goal)
+    expect Spot.of(pose_of(board, id)).distance_to(goal) <= before
+  }
 }
