@@ -146,3 +146,20 @@ test "in free mode an object doesn't cling where that would cover the eye" {
   drag_from_shelf(tab, "cup", 149.0, 116.0)
   expect tab.is_visible("cup, on the table") and verdict(tab) == "The gap is closed."
 }
+
+// Pushing would draw the goblet toward the objects around it.
+test "pushing in the middle of a drag takes the drag back, and leaves a closed ring alone" {
+  tab = open_sitter(:pip, solved_layout(:pip))
+  drag_from_shelf(tab, "goblet", 149.0, 131.0)
+  before = saved_progress(tab)
+  boot = before.layout_for(:pip).entries.first_where(it => it.design.kind == :boot)?.pose
+    else panic("there's no boot")
+
+  point(tab, F64(boot.x), F64(boot.y))
+  tab.pointer_down()
+  point(tab, -40.0, 150.0)
+  expect tab.is_enabled("Push together")
+  tab.press("p")
+  tab.pointer_up()
+  expect likeness_shown(tab) == 66 and saved_progress(tab) == before
+}

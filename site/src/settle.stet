@@ -1,10 +1,10 @@
 // What the page adds to a player's move: the object clicks into its place in the answer, or clings.
-import ./board { Board }
+import ./board { Board, are_apart, has_same_objects, leaves_others }
 import ./gap { explore }
 import ./grid { Cell, Region }
 import ./likeness { likeness }
 import ./piece { ObjectId, Piece, Pose }
-import ./snug { cling }
+import ./snug { cling, stays_within }
 import ./verdict { judge }
 
 // A gap that was closed still is, and its likeness is at least what was showing.
@@ -17,11 +17,19 @@ spec fn is_no_worse(after: Board, before: Board, eye: Cell, target: Region?) -> 
   }
 }
 
+// The place is free, and being there costs nothing.
+spec fn can_click(board: Board, id: ObjectId, home: Pose, eye: Cell, target: Region?) -> Bool {
+  with_pose(board, id, home) is some(clicked) and is_no_worse(clicked, board, eye, target)
+}
+
 // An object that's let go clicks into `home`, if it's given one and can. Otherwise it clings.
 pub fn settle(edit board: Board, id: ObjectId, home: Pose?, eye: Cell, target: Region?) {
   claim is_no_worse(board, old board, eye, target)
-  claim every other: ObjectId {
-    other == id or board.pieces.get(other) == (old board).pieces.get(other)
+  claim has_same_objects(board, old board) and leaves_others(board, old board, id)
+  claim if home is some(pose) and can_click(old board, id, pose, eye, target) {
+    board.pose_of(id) == pose
+  } else {
+    stays_within(6, board, old board, id)
   }
 
   if home is some(pose) and click_home(edit board, id, pose, eye, target) { return }
@@ -33,16 +41,29 @@ pub fn settle(edit board: Board, id: ObjectId, home: Pose?, eye: Cell, target: R
 // Returns false, and moves nothing, if the place is taken or would cost the player something.
 pub fn click_home(edit board: Board, id: ObjectId, home: Pose, eye: Cell, target: Region?) -> Bool {
   claim is_no_worse(board, old board, eye, target)
-  claim every other: ObjectId {
-    other == id or board.pieces.get(other) == (old board).pieces.get(other)
-  }
+  claim has_same_objects(board, old board) and leaves_others(board, old board, id)
+  claim result == can_click(old board, id, home, eye, target)
+  claim if result { board.pose_of(id) == home } else { identical(board, old board) }
 
-  design = copy board.pieces.get(id)?.design else return false
-  at_home = Piece.at(id, design, home) else return false
-  var clicked = copy board
-  if not clicked.place(at_home) or not costs_nothing(clicked, board, eye, target) { return false }
+  clicked = with_pose(board, id, home) else return false
+  if not costs_nothing(clicked, board, eye, target) { return false }
   board = clicked
   true
+}
+
+// The table with one of its objects moved, or none if that doesn't fit.
+fn with_pose(board: Board, id: ObjectId, pose: Pose) -> Board? {
+  claim (result is not none)
+    == (board.pieces.get(id) is some(piece)
+      and Piece.at(id, piece.design, pose) is some(moved)
+      and every other_id, other in board.pieces { other_id == id or are_apart(other, moved) })
+  claim if result is some(after) {
+    after.pose_of(id) == pose and has_same_objects(after, board) and leaves_others(after, board, id)
+  }
+
+  moved = try Piece.at(id, try board.pieces.get(id)?.design, pose)
+  var after = copy board
+  if after.place(moved) { after } else { none }
 }
 
 // This doesn't call `judge`, which is slow to find a good route for a leak.

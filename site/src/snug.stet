@@ -1,10 +1,10 @@
 // Closes the small cracks between objects, which would be tedious to close by hand.
-import ./board { Board }
+import ./board { Board, has_same_objects, leaves_others }
 import ./gap { explore, is_sealed }
 import ./grid { Cell }
-import ./moves { Spot, Stencil, spots_around }
+import ./moves { Spot, Stencil, is_within, spots_around }
 import ./nearness { Nearness }
-import ./piece { ObjectId, Piece, Pose }
+import ./piece { ObjectId, Piece, Pose, turn_between }
 import ./vector { Vector, middle_of }
 
 // The widest cracks, in cells, that close when an object is let go and when all are pushed
@@ -13,12 +13,37 @@ const cling_reach = 5
 const push_reach = 18
 
 const most_rounds = 40
-const most_drift = 16.0
+const most_drift = 16
 
 data Lean { toward: Vector, strength: F64 }
 
+// The object has gone at most `reach` cells along each side of the table, and as many degrees
+// round.
+pub spec fn stays_within(reach: Int, after: Board, before: Board, id: ObjectId) -> Bool {
+  if before.pose_of(id) is some(was) {
+    after.pose_of(id) is some(now)
+      and is_within(Spot.of(now), reach, Spot.of(was))
+      and turn_between(was.angle, now.angle).abs() <= reach
+  } else {
+    true
+  }
+}
+
+// No object's middle is more than 16 cells from where it was, as the crow flies.
+spec fn all_stay_near(after: Board, before: Board) -> Bool {
+  every id, piece in after.pieces {
+    if before.pose_of(id) is some(was) {
+      (across, down) = (piece.pose.x - was.x, piece.pose.y - was.y)
+      across * across + down * down <= 16 * 16
+    }
+  }
+}
+
 // An object that's let go settles against those that it nearly touches.
 pub fn cling(edit board: Board, id: ObjectId) {
+  claim has_same_objects(board, old board) and leaves_others(board, old board, id)
+  claim stays_within(6, board, old board, id)
+
   for _ in 0..3 { tighten(edit board, id, cling_reach, none) }
 }
 
@@ -28,6 +53,13 @@ pub fn pushed_shut(board: Board, eye: Cell) -> Board? {
   claim if result is some(shut) {
     any gap: List<Cell> { is_sealed(gap, shut.walls()) and gap.has(eye) }
   }
+
+  claim if result is some(shut) { has_same_objects(shut, board) and all_stay_near(shut, board) }
+
+  // There's nothing to gain by pushing a ring that's closed, and its likeness could fall.
+  claim if explore(board.walls(), eye) is :enclosed(_) { result == board }
+
+  if explore(board.walls(), eye) is :enclosed(_) { return copy board }
 
   var pushed = copy board
   for round in 0..most_rounds {
@@ -40,15 +72,20 @@ pub fn pushed_shut(board: Board, eye: Cell) -> Board? {
 }
 
 fn has_drifted(before: Board, after: Board) -> Bool {
+  claim result == not all_stay_near(after, before)
+
   after.pieces.any((id, piece) => {
-    before.pieces.get(id) is some(was)
-      and (piece.pose.center() - was.pose.center()).length() > most_drift
+    was = before.pose_of(id) else return false
+    (across, down) = (piece.pose.x - was.x, piece.pose.y - was.y)
+    across * across + down * down > most_drift * most_drift
   })
 }
 
 // Each object takes one small step. They lean toward the eye, harder in each round, so a ring that
 // has stuck with a crack in it shrinks until that shuts.
 fn push_round(edit board: Board, eye: Cell, round: Int) {
+  claim has_same_objects(board, old board)
+
   for id in board.pieces.keys().sorted() {
     tighten(edit board, id, push_reach, Lean {
       toward: middle_of(eye),
@@ -58,6 +95,9 @@ fn push_round(edit board: Board, eye: Cell, round: Int) {
 }
 
 fn tighten(edit board: Board, id: ObjectId, reach: u8, lean: Lean?) {
+  claim has_same_objects(board, old board) and leaves_others(board, old board, id)
+  claim stays_within(2, board, old board, id)
+
   piece = copy board.pieces.get(id) else return
   neighbors = neighbors_within(board, piece, reach)
   if neighbors.is_empty() { return }
