@@ -3,13 +3,11 @@ import widgets/shortcuts { Command }
 import widgets/toasts
 import ./grid { column_of, row_of }
 import ./hand
-import ./moves { Spot, slide, turn_to }
+import ./moves { Spot }
 import ./piece { Piece }
 import ./puzzle { opening_layout, restocked }
 import ./session
-import ./settle { click_home }
 import ./sitters { Sitter }
-import ./snug { pushed_shut }
 
 pub type Order =
   | nudge(across: Int, down: Int)
@@ -86,7 +84,7 @@ pub fn run(order: Order) {
 fn nudge(across: Int, down: Int) {
   piece = copy session.selected_piece else return nudge_eye(across, down)
   goal = Spot { x: piece.pose.x + across, y: piece.pose.y + down }
-  session.rearrange((edit board) => slide(edit board, piece.id, goal))
+  session.rearrange((edit it) => it.slide(piece.id, goal))
   finish_small_move(piece)
 }
 
@@ -99,9 +97,7 @@ fn nudge_eye(across: Int, down: Int) {
 fn turn(degrees: Int) {
   piece = copy session.selected_piece else return
   angle = (piece.pose.angle + degrees).floor_mod(360)
-  if not session.rearrange((edit board) => turn_to(edit board, piece.id, angle)) {
-    report_no_room()
-  }
+  if not session.rearrange((edit it) => it.turn_to(piece.id, angle)) { report_no_room() }
 
   if not hand.is_holding { finish_small_move(piece) }
 }
@@ -119,9 +115,7 @@ fn finish_small_move(before: Piece) {
   if session.home_near(before.id, before.pose) is none
       and session.selected_piece is some(piece)
       and session.home_near(piece.id, piece.pose) is some(home) {
-    _ = session.rearrange((edit board) => {
-      click_home(edit board, piece.id, home, session.tabletop.eye, session.target)
-    })
+    _ = session.rearrange((edit it) => it.click_home(piece.id, home, session.target))
   }
 
   session.commit_soon()
@@ -130,7 +124,7 @@ fn finish_small_move(before: Piece) {
 fn put_back() {
   id = session.selected else return
   session.commit()
-  session.rearrange((edit board) => board.remove(id))
+  session.rearrange((edit it) => it.put_back(id))
   session.select(none)
   session.commit()
 }
@@ -144,12 +138,10 @@ fn start_over() {
 
 fn push_together() {
   session.commit()
-  shut = pushed_shut(session.tabletop.board, session.tabletop.eye) else {
+  if not session.rearrange((edit it) => it.push_together()) {
     toasts.show("The leak is too wide to push shut. Bring the objects nearer, or add another.")
-    return
   }
 
-  session.rearrange((edit board) => { board = copy shut })
   session.commit()
 }
 

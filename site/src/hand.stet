@@ -2,10 +2,9 @@
 import page
 import widgets/toasts
 import ./grid { side }
-import ./moves { Spot, set_down, slide, turn_to }
+import ./moves { Spot }
 import ./piece { Degrees, ObjectId, Pose }
 import ./session
-import ./settle { settle }
 import ./vector { Vector, middle_of, xy }
 
 // These are in pixels. A press that wanders less than the first is a click.
@@ -109,20 +108,18 @@ pub fn move(event: PointerEvent) {
     :turning(id, offset, pivot) => {
       degrees = (touch.point - pivot.center()).degrees() + offset
       angle = degrees.round().to_int_clamped(-720, 720).floor_mod(360)
-      _ = session.rearrange((edit board) => turn_to(edit board, id, angle, anchor: Spot.of(pivot)))
+      _ = session.rearrange((edit it) => it.turn_to(id, angle, anchor: Spot.of(pivot)))
       @has_dragged = true
     }
   }
 }
 
 fn carry(id: ObjectId, pointer: Vector, offset: Vector, angle: Degrees) {
-  if is_off_table(pointer) { return session.rearrange((edit board) => board.remove(id)) }
+  if is_off_table(pointer) { return session.rearrange((edit it) => it.put_back(id)) }
   @has_dragged = true
-  (goal, design) = (Spot.near(pointer + offset), session.tabletop.objects[id])
-  session.rearrange((edit board) => {
-    if board.pieces.has(id) or set_down(edit board, id, design, goal, angle) {
-      slide(edit board, id, goal)
-    }
+  goal = Spot.near(pointer + offset)
+  session.rearrange((edit it) => {
+    if it.bring_out(id, goal, angle) { it.slide(id, goal) }
   })
 }
 
@@ -144,9 +141,7 @@ pub fn release(event: PointerEvent) {
 
     aimed = Pose { x: aim.x, y: aim.y, angle: piece.pose.angle }
     home = session.home_near(piece.id, aimed) else session.home_near(piece.id, piece.pose)
-    session.rearrange((edit board) => {
-      settle(edit board, piece.id, home, session.tabletop.eye, session.target)
-    })
+    session.rearrange((edit it) => it.settle(piece.id, home, session.target))
   }
 
   session.commit()
@@ -176,11 +171,8 @@ pub fn fetch(id: ObjectId) {
   let_go()
   session.commit()
   session.select(id)
-  design = copy session.tabletop.objects[id]
-  if not session.rearrange(
-    (edit board) => board.pieces.has(id) or set_down(edit board, id, design, landing_spot)
-  ) {
-    toasts.show("There's no room on the table for the {design.kind.name}.")
+  if not session.rearrange((edit it) => it.bring_out(id, landing_spot)) {
+    toasts.show("There's no room on the table for the {session.tabletop.name_of(id)}.")
   }
 
   session.commit()

@@ -75,7 +75,14 @@ pub fn roughly(sitter: Sitter, seed: Int) -> Board {
 // A closed ring of the player's own, which isn't quite the answer.
 pub fn own_ring(sitter: Sitter, seed: Int) -> Tabletop {
   board = pushed_shut(roughly(sitter, seed), sitter.eye()) else panic("the ring didn't shut")
-  Tabletop { objects: solved_layout(sitter).designs(), board, eye: sitter.eye() }
+  rearranged(Tabletop.from_layout(solved_layout(sitter)), board)
+}
+
+// The same shelf and eye, with the objects where they are on `board`.
+pub fn rearranged(tabletop: Tabletop, board: Board) -> Tabletop {
+  var layout = tabletop.layout()
+  for id, edit entry in layout.entries { entry.pose = board.pose_of(id) }
+  Tabletop.from_layout(layout)
 }
 
 pub type Move = push(across: Int, down: Int) | turn(degrees: Int)

@@ -1,7 +1,7 @@
 // Plays on rings that aren't the answer, where whatever the page adds to a move could do harm.
 import random
 import test_tabs { BrowserTab, css, role }
-import ./helpers { Move, after_move, own_ring, score_of }
+import ./helpers { Move, after_move, own_ring, rearranged, score_of }
 import ./objects/design { Kind }
 import ./piece { Piece }
 import ./player {
@@ -110,7 +110,7 @@ test "a key or a button that closes the gap earns at least what that move alone 
   var rng = random.new(Int(sitter)), closed_by_move = 0
   for id, piece in ring.board.pieces {
     for move in shuffled(long_moves, edit rng) {
-      pulled_open = Tabletop { ..ring, board: after_move(ring.board, id, opposite(move)) }
+      pulled_open = rearranged(ring, after_move(ring.board, id, opposite(move)))
       if score_of(pulled_open.board, sitter) is not none { continue }
       asked = score_of(after_move(pulled_open.board, id, move), sitter) else continue
       tab = open_sitter(sitter, pulled_open.layout())
@@ -137,7 +137,7 @@ test "a key doesn't click an object into a place with a poorer likeness" {
   var ring = own_ring(:punch, 41)
   teapot = piece_in(ring, :teapot)
   for move in [Move.turn(-2), :push(-3, 0), :push(10, 0)] {
-    ring.board = after_move(ring.board, teapot.id, move)
+    ring = rearranged(ring, after_move(ring.board, teapot.id, move))
   }
 
   tab = open_sitter(:punch, ring.layout())
@@ -151,7 +151,7 @@ test "the wheel doesn't click an object into a place that opens the gap" {
   var ring = own_ring(:ada, 1)
   goblet = piece_in(ring, :goblet)
   for move in [Move.turn(-15), :push(-3, 0)] {
-    ring.board = after_move(ring.board, goblet.id, move)
+    ring = rearranged(ring, after_move(ring.board, goblet.id, move))
   }
 
   tab = open_sitter(:ada, ring.layout())

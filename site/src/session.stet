@@ -78,10 +78,10 @@ pub fn select(id: ObjectId?) {
 }
 
 // The change can be taken back by `revert`, until `commit` makes it a step to undo.
-pub fn rearrange<R: Owned>(change: fn(edit Board) -> R) -> R {
-  var board = copy @tabletop.board
-  outcome = change(edit board)
-  @tabletop.board = board
+pub fn rearrange<R: Owned>(change: fn(edit Tabletop) -> R) -> R {
+  var changed = copy @tabletop
+  outcome = change(edit changed)
+  @tabletop = changed
   @portrait = none
   outcome
 }

@@ -1,9 +1,12 @@
 // Everything that's in play: the objects on offer, those that are on the table, and the eye.
 import json { Json }
 import ./board { Board }
-import ./grid { Cell }
+import ./grid { Cell, Region }
+import ./moves { Spot, set_down, slide, turn_to }
 import ./objects/design { Design }
-import ./piece { ObjectId, Piece, Pose }
+import ./piece { Degrees, ObjectId, Piece, Pose }
+import ./settle { click_home, settle }
+import ./snug { pushed_shut }
 
 // An object with no pose is on the shelf.
 pub data Entry { design: Design, pose: Pose? = none }
@@ -15,13 +18,20 @@ pub data Layout { entries: Entries, eye: Cell }
 Entry is Json
 Layout is Json
 
-// An object's id is its position in `objects`.
-pub data Tabletop { objects: List<Design>, board: Board, eye: Cell }
+// An object's id is its position in `objects`. Only this file can change those or the board.
+pub type Tabletop { pub readonly objects: List<Design>, pub readonly board: Board, pub eye: Cell }
+  // Whatever is on the table is the object from its own place on the shelf. The board has at most
+  // one piece for each id, so no object is used twice, and none comes from nowhere.
+  claim every id, piece in @board.pieces { id < @objects.size and piece.design == @objects[id] }
 
 // An object that's off the table, or on top of an earlier one, goes back on the shelf.
 pub fn Tabletop.from_layout(layout: Layout) -> Tabletop {
   var board = Board()
   for id, entry in layout.entries {
+    invariant every placed, piece in board.pieces {
+      placed < id and piece.design == layout.entries[placed].design
+    }
+
     pose = entry.pose else continue
     if Piece.at(id, entry.design, pose) is some(piece) { _ = board.place(piece) }
   }
@@ -41,4 +51,38 @@ pub fn Tabletop.name_of(self, id: ObjectId) -> Str { @objects[id].kind.name }
 
 pub fn Layout.cleared(self) -> Layout {
   Layout { entries: @entries.map(entry => Entry { design: entry.design }), eye: @eye }
+}
+
+// Sets an object down, unless it's on the table already. Returns false if there's no room.
+pub fn Tabletop.bring_out(edit self, id: ObjectId, goal: Spot, angle: Degrees = 0) -> Bool {
+  claim result == @board.pieces.has(id)
+  claim if (old @board).pieces.has(id) { identical(self, old self) }
+
+  @board.pieces.has(id) or set_down(edit @board, id, @objects[id], goal, angle)
+}
+
+pub fn Tabletop.put_back(edit self, id: ObjectId) { @board.remove(id) }
+pub fn Tabletop.slide(edit self, id: ObjectId, goal: Spot) { slide(edit @board, id, goal) }
+
+pub fn Tabletop.turn_to(edit self, id: ObjectId, angle: Degrees, anchor: Spot? = none) -> Bool {
+  turn_to(edit @board, id, angle, anchor)
+}
+
+pub fn Tabletop.settle(edit self, id: ObjectId, home: Pose?, target: Region?) {
+  settle(edit @board, id, home, @eye, target)
+}
+
+pub fn Tabletop.click_home(edit self, id: ObjectId, home: Pose, target: Region?) -> Bool {
+  click_home(edit @board, id, home, @eye, target)
+}
+
+// Returns false, and moves nothing, if the gap can't be pushed shut.
+pub fn Tabletop.push_together(edit self) -> Bool {
+  claim match pushed_shut(old @board, old @eye) {
+    some(shut) => result and @board == shut
+    none => not result and identical(self, old self)
+  }
+
+  @board = pushed_shut(@board, @eye) else return false
+  true
 }
