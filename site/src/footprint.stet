@@ -1,7 +1,7 @@
 // Finds the cells that outlines cover. A cell counts if any part of it is covered, so two shapes
 // that have no cell in common can't overlap even slightly.
 import ./grid { Cell, side }
-import ./outline { Bounds, Outline, winding_area }
+import ./outline { Bounds, Outline, lie_on_table, winding_area }
 import ./vector { Vector }
 
 // The rectangle of cells around the outlines. `windings` is how the number of outlines around a
@@ -10,6 +10,8 @@ type Patch { left: Int, top: Int, width: Int, is_crossed: List<u8>, windings: Li
 
 // The cells are in order. It's none if any part would be off the table.
 pub fn footprint(outlines: [Outline]) -> List<Cell>? {
+  claim (result is not none) == lie_on_table(outlines)
+
   Bounds { low, high } = Bounds.of(outlines)
   _ = try low.cell()
   _ = try high.cell()

@@ -9,7 +9,7 @@ import ./puzzle { solved_layout }
 import ./sitters { Sitter }
 import ./snug { pushed_shut }
 import ./tabletop { Tabletop }
-import ./vector { middle_of }
+import ./vector { Vector, middle_of }
 import ./verdict { judge }
 
 pub fn cell(column: Int, row: Int) -> Cell { cell_at(column, row) else panic("off the table") }
@@ -102,4 +102,18 @@ pub fn after_move(board: Board, id: ObjectId, move: Move) -> Board {
 // This is none unless the gap is closed.
 pub fn score_of(board: Board, sitter: Sitter) -> Int? {
   if judge(board, sitter.eye(), sitter.target()) is :enclosed(_, score) { try score } else { none }
+}
+
+pub fn is_inside(point: Vector, outline: [Vector]) -> Bool {
+  var crossings = 0, from = outline[outline.size - 1]
+  for to in outline {
+    is_level = (from.y > point.y) != (to.y > point.y)
+    if is_level and from.toward(to, (point.y - from.y) / (to.y - from.y)).x > point.x {
+      crossings += 1
+    }
+
+    from = to
+  }
+
+  crossings % 2 == 1
 }

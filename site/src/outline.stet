@@ -91,18 +91,45 @@ pub fn winding_area(outline: [Vector]) -> F64 {
   area
 }
 
+// There's at least one corner, and every corner is on the table.
+pub spec fn lie_on_table(outlines: [Outline]) -> Bool {
+  (any outline in outlines { outline.size > 0 })
+    and (every outline in outlines {
+      every point in outline { point.is_on_table() }
+    })
+}
+
 pub data Bounds { low: Vector, high: Vector }
 
 pub fn Bounds.of(outlines: [Outline]) -> Bounds {
+  claim (result.low.is_on_table() and result.high.is_on_table()) == lie_on_table(outlines)
+
   var low = xy(F64.infinity(), F64.infinity()), high = -low
-  for outline in outlines {
-    for point in outline {
+  for i, outline in outlines {
+    invariant are_bounds_so_far(low, high, outlines[..i], [])
+
+    for at, point in outline {
+      invariant are_bounds_so_far(low, high, outlines[..i], outline[..at])
+
       low = xy(min(low.x, point.x), min(low.y, point.y))
       high = xy(max(high.x, point.x), max(high.y, point.y))
     }
   }
 
   Bounds { low, high }
+}
+
+// Once there's a point, the two corners are on the table just if every point so far is.
+spec fn are_bounds_so_far(low: Vector, high: Vector, done: [Outline], begun: [Vector]) -> Bool {
+  if begun.is_empty() and every outline in done { outline.is_empty() } {
+    return low == xy(F64.infinity(), F64.infinity()) and high == -low
+  }
+
+  not (low.x > high.x or low.y > high.y)
+    and (low.is_on_table() and high.is_on_table())
+      == ((every point in begun { point.is_on_table() }) and every outline in done {
+        every point in outline { point.is_on_table() }
+      })
 }
 
 pub fn Bounds.center(self) -> Vector { @low.toward(@high, 0.5) }

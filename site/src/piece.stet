@@ -4,6 +4,7 @@ import ./footprint { footprint }
 import ./grid { Cell, Coordinate, side }
 import ./objects/design { Design }
 import ./objects/shape { Shape }
+import ./outline { lie_on_table }
 import ./vector { Vector, heading, xy }
 
 // An object's position on the shelf, which tells it from any other.
@@ -50,6 +51,7 @@ pub type Piece {
 
 // This is none if any of the object would be off the table.
 pub fn Piece.at(id: ObjectId, design: Design, pose: Pose) -> Piece? {
+  claim (result is not none) == lie_on_table(posed_shape(design, pose).outlines())
   claim if result is some(piece) {
     piece.id == id and piece.design == design and piece.pose == pose
   }

@@ -1,6 +1,7 @@
+import ./helpers { is_inside }
 import ./likeness { stars_for }
 import ./outline { winding_area }
-import ./vector { Vector, middle_of }
+import ./vector { middle_of }
 import ./verdict { Verdict, judge }
 
 fn verdict_on(layout: Layout, sitter: Sitter) -> Verdict {
@@ -51,18 +52,4 @@ test "the score agrees with the areas of the gap and the profile" {
 
   // The target also has the cells that its outline only grazes, which are about 2% of it.
   expect F64(score).is_near(100.0 * shared / either, 2.0)
-}
-
-fn is_inside(point: Vector, outline: [Vector]) -> Bool {
-  var crossings = 0, from = outline[outline.size - 1]
-  for to in outline {
-    is_level = (from.y > point.y) != (to.y > point.y)
-    if is_level and from.toward(to, (point.y - from.y) / (to.y - from.y)).x > point.x {
-      crossings += 1
-    }
-
-    from = to
-  }
-
-  crossings % 2 == 1
 }

@@ -13,7 +13,22 @@ pub fn heading(degrees: F64) -> Vector {
 
 pub fn middle_of(cell: Cell) -> Vector { xy(F64(column_of(cell)) + 0.5, F64(row_of(cell)) + 0.5) }
 
-pub fn Vector.cell(self) -> Cell? { cell_at(try @x.floor().to_int(), try @y.floor().to_int()) }
+pub spec fn Vector.is_on_table(self) -> Bool { 0.0 <= @x < 300.0 and 0.0 <= @y < 300.0 }
+
+pub fn Vector.cell(self) -> Cell? {
+  claim (result is not none) == @is_on_table()
+
+  cell_at(try whole_part(@x), try whole_part(@y))
+}
+
+fn whole_part(coordinate: F64) -> Int? {
+  claim (result is some(whole) and 0 <= whole < 300) == (0.0 <= coordinate < 300.0)
+
+  prove if coordinate < 0.0 { coordinate.floor() <= -1.0 }
+  prove if coordinate >= 300.0 { coordinate.floor() >= 300.0 }
+  coordinate.floor().to_int()
+}
+
 pub fn Vector.length(self) -> F64 { (@x * @x + @y * @y).sqrt() }
 pub fn Vector.degrees(self) -> F64 { @y.atan2(@x).to_degrees() }
 
