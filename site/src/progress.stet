@@ -27,14 +27,26 @@ pub fn Progress.record(edit self, sitter: Sitter, layout: Layout, score: Percent
     @best_scores.get(sitter.name) is some(best) and best >= percent
   }
 
+  claim @layouts.get(sitter.name) == layout
+  claim every name, kept in old @layouts { name == sitter.name or @layouts.get(name) == kept }
+
   @layouts[sitter.name] = layout
   if score is some(percent) {
     @best_scores[sitter.name] = max(percent, @best_for(sitter) else 0)
   }
 }
 
+spec fn is_for(layout: Layout, sitter: Sitter) -> Bool {
+  layout.designs() == opening_layout(sitter).designs() and layout.eye == opening_layout(sitter).eye
+}
+
 // A layout is dropped if it's for other objects than the sitter has, as after an update.
 pub fn Progress.layout_for(self, sitter: Sitter) -> Layout {
+  // Whatever was saved, the player gets this sitter's objects, and the eye is in this sitter's
+  // head.
+  claim is_for(result, sitter)
+  claim if @layouts.get(sitter.name) is some(left) and is_for(left, sitter) { result == left }
+
   opening = opening_layout(sitter)
   saved = @layouts.get(sitter.name) else return opening
   if saved.designs() == opening.designs() and saved.eye == opening.eye { saved } else { opening }

@@ -53,3 +53,14 @@ test "the score agrees with the areas of the gap and the profile" {
   // The target also has the cells that its outline only grazes, which are about 2% of it.
   expect F64(score).is_near(100.0 * shared / either, 2.0)
 }
+
+test "a sitter has at most one object of each kind, and new objects leave all of those out alone" {
+  solved = solved_layout(each(Sitter.all))
+  kinds = solved.entries.map(entry => entry.design.kind)
+  expect Set.of(kinds).size == kinds.size
+
+  fresh = Tabletop.from_layout(restocked(solved, 7)).layout()
+  expect fresh.entries.map(entry => entry.design.kind) == Kind.all and fresh.eye == solved.eye
+  expect fresh.entries.filter(entry => entry.pose is not none)
+    == solved.entries.filter(entry => entry.pose is not none)
+}

@@ -1,6 +1,6 @@
 // Everything that's in play: the objects on offer, those that are on the table, and the eye.
 import json { Json }
-import ./board { Board }
+import ./board { Board, are_apart }
 import ./grid { Cell, Region }
 import ./moves { Spot, set_down, slide, turn_to }
 import ./objects/design { Design }
@@ -24,13 +24,31 @@ pub type Tabletop { pub readonly objects: List<Design>, pub readonly board: Boar
   // one piece for each id, so no object is used twice, and none comes from nowhere.
   claim every id, piece in @board.pieces { id < @objects.size and piece.design == @objects[id] }
 
+// The object as the entry has it, unless that's on the shelf or off the table.
+spec fn Entry.piece(self, id: ObjectId) -> Piece? { Piece.at(id, @design, try @pose) }
+
+// The object is where it was saved if it's clear of those before it, and otherwise on the shelf.
+spec fn is_restored(board: Board, id: ObjectId, entry: Entry) -> Bool {
+  if entry.piece(id) is some(piece)
+      and every earlier, other in board.pieces { earlier >= id or are_apart(other, piece) } {
+    board.pieces.get(id) == piece
+  } else {
+    not board.pieces.has(id)
+  }
+}
+
 // An object that's off the table, or on top of an earlier one, goes back on the shelf.
 pub fn Tabletop.from_layout(layout: Layout) -> Tabletop {
+  claim result.objects == layout.designs() and result.eye == layout.eye
+  claim every id, entry in layout.entries { is_restored(result.board, id, entry) }
+
   var board = Board()
   for id, entry in layout.entries {
     invariant every placed, piece in board.pieces {
       placed < id and piece.design == layout.entries[placed].design
     }
+
+    invariant every done in 0..id { is_restored(board, done, layout.entries[done]) }
 
     pose = entry.pose else continue
     if Piece.at(id, entry.design, pose) is some(piece) { _ = board.place(piece) }
@@ -39,9 +57,38 @@ pub fn Tabletop.from_layout(layout: Layout) -> Tabletop {
   Tabletop { objects: layout.designs(), board, eye: layout.eye }
 }
 
+// Undo, Escape and a reload all go through a layout, and bring back every object just as it was.
+pub proof fn comes_back_whole(tabletop: Tabletop) {
+  claim if tabletop.layout() returns saved and Tabletop.from_layout(saved) returns restored {
+    restored.objects == tabletop.objects and restored.eye == tabletop.eye and every id: ObjectId {
+      restored.board.pieces.get(id) == tabletop.board.pieces.get(id)
+    }
+  }
+
+  if tabletop.layout() returns saved and Tabletop.from_layout(saved) returns restored {
+    prove every id, entry in saved.entries { entry.piece(id) == tabletop.board.pieces.get(id) }
+    prove every id, piece in restored.board.pieces { tabletop.board.pieces.get(id) == piece } by {
+      prove is_restored(restored.board, id, saved.entries[id])
+    }
+
+    prove every id, piece in tabletop.board.pieces { restored.board.pieces.get(id) == piece } by {
+      prove is_restored(restored.board, id, saved.entries[id])
+      prove saved.entries[id].piece(id) == piece
+      prove every earlier, other in restored.board.pieces {
+        earlier >= id or are_apart(other, piece)
+      }
+    }
+  }
+}
+
 pub fn Layout.designs(self) -> List<Design> { @entries.map(entry => copy entry.design) }
 
 pub fn Tabletop.layout(self) -> Layout {
+  claim result.eye == @eye and result.entries.size == @objects.size
+  claim every id, entry in result.entries {
+    entry.design == @objects[id] and entry.pose == @pose_of(id)
+  }
+
   entries = List.filled_by(@objects.size, id => Entry { design: @objects[id], pose: @pose_of(id) })
   Layout { entries, eye: @eye }
 }

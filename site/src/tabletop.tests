@@ -1,4 +1,5 @@
-import ./helpers { bottle, cell }
+import random
+import ./helpers { any_design, any_pose, bottle, cell }
 
 fn bottles(poses: [Pose?]) -> Layout {
   Layout { entries: poses.map(pose => Entry { design: bottle(), pose }), eye: cell(5, 6) }
@@ -12,4 +13,24 @@ test "a layout comes back as it was" {
 test "objects in a doctored layout go to the shelf if they overlap or are off the table" {
   layout = bottles([Pose { x: 50, y: 60 }, Pose { x: 60, y: 60 }, Pose { x: 299, y: 200 }])
   expect Tabletop.from_layout(layout).layout() == bottles([Pose { x: 50, y: 60 }, none, none])
+}
+
+test "an object that went to the shelf doesn't keep a later one off the table" {
+  layout = bottles([Pose { x: 50, y: 60 }, Pose { x: 70, y: 60 }, Pose { x: 90, y: 60 }])
+  expect Tabletop.from_layout(layout).layout()
+    == bottles([Pose { x: 50, y: 60 }, none, Pose { x: 90, y: 60 }])
+}
+
+test "any table comes back from its saved text" (seed: u32, eye: Cell) {
+  var rng = random.new(seed)
+  entries = List.filled_by(8, _ => Entry { design: any_design(edit rng), pose: any_pose(edit rng) })
+  tabletop = Tabletop.from_layout(Layout { entries, eye })
+  expect Tabletop.from_layout(json.decode<Layout>(json.encode(tabletop.layout()))) == tabletop
+}
+
+test "a saved table with more objects than there are ids is refused" {
+  entry = json.encode(Entry { design: bottle() })
+  (count, is_read) = each((100, true), (101, false))
+  text = "\{\"entries\":[{List.filled(count, entry).join(",")}],\"eye\":0}"
+  expect (json.try_decode<Layout>(text) is not none) == is_read
 }
