@@ -1,5 +1,13 @@
 import test_tabs { TestColor, css, wait }
-import ./player { click_table, color_on, finish_ada, is_covered, open_studio, verdict }
+import ./helpers { roughly, rearranged }
+import ./player {
+  click_table, color_on, colors_on, finish_ada, is_covered, open_sitter, open_studio, verdict,
+}
+import ./puzzle { solved_layout }
+import ./sitters { Sitter }
+import ./tabletop { Tabletop }
+import ./vector { Vector, middle_of, xy }
+import ./verdict as verdicts
 
 with test_tabs
 
@@ -13,6 +21,45 @@ test "the first sitter is begun, and has no score while the gap leaks" {
   expect color_on(tab, "#cloth", 96.0, 208.0) == TestColor { r: 232, g: 131, b: 107, a: 255 }
   expect color_on(tab, "#marks", 260.0, 126.5).r > 240
   expect color_on(tab, "#marks", 260.0, 140.0).a == 0
+}
+
+fn places_all_over() -> List<Vector> {
+  List.filled_by(144, i => xy(F64(i % 12) * 25.0 + 12.5, F64(i / 12) * 25.0 + 12.5))
+}
+
+fn places_along(bends: [Vector]) -> List<Vector> {
+  var places = List<Vector>()
+  for i in 1..bends.size {
+    steps = (bends[i] - bends[i - 1]).length().to_int_clamped(1, 500)
+    for step in 0..=steps {
+      places.push(bends[i - 1].toward(bends[i], F64(step) / F64(steps)))
+    }
+  }
+
+  places
+}
+
+test "a route that bends through a crack is drawn along each stretch, and nowhere else" {
+  set_time_limit(120s)
+  sitter = each(Sitter.ada, Sitter.queen)
+  ring = rearranged(Tabletop.from_layout(solved_layout(sitter)), roughly(sitter, 1))
+  :leaking(leak) = verdicts.judge(ring.board, ring.eye, none) else panic("it doesn't leak")
+  expect leak.bends.size >= 3
+  route = places_along(leak.bends.map(bend => middle_of(bend)))
+  tab = open_sitter(sitter, ring.layout())
+
+  // The eye's mark is drawn over the start.
+  on_route = route[9..].chunks(4).map(it => it[0])
+  expect colors_on(tab, "#marks", on_route).all(color => color.r > 240 and color.a > 150)
+
+  // All else is bare, apart from the ring round the pinch.
+  pinch = leak.pinch else panic("there's no pinch")
+  elsewhere = places_all_over().filter(place => {
+    route.all(it => (it - place).length() > 3.5)
+      and [ring.eye, pinch.one_side].all(mark => (middle_of(mark) - place).length() > 20.0)
+  })
+
+  expect elsewhere.size > 100 and colors_on(tab, "#marks", elsewhere).all(color => color.a == 0)
 }
 
 const skin = TestColor { r: 246, g: 236, b: 214, a: 255 }

@@ -78,6 +78,8 @@ pub fn Board.object_near(self, point: Vector, reach: F64) -> ObjectId? {
 }
 
 pub fn Board.owner_of(self, cell: Cell) -> ObjectId? {
+  claim every id, piece in @pieces { piece.cells.has(cell) == (result == id) }
+
   for id, piece in @pieces {
     if piece.cells.has(cell) { return id }
   }

@@ -1,6 +1,7 @@
 // Makes a leak easy to see: it takes a roomy way out if there is one, in straight stretches.
 import ./gap { explore, is_leak }
-import ./grid { Cell, Region, cell_at, cell_count, column_of, row_of }
+import ./grid { Cell, Region, cell_at, cell_count, column_of, is_on_edge, row_of }
+import ./sight { is_clear_line, is_in_sight, neighbors_are_in_sight }
 
 // A route keeps this far from the objects, or else the next that it can.
 const margins = [6, 2]
@@ -12,9 +13,20 @@ pub data Pinch { one_side: Cell, other_side: Cell }
 // `bends` are the ends of the straight stretches, from the eye outward.
 pub data Leak { route: List<Cell>, bends: List<Cell>, pinch: Pinch? }
 
+// Straight lines through the bends lead from the eye to the table's edge, and cross no wall.
+pub spec fn is_way_out(bends: [Cell], walls: Region, eye: Cell) -> Bool {
+  bends.size > 0
+    and bends[0] == eye
+    and is_on_edge(bends[bends.size - 1])
+    and (every bend in bends { not walls.has(bend) })
+    and (every i in 1..bends.size { is_clear_line(bends[i - 1], bends[i], walls) })
+}
+
 pub fn Leak.new(walls: Region, eye: Cell, shortest: [Cell]) -> Leak {
   proved require is_leak(shortest, walls, eye)
   claim is_leak(result.route, walls, eye)
+  claim is_way_out(result.bends, walls, eye)
+  claim if result.pinch is some(pinch) { walls.has(pinch.one_side) and walls.has(pinch.other_side) }
 
   for margin in margins {
     padded = thickened(walls, margin)
@@ -65,37 +77,24 @@ fn circle_of(radius: Int) -> List<(Int, Int)> {
 
 // Pulls the route taut, like a string.
 fn bends_of(route: [Cell], walls: Region) -> List<Cell> {
+  proved require route.size > 0 and is_leak(route, walls, route[route.size - 1])
+  claim is_way_out(result, walls, route[route.size - 1])
+
   var position = route.size - 1
   var bends: List<Cell> = [route[position]]
   while position > 0 {
+    invariant 0 <= position < route.size and bends.size > 0
+    invariant bends[0] == route[route.size - 1] and bends[bends.size - 1] == route[position]
+    invariant every bend in bends { not walls.has(bend) }
+    invariant every i in 1..bends.size { is_clear_line(bends[i - 1], bends[i], walls) }
+
     from = route[position]
+    proof neighbors_are_in_sight(from, route[position - 1], walls)
     position = route[..position].find_where(to => is_in_sight(from, to, walls)) else position - 1
     bends.push(route[position])
   }
 
   bends
-}
-
-// This steps a side at a time, so that it can't slip between two cells that meet at a corner.
-fn is_in_sight(from: Cell, to: Cell, walls: Region) -> Bool {
-  (across, down) = (column_of(to) - column_of(from), row_of(to) - row_of(from))
-  var columns = 0, rows = 0
-  while columns < across.abs() or rows < down.abs() {
-    if (2 * columns + 1) * down.abs() < (2 * rows + 1) * across.abs() {
-      columns += 1
-    } else {
-      rows += 1
-    }
-
-    if walls.has_place(
-      column_of(from) + columns * across.sign(),
-      row_of(from) + rows * down.sign(),
-    ) {
-      return false
-    }
-  }
-
-  true
 }
 
 fn pinch_of(route: [Cell], walls: Region) -> Pinch? {

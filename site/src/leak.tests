@@ -1,5 +1,6 @@
 import ./grid { is_on_edge }
-import ./helpers { block, cell, fence }
+import ./helpers { block, cell, fence, roughly }
+import ./sitters { Sitter }
 import ./vector { middle_of }
 
 // A pen of 60 by 60 cells, with holes in its fence.
@@ -32,7 +33,22 @@ test "an empty table leaks in one straight line" {
 test "the straight stretches run from the eye to the edge, and cross no wall" {
   walls = pen_without(each([cell(140, 160)].list(), block(99, 104, 1, 6), block(130, 99, 15, 1)))
   eye = each(cell(110, 110), cell(155, 150), cell(100, 159))
-  bends = leak_from(walls, eye).bends
+  expect_a_way_out(leak_from(walls, eye).bends, walls, eye)
+}
+
+test "so do those out of a rough ring, and there are far fewer of them than cells" {
+  sitter = each(Sitter.all)
+  board = roughly(sitter, each(1, 4))
+  leak = leak_from(board.walls(), sitter.eye())
+  expect_a_way_out(leak.bends, board.walls(), sitter.eye())
+  expect leak.bends.size * 10 < leak.route.size
+
+  // The ring that's drawn at the pinch points to a crack between two objects.
+  expect leak.pinch is some(pinch)
+    and board.owner_of(pinch.one_side) != board.owner_of(pinch.other_side)
+}
+
+fn expect_a_way_out(bends: [Cell], walls: Region, eye: Cell) {
   expect bends[0] == eye and is_on_edge(bends[bends.size - 1])
   for i in 1..bends.size {
     for step in 0..=997 {

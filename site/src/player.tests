@@ -4,6 +4,7 @@ import test_tabs { BrowserTab, TestColor, css, open_blank_tab, role, wait }
 import ./progress { Progress }
 import ./sitters { Sitter }
 import ./tabletop { Layout }
+import ./vector { Vector }
 
 pub fn open_studio() -> BrowserTab {
   tab = open_blank_tab()
@@ -18,6 +19,12 @@ fn cell_size(tab: BrowserTab) -> F64 { tab.bounding_box(css("#stage")).width / 3
 pub fn color_on(tab: BrowserTab, canvas: Str, x: F64, y: F64) -> TestColor {
   wait(200ms)
   tab.color_at(css(canvas), x * cell_size(tab), y * cell_size(tab))
+}
+
+pub fn colors_on(tab: BrowserTab, canvas: Str, places: [Vector]) -> List<TestColor> {
+  wait(200ms)
+  size = cell_size(tab)
+  places.map(place => tab.color_at(css(canvas), place.x * size, place.y * size))
 }
 
 pub fn verdict(tab: BrowserTab) -> Text { tab.texts(css(".verdict")).join("") }

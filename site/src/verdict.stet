@@ -2,7 +2,7 @@
 import ./board { Board }
 import ./gap { explore, is_leak, is_one_space, is_sealed }
 import ./grid { Cell, Region }
-import ./leak { Leak }
+import ./leak { Leak, is_way_out }
 import ./likeness { Percent, likeness }
 
 // There's no score in free mode, which has no target.
@@ -11,7 +11,8 @@ pub type Verdict = eye_covered | leaking(Leak) | enclosed(gap: List<Cell>, score
 pub fn judge(board: Board, eye: Cell, target: Region?) -> Verdict {
   claim match result {
     :eye_covered => board.walls().has(eye)
-    :leaking(leak) => is_leak(leak.route, board.walls(), eye)
+    :leaking(leak) =>
+      is_leak(leak.route, board.walls(), eye) and is_way_out(leak.bends, board.walls(), eye)
     :enclosed(gap, _) => is_sealed(gap, board.walls()) and is_one_space(gap, eye)
   }
 
