@@ -15,3 +15,16 @@ test "an object within the gap gets an outline that runs the other way" {
   expect winding_area(outside) > 0.0 and winding_area(inside) < 0.0
   expect Bounds.of([inside]) == Bounds { low: xy(20, 20), high: xy(30, 30) }
 }
+
+type Place = Int where 0 <= it < 6
+
+// These blocks overlap, ring holes and meet at their corners, as a ragged gap does.
+test "the outlines of any cells go round their area, holes and all" (
+  corners: List<(Place, Place)>,
+) {
+  cells = Set.of(corners.flat_map(((x, y)) => block(20 * x, 20 * y, 20, 20))).keys()
+  area = contours(cells).sum(outline => winding_area(outline) / 2.0)
+
+  // Each of a block's corners is rounded off by about one cell.
+  expect area.is_near(F64(cells.size), 5.0 * F64(cells.size / 400))
+}

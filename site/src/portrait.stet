@@ -5,6 +5,7 @@ import ./grid { Cell, Region, column_of, row_of }
 import ./outline { Outline }
 import ./tabletop { Tabletop }
 import ./vector { Vector, middle_of, xy }
+import ./verdict { judge }
 
 // A head of this many cells gets its features at full size.
 const usual_area = 15_000.0
@@ -27,6 +28,16 @@ pub data Portrait {
 
 // This is none unless the gap around the eye is closed.
 pub fn Portrait.of(tabletop: Tabletop) -> Portrait? {
+  // The face that's lit is the gap that's scored, whatever the target.
+  claim every target: Region? {
+    match judge(tabletop.board, tabletop.eye, target) {
+      :enclosed(gap, _) => result is some(portrait)
+        and identical(portrait.face, contours(gap))
+        and identical(portrait.eye, middle_of(tabletop.eye))
+      :leaking(_) | :eye_covered => result is none
+    }
+  }
+
   :enclosed(gap) = explore(tabletop.board.walls(), tabletop.eye) else return none
   region = Region.of(gap)
   Portrait {

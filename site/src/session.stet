@@ -24,8 +24,11 @@ pub live target = @sitter.map(it => it.target())
 pub live verdict = judge(@tabletop.board, @tabletop.eye, @target)
 pub live score = if @verdict is :enclosed(_, score) { score } else { none }
 
-// This is the face while the colors are reversed. Any change to the table turns them back.
-pub var portrait: Portrait? = none
+// Any change to the table turns the colors back.
+var is_reversed = false
+
+// This is the face while the colors are reversed. It follows the table, so it's never a stale one.
+pub live portrait = if @is_reversed { Portrait.of(@tabletop) } else { none }
 
 pub var selected: ObjectId? = none
 pub live selected_piece = selected_in(@tabletop.board, @selected)
@@ -74,7 +77,7 @@ pub fn home_near(id: ObjectId, pose: Pose) -> Pose? {
 
 pub fn select(id: ObjectId?) {
   @selected = id
-  @portrait = none
+  @is_reversed = false
 }
 
 // The change can be taken back by `revert`, until `commit` makes it a step to undo.
@@ -82,7 +85,7 @@ pub fn rearrange<R: Owned>(change: fn(edit Tabletop) -> R) -> R {
   var changed = copy @tabletop
   outcome = change(edit changed)
   @tabletop = changed
-  @portrait = none
+  @is_reversed = false
   outcome
 }
 
@@ -90,7 +93,7 @@ pub fn rearrange<R: Owned>(change: fn(edit Tabletop) -> R) -> R {
 pub fn move_eye(spot: Spot) {
   if @sitter is not none { return }
   @tabletop.eye = cell_at(spot.x, spot.y) else return
-  @portrait = none
+  @is_reversed = false
 }
 
 pub fn commit() {
@@ -127,7 +130,7 @@ pub fn revert() { lay_out(@committed) }
 
 fn lay_out(layout: Layout) {
   @tabletop = Tabletop.from_layout(layout)
-  @portrait = none
+  @is_reversed = false
 }
 
 pub fn step_back() {
@@ -156,7 +159,7 @@ pub fn change_to(layout: Layout) {
 // Reverses the colors if the gap is closed, or else turns them back.
 pub fn reverse_colors() {
   commit()
-  @portrait = if @portrait is none { Portrait.of(@tabletop) } else { none }
+  @is_reversed = not @is_reversed and @verdict is :enclosed(_, _)
   @selected = none
 }
 
