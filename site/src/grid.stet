@@ -19,6 +19,11 @@ pub fn cell_at(column: Int, row: Int) -> Cell? {
 }
 
 pub fn is_on_edge(cell: Cell) -> Bool {
+  // The edge is wherever one more step would leave the table.
+  claim result == any (across, down) in [(1, 0), (-1, 0), (0, 1), (0, -1)] {
+    cell_at(column_of(cell) + across, row_of(cell) + down) is none
+  }
+
   column_of(cell) == 0
     or column_of(cell) == side - 1
     or row_of(cell) == 0

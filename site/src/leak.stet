@@ -113,6 +113,8 @@ fn pinch_of(route: [Cell], walls: Region) -> Pinch? {
 }
 
 fn first_wall(from: Cell, across: Int, down: Int, walls: Region) -> Cell? {
+  claim if result is some(cell) { walls.has(cell) }
+
   for steps in 1..widest_pinch {
     cell = try cell_at(column_of(from) + across * steps, row_of(from) + down * steps)
     if walls.has(cell) { return cell }

@@ -32,6 +32,7 @@ pub fn likeness(gap: Region, target: Region) -> Percent {
     every cell: Cell { gap.has(cell) == target.has(cell) }
   }
 
+  claim if union > 0 and (every cell: Cell { gap.has(cell) == target.has(cell) }) { result == 100 }
   claim if result > 0 {
     any cell: Cell { gap.has(cell) and target.has(cell) }
   }
@@ -45,6 +46,7 @@ pub fn likeness(gap: Region, target: Region) -> Percent {
       every done in 0..cell { gap.has(done) == target.has(done) }
     }
 
+    invariant both == either or any done in 0..cell { gap.has(done) != target.has(done) }
     invariant if both > 0 {
       any done in 0..cell { gap.has(done) and target.has(done) }
     }
@@ -56,4 +58,10 @@ pub fn likeness(gap: Region, target: Region) -> Percent {
   if either == 0 { 0 } else { 100 * both / either }
 }
 
-pub fn stars_for(score: Percent) -> Stars { star_marks.count(mark => score >= mark) }
+pub fn stars_for(score: Percent) -> Stars {
+  claim (result >= 1) == (score >= 75)
+    and (result >= 2) == (score >= 85)
+    and (result == 3) == (score >= 93)
+
+  star_marks.count(mark => score >= mark)
+}
