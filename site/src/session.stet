@@ -42,6 +42,11 @@ pub live can_redo = @history.can_redo() and @tabletop.layout() == @committed
 
 live solved = @sitter.map(it => solved_layout(it))
 
+// A sitter is always played with its own objects and its own eye, which the hints rely on too.
+tested claim if @solved is some(answer) {
+  @tabletop.objects == answer.designs() and @tabletop.eye == answer.eye
+}
+
 var hinted: ObjectId? = none
 
 pub live next_to_hint = if @solved is some(answer) {

@@ -1,6 +1,9 @@
 import json
 import test_tabs { css, role, wait }
-import ./player { color_on, drag_from_shelf, finish_ada, open_studio, shelved, verdict }
+import ./player {
+  color_on, drag_from_shelf, finish_ada, likeness_shown, open_sitter, open_studio, saved_progress,
+  shelved, verdict,
+}
 import ./puzzle { solved_layout }
 
 with test_tabs
@@ -49,6 +52,16 @@ test "two tabs that play different sitters keep each other's work" {
   expect first.is_visible("boot, on the table")
   first.click("Ada")
   expect shelved(first) == ["teapot"]
+}
+
+test "two tabs that play the same sitter keep the better score, whichever is saved last" {
+  first = open_sitter(:pip, solved_layout(:pip))
+  second = open_studio()
+  first.click(role(:button, "goblet"))
+  drag_from_shelf(second, "goblet", 135.0, 140.0)
+  expect likeness_shown(first) == 96 and likeness_shown(second) == 66
+  expect saved_progress(first).best_for(:pip) == 96
+  expect first.is_visible("Pip, best 96%") and second.is_visible("Pip, best 96%")
 }
 
 test "saved text that can't be read gives a fresh start" {
