@@ -8,7 +8,7 @@ import ./snug { cling, stays_within }
 import ./verdict { judge }
 
 // A gap that was closed still is, and its likeness is at least what was showing.
-spec fn is_no_worse(after: Board, before: Board, eye: Cell, target: Region?) -> Bool {
+pub spec fn is_no_worse(after: Board, before: Board, eye: Cell, target: Region?) -> Bool {
   match judge(before, eye, target) {
     :enclosed(_, some(showing)) =>
       judge(after, eye, target) is :enclosed(_, some(score)) and score >= showing

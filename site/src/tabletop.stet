@@ -1,11 +1,11 @@
 // Everything that's in play: the objects on offer, those that are on the table, and the eye.
 import json { Json }
-import ./board { Board, are_apart }
+import ./board { Board, are_apart, has_same_objects, leaves_others }
 import ./grid { Cell, Region }
 import ./moves { Spot, set_down, slide, turn_to }
 import ./objects/design { Design }
 import ./piece { Degrees, ObjectId, Piece, Pose }
-import ./settle { click_home, settle }
+import ./settle { click_home, is_no_worse, settle }
 import ./snug { pushed_shut }
 
 // An object with no pose is on the shelf.
@@ -100,31 +100,59 @@ pub fn Layout.cleared(self) -> Layout {
   Layout { entries: @entries.map(entry => Entry { design: entry.design }), eye: @eye }
 }
 
+// The shelf, the eye and every object but this one are as they were.
+spec fn leaves_the_rest(after: Tabletop, before: Tabletop, id: ObjectId) -> Bool {
+  after.objects == before.objects
+    and after.eye == before.eye
+    and leaves_others(after.board, before.board, id)
+}
+
+// At most this object's pose has changed.
+spec fn only_moves(after: Tabletop, before: Tabletop, id: ObjectId) -> Bool {
+  leaves_the_rest(after, before, id) and has_same_objects(after.board, before.board)
+}
+
 // Sets an object down, unless it's on the table already. Returns false if there's no room.
 pub fn Tabletop.bring_out(edit self, id: ObjectId, goal: Spot, angle: Degrees = 0) -> Bool {
-  claim result == @board.pieces.has(id)
+  claim result == @board.pieces.has(id) and leaves_the_rest(self, old self, id)
   claim if (old @board).pieces.has(id) { identical(self, old self) }
 
   @board.pieces.has(id) or set_down(edit @board, id, @objects[id], goal, angle)
 }
 
-pub fn Tabletop.put_back(edit self, id: ObjectId) { @board.remove(id) }
-pub fn Tabletop.slide(edit self, id: ObjectId, goal: Spot) { slide(edit @board, id, goal) }
+pub fn Tabletop.put_back(edit self, id: ObjectId) {
+  claim not @board.pieces.has(id) and leaves_the_rest(self, old self, id)
+
+  @board.remove(id)
+}
+
+pub fn Tabletop.slide(edit self, id: ObjectId, goal: Spot) {
+  claim only_moves(self, old self, id)
+
+  slide(edit @board, id, goal)
+}
 
 pub fn Tabletop.turn_to(edit self, id: ObjectId, angle: Degrees, anchor: Spot? = none) -> Bool {
+  claim only_moves(self, old self, id)
+
   turn_to(edit @board, id, angle, anchor)
 }
 
 pub fn Tabletop.settle(edit self, id: ObjectId, home: Pose?, target: Region?) {
+  claim only_moves(self, old self, id) and is_no_worse(@board, old @board, @eye, target)
+
   settle(edit @board, id, home, @eye, target)
 }
 
 pub fn Tabletop.click_home(edit self, id: ObjectId, home: Pose, target: Region?) -> Bool {
+  claim only_moves(self, old self, id) and is_no_worse(@board, old @board, @eye, target)
+
   click_home(edit @board, id, home, @eye, target)
 }
 
 // Returns false, and moves nothing, if the gap can't be pushed shut.
 pub fn Tabletop.push_together(edit self) -> Bool {
+  claim @objects == old @objects and @eye == old @eye
   claim match pushed_shut(old @board, old @eye) {
     some(shut) => result and @board == shut
     none => not result and identical(self, old self)
