@@ -1,7 +1,7 @@
 // Makes a leak easy to see: it takes a roomy way out if there is one, in straight stretches.
 import ./gap { explore, is_leak }
 import ./grid { Cell, Region, cell_at, cell_count, column_of, is_on_edge, row_of }
-import ./sight { is_clear_line, is_in_sight, neighbors_are_in_sight }
+import ./sight { is_clear_line, is_in_sight }
 
 // A route keeps this far from the objects, or else the next that it can.
 const margins = [6, 2]
@@ -83,13 +83,13 @@ fn bends_of(route: [Cell], walls: Region) -> List<Cell> {
   var position = route.size - 1
   var bends: List<Cell> = [route[position]]
   while position > 0 {
-    invariant 0 <= position < route.size and bends.size > 0
     invariant bends[0] == route[route.size - 1] and bends[bends.size - 1] == route[position]
     invariant every bend in bends { not walls.has(bend) }
+
+    // Each stretch ends at a cell that's in sight, or else at the route's next, which always is.
     invariant every i in 1..bends.size { is_clear_line(bends[i - 1], bends[i], walls) }
 
     from = route[position]
-    proof neighbors_are_in_sight(from, route[position - 1], walls)
     position = route[..position].find_where(to => is_in_sight(from, to, walls)) else position - 1
     bends.push(route[position])
   }

@@ -1,5 +1,5 @@
 // Whether a straight line between the middles of two cells keeps clear of the walls.
-import ./grid { Cell, Region, are_neighbors, column_of, row_of }
+import ./grid { Cell, Region, column_of, row_of }
 
 spec fn is_between(middle: Int, one_end: Int, other_end: Int) -> Bool {
   min(one_end, other_end) <= middle <= max(one_end, other_end)
@@ -42,8 +42,9 @@ pub fn is_in_sight(from: Cell, to: Cell, walls: Region) -> Bool {
   (width, height) = (across.abs(), down.abs())
   var columns = 0, rows = 0
   while columns < width or rows < height {
-    invariant 0 <= columns <= width and 0 <= rows <= height
     invariant width + height == 0 or is_crossed(columns, rows, width, height)
+
+    // All of the line that's been walked so far is clear.
     invariant every cell: Cell {
       if is_on_line(cell, from, to) and steps_between(from, cell) <= columns + rows {
         cell == from or not walls.has(cell)
@@ -54,8 +55,7 @@ pub fn is_in_sight(from: Cell, to: Cell, walls: Region) -> Bool {
     (column, row) = (column_of(from) + columns * across.sign(), row_of(from) + rows * down.sign())
     if walls.has_place(column, row) { return false }
 
-    prove 0 <= columns <= width and 0 <= rows <= height
-    prove is_crossed(columns, rows, width, height)
+    // The cell that was just looked at is the only one of the line's at this distance.
     prove every cell: Cell {
       if is_on_line(cell, from, to) and steps_between(from, cell) == columns + rows {
         column_of(cell) == column and row_of(cell) == row
@@ -90,9 +90,4 @@ proof fn one_cell_for_each_step(
       and columns + rows == other_columns + other_rows {
     columns == other_columns
   }
-}
-
-pub proof fn neighbors_are_in_sight(from: Cell, to: Cell, walls: Region) {
-  require are_neighbors(from, to) and not walls.has(from) and not walls.has(to)
-  claim is_clear_line(from, to, walls)
 }

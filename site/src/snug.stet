@@ -105,9 +105,17 @@ fn tighten(edit board: Board, id: ObjectId, reach: u8, lean: Lean?) {
   var best = piece.pose, least = F64.infinity()
   here = Spot.of(piece.pose)
   for turn in [0, -1, 1, -2, 2] {
+    // The best pose so far is one small step away.
+    invariant is_within(Spot.of(best), 2, here)
+      and turn_between(piece.pose.angle, best.angle).abs() <= 2
+
     angle = (piece.pose.angle + turn).floor_mod(360)
     rim = Stencil(piece.design, angle).rim()
     for spot in spots_around(here, 2, here) {
+      // Trying another spot keeps it so.
+      invariant is_within(Spot.of(best), 2, here)
+        and turn_between(piece.pose.angle, best.angle).abs() <= 2
+
       shift = rim.shift_to(spot.x, spot.y) else continue
       pose = Pose { x: spot.x, y: spot.y, angle }
       effort = spot.distance_to(here) * 0.2 + F64(turn.abs()) * 0.15

@@ -74,9 +74,6 @@ pub proof fn comes_back_whole(tabletop: Tabletop) {
     prove every id, piece in tabletop.board.pieces { restored.board.pieces.get(id) == piece } by {
       prove is_restored(restored.board, id, saved.entries[id])
       prove saved.entries[id].piece(id) == piece
-      prove every earlier, other in restored.board.pieces {
-        earlier >= id or are_apart(other, piece)
-      }
     }
   }
 }

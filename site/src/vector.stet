@@ -25,7 +25,6 @@ fn whole_part(coordinate: F64) -> Int? {
   claim (result is some(whole) and 0 <= whole < 300) == (0.0 <= coordinate < 300.0)
 
   prove if coordinate < 0.0 { coordinate.floor() <= -1.0 }
-  prove if coordinate >= 300.0 { coordinate.floor() >= 300.0 }
   coordinate.floor().to_int()
 }
 
