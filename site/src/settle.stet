@@ -18,7 +18,7 @@ pub spec fn is_no_worse(after: Board, before: Board, eye: Cell, target: Region?)
 }
 
 // The place is free, and being there costs nothing.
-spec fn can_click(board: Board, id: ObjectId, home: Pose, eye: Cell, target: Region?) -> Bool {
+pub spec fn can_click(board: Board, id: ObjectId, home: Pose, eye: Cell, target: Region?) -> Bool {
   with_pose(board, id, home) is some(clicked) and is_no_worse(clicked, board, eye, target)
 }
 

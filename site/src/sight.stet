@@ -1,5 +1,5 @@
 // Whether a straight line between the middles of two cells keeps clear of the walls.
-import ./grid { Cell, Region, column_of, row_of }
+import ./grid { Cell, Region, cell_at, column_of, row_of }
 
 spec fn is_between(middle: Int, one_end: Int, other_end: Int) -> Bool {
   min(one_end, other_end) <= middle <= max(one_end, other_end)
@@ -36,7 +36,7 @@ spec fn steps_between(a: Cell, b: Cell) -> Int {
 
 // This steps a side at a time, so that it can't slip between two cells that meet at a corner.
 pub fn is_in_sight(from: Cell, to: Cell, walls: Region) -> Bool {
-  claim if result and not walls.has(from) { is_clear_line(from, to, walls) }
+  claim if not walls.has(from) { result == is_clear_line(from, to, walls) }
 
   (across, down) = (column_of(to) - column_of(from), row_of(to) - row_of(from))
   (width, height) = (across.abs(), down.abs())
@@ -53,6 +53,7 @@ pub fn is_in_sight(from: Cell, to: Cell, walls: Region) -> Bool {
 
     if (2 * columns + 1) * height < (2 * rows + 1) * width { columns += 1 } else { rows += 1 }
     (column, row) = (column_of(from) + columns * across.sign(), row_of(from) + rows * down.sign())
+    prove cell_at(column, row) is some(cell) and is_on_line(cell, from, to)
     if walls.has_place(column, row) { return false }
 
     // The cell that was just looked at is the only one of the line's at this distance.

@@ -5,7 +5,7 @@ import ./grid { Cell, Region }
 import ./moves { Spot, set_down, slide, turn_to }
 import ./objects/design { Design }
 import ./piece { Degrees, ObjectId, Piece, Pose }
-import ./settle { click_home, is_no_worse, settle }
+import ./settle { can_click, click_home, is_no_worse, settle }
 import ./snug { pushed_shut }
 
 // An object with no pose is on the shelf.
@@ -137,12 +137,16 @@ pub fn Tabletop.turn_to(edit self, id: ObjectId, angle: Degrees, anchor: Spot? =
 
 pub fn Tabletop.settle(edit self, id: ObjectId, home: Pose?, target: Region?) {
   claim only_moves(self, old self, id) and is_no_worse(@board, old @board, @eye, target)
+  claim if home is some(pose) and can_click(old @board, id, pose, @eye, target) {
+    @pose_of(id) == pose
+  }
 
   settle(edit @board, id, home, @eye, target)
 }
 
 pub fn Tabletop.click_home(edit self, id: ObjectId, home: Pose, target: Region?) -> Bool {
   claim only_moves(self, old self, id) and is_no_worse(@board, old @board, @eye, target)
+  claim if can_click(old @board, id, home, @eye, target) { result and @pose_of(id) == home }
 
   click_home(edit @board, id, home, @eye, target)
 }
