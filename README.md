@@ -25,30 +25,50 @@ The table is 300 by 300 cells, and an object covers every cell that any part of 
 4. The score is the area that the gap and the target share, out of the area that either covers, rounded down. Stars come at 75%, 85% and 93%.
 5. If the gap leaks, the page shows a route from the eye through the leak to the outside.
 6. Letting go of an object never opens a closed gap, never lowers the likeness that was showing, and moves no other object. The object clicks into its hinted place if that's near and free, or else clings to objects that it nearly touches. While the gap is closed, it does either only if the gap stays closed with at least the same likeness, and otherwise it stays where it was held. The same goes for a click into place after a key, a button or the wheel. The player's own move can still open the gap or lower the likeness.
+7. *Push together* changes the table only if the gap was open and ends up closed. It keeps every object, and carries none more than 16 cells, though it may turn them.
 
 ### What's proved
 
-- No cell is ever covered by two objects, even during a drag or after loading a saved table. A placement on the table is refused only if it would break that, and it moves nothing else (board.stet).
-- Each place on the shelf has at most one object on the table (board.stet).
-- An object's cells are always those that were worked out for its present pose (piece.stet).
-- A gap that's called closed is one connected, empty space that has the eye in it and nothing but objects around it, and no route leads out of it. A gap that's said to leak comes with an unbroken route over empty cells between the eye and the edge (gap.stet, verdict.stet).
-- Only a closed gap has a score, and that's the figure in rule 4. It's 100% only if the gap is exactly the target (verdict.stet, likeness.stet).
-- Recording a table never lowers a best score (progress.stet).
-- Clicking into place and clinging never open a closed gap, never lower its likeness, and move no other object (settle.stet). For the first two, each click and cling is tried on a copy of the table and checked on every call, and the check is proved to refuse just those that would cost something.
+The proofs are about cells, and about calls that return. None says that the page never panics, or what it draws.
 
-*Push together* changes the table only if the gap ends up closed, which is checked on every call.
+**The objects**
+
+- No cell is ever covered by two objects, even during a drag or after loading a saved table. The board refuses a placement only if it would break that, and moves nothing else (board.stet).
+- Every object on the table is the one from its own place on the shelf, and each place has at most one out. No handler can get round this (board.stet, tabletop.stet).
+- A pose is refused just if some of the object's outline would be off the table, and an object's cells are always those that were worked out for its present pose (piece.stet, footprint.stet).
+- Sliding, turning, setting down and putting back affect only that one object, and sliding and turning never lose it or change it into another. A slide keeps its angle. A turn either reaches the angle that was asked for, within 14 cells each way of where it began, or changes nothing (moves.stet, tabletop.stet).
+
+**The gap and its score**
+
+- A gap that's called closed is one connected, empty space that has the eye in it and nothing but objects around it, and no route leads out of it (gap.stet, verdict.stet).
+- A gap that's said to leak comes with a route to draw. Its straight stretches run from the eye to the table's edge, cross no covered cell, and don't slip between two that meet at a corner. That's true of the line's middle, and its beads may overhang an object (leak.stet, sight.stet, verdict.stet).
+- Only a closed gap has a score, and that's the figure in rule 4, with its stars. It's 100% just if the gap is exactly the target (verdict.stet, likeness.stet).
+- There's a face to light just when the gap is closed, and its outline is traced from the very gap that's scored (portrait.stet). The tracing is only tested.
+
+**What the page adds to a move**
+
+- Clicking into place and clinging never open a closed gap or lower its likeness. Each is tried on a copy of the table and checked on every call, and the check is proved to refuse just those that would cost something (settle.stet).
+- They move no other object, and never lose this one or change it into another. Once the page has found that its hinted place is near, an object does click if that's free and costs nothing. Otherwise it ends within 6 cells each way and 6 degrees of where it was held (settle.stet, snug.stet).
+- *Push together* keeps every object, and leaves a closed ring alone. That the gap ends up closed and that nothing has gone over 16 cells are checked on every call, by checks that are proved right (snug.stet).
+
+**Saving**
+
+- Any table comes back from its layout with every object and the eye just as they were. Undo, Escape, a reload and the gallery all rest on that. From a doctored layout, an object goes back on the shelf only if it's off the table or overlaps an earlier one that was restored (tabletop.stet).
+- Recording a table never lowers a best score or changes another sitter's table. A sitter's saved table is given back if it has that sitter's objects and eye, and never otherwise (progress.stet).
 
 ### What's only tested
 
-- That an outline is turned into the right cells, for objects and for targets, and that a generated object is in one piece.
-- The route as it's drawn, which is the proved one pulled taut, and the names of the objects on either side of a leak.
+- That an outline is turned into the right cells, for objects and for targets, that a generated object is in one piece, and that a face's outline goes round the gap's cells.
+- That an object does slide, turn, land or cling where there's room, and which poses are near enough to click. The proofs would allow one that never moved.
+- That a route has few bends and takes a roomy way out, and the names of the objects on either side of a leak.
 - That every sitter can be finished for three stars, and that *Push together* shuts a roughly built ring.
-- That an object does click or cling where that costs nothing, and that the page follows rule 6 for each way of moving one.
-- Sliding, turning, undo, saving, the gallery, and all that the page shows.
+- That a sitter is always played with its own objects and eye, which is checked after every event of every page test (session.stet).
+- That the handlers pass the rules the right object, target and score, and follow rule 6 for each way of moving. playthrough.tests plays at random, and compares what's shown and saved with a plain reading of rules 1 to 4.
+- Undo's history, the saved text, the gallery, *New objects*, and all that the page shows, including the route and the face as they're painted.
 
 ## The code
 
-The rules are plain functions in site/src, from grid.stet up to verdict.stet and settle.stet. objects/ generates the fourteen kinds of object from recipes. session.stet, hand.stet, commands.stet, rooms.stet and gallery.stet have the page's state, paint/ draws on the canvases, and views/ has the markup.
+The rules are plain functions in site/src, from grid.stet up to verdict.stet and settle.stet, and the page changes the table only through tabletop.stet. objects/ generates the fourteen kinds of object from recipes. session.stet, hand.stet, commands.stet, rooms.stet and gallery.stet have the page's state, paint/ draws on the canvases, and views/ has the markup.
 
 The sitters' objects are in answers.stet. They come from tools/fitter, which searches recipes and poses for a ring that fits a profile. Run it again after changing a profile or a kind of object:
 
