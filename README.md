@@ -25,7 +25,7 @@ The table is 300 by 300 cells, and an object covers every cell that any part of 
 4. The score is the area that the gap and the target share, out of the area that either covers, rounded down. Stars come at 75%, 85% and 93%.
 5. If the gap leaks, the page shows a route from the eye through the leak to the outside.
 6. Letting go of an object never opens a closed gap, never lowers the likeness that was showing, and moves no other object. The object clicks into its hinted place if that's near and free, or else clings to objects that it nearly touches. While the gap is closed, it does either only if the gap stays closed with at least the same likeness, and otherwise it stays where it was held. The same goes for a click into place after a key, a button or the wheel. The player's own move can still open the gap or lower the likeness.
-7. *Push together* changes the table only if the gap was open and ends up closed. It keeps every object, and carries none more than 16 cells, though it may turn them.
+7. *Push together* changes the table only if the gap was open and ends up closed. It keeps every object, and carries no object's middle more than 16 cells, though it may turn them.
 
 ### What's proved
 
@@ -62,7 +62,7 @@ The proofs are about cells, and about calls that return. None says that the page
 - That an object does slide, turn, land or cling where there's room, and which poses are near enough to click. The proofs would allow one that never moved.
 - That a route has few bends and takes a roomy way out, and the names of the objects on either side of a leak.
 - That every sitter can be finished for three stars, and that *Push together* shuts a roughly built ring.
-- That a sitter is always played with its own objects and eye, which is checked after every event of every page test (session.stet).
+- That a sitter is always played with its own objects and eye, which the page tests check as they go, by a tested claim (session.stet).
 - That the handlers pass the rules the right object, target and score, and follow rule 6 for each way of moving. playthrough.tests plays at random, and compares what's shown and saved with a plain reading of rules 1 to 4.
 - Undo's history, the saved text, the gallery, *New objects*, and all that the page shows, including the route and the face as they're painted.
 
