@@ -64,6 +64,20 @@ test "two tabs that play the same sitter keep the better score, whichever is sav
   expect first.is_visible("Pip, best 96%") and second.is_visible("Pip, best 96%")
 }
 
+test "a move in one tab doesn't throw away what was done in another" {
+  first = open_studio()
+  first.hide()
+  second = open_studio()
+  second.click(role(:button, "goblet"))
+  second.hide()
+  first.show()
+  first.click(role(:button, "teapot"))
+  first.close()
+  second.show()
+  second.reload()
+  expect shelved(second) == []
+}
+
 test "saved text that can't be read gives a fresh start" {
   tab = open_studio()
   tab.store(:local, "progress", `{"latest": "nobody", "best_scores": {"ada": 400}}`)
