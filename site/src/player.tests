@@ -105,3 +105,10 @@ pub fn saved_progress(tab: BrowserTab) -> Progress {
   wait(1s)
   json.decode<Progress>(tab.stored(:local, "progress") else panic("nothing is saved"))
 }
+
+// The table that's saved for a sitter, or for free mode.
+pub fn saved_table(tab: BrowserTab, sitter: Sitter?) -> Layout {
+  if sitter is some(playing) { return saved_progress(tab).layout_for(playing) }
+  wait(1s)
+  json.decode<Layout>(tab.stored(:local, "free-table") else panic("nothing is saved"))
+}
