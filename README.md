@@ -6,6 +6,8 @@ A puzzle in a web page, where the picture is the gap between the pieces. Push va
 - **Free mode** has newly generated objects and no target. Enclose a gap, and drag the eye into it.
 - **Gallery** has the faces that you've saved, to reopen or download. They're kept in your browser, with your tables and best scores.
 
+Tabs that are open on the same table show the same thing. When one changes it, the others follow, and forget their steps to undo.
+
 It works by mouse, touch or keys, which *How to play* lists.
 
     stet run --watch    # serves it at http://127.0.0.1:8080, and needs Node 22.15 or later

@@ -67,7 +67,7 @@ pub fn drag_from_shelf(tab: BrowserTab, name: Str, x: F64, y: F64) {
 }
 
 // The names of the objects that are still on the shelf.
-pub fn shelved(tab: BrowserTab) -> List<Text> { tab.texts(css(".shelf button:not(.on-table)")) }
+pub fn shelved(tab: BrowserTab) -> List<Text> { tab.texts(css(".objects button:not(.on-table)")) }
 
 // The teapot's knob starts about 44 cells above it, and this swings it round by about 105 degrees.
 pub fn finish_ada(tab: BrowserTab) {

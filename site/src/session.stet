@@ -3,6 +3,7 @@ import storage
 import extra/undo
 import ./board { Board }
 import ./grid { cell_at }
+import ./hand
 import ./moves { Spot }
 import ./piece { ObjectId, Piece, Pose }
 import ./portrait { Portrait }
@@ -12,13 +13,19 @@ import ./sitters { Sitter }
 import ./tabletop { Layout, Tabletop }
 import ./verdict { judge }
 
-live saved = storage.slot("progress", Progress {})
+live saved = storage.slot("progress", Progress {}, on.outside_change: catch_up())
 pub live progress = @saved.value
-live free_table = storage.slot("free-table", free_layout(1))
+live free_table = storage.slot("free-table", free_layout(1), on.outside_change: catch_up())
 
 // This is none in free mode.
 pub var sitter: Sitter? = @progress.latest
 pub var tabletop = Tabletop.from_layout(@progress.layout_for(@progress.latest))
+
+// What a reload would bring back for the table that's being played.
+live saved_layout = match @sitter {
+  some(playing) => @progress.layout_for(playing)
+  none => @free_table.value
+}
 
 pub live target = @sitter.map(it => it.target())
 pub live verdict = judge(@tabletop.board, @tabletop.eye, @target)
@@ -172,17 +179,33 @@ pub fn sit(chosen: Sitter) {
   commit()
   @sitter = chosen
   @saved.change(it => it.latest = chosen)
-  begin_with(@progress.layout_for(chosen))
+  take_up_saved_table()
 }
 
 pub fn play_freely() {
   commit()
   @sitter = none
-  begin_with(@free_table.value)
+  take_up_saved_table()
 }
 
-fn begin_with(layout: Layout) {
-  lay_out(layout)
+// If another tab has changed this table, a move or an Undo from the old one would erase its work.
+fn catch_up() {
+  if @saved_layout == @committed { return }
+  hand.let_go()
+  take_up_saved_table()
+}
+
+// A tab that the browser has put to sleep isn't told of the others' saves.
+task look_again_on_waking {
+  loop {
+    await Window.wait_for(["visibilitychange"])
+    @saved.read_again()
+    @free_table.read_again()
+  }
+}
+
+fn take_up_saved_table() {
+  lay_out(@saved_layout)
   @committed = @tabletop.layout()
   @history.clear()
   @selected = none

@@ -58,8 +58,11 @@ test "two tabs that play the same sitter keep the better score, whichever is sav
   first = open_sitter(:pip, solved_layout(:pip))
   second = open_studio()
   first.click(role(:button, "goblet"))
+  expect likeness_shown(first) == 96
+  second.click(role(:button, "goblet, on the table"))
+  second.click("Put back")
   drag_from_shelf(second, "goblet", 135.0, 140.0)
-  expect likeness_shown(first) == 96 and likeness_shown(second) == 66
+  expect likeness_shown(first) == 66 and likeness_shown(second) == 66
   expect saved_progress(first).best_for(:pip) == 96
   expect first.is_visible("Pip, best 96%") and second.is_visible("Pip, best 96%")
 }
