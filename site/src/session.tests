@@ -41,6 +41,17 @@ test "an undo is saved too" {
   expect shelved(tab) == ["goblet", "teapot"]
 }
 
+test "a key that closes the gap is saved at once, and so is its score" {
+  var layout = solved_layout(:ada)
+  layout.entries[1].pose = layout.entries[1].pose?.moved(10, 0)
+  tab = open_sitter(:ada, layout)
+  tab.click(role(:button, "goblet, on the table"))
+  tab.press("shift+left")
+  expect likeness_shown(tab) == 97
+  tab.reload()
+  expect likeness_shown(tab) == 97 and tab.is_visible("Ada, best 97%")
+}
+
 test "two tabs that play different sitters keep each other's work" {
   (first, second) = (open_studio(), open_studio())
   second.click("Pip")
