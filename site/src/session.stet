@@ -27,6 +27,9 @@ live saved_layout = match @sitter {
   none => @free_table.value
 }
 
+// Nothing but a drag that's under way can be lost by leaving the page.
+tested claim hand.is_holding or Tabletop.from_layout(@saved_layout).layout() == @tabletop.layout()
+
 pub live target = @sitter.map(it => it.target())
 pub live verdict = judge(@tabletop.board, @tabletop.eye, @target)
 pub live score = if @verdict is :enclosed(_, score) { score } else { none }
