@@ -19,13 +19,14 @@ live free_table = storage.slot("free-table", free_layout(1), on.outside_change: 
 
 // This is none in free mode.
 pub var sitter: Sitter? = @progress.latest
-pub var tabletop = Tabletop.from_layout(@progress.layout_for(@progress.latest))
 
 // What a reload would bring back for the table that's being played.
 live saved_layout = match @sitter {
   some(playing) => @progress.layout_for(playing)
   none => @free_table.value
 }
+
+pub var tabletop = Tabletop.from_layout(@saved_layout)
 
 // Nothing but a drag that's under way can be lost by leaving the page.
 tested claim hand.is_holding or Tabletop.from_layout(@saved_layout).layout() == @tabletop.layout()
@@ -43,7 +44,10 @@ pub live portrait = if @is_reversed { Portrait.of(@tabletop) } else { none }
 pub var selected: ObjectId? = none
 pub live selected_piece = selected_in(@tabletop.board, @selected)
 
-// The layout after the last whole step. A gesture that's under way has moved on from this.
+// The layout that this tab last saved or loaded. A drag that's under way has moved on from this.
+var kept = @saved_layout
+
+// The layout after the last whole step. A run of nudges has moved on from this too.
 var committed = @tabletop.layout()
 var history = undo.History<Layout>.new()
 
@@ -116,25 +120,28 @@ pub fn commit() {
   record_step()
 }
 
-// A run of small nudges is one step.
+// A run of small nudges is one step to undo, but each is saved as it's made.
 pub action commit_soon() {
   restart if running
 
+  save()
   await sleep(500ms)
   record_step()
 }
 
 fn record_step() {
+  save()
   layout = @tabletop.layout()
   if @hint is none { @hinted = none }
   if layout == @committed { return }
   @history.record(@committed)
   @committed = layout
-  save()
 }
 
 fn save() {
-  (layout, score_now) = (copy @committed, @score)
+  (layout, score_now) = (@tabletop.layout(), @score)
+  if layout == @kept { return }
+  @kept = layout
   match @sitter {
     some(playing) => @saved.change(it => it.record(playing, layout, score_now))
     none => @free_table.set(layout)
@@ -193,7 +200,7 @@ pub fn play_freely() {
 
 // If another tab has changed this table, a move or an Undo from the old one would erase its work.
 fn catch_up() {
-  if @saved_layout == @committed { return }
+  if @saved_layout == @kept { return }
   hand.let_go()
   take_up_saved_table()
 }
@@ -208,7 +215,8 @@ task look_again_on_waking {
 }
 
 fn take_up_saved_table() {
-  lay_out(@saved_layout)
+  @kept = @saved_layout
+  lay_out(@kept)
   @committed = @tabletop.layout()
   @history.clear()
   @selected = none
