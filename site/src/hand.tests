@@ -1,9 +1,11 @@
 import test_tabs { BrowserTab, css, role }
+import ./helpers { cell }
 import ./player {
   color_on, drag, drag_from_shelf, finish_ada, is_covered, likeness_shown, open_free_mode,
-  open_sitter, open_studio, point, saved_progress, shelved, verdict,
+  open_sitter, open_studio, point, saved_progress, saved_table, shelved, verdict,
 }
 import ./puzzle { solved_layout }
+import ./tabletop { Layout }
 
 with test_tabs
 
@@ -162,4 +164,40 @@ test "pushing in the middle of a drag takes the drag back, and leaves a closed r
   tab.press("p")
   tab.pointer_up()
   expect likeness_shown(tab) == 66 and saved_progress(tab) == before
+}
+
+test "an object stays on the shelf if its drag is given up before it reaches the table" {
+  tab = open_studio()
+  tab.hover(role(:button, "goblet"))
+  tab.pointer_down()
+  tab.press("escape")
+  point(tab, 150.0, 130.0)
+  tab.pointer_up()
+  expect shelved(tab) == ["goblet", "teapot"]
+}
+
+test "an arrow in the middle of a drag from the shelf doesn't move the eye" {
+  tab = open_studio()
+  tab.click("Free mode")
+  tab.hover(role(:button, "banana"))
+  tab.pointer_down()
+  point(tab, 60.0, 60.0)
+  tab.press("left")
+  tab.pointer_up()
+  expect tab.is_disabled("Undo")
+}
+
+// The eye is just under the shoe's toe, where a push would uncover it.
+fn with_the_eye_covered() -> Layout { Layout { ..solved_layout(:ada), eye: cell(84, 78) } }
+
+test "pushing in the middle of a drag leaves the table alone if the eye was covered" {
+  tab = open_free_mode(with_the_eye_covered())
+  point(tab, 126.0, 66.0)
+  tab.pointer_down()
+  point(tab, 126.0, 30.0)
+  expect tab.is_enabled("Push together")
+  tab.press("p")
+  tab.pointer_up()
+  expect verdict(tab) == "The eye is under the shoe." and tab.count(css(".toast")) == 0
+  expect saved_table(tab, none) == with_the_eye_covered()
 }
