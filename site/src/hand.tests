@@ -1,11 +1,11 @@
 import test_tabs { BrowserTab, css, role }
 import ./helpers { cell }
 import ./player {
-  color_on, drag, drag_from_shelf, finish_ada, is_covered, likeness_shown, open_free_mode,
-  open_sitter, open_studio, point, saved_progress, saved_table, shelved, verdict,
+  click_table, color_on, drag, drag_from_shelf, finish_ada, is_covered, likeness_shown,
+  open_free_mode, open_sitter, open_studio, point, saved_progress, saved_table, shelved, verdict,
 }
 import ./puzzle { solved_layout }
-import ./tabletop { Layout }
+import ./tabletop { Layout, Tabletop }
 
 with test_tabs
 
@@ -200,4 +200,40 @@ test "pushing in the middle of a drag leaves the table alone if the eye was cove
   tab.pointer_up()
   expect verdict(tab) == "The eye is under the shoe." and tab.count(css(".toast")) == 0
   expect saved_table(tab, none) == with_the_eye_covered()
+}
+
+type Drag = on_shelf | from_shelf | sliding | turning | moving_eye
+
+fn begin_drag(tab: BrowserTab, kind: Drag) {
+  match kind {
+    :on_shelf | :from_shelf => tab.hover(role(:button, "goblet"))
+    :sliding => point(tab, 126.0, 66.0)
+    :turning => {
+      click_table(tab, 126.0, 66.0)
+      knob = Tabletop.from_layout(with_the_eye_covered()).board.pieces[4].knob()
+      point(tab, knob.x, knob.y)
+    }
+    :moving_eye => point(tab, 84.0, 78.0)
+  }
+
+  tab.pointer_down()
+  if kind != :on_shelf { point(tab, 126.0, 30.0) }
+}
+
+test "a key that ends a drag leaves the table as it was, unless it puts that object back" {
+  set_time_limit(120s)
+  kind = each(Drag.all)
+  var before = with_the_eye_covered()
+  if kind is :on_shelf | :from_shelf { before.entries[1].pose = none }
+  tab = open_free_mode(before)
+  for key in ["escape", "left", "shift+down", "p", "ctrl+z", "delete"] {
+    begin_drag(tab, kind)
+
+    // A key that doesn't apply is ignored, and then Escape ends the drag.
+    tab.press(key)
+    if tab.count(css(".grabbing")) > 0 { tab.press("escape") }
+    tab.pointer_up()
+    if key == "delete" and kind is :sliding | :turning { before.entries[4].pose = none }
+    expect saved_table(tab, none) == before and tab.count(css(".toast")) == 0
+  }
 }

@@ -56,8 +56,12 @@ pub fn pushed_shut(board: Board, eye: Cell) -> Board? {
 
   claim if result is some(shut) { has_same_objects(shut, board) and all_stay_near(shut, board) }
 
-  // There's nothing to gain by pushing a ring that's closed, and its likeness could fall.
-  claim if explore(board.walls(), eye) is :enclosed(_) { result == board }
+  // Only a leak is pushed. There's nothing to gain with a closed ring, and its likeness could fall.
+  claim match explore(board.walls(), eye) {
+    :enclosed(_) => result == board
+    :covered => result is none
+    :leaking(_) => true
+  }
 
   if explore(board.walls(), eye) is :enclosed(_) { return copy board }
 
