@@ -63,15 +63,19 @@ pub fn can_run(order: Order) -> Bool {
 }
 
 pub fn run(order: Order) {
-  // An object can be turned while it's being dragged. Anything else ends the drag.
-  was_holding = hand.is_holding
-  if order is not :turn(_) { hand.let_go() }
+  // An object can be turned while it's being dragged. Anything else takes the drag back, which is
+  // all that Undo or a nudge does then. The rest may no longer apply to the table that's left.
+  if hand.is_holding and order is not :turn(_) {
+    hand.let_go()
+    if order is :undo | :nudge(_, _) or not can_run(order) { return }
+  }
+
   match order {
     :nudge(across, down) => nudge(across, down)
     :turn(degrees) => turn(degrees)
     :put_back => put_back()
     :let_go => session.select(none)
-    :undo => if not was_holding { session.step_back() }
+    :undo => session.step_back()
     :redo => session.step_forward()
     :start_over => start_over()
     :restock => session.change_to(restocked(session.tabletop.layout(), Random.below(1_000_000_000)))

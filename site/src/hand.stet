@@ -30,7 +30,8 @@ data Gesture { pointer: Int, start: Vector, hold: Hold }
 
 var gesture: Gesture? = none
 
-// Whether the latest gesture has moved anything. If so, the click that follows it isn't meant.
+// Whether the latest gesture has moved anything or been given up. If so, the click that follows it
+// isn't meant.
 pub var has_dragged = false
 pub var is_over_object = false
 pub live is_holding = @gesture is not none
@@ -163,6 +164,7 @@ task let_go_on_leaving {
 pub fn let_go() {
   if not @is_holding { return }
   @gesture = none
+  @has_dragged = true
   session.revert()
 }
 

@@ -63,7 +63,11 @@ pub fn pushed_shut(board: Board, eye: Cell) -> Board? {
     :leaking(_) => true
   }
 
-  if explore(board.walls(), eye) is :enclosed(_) { return copy board }
+  match explore(board.walls(), eye) {
+    :enclosed(_) => return copy board
+    :covered => return none
+    :leaking(_) => {}
+  }
 
   var pushed = copy board
   for round in 0..most_rounds {
