@@ -237,3 +237,15 @@ test "a key that ends a drag leaves the table as it was, unless it puts that obj
     expect saved_table(tab, none) == before and tab.count(css(".toast")) == 0
   }
 }
+
+test "an object that's turned in the hand keeps its angle when the pointer strays off the table" {
+  tab = open_studio()
+  tab.hover(role(:button, "goblet"))
+  tab.pointer_down()
+  point(tab, 150.0, 130.0)
+  tab.press("shift+e")
+  point(tab, 320.0, 130.0)
+  point(tab, 150.0, 130.0)
+  tab.pointer_up()
+  expect saved_table(tab, :ada).entries[1].pose?.angle == 15
+}
