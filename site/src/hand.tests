@@ -1,3 +1,4 @@
+import random
 import test_tabs { BrowserTab, css, role }
 import ./helpers { cell }
 import ./player {
@@ -248,4 +249,26 @@ test "an object that's turned in the hand keeps its angle when the pointer stray
   point(tab, 150.0, 130.0)
   tab.pointer_up()
   expect saved_table(tab, :ada).entries[1].pose?.angle == 15
+}
+
+test "wherever it's carried, an object's angle is the sum of the turns that it's been given" {
+  set_time_limit(120s)
+  var rng = random.new(each(1, 2)), angle = 0
+  tab = open_free_mode(solved_layout(:ada).cleared())
+  tab.hover(role(:button, "goblet"))
+  for _ in 0..3 {
+    tab.pointer_down()
+    for _ in 0..4 {
+      point(tab, F64(rng.between(100, 200)), F64(rng.between(100, 200)))
+      (key, degrees) = [("q", -1), ("e", 1), ("shift+q", -15), ("shift+e", 15)][rng.below(4)]
+      tab.press(key)
+      angle += degrees
+      if rng.below(2) == 0 { point(tab, [-30.0, 330.0][rng.below(2)], 150.0) }
+    }
+
+    // The next drag picks it up from here.
+    point(tab, 150.0, 150.0)
+    tab.pointer_up()
+    expect saved_table(tab, none).entries[1].pose?.angle == angle.floor_mod(360)
+  }
 }
