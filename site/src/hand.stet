@@ -21,6 +21,7 @@ const eye_radius = 5.0
 const landing_spot = Spot { x: 40, y: 245 }
 
 // `offset` is from the pointer to the object's middle, or from its bearing to the object's angle.
+// `angle` is the one at which the object comes back, while the pointer is off the table.
 type Hold =
   | sliding(id: ObjectId, offset: Vector, angle: Degrees)
   | turning(id: ObjectId, offset: F64, pivot: Pose)
@@ -104,7 +105,11 @@ pub fn move(event: PointerEvent) {
   if pointer != event.id { return }
   if not @has_dragged and (touch.point - start).length() < click_wander * touch.pixel { return }
   match hold {
-    :sliding(id, offset, angle) => carry(id, touch.point, offset, angle)
+    :sliding(id, offset, last_angle) => {
+      angle = session.tabletop.pose_of(id)?.angle else last_angle
+      @gesture = Gesture { pointer, start, hold: :sliding(id, offset, angle) }
+      carry(id, touch.point, offset, angle)
+    }
     :eye => session.move_eye(Spot.near(touch.point))
     :turning(id, offset, pivot) => {
       degrees = (touch.point - pivot.center()).degrees() + offset
