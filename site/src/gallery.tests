@@ -79,3 +79,16 @@ test "a face that the browser won't keep isn't said to be saved" {
   expect not tab.has_text(css("body"), "is in the gallery")
   expect tab.count(role(:alert)) > 0
 }
+
+test "a face that's saved after one that failed is said to be saved" {
+  tab = with_a_face_showing()
+  tab.set_storage_full(true)
+  save_as(tab, "Vera")
+  tab.set_storage_full(false)
+  save_as(tab, "Walter")
+  was_told = tab.is_visible("“Walter” is in the gallery.")
+  tab.reload()
+  tab.click("Gallery")
+  expect becomes_true(2s, () => names(tab).has("Walter"))
+  expect was_told
+}
