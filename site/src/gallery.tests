@@ -92,3 +92,24 @@ test "a face that's saved after one that failed is said to be saved" {
   expect becomes_true(2s, () => names(tab).has("Walter"))
   expect was_told
 }
+
+test "whichever saves fail, the faces that are said to be saved are those that are kept" {
+  set_time_limit(120s)
+  tab = with_a_face_showing()
+  are_refused = each([true, false, true], [false, true, true], [true, true, false])
+  var confirmed = Set<Text>()
+  for i, is_refused in are_refused {
+    tab.set_storage_full(is_refused)
+    save_as(tab, "Face {i}")
+    for earlier in 0..=i {
+      if tab.is_visible("“Face {earlier}” is in the gallery.") { confirmed.add("Face {earlier}") }
+    }
+
+    expect confirmed.has("Face {i}") == not is_refused
+  }
+
+  tab.reload()
+  tab.click("Gallery")
+  expect becomes_true(2s, () => not names(tab).is_empty())
+  expect names(tab).sorted() == confirmed.keys().sorted()
+}
