@@ -23,14 +23,15 @@ live records = storage.records<Face>("faces")
 pub live newest_first = @records.all.values().sorted_by(face => face.saved_at).reversed()
 pub live is_loading = @records.is_loading
 
-// If the browser won't keep it, the records show a notice of their own.
+// If the browser won't keep it, the records show a notice of their own, and try again with the next
+// change. By then it may have been deleted.
 pub action save(name: Text, layout: Layout) {
   overlap if running
 
   face = Face { id: page.uuid(), name, saved_at: Clock.now(), layout }
   @records.set(face.id, face)
-  await until @records.is_saved or @records.has_failed
-  if @records.is_saved { toasts.show("“{name}” is in the gallery.", kind: :success) }
+  await until @records.is_saved
+  if @records.all.has(face.id) { toasts.show("“{name}” is in the gallery.", kind: :success) }
 }
 
 pub action delete(face: Face) {
