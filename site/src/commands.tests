@@ -1,7 +1,7 @@
 import test_tabs { BrowserTab, css, role, wait }
 import ./player {
-  click_table, color_on, drag, drag_from_shelf, finish_ada, is_covered, open_studio, point, shelved,
-  verdict,
+  click_table, color_on, drag, drag_from_shelf, finish_ada, is_covered, open_studio, point,
+  saved_table, shelved, verdict,
 }
 
 with test_tabs
@@ -123,4 +123,15 @@ test "a hint outlines an object's place until it's there, and the next is for an
   expect color_on(tab, "#marks", 228.0, 112.0).a == 0 and tab.count(css(".hinted")) == 0
   tab.click("Hint")
   expect tab.texts(css(".hinted")) == ["teapot"]
+}
+
+test "the arrows still work after reading about them in the help" {
+  tab = open_studio()
+  tab.press_in(role(:button, "vase, on the table"), "enter")
+  tab.press("shift+left")
+  tab.press_in("How to play", "enter")
+  tab.press("escape")
+  expect tab.is_focused("How to play")
+  tab.press("shift+left")
+  expect saved_table(tab, :ada).entries[0].pose?.x == 76
 }
