@@ -135,3 +135,18 @@ test "the arrows still work after reading about them in the help" {
   tab.press("shift+left")
   expect saved_table(tab, :ada).entries[0].pose?.x == 76
 }
+
+test "an arrow nudges the chosen object wherever the focus is, except on the tabs" {
+  set_time_limit(120s)
+  tab = open_studio()
+  tab.click(role(:button, "vase, on the table"))
+  tab.press("left")
+  var x = 95
+  for _ in 0..30 {
+    tab.press("tab")
+    if tab.is_focused(role(:tab, "Sitters")) { continue }
+    tab.press("left")
+    x -= 1
+    expect saved_table(tab, :ada).entries[0].pose?.x == x
+  }
+}
