@@ -35,21 +35,23 @@ view Page() {
 }
 
 view Header() {
-  // The arrow keys choose a tab here, and mustn't nudge anything too.
-  <header on.keydown={if event.key.starts_with("Arrow") { event.stop_propagation() }}>
+  <header>
     <hgroup>
       <h1>"The Face Between Things"</h1>
       <p>"Push objects together until the gap between them is somebody."</p>
     </hgroup>
-    <tabs.Tabs
-      id="rooms"
-      aria-label="Modes"
-      items={Room.all}
-      selected={rooms.room}
-      on.select={rooms.enter(value)}
-    >
-      view label(room) { {room.title} }
-    </tabs.Tabs>
+    // The arrow keys choose a tab here, and mustn't nudge anything too.
+    <div on.keydown={if event.key.starts_with("Arrow") { event.stop_propagation() }}>
+      <tabs.Tabs
+        id="rooms"
+        aria-label="Modes"
+        items={Room.all}
+        selected={rooms.room}
+        on.select={rooms.enter(value)}
+      >
+        view label(room) { {room.title} }
+      </tabs.Tabs>
+    </div>
     <Help/>
   </header>
 }
