@@ -37,3 +37,21 @@ test "pushing doesn't crush a ring that has an object missing" {
   board.remove(0)
   expect pushed_shut(board, sitter.eye()) is none
 }
+
+// The answer with one object drawn back a little, and the spares where a click on the shelf puts
+// them.
+fn cracked_beside_spares(sitter: Sitter, id: ObjectId, distance: F64) -> Board {
+  var tabletop = Tabletop.from_layout(solved_layout(sitter))
+  center = pose_of(tabletop.board, id).center()
+  tabletop.slide(id, Spot.near(center + (center - middle_of(sitter.eye())).unit() * distance))
+  for spare in 0..tabletop.objects.size { expect tabletop.bring_out(spare, Spot { x: 40, y: 245 }) }
+  tabletop.board
+}
+
+test "a spare object beside the ring doesn't keep a hairline crack from shutting" {
+  scissors = solved_layout(:undertaker).entries.find_where(it => it.design.kind == :scissors)
+    else panic("there are no scissors")
+
+  board = cracked_beside_spares(:undertaker, scissors, 2.0)
+  expect pushed_shut(board, Sitter.undertaker.eye()) is not none
+}
