@@ -29,13 +29,16 @@ pub spec fn stays_within(reach: Int, after: Board, before: Board, id: ObjectId) 
   }
 }
 
-// No object's middle is more than 16 cells from where it was, as the crow flies.
+// The middle has gone at most 16 cells, as the crow flies, and the object has turned at most 16
+// degrees.
+spec fn is_near(now: Pose, was: Pose) -> Bool {
+  (across, down) = (now.x - was.x, now.y - was.y)
+  across * across + down * down <= 16 * 16 and turn_between(was.angle, now.angle).abs() <= 16
+}
+
 spec fn all_stay_near(after: Board, before: Board) -> Bool {
   every id, piece in after.pieces {
-    if before.pose_of(id) is some(was) {
-      (across, down) = (piece.pose.x - was.x, piece.pose.y - was.y)
-      across * across + down * down <= 16 * 16
-    }
+    if before.pose_of(id) is some(was) { is_near(piece.pose, was) }
   }
 }
 

@@ -55,3 +55,15 @@ test "a spare object beside the ring doesn't keep a hairline crack from shutting
   board = cracked_beside_spares(:undertaker, scissors, 2.0)
   expect pushed_shut(board, Sitter.undertaker.eye()) is not none
 }
+
+test "pushing shuts any small crack in any sitter's ring, with the spares out on the table" {
+  set_time_limit(120s)
+  sitter = each(Sitter.all)
+  for id, entry in solved_layout(sitter).entries {
+    if entry.pose is none { continue }
+    for distance in [2.0, 4.0, 6.0] {
+      shut = pushed_shut(cracked_beside_spares(sitter, id, distance), sitter.eye())
+      expect shut is some(board) and score_of(board, sitter) is not none
+    }
+  }
+}
