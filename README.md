@@ -27,7 +27,7 @@ The table is 300 by 300 cells, and an object covers every cell that any part of 
 4. The score is the area that the gap and the target share, out of the area that either covers, rounded down. Stars come at 75%, 85% and 93%.
 5. If the gap leaks, the page shows a route from the eye through the leak to the outside.
 6. Letting go of an object never opens a closed gap, never lowers the likeness that was showing, and moves no other object. The object clicks into its hinted place if that's near and free, or else clings to objects that it nearly touches. While the gap is closed, it does either only if the gap stays closed with at least the same likeness, and otherwise it stays where it was held. The same goes for a click into place after a key, a button or the wheel. The player's own move can still open the gap or lower the likeness.
-7. *Push together* changes the table only if the gap was open and ends up closed. It keeps every object, and carries no object's middle more than 16 cells, though it may turn them.
+7. *Push together* changes the table only if the gap was open and ends up closed. It keeps every object, carries no object's middle more than 16 cells, and turns none more than 16 degrees.
 
 ### What's proved
 
@@ -51,7 +51,7 @@ The proofs are about cells, and about calls that return. None says that the page
 
 - Clicking into place and clinging never open a closed gap or lower its likeness. Each is tried on a copy of the table and checked on every call, and the check is proved to refuse just those that would cost something (settle.stet).
 - They move no other object, and never lose this one or change it into another. Once the page has found that its hinted place is near, an object does click if that's free and costs nothing. Otherwise it ends within 6 cells each way and 6 degrees of where it was held (settle.stet, snug.stet).
-- *Push together* keeps every object, and leaves a closed ring alone. That the gap ends up closed and that nothing has gone over 16 cells are checked on every call, by checks that are proved right (snug.stet).
+- *Push together* keeps every object, and leaves the table alone if the gap is closed or the eye is covered. That the gap ends up closed and that nothing has gone over 16 cells or 16 degrees are checked on every call, by checks that are proved right (snug.stet).
 
 **Saving**
 
@@ -63,7 +63,7 @@ The proofs are about cells, and about calls that return. None says that the page
 - That an outline is turned into the right cells, for objects and for targets, that a generated object is in one piece, and that a face's outline goes round the gap's cells.
 - That an object does slide, turn, land or cling where there's room, and which poses are near enough to click. The proofs would allow one that never moved.
 - That a route has few bends and takes a roomy way out, and the names of the objects on either side of a leak.
-- That every sitter can be finished for three stars, and that *Push together* shuts a roughly built ring.
+- That every sitter can be finished for three stars, and that *Push together* shuts a roughly built ring, or a small crack with spare objects lying about. The proofs would allow it to refuse every time.
 - That a sitter is always played with its own objects and eye, which the page tests check as they go, by a tested claim (session.stet).
 - That the handlers pass the rules the right object, target and score, and follow rule 6 for each way of moving. playthrough.tests plays at random, and compares what's shown and saved with a plain reading of rules 1 to 4.
 - Undo's history, the saved text, the gallery, *New objects*, and all that the page shows, including the route and the face as they're painted.

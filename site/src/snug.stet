@@ -14,6 +14,7 @@ const push_reach = 18
 
 const most_rounds = 40
 const most_drift = 16
+const most_turn = 16
 
 data Lean { toward: Vector, strength: F64 }
 
@@ -72,9 +73,16 @@ pub fn pushed_shut(board: Board, eye: Cell) -> Board? {
     :leaking(_) => {}
   }
 
+  // From far off, a spare object can draw the ring out of shape, so the second try ignores all but
+  // the nearest neighbors.
+  if shut_within(push_reach, board, eye) is some(shut) { return shut }
+  shut_within(cling_reach, board, eye)
+}
+
+fn shut_within(reach: u8, board: Board, eye: Cell) -> Board? {
   var pushed = copy board
   for round in 0..most_rounds {
-    push_round(edit pushed, eye, round)
+    push_round(edit pushed, eye, round, reach)
     if has_drifted(board, pushed) { return none }
     if explore(pushed.walls(), eye) is :enclosed(_) { return pushed }
   }
@@ -89,16 +97,17 @@ fn has_drifted(before: Board, after: Board) -> Bool {
     was = before.pose_of(id) else return false
     (across, down) = (piece.pose.x - was.x, piece.pose.y - was.y)
     across * across + down * down > most_drift * most_drift
+      or turn_between(was.angle, piece.pose.angle).abs() > most_turn
   })
 }
 
 // Each object takes one small step. They lean toward the eye, harder in each round, so a ring that
 // has stuck with a crack in it shrinks until that shuts.
-fn push_round(edit board: Board, eye: Cell, round: Int) {
+fn push_round(edit board: Board, eye: Cell, round: Int, reach: u8) {
   claim has_same_objects(board, old board)
 
   for id in board.pieces.keys().sorted() {
-    tighten(edit board, id, push_reach, Lean {
+    tighten(edit board, id, reach, Lean {
       toward: middle_of(eye),
       strength: 0.1 + 0.04 * F64(round),
     })

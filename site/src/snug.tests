@@ -1,4 +1,6 @@
-import ./helpers { board_of, bottle_at, pose_of, roughly, score_of }
+import random
+import ./helpers { any_design, any_pose, board_of, bottle_at, pose_of, roughly, score_of }
+import ./moves { set_down }
 import ./puzzle { solved_layout }
 import ./sitters { Sitter }
 import ./tabletop { Tabletop }
@@ -38,12 +40,17 @@ test "pushing doesn't crush a ring that has an object missing" {
   expect pushed_shut(board, sitter.eye()) is none
 }
 
-// The answer with one object drawn back a little, and the spares where a click on the shelf puts
-// them.
-fn cracked_beside_spares(sitter: Sitter, id: ObjectId, distance: F64) -> Board {
+// The answer, with one object drawn back a little.
+fn cracked(sitter: Sitter, id: ObjectId, distance: F64) -> Tabletop {
   var tabletop = Tabletop.from_layout(solved_layout(sitter))
   center = pose_of(tabletop.board, id).center()
   tabletop.slide(id, Spot.near(center + (center - middle_of(sitter.eye())).unit() * distance))
+  tabletop
+}
+
+// The spares are where a click on the shelf puts them.
+fn cracked_beside_spares(sitter: Sitter, id: ObjectId, distance: F64) -> Board {
+  var tabletop = cracked(sitter, id, distance)
   for spare in 0..tabletop.objects.size { expect tabletop.bring_out(spare, Spot { x: 40, y: 245 }) }
   tabletop.board
 }
@@ -65,5 +72,25 @@ test "pushing shuts any small crack in any sitter's ring, with the spares out on
       shut = pushed_shut(cracked_beside_spares(sitter, id, distance), sitter.eye())
       expect shut is some(board) and score_of(board, sitter) is not none
     }
+  }
+}
+
+test "pushing shuts a small crack, whatever else is lying outside the head" {
+  set_time_limit(120s)
+  sitter = each(Sitter.all)
+  (ring, target) =
+    (Tabletop.from_layout(solved_layout(sitter)).board.pieces.keys(), sitter.target())
+  var rng = random.new(Int(sitter))
+  for _ in 0..30 {
+    var board = cracked(sitter, ring[rng.below(ring.size)], F64(rng.between(2, 5))).board
+    for id in 20..23 {
+      pose = any_pose(edit rng)
+      if set_down(edit board, id, any_design(edit rng), Spot.of(pose), pose.angle)
+          and board.pieces[id].cells.any(cell => target.has(cell)) {
+        board.remove(id)
+      }
+    }
+
+    expect pushed_shut(board, sitter.eye()) is not none
   }
 }
