@@ -1,0 +1,57 @@
+// Tables and faces are saved as recipes and poses, so they come back the same only for as long as
+// each recipe makes the same object. If one of these fails, players' saved work would change.
+import json
+import ./helpers { score_of }
+import ./objects/design { Design, Kind }
+import ./piece { Piece, Pose }
+import ./progress { Progress }
+import ./tabletop { Tabletop }
+
+// How many cells the object covers, and the sum of their numbers.
+table cells_as_saved(kind: Kind) -> (Int, Int) {
+  :vase        => (2880, 131264928)
+  :goblet      => (3679, 159515130)
+  :candlestick => (1401, 66223338)
+  :bottle      => (1816, 84584344)
+  :teapot      => (2836, 128408593)
+  :cup         => (2182, 98174351)
+  :spoon       => (1182, 51535458)
+  :banana      => (1412, 64517871)
+  :key         => (1253, 55921890)
+  :scissors    => (1459, 67343430)
+  :shoe        => (1470, 65875817)
+  :boot        => (2397, 107285893)
+  :pipe        => (1215, 53326394)
+  :telephone   => (1500, 66487200)
+}
+
+test "a recipe makes the object that it made when it was saved" {
+  design = Design { kind: each(Kind.all), recipe: "qdwmhtzbkfoxsjcvlpaeyrgu" }
+  piece = Piece.at(0, design, Pose { x: 150, y: 150, angle: 37 }) else panic("off the table")
+  expect (piece.cells.size, piece.cells.sum()) == cells_as_saved(design.kind)
+}
+
+const pip_finished = [
+  `{"latest":"pip","layouts":{"pip":{"entries":[`,
+  `{"design":{"kind":"vase","recipe":"avazzzagzczxlakhuzvbxpob"},`,
+  `"pose":{"x":172,"y":225,"angle":234}},`,
+  `{"design":{"kind":"goblet","recipe":"setrgqfpttjryzcrskkamerq"}},`,
+  `{"design":{"kind":"teapot","recipe":"pqzfzzzmzzjaydehadydalpe"},`,
+  `"pose":{"x":202,"y":62,"angle":257}},`,
+  `{"design":{"kind":"spoon","recipe":"qfveyzmzarpxrejoedsdkdqj"},`,
+  `"pose":{"x":129,"y":66,"angle":75}},`,
+  `{"design":{"kind":"banana","recipe":"zezvakzpsagbuvhprlrzxxaz"},`,
+  `"pose":{"x":89,"y":141,"angle":81}},`,
+  `{"design":{"kind":"key","recipe":"cszmjhryzazcysnzahmtnguq"},`,
+  `"pose":{"x":210,"y":151,"angle":1}},`,
+  `{"design":{"kind":"boot","recipe":"rlaavzdkeechwvseacslaixr"},`,
+  `"pose":{"x":110,"y":211,"angle":20}}],`,
+  `"eye":37975}},"best_scores":{"pip":96}}`,
+]
+
+// The goblet is a spare, drawn from a seed. If that changed, the whole table would be dropped.
+test "a table that was saved by an earlier version is given back, with the same likeness" {
+  progress = json.decode<Progress>(pip_finished.join(""))
+  expect progress.latest == :pip and progress.best_for(:pip) == 96
+  expect score_of(Tabletop.from_layout(progress.layout_for(:pip)).board, :pip) == 96
+}
