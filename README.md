@@ -17,6 +17,14 @@ It works by mouse, touch or keys, which *How to play* lists.
 
 It's written in Stet, whose pages are experimental. This one has been tried only in Chromium.
 
+## Open questions for the owner
+
+SPEC.md doesn't settle these.
+
+1. **May clinging shrink a face in free mode?** With no likeness to keep, rule 6 only keeps the gap closed. An object that's let go inside the head can cling to the ring and wall off part of the face. That took over a tenth of it in 32 of 255 trials, and three quarters at worst. The alternative is not to cling in free mode once the gap is closed.
+2. **Is a hairline a leak?** Objects that touch by the rules usually show about 1 cell apart, and can show 2 or a little more, which is 4 or 5 pixels on a laptop. Such a gap is scored. The alternative is finer cells, which would slow each move and could open saved faces.
+3. **Should opening a face ask first?** It replaces free mode's table. Undo brings that back, but not after a reload or a visit to Sitters. The alternative is to ask whenever the table has objects on it.
+
 ## The rules
 
 The table is 300 by 300 cells, and an object covers every cell that any part of it reaches. So two objects can touch, as the rules see it, with a hairline still showing between them. Empty cells connect by their sides, and not by their corners. The table's edge is the outside, and isn't a wall.
@@ -28,6 +36,8 @@ The table is 300 by 300 cells, and an object covers every cell that any part of 
 5. If the gap leaks, the page shows a route from the eye through the leak to the outside.
 6. Letting go of an object never opens a closed gap, never lowers the likeness that was showing, and moves no other object. The object clicks into its hinted place if that's near and free, or else clings to objects that it nearly touches. While the gap is closed, it does either only if the gap stays closed with at least the same likeness, and otherwise it stays where it was held. The same goes for a click into place after a key, a button or the wheel. The player's own move can still open the gap or lower the likeness.
 7. *Push together* changes the table only if the gap was open and ends up closed. It keeps every object, carries no object's middle more than 16 cells, and turns none more than 16 degrees.
+
+Each move is saved as it's made, and a drag when it's let go. A likeness counts toward the best once it's saved. An object can be turned during a drag. Any other key that applies takes the drag back first, and an arrow, Escape or Undo moves nothing more.
 
 ### What's proved
 
@@ -65,6 +75,7 @@ The proofs are about cells, and about calls that return. None says that the page
 - That a route has few bends and takes a roomy way out, and the names of the objects on either side of a leak.
 - That every sitter can be finished for three stars, and that *Push together* shuts a roughly built ring, or a small crack with spare objects lying about. The proofs would allow it to refuse every time.
 - That a sitter is always played with its own objects and eye, which the page tests check as they go, by a tested claim (session.stet).
+- That the table is always the one that's saved, except during a drag, which is a tested claim there too, and that a tab follows what another has saved. If two save within a few milliseconds, one move can be lost.
 - That the handlers pass the rules the right object, target and score, and follow rule 6 for each way of moving. playthrough.tests plays at random, and compares what's shown and saved with a plain reading of rules 1 to 4.
 - Undo's history, the saved text, the gallery, *New objects*, and all that the page shows, including the route and the face as they're painted.
 
@@ -76,6 +87,6 @@ The sitters' objects are in answers.stet. They come from tools/fitter, which sea
 
     stet build tools/fitter/main.stet && tmp/main --sitter ada --seed 2
 
-Saved tables and faces hold recipes, so changing how a kind is generated can open a crack in them.
+Saved tables and faces hold recipes, so changing how a kind is generated can open a crack in them. old_saves.tests has one saved object of each kind, and one saved table, to notice that.
 
 The page uses Stet's look, tabs, dialog, toasts, tooltips, shortcuts, icons and undo. It leaves extra/gestures, which pans and zooms a whole picture and has no turning, and extra/sortable, since objects are dragged from the shelf onto a canvas and not into an order.
