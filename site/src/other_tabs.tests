@@ -81,3 +81,25 @@ test "another tab's work on another table disturbs nothing here" {
   while tab.is_enabled("Undo") { tab.click("Undo") }
   expect shelved(tab) == ["goblet", "teapot"]
 }
+
+test "a table that the browser won't save isn't lost by looking away, or to another tab's table" {
+  set_time_limit(120s)
+  room = each("Sitters", "Free mode")
+  tab = open_studio()
+  tab.click(room)
+  tab.click(role(:button, "goblet"))
+  tab.set_storage_full(true)
+  tab.click(role(:button, "teapot"))
+  tab.hide()
+  tab.show()
+  wait(1s)
+  expect tab.is_visible("teapot, on the table")
+
+  tab.set_storage_full(false)
+  var progress = Progress {}
+  if tab.stored(:local, "progress") is some(text) { progress = json.decode<Progress>(text) }
+  progress.record(:pip, solved_layout(:pip), none)
+  tab.store(:local, "progress", json.encode(progress))
+  wait(1s)
+  expect tab.is_visible("teapot, on the table")
+}
