@@ -1,15 +1,8 @@
 import test_tabs { BrowserTab, TestColor, becomes_true, css, role, wait }
-import ./player { open_free_mode, verdict }
+import ./player { open_free_mode, save_as, verdict }
 import ./puzzle { solved_layout }
 
 with test_tabs
-
-fn save_as(tab: BrowserTab, name: Str) {
-  tab.click("Save face")
-  tab.type("Name", name)
-  tab.press("enter")
-  wait(1s)
-}
 
 fn with_a_face_showing() -> BrowserTab {
   tab = open_free_mode(solved_layout(:ada))

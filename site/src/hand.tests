@@ -1,12 +1,15 @@
 import random
 import test_tabs { BrowserTab, css, role }
 import ./helpers { cell }
+import ./piece { Pose }
 import ./player {
   click_table, color_on, drag, drag_from_shelf, finish_ada, is_covered, likeness_shown,
-  open_free_mode, open_sitter, open_studio, point, saved_progress, saved_table, shelved, verdict,
+  open_free_mode, open_sitter, open_studio, point, save_finished, saved_progress, saved_table,
+  shelved, verdict,
 }
 import ./puzzle { solved_layout }
 import ./tabletop { Layout, Tabletop }
+import ./verdict as verdicts
 
 with test_tabs
 
@@ -73,14 +76,31 @@ test "a second finger doesn't take over a drag, and an interrupted drag is undon
   expect is_covered(tab, 96.0, 208.0) and not is_covered(tab, 45.0, 208.0)
 }
 
-test "in free mode nothing clicks into place, but an object that's let go clings to its neighbors" {
+test "in free mode nothing clicks into place, but an object that's let go by a leak clings" {
   tab = open_free_mode(solved_layout(:ada))
   point(tab, 217.0, 120.0)
   tab.pointer_down()
-  point(tab, 221.0, 120.0)
+  point(tab, each(219.0, 221.0), 120.0)
   expect verdict(tab) == "The gap leaks between the goblet and the scissors."
   tab.pointer_up()
   expect verdict(tab) == "The gap is closed."
+}
+
+// Clinging here would put the goblet against the teapot, and leave 1,838 cells.
+test "in free mode an object that's let go inside the head leaves the face as it was in the hand" {
+  tab = open_studio()
+  save_finished(tab, :pip)
+  tab.click("Gallery")
+  tab.click("Open Pip")
+  drag_from_shelf(tab, "goblet", 160.0, 140.0)
+  for _ in 0..2 {
+    left = Tabletop.from_layout(saved_table(tab, none))
+    expect left.pose_of(1) == Pose { x: 160, y: 140, angle: 0 }
+    expect verdicts.judge(left.board, left.eye, none) is :enclosed(gap, _) and gap.size == 10_219
+    expect verdict(tab) == "The gap is closed." and shelved(tab) == []
+    tab.reload()
+    tab.click("Free mode")
+  }
 }
 
 // With the shoe out of its place, the teapot closes the gap only when it's out of its own.

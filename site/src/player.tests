@@ -2,6 +2,7 @@
 import json
 import test_tabs { BrowserTab, TestColor, css, open_blank_tab, role, wait }
 import ./progress { Progress }
+import ./puzzle { solved_layout }
 import ./sitters { Sitter }
 import ./tabletop { Layout }
 import ./vector { Vector }
@@ -93,12 +94,30 @@ pub fn open_free_mode(layout: Layout) -> BrowserTab {
 
 // Opens a sitter's table that was left with this layout, and has no best score.
 pub fn open_sitter(sitter: Sitter, layout: Layout) -> BrowserTab {
+  tab = open_studio()
+  return_to(tab, sitter, layout)
+  tab
+}
+
+pub fn return_to(tab: BrowserTab, sitter: Sitter, layout: Layout) {
   var progress = Progress { latest: sitter }
   progress.record(sitter, layout, none)
-  tab = open_studio()
   tab.store(:local, "progress", json.encode(progress))
   tab.reload()
-  tab
+}
+
+pub fn save_as(tab: BrowserTab, name: Str) {
+  tab.click("Save face")
+  tab.type("Name", name)
+  tab.press("enter")
+  wait(1s)
+}
+
+// Saves a finished sitter's face under that sitter's name.
+pub fn save_finished(tab: BrowserTab, sitter: Sitter) {
+  return_to(tab, sitter, solved_layout(sitter))
+  tab.click("Reverse the colors")
+  save_as(tab, sitter.title)
 }
 
 pub fn saved_progress(tab: BrowserTab) -> Progress {
