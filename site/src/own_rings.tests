@@ -1,16 +1,20 @@
-// Plays on rings that aren't the answer, where whatever the page adds to a move could do harm.
+// Plays on rings that aren't a sitter's answer, or that are in free mode, where whatever the page
+// adds to a move could do harm.
 import random
 import test_tabs { BrowserTab, css, role }
-import ./helpers { Move, after_move, own_ring, rearranged, score_of }
+import ./helpers { Move, after_move, cell, own_ring, rearranged, score_of }
 import ./objects/design { Kind }
-import ./piece { Piece }
+import ./piece { Piece, Pose }
 import ./player {
   finger_down_at, finger_to, likeness_shown, open_free_mode, open_sitter, point, saved_progress,
-  verdict,
+  saved_table, verdict,
 }
+import ./puzzle { restocked, solved_layout }
 import ./sitters { Sitter }
+import ./snug { cling }
 import ./tabletop { Tabletop }
 import ./vector { heading, middle_of, xy }
+import ./verdict as verdicts
 
 with test_tabs
 
@@ -55,6 +59,10 @@ fn hold(tab: BrowserTab, piece: Piece, move: Move, by_touch: Bool) {
   }
 }
 
+fn let_go(tab: BrowserTab, by_touch: Bool) {
+  if by_touch { tab.finger_up() } else { tab.pointer_up() }
+}
+
 test "letting go keeps a closed gap closed, and keeps the likeness that was showing" {
   set_time_limit(120s)
   (sitter, is_free) = (each(Sitter.all), each(false, true))
@@ -68,7 +76,7 @@ test "letting go keeps a closed gap closed, and keeps the likeness that was show
     by_touch = rng.below(2) == 0
     hold(tab, piece, move, by_touch)
     (was_closed, showing) = (verdict(tab) == closed, likeness_shown(tab))
-    if by_touch { tab.finger_up() } else { tab.pointer_up() }
+    let_go(tab, by_touch)
     if was_closed {
       closed_in_hand += 1
       expect verdict(tab) == closed
@@ -81,6 +89,75 @@ test "letting go keeps a closed gap closed, and keeps the likeness that was show
   }
 
   expect closed_in_hand >= 3
+}
+
+// Lets go of a closed face, expects the table that was in the hand, and then undoes the move.
+fn expect_to_stay(tab: BrowserTab, held: Tabletop, by_touch: Bool) {
+  expect verdict(tab) == closed
+  let_go(tab, by_touch)
+  expect saved_table(tab, none) == held.layout()
+  undo_all(tab)
+}
+
+test "in free mode an object that's slid or turned stays where it's held, if the gap is closed" {
+  set_time_limit(120s)
+  sitter = each(Sitter.all)
+  ring = Tabletop.from_layout(solved_layout(sitter))
+  tab = open_free_mode(ring.layout())
+  var rng = random.new(Int(sitter)), tried = List<Move>()
+  for id, piece in ring.board.pieces {
+    for moves in [small_moves[..4], small_moves[4..]] {
+      move = shuffled(moves, edit rng).first_where(it => {
+        moved = after_move(ring.board, id, it)
+        moved != ring.board and score_of(moved, sitter) is not none
+      }) else continue
+
+      by_touch = rng.below(2) == 0
+      hold(tab, piece, move, by_touch)
+      expect_to_stay(tab, rearranged(ring, after_move(ring.board, id, move)), by_touch)
+      tried.push(move)
+    }
+  }
+
+  expect tried.any(move => move is :push(_, _)) and tried.any(move => move is :turn(_))
+}
+
+// Draws a spare and a place for it, where it fits and is near enough to something to cling.
+fn spare_beside(ring: Tabletop, is_inside: Bool, edit rng: random.Rng) -> (Piece, Tabletop) {
+  :enclosed(gap, _) = verdicts.judge(ring.board, ring.eye, none) else panic("the ring is open")
+  loop {
+    id = rng.below(ring.objects.size)
+    (x, y) = (rng.between(20, 280), rng.between(20, 280))
+    if ring.pose_of(id) is not none or gap.has(cell(x, y)) != is_inside { continue }
+    spare = Piece.at(id, ring.objects[id], Pose { x, y }) else continue
+    var board = copy ring.board
+    if not board.place(spare) or board.walls().has(ring.eye) { continue }
+    held = rearranged(ring, board)
+    cling(edit board, id)
+    if board != held.board { return (spare, held) }
+  }
+}
+
+test "in free mode a spare stays where it's held, inside the head or outside it" {
+  set_time_limit(120s)
+  sitter = each(Sitter.all)
+  ring = Tabletop.from_layout(restocked(solved_layout(sitter), 1))
+  tab = open_free_mode(ring.layout())
+  var rng = random.new(Int(sitter))
+  for (is_inside, by_touch) in [(true, false), (true, true), (false, false), (false, true)] {
+    (spare, held) = spare_beside(ring, is_inside, edit rng)
+    (on_shelf, place) = (role(:button, spare.design.kind.name), spare.pose.center())
+    if by_touch {
+      tab.finger_down(on_shelf, 20.0, 20.0)
+      finger_to(tab, place.x, place.y)
+    } else {
+      tab.hover(on_shelf)
+      tab.pointer_down()
+      point(tab, place.x, place.y)
+    }
+
+    expect_to_stay(tab, held, by_touch)
+  }
 }
 
 // Each of these is long enough to bring an object into the range in which it would click.

@@ -7,12 +7,13 @@ import ./piece { ObjectId, Piece, Pose }
 import ./snug { cling, stays_within }
 import ./verdict { judge }
 
-// A gap that was closed still is, and its likeness is at least what was showing.
+// A gap that was closed still is, and its likeness is at least what was showing. With no likeness
+// to go by, only the player can say which face is better, so nothing may have moved.
 pub spec fn is_no_worse(after: Board, before: Board, eye: Cell, target: Region?) -> Bool {
   match judge(before, eye, target) {
     :enclosed(_, some(showing)) =>
       judge(after, eye, target) is :enclosed(_, some(score)) and score >= showing
-    :enclosed(_, none) => judge(after, eye, target) is :enclosed(_, _)
+    :enclosed(_, none) => after == before
     :leaking(_) | :eye_covered => true
   }
 }

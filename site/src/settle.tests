@@ -50,7 +50,8 @@ test "an object clicks or else clings, except where that would cost the player s
       held = in_hand(ring.board, id, edit rng)
       showing = score_of(held, sitter)
       expected = outcomes(held, id, home).first_where(it => match showing {
-        some(percent) => score_of(it, sitter) is some(kept) and (is_free or kept >= percent)
+        some(_) if is_free => it == held
+        some(percent) => score_of(it, sitter) is some(kept) and kept >= percent
         none => true
       }) else panic("staying put costs nothing")
 

@@ -7,6 +7,7 @@ import ./objects/design { Design }
 import ./piece { Degrees, ObjectId, Piece, Pose }
 import ./settle { can_click, click_home, is_no_worse, settle }
 import ./snug { pushed_shut }
+import ./verdict { judge }
 
 // An object with no pose is on the shelf.
 pub data Entry { design: Design, pose: Pose? = none }
@@ -139,6 +140,11 @@ pub fn Tabletop.settle(edit self, id: ObjectId, home: Pose?, target: Region?) {
   claim only_moves(self, old self, id) and is_no_worse(@board, old @board, @eye, target)
   claim if home is some(pose) and can_click(old @board, id, pose, @eye, target) {
     @pose_of(id) == pose
+  }
+
+  // Letting go never changes a face of the player's own by even one cell.
+  claim if target is none and judge(old @board, @eye, none) is :enclosed(_, _) {
+    every cell: Cell { @board.walls().has(cell) == (old @board).walls().has(cell) }
   }
 
   settle(edit @board, id, home, @eye, target)
