@@ -21,9 +21,8 @@ It's written in Stet, whose pages are experimental. This one has been tried only
 
 SPEC.md doesn't settle these.
 
-1. **May clinging shrink a face in free mode?** With no likeness to keep, rule 6 only keeps the gap closed. An object that's let go inside the head can cling to the ring and wall off part of the face. That took over a tenth of it in 32 of 255 trials, and three quarters at worst. The alternative is not to cling in free mode once the gap is closed.
-2. **Is a hairline a leak?** Objects that touch by the rules usually show about 1 cell apart, and can show 2 or a little more, which is 4 or 5 pixels on a laptop. Such a gap is scored. The alternative is finer cells, which would slow each move and could open saved faces.
-3. **Should opening a face ask first?** It replaces free mode's table. Undo brings that back, but not after a reload or a visit to Sitters. The alternative is to ask whenever the table has objects on it.
+1. **Is a hairline a leak?** Objects that touch by the rules usually show about 1 cell apart, and can show 2 or a little more, which is 4 or 5 pixels on a laptop. Such a gap is scored. The alternative is finer cells, which would slow each move and could open saved faces.
+2. **Should opening a face ask first?** It replaces free mode's table. Undo brings that back, but not after a reload or a visit to Sitters. The alternative is to ask whenever the table has objects on it.
 
 ## The rules
 
@@ -34,7 +33,7 @@ The table is 300 by 300 cells, and an object covers every cell that any part of 
 3. Only one gap is scored, which is the one that the eye is in, and only when it's fully enclosed.
 4. The score is the area that the gap and the target share, out of the area that either covers, rounded down. Stars come at 75%, 85% and 93%.
 5. If the gap leaks, the page shows a route from the eye through the leak to the outside.
-6. Letting go of an object never opens a closed gap, never lowers the likeness that was showing, and moves no other object. The object clicks into its hinted place if that's near and free, or else clings to objects that it nearly touches. While the gap is closed, it does either only if the gap stays closed with at least the same likeness, and otherwise it stays where it was held. The same goes for a click into place after a key, a button or the wheel. The player's own move can still open the gap or lower the likeness.
+6. Letting go of an object never opens a closed gap, never lowers the likeness that was showing, and moves no other object. The object clicks into its hinted place if that's near and free, or else clings to objects that it nearly touches. While the gap is closed, it does either only if the gap stays closed with at least the same likeness, and otherwise it stays where it was held. The same goes for a click into place after a key, a button or the wheel. Free mode has no likeness, so there, if the gap is closed as you let go, the object stays exactly where it was held, whether it was slid, turned or dragged from the shelf. It clings only if the gap leaks or the eye is covered. The player's own move can still open the gap or lower the likeness.
 7. *Push together* changes the table only if the gap was open and ends up closed. It keeps every object, carries no object's middle more than 16 cells, and turns none more than 16 degrees.
 
 Each move is saved as it's made, and a drag when it's let go. A likeness counts toward the best once it's saved. An object can be turned during a drag. Any other key that applies takes the drag back first, and an arrow, Escape or Undo moves nothing more.
@@ -60,7 +59,8 @@ The proofs are about cells, and about calls that return. None says that the page
 **What the page adds to a move**
 
 - Clicking into place and clinging never open a closed gap or lower its likeness. Each is tried on a copy of the table and checked on every call, and the check is proved to refuse just those that would cost something (settle.stet).
-- They move no other object, and never lose this one or change it into another. Once the page has found that its hinted place is near, an object does click if that's free and costs nothing. Otherwise it ends within 6 cells each way and 6 degrees of where it was held (settle.stet, snug.stet).
+- With no target, as in free mode, letting go while the gap is closed leaves every object where it is, and the same cells covered (settle.stet, tabletop.stet).
+- Clicking and clinging move no other object, and never lose this one or change it into another. Once the page has found that its hinted place is near, an object does click if that's free and costs nothing. Otherwise it ends within 6 cells each way and 6 degrees of where it was held (settle.stet, snug.stet).
 - *Push together* keeps every object, and leaves the table alone if the gap is closed or the eye is covered. That the gap ends up closed and that nothing has gone over 16 cells or 16 degrees are checked on every call, by checks that are proved right (snug.stet).
 
 **Saving**

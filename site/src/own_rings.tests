@@ -45,7 +45,9 @@ fn hold(tab: BrowserTab, piece: Piece, move: Move, by_touch: Bool) {
     :push(across, down) => (grip, grip + xy(F64(across), F64(down)))
     :turn(degrees) => {
       choose(tab, piece)
-      (piece.knob(), center + (piece.knob() - center).turned(heading(F64(degrees))))
+
+      // The pointer draws outward too, or a small turn of a short object would count as a click.
+      (piece.knob(), center + (piece.knob() - center).turned(heading(F64(degrees))) * 1.2)
     }
   }
 

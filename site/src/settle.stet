@@ -72,7 +72,7 @@ fn costs_nothing(after: Board, before: Board, eye: Cell, target: Region?) -> Boo
   claim result == is_no_worse(after, before, eye, target)
 
   :enclosed(gap_before) = explore(before.walls(), eye) else return true
+  wanted = target else return after == before
   :enclosed(gap_after) = explore(after.walls(), eye) else return false
-  wanted = target else return true
   likeness(Region.of(gap_after), wanted) >= likeness(Region.of(gap_before), wanted)
 }
