@@ -1,9 +1,12 @@
+import widgets/dialog
 import widgets/shortcuts
 import widgets/tabs
 import widgets/toasts
 import widgets/tooltips
 import ./commands { can_run, run, shortcut_keys }
 import ./rooms { Room }
+import ./session
+import ./unsaved { has_unsaved_work }
 import ./views/help { Help }
 import ./views/report { Report }
 import ./views/shelf { Shelf }
@@ -11,6 +14,11 @@ import ./views/sitter_picker { SitterPicker }
 import ./views/stage { Stage }
 import ./views/tools { Tools }
 import ./views/wall { Wall }
+
+// A face never replaces unsaved work unless the player has said so. Nothing else swaps in a layout,
+// apart from the orders to start over and to restock the shelf.
+claim before rooms.reopen(_) { has_unsaved_work returned false or dialog.confirm returned true }
+claim never uses session.change_to except [rooms.reopen, run]
 
 var listener = shortcuts.Listener()
 

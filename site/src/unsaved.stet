@@ -1,0 +1,24 @@
+// Whether replacing a table would lose something that the gallery doesn't have.
+import ./tabletop { Layout }
+
+pub fn has_unsaved_work(layout: Layout, faces: [Layout]) -> Bool {
+  // A table that may go unasked is bare, or one face has its eye and every object as it lies.
+  claim if not result {
+    (every entry in layout.entries { entry.pose is none }) or any face in faces {
+      face.eye == layout.eye
+        and every entry in layout.entries { entry.pose is none or face.entries.has(entry) }
+    }
+  }
+
+  // Nobody is asked about a bare table, or about a face just as it was saved.
+  claim if faces.has(layout) or every entry in layout.entries { entry.pose is none } { not result }
+
+  layout.entries.any(entry => entry.pose is not none) and not faces.any(face => {
+    face.eye == layout.eye and has_all_out(face, layout) and has_all_out(layout, face)
+  })
+}
+
+// New objects moves them along the shelf, so an object is known by its design and not by its id.
+fn has_all_out(layout: Layout, other: Layout) -> Bool {
+  other.entries.all(entry => entry.pose is none or layout.entries.has(entry))
+}

@@ -1,0 +1,37 @@
+import ./helpers { bottle, bottle_at }
+import ./puzzle { free_layout, restocked, solved_layout }
+import ./sitters { Sitter }
+import ./tabletop { Entry }
+
+expect not has_unsaved_work(free_layout(1), [])
+expect has_unsaved_work(solved_layout(:ada), [])
+
+test "a table is saved if any face has it, whatever is on either shelf" (seed: u32) {
+  sitter = each(Sitter.all)
+  faces = Sitter.all.map(it => solved_layout(it))
+  layout = restocked(solved_layout(sitter), seed)
+  expect not has_unsaved_work(layout, faces)
+  expect not has_unsaved_work(solved_layout(sitter), [layout])
+  expect has_unsaved_work(layout, faces.filter(face => face != solved_layout(sitter)))
+}
+
+type Change = across | down | turned | put_back | added | other_recipe | other_kind | eye
+
+test "the least change to what's on the table is unsaved work" {
+  face = solved_layout(:ada)
+  id = each(0..6)
+  var layout = copy face
+  pose = face.entries[id].pose
+  match each(Change.all) {
+    :across => layout.entries[id].pose = pose?.moved(1, 0)
+    :down => layout.entries[id].pose = pose?.moved(0, 1)
+    :turned => layout.entries[id].pose = pose?.moved(0, 0, turn: 1)
+    :put_back => layout.entries[id].pose = none
+    :added => layout.entries.push(Entry { design: bottle(), pose: bottle_at(0, 275, 60).pose })
+    :other_recipe => layout.entries[id].design.recipe = bottle().recipe
+    :other_kind => layout.entries[id].design.kind = :bottle
+    :eye => layout.eye += 1
+  }
+
+  expect has_unsaved_work(layout, [face])
+}
