@@ -70,6 +70,11 @@ hgroup p {
   color: var(--faint);
 }
 
+/* A face's name can be forty letters with no space. */
+dialog.confirm {
+  overflow-wrap: anywhere;
+}
+
 .studio {
   display: grid;
   grid-template: "shelf middle beside" / 12rem var(--table-size) 18rem;

@@ -17,7 +17,10 @@ import ./views/wall { Wall }
 
 // A face never replaces unsaved work unless the player has said so. Nothing else swaps in a layout,
 // apart from the orders to start over and to restock the shelf.
-claim before rooms.reopen(_) { has_unsaved_work returned false or dialog.confirm returned true }
+claim before rooms.reopen(_) {
+  has_unsaved_work returned false or dialog.confirm returned true
+}
+
 claim never uses session.change_to except [rooms.reopen, run]
 
 var listener = shortcuts.Listener()
@@ -37,6 +40,7 @@ view Page() {
         if rooms.room == :gallery { <Wall/> } else { <Studio/> }
       </tabs.Panel>
     </main>
+    <dialog.ConfirmDialog/>
     <toasts.ToastList/>
     <tooltips.Tooltips/>
   </div>

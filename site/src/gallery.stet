@@ -21,6 +21,7 @@ Face is Json
 live records = storage.records<Face>("faces")
 
 pub live newest_first = @records.all.values().sorted_by(face => face.saved_at).reversed()
+pub live layouts = @records.all.values().map(face => copy face.layout)
 pub live is_loading = @records.is_loading
 
 // If the browser won't keep it, the records show a notice of their own, and try again with the next

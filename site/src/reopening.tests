@@ -1,8 +1,12 @@
 // Opens faces from the gallery, onto a table that may have the only copy of something.
 import json
 import random { Rng }
-import test_tabs { BrowserTab, css, role }
-import ./player { drag_from_shelf, open_studio, save_finished, saved_table, shelved }
+import test_tabs { BrowserTab, becomes_true, css, role }
+import ./objects/design { Kind }
+import ./player {
+  drag_from_shelf, open_free_mode, open_studio, save_as, save_finished, saved_table, shelved,
+  verdict,
+}
 import ./puzzle { restocked, solved_layout }
 import ./sitters { Sitter }
 import ./tabletop { Layout }
@@ -11,7 +15,11 @@ with test_tabs
 
 fn is_asking(tab: BrowserTab) -> Bool { tab.count(css("dialog")) > 0 }
 fn room(tab: BrowserTab) -> Text { tab.texts(css("[role=tab][aria-selected=true]")).join("") }
-fn objects_out(tab: BrowserTab) -> List<Text> { tab.texts(css(".on-table")) }
+
+// A full shelf has no captions, so this goes by the buttons' labels.
+fn objects_out(tab: BrowserTab) -> List<Text> {
+  Kind.all.map(kind => "{kind.name}").filter(name => tab.is_visible("{name}, on the table"))
+}
 
 fn open_face(tab: BrowserTab, name: Str) {
   tab.click("Gallery")
@@ -44,6 +52,119 @@ test "Open asks before it replaces a table that isn't saved, and Escape or Enter
   }
 }
 
+test "Replace opens the face, and one Undo brings back the table and its shelf" {
+  tab = open_studio()
+  save_finished(tab, :ada)
+  mine = put_out_vase_and_key(tab)
+  tab.click("Sitters")
+  open_face(tab, "Ada")
+  expect tab.has_text(css("dialog"), "Open “Ada”?")
+  expect tab.has_text(css("dialog"), "It will replace your table in free mode")
+  expect tab.texts(css(".confirm-buttons button")) == ["Keep my table", "Replace"]
+  tab.click("Replace")
+  expect room(tab) == "Free mode" and verdict(tab) == "The gap is closed."
+  expect objects_out(tab).size == 6 and shelved(tab) == []
+  tab.click("Undo")
+  expect objects_out(tab) == ["vase", "key"] and shelved(tab).size == 12
+  expect saved_table(tab, none) == mine
+}
+
+test "keeping the table leaves the steps to undo and redo, in free mode or a sitter's" {
+  (playing, sitter) = each(("Free mode", none), ("Sitters", some(Sitter.pip)))
+  tab = open_studio()
+  save_finished(tab, :pip)
+  _ = put_out_vase_and_key(tab)
+  tab.click(playing)
+  before = saved_table(tab, sitter)
+  tab.click(role(:button, "goblet"))
+  between = saved_table(tab, sitter)
+  tab.click("Put back")
+  tab.click("Undo")
+  open_face(tab, "Pip")
+  tab.click("Keep my table")
+  tab.click(playing)
+  expect saved_table(tab, sitter) == between and tab.is_enabled("Redo")
+  tab.click("Undo")
+  expect saved_table(tab, sitter) == before
+}
+
+test "Open doesn't ask about a bare table, the shelf or a sitter, but does if the eye has moved" {
+  tab = open_studio()
+  for sitter in [Sitter.ada, Sitter.pip] { save_finished(tab, sitter) }
+  tab.click("The Senator")
+  tab.click(role(:button, "pipe"))
+  open_face(tab, "Ada")
+  expect not is_asking(tab) and saved_table(tab, none) == solved_layout(:ada)
+  tab.click("New objects")
+  open_face(tab, "Pip")
+  expect not is_asking(tab) and saved_table(tab, none) == solved_layout(:pip)
+  tab.press("right")
+  open_face(tab, "Pip")
+  expect is_asking(tab)
+}
+
+test "a face that's been deleted, here or in another tab, is no longer a copy of the table" {
+  tab = open_studio()
+  for sitter in [Sitter.ada, Sitter.pip] { save_finished(tab, sitter) }
+  open_face(tab, "Ada")
+  tab.click("Gallery")
+  deleter = if each(false, true) { open_studio() } else { tab }
+  deleter.click("Gallery")
+  deleter.click("Delete Ada")
+  expect becomes_true(2s, () => tab.texts(css(".wall h2")) == ["Pip"])
+  tab.click("Open Pip")
+  expect is_asking(tab)
+}
+
+test "a table that was built in another tab is asked about, and both tabs keep it" {
+  first = open_studio()
+  save_finished(first, :ada)
+  first.click(each("Sitters", "Free mode"))
+  first.click("Gallery")
+  second = open_studio()
+  second.click("Free mode")
+  second.click(role(:button, "vase"))
+  first.click("Open Ada")
+  expect is_asking(first)
+  first.click("Keep my table")
+  first.click("Free mode")
+  expect objects_out(first) == ["vase"] and objects_out(second) == ["vase"]
+}
+
+test "Undo brings back another tab's table, whether it came unheard or during the question" {
+  tab = open_studio()
+  save_finished(tab, :ada)
+  tab.click(each("Sitters", "Free mode"))
+  tab.click("Gallery")
+  tab.store(:local, "free-table", json.encode(solved_layout(:pip)), is_heard: false)
+  tab.click("Open Ada")
+  expect is_asking(tab)
+  latest = solved_layout(each(Sitter.pip, Sitter.queen))
+  if latest != solved_layout(:pip) { tab.store(:local, "free-table", json.encode(latest)) }
+  tab.click("Replace")
+  expect saved_table(tab, none) == solved_layout(:ada)
+  tab.click("Undo")
+  expect saved_table(tab, none) == latest
+}
+
+test "the question fits a small phone, even with the longest name" {
+  name = "W".repeat(40)
+  tab = open_free_mode(solved_layout(:ada))
+  tab.click("Reverse the colors")
+  save_as(tab, name)
+  tab.press("right")
+  tab.resize(320, 568)
+  open_face(tab, name)
+  box = tab.bounding_box(css("dialog"))
+  expect box.x >= 0.0
+    and box.x + box.width <= 320.0
+    and box.y >= 0.0
+    and box.y + box.height <= 568.0
+  expect not tab.overflows_horizontally(css("dialog"))
+  tab.tap("Keep my table")
+  expect not is_asking(tab) and room(tab) == "Gallery"
+}
+
 // All that someone could see on the table, written out so that two tables can be compared.
 fn picture_of(layout: Layout) -> (List<Text>, Int) {
   objects = layout.entries.filter(it => it.pose is not none).map(it => json.encode(it))
@@ -53,7 +174,9 @@ fn picture_of(layout: Layout) -> (List<Text>, Int) {
 fn change_the_table(tab: BrowserTab, edit rng: Rng) {
   tab.click("Free mode")
   match rng.below(7) {
-    0 => if shelved(tab).first() is some(name) { tab.click(role(:button, name)) }
+    0 => if saved_table(tab, none).entries.first_where(it => it.pose is none) is some(spare) {
+      tab.click(role(:button, spare.design.kind.name))
+    }
     1 => if objects_out(tab).first() is some(name) {
       tab.click(role(:button, "{name}, on the table"))
       tab.press(["e", "delete"][rng.below(2)])

@@ -1,7 +1,10 @@
 // The page's tabs.
+import widgets/dialog
+import ./gallery { Face }
 import ./hand
 import ./session
 import ./tabletop { Layout }
+import ./unsaved { has_unsaved_work }
 
 pub table Room | title: Str {
   sitters      | "Sitters"
@@ -22,8 +25,27 @@ pub fn enter(chosen: Room) {
   }
 }
 
+// This asks before it enters free mode, since that would forget a sitter's steps to undo.
+pub action open(face: Face) {
+  skip if running
+
+  if has_unsaved_work(session.look_at_free_table(), gallery.layouts) {
+    is_agreed = await dialog.confirm(
+      "Open “{face.name}”?",
+      detail: "It will replace your table in free mode, which isn't saved in the gallery.",
+      accept: "Replace",
+      decline: "Keep my table",
+      is_destructive: true,
+    )
+
+    if not is_agreed { return }
+  }
+
+  reopen(face.layout)
+}
+
 // Puts a saved face on free mode's table. Undo brings back what was there.
-pub fn reopen(layout: Layout) {
+fn reopen(layout: Layout) {
   enter(:free)
   session.change_to(layout)
 }

@@ -198,6 +198,13 @@ pub fn play_freely() {
   take_up_saved_table()
 }
 
+// Free mode's table as it stands, even if a sitter is being played or another tab has just saved
+// it.
+pub fn look_at_free_table() -> Layout {
+  @free_table.read_again()
+  Tabletop.from_layout(@free_table.value).layout()
+}
+
 // If another tab has changed this table, a move or an Undo from the old one would erase its work.
 fn catch_up() {
   if @saved_layout == @kept { return }

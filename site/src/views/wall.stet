@@ -30,7 +30,7 @@ view Frame(face: Face) {
       <button
         aria-label="Open {face.name}"
         data-tip="Puts its objects on the table"
-        on.click={rooms.reopen(face.layout)}
+        on.click={rooms.open(face)}
       >
         "Open"
       </button>
