@@ -1,7 +1,7 @@
 // Opens faces from the gallery, onto a table that may have the only copy of something.
 import json
 import random { Rng }
-import test_tabs { BrowserTab, becomes_true, css, role }
+import test_tabs { BrowserTab, becomes_true, css, role, wait }
 import ./objects/design { Kind }
 import ./player {
   drag_from_shelf, open_free_mode, open_studio, save_as, save_finished, saved_table, shelved,
@@ -114,6 +114,50 @@ test "a face that's been deleted, here or in another tab, is no longer a copy of
   expect becomes_true(2s, () => tab.texts(css(".wall h2")) == ["Pip"])
   tab.click("Open Pip")
   expect is_asking(tab)
+}
+
+test "a face isn't a copy of the table until the browser has kept it, nor is one brought back" {
+  set_time_limit(120s)
+  tab = open_studio()
+  save_finished(tab, :pip)
+  tab.store(:local, "free-table", json.encode(solved_layout(:ada)))
+  tab.click("Free mode")
+  tab.click("Reverse the colors")
+  is_brought_back = each(false, true)
+  tab.set_storage_full(not is_brought_back)
+  save_as(tab, "Vera")
+  tab.click("Gallery")
+  if is_brought_back {
+    tab.click("Delete Vera")
+    wait(1s)
+    tab.set_storage_full(true)
+    tab.click("Bring back")
+  }
+
+  tab.click("Open Pip")
+  expect is_asking(tab)
+  tab.click("Keep my table")
+
+  // Any change to the gallery tries the failed save again.
+  tab.set_storage_full(false)
+  tab.click("Delete Pip")
+  wait(1s)
+  tab.click("Open Vera")
+  expect not is_asking(tab) and room(tab) == "Free mode"
+}
+
+test "a table that the browser won't keep is asked about, even from Sitters" {
+  tab = open_studio()
+  save_finished(tab, :ada)
+  tab.click("Free mode")
+  tab.set_storage_full(true)
+  tab.click(role(:button, "vase"))
+  tab.click("Sitters")
+  open_face(tab, "Ada")
+  expect is_asking(tab)
+  tab.click("Keep my table")
+  tab.click("Free mode")
+  expect objects_out(tab) == ["vase"]
 }
 
 test "a table that was built in another tab is asked about, and both tabs keep it" {
