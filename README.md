@@ -34,7 +34,7 @@ The table is 300 by 300 cells, and an object covers every cell that any part of 
 5. If the gap leaks, the page shows a route from the eye through the leak to the outside.
 6. Letting go of an object never opens a closed gap, never lowers the likeness that was showing, and moves no other object. The object clicks into its hinted place if that's near and free, or else clings to objects that it nearly touches. While the gap is closed, it does either only if the gap stays closed with at least the same likeness, and otherwise it stays where it was held. The same goes for a click into place after a key, a button or the wheel. Free mode has no likeness, so there, if the gap is closed as you let go, the object stays exactly where it was held, whether it was slid, turned or dragged from the shelf. It clings only if the gap leaks or the eye is covered. The player's own move can still open the gap or lower the likeness.
 7. *Push together* changes the table only if the gap was open and ends up closed. It keeps every object, carries no object's middle more than 16 cells, and turns none more than 16 degrees.
-8. Opening a face never replaces unsaved work unless you choose *Replace*. Work is unsaved if free mode's table has an object on it, and no face now in the gallery has just those objects, in those places and at those angles, with the same eye. The shelf doesn't count. It's always free mode's table as it stands that counts, even if you came from Sitters or built it in another tab. *Open* then asks first, naming the face, and otherwise asks nothing. *Keep my table* has the focus. That, Escape or any other way out leaves you in the gallery, and changes no table and no step to undo. After *Replace*, one Undo brings the old table back.
+8. Opening a face never replaces unsaved work unless you choose *Replace*. Work is unsaved if free mode's table has an object on it, and no face now in the gallery has just those objects, in those places and at those angles, with the same eye. The shelf doesn't count, and nor does a face that the browser has so far failed to keep. It's always free mode's table as it stands that counts, even if you came from Sitters or built it in another tab. *Open* then asks first, naming the face, and otherwise asks nothing. *Keep my table* has the focus. That, Escape or any other way out leaves you in the gallery, and changes no table and no step to undo. After *Replace*, one Undo brings the old table back.
 
 Each move is saved as it's made, and a drag when it's let go. A likeness counts toward the best once it's saved. An object can be turned during a drag. Any other key that applies takes the drag back first, and an arrow, Escape or Undo moves nothing more.
 

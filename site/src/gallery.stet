@@ -21,17 +21,28 @@ Face is Json
 live records = storage.records<Face>("faces")
 
 pub live newest_first = @records.all.values().sorted_by(face => face.saved_at).reversed()
-pub live layouts = @records.all.values().map(face => copy face.layout)
 pub live is_loading = @records.is_loading
+
+// The ids of the faces that are on the wall, but that a reload would lose.
+var unkept = Set<Text>()
+
+pub live kept_layouts =
+  @records.all.values().filter(face => not @unkept.has(face.id)).map(face => copy face.layout)
 
 // If the browser won't keep it, the records show a notice of their own, and try again with the next
 // change. By then it may have been deleted.
+fn hang(face: Face) {
+  @records.set(face.id, face)
+  @unkept.add(face.id)
+  await until @records.is_saved
+  _ = @unkept.swap_remove(face.id)
+}
+
 pub action save(name: Text, layout: Layout) {
   overlap if running
 
   face = Face { id: page.uuid(), name, saved_at: Clock.now(), layout }
-  @records.set(face.id, face)
-  await until @records.is_saved
+  await hang(face)
   if @records.all.has(face.id) { toasts.show("“{name}” is in the gallery.", kind: :success) }
 }
 
@@ -39,9 +50,7 @@ pub action delete(face: Face) {
   overlap if running
 
   @records.remove(face.id)
-  if await toasts.show_with_button("“{face.name}” was deleted.", "Bring back") {
-    @records.set(face.id, face)
-  }
+  if await toasts.show_with_button("“{face.name}” was deleted.", "Bring back") { await hang(face) }
 }
 
 pub fn paint_face(canvas: HTMLCanvasElement, face: Face, pixels: Int) {

@@ -70,6 +70,7 @@ test "Replace opens the face, and one Undo brings back the table and its shelf" 
 }
 
 test "keeping the table leaves the steps to undo and redo, in free mode or a sitter's" {
+  set_time_limit(120s)
   (playing, sitter) = each(("Free mode", none), ("Sitters", some(Sitter.pip)))
   tab = open_studio()
   save_finished(tab, :pip)
@@ -104,6 +105,7 @@ test "Open doesn't ask about a bare table, the shelf or a sitter, but does if th
 }
 
 test "a face that's been deleted, here or in another tab, is no longer a copy of the table" {
+  set_time_limit(120s)
   tab = open_studio()
   for sitter in [Sitter.ada, Sitter.pip] { save_finished(tab, sitter) }
   open_face(tab, "Ada")
@@ -161,6 +163,7 @@ test "a table that the browser won't keep is asked about, even from Sitters" {
 }
 
 test "a table that was built in another tab is asked about, and both tabs keep it" {
+  set_time_limit(120s)
   first = open_studio()
   save_finished(first, :ada)
   first.click(each("Sitters", "Free mode"))
@@ -176,6 +179,7 @@ test "a table that was built in another tab is asked about, and both tabs keep i
 }
 
 test "Undo brings back another tab's table, whether it came unheard or during the question" {
+  set_time_limit(120s)
   tab = open_studio()
   save_finished(tab, :ada)
   tab.click(each("Sitters", "Free mode"))

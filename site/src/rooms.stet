@@ -29,7 +29,7 @@ pub fn enter(chosen: Room) {
 pub action open(face: Face) {
   skip if running
 
-  if has_unsaved_work(session.look_at_free_table(), gallery.layouts) {
+  if has_unsaved_work(session.look_at_free_table(), gallery.kept_layouts) {
     is_agreed = await dialog.confirm(
       "Open “{face.name}”?",
       detail: "It will replace your table in free mode, which isn't saved in the gallery.",
