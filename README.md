@@ -17,15 +17,9 @@ It works by mouse, touch or keys, which *How to play* lists.
 
 It's written in Stet, whose pages are experimental. This one has been tried only in Chromium.
 
-## Open questions for the owner
-
-SPEC.md doesn't settle these.
-
-1. **Is a hairline a leak?** Objects that touch by the rules usually show about 1 cell apart, and can show 2 or a little more, which is 4 or 5 pixels on a laptop. Such a gap is scored. The alternative is finer cells, which would slow each move and could open saved faces.
-
 ## The rules
 
-The table is 300 by 300 cells, and an object covers every cell that any part of it reaches. So two objects can touch, as the rules see it, with a hairline still showing between them. Empty cells connect by their sides, and not by their corners. The table's edge is the outside, and isn't a wall.
+The table is 300 by 300 cells, and an object covers every cell that any part of it reaches. So two objects can touch, as the rules see it, with a hairline still showing between them. That isn't a leak. It's usually about 1 cell wide, and can be just under 2.83, which is the diagonal of two cells that meet at a corner. That's about 6 pixels in a laptop's window of 1280 by 800, and 9 on the largest table. Empty cells connect by their sides, and not by their corners. The table's edge is the outside, and isn't a wall.
 
 1. Objects never overlap.
 2. Each object is used at most once.

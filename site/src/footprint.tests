@@ -11,6 +11,13 @@ test "a sliver that misses every cell's middle still covers the cells that it cr
   expect footprint([box(5.1, 5.1, 7.9, 5.2)]) == block(5, 5, 3, 1)
 }
 
+test "shapes that are 2.82 cells apart can touch, since the cells that they cover meet at a corner" {
+  (near, far) = (xy(10.001, 10.001), xy(11.999, 11.999))
+  expect (far - near).length() > 2.82
+  expect footprint([box(8.5, 8.5, near.x, near.y)]) == block(8, 8, 3, 3)
+  expect footprint([box(far.x, far.y, 13.5, 13.5)]) == block(11, 11, 3, 3)
+}
+
 test "outlines that run in opposite directions don't cancel out" {
   square = box(10.5, 10.5, 19.5, 19.5)
   expect footprint([square, square.reversed()]) == block(10, 10, 10, 10)
