@@ -26,7 +26,7 @@ The table is 300 by 300 cells, and an object covers every cell that any part of 
 3. Only one gap is scored, which is the one that the eye is in, and only when it's fully enclosed.
 4. The score is the area that the gap and the target share, out of the area that either covers, rounded down. Stars come at 75%, 85% and 93%.
 5. If the gap leaks, the page shows a route from the eye through the leak to the outside.
-6. Letting go of an object never opens a closed gap, never lowers the likeness that was showing, and moves no other object. The object clicks into its hinted place if that's near and free, or else clings to objects that it nearly touches. While the gap is closed, it does either only if the gap stays closed with at least the same likeness, and otherwise it stays where it was held. The same goes for a click into place after a key, a button or the wheel. Free mode has no likeness, so there, if the gap is closed as you let go, the object stays exactly where it was held, whether it was slid, turned or dragged from the shelf. It clings only if the gap leaks or the eye is covered. The player's own move can still open the gap or lower the likeness.
+6. Letting go of an object never opens a closed gap, never lowers the likeness that was showing, and moves no other object. The object clicks into its hinted place if that's near and free, or else clings to objects that it nearly touches. While the gap is closed, it does either only if the gap stays closed with at least the same likeness, and otherwise it stays where it was held. The same goes for a click into place after a key, a button or the wheel. Free mode has no likeness, so there, if the gap is closed as you let go, the object stays exactly where it was held, whether it was slid, turned or dragged from the shelf. In free mode it clings only if the gap leaks or the eye is covered. The player's own move can still open the gap or lower the likeness.
 7. *Push together* changes the table only if the gap was open and ends up closed. It keeps every object, carries no object's middle more than 16 cells, and turns none more than 16 degrees.
 8. Opening a face never replaces unsaved work unless you choose *Replace*. Work is unsaved if free mode's table has an object on it, and no face now in the gallery has just those objects, in those places and at those angles, with the same eye. The shelf doesn't count, and nor does a face that the browser has so far failed to keep. It's always free mode's table as it stands that counts, even if you came from Sitters or built it in another tab. *Open* then asks first, naming the face, and otherwise asks nothing. *Keep my table* has the focus. That, Escape or any other way out leaves you in the gallery, and changes no table and no step to undo. After *Replace*, one Undo brings the old table back.
 
@@ -73,7 +73,7 @@ The proofs are about cells, and about calls that return. None says that the page
 - That a sitter is always played with its own objects and eye, which the page tests check as they go, by a tested claim (session.stet).
 - That the table is always the one that's saved, except during a drag, which is a tested claim there too, and that a tab follows what another has saved. If two save within a few milliseconds, one move can be lost.
 - That the handlers pass the rules the right object, target and score, and follow rule 6 for each way of moving. playthrough.tests plays at random, and compares what's shown and saved with a plain reading of rules 1 to 4.
-- That *Open* checks free mode's present table against the gallery's present faces, that the shelf makes no difference, and that a table with only some of a face's objects is unsaved. So are the question's words, and what each answer does.
+- That *Open* checks free mode's present table against the gallery's present faces, that the shelf makes no difference, and that a table with only some of a face's objects is unsaved. The question's words, and what each answer does, are only tested too.
 - Undo's history, the saved text, the gallery, *New objects*, and all that the page shows, including the route and the face as they're painted.
 
 ## The code
