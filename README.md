@@ -32,6 +32,19 @@ The table is 300 by 300 cells, and an object covers every cell that any part of 
 
 Each move is saved as it's made, and a drag when it's let go. A likeness counts toward the best once it's saved. An object can be turned during a drag. Any other key that applies takes the drag back first, and an arrow, Escape or Undo moves nothing more.
 
+### Guests
+
+A guest is a saved face that's been set as a puzzle, by *Play* or by a link. It plays as a sitter does, under rules 1 to 7, with its own table, best score and stars.
+
+9. A guest's target is exactly the face's gap, holes and all, and its eye is fixed where it was saved. Its table starts bare, and its shelf has just the objects that were on the face's table, in the usual order.
+10. An object's hinted place is where it lay in the face. One that has no cell side by side with the gap is a spare, and has none.
+11. Every guest can be finished. With each object in its hinted place and the spares on the shelf, the likeness is exactly 100%.
+12. Faces with the same objects out, in the same places, at the same angles and with the same eye, are one guest. It keeps its first name, its table and its best score.
+13. Guests are listed under the sitters, oldest first, and *Next sitter* goes on from Mr. Punch through them. Deleting a face leaves its guest. *Remove* removes the guest, and any tab that's playing it goes to Ada. *Bring back* restores it whole, in its old place.
+14. A link is the page's address, "#", and at most 1,000 ASCII letters, digits, hyphens and underscores. It holds the puzzle and its name, and no progress, and always opens as the very same puzzle. Opening or pasting it does what *Play* does, and the puzzle then leaves the address.
+15. A link is refused, and nothing that's saved changes, if it's cut short or has a character changed, or if the page couldn't have saved its face: the objects overlap, are off the table or share a kind, the gap isn't closed, or the name is blank or over 40 characters. *Play* and *Copy link* refuse a saved face that no longer closes, and say why.
+16. Playing, opening or removing a guest never changes another table, another best score or the gallery.
+
 ### What's proved
 
 The proofs are about cells, and about calls that return. None says that the page never panics, or what it draws.
