@@ -1,7 +1,9 @@
 import test_tabs { TestColor, css, wait }
-import ./helpers { roughly, rearranged }
+import ./helpers { block, cell, roughly, rearranged }
+import ./outline { Bounds }
 import ./player {
-  click_table, color_on, colors_on, finish_ada, is_covered, open_sitter, open_studio, verdict,
+  click_table, color_on, colors_on, drag, finish_ada, is_covered, open_free_mode, open_sitter,
+  open_studio, verdict,
 }
 import ./puzzle { solved_layout }
 import ./sitters { Sitter }
@@ -79,6 +81,27 @@ test "a click on the closed gap lights it and darkens the objects, and another t
   expect color_on(tab, "#marks", 174.0, 218.0).r < 200
   click_table(tab, 220.0, 120.0)
   expect color_on(tab, "#marks", 140.0, 100.0).a == 0 and tab.is_enabled("Reverse the colors")
+}
+
+test "a small face that's far from the table's middle is lit on its own hole" {
+  set_time_limit(120s)
+  board = Tabletop.from_layout(solved_layout(:ada)).board
+  :enclosed(hole, _) = verdicts.judge(board, cell(182, 270), none) else panic("it isn't closed")
+  tab = open_free_mode(solved_layout(:ada))
+  drag(tab, (175.0, 126.0), (182.0, 270.0))
+  tab.click("Reverse the colors")
+  wait(2s)
+
+  // The backdrop, the objects and the shadow are all much less green than the skin.
+  places = block(170, 258, 25, 25).map(it => middle_of(it))
+  var lit = List<Vector>()
+  for i, color in colors_on(tab, "#marks", places) {
+    if color.g > 170 { lit.push(places[i]) }
+  }
+
+  offset = Bounds.of([lit]).center() - Bounds.of([hole.map(it => middle_of(it))]).center()
+  expect hole.size == 153 and lit.size > 110
+  expect offset.length() <= 1.0
 }
 
 test "the colors can't be reversed while the gap leaks, and Undo turns them back" {

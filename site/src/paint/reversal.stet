@@ -1,7 +1,6 @@
 // Paints the table with its colors reversed: the objects go dark, and the gap is lit.
 import browser
-import ../grid { side }
-import ../outline { smooth }
+import ../outline { Bounds, smooth }
 import ../portrait { Portrait }
 import ../vector { Vector }
 import ./cloth { paint_ground }
@@ -36,8 +35,9 @@ pub fn paint_portrait(pen: Pen, portrait: Portrait, reversal: Reversal = Reversa
   paint_ground(pen, portrait.backdrop.middle, portrait.backdrop.rim)
   for outline in portrait.objects { fill(pen, polygon(outline), ink) }
 
-  growth = 0.035 * reversal.step
-  pen.translate(-growth * F64(side) / 2.0, -growth * F64(side) / 2.0)
+  // The face grows about its own middle, so that it stays on its hole.
+  (growth, middle) = (0.035 * reversal.step, Bounds.of(portrait.face).center())
+  pen.translate(-growth * middle.x, -growth * middle.y)
   pen.scale(1.0 + growth, 1.0 + growth)
   face = polygons(portrait.face)
   paint_shadow(pen, face, reversal.step * 3.0)
