@@ -53,6 +53,15 @@ body {
   flex: 1;
 }
 
+/* A tab's focus ring is drawn inside it, so the room between the labels has to be there too. */
+[role="tablist"] {
+  gap: 0;
+}
+
+[role="tab"] {
+  padding-inline: 0.625rem;
+}
+
 h1,
 h2 {
   font-family: var(--font-heading);
