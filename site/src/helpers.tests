@@ -1,14 +1,15 @@
 import random
 import ./board { Board }
 import ./grid { Cell, Coordinate, cell_at }
+import ./guest { Guest, face_in }
 import ./moves { Spot, slide, turn_to }
 import ./objects/design { Design, Kind }
 import ./objects/recipe { random_recipe }
 import ./piece { Degrees, ObjectId, Piece, Pose }
-import ./puzzle { solved_layout }
+import ./puzzle { restocked, solved_layout }
 import ./sitters { Sitter }
 import ./snug { pushed_shut }
-import ./tabletop { Tabletop }
+import ./tabletop { Layout, Tabletop }
 import ./vector { Vector, middle_of }
 import ./verdict { judge }
 
@@ -117,3 +118,27 @@ pub fn is_inside(point: Vector, outline: [Vector]) -> Bool {
 
   crossings % 2 == 1
 }
+
+// A finished sitter, but with one object here, and unturned if it was on the shelf.
+pub fn finished_with(sitter: Sitter, kind: Kind, x: Coordinate, y: Coordinate) -> Layout {
+  var layout = solved_layout(sitter)
+  for edit entry in layout.entries {
+    if entry.design.kind == kind { entry.pose = Pose { x, y, angle: entry.pose?.angle else 0 } }
+  }
+
+  layout
+}
+
+// A finished sitter, with an object of every other kind set down wherever there's room for it.
+pub fn crowded(sitter: Sitter, seed: Int) -> Layout {
+  var tabletop = Tabletop.from_layout(restocked(solved_layout(sitter), seed))
+  var rng = random.new(seed)
+  for id in 0..Kind.all.size {
+    _ = tabletop.bring_out(id, Spot { x: rng.below(300), y: rng.below(300) })
+    if tabletop.board.owner_of(tabletop.eye) == id { tabletop.put_back(id) }
+  }
+
+  tabletop.layout()
+}
+
+pub fn guest_of(saved: Layout) -> Guest { Guest.of(face_in(saved)) }
