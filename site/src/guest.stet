@@ -2,8 +2,7 @@
 import unicode
 import ./gap { explore }
 import ./grid { Cell, Region, neighbors_of }
-import ./objects/design { Kind }
-import ./tabletop { Entry, Layout, Tabletop }
+import ./tabletop { Layout, Tabletop }
 import ./verdict { judge }
 
 // Why a face can't be a guest.

@@ -1,11 +1,10 @@
-import random
-import ./grid { are_neighbors, column_of, row_of }
+import ./grid { column_of, row_of }
 import ./helpers { cell, crowded, finished_with, guest_of }
 import ./objects/design { Kind }
 import ./piece { Pose }
 import ./puzzle { restocked, solved_layout }
 import ./sitters { Sitter }
-import ./verdict { judge }
+import ./tabletop { Entry }
 
 fn score_on(layout: Layout, guest: Guest) -> Int? {
   verdict = judge(Tabletop.from_layout(layout).board, layout.eye, Region.of(guest.gap))

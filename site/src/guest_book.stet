@@ -1,0 +1,94 @@
+// What's kept of the guests from one visit to the next.
+import json { Json }
+import ./likeness { Percent }
+import ./tabletop { Layout }
+
+// `place` is how many guests came before this one, counting any that have since been removed.
+pub data Card { name: Text, place: Int, layout: Layout, best: Percent? = none }
+
+// A guest is known by its face. `latest` is the one that was played last, unless a sitter was.
+pub data GuestBook { cards: Map<Layout, Card> = Map(), arrivals: Int = 0, latest: Layout? = none }
+
+GuestBook is Json
+
+// Every other guest has the same name, place, table and best score, and none has come or gone.
+spec fn leaves_other_guests(after: GuestBook, before: GuestBook, face: Layout) -> Bool {
+  every other: Layout {
+    other == face or after.cards.get(other) == before.cards.get(other)
+  }
+}
+
+pub fn GuestBook.admit(edit self, name: Text, face: Layout) {
+  claim leaves_other_guests(self, old self, face)
+  claim match (old @cards).get(face) {
+    some(card) => @cards.get(face) == card
+    none => @cards.get(face) is some(card)
+      and card.name == name
+      and card.best is none
+      and (every entry in card.layout.entries { entry.pose is none })
+      and old @arrivals == card.place
+      and card.place < @arrivals
+  }
+
+  if @cards.has(face) { return }
+  @cards[face] = Card { name, place: @arrivals, layout: face.cleared() }
+  @arrivals += 1
+}
+
+pub fn GuestBook.record(edit self, face: Layout, layout: Layout, score: Percent?) {
+  claim leaves_other_guests(self, old self, face)
+
+  // A move in a tab that hasn't heard of a removal doesn't bring the guest back.
+  claim @cards.has(face) == (old @cards).has(face)
+  claim if (old @cards).get(face) is some(before) and @cards.get(face) is some(card) {
+    card == Card { ..before, layout, best: card.best }
+      and (card.best == before.best or card.best == score)
+      and (card.best else -1) >= max(before.best else -1, score else -1)
+  }
+
+  if edit @cards.get(face) is some(card) {
+    card.layout = layout
+    if score is some(percent) { card.best = max(percent, card.best else 0) }
+  }
+}
+
+pub fn GuestBook.remove(edit self, face: Layout) -> Card? {
+  claim leaves_other_guests(self, old self, face)
+  claim result == (old @cards).get(face) and not @cards.has(face)
+
+  @cards.swap_remove(face)
+}
+
+// If the guest has come again since it was removed, all that's kept of that is a better score.
+pub fn GuestBook.bring_back(edit self, face: Layout, card: Card) {
+  claim leaves_other_guests(self, old self, face)
+  claim if (old @cards).get(face)?.best is some(since) and since > (card.best else -1) {
+    @cards.get(face) == Card { ..card, best: since }
+  } else {
+    @cards.get(face) == card
+  }
+
+  best_since = @cards.get(face)?.best
+  @cards[face] = card
+  @record(face, card.layout, best_since)
+}
+
+pub fn GuestBook.oldest_first(self) -> List<Layout> {
+  claim is_permutation(result, @cards.keys())
+  claim every i in 1..result.size { @cards[result[i - 1]].place <= @cards[result[i]].place }
+
+  @cards.keys().sorted_by(face => @cards[face].place)
+}
+
+spec fn is_for(layout: Layout, face: Layout) -> Bool {
+  layout.designs() == face.designs() and layout.eye == face.eye
+}
+
+pub fn GuestBook.layout_for(self, face: Layout) -> Layout {
+  // Whatever was saved, the player gets this guest's objects and eye.
+  claim is_for(result, face)
+  claim if @cards.get(face) is some(card) and is_for(card.layout, face) { result == card.layout }
+
+  saved = @cards.get(face)?.layout else return face.cleared()
+  if saved.designs() == face.designs() and saved.eye == face.eye { saved } else { face.cleared() }
+}

@@ -1,0 +1,50 @@
+import ./guest { face_in }
+import ./puzzle { solved_layout }
+import ./sitters { Sitter }
+
+fn face_of(sitter: Sitter) -> Layout { face_in(solved_layout(sitter)) }
+fn names(book: GuestBook) -> List<Text> { book.oldest_first().map(it => copy book.cards[it].name) }
+
+fn book_of(sitters: [Sitter]) -> GuestBook {
+  var book = GuestBook {}
+  for sitter in sitters { book.admit(sitter.title, face_of(sitter)) }
+  book
+}
+
+test "a guest that comes again keeps its first name, its table and its best score" {
+  var book = book_of([:ada])
+  ada = face_of(:ada)
+  book.record(ada, ada.cleared(), 100)
+  book.record(ada, ada, 40)
+  book.admit("Again", ada)
+  expect book.cards.values() == [Card { name: "Ada", place: 0, layout: ada, best: 100 }]
+  expect json.decode<GuestBook>(json.encode(book)) == book
+}
+
+test "guests are brought back to their old places in either order, and ahead of a newcomer" {
+  var book = book_of([:ada, :pip, :queen])
+  removed =
+    [face_of(:ada), face_of(:queen)].map(it => (copy it, book.remove(it) else panic("no card")))
+  book.admit("New", face_of(:punch))
+  expect names(book) == ["Pip", "New"]
+  for (face, card) in each(removed, removed.reversed()) { book.bring_back(face, card) }
+  expect names(book) == ["Ada", "Pip", "The Queen", "New"]
+}
+
+test "a guest that came again before it was brought back is still one guest, with the better score" {
+  var book = book_of([:ada, :pip])
+  (ada, since) = (face_of(:ada), each(60, 100))
+  book.record(ada, ada, 80)
+  card = book.remove(ada) else panic("no card")
+  book.admit("Again", ada)
+  book.record(ada, ada.cleared(), since)
+  book.bring_back(ada, card)
+  expect names(book) == ["Ada", "Pip"] and book.layout_for(ada) == ada
+  expect book.cards[ada].best == max(80, since)
+}
+
+test "a table that was saved for other objects is dropped" {
+  var book = book_of([:ada])
+  book.record(face_of(:ada), face_of(:pip), none)
+  expect book.layout_for(face_of(:ada)) == face_of(:ada).cleared()
+}
