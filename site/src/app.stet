@@ -7,6 +7,7 @@ import ./commands { can_run, run, shortcut_keys }
 import ./rooms { Room }
 import ./session
 import ./unsaved { has_unsaved_work }
+import ./views/guest_list { GuestList }
 import ./views/help { Help }
 import ./views/report { Report }
 import ./views/shelf { Shelf }
@@ -74,7 +75,7 @@ view Studio() {
     <div class="middle"><Stage/><Tools/></div>
     <div class="beside">
       <Report/>
-      if rooms.room == :sitters { <SitterPicker/> }
+      if rooms.room == :sitters { <SitterPicker/><GuestList/> }
     </div>
   </div>
 }

@@ -5,9 +5,9 @@ import ./grid { column_of, row_of }
 import ./hand
 import ./moves { Spot }
 import ./piece { Piece }
-import ./puzzle { opening_layout, restocked }
+import ./puzzle { restocked }
 import ./session
-import ./sitters { Sitter }
+import ./subject { Subject }
 
 pub type Order =
   | nudge(across: Int, down: Int)
@@ -49,13 +49,13 @@ pub const shortcut_keys: List<Command<Order>> = [
 
 pub fn can_run(order: Order) -> Bool {
   match order {
-    :nudge(_, _) => session.selected_piece is not none or session.sitter is none
+    :nudge(_, _) => session.selected_piece is not none or session.subject is none
     :turn(_) | :put_back => session.selected_piece is not none
     :let_go => hand.is_holding or session.selected is not none
     :undo => session.can_undo
     :redo => session.can_redo
     :start_over => true
-    :restock => session.sitter is none
+    :restock => session.subject is none
     :push_together => session.verdict is :leaking(_)
     :reverse_colors => session.verdict is :enclosed(_, _)
     :hint => session.next_to_hint is not none
@@ -134,8 +134,8 @@ fn put_back() {
 }
 
 fn start_over() {
-  session.change_to(match session.sitter {
-    some(sitter) => opening_layout(sitter)
+  session.change_to(match session.subject {
+    some(subject) => subject.opening()
     none => session.tabletop.layout().cleared()
   })
 }
@@ -163,7 +163,7 @@ pub fn turn_by_wheel(event: PointerEvent) {
   run(:turn(if event.dy < 0.0 { -size } else { size }))
 }
 
-pub fn choose_sitter(sitter: Sitter) {
+pub fn choose(subject: Subject) {
   hand.let_go()
-  if session.sitter != sitter { session.sit(sitter) }
+  if session.subject != subject { session.sit(subject) }
 }

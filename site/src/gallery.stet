@@ -59,7 +59,7 @@ pub fn paint_face(canvas: HTMLCanvasElement, face: Face, pixels: Int) {
   match Portrait.of(tabletop) {
     some(portrait) => paint_portrait(pen, portrait)
     // A face that was saved by another version of the page may not close in this one.
-    none => paint_cloth(pen, tabletop.board, none, [], none)
+    none => paint_cloth(pen, tabletop.board, [], [], none)
   }
 }
 

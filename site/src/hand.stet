@@ -55,7 +55,7 @@ fn hold_at(touch: Touch) -> Hold? {
   }
 
   is_on_eye = (middle_of(session.tabletop.eye) - touch.point).length() < eye_radius + touch.reach
-  if is_on_eye and session.sitter is none { return :eye }
+  if is_on_eye and session.subject is none { return :eye }
 
   id = try session.tabletop.board.object_near(touch.point, touch.reach)
   pose = try session.tabletop.pose_of(id)

@@ -1,10 +1,11 @@
 // Helpers for page tests. Places on the table are in cells.
 import json
 import test_tabs { BrowserTab, TestColor, css, open_blank_tab, role, wait }
+import ./guest_book { GuestBook }
 import ./progress { Progress }
 import ./puzzle { solved_layout }
 import ./sitters { Sitter }
-import ./tabletop { Layout }
+import ./tabletop { Entry, Layout }
 import ./vector { Vector }
 
 pub fn open_studio() -> BrowserTab {
@@ -130,4 +131,45 @@ pub fn saved_table(tab: BrowserTab, sitter: Sitter?) -> Layout {
   if sitter is some(playing) { return saved_progress(tab).layout_for(playing) }
   wait(1s)
   json.decode<Layout>(tab.stored(:local, "free-table") else panic("nothing is saved"))
+}
+
+pub fn saved_guests(tab: BrowserTab) -> GuestBook {
+  wait(1s)
+  json.decode<GuestBook>(tab.stored(:local, "guests") else panic("nothing is saved"))
+}
+
+// Saves a face from free mode, and leaves the tab in the gallery.
+pub fn save_layout(tab: BrowserTab, name: Str, layout: Layout) {
+  tab.click("Sitters")
+  tab.store(:local, "free-table", json.encode(layout))
+  tab.click("Free mode")
+  tab.click("Reverse the colors")
+  save_as(tab, name)
+  tab.click("Gallery")
+
+  // The notice would cover the buttons in its corner.
+  wait(6s)
+}
+
+pub fn play_layout(tab: BrowserTab, name: Str, layout: Layout) {
+  save_layout(tab, name, layout)
+  tab.click("Play {name}")
+}
+
+// Takes an object from the shelf, turns it roughly on the way, and lets go near the entry's place.
+pub fn put_in_place(tab: BrowserTab, entry: Entry) {
+  pose = entry.pose else return
+  tab.hover(role(:button, entry.design.kind.name))
+  tab.pointer_down()
+  point(tab, 150.0, 145.0)
+  key = if pose.angle < 180 { "shift+e" } else { "shift+q" }
+  for _ in 0..(min(pose.angle, 360 - pose.angle) + 7) / 15 { tab.press(key) }
+  point(tab, F64(pose.x + 1), F64(pose.y - 1))
+  tab.pointer_up()
+}
+
+// Who is being played, and whether that's a guest.
+pub fn heading(tab: BrowserTab) -> Text {
+  name = tab.texts(css(".report h2")).join("")
+  if tab.has_text(css(".report hgroup p"), "A guest") { "guest {name}" } else { name }
 }

@@ -1,8 +1,10 @@
 // The page's tabs.
 import widgets/dialog
+import ./commands { choose }
 import ./gallery { Face }
 import ./hand
 import ./session
+import ./subject { Subject, latest_subject }
 import ./tabletop { Layout }
 import ./unsaved { has_unsaved_work }
 
@@ -19,10 +21,19 @@ pub fn enter(chosen: Room) {
   session.commit()
   @room = chosen
   match chosen {
-    :sitters => if session.sitter is none { session.sit(session.progress.latest) }
-    :free => if session.sitter is not none { session.play_freely() }
+    :sitters => if session.subject is none {
+      session.sit(latest_subject(session.progress, session.guest_book))
+    }
+    :free => if session.subject is not none { session.play_freely() }
     :gallery => {}
   }
+}
+
+// The table may be far above the face or the card that was pressed.
+pub fn go_to(subject: Subject) {
+  choose(subject)
+  enter(:sitters)
+  Window.scroll("html", 0, 0)
 }
 
 // This asks before it enters free mode, since that would forget a sitter's steps to undo.

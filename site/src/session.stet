@@ -3,26 +3,35 @@ import storage
 import extra/undo
 import ./board { Board }
 import ./grid { cell_at }
+import ./guest { Invitation }
+import ./guest_book { GuestBook }
 import ./hand
 import ./moves { Spot }
 import ./piece { ObjectId, Piece, Pose }
 import ./portrait { Portrait }
 import ./progress { Progress }
-import ./puzzle { clicks_into, free_layout, next_hint, solved_layout }
-import ./sitters { Sitter }
+import ./puzzle { clicks_into, free_layout, next_hint }
+import ./subject { Subject, latest_subject }
 import ./tabletop { Layout, Tabletop }
 import ./verdict { judge }
 
 live saved = storage.slot("progress", Progress {}, on.outside_change: catch_up())
 pub live progress = @saved.value
 live free_table = storage.slot("free-table", free_layout(1), on.outside_change: catch_up())
+live saved_guests = storage.slot("guests", GuestBook {}, on.outside_change: catch_up())
+pub live guest_book = @saved_guests.value
 
 // This is none in free mode.
-pub var sitter: Sitter? = @progress.latest
+pub var subject: Subject? = latest_subject(@progress, @guest_book)
+
+// These are none unless a guest is being played.
+pub live guest_face = if @subject is some(:guest(guest)) { some(copy guest.face) } else { none }
+pub live card = if @guest_face is some(face) { copy @guest_book.cards.get(face) } else { none }
 
 // What a reload would bring back for the table that's being played.
-live saved_layout = match @sitter {
-  some(playing) => @progress.layout_for(playing)
+live saved_layout = match @subject {
+  some(:sitter(sitter)) => @progress.layout_for(sitter)
+  some(:guest(guest)) => @guest_book.layout_for(guest.face)
   none => @free_table.value
 }
 
@@ -31,7 +40,8 @@ pub var tabletop = Tabletop.from_layout(@saved_layout)
 // Nothing but a drag that's under way can be lost by leaving the page.
 tested claim hand.is_holding or Tabletop.from_layout(@saved_layout).layout() == @tabletop.layout()
 
-pub live target = @sitter.map(it => it.target())
+pub live target = @subject.map(it => it.target())
+pub live target_outlines = @subject?.outlines() else []
 pub live verdict = judge(@tabletop.board, @tabletop.eye, @target)
 pub live score = if @verdict is :enclosed(_, score) { score } else { none }
 
@@ -54,9 +64,9 @@ var history = undo.History<Layout>.new()
 pub live can_undo = @history.can_undo() or @tabletop.layout() != @committed
 pub live can_redo = @history.can_redo() and @tabletop.layout() == @committed
 
-live solved = @sitter.map(it => solved_layout(it))
+live solved = @subject.map(it => it.solved())
 
-// A sitter is always played with its own objects and its own eye, which the hints rely on too.
+// A sitter or a guest is always played with its own objects and eye, which the hints rely on too.
 tested claim if @solved is some(answer) {
   @tabletop.objects == answer.designs() and @tabletop.eye == answer.eye
 }
@@ -108,9 +118,9 @@ pub fn rearrange<R: Owned>(change: fn(edit Tabletop) -> R) -> R {
   outcome
 }
 
-// A sitter's eye stays where it is.
+// Only free mode's eye can be moved.
 pub fn move_eye(spot: Spot) {
-  if @sitter is not none { return }
+  if @subject is not none { return }
   @tabletop.eye = cell_at(spot.x, spot.y) else return
   @is_reversed = false
 }
@@ -142,8 +152,9 @@ fn save() {
   (layout, score_now) = (@tabletop.layout(), @score)
   if layout == @kept { return }
   @kept = layout
-  match @sitter {
-    some(playing) => @saved.change(it => it.record(playing, layout, score_now))
+  match copy @subject {
+    some(:sitter(sitter)) => @saved.change(it => it.record(sitter, layout, score_now))
+    some(:guest(guest)) => @saved_guests.change(it => it.record(guest.face, layout, score_now))
     none => @free_table.set(layout)
   }
 }
@@ -185,16 +196,27 @@ pub fn reverse_colors() {
   @selected = none
 }
 
-pub fn sit(chosen: Sitter) {
+pub fn sit(chosen: Subject) {
   commit()
-  @sitter = chosen
-  @saved.change(it => it.latest = chosen)
+  @subject = chosen
+  match chosen {
+    :sitter(sitter) => {
+      @saved.change(it => it.latest = sitter)
+      if @guest_book.latest is not none { @saved_guests.change(it => it.latest = none) }
+    }
+    :guest(guest) => @saved_guests.change(it => it.latest = copy guest.face)
+  }
+
   take_up_saved_table()
+}
+
+pub fn admit(invitation: Invitation) {
+  @saved_guests.change(it => it.admit(invitation.name, invitation.guest.face))
 }
 
 pub fn play_freely() {
   commit()
-  @sitter = none
+  @subject = none
   take_up_saved_table()
 }
 
@@ -218,6 +240,7 @@ task look_again_on_waking {
     await Window.wait_for(["visibilitychange"])
     @saved.read_again()
     @free_table.read_again()
+    @saved_guests.read_again()
   }
 }
 

@@ -9,10 +9,10 @@ import ../piece { Piece }
 import ./objects { paint_shape }
 import ./strokes { Pen, fill, polygon, polygons, stroke }
 
-pub fn paint_cloth(pen: Pen, board: Board, target: Outline?, gap: [Cell], selected: Piece?) {
+pub fn paint_cloth(pen: Pen, board: Board, target: [Outline], gap: [Cell], selected: Piece?) {
   paint_ground(pen, "#232c4a", "#161c33")
   if not gap.is_empty() { fill(pen, polygons(contours(gap)), "#0a0d1a") }
-  if target is some(profile) { paint_target(pen, profile) }
+  if not target.is_empty() { paint_target(pen, target) }
 
   pieces = board.pieces.values()
   shapes = pieces.map(piece => piece.shape())
@@ -30,8 +30,8 @@ pub fn paint_ground(pen: Pen, middle: Str, rim: Str) {
 }
 
 // It's drawn like tailor's chalk.
-fn paint_target(pen: Pen, profile: Outline) {
-  path = polygon(profile)
+fn paint_target(pen: Pen, outlines: [Outline]) {
+  path = polygons(outlines)
   fill(pen, path, "rgb(190 205 255 / 0.07)")
   pen.save()
   pen.set_line_dash([2.2, 2.0])

@@ -8,6 +8,7 @@
 
 h2 {
   font-size: 1.6rem;
+  overflow-wrap: anywhere;
 }
 
 hgroup p {

@@ -1,6 +1,7 @@
 // The card beside the table, which says who's sitting and how the gap stands.
 import icons { Icon }
-import ../commands { can_run, choose_sitter, run }
+import ../commands { can_run, choose, run }
+import ../guests
 import ../likeness { Percent, star_marks, stars_for }
 import ../session
 import ../words { describe }
@@ -8,9 +9,12 @@ import ./save_face { SaveFace }
 
 pub view Report() {
   <section class="report" aria-label="The gap">
-    if session.sitter is some(sitter) {
+    if session.subject is some(:sitter(sitter)) {
       <hgroup><h2>{sitter.title}</h2><p>{sitter.caption}</p></hgroup>
       <Likeness score={session.score} best={session.progress.best_for(sitter)}/>
+    } else if session.card is some(card) {
+      <hgroup><h2>{card.name}</h2><p>"A guest, found between things"</p></hgroup>
+      <Likeness score={session.score} best={card.best}/>
     } else {
       <hgroup><h2>"Whoever turns up"</h2><p>"No target, and no score"</p></hgroup>
       <p class="advice">"Enclose any gap, and drag the eye into it to see who it is."</p>
@@ -46,7 +50,7 @@ view Aids() {
   >
     <Icon name={icons.shrink}/>"Push together"
   </button>
-  if session.sitter is not none {
+  if session.subject is not none {
     <button disabled={not can_run(:hint)} on.click={run(:hint)}>
       <Icon name={icons.lightbulb}/>"Hint"
     </button>
@@ -55,11 +59,17 @@ view Aids() {
 
 view Onward() {
   <SaveFace/>
-  if session.sitter is some(sitter) and sitter.next() is some(next) {
-    <button class="primary" on.click={choose_sitter(next)}>
-      "Next sitter"<Icon name={icons.arrow_right}/>
-    </button>
+  if session.subject is some(:sitter(sitter)) and sitter.next() is some(next) {
+    <NextSitter on.press={choose(:sitter(next))}/>
+  } else if guests.next is some(face) {
+    <NextSitter on.press={guests.visit(face)}/>
   }
+}
+
+view NextSitter(on.press) {
+  <button class="primary" on.click={on.press()}>
+    "Next sitter"<Icon name={icons.arrow_right}/>
+  </button>
 }
 
 view Likeness(score: Percent?, best: Percent?) {

@@ -8,7 +8,7 @@ import ../session
 pub view SaveFace() {
   var is_naming = false
 
-  <button class.primary={session.sitter is none} on.click={@is_naming = true}>
+  <button class.primary={session.subject is none} on.click={@is_naming = true}>
     <Icon name={icons.bookmark}/>"Save face"
   </button>
   if @is_naming { <NameDialog on.close={@is_naming = false}/> }
@@ -16,7 +16,10 @@ pub view SaveFace() {
 
 view NameDialog(on.close) {
   var name = ""
-  live usual_name = session.sitter?.title else "Somebody"
+  live usual_name = match session.subject {
+    some(:sitter(sitter)) => "{sitter.title}"
+    else => session.card?.name else "Somebody"
+  }
 
   fn save() {
     typed = unicode.trim(@name)

@@ -12,12 +12,12 @@ pub view Shelf() {
   <section class="shelf" aria-label="The shelf">
     <p>"Drag these onto the table."</p>
     <div class="objects" class.crowded={session.tabletop.objects.size > 10}>
-      for id, design in session.tabletop.objects key (id, design.recipe) {
+      for id, design in session.tabletop.objects key (id, design.kind, design.recipe) {
         <ShelfObject id={id} design={design}/>
       }
     </div>
     <p class="tip">"To turn one, click it and drag its round knob."</p>
-    if session.sitter is none {
+    if session.subject is none {
       <button class="ghost restock" data-tip="Keeps those on the table" on.click={run(:restock)}>
         <Icon name={icons.dices}/>"New objects"
       </button>

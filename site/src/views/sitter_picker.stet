@@ -1,6 +1,6 @@
 // The sitters to choose from, each with the stars that it has earned.
 import browser
-import ../commands { choose_sitter }
+import ../commands { choose }
 import ../likeness { Percent, stars_for }
 import ../paint/strokes { fill, pen_of_size, polygon }
 import ../session
@@ -22,9 +22,9 @@ view Cameo(sitter: Sitter, best: Percent?) {
     class="plain"
     class.caught={@stars > 0}
     aria-label={@label}
-    aria-pressed={session.sitter == sitter}
+    aria-pressed={session.subject == some(:sitter(sitter))}
     data-tip={@label}
-    on.click={choose_sitter(sitter)}
+    on.click={choose(:sitter(sitter))}
   >
     <canvas aria-hidden="true" on.mount={paint_cameo(element, sitter)}></canvas>
     <span>{"★".repeat(@stars)}<i>{"★".repeat(3 - @stars)}</i></span>

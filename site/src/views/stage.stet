@@ -19,13 +19,7 @@ fn follow_size(element: HTMLElement) {
 fn repaint_cloth() {
   pen = fresh_pen(document.element("canvas#cloth"), F64(side)) else return
   gap = if session.verdict is :enclosed(cells, _) { cells[..] } else { [] }
-  paint_cloth(
-    pen,
-    session.tabletop.board,
-    session.sitter.map(it => it.profile()),
-    gap,
-    session.selected_piece,
-  )
+  paint_cloth(pen, session.tabletop.board, session.target_outlines, gap, session.selected_piece)
 }
 
 // `seconds` is the time since the colors were last reversed, either way.
@@ -48,7 +42,7 @@ fn repaint_marks(seconds: F64, is_calm: Bool) {
 
 pub view Stage() {
   task keep_cloth_painted {
-    restart on session.tabletop, session.sitter, session.selected, @width
+    restart on session.tabletop, session.subject, session.selected, @width
 
     await next_draw()
     repaint_cloth()

@@ -2,6 +2,7 @@
 import browser
 import icons { Icon }
 import ../gallery { Face }
+import ../guests
 import ../rooms
 
 pub view Wall() {
@@ -27,6 +28,13 @@ view Frame(face: Face) {
     ></canvas>
     <h2>{face.name}</h2>
     <div class="buttons">
+      <button
+        aria-label="Play {face.name}"
+        data-tip="Sets it as a puzzle"
+        on.click={guests.play(face.name, face.layout)}
+      >
+        "Play"
+      </button>
       <button
         aria-label="Open {face.name}"
         data-tip="Puts its objects on the table"

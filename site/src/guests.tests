@@ -1,0 +1,158 @@
+// Plays saved faces as guests.
+import json
+import test_tabs { css, role }
+import ./contour { contours }
+import ./gallery { Face }
+import ./helpers { cell, finished_with, guest_of }
+import ./player {
+  color_on, colors_on, drag, finish_ada, heading, likeness_shown, open_studio, play_layout,
+  put_in_place, save_as, save_finished, saved_guests, shelved,
+}
+import ./puzzle { solved_layout }
+import ./tabletop { Tabletop }
+import ./vector { middle_of }
+
+with test_tabs
+
+test "finished Ada is played from a bare table to 100%, apart from the sitter" {
+  set_time_limit(120s)
+  tab = open_studio()
+  finish_ada(tab)
+  tab.click("Reverse the colors")
+  save_as(tab, "Ada")
+  tab.click("Gallery")
+  tab.click("Play Ada")
+  expect heading(tab) == "guest Ada" and tab.texts(css("[aria-selected=true]")) == ["Sitters"]
+  expect shelved(tab) == ["vase", "goblet", "teapot", "scissors", "shoe", "pipe"]
+
+  // The eye can't be moved.
+  drag(tab, (175.0, 126.0), (96.0, 200.0))
+  tab.press("shift+left")
+  expect tab.is_disabled("Undo") and color_on(tab, "#marks", 175.5, 126.5).b == 255
+
+  for entry in solved_layout(:ada).entries {
+    tab.press("h")
+    expect tab.texts(css(".hinted")) == [entry.design.kind.name]
+    put_in_place(tab, entry)
+  }
+
+  for _ in 0..2 {
+    expect heading(tab) == "guest Ada" and likeness_shown(tab) == 100
+    expect tab.count(css(".earned")) == 3
+    tab.reload()
+  }
+
+  tab.click("Start over")
+  expect shelved(tab).size == 6 and tab.is_visible("Your best is 100%.")
+  tab.click("Ada, best 97%")
+  tab.reload()
+  expect heading(tab) == "Ada" and likeness_shown(tab) == 97
+}
+
+// At 160 the goblet's foot touches the ring, and at 155 it's an island.
+test "the dashed outline goes round the place of an object within the head" {
+  set_time_limit(120s)
+  (tab, face) = (open_studio(), finished_with(:pip, :goblet, each(160, 155), 140))
+  play_layout(tab, "Pip", face)
+  goblet = Tabletop.from_layout(face).board.pieces[1].cells.map(it => middle_of(it))
+  around = contours(guest_of(face).gap)
+    .flat_map(outline => outline.chunks(7).map(it => it[0]))
+    .filter(point => goblet.any(it => (it - point).length() < 1.0))
+
+  // About half of a dashed line is chalk, and the target is a little lighter than its hole.
+  chalked = colors_on(tab, "#cloth", around).count(it => it.r > 100)
+  expect around.size > 60 and around.size / 3 < chalked < around.size
+  expect color_on(tab, "#cloth", 105.0, 125.0).b > color_on(tab, "#cloth", 150.0, 100.0).b + 6
+}
+
+test "an object within the head is hinted, and is needed for 100%" {
+  set_time_limit(120s)
+  (tab, face) = (open_studio(), finished_with(:pip, :goblet, 160, 140))
+  play_layout(tab, "Pip", face)
+  for entry in solved_layout(:pip).entries { put_in_place(tab, entry) }
+  expect likeness_shown(tab) == 69 and tab.count(css(".earned")) == 0
+  expect color_on(tab, "#marks", 160.0, 140.0).a == 0
+  tab.click("Hint")
+  expect tab.texts(css(".hinted")) == ["goblet"] and color_on(tab, "#marks", 160.0, 140.0).a > 0
+  put_in_place(tab, face.entries[1])
+  expect likeness_shown(tab) == 100 and saved_guests(tab).layout_for(face) == face
+}
+
+test "a spare is on the shelf but is never hinted, and without it the face is another guest" {
+  set_time_limit(120s)
+  tab = open_studio()
+  play_layout(tab, "Spare", finished_with(:pip, :goblet, 265, 220))
+  expect shelved(tab).size == 7
+  for entry in solved_layout(:pip).entries.filter(it => it.pose is not none) {
+    tab.press("h")
+    expect tab.texts(css(".hinted")) == [entry.design.kind.name]
+    put_in_place(tab, entry)
+  }
+
+  expect likeness_shown(tab) == 100 and shelved(tab) == ["goblet"] and tab.is_disabled("Hint")
+  play_layout(tab, "Plain", solved_layout(:pip))
+  expect heading(tab) == "guest Plain" and tab.count(css(".objects button")) == 6
+  expect shelved(tab).size == 6 and saved_guests(tab).cards.size == 2
+}
+
+test "the scissors alone finish the face in their handle" {
+  set_time_limit(120s)
+  (tab, ada) = (open_studio(), solved_layout(:ada))
+  play_layout(tab, "Handle", Layout { ..ada, eye: cell(182, 270) })
+  expect shelved(tab).size == 6
+  put_in_place(tab, ada.entries[3])
+  expect likeness_shown(tab) == 100 and shelved(tab).size == 5 and tab.is_disabled("Hint")
+}
+
+test "a guest is still there after a visit to free mode, and another tab follows its table" {
+  set_time_limit(120s)
+  first = open_studio()
+  play_layout(first, "Vera", solved_layout(:ada))
+  second = open_studio()
+  first.click(role(:button, "vase"))
+  second.click(role(:button, "pipe"))
+  expect shelved(first) == ["goblet", "teapot", "scissors", "shoe"] and first.is_disabled("Undo")
+  first.click("Free mode")
+  second.click("Undo")
+  first.click("Sitters")
+  expect heading(first) == "guest Vera" and shelved(first).size == 5
+}
+
+test "two tabs that play different guests keep each other's work" {
+  set_time_limit(120s)
+  (first, second) = (open_studio(), open_studio())
+  play_layout(first, "Vera", solved_layout(:ada))
+  play_layout(second, "Walter", solved_layout(:senator))
+  for tab in [first, second] { tab.click(role(:button, "pipe")) }
+  for tab in [first, second] { tab.click(role(:button, "teapot")) }
+  first.click("Undo")
+  tables = saved_guests(first).cards.values().map(it => copy it.layout)
+  expect tables.map(it => it.entries.count(entry => entry.pose is not none)) == [1, 2]
+}
+
+test "a guest that the browser won't keep can still be played, and the page says so" {
+  set_time_limit(120s)
+  tab = open_studio()
+  save_finished(tab, :ada)
+  tab.click("Gallery")
+  tab.set_storage_full(true)
+  tab.click("Play Ada")
+  tab.click(role(:button, "vase"))
+  tab.hide()
+  tab.show()
+  expect heading(tab) == "guest Ada" and shelved(tab).size == 5 and tab.count(role(:alert)) > 0
+}
+
+test "a saved face that no longer closes is refused, with the reason" {
+  tab = open_studio()
+  layout = finished_with(:ada, :goblet, 219, 153)
+  tab.store_file(
+    "faces/1",
+    json.encode(Face { id: "1", name: "Old", saved_at: Clock.now(), layout }).bytes,
+  )
+  tab.reload()
+  tab.click("Gallery")
+  tab.click("Play Old")
+  expect tab.is_visible("“Old” can't be a puzzle, because its gap no longer closes.")
+  expect tab.is_visible("Play Old") and tab.stored(:local, "guests") is none
+}

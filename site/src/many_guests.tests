@@ -1,0 +1,102 @@
+// The list of guests.
+import json
+import test_tabs { BrowserTab, TestColor, css, wait }
+import ./guest { face_in }
+import ./guest_book { GuestBook }
+import ./helpers { cell, crowded, finished_with }
+import ./player { heading, open_sitter, open_studio }
+import ./puzzle { solved_layout }
+import ./sitters { Sitter }
+import ./tabletop { Layout }
+
+with test_tabs
+
+fn names(tab: BrowserTab) -> List<Text> { tab.texts(css(".guests .name")) }
+
+test "guests are listed oldest first with their stars, and Next sitter goes on through them" {
+  set_time_limit(120s)
+  tab = open_sitter(:punch, solved_layout(:punch))
+  tab.click("Reverse the colors")
+  expect not tab.is_visible("Next sitter") and tab.count(css(".guests")) == 0
+
+  var book = GuestBook {}
+  for (name, sitter, best) in [("Zed", Sitter.pip, 100), ("Amy", :ada, 80), ("Max", :queen, 60)] {
+    face = face_in(solved_layout(sitter))
+    book.admit(name, face)
+    book.record(face, face, best)
+  }
+
+  tab.store(:local, "guests", json.encode(book))
+  expect names(tab) == ["Zed", "Amy", "Max"]
+
+  // These are the stars that each has yet to earn.
+  expect tab.texts(css(".guests i")) == ["", "★★", "★★★"]
+  for name in names(tab) {
+    tab.click("Next sitter")
+    expect heading(tab) == "guest {name}" and tab.texts(css(".playing .name")) == [name]
+    tab.click("Reverse the colors")
+  }
+
+  expect not tab.is_visible("Next sitter")
+}
+
+test "a small face that's far from the table's middle still fills its silhouette" {
+  var book = GuestBook {}
+  book.admit("Handle", Layout { ..solved_layout(:ada), eye: cell(182, 270) })
+  tab = open_studio()
+  tab.store(:local, "guests", json.encode(book))
+  wait(1s)
+  for x in [14.0, 24.0, 34.0] {
+    expect tab.color_at(css(".guests canvas"), x, 24.0)
+      == TestColor { r: 246, g: 236, b: 214, a: 255 }
+  }
+
+  expect tab.color_at(css(".guests canvas"), 2.0, 24.0).a == 0
+}
+
+test "a guest that no longer closes isn't played, and says why" {
+  face = finished_with(:ada, :goblet, 219, 153)
+  var book = GuestBook { latest: face }
+  book.admit("Old", face)
+  tab = open_studio()
+  tab.store(:local, "guests", json.encode(book))
+  tab.reload()
+  tab.click("Guest Old")
+  expect heading(tab) == "Ada" and tab.has_text(css(".toast"), "its gap no longer closes")
+}
+
+fn fifty_guests() -> GuestBook {
+  var book = GuestBook {}
+  faces = Sitter.all.map(it => face_in(crowded(it, 1)))
+  for i in 0..50 {
+    face = Layout { ..faces[i % 8], eye: faces[i % 8].eye + i / 8 }
+    name = [
+      "Aunt Harriet",
+      "Number {i}",
+      "W".repeat(40),
+      "The man who came about the drains",
+      "Bo",
+      "李".repeat(40),
+    ][i % 6]
+    book.admit(name, face)
+    if i % 5 < 4 { book.record(face, face, 100 - i % 5 * 10) }
+  }
+
+  book
+}
+
+test "fifty guests fit a laptop or a phone, and choosing the last shows its table" {
+  set_time_limit(120s)
+  (width, height) = each((1280, 800), (320, 568))
+  tab = open_studio()
+  tab.resize(width, height)
+  tab.store(:local, "guests", json.encode(fifty_guests()))
+  expect names(tab).size == 50
+  expect not tab.overflows_horizontally(css("html, .guests ul, .guests li"))
+  expect tab.bounding_box(css(".guests")).y > tab.bounding_box("Mr. Punch").y
+  tab.click("Guest Number 49")
+  stage = tab.bounding_box(css("#stage"))
+  expect heading(tab) == "guest Number 49" and 0.0 <= stage.y <= F64(height) - stage.height
+  tab.reload()
+  expect tab.bounding_box(css(".playing")).overlaps(tab.bounding_box(css(".guests ul")))
+}

@@ -1,0 +1,86 @@
+// The guests to choose from, under the sitters.
+import browser
+import ../guest_book { Card }
+import ../guests
+import ../likeness { stars_for }
+import ../outline { Bounds }
+import ../paint/strokes { fill, pen_of_size, polygons }
+import ../portrait { Portrait }
+import ../session
+import ../tabletop { Layout, Tabletop }
+
+pub view GuestList() {
+  // This scrolls just the list, since scrolling the page would take the table out of sight.
+  task show_who_is_playing {
+    restart on session.guest_face
+
+    await next_draw()
+    list = document.query_selector(".guests ul") else return
+    box = list.get_bounding_client_rect()
+    card = list.query_selector(".playing")?.get_bounding_client_rect() else return
+    list.scroll_top += min(card.top - box.top, 0.0) + max(card.bottom - box.bottom, 0.0)
+  }
+
+  if not guests.oldest_first.is_empty() {
+    <nav class="guests" aria-label="Guests">
+      <h3>"Guests"</h3>
+      <ul tabindex="-1">
+        for face in guests.oldest_first key face {
+          card = session.guest_book.cards.get(face) else continue
+          <GuestCard face={face} card={card}/>
+        }
+      </ul>
+    </nav>
+  }
+}
+
+view GuestCard(face: Layout, card: Card) {
+  live stars = stars_for(card.best else 0)
+  live is_playing = session.guest_face == face
+  live label = if card.best is some(score) {
+    "Guest {card.name}, best {score}%"
+  } else {
+    "Guest {card.name}"
+  }
+
+  <li class.playing={@is_playing}>
+    <button
+      class="plain guest"
+      class.caught={@stars > 0}
+      aria-label={@label}
+      aria-pressed={@is_playing}
+      on.click={guests.visit(face)}
+    >
+      <Silhouette face={face}/>
+      <span class="name">{card.name}</span>
+      <span class="stars">{"★".repeat(@stars)}<i>{"★".repeat(3 - @stars)}</i></span>
+    </button>
+  </li>
+}
+
+// It's painted once it's seen, since finding fifty gaps at once would hold up the page.
+view Silhouette(face: Layout) {
+  var is_painted = false
+
+  fn watch(canvas: HTMLCanvasElement) {
+    observer = IntersectionObserver(sightings => {
+      if @is_painted or not sightings.any(it => it.is_intersecting) { return }
+      @is_painted = true
+      paint_silhouette(canvas, face)
+    })
+
+    observer.observe(canvas)
+  }
+
+  <canvas aria-hidden="true" on.mount={watch(element)}></canvas>
+}
+
+// A gap of any size, anywhere on the table, just fits in the circle.
+fn paint_silhouette(canvas: HTMLCanvasElement, face: Layout) {
+  outlines = Portrait.of(Tabletop.from_layout(face))?.face else return
+  bounds = Bounds.of(outlines)
+  units = bounds.extent().length() * 1.05
+  pen = pen_of_size(canvas, 144, units) else return
+  pen.translate(units / 2.0 - bounds.center().x, units / 2.0 - bounds.center().y)
+  fill(pen, polygons(outlines), "#f6ecd6")
+}
