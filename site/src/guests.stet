@@ -38,3 +38,12 @@ pub fn visit(face: Layout) {
   name = session.guest_book.cards.get(face)?.name else return
   rooms.go_to(:guest(invite(name, face)?.guest else return))
 }
+
+pub action remove(face: Layout) {
+  overlap if running
+
+  card = session.dismiss(face) else return
+  if await toasts.show_with_button("“{card.name}” was removed.", "Bring back") {
+    session.readmit(face, card)
+  }
+}

@@ -1,17 +1,15 @@
 // The list of guests.
 import json
-import test_tabs { BrowserTab, TestColor, css, wait }
+import test_tabs { TestColor, css, wait }
 import ./guest { face_in }
 import ./guest_book { GuestBook }
 import ./helpers { cell, crowded, finished_with }
-import ./player { heading, open_sitter, open_studio }
+import ./player { guest_names, heading, open_sitter, open_studio }
 import ./puzzle { solved_layout }
 import ./sitters { Sitter }
 import ./tabletop { Layout }
 
 with test_tabs
-
-fn names(tab: BrowserTab) -> List<Text> { tab.texts(css(".guests .name")) }
 
 test "guests are listed oldest first with their stars, and Next sitter goes on through them" {
   set_time_limit(120s)
@@ -27,11 +25,11 @@ test "guests are listed oldest first with their stars, and Next sitter goes on t
   }
 
   tab.store(:local, "guests", json.encode(book))
-  expect names(tab) == ["Zed", "Amy", "Max"]
+  expect guest_names(tab) == ["Zed", "Amy", "Max"]
 
   // These are the stars that each has yet to earn.
   expect tab.texts(css(".guests i")) == ["", "★★", "★★★"]
-  for name in names(tab) {
+  for name in guest_names(tab) {
     tab.click("Next sitter")
     expect heading(tab) == "guest {name}" and tab.texts(css(".playing .name")) == [name]
     tab.click("Reverse the colors")
@@ -91,7 +89,7 @@ test "fifty guests fit a laptop or a phone, and choosing the last shows its tabl
   tab = open_studio()
   tab.resize(width, height)
   tab.store(:local, "guests", json.encode(fifty_guests()))
-  expect names(tab).size == 50
+  expect guest_names(tab).size == 50
   expect not tab.overflows_horizontally(css("html, .guests ul, .guests li"))
   expect tab.bounding_box(css(".guests")).y > tab.bounding_box("Mr. Punch").y
   tab.click("Guest Number 49")

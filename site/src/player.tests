@@ -173,3 +173,5 @@ pub fn heading(tab: BrowserTab) -> Text {
   name = tab.texts(css(".report h2")).join("")
   if tab.has_text(css(".report hgroup p"), "A guest") { "guest {name}" } else { name }
 }
+
+pub fn guest_names(tab: BrowserTab) -> List<Text> { tab.texts(css(".guests .name")) }

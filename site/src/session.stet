@@ -4,7 +4,7 @@ import extra/undo
 import ./board { Board }
 import ./grid { cell_at }
 import ./guest { Invitation }
-import ./guest_book { GuestBook }
+import ./guest_book { Card, GuestBook }
 import ./hand
 import ./moves { Spot }
 import ./piece { ObjectId, Piece, Pose }
@@ -214,6 +214,20 @@ pub fn admit(invitation: Invitation) {
   @saved_guests.change(it => it.admit(invitation.name, invitation.guest.face))
 }
 
+// Returns what `readmit` needs, unless the guest had already gone.
+pub fn dismiss(face: Layout) -> Card? {
+  if @guest_face == face {
+    hand.let_go()
+    sit(:sitter(:ada))
+  }
+
+  @saved_guests.change(it => it.remove(face))
+}
+
+pub fn readmit(face: Layout, removed: Card) {
+  @saved_guests.change(it => it.bring_back(face, removed))
+}
+
 pub fn play_freely() {
   commit()
   @subject = none
@@ -228,9 +242,12 @@ pub fn look_at_free_table() -> Layout {
 }
 
 // If another tab has changed this table, a move or an Undo from the old one would erase its work.
+// This saves nothing, so that it can't race with that tab.
 fn catch_up() {
-  if @saved_layout == @kept { return }
+  is_removed = @guest_face is not none and @card is none
+  if @saved_layout == @kept and not is_removed { return }
   hand.let_go()
+  if is_removed { @subject = :sitter(:ada) }
   take_up_saved_table()
 }
 

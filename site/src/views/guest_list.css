@@ -79,6 +79,15 @@ i {
   font-style: normal;
 }
 
+.buttons {
+  display: grid;
+}
+
+.buttons button {
+  padding-inline: 0.5rem;
+  color: var(--faint);
+}
+
 /* Beside the table the list scrolls by itself, so that the table stays in sight. */
 @media (width >= 56rem) {
   ul {

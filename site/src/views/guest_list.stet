@@ -55,6 +55,11 @@ view GuestCard(face: Layout, card: Card) {
       <span class="name">{card.name}</span>
       <span class="stars">{"★".repeat(@stars)}<i>{"★".repeat(3 - @stars)}</i></span>
     </button>
+    <div class="buttons">
+      <button class="ghost small" aria-label="Remove {card.name}" on.click={guests.remove(face)}>
+        "Remove"
+      </button>
+    </div>
   </li>
 }
 
