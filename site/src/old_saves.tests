@@ -1,10 +1,13 @@
 // Tables and faces are saved as recipes and poses, so they come back the same only for as long as
 // each recipe makes the same object. If one of these fails, players' saved work would change.
 import json
+import ./guest { Invitation }
 import ./helpers { score_of }
+import ./link { read_link }
 import ./objects/design { Design, Kind }
 import ./piece { Piece, Pose }
 import ./progress { Progress }
+import ./puzzle { solved_layout }
 import ./tabletop { Tabletop }
 
 // How many cells the object covers, and the sum of their numbers.
@@ -54,4 +57,15 @@ test "a table that was saved by an earlier version is given back, with the same 
   progress = json.decode<Progress>(pip_finished.join(""))
   expect progress.latest == :pip and progress.best_for(:pip) == 96
   expect score_of(Tabletop.from_layout(progress.layout_for(:pip)).board, :pip) == 96
+}
+
+const link_to_ada = [
+  "013c603ee391g98wsmatiENBZGEZV5SmBVA7sXuLrfiyTOnAclxYGHB4emF6YWF6ZndhamNpdnhleWdhZ3",
+  "lscRhgGLgZWgHAbnhYGGtqa3ZhaXJwbnJ4dGFoa2hrenNrcnlnaBjZGJkBwEmoWBhod2Fhb2FremFhemt6",
+  "eGxtYnFqYWZubWEYPBh6GGnABrVYGG5mcWtzcnphanhwbWl3amZodXVweHpqZRicGPgZAwHAdVdYGHhma2",
+  "Flenp6Z3hoYWtsZGFhYXZhem94ZRh-GEgYj8Dk4VgYc3dhdmFhemNpcnppaGFiemxlbnhjZHpwGLwYRRgy",
+]
+
+test "a link that was sent by an earlier version opens as the same puzzle" {
+  expect read_link(link_to_ada.join("")) == Invitation.of("Ada", solved_layout(:ada))
 }

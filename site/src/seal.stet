@@ -1,0 +1,29 @@
+// Shows up a text that's been cut short or mistyped. It's no defense against forgery.
+import codec
+import crc { crc32 }
+
+pub const max_sealed_size = 1000
+const seal_size = 12
+
+// A seal has the text's size and its checksum.
+fn seal_for(text: [u8]) -> Text {
+  var figures = List<u8>()
+  figures.put_be16(u16(text.size))
+  figures.put_be32(crc32(0, text))
+  codec.hex(figures)
+}
+
+pub fn sealed(text: Str) -> Text {
+  require text.size <= max_sealed_size - seal_size
+
+  seal_for(text) + text
+}
+
+pub fn unsealed(whole: [u8]) -> [u8]? {
+  if not (seal_size <= whole.size <= max_sealed_size) { return none }
+  text = whole[seal_size..]
+  if whole[..seal_size] == seal_for(text).bytes { text } else { none }
+}
+
+// 0xcbf43926 is CRC-32's published check value.
+expect sealed("123456789") == "0009cbf43926123456789"
