@@ -6,15 +6,19 @@ import widgets/tooltips
 import ./commands { can_run, run, shortcut_keys }
 import ./rooms { Room }
 import ./session
+import ./sharing { BrowserCopier, Copier }
 import ./unsaved { has_unsaved_work }
 import ./views/guest_list { GuestList }
 import ./views/help { Help }
+import ./views/link_dialog { LinkDialog }
 import ./views/report { Report }
 import ./views/shelf { Shelf }
 import ./views/sitter_picker { SitterPicker }
 import ./views/stage { Stage }
 import ./views/tools { Tools }
 import ./views/wall { Wall }
+
+with Copier = BrowserCopier {}
 
 // A face never replaces unsaved work unless the player has said so. Nothing else swaps in a layout,
 // apart from the orders to start over and to restock the shelf.
@@ -41,6 +45,7 @@ view Page() {
         if rooms.room == :gallery { <Wall/> } else { <Studio/> }
       </tabs.Panel>
     </main>
+    <LinkDialog/>
     <dialog.ConfirmDialog/>
     <toasts.ToastList/>
     <tooltips.Tooltips/>

@@ -19,7 +19,7 @@ fn face_after(face: Layout, faces: [Layout]) -> Layout? {
 }
 
 // If the face can't be a puzzle, this says why and returns none.
-fn invite(name: Text, saved: Layout) -> Invitation? {
+pub fn invite(name: Text, saved: Layout) -> Invitation? {
   Invitation.of(name, face_in(saved)) catch flaw {
     toasts.show("“{name}” can't be a puzzle, because {flaw.reason}.", kind: :error)
     return none
@@ -28,7 +28,7 @@ fn invite(name: Text, saved: Layout) -> Invitation? {
 
 pub fn play(name: Text, saved: Layout) { receive(invite(name, saved) else return) }
 
-fn receive(invitation: Invitation) {
+pub fn receive(invitation: Invitation) {
   session.admit(invitation)
   rooms.go_to(:guest(invitation.guest))
 }

@@ -152,7 +152,9 @@ test "a saved face that no longer closes is refused, with the reason" {
   )
   tab.reload()
   tab.click("Gallery")
-  tab.click("Play Old")
+  tab.click(each("Play Old", "Copy link to Old"))
   expect tab.is_visible("“Old” can't be a puzzle, because its gap no longer closes.")
-  expect tab.is_visible("Play Old") and tab.stored(:local, "guests") is none
+  expect tab.is_visible("Play Old")
+    and tab.stored(:local, "guests") is none
+    and tab.copied() is none
 }

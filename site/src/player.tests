@@ -175,3 +175,13 @@ pub fn heading(tab: BrowserTab) -> Text {
 }
 
 pub fn guest_names(tab: BrowserTab) -> List<Text> { tab.texts(css(".guests .name")) }
+
+// Returns the link from its path on, which is what `visit` takes.
+pub fn copied_link(tab: BrowserTab, name: Str) -> Text {
+  tab.click("Copy link to {name}")
+  link = tab.copied() else panic("nothing was copied")
+  (site, some(puzzle)) = link.cut_text("/#") else panic("the link has no puzzle")
+  expect site.starts_with("http") and site.bytes.count(it => it == '/') == 2
+  expect puzzle.size <= 1000
+  "/#{puzzle}"
+}

@@ -2,8 +2,8 @@
 import json
 import test_tabs { role, wait }
 import ./player {
-  guest_names, heading, likeness_shown, open_studio, play_layout, point, put_in_place, saved_guests,
-  saved_progress, shelved,
+  copied_link, guest_names, heading, likeness_shown, open_studio, play_layout, point, put_in_place,
+  saved_guests, saved_progress, shelved,
 }
 import ./puzzle { solved_layout }
 import ./sitters { Sitter }
@@ -39,9 +39,15 @@ test "a guest outlasts its face, leaves every tab when it's removed, and is brou
   expect guest_names(other) == ["One", "Two", "Three"] and saved_guests(tab).cards == before
   tab.click("Guest Two, best 100%")
   expect likeness_shown(tab) == 100
+  link = copied_link(tab, "Two")
+  wait(6s)
   tab.click("Remove Two")
   tab.reload()
   expect heading(tab) == "Ada" and guest_names(tab) == ["One", "Three"]
+
+  tab.visit(link)
+  expect guest_names(tab) == ["One", "Three", "Two"] and heading(tab) == "guest Two"
+  expect shelved(tab).size == 5 and tab.is_visible("Close the gap to score.")
 }
 
 type Doing =

@@ -7,6 +7,7 @@ import ../outline { Bounds }
 import ../paint/strokes { fill, pen_of_size, polygons }
 import ../portrait { Portrait }
 import ../session
+import ../sharing
 import ../tabletop { Layout, Tabletop }
 
 pub view GuestList() {
@@ -56,6 +57,13 @@ view GuestCard(face: Layout, card: Card) {
       <span class="stars">{"★".repeat(@stars)}<i>{"★".repeat(3 - @stars)}</i></span>
     </button>
     <div class="buttons">
+      <button
+        class="ghost small"
+        aria-label="Copy link to {card.name}"
+        on.click={sharing.copy_link(card.name, face)}
+      >
+        "Copy link"
+      </button>
       <button class="ghost small" aria-label="Remove {card.name}" on.click={guests.remove(face)}>
         "Remove"
       </button>

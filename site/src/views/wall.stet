@@ -4,6 +4,7 @@ import icons { Icon }
 import ../gallery { Face }
 import ../guests
 import ../rooms
+import ../sharing
 
 pub view Wall() {
   if not gallery.newest_first.is_empty() {
@@ -42,6 +43,15 @@ view Frame(face: Face) {
       >
         "Open"
       </button>
+      <button
+        aria-label="Copy link to {face.name}"
+        data-tip="For a friend to play"
+        on.click={sharing.copy_link(face.name, face.layout)}
+      >
+        "Copy link"
+      </button>
+    </div>
+    <div class="buttons">
       <button
         class="ghost icon"
         aria-label="Download {face.name}"
