@@ -15,6 +15,7 @@ pub view Help() {
       <div class="help">
         <h2 tabindex="-1" autofocus>"How to play"</h2>
         <Steps/>
+        <Guests/>
         <details>
           <summary>"Keys"</summary>
           <p>
@@ -43,4 +44,14 @@ view Steps() {
       "Your likeness is the area that the gap and the profile share, out of all that either covers."
     </li>
   </ol>
+}
+
+view Guests() {
+  <p>
+    <strong>"Any face can be a puzzle. "</strong>
+    "Press Play in the gallery, and it joins the sitters as a guest, with its own gap as the profile. "
+    "Every guest can reach 100%, though some objects may be spares. "
+    "Copy link gives you the puzzle to send to a friend, without your progress. "
+    "Remove takes a guest off the list, and leaves its face in the gallery."
+  </p>
 }
