@@ -107,3 +107,12 @@ pub proof fn nothing_escapes(gap: [Cell], walls: Region, start: Cell, route: [Ce
   require is_sealed(gap, walls) and gap.has(start)
   claim not is_leak(route, walls, start)
 }
+
+// A sealed gap has every cell of any empty space that starts within it.
+pub proof fn holds_all(gap: [Cell], space: [Cell], walls: Region, start: Cell) {
+  require is_sealed(gap, walls) and gap.has(start)
+  require is_one_space(space, start) and every cell in space { not walls.has(cell) }
+  claim every cell in space { gap.has(cell) }
+
+  if space.size > 1 { holds_all(gap, space[..space.size - 1], walls, start) }
+}

@@ -1,8 +1,9 @@
 // A face that's been set as a puzzle.
 import unicode
-import ./gap { explore }
-import ./grid { Cell, Region, neighbors_of }
-import ./tabletop { Layout, Tabletop }
+import ./gap { explore, holds_all, is_one_space, is_sealed, nothing_escapes }
+import ./grid { Cell, Region, are_neighbors, is_on_edge, neighbors_of }
+import ./piece { ObjectId, Piece }
+import ./tabletop { Layout, Tabletop, comes_back_whole }
 import ./verdict { judge }
 
 // Why a face can't be a guest.
@@ -20,8 +21,57 @@ pub type Guest {
   pub readonly answer: Layout,
   pub readonly gap: List<Cell>,
 }
+  // The hinted objects are enough to shut the target in.
+  claim is_one_space(@gap, @answer.eye)
+  claim if Tabletop.from_layout(@answer) returns finished {
+    is_sealed(@gap, finished.board.walls())
+  }
+
+// With each object in its hinted place and the spares on the shelf, the likeness is exactly 100%.
+pub proof fn can_be_finished(guest: Guest) {
+  claim if Tabletop.from_layout(guest.answer) returns finished
+      and judge(finished.board, finished.eye, Region.of(guest.gap)) returns verdict {
+    verdict is :enclosed(_, score) and score == 100
+  }
+
+  if Tabletop.from_layout(guest.answer) returns finished
+      and judge(finished.board, finished.eye, Region.of(guest.gap)) returns verdict {
+    walls = finished.board.walls()
+    match verdict {
+      :eye_covered => {}
+      :leaking(leak) => nothing_escapes(guest.gap, walls, finished.eye, leak.route)
+      :enclosed(gap, _) => {
+        holds_all(guest.gap, gap, walls, finished.eye)
+        holds_all(gap, guest.gap, walls, finished.eye)
+      }
+    }
+  }
+}
 
 pub fn Guest.of(face: Layout) -> Guest {
+  spec board = Tabletop.from_layout(face).board
+
+  // The page could have saved just these faces.
+  claim succeeds
+    == (has_kinds_in_order(face)
+      and (every id in 0..face.entries.size { board.pieces.has(id) })
+      and explore(board.walls(), face.eye) is :enclosed(_))
+
+  claim if succeeds {
+    result.face == face
+      and result.answer.eye == face.eye
+      and explore(board.walls(), face.eye) == :enclosed(result.gap)
+      and result.answer.entries.size == face.entries.size
+  }
+
+  claim if succeeds {
+    every id, piece in board.pieces {
+      result.answer.entries[id].design == piece.design
+        and result.answer.entries[id].pose
+          == if is_beside(piece, result.gap) { some(piece.pose) } else { none }
+    }
+  }
+
   if not has_kinds_in_order(face) { fail Flaw.shared_kind }
   tabletop = Tabletop.from_layout(face)
   for id in 0..face.entries.size {
@@ -29,10 +79,33 @@ pub fn Guest.of(face: Layout) -> Guest {
   }
 
   :enclosed(gap) = explore(tabletop.board.walls(), face.eye) else fail Flaw.not_closed
-  Guest { face, answer: without_spares(tabletop, gap).layout(), gap }
+  needed = without_spares(tabletop, gap)
+  prove is_sealed(gap, needed.board.walls())
+  proof stays_sealed(needed, gap)
+  Guest { face, answer: needed.layout(), gap }
+}
+
+proof fn stays_sealed(tabletop: Tabletop, gap: [Cell]) {
+  require is_sealed(gap, tabletop.board.walls())
+  claim if tabletop.layout() returns saved and Tabletop.from_layout(saved) returns restored {
+    is_sealed(gap, restored.board.walls())
+  }
+
+  comes_back_whole(tabletop)
+  if tabletop.layout() returns saved and Tabletop.from_layout(saved) returns restored {
+    prove every cell: Cell {
+      restored.board.walls().has(cell) == tabletop.board.walls().has(cell)
+    }
+  }
 }
 
 fn has_kinds_in_order(face: Layout) -> Bool {
+  claim result == every later in 0..face.entries.size {
+    every earlier in 0..later {
+      Int(face.entries[earlier].design.kind) < Int(face.entries[later].design.kind)
+    }
+  }
+
   for i in 1..face.entries.size {
     if Int(face.entries[i - 1].design.kind) >= Int(face.entries[i].design.kind) { return false }
   }
@@ -40,8 +113,23 @@ fn has_kinds_in_order(face: Layout) -> Bool {
   true
 }
 
+spec fn is_beside(piece: Piece, gap: [Cell]) -> Bool {
+  any cell in piece.cells {
+    any inside in gap { are_neighbors(inside, cell) }
+  }
+}
+
 // A spare has no cell side by side with the gap.
 fn without_spares(tabletop: Tabletop, gap: [Cell]) -> Tabletop {
+  claim result.objects == tabletop.objects and result.eye == tabletop.eye
+  claim every id: ObjectId {
+    if tabletop.board.pieces.get(id) is some(piece) and is_beside(piece, gap) {
+      result.board.pieces.get(id) == piece
+    } else {
+      not result.board.pieces.has(id)
+    }
+  }
+
   beside = cells_beside(gap)
   var needed = copy tabletop
   for id, piece in tabletop.board.pieces {
@@ -52,6 +140,10 @@ fn without_spares(tabletop: Tabletop, gap: [Cell]) -> Tabletop {
 }
 
 fn cells_beside(gap: [Cell]) -> Region {
+  claim every cell: Cell {
+    result.has(cell) == any inside in gap { are_neighbors(inside, cell) }
+  }
+
   var beside = Region()
   for cell in gap { beside.add_all(neighbors_of(cell)) }
   beside

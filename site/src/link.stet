@@ -29,6 +29,8 @@ fn Placed.entry(self) -> Entry {
 }
 
 fn packed(name: Text, face: Layout) -> Text {
+  claim unpacked(result) == some((name, face))
+
   parcel = Parcel { name, objects: face.entries.map(entry => Placed.of(entry)), eye: face.eye }
   codec.base64_url(bytes.encode(parcel))
 }
@@ -39,11 +41,24 @@ fn unpacked(text: [u8]) -> (Text, Layout)? {
 }
 
 pub fn write_link(invitation: Invitation) -> Text {
+  claim result.size <= 1000 and codec.is_alphanumeric_or(result, "-_")
+
   sealed(packed(invitation.name, invitation.guest.face))
 }
 
 // This is none if the link is damaged, or has a face that the page couldn't have saved.
 pub fn read_link(link: [u8]) -> Invitation? {
+  claim if unsealed(link) is none { result is none }
+
   (name, face) = try unpacked(try unsealed(link))
   Invitation.of(name, face) catch _ { return none }
+}
+
+// A link that the page made always opens as the very same puzzle, with the same name.
+pub proof fn opens_as_sent(name: Text, face: Layout) {
+  claim if Invitation.of(name, face) returns sent
+      and write_link(sent) returns link
+      and read_link(link) returns opened {
+    opened == sent
+  }
 }
