@@ -38,10 +38,6 @@ pub proof fn refuses_a_change(whole: [u8], changed: [u8], at: Size, byte: u8) {
 
   if at >= seal_size {
     crc.crc32_shows_change(0, whole[seal_size..], at - seal_size, byte)
-    prove changed[seal_size..] == whole[seal_size..].with_item_at(at - seal_size, byte)
-    prove changed[..seal_size] == whole[..seal_size]
-  } else {
-    prove changed[seal_size..] == whole[seal_size..]
   }
 }
 
