@@ -2,9 +2,9 @@
 
 A puzzle in a web page, where the picture is the gap between the pieces. Push vases, keys and teapots together until the empty space that they enclose is somebody's profile. Then reverse the colors, and the gap steps forward as a face.
 
-- **Sitters** has eight profiles to match. Drag objects from the shelf, slide them, and turn them by the knob. While the gap leaks, orange beads show the way out. *Push together* shuts small cracks, and *Hint* outlines a good place for one object. An object that's let go near that place clicks into it, unless that would cost you something (rule 6), and any closed ring is scored.
+- **Sitters** has eight profiles to match, and under them your guests. Drag objects from the shelf, slide them, and turn them by the knob. While the gap leaks, orange beads show the way out. *Push together* shuts small cracks, and *Hint* outlines a good place for one object. An object that's let go near that place clicks into it, unless that would cost you something (rule 6), and any closed ring is scored.
 - **Free mode** has newly generated objects and no target. Enclose a gap, and drag the eye into it.
-- **Gallery** has the faces that you've saved, to reopen or download. They're kept in your browser, with your tables and best scores.
+- **Gallery** has the faces that you've saved, to reopen or download. *Play* sets one as a puzzle, called a guest, and *Copy link* sends that to a friend. Faces are kept in your browser, with your guests, tables and best scores.
 
 Tabs that are open on the same table show the same thing. When one changes it, the others follow, and forget their steps to undo.
 
@@ -45,6 +45,14 @@ A guest is a saved face that's been set as a puzzle, by *Play* or by a link. It 
 15. A link is refused, and nothing that's saved changes, if it's cut short or has a character changed, or if the page couldn't have saved its face: the objects overlap, are off the table or share a kind, the gap isn't closed, or the name is blank or over 40 characters. *Play* and *Copy link* refuse a saved face that no longer closes, and say why.
 16. Playing, opening or removing a guest never changes another table, another best score or the gallery.
 
+Some smaller things that you might notice:
+
+- A reload, or coming back from free mode, returns to the guest that was played last, as it does to a sitter. *Bring back* doesn't change who is being played.
+- If a removed guest is played again before you press *Bring back*, there's still only one. It gets its old name, place and table back, and the better of the two best scores.
+- Anything after the "#" is taken for a link, and one that's refused leaves the address too. A link's checksum shows damage, and not who made it, so a forged link opens if its puzzle is whole.
+- A name's characters are counted as Unicode code points. A guest's link has the guest's name, and a face's link has the face's.
+- A saved face is played as its picture shows it, so an object that no longer fits on its table is left out. A guest that no longer closes stays listed, to be removed, and says why it can't be played.
+
 ### What's proved
 
 The proofs are about cells, and about calls that return. None says that the page never panics, or what it draws.
@@ -77,26 +85,37 @@ The proofs are about cells, and about calls that return. None says that the page
 - A table is found to have nothing unsaved only if it's bare, or one of the faces has its eye and every one of its objects as it lies. A bare table, or a face just as it was saved, is never called unsaved (unsaved.stet).
 - No handler opens a face unless it has made that check and found nothing unsaved, or has asked a question and been told yes (app.stet).
 
+**Guests and links**
+
+- A face is accepted as a guest just if its objects are of different kinds and in the shelf's order, all are on the table with no overlap, and its gap is closed. The target is that gap, the eye is the face's, and an object is hinted where it lay just if it has a cell side by side with the gap (guest.stet).
+- Every guest scores exactly 100% with each object in its hinted place and the spares on the shelf (guest.stet).
+- Adding a guest, recording its table, removing it or bringing it back changes no other guest. One that comes again keeps its name, place, table and best score, and a new one has a bare table and no score. Recording never lowers a best score or revives a removed guest. A guest is brought back as it was removed, apart from a better score since (guest_book.stet).
+- The list has each guest once, in order of place, and a guest's saved table is given back just if it has that guest's objects and eye (guest_book.stet).
+- A link that's been written reads back as the same puzzle and name, and has only letters, digits, hyphens and underscores. It's refused if it's cut anywhere, or has any one byte changed (link.stet, seal.stet). The limit of 1,000 is checked on every call, and that the largest puzzle is within it is only tested.
+
 ### What's only tested
 
 - That an outline is turned into the right cells, for objects and for targets, that a generated object is in one piece, and that a face's outline goes round the gap's cells.
 - That an object does slide, turn, land or cling where there's room, and which poses are near enough to click. The proofs would allow one that never moved.
 - That a route has few bends and takes a roomy way out, and the names of the objects on either side of a leak.
 - That every sitter can be finished for three stars, and that *Push together* shuts a roughly built ring, or a small crack with spare objects lying about. The proofs would allow it to refuse every time.
-- That a sitter is always played with its own objects and eye, which the page tests check as they go, by a tested claim (session.stet).
+- That a sitter or a guest is always played with its own objects and eye, which the page tests check as they go, by a tested claim (session.stet).
 - That the table is always the one that's saved, except during a drag, which is a tested claim there too, and that a tab follows what another has saved. If two save within a few milliseconds, one move can be lost.
 - That the handlers pass the rules the right object, target and score, and follow rule 6 for each way of moving. playthrough.tests plays at random, and compares what's shown and saved with a plain reading of rules 1 to 4.
 - That *Open* checks free mode's present table against the gallery's present faces, that the shelf makes no difference, and that a table with only some of a face's objects is unsaved. The question's words, and what each answer does, are only tested too.
+- That a saved face's objects are picked out and put in the shelf's order, which is what makes two faces one guest, and which names are allowed.
+- That a guest's objects can be dragged to their hinted places, that a new guest comes last, and that each tab leaves a guest that's removed.
+- That playing, opening or removing a guest leaves the sitters, free mode and the gallery alone, that a refused link saves nothing, and all that's done with the address and the clipboard.
 - Undo's history, the saved text, the gallery, *New objects*, and all that the page shows, including the route and the face as they're painted.
 
 ## The code
 
-The rules are plain functions in site/src, from grid.stet up to verdict.stet and settle.stet, and the page changes the table only through tabletop.stet. objects/ generates the fourteen kinds of object from recipes. session.stet, hand.stet, commands.stet, rooms.stet and gallery.stet have the page's state, paint/ draws on the canvases, and views/ has the markup.
+The rules are plain functions in site/src, from grid.stet up to verdict.stet and settle.stet, and the page changes the table only through tabletop.stet. objects/ generates the fourteen kinds of object from recipes. guest.stet makes a puzzle of a face, guest_book.stet is what's saved of the guests, and link.stet is a link's format. session.stet, hand.stet, commands.stet, rooms.stet, gallery.stet, guests.stet and sharing.stet have the page's state, paint/ draws on the canvases, and views/ has the markup.
 
 The sitters' objects are in answers.stet. They come from tools/fitter, which searches recipes and poses for a ring that fits a profile. Run it again after changing a profile or a kind of object:
 
     stet build tools/fitter/main.stet && tmp/main --sitter ada --seed 2
 
-Saved tables and faces hold recipes, so changing how a kind is generated can open a crack in them. old_saves.tests has one saved object of each kind, and one saved table, to notice that.
+Saved tables, faces, guests and links hold recipes, so changing how a kind is generated can open a crack in them. old_saves.tests has one saved object of each kind, one saved table and one link, to notice that.
 
-The page uses Stet's look, tabs, dialog, toasts, tooltips, shortcuts, icons and undo. It leaves extra/gestures, which pans and zooms a whole picture and has no turning, and extra/sortable, since objects are dragged from the shelf onto a canvas and not into an order.
+The page uses Stet's look, tabs, dialog, toasts, tooltips, shortcuts, icons and undo. It leaves extra/gestures, which pans and zooms a whole picture and has no turning, and extra/sortable, since objects are dragged from the shelf onto a canvas and not into an order. The guests are a plain list of cards in a fixed order, and not a table.
