@@ -2,7 +2,7 @@
 
 A puzzle in a web page, where the picture is the gap between the pieces. Push vases, keys and teapots together until the empty space that they enclose is somebody's profile. Then reverse the colors, and the gap steps forward as a face.
 
-- **Sitters** has eight profiles to match, and under them your guests. Drag objects from the shelf, slide them, and turn them by the knob. While the gap leaks, orange beads show the way out. *Push together* shuts small cracks, and *Hint* outlines a good place for one object. An object that's let go near that place clicks into it, unless that would cost you something (rule 6), and any closed ring is scored.
+- **Sitters** has eight profiles to match, and under them your guests. Drag objects from the shelf, slide them, and turn them by the knob. While the gap leaks, orange beads show the way out. *Push together* shuts small cracks, and *Hint* outlines a good place for one object. An object that's let go near that place clicks into it, unless that would cost you something (rule 6), and *Put it there* makes the move for you. Any closed ring is scored.
 - **Free mode** has newly generated objects and no target. Enclose a gap, and drag the eye into it.
 - **Gallery** has the faces that you've saved, to reopen or download. *Play* sets one as a puzzle, called a guest, and *Copy link* sends that to a friend. Faces are kept in your browser, with your guests, tables and best scores.
 
@@ -52,6 +52,16 @@ Some smaller things that you might notice:
 - Anything after the "#" is taken for a link, and one that's refused leaves the address too. A link's checksum shows damage, and not who made it, so a forged link opens if its puzzle is whole.
 - A name's characters are counted as Unicode code points. A guest's link has the guest's name, and a face's link has the face's.
 - A saved face is played as its picture shows it, so an object that no longer fits on its table is left out. A guest that no longer closes stays listed, to be removed, and says why it can't be played.
+
+### Put it there
+
+17. *Put it there*, or Shift+H, is on just while *Hint*'s gold outline is showing, so not while the colors are reversed. Sitters and guests have it, and free mode doesn't.
+18. A press puts the outlined object exactly in its hinted place, at that angle, from the shelf or from wherever it lies, even if another has been selected since. The outline goes, that object is selected, and the next hint waits for *Hint*.
+19. Objects never overlap, so any that covers a cell of that place goes back on the shelf, and a notice names it. Nothing else moves, and an object that's in its own hinted place is never in the way.
+20. It's the player's own move, so it may open the gap or lower the likeness. It's saved at once, its likeness counts toward the best, and one Undo brings back the whole table as it was.
+21. Pressing *Hint* and *Put it there* by turns ends with *Hint* off, after at most one round for each object. A spare that's in no object's way stays where it is, even inside the gap.
+
+On a narrow screen, a guest's name is above the table too, and notices come at the top, where they don't cover these buttons.
 
 ### What's proved
 
