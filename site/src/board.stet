@@ -64,6 +64,22 @@ pub fn Board.remove(edit self, removed: ObjectId) {
   _ = @pieces.swap_remove(removed)
 }
 
+// The other objects that cover a cell of this piece.
+pub fn Board.in_the_way_of(self, piece: Piece) -> List<ObjectId> {
+  claim every id: ObjectId {
+    result.has(id)
+      == (id != piece.id and @pieces.get(id) is some(other) and not are_apart(other, piece))
+  }
+
+  wanted = Region.of(piece.cells)
+  var found = List<ObjectId>()
+  for id, other in @pieces {
+    if id != piece.id and other.cells.any(cell => wanted.has(cell)) { found.push(id) }
+  }
+
+  found
+}
+
 // The object that's nearest to a point, if any is within `reach` of it.
 pub fn Board.object_near(self, point: Vector, reach: F64) -> ObjectId? {
   var nearest: ObjectId? = none, least = reach

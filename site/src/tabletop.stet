@@ -157,6 +157,35 @@ pub fn Tabletop.click_home(edit self, id: ObjectId, home: Pose, target: Region?)
   click_home(edit @board, id, home, @eye, target)
 }
 
+// The piece is on the table, any object that it would overlap is on the shelf, and all else is as
+// it was.
+pub spec fn has_made_way(after: Tabletop, before: Tabletop, piece: Piece) -> Bool {
+  after.objects == before.objects and after.eye == before.eye and every id: ObjectId {
+    if id == piece.id {
+      after.board.pieces.get(id) == piece
+    } else if before.board.pieces.get(id) is some(other) and are_apart(other, piece) {
+      after.board.pieces.get(id) == other
+    } else {
+      not after.board.pieces.has(id)
+    }
+  }
+}
+
+// Puts an object exactly as `piece` has it, from the shelf or from wherever it lies. Returns those
+// that went back on the shelf to make room.
+pub fn Tabletop.put_there(edit self, piece: Piece) -> List<ObjectId> {
+  require piece.id < @objects.size and piece.design == @objects[piece.id]
+  claim has_made_way(self, old self, piece)
+  claim every id: ObjectId {
+    result.has(id) == ((old @board).pieces.has(id) and not @board.pieces.has(id))
+  }
+
+  in_the_way = @board.in_the_way_of(piece).sorted()
+  for id in in_the_way { @board.remove(id) }
+  if not @board.place(piece) { panic("something is still in the way") }
+  in_the_way
+}
+
 // Returns false, and moves nothing, if the gap can't be pushed shut.
 pub fn Tabletop.push_together(edit self) -> Bool {
   claim @objects == old @objects and @eye == old @eye

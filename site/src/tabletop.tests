@@ -1,5 +1,5 @@
 import random
-import ./helpers { any_design, any_pose, bottle, cell }
+import ./helpers { any_design, any_pose, bottle, bottle_at, cell }
 
 fn bottles(poses: [Pose?]) -> Layout {
   Layout { entries: poses.map(pose => Entry { design: bottle(), pose }), eye: cell(5, 6) }
@@ -33,4 +33,19 @@ test "a saved table with more objects than there are ids is refused" {
   (count, is_read) = each((100, true), (101, false))
   text = "\{\"entries\":[{List.filled(count, entry).join(",")}],\"eye\":0}"
   expect (json.try_decode<Layout>(text) is not none) == is_read
+}
+
+// Upright bottles touch when their middles are 36 cells apart.
+test "an object is put there from anywhere, and only those that it would overlap are shelved" {
+  from: Pose? = each(none, some(Pose { x: 240, y: 200, angle: 30 }))
+  (left, right, below) = (Pose { x: 65, y: 60 }, Pose { x: 135, y: 60 }, Pose { x: 100, y: 200 })
+  var tabletop = Tabletop.from_layout(bottles([left, from, right, below]))
+  expect tabletop.put_there(bottle_at(1, 100, 60)) == [0, 2]
+  expect tabletop.layout() == bottles([none, Pose { x: 100, y: 60 }, none, below])
+}
+
+test "an object that only touches the place isn't in the way, and nor is the object itself" {
+  var tabletop = Tabletop.from_layout(bottles([Pose { x: 64, y: 60 }, Pose { x: 103, y: 60 }]))
+  expect tabletop.put_there(bottle_at(1, 100, 60)) == []
+  expect tabletop.layout() == bottles([Pose { x: 64, y: 60 }, Pose { x: 100, y: 60 }])
 }
