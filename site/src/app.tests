@@ -121,6 +121,7 @@ test "the help opens and closes" {
   tab = open_studio()
   tab.click("How to play")
   expect tab.has_text(css("dialog"), "Close the gap around the eye.")
+  expect tab.has_text(css("dialog"), "Put it there makes that move for you.")
   expect tab.has_text(css("dialog"), "it joins the sitters as a guest")
   tab.click("Got it")
   expect tab.count(css("dialog")) == 0

@@ -8,6 +8,7 @@ import ./piece { Piece }
 import ./puzzle { restocked }
 import ./session
 import ./subject { Subject }
+import ./words { describe_shelving }
 
 pub type Order =
   | nudge(across: Int, down: Int)
@@ -20,6 +21,7 @@ pub type Order =
   | restock
   | push_together
   | hint
+  | put_there
   | reverse_colors
 
 pub const long_turn = 15
@@ -43,6 +45,7 @@ pub const shortcut_keys: List<Command<Order>> = [
   Command { id: :push_together, label: "Push together", keys: "p" },
   Command { id: :reverse_colors, label: "Reverse the colors", keys: "r" },
   Command { id: :hint, label: "Hint", keys: "h" },
+  Command { id: :put_there, label: "Put it there", keys: "shift+h" },
   Command { id: :undo, label: "Undo", keys: "mod+z" },
   Command { id: :redo, label: "Redo", keys: "mod+shift+z" },
 ]
@@ -59,6 +62,8 @@ pub fn can_run(order: Order) -> Bool {
     :push_together => session.verdict is :leaking(_)
     :reverse_colors => session.verdict is :enclosed(_, _)
     :hint => session.next_to_hint is not none
+    // The outline isn't drawn while the colors are reversed.
+    :put_there => session.hint is not none and session.portrait is none
   }
 }
 
@@ -81,6 +86,7 @@ pub fn run(order: Order) {
     :restock => session.change_to(restocked(session.tabletop.layout(), Random.below(1_000_000_000)))
     :push_together => push_together()
     :hint => show_hint()
+    :put_there => put_there()
     :reverse_colors => session.reverse_colors()
   }
 }
@@ -153,6 +159,15 @@ fn show_hint() {
   id = session.next_to_hint else return
   session.hint_at(id)
   toasts.show("The gold outline is a place for the {session.tabletop.name_of(id)}.")
+}
+
+fn put_there() {
+  outlined = copy session.hint else return
+  session.commit()
+  shelved = session.rearrange((edit it) => it.put_there(outlined))
+  session.select(outlined.id)
+  session.commit()
+  if describe_shelving(shelved, session.tabletop) is some(notice) { toasts.show(notice) }
 }
 
 // The wheel scrolls the page as usual, unless it's over an object that's selected.

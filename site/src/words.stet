@@ -1,6 +1,7 @@
-// Says what the verdict is.
+// Says what the verdict is, and what a move did.
 import ./grid { Cell }
 import ./leak { Leak }
+import ./piece { ObjectId }
 import ./tabletop { Tabletop }
 import ./verdict { Verdict }
 
@@ -20,4 +21,12 @@ fn place_of(leak: Leak, tabletop: Tabletop) -> Text? {
 
 fn name_at(tabletop: Tabletop, cell: Cell) -> Text? {
   tabletop.name_of(try tabletop.board.owner_of(cell))
+}
+
+// This is none if no object had to make room.
+pub fn describe_shelving(shelved: [ObjectId], tabletop: Tabletop) -> Text? {
+  var names = shelved.map(id => "the {tabletop.name_of(id)}")
+  last = try names.pop()
+  all = if names.is_empty() { last } else { "{names.join(", ")} and {last}" }
+  "To make room, {all} went back on the shelf."
 }

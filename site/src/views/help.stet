@@ -15,6 +15,7 @@ pub view Help() {
       <div class="help">
         <h2 tabindex="-1" autofocus>"How to play"</h2>
         <Steps/>
+        <Hints/>
         <Guests/>
         <details>
           <summary>"Keys"</summary>
@@ -44,6 +45,14 @@ view Steps() {
       "Your likeness is the area that the gap and the profile share, out of all that either covers."
     </li>
   </ol>
+}
+
+view Hints() {
+  <p>
+    <strong>"Stuck? "</strong>
+    "Hint outlines a place for one object, and Put it there makes that move for you. "
+    "Anything that's in the way goes back on the shelf, and Undo takes it all back."
+  </p>
 }
 
 view Guests() {

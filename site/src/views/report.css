@@ -74,6 +74,14 @@ hgroup p {
   gap: 0.5rem;
 }
 
+/* These two stay side by side when the row wraps. */
+.hints {
+  display: flex;
+  flex-basis: 100%;
+  gap: 0.5rem;
+}
+
+.hints > button,
 .actions > :global(button) {
   flex: 1 1 auto;
 }

@@ -51,9 +51,19 @@ view Aids() {
     <Icon name={icons.shrink}/>"Push together"
   </button>
   if session.subject is not none {
-    <button disabled={not can_run(:hint)} on.click={run(:hint)}>
-      <Icon name={icons.lightbulb}/>"Hint"
-    </button>
+    <div class="hints">
+      <button disabled={not can_run(:hint)} on.click={run(:hint)}>
+        <Icon name={icons.lightbulb}/>"Hint"
+      </button>
+      <button
+        data-tip="Moves the outlined object into place"
+        data-tip-keys="Shift+H"
+        disabled={not can_run(:put_there)}
+        on.click={run(:put_there)}
+      >
+        <Icon name={icons.locate_fixed}/>"Put it there"
+      </button>
+    </div>
   }
 }
 

@@ -1,0 +1,169 @@
+// Has the page put the hinted object in its place.
+import test_tabs { BrowserTab, css, role }
+import ./helpers { finished_with }
+import ./objects/design { Kind }
+import ./piece { Pose }
+import ./player {
+  color_on, heading, is_covered, likeness_shown, open_sitter, open_studio, play_layout, point,
+  return_to, saved_guests, saved_progress, saved_table, shelved, verdict,
+}
+import ./puzzle { opening_layout, solved_layout }
+import ./tabletop { Layout }
+
+with test_tabs
+
+fn play_round(tab: BrowserTab) {
+  tab.click("Hint")
+  tab.click("Put it there")
+}
+
+fn selected(tab: BrowserTab) -> List<Text> { tab.texts(css(".objects [aria-pressed=true]")) }
+
+fn with_pose(layout: Layout, kind: Kind, pose: Pose?) -> Layout {
+  var changed = copy layout
+  for edit entry in changed.entries {
+    if entry.design.kind == kind { entry.pose = pose }
+  }
+
+  changed
+}
+
+fn ada_with_goblet() -> Layout {
+  with_pose(opening_layout(:ada), :goblet, Pose { x: 217, y: 153, angle: 1 })
+}
+
+// The gap is closed, though the vase and the scissors aren't quite in their places.
+fn ada_a_little_out() -> Layout {
+  with_pose(finished_with(:ada, :vase, 97, 184), :scissors, Pose { x: 158, y: 248, angle: 259 })
+}
+
+test "two rounds finish Ada, and the button is on only while there's an outline" {
+  set_time_limit(120s)
+  tab = open_studio()
+  tab.press("shift+h")
+  expect tab.is_disabled("Put it there") and tab.is_disabled("Undo")
+  expect shelved(tab) == ["goblet", "teapot"] and tab.count(css(".hinted")) == 0
+
+  play_round(tab)
+  expect saved_table(tab, :ada) == ada_with_goblet() and selected(tab) == ["goblet"]
+  expect verdict(tab).starts_with("The gap leaks ") and tab.is_disabled("Put it there")
+  expect color_on(tab, "#marks", 228.0, 112.0).a == 0 and tab.count(css(".hinted")) == 0
+
+  play_round(tab)
+  for _ in 0..2 {
+    expect likeness_shown(tab) == 97 and tab.count(css(".earned")) == 3
+    expect tab.is_disabled("Hint") and tab.is_disabled("Put it there")
+    tab.reload()
+  }
+
+  expect saved_table(tab, :ada)
+    == with_pose(ada_with_goblet(), :teapot, Pose { x: 60, y: 122, angle: 105 })
+}
+
+test "a round by the keys is one step to undo, and its likeness stays the best" {
+  tab = open_studio()
+  for key in ["h", "shift+h", "h", "shift+h"] { tab.press(key) }
+  tab.click("Undo")
+  expect saved_table(tab, :ada) == ada_with_goblet() and tab.is_visible("Your best is 97%.")
+  expect tab.is_disabled("Put it there")
+  tab.click("Redo")
+  expect likeness_shown(tab) == 97
+}
+
+test "the outlined object goes from where it lies, though another has been selected" {
+  set_time_limit(120s)
+  before = with_pose(solved_layout(:pip), :key, Pose { x: 265, y: 220 })
+  tab = open_sitter(:pip, before)
+  tab.click("Hint")
+  tab.click(role(:button, "vase, on the table"))
+  expect selected(tab) == ["vase"]
+  tab.click("Put it there")
+  expect saved_table(tab, :pip) == with_pose(before, :key, Pose { x: 210, y: 151, angle: 1 })
+  expect selected(tab) == ["key"] and likeness_shown(tab) == 96
+  tab.click("Undo")
+  expect saved_table(tab, :pip) == before
+}
+
+test "it's the player's own move, so it may open the gap" {
+  set_time_limit(120s)
+  tab = open_sitter(:ada, ada_a_little_out())
+  expect likeness_shown(tab) == 96
+  play_round(tab)
+  expect saved_table(tab, :ada) == finished_with(:ada, :scissors, 158, 248)
+  expect verdict(tab) == "The gap leaks between the scissors and the vase."
+  play_round(tab)
+  expect saved_table(tab, :ada) == solved_layout(:ada) and likeness_shown(tab) == 97
+}
+
+test "six rounds finish a guest and leave its spare, and free mode has no such move" {
+  set_time_limit(120s)
+  (tab, face) = (open_studio(), finished_with(:pip, :goblet, 265, 220))
+  return_to(tab, :pip, opening_layout(:pip))
+  play_round(tab)
+  progress = saved_progress(tab)
+  play_layout(tab, "Spare", face)
+  for _ in 0..6 { play_round(tab) }
+  expect heading(tab) == "guest Spare" and likeness_shown(tab) == 100
+  expect shelved(tab) == ["goblet"] and tab.is_disabled("Hint")
+  expect saved_guests(tab).cards[face].best == 100 and saved_progress(tab) == progress
+
+  // An outline is left showing, and doesn't follow the player there.
+  for label in ["Undo", "Hint", "Free mode"] { tab.click(label) }
+  tab.press("shift+h")
+  expect not tab.is_visible("Put it there") and tab.is_disabled("Undo")
+  expect saved_table(tab, none) == face
+}
+
+test "a drag is taken back first, and letting go then moves nothing" {
+  set_time_limit(120s)
+  tab = open_studio()
+  tab.click("Hint")
+  point(tab, 96.0, 200.0)
+  tab.pointer_down()
+  point(tab, 76.0, 200.0)
+  expect not is_covered(tab, 110.0, 208.0)
+  tab.press("shift+h")
+  expect saved_table(tab, :ada) == ada_with_goblet() and is_covered(tab, 110.0, 208.0)
+  point(tab, 70.0, 200.0)
+  tab.pointer_up()
+  expect saved_table(tab, :ada) == ada_with_goblet() and selected(tab) == ["goblet"]
+  tab.click("Undo")
+  expect saved_table(tab, :ada) == opening_layout(:ada) and tab.is_disabled("Undo")
+}
+
+test "an object in the way goes back on the shelf, and one Undo brings back both" {
+  before = with_pose(opening_layout(:ada), :teapot, Pose { x: 230, y: 160 })
+  tab = open_sitter(:ada, before)
+  expect shelved(tab) == ["goblet"]
+  play_round(tab)
+  expect saved_table(tab, :ada) == ada_with_goblet()
+  expect tab.is_visible("To make room, the teapot went back on the shelf.")
+  tab.click("Undo")
+  expect saved_table(tab, :ada) == before and tab.is_disabled("Undo")
+}
+
+test "nudges just before a press are a step of their own" {
+  tab = open_studio()
+  tab.press("h")
+  tab.click(role(:button, "vase, on the table"))
+  for key in ["left", "left", "shift+h", "ctrl+z"] { tab.press(key) }
+  expect saved_table(tab, :ada)
+    == with_pose(opening_layout(:ada), :vase, Pose { x: 94, y: 184, angle: 346 })
+}
+
+test "it's off while the reversed colors hide the outline" {
+  tab = open_sitter(:ada, ada_a_little_out())
+  for key in ["h", "r", "shift+h"] { tab.press(key) }
+  expect tab.is_visible("Back to the objects") and tab.is_disabled("Undo")
+  for key in ["r", "shift+h"] { tab.press(key) }
+  expect saved_table(tab, :ada) == finished_with(:ada, :scissors, 158, 248)
+}
+
+test "another tab follows the move, and loses the outline that it was showing" {
+  (first, second) = (open_studio(), open_studio())
+  second.click("Hint")
+  play_round(first)
+  expect shelved(second) == ["teapot"] and second.is_disabled("Put it there")
+  play_round(second)
+  expect likeness_shown(first) == 97
+}
