@@ -62,6 +62,11 @@ body {
   padding-inline: 0.625rem;
 }
 
+/* The panel takes the focus when a button in it goes away, and a key would then frame it all. */
+[role="tabpanel"] {
+  outline: none;
+}
+
 h1,
 h2 {
   font-family: var(--font-heading);

@@ -41,7 +41,8 @@ view Page() {
   <div class="app dark" on.keydown={press_key(event)}>
     <Header/>
     <main>
-      <tabs.Panel id="rooms">
+      // Tab goes straight to the controls inside, so the panel needs no focus ring.
+      <tabs.Panel id="rooms" tabindex="-1">
         if rooms.room == :gallery { <Wall/> } else { <Studio/> }
       </tabs.Panel>
     </main>
