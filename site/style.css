@@ -111,8 +111,25 @@ dialog.confirm {
   grid-area: beside;
 }
 
+.guest-name {
+  display: none;
+  margin: 0 0 -0.25rem;
+  font: 500 1.15rem / 1.2 var(--font-heading);
+  overflow-wrap: anywhere;
+}
+
 /* On a narrow screen the table takes the whole width, and the rest goes below it. */
 @media (width < 56rem) {
+  /* At the bottom, a hint's notice would cover Put it there. */
+  .toasts {
+    --toasts-inset: 0.5rem 1rem auto auto;
+  }
+
+  /* The card has the name too, but that's out of sight when a link opens. */
+  .guest-name {
+    display: block;
+  }
+
   .app {
     max-width: clamp(22rem, 100dvh - 9rem, 40rem);
     padding-inline: 0.625rem;
@@ -121,6 +138,7 @@ dialog.confirm {
   .app > header {
     justify-content: space-between;
     gap: 0.125rem 1rem;
+    padding-block: 0.375rem;
   }
 
   .app > header hgroup {

@@ -78,7 +78,11 @@ view Header() {
 view Studio() {
   <div class="studio">
     <Shelf/>
-    <div class="middle"><Stage/><Tools/></div>
+    <div class="middle">
+      if session.card is some(card) { <p class="guest-name">{card.name}</p> }
+      <Stage/>
+      <Tools/>
+    </div>
     <div class="beside">
       <Report/>
       if rooms.room == :sitters { <SitterPicker/><GuestList/> }

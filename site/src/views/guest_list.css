@@ -91,7 +91,7 @@ i {
 /* Beside the table the list scrolls by itself, so that the table stays in sight. */
 @media (width >= 56rem) {
   ul {
-    max-height: max(23rem, 100dvh - 42rem);
+    max-height: max(23rem, 100dvh - 44.5rem);
     overflow-y: auto;
     scrollbar-color: var(--line) transparent;
     scrollbar-width: thin;

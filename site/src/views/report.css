@@ -115,6 +115,7 @@ hgroup p {
 
   .likeness p {
     height: 1.8rem;
+    margin: 0;
     font-size: 0.85rem;
   }
 
@@ -129,5 +130,11 @@ hgroup p {
 
   .verdict {
     min-height: 1lh;
+    margin: 0;
+  }
+
+  /* It shares a row with Push together if that fits, which keeps the hints on the screen. */
+  .actions:has(.hints) > button.whole {
+    flex-basis: auto;
   }
 }
