@@ -6,7 +6,7 @@ import ./objects/design { Design, Kind }
 import ./objects/recipe { random_recipe }
 import ./piece { ObjectId, Pose, turn_between }
 import ./sitters { Sitter }
-import ./tabletop { Entry, Layout, Tabletop }
+import ./tabletop { Entry, Layout, Tabletop, has_made_way }
 
 // An object that's let go this near to its place in the answer clicks into it.
 const click_distance = 8.0
@@ -77,12 +77,41 @@ pub fn clicks_into(pose: Pose, home: Pose) -> Bool {
     and turn_between(pose.angle, home.angle).abs() <= click_degrees
 }
 
+// The object has a hinted place, and isn't in it.
+spec fn is_astray(tabletop: Tabletop, solved: Layout, id: ObjectId) -> Bool {
+  id < solved.entries.size
+    and solved.entries[id].pose is some(home)
+    and tabletop.pose_of(id) != home
+}
+
 // An object of the answer that isn't in its place, which is `preferred` if that's one.
 pub fn next_hint(tabletop: Tabletop, solved: Layout, preferred: ObjectId?) -> ObjectId? {
+  claim match result {
+    some(id) => is_astray(tabletop, solved, id)
+    none => every id: ObjectId { not is_astray(tabletop, solved, id) }
+  }
+
   var astray = List<ObjectId>()
   for id, entry in solved.entries {
     if entry.pose is not none and tabletop.pose_of(id) != entry.pose { astray.push(id) }
   }
 
   astray.first_where(id => id == preferred) else try astray.first()
+}
+
+// Put it there never undoes an earlier round. So no object is hinted twice, and there's at most one
+// round for each. `finished` is the answer, as it lies on a table.
+pub proof fn rounds_run_out(
+  after: Tabletop,
+  before: Tabletop,
+  finished: Tabletop,
+  hinted: ObjectId,
+) {
+  require before.objects == finished.objects
+  require finished.board.pieces.get(hinted) is some(piece) and has_made_way(after, before, piece)
+  claim if finished.layout() returns solved {
+    every id: ObjectId {
+      is_astray(after, solved, id) == (id != hinted and is_astray(before, solved, id))
+    }
+  }
 }

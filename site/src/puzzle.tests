@@ -1,6 +1,7 @@
-import ./helpers { is_inside }
+import ./helpers { any_pose, crowded, guest_of, is_inside }
 import ./likeness { stars_for }
 import ./outline { winding_area }
+import ./piece { Piece }
 import ./vector { middle_of }
 import ./verdict { Verdict, judge }
 
@@ -36,6 +37,45 @@ test "a hint is for an object that's out of place, and never for a spare" {
   expect next_hint(tabletop, solved, boot) == boot
   expect next_hint(tabletop, solved, spare) == 0 and next_hint(tabletop, solved, key) == 0
   expect next_hint(Tabletop.from_layout(solved), solved, boot) is none
+}
+
+// The answer's objects, strewn anywhere that there's room.
+fn jumbled(solved: Layout, seed: Int) -> Tabletop {
+  var layout = copy solved, rng = random.new(seed)
+  for edit entry in layout.entries {
+    pose = any_pose(edit rng)
+    entry.pose = Pose { x: 75 + pose.x / 2, y: 75 + pose.y / 2, angle: pose.angle }
+  }
+
+  Tabletop.from_layout(layout)
+}
+
+test "from any jumble, hints that are put there run out after at most one for each object" {
+  set_time_limit(120s)
+  sitter = each(Sitter.all)
+  solved = if each(false, true) {
+    guest_of(crowded(sitter, 3)).answer
+  } else {
+    solved_layout(sitter)
+  }
+
+  var shelved = 0
+  for seed in 0..5 {
+    var tabletop = jumbled(solved, seed), hinted = List<ObjectId>()
+    while next_hint(tabletop, solved, seed) is some(id) {
+      expect not hinted.has(id)
+      hinted.push(id)
+      entry = solved.entries[id]
+      outlined = Piece.at(id, entry.design, entry.pose else panic("a spare was hinted"))
+      shelved += tabletop.put_there(outlined else panic("it's off the table")).size
+    }
+
+    for id, entry in solved.entries {
+      expect entry.pose is none or tabletop.pose_of(id) == entry.pose
+    }
+  }
+
+  expect shelved > 0
 }
 
 expect clicks_into(Pose { x: 50, y: 58, angle: 352 }, Pose { x: 50, y: 50, angle: 7 })

@@ -181,7 +181,15 @@ pub fn Tabletop.put_there(edit self, piece: Piece) -> List<ObjectId> {
   }
 
   in_the_way = @board.in_the_way_of(piece).sorted()
-  for id in in_the_way { @board.remove(id) }
+  for done, removed in in_the_way {
+    invariant every id: ObjectId {
+      @board.pieces.get(id)
+        == if in_the_way[..done].has(id) { none } else { (old @board).pieces.get(id) }
+    }
+
+    @board.remove(removed)
+  }
+
   if not @board.place(piece) { panic("something is still in the way") }
   in_the_way
 }
