@@ -52,7 +52,7 @@ const keys = ["left", "down", "shift+right", "shift+up", "q", "shift+e", "delete
 fn take_a_step(tab: BrowserTab, pieces: [Piece], edit rng: Rng) {
   piece = pieces[rng.below(pieces.size)]
   grip = middle_of(piece.cells[piece.cells.size / 2])
-  match rng.below(10) {
+  match rng.below(11) {
     0 | 1 => drag(
       tab,
       (grip.x, grip.y),
@@ -68,6 +68,7 @@ fn take_a_step(tab: BrowserTab, pieces: [Piece], edit rng: Rng) {
     5 => tab.press("p")
     6 | 7 => tab.press("ctrl+z")
     8 => tab.press("ctrl+shift+z")
+    9 => for key in ["h", "shift+h"] { tab.press(key) }
     else => tab.reload()
   }
 }

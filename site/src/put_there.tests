@@ -1,5 +1,5 @@
 // Has the page put the hinted object in its place.
-import test_tabs { BrowserTab, css, role }
+import test_tabs { BrowserTab, browser_only, css, role }
 import ./helpers { finished_with }
 import ./objects/design { Kind }
 import ./piece { Pose }
@@ -67,6 +67,15 @@ test "a round by the keys is one step to undo, and its likeness stays the best" 
   expect saved_table(tab, :ada) == ada_with_goblet() and tab.is_visible("Your best is 97%.")
   expect tab.is_disabled("Put it there")
   tab.click("Redo")
+  expect likeness_shown(tab) == 97
+}
+
+test "the keys still work once the button has gone off under the focus" {
+  set_time_limit(120s)
+  browser_only()
+  tab = open_studio()
+  play_round(tab)
+  for key in ["h", "shift+h"] { tab.press(key) }
   expect likeness_shown(tab) == 97
 }
 
