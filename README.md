@@ -8,7 +8,7 @@ A puzzle in a web page, where the picture is the gap between the pieces. Push va
 
 Tabs that are open on the same table show the same thing. When one changes it, the others follow, and forget their steps to undo.
 
-It works by mouse, touch or keys, which *How to play* lists.
+It works by mouse, touch or keys, which *How to play* lists. Tab stops only on the controls and the table, and a ring shows which has the focus.
 
     stet run --watch    # serves it at http://127.0.0.1:8080, and needs Node 22.15 or later
     stet prove          # proves the claims
@@ -88,6 +88,11 @@ The proofs are about cells, and about calls that return. None says that the page
 - Clicking and clinging move no other object, and never lose this one or change it into another. Once the page has found that its hinted place is near, an object does click if that's free and costs nothing. Otherwise it ends within 6 cells each way and 6 degrees of where it was held (settle.stet, snug.stet).
 - *Push together* keeps every object, and leaves the table alone if the gap is closed or the eye is covered. That the gap ends up closed and that nothing has gone over 16 cells or 16 degrees are checked on every call, by checks that are proved right (snug.stet).
 
+**Put it there**
+
+- The object ends exactly in the place that it's given. Any object that it would overlap goes to the shelf, and the others and the eye are as they were (board.stet, tabletop.stet).
+- *Hint* chooses an object that has a hinted place and isn't in it, and has none to choose just when there's no such object. Putting that one there takes no other out of its hinted place, so none is hinted twice (puzzle.stet). That needs the hinted places to fit on the table together, which for the sitters is only tested.
+
 **Saving**
 
 - Any table comes back from its layout with every object and the eye just as they were. Undo, Escape, a reload and the gallery all rest on that. From a doctored layout, an object goes back on the shelf only if it's off the table or overlaps an earlier one that was restored (tabletop.stet).
@@ -112,6 +117,8 @@ The proofs are about cells, and about calls that return. None says that the page
 - That a sitter or a guest is always played with its own objects and eye, which the page tests check as they go, by a tested claim (session.stet).
 - That the table is always the one that's saved, except during a drag, which is a tested claim there too, and that a tab follows what another has saved. If two save within a few milliseconds, one move can be lost.
 - That the handlers pass the rules the right object, target and score, and follow rule 6 for each way of moving. playthrough.tests plays at random, and compares what's shown and saved with a plain reading of rules 1 to 4.
+- That *Put it there* is on just while the outline shows, is given the outlined object and its place, selects it, is saved at once and is one step to undo.
+- That a guest's name and its table are in sight on a phone, and that notices stay clear of the hints' buttons there. That no frame is drawn round the studio is checked only by eye, in the pictures that looks.tests takes.
 - That *Open* checks free mode's present table against the gallery's present faces, that the shelf makes no difference, and that a table with only some of a face's objects is unsaved. The question's words, and what each answer does, are only tested too.
 - That a saved face's objects are picked out and put in the shelf's order, which is what makes two faces one guest, and which names are allowed.
 - That a guest's objects can be dragged to their hinted places, that a new guest comes last, and that each tab leaves a guest that's removed.
