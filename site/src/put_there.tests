@@ -1,5 +1,5 @@
 // Has the page put the hinted object in its place.
-import test_tabs { BrowserTab, browser_only, css, role }
+import test_tabs { BrowserTab, css, role }
 import ./helpers { finished_with }
 import ./objects/design { Kind }
 import ./piece { Pose }
@@ -72,9 +72,11 @@ test "a round by the keys is one step to undo, and its likeness stays the best" 
 
 test "the keys still work once the button has gone off under the focus" {
   set_time_limit(120s)
-  browser_only()
   tab = open_studio()
   play_round(tab)
+
+  // Reading the canvas moves this test to Chromium, whose handling of the focus is what counts.
+  expect is_covered(tab, 220.0, 120.0)
   for key in ["h", "shift+h"] { tab.press(key) }
   expect likeness_shown(tab) == 97
 }
