@@ -65,48 +65,51 @@ On a narrow screen, a guest's name is above the table too, and notices come at t
 
 ### What's proved
 
-The proofs are about cells, and about calls that return. None says that the page never panics, or what it draws.
+The proofs are about the rules' own functions, which work on cells and on the records that get saved. None says that the page never crashes, that the browser keeps a record, or that the screen shows the table that's in it. Where something is "checked on every call", the page tests it each time, and gives up that step if the test fails.
 
 **The objects**
 
-- No cell is ever covered by two objects, even during a drag or after loading a saved table. The board refuses a placement only if it would break that, and moves nothing else (board.stet).
-- Every object on the table is the one from its own place on the shelf, and each place has at most one out. No handler can get round this (board.stet, tabletop.stet).
-- A pose is refused just if some of the object's outline would be off the table, and an object's cells are always those that were worked out for its present pose (piece.stet, footprint.stet).
-- Sliding, turning, setting down and putting back affect only that one object, and sliding and turning never lose it or change it into another. A slide keeps its angle. A turn either reaches the angle that was asked for, within 14 cells each way of where it began, or changes nothing (moves.stet, tabletop.stet).
+- No cell is ever covered by two objects, even during a drag or after loading a saved table (board.stet).
+- Every object on the table is one of the shelf's, and none is out twice (board.stet, tabletop.stet).
+- A place counts as free for an object just if all of it would be on the table, and it would overlap no other. The cells that an object covers are always worked out for where it lies now (piece.stet, footprint.stet, board.stet).
+- Sliding, turning, setting down and putting back affect only that one object, and sliding and turning never lose it or change it into another. A slide keeps its angle. A turn either changes nothing, or reaches the angle that was asked for and ends within 14 cells each way of where it began (moves.stet, tabletop.stet).
 
 **The gap and its score**
 
 - A gap that's called closed is one connected, empty space that has the eye in it and nothing but objects around it, and no route leads out of it (gap.stet, verdict.stet).
 - A gap that's said to leak comes with a route to draw. Its straight stretches run from the eye to the table's edge, cross no covered cell, and don't slip between two that meet at a corner. That's true of the line's middle, and its beads may overhang an object (leak.stet, sight.stet, verdict.stet).
 - Only a closed gap has a score, and that's the figure in rule 4, with its stars. It's 100% just if the gap is exactly the target (verdict.stet, likeness.stet).
-- There's a face to light just when the gap is closed, and its outline is traced from the very gap that's scored (portrait.stet). The tracing is only tested.
+- There's a face to show in reversed colors just when the gap is closed, and its outline is traced from the very gap that's scored (portrait.stet). The tracing is only tested.
 
 **What the page adds to a move**
 
-- Clicking into place and clinging never open a closed gap or lower its likeness. Each is tried on a copy of the table and checked on every call, and the check is proved to refuse just those that would cost something (settle.stet).
-- With no target, as in free mode, letting go while the gap is closed leaves every object where it is, and the same cells covered (settle.stet, tabletop.stet).
-- Clicking and clinging move no other object, and never lose this one or change it into another. Once the page has found that its hinted place is near, an object does click if that's free and costs nothing. Otherwise it ends within 6 cells each way and 6 degrees of where it was held (settle.stet, snug.stet).
+- Clicking into place and clinging never open a closed gap or lower its likeness. That's checked on every call, and the check is proved to refuse nothing else when there's a target (settle.stet).
+- With no target, as in free mode, letting go while the gap is closed leaves every object where it is (settle.stet, tabletop.stet).
+- Clicking and clinging move no other object, and never lose this one or change it into another. Once the page has found that its hinted place is near, an object does click if that place is free and rule 6 allows it. Otherwise it ends within 6 cells each way and 6 degrees of where it was held (settle.stet, snug.stet).
 - *Push together* keeps every object, and leaves the table alone if the gap is closed or the eye is covered. That the gap ends up closed and that nothing has gone over 16 cells or 16 degrees are checked on every call, by checks that are proved right (snug.stet).
 
 **Put it there**
 
 - The object ends exactly in the place that it's given. Any object that it would overlap goes to the shelf, and the others and the eye are as they were (board.stet, tabletop.stet).
-- *Hint* chooses an object that has a hinted place and isn't in it, and has none to choose just when there's no such object. Putting that one there takes no other out of its hinted place, so none is hinted twice (puzzle.stet). That needs the hinted places to fit on the table together, which for the sitters is only tested.
+- *Hint* chooses an object that has a hinted place and isn't in it, and runs out just when there's no such object (puzzle.stet).
+- Putting that object there takes no other out of its hinted place. So if you press only *Hint* and *Put it there*, by turns, none is hinted twice (puzzle.stet). That needs the hinted places to fit on the table together, which for the sitters is only tested.
 
 **Saving**
 
-- Any table comes back from its layout with every object and the eye just as they were. Undo, Escape, a reload and the gallery all rest on that. From a doctored layout, an object goes back on the shelf only if it's off the table or overlaps an earlier one that was restored (tabletop.stet).
-- Recording a table never lowers a best score or changes another sitter's table. A sitter's saved table is given back if it has that sitter's objects and eye, and never otherwise (progress.stet).
-- A table is found to have nothing unsaved only if it's bare, or one of the faces has its eye and every one of its objects as it lies. A bare table, or a face just as it was saved, is never called unsaved (unsaved.stet).
-- No handler opens a face unless it has made that check and found nothing unsaved, or has asked a question and been told yes (app.stet).
+- Any table can be rebuilt from its record, with every object and the eye just as they were. Undo, Escape, a reload and the gallery all rest on that. If a record has been tampered with, an object goes back on the shelf only if it's off the table or overlaps one that's already been set out (tabletop.stet).
+- Saving a sitter's table never lowers a best score or changes another sitter's table (progress.stet).
+- A sitter or a guest is given its saved table if that has the right objects and eye, and never otherwise (progress.stet, guest_book.stet).
+- The check for unsaved work passes a table only if it's bare, or one of the faces has its eye and every one of its objects as it lies. It always passes a bare table, or a face just as it was saved (unsaved.stet).
+- A face is never opened unless that check has passed, or you've been asked a question and said yes (app.stet).
 
 **Guests and links**
 
-- A face is accepted as a guest just if its objects are of different kinds and in the shelf's order, all are on the table with no overlap, and its gap is closed. The target is that gap, the eye is the face's, and an object is hinted where it lay just if it has a cell side by side with the gap (guest.stet).
+- Apart from its name, a face is accepted as a guest just if its objects are of different kinds and in the shelf's order, all are on the table with no overlap, and its gap is closed. The target is that gap, and the eye is the face's. An object's hinted place is where it lay, and it has one just if it has a cell side by side with the gap (guest.stet).
 - Every guest scores exactly 100% with each object in its hinted place and the spares on the shelf (guest.stet).
-- Adding a guest, recording its table, removing it or bringing it back changes no other guest. One that comes again keeps its name, place, table and best score, and a new one has a bare table and no score. Recording never lowers a best score or revives a removed guest. A guest is brought back as it was removed, apart from a better score since (guest_book.stet).
-- The list has each guest once, in order of place, and a guest's saved table is given back just if it has that guest's objects and eye (guest_book.stet).
-- A link that's been written reads back as the same puzzle and name, and has only letters, digits, hyphens and underscores. It's refused if it's cut anywhere, or has any one byte changed (link.stet, seal.stet). The limit of 1,000 is checked on every call, and that the largest puzzle is within it is only tested.
+- Adding a guest, saving its table, removing it or bringing it back changes no other guest. Saving its table never lowers its best score, or revives it once it's been removed (guest_book.stet).
+- A new guest has a bare table and no score. Adding one that's still listed keeps its name, its place in the list, its table and its best score. The list has each guest once, in the order of those places (guest_book.stet).
+- *Bring back* restores a guest's record as it was when it was removed, apart from a better score since (guest_book.stet). That the page then shows that table isn't proved, and it doesn't if you're already playing the guest again in that tab. Your next move then erases the old table (REVIEWS.md, bug 1).
+- A link that the page has written reads back as the same puzzle and name, and after the "#" it has only letters, digits, hyphens and underscores. It's refused if it's cut short, or has any one byte changed (link.stet, seal.stet). The limit of 1,000 characters is checked on every call, and that the largest puzzle is within it is only tested.
 
 ### What's only tested
 
@@ -115,10 +118,10 @@ The proofs are about cells, and about calls that return. None says that the page
 - That a route has few bends and takes a roomy way out, and the names of the objects on either side of a leak.
 - That every sitter can be finished for three stars, and that *Push together* shuts a roughly built ring, or a small crack with spare objects lying about. The proofs would allow it to refuse every time.
 - That a sitter or a guest is always played with its own objects and eye, which the page tests check as they go, by a tested claim (session.stet).
-- That the table is always the one that's saved, except during a drag, which is a tested claim there too, and that a tab follows what another has saved. If two save within a few milliseconds, one move can be lost.
+- That the table is always the one that's saved, except during a drag, which is a tested claim there too, and that a tab follows what another has saved. *Bring back* can break that claim, as above. If two save within a few milliseconds, one move can be lost.
 - That the handlers pass the rules the right object, target and score, and follow rule 6 for each way of moving. playthrough.tests plays at random, and compares what's shown and saved with a plain reading of rules 1 to 4.
 - That *Put it there* is on just while the outline shows, is given the outlined object and its place, selects it, is saved at once and is one step to undo.
-- That a guest's name and its table are in sight on a phone, and that notices stay clear of the hints' buttons there. That no frame is drawn round the studio is checked only by eye, in the pictures that looks.tests takes.
+- That a guest's name and its table are in sight on an upright phone, and that notices stay clear of the hints' buttons there. On a large phone held sideways they don't (REVIEWS.md, bug 2). That no frame is drawn round the studio is checked only by eye, in the pictures that looks.tests takes.
 - That *Open* checks free mode's present table against the gallery's present faces, that the shelf makes no difference, and that a table with only some of a face's objects is unsaved. The question's words, and what each answer does, are only tested too.
 - That a saved face's objects are picked out and put in the shelf's order, which is what makes two faces one guest, and which names are allowed.
 - That a guest's objects can be dragged to their hinted places, that a new guest comes last, and that each tab leaves a guest that's removed.
