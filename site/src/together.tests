@@ -1,0 +1,87 @@
+// Several tabs save at the same moment. A browser gives each tab its own copy of what's stored, and
+// passes its writes on to the others a little later. So each tab here has a browser to itself, and
+// `pass_on` does the rest.
+import test_tabs { BrowserTab, open_blank_tab, wait }
+import ./guest { face_in }
+import ./link { forged }
+import ./player { guest_names, heading }
+import ./puzzle { solved_layout }
+import ./sitters { Sitter }
+
+with test_tabs
+
+type Stored = Map<Text, Text>
+
+fn stored_in(tab: BrowserTab) -> Stored {
+  Map.of(
+    tab.stored_keys(:local),
+    key => (copy key, tab.stored(:local, key) else panic("it's gone")),
+  )
+}
+
+fn differences(before: Stored, after: Stored) -> List<(Text, Text?)> {
+  (before.keys() + after.keys().filter(key => not before.has(key)))
+    .filter(key => before.get(key) != after.get(key))
+    .map(key => (copy key, copy after.get(key)))
+}
+
+fn store_in(tab: BrowserTab, stored: Stored) {
+  for (key, text) in differences(stored_in(tab), stored) { tab.store(:local, key, text) }
+}
+
+// Tells every tab what they've all written since they agreed on `shared`. A later tab's write wins.
+fn pass_on(tabs: [BrowserTab], edit shared: Stored) {
+  for (key, text) in tabs.flat_map(tab => differences(shared, stored_in(tab))) {
+    if text is some(written) { shared[key] = written } else { _ = shared.swap_remove(key) }
+  }
+
+  for tab in tabs { store_in(tab, shared) }
+  wait(1s)
+  for tab in tabs { expect stored_in(tab) == shared }
+}
+
+fn link_to(name: Str, sitter: Sitter) -> Text { "/#{forged(name, face_in(solved_layout(sitter)))}" }
+
+fn open_apart(browser: Str, address: Str, shared: Stored) -> BrowserTab {
+  tab = open_blank_tab(browser: browser)
+  tab.set_frame_rate(2)
+  store_in(tab, shared)
+  tab.visit(address)
+  tab
+}
+
+const party: List<(Text, Sitter)> = [
+  ("Vera", :ada), ("Otto", :senator), ("Pia", :pip), ("Quin", :queen),
+]
+
+test "links that load together each open as their own puzzle, and every tab lists them all" {
+  set_time_limit(120s)
+  invited = party[..each(2, 4)]
+  var shared = Stored()
+  tabs = invited.map(((name, sitter)) => open_apart(name, link_to(name, sitter), shared))
+  pass_on(tabs, edit shared)
+  listed = guest_names(tabs[0])
+  expect listed.sorted() == invited.map(it => copy it.0).sorted()
+  for _ in 0..2 {
+    for i, tab in tabs {
+      expect heading(tab) == "guest {invited[i].0}" and guest_names(tab) == listed
+      tab.reload()
+    }
+  }
+}
+
+test "a guest that came together with another stays removed" {
+  set_time_limit(120s)
+  var shared = Stored()
+  tabs = party[..2].map(((name, sitter)) => open_apart(name, link_to(name, sitter), shared))
+  pass_on(tabs, edit shared)
+  tabs[1].click("Remove Vera")
+  pass_on(tabs, edit shared)
+  for _ in 0..2 {
+    expect tabs.map(tab => heading(tab)) == ["Ada", "guest Otto"]
+    for tab in tabs {
+      expect guest_names(tab) == ["Otto"]
+      tab.reload()
+    }
+  }
+}
