@@ -1,7 +1,8 @@
 // Several tabs save at the same moment. A browser gives each tab its own copy of what's stored, and
 // passes its writes on to the others a little later. So each tab here has a browser to itself, and
 // `pass_on` does the rest.
-import test_tabs { BrowserTab, open_blank_tab, wait }
+import random
+import test_tabs { BrowserTab, css, open_blank_tab, wait }
 import ./guest { face_in }
 import ./link { forged }
 import ./player { guest_names, heading }
@@ -82,6 +83,60 @@ test "a guest that came together with another stays removed" {
     for tab in tabs {
       expect guest_names(tab) == ["Otto"]
       tab.reload()
+    }
+  }
+}
+
+// `out` is how many of the guest's objects are on its table.
+type Standing = absent | listed(out: Int) | just_removed(out: Int)
+
+// Takes one step with this tab's own guest, and returns how that guest should then stand.
+fn take_a_step(tab: BrowserTab, name: Str, sitter: Sitter, was: Standing, coin: Bool) -> Standing {
+  match was {
+    :listed(out) if coin and out < 4 => {
+      for key in ["h", "shift+h"] { tab.press(key) }
+      :listed(out + 1)
+    }
+    :listed(out) => {
+      tab.click("Remove {name}")
+      :just_removed(out)
+    }
+    :just_removed(out) if coin => {
+      tab.click("Bring back")
+      tab.click("Guest {name}")
+      :listed(out)
+    }
+    :just_removed(_) => {
+      tab.reload()
+      :absent
+    }
+    :absent => {
+      tab.visit(link_to(name, sitter))
+      :listed(0)
+    }
+  }
+}
+
+test "whatever tabs do to different guests at the same moment, none undoes another's work" {
+  set_time_limit(120s)
+  var rng = random.new(each(0..3)), shared = Stored()
+  tabs = party[..3].map(((name, _)) => open_apart(name, "/", shared))
+  var standings = List.filled(tabs.size, Standing.absent)
+  for _ in 0..7 {
+    for i, tab in tabs {
+      standings[i] = take_a_step(tab, party[i].0, party[i].1, standings[i], rng.below(3) > 0)
+    }
+
+    var order = copy tabs
+    rng.shuffle(edit order)
+    pass_on(order, edit shared)
+    listed = guest_names(tabs[0])
+    for i, tab in tabs {
+      name = party[i].0
+      expect guest_names(tab) == listed and listed.has(name) == (standings[i] is :listed(_))
+      if standings[i] is :listed(out) {
+        expect heading(tab) == "guest {name}" and tab.count(css(".on-table")) == out
+      }
     }
   }
 }
