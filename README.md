@@ -41,13 +41,13 @@ A guest is a saved face that's been set as a puzzle, by *Play* or by a link. It 
 11. Every guest can be finished. With each object in its hinted place and the spares on the shelf, the likeness is exactly 100%.
 12. Faces with the same objects out, in the same places, at the same angles and with the same eye, are one guest. It keeps its first name, its table and its best score.
 13. Guests are listed under the sitters, oldest first, and *Next sitter* goes on from Mr. Punch through them. Deleting a face leaves its guest. *Remove* removes the guest, and any tab that's playing it goes to Ada. *Bring back* restores it whole, in its old place.
-14. A link is the page's address, "#", and at most 1,000 ASCII letters, digits, hyphens and underscores. It holds the puzzle and its name, and no progress, and always opens as the very same puzzle. Opening or pasting it does what *Play* does, and the puzzle then leaves the address.
+14. A link is the page's address, "#", and at most 1,000 ASCII letters, digits, hyphens and underscores. It holds the puzzle and its name, and no progress, and always opens as the very same puzzle. Opening or pasting it does what *Play* does, and the puzzle then leaves the address. However many links load together, each tab plays its own, and every tab comes to list them all in the same order.
 15. A link is refused, and nothing that's saved changes, if it's cut short or has a character changed, or if the page couldn't have saved its face: the objects overlap, are off the table or share a kind, the gap isn't closed, or the name is blank or over 40 characters. *Play* and *Copy link* refuse a saved face that no longer closes, and say why.
 16. Playing, opening or removing a guest never changes another table, another best score or the gallery.
 
 Some smaller things that you might notice:
 
-- A reload, or coming back from free mode, returns to the guest that was played last, as it does to a sitter. *Bring back* doesn't change who is being played.
+- A reload, or coming back from free mode, returns to the guest that was played last, as it does to a sitter. But a tab that opened a link returns to that link's guest, until you choose somebody else there. *Bring back* doesn't change who is being played.
 - If a removed guest is played again before you press *Bring back*, there's still only one. It gets its old name, place and table back, and the better of the two best scores.
 - Anything after the "#" is taken for a link, and one that's refused leaves the address too. A link's checksum shows damage, and not who made it, so a forged link opens if its puzzle is whole.
 - A name's characters are counted as Unicode code points. A guest's link has the guest's name, and a face's link has the face's.
@@ -118,7 +118,8 @@ The proofs are about the rules' own functions, which work on cells and on the re
 - That a route has few bends and takes a roomy way out, and the names of the objects on either side of a leak.
 - That every sitter can be finished for three stars, and that *Push together* shuts a roughly built ring, or a small crack with spare objects lying about. The proofs would allow it to refuse every time.
 - That a sitter or a guest is always played with its own objects and eye, which the page tests check as they go, by a tested claim (session.stet).
-- That the table is always the one that's saved, except during a drag, which is a tested claim there too, and that a tab follows what another has saved. *Bring back* can break that claim, as above. If two save within a few milliseconds, one move can be lost.
+- That the table is always the one that's saved, except during a drag, which is a tested claim there too, and that a tab follows what another has saved. *Bring back* can break that claim, as above. If two save the same guest, the sitters or free mode at the same moment, one move can be lost.
+- That tabs which open, play, remove or bring back different guests at the same moment keep each other's work, and that guests saved by an earlier version are kept. The tests imitate a browser's delay between tabs.
 - That the handlers pass the rules the right object, target and score, and follow rule 6 for each way of moving. playthrough.tests plays at random, and compares what's shown and saved with a plain reading of rules 1 to 4.
 - That *Put it there* is on just while the outline shows, is given the outlined object and its place, selects it, is saved at once and is one step to undo.
 - That a guest's name and its table are in sight on an upright phone, and that notices stay clear of the hints' buttons there. On a large phone held sideways they don't (REVIEWS.md, bug 2). That no frame is drawn round the studio is checked only by eye, in the pictures that looks.tests takes.
@@ -130,7 +131,7 @@ The proofs are about the rules' own functions, which work on cells and on the re
 
 ## The code
 
-The rules are plain functions in site/src, from grid.stet up to verdict.stet and settle.stet, and the page changes the table only through tabletop.stet. objects/ generates the fourteen kinds of object from recipes. guest.stet makes a puzzle of a face, guest_book.stet is what's saved of the guests, and link.stet is a link's format. session.stet, hand.stet, commands.stet, rooms.stet, gallery.stet, guests.stet and sharing.stet have the page's state, paint/ draws on the canvases, and views/ has the markup.
+The rules are plain functions in site/src, from grid.stet up to verdict.stet and settle.stet, and the page changes the table only through tabletop.stet. objects/ generates the fourteen kinds of object from recipes. guest.stet makes a puzzle of a face, guest_book.stet is what's saved of the guests, guest_store.stet keeps each of those under its own key, and link.stet is a link's format. session.stet, hand.stet, commands.stet, rooms.stet, gallery.stet, guests.stet and sharing.stet have the page's state, paint/ draws on the canvases, and views/ has the markup.
 
 The sitters' objects are in answers.stet. They come from tools/fitter, which searches recipes and poses for a ring that fits a profile. Run it again after changing a profile or a kind of object:
 

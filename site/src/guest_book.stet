@@ -9,6 +9,7 @@ pub data Card { name: Text, place: Int, layout: Layout, best: Percent? = none }
 // A guest is known by its face. `latest` is the one that was played last, unless a sitter was.
 pub data GuestBook { cards: Map<Layout, Card> = Map(), arrivals: Int = 0, latest: Layout? = none }
 
+Card is Json
 GuestBook is Json
 
 // Every other guest has the same name, place, table and best score, and none has come or gone.
@@ -16,6 +17,16 @@ spec fn leaves_other_guests(after: GuestBook, before: GuestBook, face: Layout) -
   every other: Layout {
     other == face or after.cards.get(other) == before.cards.get(other)
   }
+}
+
+// Takes in a card that was saved by itself, which is none if its guest has been removed.
+pub fn GuestBook.set_card(edit self, face: Layout, saved: Card?) {
+  claim leaves_other_guests(self, old self, face) and @cards.get(face) == saved
+  claim @arrivals >= old @arrivals and if saved is some(card) { card.place < @arrivals }
+
+  card = saved else return @cards.retain((other, _) => other != face)
+  @cards[face] = card
+  @arrivals = max(@arrivals, card.place + 1)
 }
 
 pub fn GuestBook.admit(edit self, name: Text, face: Layout) {

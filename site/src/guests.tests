@@ -126,7 +126,8 @@ test "two tabs that play different guests keep each other's work" {
   for tab in [first, second] { tab.click(role(:button, "pipe")) }
   for tab in [first, second] { tab.click(role(:button, "teapot")) }
   first.click("Undo")
-  tables = saved_guests(first).cards.values().map(it => copy it.layout)
+  book = saved_guests(first)
+  tables = book.oldest_first().map(face => book.layout_for(face))
   expect tables.map(it => it.entries.count(entry => entry.pose is not none)) == [1, 2]
 }
 
@@ -154,7 +155,5 @@ test "a saved face that no longer closes is refused, with the reason" {
   tab.click("Gallery")
   tab.click(each("Play Old", "Copy link to Old"))
   expect tab.is_visible("“Old” can't be a puzzle, because its gap no longer closes.")
-  expect tab.is_visible("Play Old")
-    and tab.stored(:local, "guests") is none
-    and tab.copied() is none
+  expect tab.is_visible("Play Old") and tab.stored_keys(:local) == [] and tab.copied() is none
 }

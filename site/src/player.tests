@@ -2,6 +2,7 @@
 import json
 import test_tabs { BrowserTab, TestColor, css, open_blank_tab, role, wait }
 import ./guest_book { GuestBook }
+import ./guest_store { book_stored_in }
 import ./progress { Progress }
 import ./puzzle { solved_layout }
 import ./sitters { Sitter }
@@ -135,7 +136,7 @@ pub fn saved_table(tab: BrowserTab, sitter: Sitter?) -> Layout {
 
 pub fn saved_guests(tab: BrowserTab) -> GuestBook {
   wait(1s)
-  json.decode<GuestBook>(tab.stored(:local, "guests") else panic("nothing is saved"))
+  book_stored_in(tab)
 }
 
 // Saves a face from free mode, and leaves the tab in the gallery.

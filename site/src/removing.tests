@@ -1,6 +1,6 @@
 // Removes guests, and brings them back.
-import json
 import test_tabs { role, wait }
+import ./guest_store { key_for }
 import ./player {
   copied_link, guest_names, heading, likeness_shown, open_studio, play_layout, point, put_in_place,
   saved_guests, saved_progress, shelved,
@@ -67,7 +67,7 @@ test "whatever a tab is doing when its guest is removed elsewhere, it goes to Ad
   // This guest has Ada's objects and eye, so its table would pass for hers.
   play_layout(tab, "Vera", solved_layout(:ada))
   tab.click(role(:button, "vase"))
-  var book = saved_guests(tab)
+  expect saved_guests(tab).cards.size == 1
   match doing {
     :dragging => {
       tab.hover(role(:button, "teapot"))
@@ -82,9 +82,8 @@ test "whatever a tab is doing when its guest is removed elsewhere, it goes to Ad
     :choosing_unaware => tab.click("Pip")
   }
 
-  _ = book.remove(solved_layout(:ada))
   is_heard = doing is :dragging | :nudging | :browsing | :playing_freely
-  tab.store(:local, "guests", json.encode(book), is_heard: is_heard)
+  tab.store(:local, key_for(solved_layout(:ada)), none, is_heard: is_heard)
   match doing {
     :dragging => tab.pointer_up()
     :nudging => {}

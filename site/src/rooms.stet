@@ -4,7 +4,7 @@ import ./commands { choose }
 import ./gallery { Face }
 import ./hand
 import ./session
-import ./subject { Subject, latest_subject }
+import ./subject { Subject }
 import ./tabletop { Layout }
 import ./unsaved { has_unsaved_work }
 
@@ -21,9 +21,7 @@ pub fn enter(chosen: Room) {
   session.commit()
   @room = chosen
   match chosen {
-    :sitters => if session.subject is none {
-      session.sit(latest_subject(session.progress, session.guest_book))
-    }
+    :sitters => if session.subject is none { session.sit(session.subject_to_resume()) }
     :free => if session.subject is not none { session.play_freely() }
     :gallery => {}
   }

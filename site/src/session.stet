@@ -5,6 +5,7 @@ import ./board { Board }
 import ./grid { cell_at }
 import ./guest { Invitation }
 import ./guest_book { Card, GuestBook }
+import ./guest_store { guest_store }
 import ./hand
 import ./moves { Spot }
 import ./piece { ObjectId, Piece, Pose }
@@ -18,11 +19,14 @@ import ./verdict { judge }
 live saved = storage.slot("progress", Progress {}, on.outside_change: catch_up())
 pub live progress = @saved.value
 live free_table = storage.slot("free-table", free_layout(1), on.outside_change: catch_up())
-live saved_guests = storage.slot("guests", GuestBook {}, on.outside_change: catch_up())
-pub live guest_book = @saved_guests.value
+live saved_guests = guest_store(on.outside_change: catch_up())
+pub live guest_book = @saved_guests.book
+
+// The guest of the link that this tab opened, until another subject is chosen here.
+live linked = storage.slot<Layout?>("linked-guest", none, area: :session)
 
 // This is none in free mode.
-pub var subject: Subject? = latest_subject(@progress, @guest_book)
+pub var subject: Subject? = subject_to_resume()
 
 // These are none unless a guest is being played.
 pub live guest_face = if @subject is some(:guest(guest)) { some(copy guest.face) } else { none }
@@ -154,9 +158,16 @@ fn save() {
   @kept = layout
   match copy @subject {
     some(:sitter(sitter)) => @saved.change(it => it.record(sitter, layout, score_now))
-    some(:guest(guest)) => @saved_guests.change(it => it.record(guest.face, layout, score_now))
+    some(:guest(guest)) => change_guest(guest.face, it => it.record(guest.face, layout, score_now))
     none => @free_table.set(layout)
   }
+}
+
+// This may bring news of the guest that's being played, if the tab has missed another's save.
+fn change_guest<R: Owned>(face: Layout, make_change: fn(edit GuestBook) -> R) -> R {
+  outcome = @saved_guests.change(face, make_change)
+  catch_up()
+  outcome
 }
 
 pub fn revert() { lay_out(@committed) }
@@ -196,22 +207,32 @@ pub fn reverse_colors() {
   @selected = none
 }
 
+pub fn subject_to_resume() -> Subject { latest_subject(@progress, @guest_book, @linked.value) }
+
 pub fn sit(chosen: Subject) {
   commit()
+  @saved_guests.read_again()
   @subject = chosen
+  if @linked.value is not none and @linked.value != @guest_face { @linked.set(none) }
   match chosen {
     :sitter(sitter) => {
       @saved.change(it => it.latest = sitter)
-      if @guest_book.latest is not none { @saved_guests.change(it => it.latest = none) }
+      if @guest_book.latest is not none { @saved_guests.set_latest(none) }
     }
-    :guest(guest) => @saved_guests.change(it => it.latest = copy guest.face)
+    :guest(_) => @saved_guests.set_latest(@guest_face)
   }
 
   take_up_saved_table()
+  catch_up()
 }
 
+// Links that load together each have a tab, and a reload mustn't give them all the last one's
+// guest.
+pub fn stay_with_link() { @linked.set(@guest_face) }
+
 pub fn admit(invitation: Invitation) {
-  @saved_guests.change(it => it.admit(invitation.name, invitation.guest.face))
+  face = invitation.guest.face
+  change_guest(face, it => it.admit(invitation.name, face))
 }
 
 // Returns what `readmit` needs, unless the guest had already gone.
@@ -221,11 +242,11 @@ pub fn dismiss(face: Layout) -> Card? {
     sit(:sitter(:ada))
   }
 
-  @saved_guests.change(it => it.remove(face))
+  change_guest(face, it => it.remove(face))
 }
 
 pub fn readmit(face: Layout, removed: Card) {
-  @saved_guests.change(it => it.bring_back(face, removed))
+  change_guest(face, it => it.bring_back(face, removed))
 }
 
 pub fn play_freely() {
@@ -258,6 +279,7 @@ task look_again_on_waking {
     @saved.read_again()
     @free_table.read_again()
     @saved_guests.read_again()
+    catch_up()
   }
 }
 

@@ -4,6 +4,7 @@ import router
 import widgets/toasts
 import ./guests
 import ./link { read_link, write_link }
+import ./session
 import ./tabletop { Layout }
 
 // This is a port so that a test can be a browser that won't copy.
@@ -44,7 +45,10 @@ task open_links {
   if puzzle.is_empty() { return }
   router.replace(Href.on_this_site(page) else "./")
   match read_link(puzzle) {
-    some(invitation) => guests.receive(invitation)
+    some(invitation) => {
+      guests.receive(invitation)
+      session.stay_with_link()
+    }
     none => toasts.show("This link isn't a whole puzzle.", kind: :error, duration: 10s)
   }
 }

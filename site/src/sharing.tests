@@ -20,6 +20,10 @@ fn open_as_friend(link: Str) -> BrowserTab {
 
 fn stored(tab: BrowserTab, keys: [Str]) -> List<Text?> { keys.map(it => tab.stored(:local, it)) }
 
+fn all_stored(tab: BrowserTab) -> List<(Text, Text?)> {
+  tab.stored_keys(:local).map(key => (copy key, tab.stored(:local, key)))
+}
+
 test "a friend gets the puzzle and its name, and no progress and no face" {
   set_time_limit(120s)
   (tab, name, ada) = (open_studio(), "Zoë #1 & <b>李</b> 🙂", solved_layout(:ada))
@@ -48,7 +52,7 @@ test "fourteen objects and a name of forty Chinese characters make the trip" {
   save_layout(tab, name, face)
   friend = open_as_friend(copied_link(tab, name))
   expect heading(friend) == "guest {name}" and saved_guests(friend).cards.keys() == [face]
-  expect tab.stored(:local, "guests") is none
+  expect tab.stored_keys(:local) == ["free-table"]
 }
 
 test "the same face is one guest by any name or link, and playing it disturbs nothing else" {
@@ -95,7 +99,7 @@ test "a damaged or forged link is refused, and all that's saved is as it was" {
   (tab, ada) = (open_studio(), solved_layout(:ada))
   play_layout(tab, "Ada", ada)
   link = copied_link(tab, "Ada")
-  before = stored(tab, ["progress", "free-table", "guests"])
+  before = all_stored(tab)
   second_vase = Entry { design: ada.entries[0].design, pose: Pose { x: 25, y: 240 } }
   refused: List<Text> = [
     link[..3],
@@ -112,7 +116,7 @@ test "a damaged or forged link is refused, and all that's saved is as it was" {
     expect tab.texts(css(".toast")) == []
     tab.visit(address)
     expect tab.is_visible("This link isn't a whole puzzle.") and tab.address() == "/"
-    expect stored(tab, ["progress", "free-table", "guests"]) == before
+    expect all_stored(tab) == before
     tab.hover(css("h1"))
   }
 

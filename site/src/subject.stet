@@ -41,9 +41,10 @@ pub fn Subject.outlines(self) -> List<Outline> {
   }
 }
 
-// Whoever was played last. Ada stands in for a guest that's been removed, or no longer closes.
-pub fn latest_subject(progress: Progress, book: GuestBook) -> Subject {
-  face = book.latest else return :sitter(progress.latest)
+// Whoever was played last, unless this tab is for a `linked` guest. Ada stands in for a guest
+// that's been removed, or no longer closes.
+pub fn latest_subject(progress: Progress, book: GuestBook, linked: Layout?) -> Subject {
+  face = linked else book.latest else return :sitter(progress.latest)
   if not book.cards.has(face) { return :sitter(:ada) }
   :guest(Guest.of(face) catch _ { return :sitter(:ada) })
 }

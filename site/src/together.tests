@@ -98,12 +98,12 @@ fn take_a_step(tab: BrowserTab, name: Str, sitter: Sitter, was: Standing, coin: 
       :listed(out + 1)
     }
     :listed(out) => {
-      tab.click("Remove {name}")
+      tab.press_in("Remove {name}", "enter")
       :just_removed(out)
     }
     :just_removed(out) if coin => {
       tab.click("Bring back")
-      tab.click("Guest {name}")
+      tab.press_in("Guest {name}", "enter")
       :listed(out)
     }
     :just_removed(_) => {
@@ -139,4 +139,16 @@ test "whatever tabs do to different guests at the same moment, none undoes anoth
       }
     }
   }
+}
+
+test "a tab stays with its link's guest only until somebody else is chosen there" {
+  set_time_limit(120s)
+  var shared = Stored()
+  tabs = party[..2].map(((name, sitter)) => open_apart(name, link_to(name, sitter), shared))
+  pass_on(tabs, edit shared)
+  for label in ["Free mode", "Sitters"] { tabs[0].click(label) }
+  expect heading(tabs[0]) == "guest Vera"
+  tabs[0].click("Pip")
+  tabs[0].reload()
+  expect heading(tabs[0]) == "Pip"
 }

@@ -1,0 +1,73 @@
+import test_tabs { BrowserTab, role, wait }
+import ./guest { face_in }
+import ./player { guest_names, heading, likeness_shown, open_studio, play_layout, shelved }
+import ./puzzle { solved_layout }
+import ./sitters { Sitter }
+
+with test_tabs
+
+pub fn book_stored_in(tab: BrowserTab) -> GuestBook {
+  common = json.decode<GuestBook>(tab.stored(:local, "guests") else panic("nothing is saved"))
+  keys = tab.stored_keys(:local).filter(key => key.starts_with(prefix))
+  book_of(common, Map.of(keys, key => (copy key, tab.stored(:local, key))), Texts())
+}
+
+pub fn key_for(face: Layout) -> Text { "guest/{json.encode(face)}" }
+
+test "guests that an earlier version saved are kept, and can be played, removed and brought back" {
+  set_time_limit(120s)
+  var book = GuestBook { latest: solved_layout(:ada) }
+  for (name, sitter) in [("Vera", Sitter.ada), ("Otto", :senator), ("Pia", :pip)] {
+    face = face_in(solved_layout(sitter))
+    book.admit(name, face)
+    book.record(face, face, 100)
+  }
+
+  tab = open_studio()
+  tab.store(:local, "guests", json.encode(book))
+  tab.reload()
+  expect heading(tab) == "guest Vera" and likeness_shown(tab) == 100
+  for label in ["Start over", "Remove Otto", "Bring back", "Remove Pia"] { tab.click(label) }
+  play_layout(tab, "Quin", solved_layout(:queen))
+  tab.reload()
+  expect guest_names(tab) == ["Vera", "Otto", "Quin"]
+  tab.click("Guest Vera, best 100%")
+  expect shelved(tab).size == 6
+  tab.click("Guest Otto, best 100%")
+  expect likeness_shown(tab) == 100
+}
+
+test "a newcomer comes after a removed guest that's brought back, and a removal frees its room" {
+  set_time_limit(120s)
+  tab = open_studio()
+  play_layout(tab, "Otto", solved_layout(:senator))
+  tab.click("Remove Otto")
+  expect tab.stored_keys(:local).count(key => key.starts_with(prefix)) == 0
+  play_layout(tab, "Vera", solved_layout(:ada))
+  tab.click("Bring back")
+  expect book_stored_in(tab).cards.values().map(it => (copy it.name, it.place)).sorted()
+    == [("Otto", 0), ("Vera", 1)]
+}
+
+test "a table that the browser wouldn't keep is saved with the next change to any guest" {
+  set_time_limit(120s)
+  tab = open_studio()
+  play_layout(tab, "Vera", solved_layout(:ada))
+  tab.set_storage_full(true)
+  tab.click(role(:button, "vase"))
+  expect tab.is_visible("Your changes couldn't be saved on this device.")
+  tab.set_storage_full(false)
+  wait(11s)
+  play_layout(tab, "Otto", solved_layout(:senator))
+  tab.reload()
+  tab.click("Guest Vera")
+  expect tab.is_visible("vase, on the table")
+}
+
+test "a key or a card that can't be read is passed over" {
+  tab = open_studio()
+  tab.store(:local, "guest/nobody", "null")
+  tab.store(:local, key_for(solved_layout(:senator)), "[")
+  play_layout(tab, "Vera", solved_layout(:ada))
+  expect guest_names(tab) == ["Vera"]
+}
