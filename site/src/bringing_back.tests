@@ -1,0 +1,69 @@
+// Brings back a guest that has been played again since it was removed.
+import test_tabs { BrowserTab, css, role }
+import ./player { guest_names, heading, likeness_shown, open_studio, play_layout, shelved }
+import ./puzzle { solved_layout }
+
+with test_tabs
+
+fn play_rounds(tab: BrowserTab, count: Int) {
+  for _ in 0..count {
+    for key in ["h", "shift+h"] { tab.press(key) }
+  }
+}
+
+fn finish_vera() -> BrowserTab {
+  tab = open_studio()
+  play_layout(tab, "Vera", solved_layout(:ada))
+  play_rounds(tab, 6)
+  expect likeness_shown(tab) == 100
+  tab
+}
+
+fn remove_and_play_again(tab: BrowserTab) {
+  for label in ["Remove Vera", "Gallery", "Play Vera"] { tab.press_in(label, "enter") }
+  expect heading(tab) == "guest Vera" and shelved(tab).size == 6
+}
+
+// The notices are counted from the newest.
+fn bring_back(tab: BrowserTab, notice: Int = 1) {
+  tab.press_in(css(".toast:nth-child({notice}) button", text: "Bring back"), "enter")
+}
+
+test "the old table shows at once, in every tab that's playing the guest" {
+  set_time_limit(120s)
+  tab = finish_vera()
+  remove_and_play_again(tab)
+  other = open_studio()
+  bring_back(tab)
+  for it in [tab, other] { expect shelved(it) == [] and likeness_shown(it) == 100 }
+  tab.click(role(:button, "vase, on the table"))
+  expect tab.texts(css(".objects [aria-pressed=true]")) == ["vase"] and likeness_shown(tab) == 100
+  expect other.is_disabled("Undo")
+}
+
+test "one Undo gives the table that Bring back replaced" {
+  set_time_limit(120s)
+  tab = finish_vera()
+  remove_and_play_again(tab)
+  tab.click(role(:button, "vase"))
+  bring_back(tab)
+  expect likeness_shown(tab) == 100
+  tab.click("Undo")
+  expect tab.texts(css(".on-table")) == ["vase"] and tab.is_visible("Your best is 100%.")
+  tab.click("Redo")
+  expect likeness_shown(tab) == 100
+  tab.reload()
+  expect likeness_shown(tab) == 100
+}
+
+test "a guest that was removed twice gets its finished table, whichever is brought back first" {
+  set_time_limit(120s)
+  tab = finish_vera()
+  remove_and_play_again(tab)
+  tab.press_in("Remove Vera", "enter")
+  bring_back(tab, notice: each(1, 2))
+  bring_back(tab)
+  expect guest_names(tab) == ["Vera"] and heading(tab) == "Ada"
+  tab.press_in("Guest Vera, best 100%", "enter")
+  expect likeness_shown(tab) == 100
+}
