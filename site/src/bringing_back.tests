@@ -1,4 +1,5 @@
 // Brings back a guest that has been played again since it was removed.
+import random
 import test_tabs { BrowserTab, css, role }
 import ./player { guest_names, heading, likeness_shown, open_studio, play_layout, shelved }
 import ./puzzle { solved_layout }
@@ -66,4 +67,37 @@ test "a guest that was removed twice gets its finished table, whichever is broug
   expect guest_names(tab) == ["Vera"] and heading(tab) == "Ada"
   tab.press_in("Guest Vera, best 100%", "enter")
   expect likeness_shown(tab) == 100
+}
+
+test "whatever tables a guest has had, every tab shows the one that Bring back should leave" {
+  set_time_limit(120s)
+  var rng = random.new(each(0..4))
+  tab = open_studio()
+  play_layout(tab, "Vera", solved_layout(:ada))
+
+  // Each table is bare or has one object, which tells it from the others.
+  var tables = List<List<Text>>()
+  for i, object in ["vase", "shoe", "pipe"] {
+    if i > 0 { remove_and_play_again(tab) }
+    tables.push(if rng.below(2) == 0 { [] } else { [object] })
+    for name in tables[i] { tab.press_in(role(:button, name), "enter") }
+  }
+
+  other = open_studio()
+  var showing = tables.remove(2)
+  while not tables.is_empty() {
+    notice = rng.between(1, tables.size)
+    (replaced, brought) = (copy showing, tables.remove(tables.size - notice))
+    if not brought.is_empty() { showing = brought }
+    bring_back(tab, notice: notice)
+    for it in [tab, other] { expect it.texts(css(".on-table")) == showing }
+    if showing != replaced {
+      tab.press_in("Undo", "enter")
+      for it in [tab, other] { expect it.texts(css(".on-table")) == replaced }
+      tab.press_in("Redo", "enter")
+    }
+  }
+
+  tab.reload()
+  expect tab.texts(css(".on-table")) == showing
 }

@@ -70,6 +70,10 @@ pub fn GuestBook.remove(edit self, face: Layout) -> Card? {
   @cards.swap_remove(face)
 }
 
+spec fn has_objects_out(card: Card?) -> Bool {
+  card is some(it) and any entry in it.layout.entries { entry.pose is not none }
+}
+
 // If the guest has come again since it was removed, all that's kept of that is a better score.
 pub fn GuestBook.bring_back(edit self, face: Layout, card: Card) {
   claim leaves_other_guests(self, old self, face)
@@ -77,6 +81,11 @@ pub fn GuestBook.bring_back(edit self, face: Layout, card: Card) {
     @cards.get(face) == Card { ..card, best: since }
   } else {
     @cards.get(face) == card
+  }
+
+  // It never sweeps a table bare, neither the one that's there nor the one that comes back.
+  claim if has_objects_out((old @cards).get(face)) or has_objects_out(card) {
+    has_objects_out(@cards.get(face))
   }
 
   best_since = @cards.get(face)?.best
