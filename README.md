@@ -48,7 +48,7 @@ A guest is a saved face that's been set as a puzzle, by *Play* or by a link. It 
 Some smaller things that you might notice:
 
 - A reload, or coming back from free mode, returns to the guest that was played last, as it does to a sitter. But a tab that opened a link returns to that link's guest, until you choose somebody else there. *Bring back* doesn't change who is being played.
-- If a removed guest is played again before you press *Bring back*, there's still only one. It gets its old name, place and table back, and the better of the two best scores.
+- If a removed guest is played again before you press *Bring back*, there's still only one. It gets its old name and place back, and the better of the two best scores. It gets its old table too, unless that's bare. That shows at once in every tab that's playing the guest, and if the tab where you pressed is one, one Undo there gives the table that it replaced.
 - Anything after the "#" is taken for a link, and one that's refused leaves the address too. A link's checksum shows damage, and not who made it, so a forged link opens if its puzzle is whole.
 - A name's characters are counted as Unicode code points. A guest's link has the guest's name, and a face's link has the face's.
 - A saved face is played as its picture shows it, so an object that no longer fits on its table is left out. A guest that no longer closes stays listed, to be removed, and says why it can't be played.
@@ -108,7 +108,7 @@ The proofs are about the rules' own functions, which work on cells and on the re
 - Every guest scores exactly 100% with each object in its hinted place and the spares on the shelf (guest.stet).
 - Adding a guest, saving its table, removing it or bringing it back changes no other guest. Saving its table never lowers its best score, or revives it once it's been removed (guest_book.stet).
 - A new guest has a bare table and no score. Adding one that's still listed keeps its name, its place in the list, its table and its best score. The list has each guest once, in the order of those places (guest_book.stet).
-- *Bring back* restores a guest's record as it was when it was removed, apart from a better score since (guest_book.stet). That the page then shows that table isn't proved, and it doesn't if you're already playing the guest again in that tab. Your next move then erases the old table (REVIEWS.md, bug 1).
+- *Bring back* restores a guest's record as it was when it was removed, apart from a better score since, and a newer table if the old one is bare. It never puts a bare table in place of one that has objects on it (guest_book.stet). That every tab then shows that table, and the step to undo, are only tested.
 - A link that the page has written reads back as the same puzzle and name, and after the "#" it has only letters, digits, hyphens and underscores. It's refused if it's cut short, or has any one byte changed (link.stet, seal.stet). The limit of 1,000 characters is checked on every call, and that the largest puzzle is within it is only tested.
 
 ### What's only tested
@@ -118,7 +118,7 @@ The proofs are about the rules' own functions, which work on cells and on the re
 - That a route has few bends and takes a roomy way out, and the names of the objects on either side of a leak.
 - That every sitter can be finished for three stars, and that *Push together* shuts a roughly built ring, or a small crack with spare objects lying about. The proofs would allow it to refuse every time.
 - That a sitter or a guest is always played with its own objects and eye, which the page tests check as they go, by a tested claim (session.stet).
-- That the table is always the one that's saved, except during a drag, which is a tested claim there too, and that a tab follows what another has saved. *Bring back* can break that claim, as above. If two save the same guest, the sitters or free mode at the same moment, one move can be lost.
+- That the table is always the one that's saved, except during a drag, which is a tested claim there too, and that a tab follows what another has saved. If two save the same guest, the sitters or free mode at the same moment, one move can be lost.
 - That tabs which open, play, remove or bring back different guests at the same moment keep each other's work, and that guests saved by an earlier version are kept. The tests imitate a browser's delay between tabs.
 - That the handlers pass the rules the right object, target and score, and follow rule 6 for each way of moving. playthrough.tests plays at random, and compares what's shown and saved with a plain reading of rules 1 to 4.
 - That *Put it there* is on just while the outline shows, is given the outlined object and its place, selects it, is saved at once and is one step to undo.

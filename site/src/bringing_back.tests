@@ -1,7 +1,8 @@
 // Brings back a guest that has been played again since it was removed.
 import random
 import test_tabs { BrowserTab, css, role }
-import ./player { guest_names, heading, likeness_shown, open_studio, play_layout, shelved }
+import ./guest_store { book_stored_in }
+import ./player { guest_names, heading, likeness_shown, open_studio, play_layout, point, shelved }
 import ./puzzle { solved_layout }
 
 with test_tabs
@@ -100,4 +101,27 @@ test "whatever tables a guest has had, every tab shows the one that Bring back s
 
   tab.reload()
   expect tab.texts(css(".on-table")) == showing
+}
+
+test "a drag is taken back first, and nudges just before are part of the table that Undo gives" {
+  set_time_limit(120s)
+  tab = finish_vera()
+  remove_and_play_again(tab)
+  tab.click(role(:button, "vase"))
+  if each(false, true) {
+    tab.hover(role(:button, "teapot"))
+    tab.pointer_down()
+    point(tab, 140.0, 140.0)
+    bring_back(tab)
+    tab.pointer_up()
+    expect likeness_shown(tab) == 100
+    tab.click("Undo")
+    expect tab.texts(css(".on-table")) == ["vase"]
+  } else {
+    tab.press("up")
+    nudged = book_stored_in(tab).layout_for(solved_layout(:ada))
+    bring_back(tab)
+    tab.click("Undo")
+    expect book_stored_in(tab).layout_for(solved_layout(:ada)) == nudged
+  }
 }

@@ -74,23 +74,24 @@ spec fn has_objects_out(card: Card?) -> Bool {
   card is some(it) and any entry in it.layout.entries { entry.pose is not none }
 }
 
-// If the guest has come again since it was removed, all that's kept of that is a better score.
+// If the guest has come again since it was removed, all that's kept of that is a better score, and
+// its table if the old one is bare.
 pub fn GuestBook.bring_back(edit self, face: Layout, card: Card) {
+  spec since = (old @cards).get(face)
   claim leaves_other_guests(self, old self, face)
-  claim if (old @cards).get(face)?.best is some(since) and since > (card.best else -1) {
-    @cards.get(face) == Card { ..card, best: since }
-  } else {
-    @cards.get(face) == card
+  claim @cards.get(face) == Card {
+    ..card,
+    layout: if since is some(it) and not has_objects_out(card) { it.layout } else { card.layout },
+    best: if (since?.best else -1) > (card.best else -1) { since?.best } else { card.best },
   }
 
   // It never sweeps a table bare, neither the one that's there nor the one that comes back.
-  claim if has_objects_out((old @cards).get(face)) or has_objects_out(card) {
-    has_objects_out(@cards.get(face))
-  }
+  claim if has_objects_out(since) or has_objects_out(card) { has_objects_out(@cards.get(face)) }
 
-  best_since = @cards.get(face)?.best
+  newer = copy @cards.get(face) else card
+  is_bare = card.layout.entries.all(entry => entry.pose is none)
   @cards[face] = card
-  @record(face, card.layout, best_since)
+  @record(face, if is_bare { newer.layout } else { card.layout }, newer.best)
 }
 
 pub fn GuestBook.oldest_first(self) -> List<Layout> {

@@ -194,6 +194,10 @@ pub fn step_forward() {
 // Replaces the whole layout, as a step that can be undone.
 pub fn change_to(layout: Layout) {
   commit()
+  swap_in(layout)
+}
+
+fn swap_in(layout: Layout) {
   lay_out(layout)
   @selected = none
   @hinted = none
@@ -245,8 +249,15 @@ pub fn dismiss(face: Layout) -> Card? {
   change_guest(face, it => it.remove(face))
 }
 
+// If the guest is being played again here, the change of table is a step that can be undone.
 pub fn readmit(face: Layout, removed: Card) {
-  change_guest(face, it => it.bring_back(face, removed))
+  if @guest_face != face { return change_guest(face, it => it.bring_back(face, removed)) }
+  hand.let_go()
+  commit()
+  @saved_guests.change(face, it => it.bring_back(face, removed))
+  if @saved_layout == @kept { return }
+  @kept = @saved_layout
+  swap_in(@kept)
 }
 
 pub fn play_freely() {
