@@ -1,0 +1,78 @@
+// What Hint and Put it there say, and where. These need a real browser.
+import test_tabs { BoundingBox, BrowserTab, css, open_blank_tab, wait }
+import ./link { forged }
+import ./player { click_table, drag_from_shelf, likeness_shown }
+import ./puzzle { solved_layout }
+import ./tabletop { Layout }
+
+with test_tabs
+
+data Screen { width: Int, height: Int, is_touched: Bool = true }
+
+const sideways = Screen { width: 932, height: 430 }
+const upright = Screen { width: 360, height: 740 }
+
+// Scrolls only as far as it takes to see the buttons, which leaves the least room below them.
+fn open_on(screen: Screen, face: Layout) -> BrowserTab {
+  tab = open_blank_tab()
+  if screen.is_touched { tab.add_touch_screen() }
+  tab.set_frame_rate(4)
+  tab.resize(screen.width, screen.height)
+  tab.visit("/#{forged("Vera", face)}")
+  wait(500ms)
+  scroll_to_buttons(tab, screen)
+  tab
+}
+
+fn scroll_to_buttons(tab: BrowserTab, screen: Screen) {
+  buttons = tab.bounding_box(css(".hints"))
+  hidden = buttons.y + buttons.height - F64(screen.height)
+  if hidden > 0.0 { tab.scroll_by(css("h1"), 0.0, hidden.ceil()) }
+  wait(500ms)
+}
+
+fn is_in_sight(box: BoundingBox, screen: Screen) -> Bool {
+  0.0 <= box.y <= F64(screen.height) - box.height and 0.0 <= box.x <= F64(screen.width) - box.width
+}
+
+// Wherever the page has put these words, they're announced, in sight and in nobody's way.
+fn expect_said(tab: BrowserTab, screen: Screen, words: Str) {
+  said = tab.bounding_box(css(":is([aria-live], [role=status]) *:not(:has(*))", text: words))
+  expect is_in_sight(said, screen)
+  for box in tab.bounding_boxes(css("#stage, .hints button")) { expect not said.overlaps(box) }
+}
+
+fn mentions(tab: BrowserTab, word: Str) -> Int { tab.screen().split_text(word).list().size - 1 }
+
+test "six rounds on a phone need no more scrolling, and Hint speaks only of the outline that shows" {
+  set_time_limit(120s)
+  (screen, ada) = (each(sideways, upright), solved_layout(:ada))
+  tab = open_on(screen, ada)
+  places = tab.bounding_boxes(css("#stage, .hints"))
+  expect places.all(box => is_in_sight(box, screen))
+  for entry in ada.entries {
+    tab.tap("Hint")
+    wait(1s)
+    expect_said(tab, screen, "The gold outline is a place for the {entry.design.kind.name}.")
+    expect mentions(tab, "outline") == 1 and tab.bounding_boxes(css("#stage, .hints")) == places
+    if entry.design.kind == :shoe { tab.screenshot("fifth-hint-{screen.width}") }
+    tab.tap("Put it there")
+    wait(1s)
+    expect mentions(tab, "outline") == 0 and tab.bounding_boxes(css("#stage, .hints")) == places
+  }
+
+  expect likeness_shown(tab) == 100
+}
+
+test "the words about making room cover neither the table nor the buttons" {
+  set_time_limit(120s)
+  screen = each(sideways, upright)
+  tab = open_on(screen, solved_layout(:ada))
+  drag_from_shelf(tab, "goblet", 96.0, 184.0)
+  click_table(tab, 250.0, 60.0)
+  for label in ["Hint", "Put it there"] { tab.tap(label) }
+  expect tab.texts(css(".on-table")).size == 1 and tab.is_visible("vase, on the table")
+  expect_said(tab, screen, "To make room, the goblet went back on the shelf.")
+  expect tab.bounding_boxes(css("#stage, .hints")).all(box => is_in_sight(box, screen))
+  tab.screenshot("made-room-{screen.width}")
+}
