@@ -1,5 +1,6 @@
 // What Hint and Put it there say, and where. These need a real browser.
-import test_tabs { BoundingBox, BrowserTab, css, open_blank_tab, wait }
+import random
+import test_tabs { BoundingBox, BrowserTab, css, open_blank_tab, role, wait }
 import ./link { forged }
 import ./player { click_table, drag_from_shelf, likeness_shown }
 import ./puzzle { solved_layout }
@@ -75,4 +76,41 @@ test "the words about making room cover neither the table nor the buttons" {
   expect_said(tab, screen, "To make room, the goblet went back on the shelf.")
   expect tab.bounding_boxes(css("#stage, .hints")).all(box => is_in_sight(box, screen))
   tab.screenshot("made-room-{screen.width}")
+}
+
+const screens: List<Screen> = [
+  Screen { width: 320, height: 568 },
+  Screen { width: 320, height: 740, is_touched: false },
+  Screen { width: 667, height: 375 },
+  Screen { width: 895, height: 700, is_touched: false },
+  Screen { width: 896, height: 414, is_touched: false },
+  Screen { width: 1024, height: 768 },
+  Screen { width: 1280, height: 800, is_touched: false },
+]
+
+const keys = ["h", "h", "shift+h", "shift+h", "ctrl+z", "ctrl+shift+z", "left", "delete", "r"]
+
+test "in any window and after any step, the words name just what's outlined, and cover nothing" {
+  set_time_limit(120s)
+  screen = each(screens)
+  tab = open_on(screen, solved_layout(:senator))
+  var rng = random.new(screen.width + screen.height)
+  for key in ["h"] + List.filled_by(16, _ => keys[rng.below(keys.size)]) + ["delete", "h"] {
+    tab.press(key)
+    is_outlined = tab.count(css(".hints button:last-child:enabled")) == 1
+    expect mentions(tab, "outline") == if is_outlined { 1 } else { 0 }
+    if is_outlined {
+      name = tab.attribute(css(".hinted"), "aria-label") else panic("it has no label")
+      expect_said(tab, screen, "The gold outline is a place for the {name.cut(',').0}.")
+    }
+  }
+
+  if not screen.is_touched {
+    tab.hover("Put it there")
+    wait(1s)
+    tip = tab.bounding_box(role(:tooltip))
+    for box in tab.bounding_boxes(css("#stage, .hints button, [role=status]")) {
+      expect not tip.overlaps(box)
+    }
+  }
 }
