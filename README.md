@@ -57,11 +57,12 @@ Some smaller things that you might notice:
 
 17. *Put it there*, or Shift+H, is on just while *Hint*'s gold outline is showing, so not while the colors are reversed. Sitters and guests have it, and free mode doesn't.
 18. A press puts the outlined object exactly in its hinted place, at that angle, from the shelf or from wherever it lies, even if another has been selected since. The outline goes, that object is selected, and the next hint waits for *Hint*.
-19. Objects never overlap, so any that covers a cell of that place goes back on the shelf, and a notice names it. Nothing else moves, and an object that's in its own hinted place is never in the way.
+19. Objects never overlap, so any that covers a cell of that place goes back on the shelf, and the card names it until the next move or hint. Nothing else moves, and an object that's in its own hinted place is never in the way.
 20. It's the player's own move, so it may open the gap or lower the likeness. It's saved at once, its likeness counts toward the best, and one Undo brings back the whole table as it was.
 21. Pressing *Hint* and *Put it there* by turns ends with *Hint* off, after at most one round for each object. A spare that's in no object's way stays where it is, even inside the gap.
+22. What *Hint* and *Put it there* say is on the card, above the buttons, where it covers nothing and a screen reader announces it. *Hint*'s words name only the object that's outlined now, and go when the outline does.
 
-On a narrow screen, a guest's name is above the table too, and notices come at the top, where they don't cover these buttons.
+On a narrow screen, a guest's name is above the table too, and notices come at the top, where they don't cover the card's buttons.
 
 ### What's proved
 
@@ -122,7 +123,7 @@ The proofs are about the rules' own functions, which work on cells and on the re
 - That tabs which open, play, remove or bring back different guests at the same moment keep each other's work, and that guests saved by an earlier version are kept. The tests imitate a browser's delay between tabs.
 - That the handlers pass the rules the right object, target and score, and follow rule 6 for each way of moving. playthrough.tests plays at random, and compares what's shown and saved with a plain reading of rules 1 to 4.
 - That *Put it there* is on just while the outline shows, is given the outlined object and its place, selects it, is saved at once and is one step to undo.
-- That a guest's name and its table are in sight on an upright phone, and that notices stay clear of the hints' buttons there. On a large phone held sideways they don't (REVIEWS.md, bug 2). That no frame is drawn round the studio is checked only by eye, in the pictures that looks.tests takes.
+- That a guest's name and its table are in sight on an upright phone, and that rule 22 holds in nine windows from 320 to 1280 wide, by mouse or touch. That no frame is drawn round the studio is checked only by eye, in the pictures that looks.tests takes.
 - That *Open* checks free mode's present table against the gallery's present faces, that the shelf makes no difference, and that a table with only some of a face's objects is unsaved. The question's words, and what each answer does, are only tested too.
 - That a saved face's objects are picked out and put in the shelf's order, which is what makes two faces one guest, and which names are allowed.
 - That a guest's objects can be dragged to their hinted places, that a new guest comes last, and that each tab leaves a guest that's removed.

@@ -120,7 +120,7 @@ dialog.confirm {
 
 /* On a narrow screen the table takes the whole width, and the rest goes below it. */
 @media (width < 56rem) {
-  /* At the bottom, a hint's notice would cover Put it there. */
+  /* At the bottom, a notice would cover the card's buttons. */
   .toasts {
     --toasts-inset: 0.5rem 1rem auto auto;
   }
@@ -150,11 +150,15 @@ dialog.confirm {
   }
 
   .app > header hgroup p {
-    font-size: 0.8rem;
+    font-size: 0.75rem;
   }
 
   .studio {
     grid-template: "middle" "shelf" "beside" / minmax(0, 1fr);
+    gap: 0.375rem;
+  }
+
+  .middle {
     gap: 0.375rem;
   }
 }

@@ -8,7 +8,6 @@ import ./piece { Piece }
 import ./puzzle { restocked }
 import ./session
 import ./subject { Subject }
-import ./words { describe_shelving }
 
 pub type Order =
   | nudge(across: Int, down: Int)
@@ -62,8 +61,7 @@ pub fn can_run(order: Order) -> Bool {
     :push_together => session.verdict is :leaking(_)
     :reverse_colors => session.verdict is :enclosed(_, _)
     :hint => session.next_to_hint is not none
-    // The outline isn't drawn while the colors are reversed.
-    :put_there => session.hint is not none and session.portrait is none
+    :put_there => session.is_outline_showing
   }
 }
 
@@ -85,7 +83,7 @@ pub fn run(order: Order) {
     :start_over => start_over()
     :restock => session.change_to(restocked(session.tabletop.layout(), Random.below(1_000_000_000)))
     :push_together => push_together()
-    :hint => show_hint()
+    :hint => session.hint_at(session.next_to_hint else return)
     :put_there => put_there()
     :reverse_colors => session.reverse_colors()
   }
@@ -155,19 +153,11 @@ fn push_together() {
   session.commit()
 }
 
-fn show_hint() {
-  id = session.next_to_hint else return
-  session.hint_at(id)
-  toasts.show("The gold outline is a place for the {session.tabletop.name_of(id)}.")
-}
-
 fn put_there() {
   outlined = copy session.hint else return
   session.commit()
-  shelved = session.rearrange((edit it) => it.put_there(outlined))
-  session.select(outlined.id)
+  session.put_there(outlined)
   session.commit()
-  if describe_shelving(shelved, session.tabletop) is some(notice) { toasts.show(notice) }
 }
 
 // The wheel scrolls the page as usual, unless it's over an object that's selected.

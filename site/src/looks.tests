@@ -3,7 +3,7 @@ import test_tabs { BrowserTab, css, open_blank_tab, role, wait }
 import ./guest { face_in }
 import ./helpers { crowded }
 import ./link { forged }
-import ./player { copied_link, likeness_shown, open_studio, play_layout }
+import ./player { copied_link, open_studio, play_layout }
 import ./puzzle { solved_layout }
 
 with test_tabs
@@ -68,19 +68,4 @@ test "so does one with the longest name and the fullest shelf" {
   friend = open_on_phone("/#{forged(name, face_in(crowded(:ada, 3)))}", 320)
   friend.screenshot("longest")
   expect_to_fit(friend, name)
-}
-
-test "on a phone, the hints' notices cover neither button" {
-  set_time_limit(120s)
-  tab = open_on_phone("/#{forged("Vera", solved_layout(:ada))}", 360)
-  for _ in 0..6 {
-    tab.tap("Hint")
-    buttons = tab.bounding_box(css(".hints"))
-    notices = tab.bounding_boxes(css(".toast"))
-    expect not notices.is_empty() and not notices.any(it => it.overlaps(buttons))
-    tab.tap("Put it there")
-  }
-
-  tab.screenshot("notices")
-  expect likeness_shown(tab) == 100
 }

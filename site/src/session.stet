@@ -92,9 +92,21 @@ fn ghost_of(hinted: ObjectId?) -> Piece? {
   if @tabletop.pose_of(id) == home { none } else { Piece.at(id, @tabletop.objects[id], home) }
 }
 
+// The outline isn't drawn while the colors are reversed.
+pub live is_outline_showing = @hint is not none and @portrait is none
+
+// What Put it there sent back to the shelf, until the next move or hint.
+pub var shelved = List<ObjectId>()
+
 pub fn hint_at(id: ObjectId) {
   @hinted = id
+  @shelved = []
   select(id)
+}
+
+pub fn put_there(outlined: Piece) {
+  @shelved = rearrange((edit it) => it.put_there(outlined))
+  select(outlined.id)
 }
 
 fn selected_in(board: Board, id: ObjectId?) -> Piece? { copy board.pieces.get(try id) }
@@ -119,6 +131,7 @@ pub fn rearrange<R: Owned>(change: fn(edit Tabletop) -> R) -> R {
   outcome = change(edit changed)
   @tabletop = changed
   @is_reversed = false
+  @shelved = []
   outcome
 }
 
@@ -175,6 +188,7 @@ pub fn revert() { lay_out(@committed) }
 fn lay_out(layout: Layout) {
   @tabletop = Tabletop.from_layout(layout)
   @is_reversed = false
+  @shelved = []
 }
 
 pub fn step_back() {

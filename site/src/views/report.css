@@ -59,6 +59,7 @@ hgroup p {
   display: flex;
   align-items: center;
   min-height: 2lh;
+  margin: 0;
   padding-left: 0.75rem;
   border-left: 3px solid;
   color: var(--leak);
@@ -66,6 +67,19 @@ hgroup p {
 
 .verdict.closed {
   color: var(--closed);
+}
+
+/* These keep room for two lines as well, so that the buttons stay still from round to round. */
+.remarks {
+  min-height: 2lh;
+  margin-top: 0.25rem;
+  color: var(--gold);
+  font-size: 0.8125rem;
+  line-height: 1.25;
+}
+
+.remarks p {
+  margin: 0;
 }
 
 .actions {
@@ -94,11 +108,18 @@ hgroup p {
   color: var(--faint);
 }
 
-/* Here the verdict and its buttons come first, to be on the screen along with the table. */
+/* On a phone, either way up, the hints' buttons have to fit on the screen along with the table. */
+@media (width < 56rem), (height < 32rem) {
+  .report {
+    gap: 0.375rem;
+    padding-block: 0.5rem;
+  }
+}
+
+/* Here the verdict and its buttons come first. */
 @media (width < 56rem) {
   .report {
-    gap: 0.5rem;
-    padding: 0.75rem;
+    padding-inline: 0.75rem;
   }
 
   .report hgroup,
@@ -126,15 +147,42 @@ hgroup p {
   .likeness ol {
     gap: 0.5rem;
     margin: 0;
+    font-size: 0.875rem;
   }
 
-  .verdict {
+  /* The verdict and the remarks share their room. */
+  .standing {
+    font-size: 0.8125rem;
+    line-height: 1.25;
+  }
+
+  .standing:has(.remarks) {
+    min-height: calc(3lh + 0.125rem);
+  }
+
+  .verdict,
+  .remarks {
     min-height: 1lh;
-    margin: 0;
+  }
+
+  .remarks {
+    margin-top: 0.125rem;
   }
 
   /* It shares a row with Push together if that fits, which keeps the hints on the screen. */
   .actions:has(.hints) > button.whole {
     flex-basis: auto;
+  }
+
+  .actions:has(.hints) > button {
+    padding-inline: 0.5rem;
+    font-size: 0.875rem;
+  }
+}
+
+/* Here a remark takes two lines. */
+@media (width < 22.5rem) {
+  .standing:has(.remarks) {
+    min-height: calc(4lh + 0.125rem);
   }
 }

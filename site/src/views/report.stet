@@ -4,7 +4,7 @@ import ../commands { can_run, choose, run }
 import ../guests
 import ../likeness { Percent, star_marks, stars_for }
 import ../session
-import ../words { describe }
+import ../words { describe, describe_shelving }
 import ./save_face { SaveFace }
 
 pub view Report() {
@@ -19,11 +19,24 @@ pub view Report() {
       <hgroup><h2>"Whoever turns up"</h2><p>"No target, and no score"</p></hgroup>
       <p class="advice">"Enclose any gap, and drag the eye into it to see who it is."</p>
     }
-    <p class="verdict" class.closed={session.verdict is :enclosed(_, _)} role="status">
-      {describe(session.verdict, session.tabletop)}
-    </p>
+    <div class="standing">
+      <p class="verdict" class.closed={session.verdict is :enclosed(_, _)} role="status">
+        {describe(session.verdict, session.tabletop)}
+      </p>
+      if session.subject is not none { <Remarks/> }
+    </div>
     <Actions/>
   </section>
+}
+
+// These are on the card, since a notice would lie over the table or the buttons.
+view Remarks() {
+  <div class="remarks" role="status">
+    if session.is_outline_showing and session.hint is some(ghost) {
+      <p>"The gold outline is a place for the {ghost.design.kind.name}."</p>
+    }
+    if describe_shelving(session.shelved, session.tabletop) is some(words) { <p>{words}</p> }
+  </div>
 }
 
 view Actions() {
