@@ -1,8 +1,11 @@
 import test_tabs { BrowserTab, css, role, wait }
+import ./helpers { crowded }
+import ./piece { Pose }
 import ./player {
-  click_table, color_on, drag, drag_from_shelf, finish_ada, is_covered, open_studio, point,
-  saved_table, shelved, verdict,
+  click_table, color_on, drag, drag_from_shelf, finish_ada, is_covered, likeness_shown,
+  open_free_mode, open_sitter, open_studio, point, saved_table, shelved, verdict,
 }
+import ./puzzle { solved_layout }
 
 with test_tabs
 
@@ -149,4 +152,33 @@ test "an arrow nudges the chosen object wherever the focus is, except on the tab
     x -= 1
     expect saved_table(tab, :ada).entries[0].pose?.x == x
   }
+}
+
+test "pushing together shuts a hairline beside the spares by moving just that object back" {
+  set_time_limit(120s)
+  tab = open_sitter(:undertaker, solved_layout(:undertaker))
+  for name in ["shoe", "telephone"] { tab.click(role(:button, name)) }
+  before = saved_table(tab, :undertaker)
+  expect likeness_shown(tab) == 95
+  expect before.entries.any(
+    it => it.design.kind == :bottle and it.pose == Pose { x: 93, y: 174, angle: 359 }
+  )
+  tab.click(role(:button, "bottle, on the table"))
+  tab.press("right")
+  tab.click("Push together")
+  expect saved_table(tab, :undertaker) == before and likeness_shown(tab) == 95
+}
+
+test "pushing together shuts a crack of one cell on a crowded table, as one step" {
+  set_time_limit(120s)
+  before = crowded(:ada, 2)
+  pipe = before.entries.find_where(it => it.design.kind == :pipe) else panic("there's no pipe")
+  expect before.entries[pipe].pose == Pose { x: 188, y: 69, angle: 50 }
+  tab = open_free_mode(before)
+  tab.click(role(:button, "pipe, on the table"))
+  tab.press("up")
+  tab.click("Push together")
+  expect saved_table(tab, none) == before and verdict(tab) == "The gap is closed."
+  tab.click("Undo")
+  expect saved_table(tab, none).entries[pipe].pose == Pose { x: 188, y: 68, angle: 50 }
 }
