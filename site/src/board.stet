@@ -64,6 +64,21 @@ pub fn Board.remove(edit self, removed: ObjectId) {
   _ = @pieces.swap_remove(removed)
 }
 
+// The table with one of its objects moved, or none if that doesn't fit.
+pub fn with_pose(board: Board, id: ObjectId, pose: Pose) -> Board? {
+  claim (result is not none)
+    == (board.pieces.get(id) is some(piece)
+      and Piece.at(id, piece.design, pose) is some(moved)
+      and every other_id, other in board.pieces { other_id == id or are_apart(other, moved) })
+  claim if result is some(after) {
+    after.pose_of(id) == pose and has_same_objects(after, board) and leaves_others(after, board, id)
+  }
+
+  moved = try Piece.at(id, try board.pieces.get(id)?.design, pose)
+  var after = copy board
+  if after.place(moved) { after } else { none }
+}
+
 // The other objects that cover a cell of this piece.
 pub fn Board.in_the_way_of(self, piece: Piece) -> List<ObjectId> {
   claim every id: ObjectId {

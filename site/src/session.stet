@@ -265,7 +265,10 @@ pub fn dismiss(face: Layout) -> Card? {
 
 // If the guest is being played again here, the change of table is a step that can be undone.
 pub fn readmit(face: Layout, removed: Card) {
-  if @guest_face != face { return change_guest(face, it => it.bring_back(face, removed)) }
+  if @guest_face != face {
+    return change_guest(face, it => it.bring_back(face, removed))
+  }
+
   hand.let_go()
   commit()
   @saved_guests.change(face, it => it.bring_back(face, removed))

@@ -1,9 +1,9 @@
 // What the page adds to a player's move: the object clicks into its place in the answer, or clings.
-import ./board { Board, are_apart, has_same_objects, leaves_others }
+import ./board { Board, has_same_objects, leaves_others, with_pose }
 import ./gap { explore }
 import ./grid { Cell, Region }
 import ./likeness { likeness }
-import ./piece { ObjectId, Piece, Pose }
+import ./piece { ObjectId, Pose }
 import ./snug { cling, stays_within }
 import ./verdict { judge }
 
@@ -50,21 +50,6 @@ pub fn click_home(edit board: Board, id: ObjectId, home: Pose, eye: Cell, target
   if not costs_nothing(clicked, board, eye, target) { return false }
   board = clicked
   true
-}
-
-// The table with one of its objects moved, or none if that doesn't fit.
-fn with_pose(board: Board, id: ObjectId, pose: Pose) -> Board? {
-  claim (result is not none)
-    == (board.pieces.get(id) is some(piece)
-      and Piece.at(id, piece.design, pose) is some(moved)
-      and every other_id, other in board.pieces { other_id == id or are_apart(other, moved) })
-  claim if result is some(after) {
-    after.pose_of(id) == pose and has_same_objects(after, board) and leaves_others(after, board, id)
-  }
-
-  moved = try Piece.at(id, try board.pieces.get(id)?.design, pose)
-  var after = copy board
-  if after.place(moved) { after } else { none }
 }
 
 // This doesn't call `judge`, which is slow to find a good route for a leak.

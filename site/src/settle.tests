@@ -1,6 +1,7 @@
 import random
 import ./helpers { Move, after_move, bottle, own_ring, pose_of, score_of }
 import ./moves { Spot, set_down }
+import ./piece { Piece }
 import ./puzzle { solved_layout }
 import ./sitters { Sitter }
 

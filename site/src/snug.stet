@@ -2,6 +2,7 @@
 import ./board { Board, has_same_objects, leaves_others }
 import ./gap { explore, is_sealed }
 import ./grid { Cell }
+import ./hairline { has_hairline, is_one_step_from }
 import ./moves { Spot, Stencil, is_within, spots_around }
 import ./nearness { Nearness }
 import ./piece { ObjectId, Piece, Pose, turn_between }
@@ -65,6 +66,11 @@ pub fn pushed_shut(board: Board, eye: Cell) -> Board? {
     :enclosed(_) => result == board
     :covered => result is none
     :leaking(_) => true
+  }
+
+  // If one object's move of one cell would shut the leak, one such move is all that's made.
+  claim if explore(board.walls(), eye) is :leaking(_) and has_hairline(board, eye) {
+    result is some(shut) and is_one_step_from(shut, board)
   }
 
   match explore(board.walls(), eye) {
