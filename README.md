@@ -27,7 +27,7 @@ The table is 300 by 300 cells, and an object covers every cell that any part of 
 4. The score is the area that the gap and the target share, out of the area that either covers, rounded down. Stars come at 75%, 85% and 93%.
 5. If the gap leaks, the page shows a route from the eye through the leak to the outside.
 6. Letting go of an object never opens a closed gap, never lowers the likeness that was showing, and moves no other object. The object clicks into its hinted place if that's near and free, or else clings to objects that it nearly touches. While the gap is closed, it does either only if the gap stays closed with at least the same likeness, and otherwise it stays where it was held. The same goes for a click into place after a key, a button or the wheel. Free mode has no likeness, so there, if the gap is closed as you let go, the object stays exactly where it was held, whether it was slid, turned or dragged from the shelf. In free mode it clings only if the gap leaks or the eye is covered. The player's own move can still open the gap or lower the likeness.
-7. *Push together* changes the table only if the gap was open and ends up closed. It keeps every object, carries no object's middle more than 16 cells, and turns none more than 16 degrees.
+7. *Push together* changes the table only if the gap was open and ends up closed. It keeps every object, carries no object's middle more than 16 cells, and turns none more than 16 degrees. If moving one object by one cell, straight up, down, left or right, would close the gap, it makes one such move and nothing else. It takes the one with the best likeness, or in free mode the largest gap, and ties go either way. Any other leak is pushed from all sides, which may move several objects, cost likeness or be refused.
 8. Opening a face never replaces unsaved work unless you choose *Replace*. Work is unsaved if free mode's table has an object on it, and no face now in the gallery has just those objects, in those places and at those angles, with the same eye. The shelf doesn't count, and nor does a face that the browser has so far failed to keep. It's always free mode's table as it stands that counts, even if you came from Sitters or built it in another tab. *Open* then asks first, naming the face, and otherwise asks nothing. *Keep my table* has the focus. That, Escape or any other way out leaves you in the gallery, and changes no table and no step to undo. After *Replace*, one Undo brings the old table back.
 
 Each move is saved as it's made, and a drag when it's let go. A likeness counts toward the best once it's saved. An object can be turned during a drag. Any other key that applies takes the drag back first, and an arrow, Escape or Undo moves nothing more.
@@ -88,6 +88,7 @@ The proofs are about the rules' own functions, which work on cells and on the re
 - With no target, as in free mode, letting go while the gap is closed leaves every object where it is (settle.stet, tabletop.stet).
 - Clicking and clinging move no other object, and never lose this one or change it into another. Once the page has found that its hinted place is near, an object does click if that place is free and rule 6 allows it. Otherwise it ends within 6 cells each way and 6 degrees of where it was held (settle.stet, snug.stet).
 - *Push together* keeps every object, and leaves the table alone if the gap is closed or the eye is covered. That the gap ends up closed and that nothing has gone over 16 cells or 16 degrees are checked on every call, by checks that are proved right (snug.stet).
+- If one object's move of one cell would shut a leak, *Push together* makes just one such move, and no other such move has a better likeness, or with no target a larger gap (hairline.stet, snug.stet).
 
 **Put it there**
 
@@ -117,7 +118,7 @@ The proofs are about the rules' own functions, which work on cells and on the re
 - That an outline is turned into the right cells, for objects and for targets, that a generated object is in one piece, and that a face's outline goes round the gap's cells.
 - That an object does slide, turn, land or cling where there's room, and which poses are near enough to click. The proofs would allow one that never moved.
 - That a route has few bends and takes a roomy way out, and the names of the objects on either side of a leak.
-- That every sitter can be finished for three stars, and that *Push together* shuts a roughly built ring, or a small crack with spare objects lying about. The proofs would allow it to refuse every time.
+- That every sitter can be finished for three stars, and that *Push together* shuts a roughly built ring, or a small crack with spare objects lying about. The proofs would allow it to refuse any leak that a move of one cell wouldn't shut.
 - That a sitter or a guest is always played with its own objects and eye, which the page tests check as they go, by a tested claim (session.stet).
 - That the table is always the one that's saved, except during a drag, which is a tested claim there too, and that a tab follows what another has saved. If two save the same guest, the sitters or free mode at the same moment, one move can be lost.
 - That tabs which open, play, remove or bring back different guests at the same moment keep each other's work, and that guests saved by an earlier version are kept. The tests imitate a browser's delay between tabs.

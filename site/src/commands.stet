@@ -146,7 +146,7 @@ fn start_over() {
 
 fn push_together() {
   session.commit()
-  if not session.rearrange((edit it) => it.push_together()) {
+  if not session.rearrange((edit it) => it.push_together(session.target)) {
     toasts.show("The leak is too wide to push shut. Bring the objects nearer, or add another.")
   }
 

@@ -75,7 +75,8 @@ pub fn roughly(sitter: Sitter, seed: Int) -> Board {
 
 // A closed ring of the player's own, which isn't quite the answer.
 pub fn own_ring(sitter: Sitter, seed: Int) -> Tabletop {
-  board = pushed_shut(roughly(sitter, seed), sitter.eye()) else panic("the ring didn't shut")
+  board = pushed_shut(roughly(sitter, seed), sitter.eye(), sitter.target())
+    else panic("the ring didn't shut")
   rearranged(Tabletop.from_layout(solved_layout(sitter)), board)
 }
 

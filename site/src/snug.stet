@@ -1,8 +1,8 @@
 // Closes the small cracks between objects, which would be tedious to close by hand.
 import ./board { Board, has_same_objects, leaves_others }
 import ./gap { explore, is_sealed }
-import ./grid { Cell }
-import ./hairline { has_hairline, is_one_step_from }
+import ./grid { Cell, Region }
+import ./hairline { has_hairline, is_best_step_from, shut_by_one_step }
 import ./moves { Spot, Stencil, is_within, spots_around }
 import ./nearness { Nearness }
 import ./piece { ObjectId, Piece, Pose, turn_between }
@@ -38,7 +38,7 @@ spec fn is_near(now: Pose, was: Pose) -> Bool {
   across * across + down * down <= 16 * 16 and turn_between(was.angle, now.angle).abs() <= 16
 }
 
-spec fn all_stay_near(after: Board, before: Board) -> Bool {
+pub spec fn all_stay_near(after: Board, before: Board) -> Bool {
   every id, piece in after.pieces {
     if before.pose_of(id) is some(was) { is_near(piece.pose, was) }
   }
@@ -54,7 +54,7 @@ pub fn cling(edit board: Board, id: ObjectId) {
 
 // Pushes the objects together until the gap around the eye is closed. It's none if that can't be
 // done without carrying some object far from where the player put it.
-pub fn pushed_shut(board: Board, eye: Cell) -> Board? {
+pub fn pushed_shut(board: Board, eye: Cell, target: Region?) -> Board? {
   claim if result is some(shut) {
     any gap: List<Cell> { is_sealed(gap, shut.walls()) and gap.has(eye) }
   }
@@ -68,15 +68,15 @@ pub fn pushed_shut(board: Board, eye: Cell) -> Board? {
     :leaking(_) => true
   }
 
-  // If one object's move of one cell would shut the leak, one such move is all that's made.
-  claim if explore(board.walls(), eye) is :leaking(_) and has_hairline(board, eye) {
-    result is some(shut) and is_one_step_from(shut, board)
+  // If one object's move of one cell would shut the leak, the best such move is all that's made.
+  claim if explore(board.walls(), eye) is :leaking(_) and has_hairline(board, eye, target) {
+    result is some(shut) and is_best_step_from(shut, board, eye, target)
   }
 
   match explore(board.walls(), eye) {
     :enclosed(_) => return copy board
     :covered => return none
-    :leaking(_) => {}
+    :leaking(route) => if shut_by_one_step(board, eye, target, route) is some(shut) { return shut }
   }
 
   // From far off, a spare object can draw the ring out of shape, so the second try ignores all but

@@ -25,7 +25,7 @@ test "an object that's well clear of the others stays where it's left" {
 
 // The score once the ring has shut, if it does.
 fn push_until_shut(sitter: Sitter, seed: Int) -> Int? {
-  score_of(try pushed_shut(roughly(sitter, seed), sitter.eye()), sitter)
+  score_of(try pushed_shut(roughly(sitter, seed), sitter.eye(), sitter.target()), sitter)
 }
 
 test "pushing shuts a rough ring, and leaves it a fair likeness" {
@@ -37,7 +37,7 @@ test "pushing doesn't crush a ring that has an object missing" {
   sitter = each(Sitter.ada, Sitter.senator)
   var board = Tabletop.from_layout(solved_layout(sitter)).board
   board.remove(0)
-  expect pushed_shut(board, sitter.eye()) is none
+  expect pushed_shut(board, sitter.eye(), sitter.target()) is none
 }
 
 // The answer, with one object drawn back a little.
@@ -60,7 +60,7 @@ test "a spare object beside the ring doesn't keep a hairline crack from shutting
     else panic("there are no scissors")
 
   board = cracked_beside_spares(:undertaker, scissors, 2.0)
-  expect pushed_shut(board, Sitter.undertaker.eye()) is not none
+  expect pushed_shut(board, Sitter.undertaker.eye(), none) is not none
 }
 
 test "pushing shuts any small crack in any sitter's ring, with the spares out on the table" {
@@ -69,7 +69,7 @@ test "pushing shuts any small crack in any sitter's ring, with the spares out on
   for id, entry in solved_layout(sitter).entries {
     if entry.pose is none { continue }
     for distance in [2.0, 4.0, 6.0] {
-      shut = pushed_shut(cracked_beside_spares(sitter, id, distance), sitter.eye())
+      shut = pushed_shut(cracked_beside_spares(sitter, id, distance), sitter.eye(), sitter.target())
       expect shut is some(board) and score_of(board, sitter) is not none
     }
   }
@@ -91,6 +91,6 @@ test "pushing shuts a small crack, whatever else is lying outside the head" {
       }
     }
 
-    expect pushed_shut(board, sitter.eye()) is not none
+    expect pushed_shut(board, sitter.eye(), sitter.target()) is not none
   }
 }

@@ -195,13 +195,13 @@ pub fn Tabletop.put_there(edit self, piece: Piece) -> List<ObjectId> {
 }
 
 // Returns false, and moves nothing, if the gap can't be pushed shut.
-pub fn Tabletop.push_together(edit self) -> Bool {
+pub fn Tabletop.push_together(edit self, target: Region?) -> Bool {
   claim @objects == old @objects and @eye == old @eye
-  claim match pushed_shut(old @board, old @eye) {
+  claim match pushed_shut(old @board, old @eye, target) {
     some(shut) => result and @board == shut
     none => not result and identical(self, old self)
   }
 
-  @board = pushed_shut(@board, @eye) else return false
+  @board = pushed_shut(@board, @eye, target) else return false
   true
 }
