@@ -53,7 +53,7 @@ Some smaller things that you might notice:
 - A name's characters are counted as Unicode code points. A guest's link has the guest's name, and a face's link has the face's.
 - A saved face is played as its picture shows it, so an object that no longer fits on its table is left out. A guest that no longer closes stays listed, to be removed, and says why it can't be played.
 
-### Put it there
+### Hints, and Put it there
 
 17. *Put it there*, or Shift+H, is on just while *Hint*'s gold outline is showing, so not while the colors are reversed. Sitters and guests have it, and free mode doesn't.
 18. A press puts the outlined object exactly in its hinted place, at that angle, from the shelf or from wherever it lies, even if another has been selected since. The outline goes, that object is selected, and the next hint waits for *Hint*.
@@ -61,6 +61,7 @@ Some smaller things that you might notice:
 20. It's the player's own move, so it may open the gap or lower the likeness. It's saved at once, its likeness counts toward the best, and one Undo brings back the whole table as it was.
 21. Pressing *Hint* and *Put it there* by turns ends with *Hint* off, after at most one round for each object. A spare that's in no object's way stays where it is, even inside the gap.
 22. What *Hint* and *Put it there* say is on the card, above the buttons, where it covers nothing and a screen reader announces it. *Hint*'s words name only the object that's outlined now, and go when the outline does.
+23. When every object that has a hinted place is in it, and a spare covers any cell of the gap that those objects alone enclose, the card says "Try it without the cup." It names every such spare, in the shelf's order, for sitters and guests alike. Nothing moves by itself.
 
 On a narrow screen, a guest's name is above the table too, and notices come at the top, where they don't cover the card's buttons.
 
