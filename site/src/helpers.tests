@@ -120,6 +120,15 @@ pub fn is_inside(point: Vector, outline: [Vector]) -> Bool {
   crossings % 2 == 1
 }
 
+pub fn with_pose(layout: Layout, kind: Kind, pose: Pose?) -> Layout {
+  var changed = copy layout
+  for edit entry in changed.entries {
+    if entry.design.kind == kind { entry.pose = pose }
+  }
+
+  changed
+}
+
 // A finished sitter, but with one object here, and unturned if it was on the shelf.
 pub fn finished_with(sitter: Sitter, kind: Kind, x: Coordinate, y: Coordinate) -> Layout {
   var layout = solved_layout(sitter)

@@ -1,7 +1,6 @@
 // Has the page put the hinted object in its place.
 import test_tabs { BrowserTab, css, role }
-import ./helpers { finished_with }
-import ./objects/design { Kind }
+import ./helpers { finished_with, with_pose }
 import ./piece { Pose }
 import ./player {
   color_on, heading, is_covered, likeness_shown, open_sitter, open_studio, play_layout, point,
@@ -18,15 +17,6 @@ fn play_round(tab: BrowserTab) {
 }
 
 fn selected(tab: BrowserTab) -> List<Text> { tab.texts(css(".objects [aria-pressed=true]")) }
-
-fn with_pose(layout: Layout, kind: Kind, pose: Pose?) -> Layout {
-  var changed = copy layout
-  for edit entry in changed.entries {
-    if entry.design.kind == kind { entry.pose = pose }
-  }
-
-  changed
-}
 
 fn ada_with_goblet() -> Layout {
   with_pose(opening_layout(:ada), :goblet, Pose { x: 217, y: 153, angle: 1 })

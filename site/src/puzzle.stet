@@ -1,7 +1,8 @@
 // The objects that come with each sitter, and those of free mode.
 import random
 import ./answers { answer_for }
-import ./grid { cell_at }
+import ./gap { explore }
+import ./grid { Region, cell_at }
 import ./objects/design { Design, Kind }
 import ./objects/recipe { random_recipe }
 import ./piece { ObjectId, Pose, turn_between }
@@ -97,6 +98,37 @@ pub fn next_hint(tabletop: Tabletop, solved: Layout, preferred: ObjectId?) -> Ob
   }
 
   astray.first_where(id => id == preferred) else try astray.first()
+}
+
+// The gap that the hinted objects alone enclose.
+pub fn gap_of(solved: Layout) -> Region {
+  :enclosed(gap) = explore(Tabletop.from_layout(solved).board.walls(), solved.eye)
+    else panic("the answer doesn't close")
+
+  Region.of(gap)
+}
+
+// The spares that cover any of `gap`, in the shelf's order, once every other object is in its place.
+pub fn spoilers(tabletop: Tabletop, solved: Layout, gap: Region) -> List<ObjectId> {
+  spec is_finished = every id: ObjectId { not is_astray(tabletop, solved, id) }
+  claim every id: ObjectId {
+    result.has(id) == (is_finished
+      and id < solved.entries.size
+      and solved.entries[id].pose is none
+      and tabletop.board.pieces.get(id) is some(spare)
+      and any cell in spare.cells { gap.has(cell) })
+  }
+
+  claim every i in 1..result.size { result[i - 1] < result[i] }
+
+  var found = List<ObjectId>()
+  if next_hint(tabletop, solved, none) is some(_) { return found }
+  for id, entry in solved.entries {
+    spare = tabletop.board.pieces.get(id) else continue
+    if entry.pose is none and spare.cells.any(cell => gap.has(cell)) { found.push(id) }
+  }
+
+  found
 }
 
 // Put it there never undoes an earlier round. So no object is hinted twice, and there's at most one

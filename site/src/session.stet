@@ -11,7 +11,7 @@ import ./moves { Spot }
 import ./piece { ObjectId, Piece, Pose }
 import ./portrait { Portrait }
 import ./progress { Progress }
-import ./puzzle { clicks_into, free_layout, next_hint }
+import ./puzzle { clicks_into, free_layout, gap_of, next_hint, spoilers }
 import ./subject { Subject, latest_subject }
 import ./tabletop { Layout, Tabletop }
 import ./verdict { judge }
@@ -81,6 +81,14 @@ pub live next_to_hint = if @solved is some(answer) {
   next_hint(@tabletop, answer, @selected)
 } else {
   none
+}
+
+live solved_gap = @solved.map(answer => gap_of(answer))
+
+pub live spoiling_spares = if @solved is some(answer) and @solved_gap is some(gap) {
+  spoilers(@tabletop, answer, gap)
+} else {
+  []
 }
 
 // The hinted object as it would be in its place, until it's there.

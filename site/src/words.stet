@@ -25,8 +25,16 @@ fn name_at(tabletop: Tabletop, cell: Cell) -> Text? {
 
 // This is none if no object had to make room.
 pub fn describe_shelving(shelved: [ObjectId], tabletop: Tabletop) -> Text? {
-  var names = shelved.map(id => "the {tabletop.name_of(id)}")
+  "To make room, {try list_of(shelved, tabletop)} went back on the shelf."
+}
+
+// This is none if no spare spoils the face.
+pub fn describe_spoilers(spares: [ObjectId], tabletop: Tabletop) -> Text? {
+  "Try it without {try list_of(spares, tabletop)}."
+}
+
+fn list_of(ids: [ObjectId], tabletop: Tabletop) -> Text? {
+  var names = ids.map(id => "the {tabletop.name_of(id)}")
   last = try names.pop()
-  all = if names.is_empty() { last } else { "{names.join(", ")} and {last}" }
-  "To make room, {all} went back on the shelf."
+  if names.is_empty() { last } else { "{names.join(", ")} and {last}" }
 }

@@ -4,7 +4,7 @@ import ../commands { can_run, choose, run }
 import ../guests
 import ../likeness { Percent, star_marks, stars_for }
 import ../session
-import ../words { describe, describe_shelving }
+import ../words { describe, describe_shelving, describe_spoilers }
 import ./save_face { SaveFace }
 
 pub view Report() {
@@ -36,6 +36,7 @@ view Remarks() {
       <p>"The gold outline is a place for the {ghost.design.kind.name}."</p>
     }
     if describe_shelving(session.shelved, session.tabletop) is some(words) { <p>{words}</p> }
+    if describe_spoilers(session.spoiling_spares, session.tabletop) is some(words) { <p>{words}</p> }
   </div>
 }
 
