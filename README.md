@@ -30,7 +30,7 @@ The table is 300 by 300 cells, and an object covers every cell that any part of 
 7. *Push together* changes the table only if the gap was open and ends up closed. It keeps every object, carries no object's middle more than 16 cells, and turns none more than 16 degrees. If moving one object by one cell, straight up, down, left or right, would close the gap, it makes one such move and nothing else. It takes the one with the best likeness, or in free mode the largest gap, and ties go either way. Any other leak is pushed from all sides, which may move several objects, cost likeness or be refused.
 8. Opening a face never replaces unsaved work unless you choose *Replace*. Work is unsaved if free mode's table has an object on it, and no face now in the gallery has just those objects, in those places and at those angles, with the same eye. The shelf doesn't count, and nor does a face that the browser has so far failed to keep. It's always free mode's table as it stands that counts, even if you came from Sitters or built it in another tab. *Open* then asks first, naming the face, and otherwise asks nothing. *Keep my table* has the focus. That, Escape or any other way out leaves you in the gallery, and changes no table and no step to undo. After *Replace*, one Undo brings the old table back.
 
-Each move is saved as it's made, and a drag when it's let go. A likeness counts toward the best once it's saved. An object can be turned during a drag. Any other key that applies takes the drag back first, and an arrow, Escape or Undo moves nothing more.
+Each move is saved as it's made, and a drag when it's let go. A likeness counts toward the best once it's saved. A browser that's killed can lose its latest saves. An object can be turned during a drag. Any other key that applies takes the drag back first, and an arrow, Escape or Undo moves nothing more.
 
 ### Guests
 
