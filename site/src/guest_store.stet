@@ -9,25 +9,26 @@ import ./tabletop { Layout }
 // The rest of a card's key is its guest's face.
 const prefix = "guest/"
 
-// The cards' texts, by key. Writing none removes a key.
-type Texts = Map<Text, Text?>
+// What's under one guest's key. Saving a leaf that has no text removes the key.
+data Leaf { face: Layout, card: Card?, text: Text? }
+type Leaves = Map<Text, Leaf>
 
 pub helper guest_store(on.outside_change) {
   // This has `latest` and `arrivals`. Any cards in it are from an earlier version, and are never
   // rewritten. Each counts until its guest has a key.
   live common = storage.slot("guests", GuestBook {}, on.outside_change: catch_up())
   live other_tabs = storage.watch(prefix, on.outside_change: catch_up())
-  var stored = stored_texts()
+  var stored = stored_leaves(Leaves())
 
   // These are tried again with the next change, unless another tab has saved that guest by then.
-  var unsaved = Texts()
+  var unsaved = Leaves()
 
   pub live book = book_of(@common.value, @stored, @unsaved)
 
   pub fn read_again() {
     @common.read_again()
-    fresh = stored_texts()
-    @unsaved.retain((key, _) => fresh.get(key) == @stored.get(key))
+    fresh = stored_leaves(@stored)
+    @unsaved.retain((key, _) => fresh.get(key)?.text == @stored.get(key)?.text)
     @stored = fresh
   }
 
@@ -45,11 +46,12 @@ pub helper guest_store(on.outside_change) {
     if card != @book.cards.get(face) {
       // An earlier version's card is hidden by a null.
       is_needed = card is not none or @common.value.cards.has(face)
-      @unsaved["{prefix}{json.encode(face)}"] = if is_needed { json.encode(card) } else { none }
+      text = if is_needed { some(json.encode(card)) } else { none }
+      @unsaved["{prefix}{json.encode(face)}"] = Leaf { face, card, text }
     }
 
-    @unsaved.retain((key, text) => not Storage.set(:local, key, text))
-    @stored = stored_texts()
+    @unsaved.retain((key, leaf) => not Storage.set(:local, key, leaf.text))
+    @stored = stored_leaves(@stored)
     arrivals = changed.arrivals
     if arrivals > @common.value.arrivals {
       @common.change(it => it.arrivals = max(it.arrivals, arrivals))
@@ -62,21 +64,31 @@ pub helper guest_store(on.outside_change) {
   pub fn set_latest(face: Layout?) { @common.change(it => it.latest = copy face) }
 }
 
-fn stored_texts() -> Texts {
-  keys = Storage.keys(:local).filter(key => key.starts_with(prefix))
-  Map.of(keys, key => (copy key, Storage.get(:local, key)))
+fn read_leaf(key: Str, text: Str) -> Leaf? {
+  face = try json.try_decode<Layout>(try key.strip_prefix(prefix))
+  Leaf { face, card: try json.try_decode<Card?>(text), text }
+}
+
+// Decoding every card would slow each move, so this decodes only those that have changed.
+fn stored_leaves(known: Leaves) -> Leaves {
+  var leaves = Leaves()
+  for key in Storage.keys(:local).filter(key => key.starts_with(prefix)) {
+    text = Storage.get(:local, key) else continue
+    leaves[key] = if known.get(key) is some(leaf) and leaf.text == text {
+      leaf
+    } else {
+      read_leaf(key, text) else continue
+    }
+  }
+
+  leaves
 }
 
 // Guests that came together can share a place. The keys are sorted, so every tab lists those alike.
-fn book_of(common: GuestBook, stored: Texts, unsaved: Texts) -> GuestBook {
-  var book = copy common, texts = copy stored
-  for key, text in unsaved { texts[key] = text }
-  for key in texts.keys().sorted() {
-    face = json.try_decode<Layout>(key[prefix.size..]) else continue
-    card = json.try_decode<Card?>(texts[key] else continue) else continue
-    book.set_card(face, card)
-  }
-
+fn book_of(common: GuestBook, stored: Leaves, unsaved: Leaves) -> GuestBook {
+  var book = copy common
+  for _, leaf in stored { book.set_card(leaf.face, leaf.card) }
+  for _, leaf in unsaved { book.set_card(leaf.face, leaf.card) }
   book
 }
 

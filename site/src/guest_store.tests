@@ -8,8 +8,12 @@ with test_tabs
 
 pub fn book_stored_in(tab: BrowserTab) -> GuestBook {
   common = json.decode<GuestBook>(tab.stored(:local, "guests") else panic("nothing is saved"))
-  keys = tab.stored_keys(:local).filter(key => key.starts_with(prefix))
-  book_of(common, Map.of(keys, key => (copy key, tab.stored(:local, key))), Texts())
+  var leaves = Leaves()
+  for key in tab.stored_keys(:local) {
+    leaves[key] = read_leaf(key, tab.stored(:local, key) else panic("it's gone")) else continue
+  }
+
+  book_of(common, leaves, Leaves())
 }
 
 pub fn key_for(face: Layout) -> Text { "guest/{json.encode(face)}" }

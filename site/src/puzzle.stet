@@ -108,21 +108,23 @@ pub fn gap_of(solved: Layout) -> Region {
   Region.of(gap)
 }
 
-// The spares that cover any of `gap`, in the shelf's order, once every other object is in its place.
+// The spares that cover any of `gap`, in the shelf's order, once every other object is in its
+// place.
 pub fn spoilers(tabletop: Tabletop, solved: Layout, gap: Region) -> List<ObjectId> {
   spec is_finished = every id: ObjectId { not is_astray(tabletop, solved, id) }
   claim every id: ObjectId {
-    result.has(id) == (is_finished
-      and id < solved.entries.size
-      and solved.entries[id].pose is none
-      and tabletop.board.pieces.get(id) is some(spare)
-      and any cell in spare.cells { gap.has(cell) })
+    result.has(id)
+      == (is_finished
+        and id < solved.entries.size
+        and solved.entries[id].pose is none
+        and tabletop.board.pieces.get(id) is some(spare)
+        and any cell in spare.cells { gap.has(cell) })
   }
 
   claim every i in 1..result.size { result[i - 1] < result[i] }
 
   var found = List<ObjectId>()
-  if next_hint(tabletop, solved, none) is some(_) { return found }
+  if next_hint(tabletop, solved, none) is not none { return found }
   for id, entry in solved.entries {
     spare = tabletop.board.pieces.get(id) else continue
     if entry.pose is none and spare.cells.any(cell => gap.has(cell)) { found.push(id) }

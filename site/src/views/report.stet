@@ -36,7 +36,9 @@ view Remarks() {
       <p>"The gold outline is a place for the {ghost.design.kind.name}."</p>
     }
     if describe_shelving(session.shelved, session.tabletop) is some(words) { <p>{words}</p> }
-    if describe_spoilers(session.spoiling_spares, session.tabletop) is some(words) { <p>{words}</p> }
+    if describe_spoilers(session.spoiling_spares, session.tabletop) is some(words) {
+      <p>{words}</p>
+    }
   </div>
 }
 
