@@ -2,21 +2,18 @@
 import random
 import test_tabs { BrowserTab, css, role }
 import ./guest_store { book_stored_in }
-import ./player { guest_names, heading, likeness_shown, open_studio, play_layout, point, shelved }
+import ./player {
+  guest_names, heading, likeness_shown, open_studio, play_layout, play_rounds, point, selected,
+  shelved,
+}
 import ./puzzle { solved_layout }
 
 with test_tabs
 
-fn play_rounds(tab: BrowserTab, count: Int) {
-  for _ in 0..count {
-    for key in ["h", "shift+h"] { tab.press(key) }
-  }
-}
-
 fn finish_vera() -> BrowserTab {
   tab = open_studio()
   play_layout(tab, "Vera", solved_layout(:ada))
-  play_rounds(tab, 6)
+  play_rounds(tab, 6, using: :keys)
   expect likeness_shown(tab) == 100
   tab
 }
@@ -39,7 +36,7 @@ test "the old table shows at once, in every tab that's playing the guest" {
   bring_back(tab)
   for it in [tab, other] { expect shelved(it) == [] and likeness_shown(it) == 100 }
   tab.click(role(:button, "vase, on the table"))
-  expect tab.texts(css(".objects [aria-pressed=true]")) == ["vase"] and likeness_shown(tab) == 100
+  expect selected(tab) == ["vase"] and likeness_shown(tab) == 100
   expect other.is_disabled("Undo")
 }
 

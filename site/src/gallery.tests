@@ -1,5 +1,5 @@
-import test_tabs { BrowserTab, TestColor, becomes_true, css, role, wait }
-import ./player { open_free_mode, save_as, verdict }
+import test_tabs { BrowserTab, TestColor, becomes_true, css, role }
+import ./player { gallery_names, open_free_mode, save_as, verdict }
 import ./puzzle { solved_layout }
 
 with test_tabs
@@ -10,8 +10,6 @@ fn with_a_face_showing() -> BrowserTab {
   tab
 }
 
-fn names(tab: BrowserTab) -> List<Text> { tab.texts(css(".wall h2")) }
-
 test "saved faces hang newest first, after a reload too, and a blank name gets a stand-in" {
   tab = with_a_face_showing()
 
@@ -21,7 +19,7 @@ test "saved faces hang newest first, after a reload too, and a blank name gets a
   save_as(tab, "  ")
   tab.reload()
   tab.click("Gallery")
-  expect becomes_true(2s, () => names(tab) == ["Somebody", "Aunt Harriet"])
+  expect becomes_true(2s, () => gallery_names(tab) == ["Somebody", "Aunt Harriet"])
 
   picture = role(:img, "A portrait of Aunt Harriet")
   size = tab.bounding_box(picture).width
@@ -62,7 +60,7 @@ test "a face can be downloaded, deleted and brought back" {
   tab.click("Delete Vera")
   expect tab.is_visible("Nobody here yet")
   tab.click("Bring back")
-  expect names(tab) == ["Vera"]
+  expect gallery_names(tab) == ["Vera"]
 }
 
 test "a face that the browser won't keep isn't said to be saved" {
@@ -82,7 +80,7 @@ test "a face that's saved after one that failed is said to be saved" {
   was_told = tab.is_visible("“Walter” is in the gallery.")
   tab.reload()
   tab.click("Gallery")
-  expect becomes_true(2s, () => names(tab).has("Walter"))
+  expect becomes_true(2s, () => gallery_names(tab).has("Walter"))
   expect was_told
 }
 
@@ -103,6 +101,6 @@ test "whichever saves fail, the faces that are said to be saved are those that a
 
   tab.reload()
   tab.click("Gallery")
-  expect becomes_true(2s, () => not names(tab).is_empty())
-  expect names(tab).sorted() == confirmed.keys().sorted()
+  expect becomes_true(2s, () => not gallery_names(tab).is_empty())
+  expect gallery_names(tab).sorted() == confirmed.keys().sorted()
 }

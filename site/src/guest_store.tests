@@ -1,6 +1,8 @@
 import test_tabs { BrowserTab, role, wait }
 import ./guest { face_in }
-import ./player { guest_names, heading, likeness_shown, open_studio, play_layout, shelved }
+import ./player {
+  guest_names, heading, likeness_shown, open_studio, play_layout, shelved, stored_in,
+}
 import ./puzzle { solved_layout }
 import ./sitters { Sitter }
 
@@ -9,10 +11,7 @@ with test_tabs
 pub fn book_stored_in(tab: BrowserTab) -> GuestBook {
   common = json.decode<GuestBook>(tab.stored(:local, "guests") else panic("nothing is saved"))
   var leaves = Leaves()
-  for key in tab.stored_keys(:local) {
-    leaves[key] = read_leaf(key, tab.stored(:local, key) else panic("it's gone")) else continue
-  }
-
+  for key, text in stored_in(tab) { leaves[key] = read_leaf(key, text) else continue }
   book_of(common, leaves, Leaves())
 }
 

@@ -1,9 +1,8 @@
 // What can be seen, and where, in a real browser.
-import test_tabs { BrowserTab, css, open_blank_tab, role, wait }
+import test_tabs { BrowserTab, css, role }
 import ./guest { face_in }
 import ./helpers { crowded }
-import ./link { forged }
-import ./player { copied_link, open_studio, play_layout }
+import ./player { Screen, copied_link, is_in_sight, link_to, open_studio, play_layout }
 import ./puzzle { solved_layout }
 
 with test_tabs
@@ -25,24 +24,14 @@ test "keys work straight after Play, and Tab never stops on the panel, which has
   expect tab.is_focused(role(:button, "vase"))
 }
 
-const phone_height = 740
+const phone = Screen { width: 360, height: 740 }
+const narrow_phone = Screen { width: 320, height: 740 }
 
-fn open_on_phone(link: Str, width: Int) -> BrowserTab {
-  tab = open_blank_tab(browser: "friend")
-  tab.set_frame_rate(10)
-  tab.resize(width, phone_height)
-  tab.visit(link)
-  wait(200ms)
-  tab
-}
+fn expect_to_fit(tab: BrowserTab, screen: Screen, name: Str) {
+  for target in [css(".guest-name", text: name), css("#stage")] {
+    expect is_in_sight(tab.bounding_box(target), screen)
+  }
 
-fn is_on_screen(tab: BrowserTab, target: Str) -> Bool {
-  box = tab.bounding_box(target)
-  box.height > 0.0 and 0.0 <= box.y <= F64(phone_height) - box.height
-}
-
-fn expect_to_fit(tab: BrowserTab, name: Str) {
-  expect is_on_screen(tab, css(".guest-name", text: name)) and is_on_screen(tab, css("#stage"))
   (hint, put) = (tab.bounding_box("Hint"), tab.bounding_box("Put it there"))
   expect put.y == hint.y and 0.0 <= put.x - (hint.x + hint.width) <= 10.0
   expect not tab.overflows_horizontally(css("html, .report, .hints"))
@@ -53,19 +42,19 @@ test "a link opens on a phone with its name and the whole table in sight" {
   tab = open_studio()
   play_layout(tab, "Aunt Harriet", solved_layout(:ada))
   expect not tab.is_visible(css(".guest-name"))
-  friend = open_on_phone(copied_link(tab, "Aunt Harriet"), 360)
+  friend = open_studio(at: copied_link(tab, "Aunt Harriet"), browser: "friend", screen: phone)
   friend.screenshot("link-360")
-  expect_to_fit(friend, "Aunt Harriet")
-  expect is_on_screen(friend, "Put it there")
-  friend.resize(320, phone_height)
+  expect_to_fit(friend, phone, "Aunt Harriet")
+  expect is_in_sight(friend.bounding_box("Put it there"), phone)
+  friend.resize(narrow_phone.width, narrow_phone.height)
   friend.screenshot("link-320")
-  expect_to_fit(friend, "Aunt Harriet")
+  expect_to_fit(friend, narrow_phone, "Aunt Harriet")
 }
 
 test "so does one with the longest name and the fullest shelf" {
   set_time_limit(120s)
   name = each("李", "W").repeat(40)
-  friend = open_on_phone("/#{forged(name, face_in(crowded(:ada, 3)))}", 320)
+  friend = open_studio(at: link_to(name, face_in(crowded(:ada, 3))), screen: narrow_phone)
   friend.screenshot("longest")
-  expect_to_fit(friend, name)
+  expect_to_fit(friend, narrow_phone, name)
 }

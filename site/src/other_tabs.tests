@@ -1,7 +1,7 @@
 // Another tab saves a table while this one is in the middle of something.
 import json
 import test_tabs { BrowserTab, css, role, wait }
-import ./player { open_studio, point, saved_table, shelved }
+import ./player { open_studio, point, saved_table, shelved, undo_all }
 import ./progress { Progress }
 import ./puzzle { solved_layout }
 import ./sitters { Sitter }
@@ -78,7 +78,7 @@ test "another tab's work on another table disturbs nothing here" {
   finish(tab, doing, "Sitters")
   wait(1s)
   expect tab.count(css(".on-table")) == (if doing == :dragging { 6 } else { 5 })
-  while tab.is_enabled("Undo") { tab.click("Undo") }
+  undo_all(tab)
   expect shelved(tab) == ["goblet", "teapot"]
 }
 

@@ -7,7 +7,7 @@ import ./objects/design { Kind }
 import ./piece { Piece, Pose }
 import ./player {
   finger_down_at, finger_to, likeness_shown, open_free_mode, open_sitter, point, saved_progress,
-  saved_table, verdict,
+  saved_table, undo_all, verdict,
 }
 import ./puzzle { restocked, solved_layout }
 import ./sitters { Sitter }
@@ -22,10 +22,6 @@ const closed = "The gap is closed."
 
 fn choose(tab: BrowserTab, piece: Piece) {
   tab.click(role(:button, "{piece.design.kind.name}, on the table"))
-}
-
-fn undo_all(tab: BrowserTab) {
-  while tab.is_enabled("Undo") { tab.click("Undo") }
 }
 
 fn shuffled(moves: [Move], edit rng: random.Rng) -> List<Move> {

@@ -1,20 +1,55 @@
 // Helpers for page tests. Places on the table are in cells.
 import json
-import test_tabs { BrowserTab, TestColor, css, open_blank_tab, role, wait }
+import test_tabs { BoundingBox, BrowserTab, TestColor, css, open_blank_tab, role, wait }
 import ./guest_book { GuestBook }
 import ./guest_store { book_stored_in }
+import ./link { forged }
 import ./progress { Progress }
 import ./puzzle { solved_layout }
 import ./sitters { Sitter }
 import ./tabletop { Entry, Layout }
 import ./vector { Vector }
 
-pub fn open_studio() -> BrowserTab {
-  tab = open_blank_tab()
-  tab.set_frame_rate(10)
-  tab.visit("/")
+pub data Screen { width: Int, height: Int, is_touched: Bool = false }
+
+// All that a browser has in its local storage.
+pub type Stored = Map<Text, Text>
+
+// Tabs in the same `browser` share their storage. `stored` is put there before the page loads.
+pub fn open_studio(
+  at: Str = "/",
+  browser: Str = "tab",
+  screen: Screen? = none,
+  stored: Stored = Map(),
+  frame_rate: Int = 10,
+) -> BrowserTab {
+  tab = open_blank_tab(browser: browser)
+  tab.set_frame_rate(frame_rate)
+  if screen is some(Screen { width, height, is_touched }) {
+    if is_touched { tab.add_touch_screen() }
+    tab.resize(width, height)
+  }
+
+  for key, text in stored { tab.store(:local, key, text) }
+  tab.visit(at)
   wait(200ms)
   tab
+}
+
+pub fn stored_in(tab: BrowserTab) -> Stored {
+  Map.of(
+    tab.stored_keys(:local),
+    key => (copy key, tab.stored(:local, key) else panic("it's gone")),
+  )
+}
+
+// The address of a link that's well formed, whatever it holds.
+pub fn link_to(name: Text, layout: Layout) -> Text { "/#{forged(name, layout)}" }
+
+pub fn is_in_sight(box: BoundingBox, screen: Screen) -> Bool {
+  box.height > 0.0
+    and 0.0 <= box.y <= F64(screen.height) - box.height
+    and 0.0 <= box.x <= F64(screen.width) - box.width
 }
 
 fn cell_size(tab: BrowserTab) -> F64 { tab.bounding_box(css("#stage")).width / 300.0 }
@@ -71,6 +106,30 @@ pub fn drag_from_shelf(tab: BrowserTab, name: Str, x: F64, y: F64) {
 
 // The names of the objects that are still on the shelf.
 pub fn shelved(tab: BrowserTab) -> List<Text> { tab.texts(css(".objects button:not(.on-table)")) }
+
+pub fn selected(tab: BrowserTab) -> List<Text> { tab.texts(css(".objects [aria-pressed=true]")) }
+
+// What the card says about hints and spares.
+pub fn remarks(tab: BrowserTab) -> List<Text> { tab.texts(css(".report [role=status] p")) }
+
+pub type Input = mouse | keys | touch
+
+// A round is Hint and then Put it there.
+pub fn play_rounds(tab: BrowserTab, count: Int, using: Input = :mouse) {
+  for _ in 0..count {
+    for (label, key) in [("Hint", "h"), ("Put it there", "shift+h")] {
+      match using {
+        :mouse => tab.click(label)
+        :keys => tab.press(key)
+        :touch => tab.tap(label)
+      }
+    }
+  }
+}
+
+pub fn undo_all(tab: BrowserTab) {
+  while tab.is_enabled("Undo") { tab.click("Undo") }
+}
 
 // The teapot's knob starts about 44 cells above it, and this swings it round by about 105 degrees.
 pub fn finish_ada(tab: BrowserTab) {
@@ -175,6 +234,7 @@ pub fn heading(tab: BrowserTab) -> Text {
   if tab.has_text(css(".report hgroup p"), "A guest") { "guest {name}" } else { name }
 }
 
+pub fn gallery_names(tab: BrowserTab) -> List<Text> { tab.texts(css(".wall h2")) }
 pub fn guest_names(tab: BrowserTab) -> List<Text> { tab.texts(css(".guests .name")) }
 
 // Returns the link from its path on, which is what `visit` takes.

@@ -5,7 +5,7 @@ import ./grid { Cell, Region, cell_at, cell_count, column_of, row_of }
 import ./helpers { own_ring }
 import ./piece { Piece }
 import ./player {
-  drag, drag_from_shelf, likeness_shown, open_sitter, saved_progress, shelved, verdict,
+  drag, drag_from_shelf, likeness_shown, open_sitter, play_rounds, saved_progress, shelved, verdict,
 }
 import ./sitters { Sitter }
 import ./tabletop { Layout }
@@ -68,7 +68,7 @@ fn take_a_step(tab: BrowserTab, pieces: [Piece], edit rng: Rng) {
     5 => tab.press("p")
     6 | 7 => tab.press("ctrl+z")
     8 => tab.press("ctrl+shift+z")
-    9 => for key in ["h", "shift+h"] { tab.press(key) }
+    9 => play_rounds(tab, 1, using: :keys)
     else => tab.reload()
   }
 }

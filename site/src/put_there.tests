@@ -1,22 +1,15 @@
 // Has the page put the hinted object in its place.
-import test_tabs { BrowserTab, css, role }
+import test_tabs { css, role }
 import ./helpers { finished_with, with_pose }
 import ./piece { Pose }
 import ./player {
-  color_on, heading, is_covered, likeness_shown, open_sitter, open_studio, play_layout, point,
-  return_to, saved_guests, saved_progress, saved_table, shelved, verdict,
+  color_on, heading, is_covered, likeness_shown, open_sitter, open_studio, play_layout, play_rounds,
+  point, return_to, saved_guests, saved_progress, saved_table, selected, shelved, verdict,
 }
 import ./puzzle { opening_layout, solved_layout }
 import ./tabletop { Layout }
 
 with test_tabs
-
-fn play_round(tab: BrowserTab) {
-  tab.click("Hint")
-  tab.click("Put it there")
-}
-
-fn selected(tab: BrowserTab) -> List<Text> { tab.texts(css(".objects [aria-pressed=true]")) }
 
 fn ada_with_goblet() -> Layout {
   with_pose(opening_layout(:ada), :goblet, Pose { x: 217, y: 153, angle: 1 })
@@ -34,12 +27,12 @@ test "two rounds finish Ada, and the button is on only while there's an outline"
   expect tab.is_disabled("Put it there") and tab.is_disabled("Undo")
   expect shelved(tab) == ["goblet", "teapot"] and tab.count(css(".hinted")) == 0
 
-  play_round(tab)
+  play_rounds(tab, 1)
   expect saved_table(tab, :ada) == ada_with_goblet() and selected(tab) == ["goblet"]
   expect verdict(tab).starts_with("The gap leaks ") and tab.is_disabled("Put it there")
   expect color_on(tab, "#marks", 228.0, 112.0).a == 0 and tab.count(css(".hinted")) == 0
 
-  play_round(tab)
+  play_rounds(tab, 1)
   for _ in 0..2 {
     expect likeness_shown(tab) == 97 and tab.count(css(".earned")) == 3
     expect tab.is_disabled("Hint") and tab.is_disabled("Put it there")
@@ -52,7 +45,7 @@ test "two rounds finish Ada, and the button is on only while there's an outline"
 
 test "a round by the keys is one step to undo, and its likeness stays the best" {
   tab = open_studio()
-  for key in ["h", "shift+h", "h", "shift+h"] { tab.press(key) }
+  play_rounds(tab, 2, using: :keys)
   tab.click("Undo")
   expect saved_table(tab, :ada) == ada_with_goblet() and tab.is_visible("Your best is 97%.")
   expect tab.is_disabled("Put it there")
@@ -63,11 +56,11 @@ test "a round by the keys is one step to undo, and its likeness stays the best" 
 test "the keys still work once the button has gone off under the focus" {
   set_time_limit(120s)
   tab = open_studio()
-  play_round(tab)
+  play_rounds(tab, 1)
 
   // Reading the canvas moves this test to Chromium, whose handling of the focus is what counts.
   expect is_covered(tab, 220.0, 120.0)
-  for key in ["h", "shift+h"] { tab.press(key) }
+  play_rounds(tab, 1, using: :keys)
   expect likeness_shown(tab) == 97
 }
 
@@ -89,10 +82,10 @@ test "it's the player's own move, so it may open the gap" {
   set_time_limit(120s)
   tab = open_sitter(:ada, ada_a_little_out())
   expect likeness_shown(tab) == 96
-  play_round(tab)
+  play_rounds(tab, 1)
   expect saved_table(tab, :ada) == finished_with(:ada, :scissors, 158, 248)
   expect verdict(tab) == "The gap leaks between the scissors and the vase."
-  play_round(tab)
+  play_rounds(tab, 1)
   expect saved_table(tab, :ada) == solved_layout(:ada) and likeness_shown(tab) == 97
 }
 
@@ -100,10 +93,10 @@ test "six rounds finish a guest and leave its spare, and free mode has no such m
   set_time_limit(120s)
   (tab, face) = (open_studio(), finished_with(:pip, :goblet, 265, 220))
   return_to(tab, :pip, opening_layout(:pip))
-  play_round(tab)
+  play_rounds(tab, 1)
   progress = saved_progress(tab)
   play_layout(tab, "Spare", face)
-  for _ in 0..6 { play_round(tab) }
+  play_rounds(tab, 6)
   expect heading(tab) == "guest Spare" and likeness_shown(tab) == 100
   expect shelved(tab) == ["goblet"] and tab.is_disabled("Hint")
   expect saved_guests(tab).cards[face].best == 100 and saved_progress(tab) == progress
@@ -136,7 +129,7 @@ test "an object in the way goes back on the shelf, and one Undo brings back both
   before = with_pose(opening_layout(:ada), :teapot, Pose { x: 230, y: 160 })
   tab = open_sitter(:ada, before)
   expect shelved(tab) == ["goblet"]
-  play_round(tab)
+  play_rounds(tab, 1)
   expect saved_table(tab, :ada) == ada_with_goblet()
   expect tab.is_visible("To make room, the teapot went back on the shelf.")
   tab.click("Undo")
@@ -163,8 +156,8 @@ test "it's off while the reversed colors hide the outline" {
 test "another tab follows the move, and loses the outline that it was showing" {
   (first, second) = (open_studio(), open_studio())
   second.click("Hint")
-  play_round(first)
+  play_rounds(first, 1)
   expect shelved(second) == ["teapot"] and second.is_disabled("Put it there")
-  play_round(second)
+  play_rounds(second, 1)
   expect likeness_shown(first) == 97
 }

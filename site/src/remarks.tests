@@ -1,39 +1,24 @@
 // What Hint and Put it there say, and where. These need a real browser.
 import random
-import test_tabs { BoundingBox, BrowserTab, css, open_blank_tab, role, wait }
-import ./link { forged }
-import ./player { click_table, drag_from_shelf, likeness_shown }
+import test_tabs { BrowserTab, css, role, wait }
+import ./player {
+  Screen, click_table, drag_from_shelf, is_in_sight, likeness_shown, link_to, open_studio,
+  play_rounds,
+}
 import ./puzzle { solved_layout }
-import ./tabletop { Layout }
 
 with test_tabs
 
-data Screen { width: Int, height: Int, is_touched: Bool = true }
-
-const sideways = Screen { width: 932, height: 430 }
-const upright = Screen { width: 360, height: 740 }
+const sideways = Screen { width: 932, height: 430, is_touched: true }
+const upright = Screen { width: 360, height: 740, is_touched: true }
 
 // Scrolls only as far as it takes to see the buttons, which leaves the least room below them.
-fn open_on(screen: Screen, face: Layout) -> BrowserTab {
-  tab = open_blank_tab()
-  if screen.is_touched { tab.add_touch_screen() }
-  tab.set_frame_rate(4)
-  tab.resize(screen.width, screen.height)
-  tab.visit("/#{forged("Vera", face)}")
-  wait(500ms)
-  scroll_to_buttons(tab, screen)
-  tab
-}
-
 fn scroll_to_buttons(tab: BrowserTab, screen: Screen) {
+  wait(300ms)
   buttons = tab.bounding_box(css(".hints"))
   hidden = buttons.y + buttons.height - F64(screen.height)
   if hidden > 0.0 { tab.scroll_by(css("h1"), 0.0, hidden.ceil()) }
   wait(500ms)
-}
-
-fn is_in_sight(box: BoundingBox, screen: Screen) -> Bool {
-  0.0 <= box.y <= F64(screen.height) - box.height and 0.0 <= box.x <= F64(screen.width) - box.width
 }
 
 // Wherever the page has put these words, they're announced, in sight and in nobody's way.
@@ -48,7 +33,8 @@ fn mentions(tab: BrowserTab, word: Str) -> Int { tab.screen().split_text(word).l
 test "six rounds on a phone need no more scrolling, and Hint speaks only of the outline that shows" {
   set_time_limit(120s)
   (screen, ada) = (each(sideways, upright), solved_layout(:ada))
-  tab = open_on(screen, ada)
+  tab = open_studio(at: link_to("Vera", ada), screen: screen, frame_rate: 4)
+  scroll_to_buttons(tab, screen)
   places = tab.bounding_boxes(css("#stage, .hints"))
   expect places.all(box => is_in_sight(box, screen))
   for entry in ada.entries {
@@ -68,10 +54,11 @@ test "six rounds on a phone need no more scrolling, and Hint speaks only of the 
 test "the words about making room cover neither the table nor the buttons" {
   set_time_limit(120s)
   screen = each(sideways, upright)
-  tab = open_on(screen, solved_layout(:ada))
+  tab = open_studio(at: link_to("Vera", solved_layout(:ada)), screen: screen, frame_rate: 4)
+  scroll_to_buttons(tab, screen)
   drag_from_shelf(tab, "goblet", 96.0, 184.0)
   click_table(tab, 250.0, 60.0)
-  for label in ["Hint", "Put it there"] { tab.tap(label) }
+  play_rounds(tab, 1, using: :touch)
   expect tab.texts(css(".on-table")).size == 1 and tab.is_visible("vase, on the table")
   expect_said(tab, screen, "To make room, the goblet went back on the shelf.")
   expect tab.bounding_boxes(css("#stage, .hints")).all(box => is_in_sight(box, screen))
@@ -79,13 +66,13 @@ test "the words about making room cover neither the table nor the buttons" {
 }
 
 const screens: List<Screen> = [
-  Screen { width: 320, height: 568 },
-  Screen { width: 320, height: 740, is_touched: false },
-  Screen { width: 667, height: 375 },
-  Screen { width: 895, height: 700, is_touched: false },
-  Screen { width: 896, height: 414, is_touched: false },
-  Screen { width: 1024, height: 768 },
-  Screen { width: 1280, height: 800, is_touched: false },
+  Screen { width: 320, height: 568, is_touched: true },
+  Screen { width: 320, height: 740 },
+  Screen { width: 667, height: 375, is_touched: true },
+  Screen { width: 895, height: 700 },
+  Screen { width: 896, height: 414 },
+  Screen { width: 1024, height: 768, is_touched: true },
+  Screen { width: 1280, height: 800 },
 ]
 
 const keys = ["h", "h", "shift+h", "shift+h", "ctrl+z", "ctrl+shift+z", "left", "delete", "r"]
@@ -93,7 +80,8 @@ const keys = ["h", "h", "shift+h", "shift+h", "ctrl+z", "ctrl+shift+z", "left", 
 test "in any window and after any step, the words name just what's outlined, and cover nothing" {
   set_time_limit(120s)
   screen = each(screens)
-  tab = open_on(screen, solved_layout(:senator))
+  tab = open_studio(at: link_to("Vera", solved_layout(:senator)), screen: screen, frame_rate: 4)
+  scroll_to_buttons(tab, screen)
   var rng = random.new(screen.width + screen.height)
   for key in ["h"] + List.filled_by(16, _ => keys[rng.below(keys.size)]) + ["delete", "h"] {
     tab.press(key)

@@ -4,8 +4,8 @@ import random { Rng }
 import test_tabs { BrowserTab, becomes_true, css, role, wait }
 import ./objects/design { Kind }
 import ./player {
-  drag_from_shelf, open_free_mode, open_studio, save_as, save_finished, saved_table, shelved,
-  verdict,
+  drag_from_shelf, gallery_names, open_free_mode, open_studio, save_as, save_finished, saved_table,
+  shelved, verdict,
 }
 import ./puzzle { restocked, solved_layout }
 import ./sitters { Sitter }
@@ -113,7 +113,7 @@ test "a face that's been deleted, here or in another tab, is no longer a copy of
   deleter = if each(false, true) { open_studio() } else { tab }
   deleter.click("Gallery")
   deleter.click("Delete Ada")
-  expect becomes_true(2s, () => tab.texts(css(".wall h2")) == ["Pip"])
+  expect becomes_true(2s, () => gallery_names(tab) == ["Pip"])
   tab.click("Open Pip")
   expect is_asking(tab)
 }

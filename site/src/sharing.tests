@@ -1,28 +1,17 @@
-import test_tabs { BrowserTab, becomes_true, css, open_blank_tab, role, wait }
+import test_tabs { BrowserTab, becomes_true, css, role, wait }
 import ./helpers { crowded, finished_with }
-import ./link { forged }
 import ./piece { Pose }
 import ./player {
-  copied_link, finish_ada, guest_names, heading, likeness_shown, open_studio, play_layout, point,
-  put_in_place, save_as, save_layout, saved_guests, shelved,
+  copied_link, finish_ada, gallery_names, guest_names, heading, likeness_shown, link_to,
+  open_studio, play_layout, point, put_in_place, save_as, save_layout, saved_guests, shelved,
+  stored_in,
 }
 import ./puzzle { solved_layout }
 import ./tabletop { Entry }
 
 with test_tabs
 
-fn open_as_friend(link: Str) -> BrowserTab {
-  tab = open_blank_tab(browser: "friend")
-  tab.set_frame_rate(10)
-  tab.visit(link)
-  tab
-}
-
 fn stored(tab: BrowserTab, keys: [Str]) -> List<Text?> { keys.map(it => tab.stored(:local, it)) }
-
-fn all_stored(tab: BrowserTab) -> List<(Text, Text?)> {
-  tab.stored_keys(:local).map(key => (copy key, tab.stored(:local, key)))
-}
 
 test "a friend gets the puzzle and its name, and no progress and no face" {
   set_time_limit(120s)
@@ -31,7 +20,7 @@ test "a friend gets the puzzle and its name, and no progress and no face" {
   for entry in ada.entries { put_in_place(tab, entry) }
   expect likeness_shown(tab) == 100
 
-  friend = open_as_friend(copied_link(tab, name))
+  friend = open_studio(at: copied_link(tab, name), browser: "friend")
   expect heading(friend) == "guest {name}" and guest_names(friend) == [name]
   expect shelved(friend).size == 6 and friend.is_visible("Close the gap to score.")
   expect friend.address() == "/" and saved_guests(friend).cards.keys() == [ada]
@@ -50,7 +39,7 @@ test "fourteen objects and a name of forty Chinese characters make the trip" {
   (tab, name, face) = (open_studio(), "李".repeat(40), crowded(:ada, 3))
   expect face.entries.count(it => it.pose is not none) == 14
   save_layout(tab, name, face)
-  friend = open_as_friend(copied_link(tab, name))
+  friend = open_studio(at: copied_link(tab, name), browser: "friend")
   expect heading(friend) == "guest {name}" and saved_guests(friend).cards.keys() == [face]
   expect tab.stored_keys(:local) == ["free-table"]
 }
@@ -72,7 +61,7 @@ test "the same face is one guest by any name or link, and playing it disturbs no
   book = saved_guests(tab)
   for is_pasted in [false, true, true] {
     tab.click("Gallery")
-    expect tab.texts(css(".wall h2")) == ["Again", "Ada"]
+    expect gallery_names(tab) == ["Again", "Ada"]
     if is_pasted { tab.visit(copied_link(tab, "Again")) } else { tab.click("Play Again") }
     expect heading(tab) == "guest Ada" and guest_names(tab) == ["Ada"] and tab.address() == "/"
     expect tab.is_visible("vase, on the table") and tab.count(css("dialog")) == 0
@@ -88,7 +77,7 @@ test "a link that arrives during a drag takes the drag back" {
   tab.hover(role(:button, "teapot"))
   tab.pointer_down()
   point(tab, 140.0, 140.0)
-  tab.visit("/#{forged("Vera", solved_layout(:ada))}")
+  tab.visit(link_to("Vera", solved_layout(:ada)))
   tab.pointer_up()
   expect heading(tab) == "guest Vera" and shelved(tab).size == 6
   expect tab.stored(:local, "progress") is none
@@ -99,16 +88,16 @@ test "a damaged or forged link is refused, and all that's saved is as it was" {
   (tab, ada) = (open_studio(), solved_layout(:ada))
   play_layout(tab, "Ada", ada)
   link = copied_link(tab, "Ada")
-  before = all_stored(tab)
+  before = stored_in(tab)
   second_vase = Entry { design: ada.entries[0].design, pose: Pose { x: 25, y: 240 } }
   refused: List<Text> = [
     link[..3],
     link[..link.size - 1],
     "{link[..90]}%{link[91..]}",
     "{link[..2]}#{link[3..]}",
-    "/#{forged("Ada", finished_with(:ada, :goblet, 219, 153))}",
-    "/#{forged("Ada", finished_with(:ada, :teapot, 60, 125))}",
-    "/#{forged("Ada", Layout { ..ada, entries: [second_vase] + ada.entries })}",
+    link_to("Ada", finished_with(:ada, :goblet, 219, 153)),
+    link_to("Ada", finished_with(:ada, :teapot, 60, 125)),
+    link_to("Ada", Layout { ..ada, entries: [second_vase] + ada.entries }),
   ]
 
   for address in refused {
@@ -116,14 +105,14 @@ test "a damaged or forged link is refused, and all that's saved is as it was" {
     expect tab.texts(css(".toast")) == []
     tab.visit(address)
     expect tab.is_visible("This link isn't a whole puzzle.") and tab.address() == "/"
-    expect all_stored(tab) == before
+    expect stored_in(tab) == before
     tab.hover(css("h1"))
   }
 
   tab.click(role(:button, "vase"))
   expect heading(tab) == "guest Ada" and shelved(tab).size == 5
 
-  friend = open_as_friend(refused[1])
+  friend = open_studio(at: refused[1], browser: "friend")
   expect friend.is_visible("This link isn't a whole puzzle.") and friend.stored_keys(:local) == []
 }
 
@@ -139,7 +128,7 @@ test "a link that the browser won't copy is shown, to be copied by hand"
   save_layout(tab, "Vera", solved_layout(:ada))
   tab.click("Copy link to Vera")
   expect tab.is_focused("Link") and tab.copied() is none
-  expect tab.value("Link").ends_with("/#{forged("Vera", solved_layout(:ada))}")
+  expect tab.value("Link").ends_with(link_to("Vera", solved_layout(:ada)))
   tab.click("Done")
   expect tab.count(css("dialog")) == 0
 }

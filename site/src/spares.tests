@@ -1,16 +1,14 @@
 // A spare lies in a face that's otherwise finished.
-import test_tabs { BrowserTab, css, role }
+import test_tabs { role }
 import ./helpers { finished_with, with_pose }
 import ./piece { Pose }
 import ./player {
-  drag_from_shelf, likeness_shown, open_sitter, open_studio, play_layout, return_to, saved_table,
-  verdict,
+  drag_from_shelf, likeness_shown, open_sitter, open_studio, play_layout, play_rounds, remarks,
+  return_to, saved_table, verdict,
 }
 import ./puzzle { solved_layout }
 
 with test_tabs
-
-fn remarks(tab: BrowserTab) -> List<Text> { tab.texts(css(".report [role=status] p")) }
 
 test "the card names a spare that's in the head, until it's put back" {
   set_time_limit(120s)
@@ -53,9 +51,7 @@ test "a guest's spare is named too, but not an object whose place is within the 
   (x, y, said) = each((265, 220, 1), (160, 140, 0))
   tab = open_studio()
   play_layout(tab, "Pip", finished_with(:pip, :goblet, x, y))
-  while tab.is_enabled("Hint") {
-    for key in ["h", "shift+h"] { tab.press(key) }
-  }
+  while tab.is_enabled("Hint") { play_rounds(tab, 1, using: :keys) }
 
   if tab.is_visible(role(:button, "goblet")) { drag_from_shelf(tab, "goblet", 158.0, 140.0) }
   expect tab.is_visible("goblet, on the table")

@@ -2,32 +2,18 @@
 // passes its writes on to the others a little later. So each tab here has a browser to itself, and
 // `pass_on` does the rest.
 import random
-import test_tabs { BrowserTab, css, open_blank_tab, wait }
+import test_tabs { BrowserTab, css, wait }
 import ./guest { face_in }
-import ./link { forged }
-import ./player { guest_names, heading }
+import ./player { Stored, guest_names, heading, link_to, open_studio, play_rounds, stored_in }
 import ./puzzle { solved_layout }
 import ./sitters { Sitter }
 
 with test_tabs
 
-type Stored = Map<Text, Text>
-
-fn stored_in(tab: BrowserTab) -> Stored {
-  Map.of(
-    tab.stored_keys(:local),
-    key => (copy key, tab.stored(:local, key) else panic("it's gone")),
-  )
-}
-
 fn differences(before: Stored, after: Stored) -> List<(Text, Text?)> {
   (before.keys() + after.keys().filter(key => not before.has(key)))
     .filter(key => before.get(key) != after.get(key))
     .map(key => (copy key, copy after.get(key)))
-}
-
-fn store_in(tab: BrowserTab, stored: Stored) {
-  for (key, text) in differences(stored_in(tab), stored) { tab.store(:local, key, text) }
 }
 
 // Tells every tab what they've all written since they agreed on `shared`. A later tab's write wins.
@@ -36,30 +22,29 @@ fn pass_on(tabs: [BrowserTab], edit shared: Stored) {
     if text is some(written) { shared[key] = written } else { _ = shared.swap_remove(key) }
   }
 
-  for tab in tabs { store_in(tab, shared) }
+  for tab in tabs {
+    for (key, text) in differences(stored_in(tab), shared) { tab.store(:local, key, text) }
+  }
+
   wait(1s)
   for tab in tabs { expect stored_in(tab) == shared }
-}
-
-fn link_to(name: Str, sitter: Sitter) -> Text { "/#{forged(name, face_in(solved_layout(sitter)))}" }
-
-fn open_apart(browser: Str, address: Str, shared: Stored) -> BrowserTab {
-  tab = open_blank_tab(browser: browser)
-  tab.set_frame_rate(2)
-  store_in(tab, shared)
-  tab.visit(address)
-  tab
 }
 
 const party: List<(Text, Sitter)> = [
   ("Vera", :ada), ("Otto", :senator), ("Pia", :pip), ("Quin", :queen),
 ]
 
+fn load_links_together(invited: [(Text, Sitter)]) -> List<BrowserTab> {
+  invited.map(((name, sitter)) => {
+    open_studio(at: link_to(name, face_in(solved_layout(sitter))), browser: name, frame_rate: 2)
+  })
+}
+
 test "links that load together each open as their own puzzle, and every tab lists them all" {
   set_time_limit(120s)
   invited = party[..each(2, 4)]
   var shared = Stored()
-  tabs = invited.map(((name, sitter)) => open_apart(name, link_to(name, sitter), shared))
+  tabs = load_links_together(invited)
   pass_on(tabs, edit shared)
   listed = guest_names(tabs[0])
   expect listed.sorted() == invited.map(it => copy it.0).sorted()
@@ -74,7 +59,7 @@ test "links that load together each open as their own puzzle, and every tab list
 test "a guest that came together with another stays removed" {
   set_time_limit(120s)
   var shared = Stored()
-  tabs = party[..2].map(((name, sitter)) => open_apart(name, link_to(name, sitter), shared))
+  tabs = load_links_together(party[..2])
   pass_on(tabs, edit shared)
   tabs[1].click("Remove Vera")
   pass_on(tabs, edit shared)
@@ -94,7 +79,7 @@ type Standing = absent | listed(out: Int) | just_removed(out: Int)
 fn take_a_step(tab: BrowserTab, name: Str, sitter: Sitter, was: Standing, coin: Bool) -> Standing {
   match was {
     :listed(out) if coin and out < 4 => {
-      for key in ["h", "shift+h"] { tab.press(key) }
+      play_rounds(tab, 1, using: :keys)
       :listed(out + 1)
     }
     :listed(out) => {
@@ -111,7 +96,7 @@ fn take_a_step(tab: BrowserTab, name: Str, sitter: Sitter, was: Standing, coin: 
       :absent
     }
     :absent => {
-      tab.visit(link_to(name, sitter))
+      tab.visit(link_to(name, face_in(solved_layout(sitter))))
       :listed(0)
     }
   }
@@ -120,7 +105,7 @@ fn take_a_step(tab: BrowserTab, name: Str, sitter: Sitter, was: Standing, coin: 
 test "whatever tabs do to different guests at the same moment, none undoes another's work" {
   set_time_limit(120s)
   var rng = random.new(each(0..3)), shared = Stored()
-  tabs = party[..3].map(((name, _)) => open_apart(name, "/", shared))
+  tabs = party[..3].map(((name, _)) => open_studio(browser: name, frame_rate: 2))
   var standings = List.filled(tabs.size, Standing.absent)
   for _ in 0..7 {
     for i, tab in tabs {
@@ -144,7 +129,7 @@ test "whatever tabs do to different guests at the same moment, none undoes anoth
 test "a tab stays with its link's guest only until somebody else is chosen there" {
   set_time_limit(120s)
   var shared = Stored()
-  tabs = party[..2].map(((name, sitter)) => open_apart(name, link_to(name, sitter), shared))
+  tabs = load_links_together(party[..2])
   pass_on(tabs, edit shared)
   for label in ["Free mode", "Sitters"] { tabs[0].click(label) }
   expect heading(tabs[0]) == "guest Vera"
