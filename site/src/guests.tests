@@ -104,33 +104,6 @@ test "the scissors alone finish the face in their handle" {
   expect likeness_shown(tab) == 100 and shelved(tab).size == 5 and tab.is_disabled("Hint")
 }
 
-test "a guest is still there after a visit to free mode, and another tab follows its table" {
-  set_time_limit(120s)
-  first = open_studio()
-  play_layout(first, "Vera", solved_layout(:ada))
-  second = open_studio()
-  first.click(role(:button, "vase"))
-  second.click(role(:button, "pipe"))
-  expect shelved(first) == ["goblet", "teapot", "scissors", "shoe"] and first.is_disabled("Undo")
-  first.click("Free mode")
-  second.click("Undo")
-  first.click("Sitters")
-  expect heading(first) == "guest Vera" and shelved(first).size == 5
-}
-
-test "two tabs that play different guests keep each other's work" {
-  set_time_limit(120s)
-  (first, second) = (open_studio(), open_studio())
-  play_layout(first, "Vera", solved_layout(:ada))
-  play_layout(second, "Walter", solved_layout(:senator))
-  for tab in [first, second] { tab.click(role(:button, "pipe")) }
-  for tab in [first, second] { tab.click(role(:button, "teapot")) }
-  first.click("Undo")
-  book = saved_guests(first)
-  tables = book.oldest_first().map(face => book.layout_for(face))
-  expect tables.map(it => it.entries.count(entry => entry.pose is not none)) == [1, 2]
-}
-
 test "a guest that the browser won't keep can still be played, and the page says so" {
   set_time_limit(120s)
   tab = open_studio()

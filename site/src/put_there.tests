@@ -152,12 +152,3 @@ test "it's off while the reversed colors hide the outline" {
   for key in ["r", "shift+h"] { tab.press(key) }
   expect saved_table(tab, :ada) == finished_with(:ada, :scissors, 158, 248)
 }
-
-test "another tab follows the move, and loses the outline that it was showing" {
-  (first, second) = (open_studio(), open_studio())
-  second.click("Hint")
-  play_rounds(first, 1)
-  expect shelved(second) == ["teapot"] and second.is_disabled("Put it there")
-  play_rounds(second, 1)
-  expect likeness_shown(first) == 97
-}

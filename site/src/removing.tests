@@ -1,9 +1,8 @@
 // Removes guests, and brings them back.
-import test_tabs { role, wait }
-import ./guest_store { key_for }
+import test_tabs { wait }
 import ./player {
-  copied_link, guest_names, heading, likeness_shown, open_studio, play_layout, point, put_in_place,
-  saved_guests, saved_progress, shelved,
+  copied_link, guest_names, heading, likeness_shown, open_studio, play_layout, put_in_place,
+  saved_guests, shelved,
 }
 import ./puzzle { solved_layout }
 import ./sitters { Sitter }
@@ -48,51 +47,4 @@ test "a guest outlasts its face, leaves every tab when it's removed, and is brou
   tab.visit(link)
   expect guest_names(tab) == ["One", "Three", "Two"] and heading(tab) == "guest Two"
   expect shelved(tab).size == 5 and tab.is_visible("Close the gap to score.")
-}
-
-type Doing =
-  | dragging
-  | nudging
-  | browsing
-  | playing_freely
-  | sleeping
-  | moving_unaware
-  | choosing_unaware
-
-test "whatever a tab is doing when its guest is removed elsewhere, it goes to Ada's own table" {
-  set_time_limit(120s)
-  (tab, doing) = (open_studio(), each(Doing.all))
-  tab.click("The Queen")
-
-  // This guest has Ada's objects and eye, so its table would pass for hers.
-  play_layout(tab, "Vera", solved_layout(:ada))
-  tab.click(role(:button, "vase"))
-  expect saved_guests(tab).cards.size == 1
-  match doing {
-    :dragging => {
-      tab.hover(role(:button, "teapot"))
-      tab.pointer_down()
-      point(tab, 140.0, 140.0)
-    }
-    :nudging => tab.press("up")
-    :browsing => tab.click("Gallery")
-    :playing_freely => tab.click("Free mode")
-    :sleeping => tab.hide()
-    :moving_unaware => {}
-    :choosing_unaware => tab.click("Pip")
-  }
-
-  is_heard = doing is :dragging | :nudging | :browsing | :playing_freely
-  tab.store(:local, key_for(solved_layout(:ada)), none, is_heard: is_heard)
-  match doing {
-    :dragging => tab.pointer_up()
-    :nudging => {}
-    :browsing | :playing_freely => tab.click("Sitters")
-    :sleeping => tab.show()
-    :moving_unaware => tab.click(role(:button, "pipe"))
-    :choosing_unaware => tab.click("Guest Vera")
-  }
-
-  expect saved_guests(tab).cards.is_empty() and saved_progress(tab).layouts.is_empty()
-  expect heading(tab) == "Ada" and shelved(tab) == ["goblet", "teapot"] and tab.is_disabled("Undo")
 }

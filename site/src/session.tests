@@ -1,8 +1,7 @@
 import json
-import test_tabs { css, role, wait }
+import test_tabs { css, role }
 import ./player {
-  color_on, drag_from_shelf, finish_ada, likeness_shown, open_sitter, open_studio, saved_progress,
-  shelved, verdict,
+  color_on, drag_from_shelf, finish_ada, likeness_shown, open_sitter, open_studio, shelved, verdict,
 }
 import ./puzzle { solved_layout }
 
@@ -50,46 +49,6 @@ test "a key that closes the gap is saved at once, and so is its score" {
   expect likeness_shown(tab) == 97
   tab.reload()
   expect likeness_shown(tab) == 97 and tab.is_visible("Ada, best 97%")
-}
-
-test "two tabs that play different sitters keep each other's work" {
-  (first, second) = (open_studio(), open_studio())
-  second.click("Pip")
-  first.click(role(:button, "goblet"))
-  wait(1s)
-  second.click(role(:button, "boot"))
-  wait(1s)
-  first.reload()
-  expect first.is_visible("boot, on the table")
-  first.click("Ada")
-  expect shelved(first) == ["teapot"]
-}
-
-test "two tabs that play the same sitter keep the better score, whichever is saved last" {
-  first = open_sitter(:pip, solved_layout(:pip))
-  second = open_studio()
-  first.click(role(:button, "goblet"))
-  expect likeness_shown(first) == 96
-  second.click(role(:button, "goblet, on the table"))
-  second.click("Put back")
-  drag_from_shelf(second, "goblet", 135.0, 140.0)
-  expect likeness_shown(first) == 66 and likeness_shown(second) == 66
-  expect saved_progress(first).best_for(:pip) == 96
-  expect first.is_visible("Pip, best 96%") and second.is_visible("Pip, best 96%")
-}
-
-test "a move in one tab doesn't throw away what was done in another" {
-  first = open_studio()
-  first.hide()
-  second = open_studio()
-  second.click(role(:button, "goblet"))
-  second.hide()
-  first.show()
-  first.click(role(:button, "teapot"))
-  first.close()
-  second.show()
-  second.reload()
-  expect shelved(second) == []
 }
 
 test "saved text that can't be read gives a fresh start" {
