@@ -17,6 +17,20 @@ pub fn book_stored_in(tab: BrowserTab) -> GuestBook {
 
 pub fn key_for(face: Layout) -> Text { "guest/{json.encode(face)}" }
 
+// An earlier version kept every guest under the one key "guests".
+pub type SavedBy = this_version | earlier_version
+
+// Stores a book's guests as another tab would have.
+pub fn store_guests(tab: BrowserTab, book: GuestBook, saved_by: SavedBy) {
+  var common = copy book
+  if saved_by == :this_version {
+    for face, card in book.cards { tab.store(:local, key_for(face), json.encode(card)) }
+    common.cards = Map()
+  }
+
+  tab.store(:local, "guests", json.encode(common))
+}
+
 test "guests that an earlier version saved are kept, and can be played, removed and brought back" {
   set_time_limit(120s)
   var book = GuestBook { latest: solved_layout(:ada) }
@@ -27,7 +41,7 @@ test "guests that an earlier version saved are kept, and can be played, removed 
   }
 
   tab = open_studio()
-  tab.store(:local, "guests", json.encode(book))
+  store_guests(tab, book, :earlier_version)
   tab.reload()
   expect heading(tab) == "guest Vera" and likeness_shown(tab) == 100
   for label in ["Start over", "Remove Otto", "Bring back", "Remove Pia"] { tab.click(label) }

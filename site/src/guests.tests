@@ -1,14 +1,18 @@
-// Plays saved faces as guests.
+// Play, Remove and Bring back. How guests are listed is in views/guest_list.tests.
 import json
-import test_tabs { css, role }
+import random
+import test_tabs { BrowserTab, css, role, wait }
 import ./contour { contours }
 import ./gallery { Face }
+import ./guest_store { book_stored_in }
 import ./helpers { cell, finished_with, guest_of }
 import ./player {
-  color_on, colors_on, drag, finish_ada, heading, likeness_shown, open_studio, play_layout,
-  put_in_place, save_as, save_finished, saved_guests, shelved,
+  color_on, colors_on, copied_link, drag, finish_ada, guest_names, heading, likeness_shown,
+  open_studio, play_layout, play_rounds, point, put_in_place, save_as, save_finished, saved_guests,
+  selected, shelved,
 }
 import ./puzzle { solved_layout }
+import ./sitters { Sitter }
 import ./tabletop { Tabletop }
 import ./vector { middle_of }
 
@@ -129,4 +133,159 @@ test "a saved face that no longer closes is refused, with the reason" {
   tab.click(each("Play Old", "Copy link to Old"))
   expect tab.is_visible("“Old” can't be a puzzle, because its gap no longer closes.")
   expect tab.is_visible("Play Old") and tab.stored_keys(:local) == [] and tab.copied() is none
+}
+
+test "a guest outlasts its face, leaves every tab when it's removed, and is brought back whole" {
+  set_time_limit(120s)
+  tab = open_studio()
+  tab.click("The Queen")
+  for (name, sitter) in [("One", Sitter.pip), ("Two", :senator), ("Three", :queen)] {
+    play_layout(tab, name, solved_layout(sitter))
+  }
+
+  tab.click("Guest Two")
+  other = open_studio()
+  for entry in solved_layout(:senator).entries { put_in_place(tab, entry) }
+  expect heading(other) == "guest Two" and other.is_visible("Guest Two, best 100%")
+  tab.click("Gallery")
+  tab.click("Delete Two")
+  wait(1s)
+  tab.reload()
+  expect heading(tab) == "guest Two" and guest_names(tab) == ["One", "Two", "Three"]
+
+  before = saved_guests(tab).cards
+  tab.click("Remove Two")
+  for it in [tab, other] {
+    expect heading(it) == "Ada" and shelved(it) == ["goblet", "teapot"]
+    expect guest_names(it) == ["One", "Three"] and it.is_disabled("Undo")
+  }
+
+  tab.click("Bring back")
+  expect guest_names(other) == ["One", "Two", "Three"] and saved_guests(tab).cards == before
+  tab.click("Guest Two, best 100%")
+  expect likeness_shown(tab) == 100
+  link = copied_link(tab, "Two")
+  wait(6s)
+  tab.click("Remove Two")
+  tab.reload()
+  expect heading(tab) == "Ada" and guest_names(tab) == ["One", "Three"]
+
+  tab.visit(link)
+  expect guest_names(tab) == ["One", "Three", "Two"] and heading(tab) == "guest Two"
+  expect shelved(tab).size == 5 and tab.is_visible("Close the gap to score.")
+}
+
+// In the rest, a guest is brought back that has been played again since it was removed.
+
+fn finish_vera() -> BrowserTab {
+  tab = open_studio()
+  play_layout(tab, "Vera", solved_layout(:ada))
+  play_rounds(tab, 6, using: :keys)
+  expect likeness_shown(tab) == 100
+  tab
+}
+
+fn remove_and_play_again(tab: BrowserTab) {
+  for label in ["Remove Vera", "Gallery", "Play Vera"] { tab.press_in(label, "enter") }
+  expect heading(tab) == "guest Vera" and shelved(tab).size == 6
+}
+
+// The notices are counted from the newest.
+fn press_bring_back(tab: BrowserTab, notice: Int = 1) {
+  tab.press_in(css(".toast:nth-child({notice}) button", text: "Bring back"), "enter")
+}
+
+test "Bring back shows the old table at once, in every tab that's playing the guest" {
+  set_time_limit(120s)
+  tab = finish_vera()
+  remove_and_play_again(tab)
+  other = open_studio()
+  press_bring_back(tab)
+  for it in [tab, other] { expect shelved(it) == [] and likeness_shown(it) == 100 }
+  tab.click(role(:button, "vase, on the table"))
+  expect selected(tab) == ["vase"] and likeness_shown(tab) == 100
+  expect other.is_disabled("Undo")
+}
+
+test "one Undo gives the table that Bring back replaced" {
+  set_time_limit(120s)
+  tab = finish_vera()
+  remove_and_play_again(tab)
+  tab.click(role(:button, "vase"))
+  press_bring_back(tab)
+  expect likeness_shown(tab) == 100
+  tab.click("Undo")
+  expect tab.texts(css(".on-table")) == ["vase"] and tab.is_visible("Your best is 100%.")
+  tab.click("Redo")
+  expect likeness_shown(tab) == 100
+  tab.reload()
+  expect likeness_shown(tab) == 100
+}
+
+test "a guest that was removed twice gets its finished table, whichever is brought back first" {
+  set_time_limit(120s)
+  tab = finish_vera()
+  remove_and_play_again(tab)
+  tab.press_in("Remove Vera", "enter")
+  press_bring_back(tab, notice: each(1, 2))
+  press_bring_back(tab)
+  expect guest_names(tab) == ["Vera"] and heading(tab) == "Ada"
+  tab.press_in("Guest Vera, best 100%", "enter")
+  expect likeness_shown(tab) == 100
+}
+
+test "whatever tables a guest has had, every tab shows the one that Bring back should leave" {
+  set_time_limit(120s)
+  var rng = random.new(each(0..4))
+  tab = open_studio()
+  play_layout(tab, "Vera", solved_layout(:ada))
+
+  // Each table is bare or has one object, which tells it from the others.
+  var tables = List<List<Text>>()
+  for i, object in ["vase", "shoe", "pipe"] {
+    if i > 0 { remove_and_play_again(tab) }
+    tables.push(if rng.below(2) == 0 { [] } else { [object] })
+    for name in tables[i] { tab.press_in(role(:button, name), "enter") }
+  }
+
+  other = open_studio()
+  var showing = tables.remove(2)
+  while not tables.is_empty() {
+    notice = rng.between(1, tables.size)
+    (replaced, brought) = (copy showing, tables.remove(tables.size - notice))
+    if not brought.is_empty() { showing = brought }
+    press_bring_back(tab, notice: notice)
+    for it in [tab, other] { expect it.texts(css(".on-table")) == showing }
+    if showing != replaced {
+      tab.press_in("Undo", "enter")
+      for it in [tab, other] { expect it.texts(css(".on-table")) == replaced }
+      tab.press_in("Redo", "enter")
+    }
+  }
+
+  tab.reload()
+  expect tab.texts(css(".on-table")) == showing
+}
+
+test "Bring back takes a drag back, and nudges just before are part of the table that Undo gives" {
+  set_time_limit(120s)
+  tab = finish_vera()
+  remove_and_play_again(tab)
+  tab.click(role(:button, "vase"))
+  if each(false, true) {
+    tab.hover(role(:button, "teapot"))
+    tab.pointer_down()
+    point(tab, 140.0, 140.0)
+    press_bring_back(tab)
+    tab.pointer_up()
+    expect likeness_shown(tab) == 100
+    tab.click("Undo")
+    expect tab.texts(css(".on-table")) == ["vase"]
+  } else {
+    tab.press("up")
+    nudged = book_stored_in(tab).layout_for(solved_layout(:ada))
+    press_bring_back(tab)
+    tab.click("Undo")
+    expect book_stored_in(tab).layout_for(solved_layout(:ada)) == nudged
+  }
 }

@@ -1,13 +1,12 @@
-// The list of guests.
-import json
 import test_tabs { TestColor, css, wait }
-import ./guest { face_in }
-import ./guest_book { GuestBook }
-import ./helpers { cell, crowded, finished_with }
-import ./player { guest_names, heading, open_sitter, open_studio }
-import ./puzzle { solved_layout }
-import ./sitters { Sitter }
-import ./tabletop { Layout }
+import ../guest { face_in }
+import ../guest_book { GuestBook }
+import ../guest_store { SavedBy, store_guests }
+import ../helpers { cell, crowded, finished_with }
+import ../player { guest_names, heading, open_sitter, open_studio }
+import ../puzzle { solved_layout }
+import ../sitters { Sitter }
+import ../tabletop { Layout }
 
 with test_tabs
 
@@ -24,7 +23,7 @@ test "guests are listed oldest first with their stars, and Next sitter goes on t
     book.record(face, face, best)
   }
 
-  tab.store(:local, "guests", json.encode(book))
+  store_guests(tab, book, each(SavedBy.all))
   expect guest_names(tab) == ["Zed", "Amy", "Max"]
 
   // These are the stars that each has yet to earn.
@@ -42,7 +41,7 @@ test "a small face that's far from the table's middle still fills its silhouette
   var book = GuestBook {}
   book.admit("Handle", Layout { ..solved_layout(:ada), eye: cell(182, 270) })
   tab = open_studio()
-  tab.store(:local, "guests", json.encode(book))
+  store_guests(tab, book, each(SavedBy.all))
   wait(1s)
   for x in [14.0, 24.0, 34.0] {
     expect tab.color_at(css(".guests canvas"), x, 24.0)
@@ -57,7 +56,7 @@ test "a guest that no longer closes isn't played, and says why" {
   var book = GuestBook { latest: face }
   book.admit("Old", face)
   tab = open_studio()
-  tab.store(:local, "guests", json.encode(book))
+  store_guests(tab, book, each(SavedBy.all))
   tab.reload()
   tab.click("Guest Old")
   expect heading(tab) == "Ada" and tab.has_text(css(".toast"), "its gap no longer closes")
@@ -88,7 +87,7 @@ test "fifty guests fit a laptop or a phone, and choosing the last shows its tabl
   (width, height) = each((1280, 800), (320, 568))
   tab = open_studio()
   tab.resize(width, height)
-  tab.store(:local, "guests", json.encode(fifty_guests()))
+  store_guests(tab, fifty_guests(), each(SavedBy.all))
   expect guest_names(tab).size == 50
   expect not tab.overflows_horizontally(css("html, .guests ul, .guests li"))
   expect tab.bounding_box(css(".guests")).y > tab.bounding_box("Mr. Punch").y
