@@ -2,8 +2,8 @@ import test_tabs { BrowserTab, css, role, wait }
 import ./helpers { crowded }
 import ./piece { Pose }
 import ./player {
-  click_table, color_on, drag, drag_from_shelf, finish_ada, is_covered, likeness_shown,
-  open_free_mode, open_sitter, open_studio, point, saved_table, shelved, verdict,
+  click_table, drag, drag_from_shelf, finish_ada, is_covered, likeness_shown, open_free_mode,
+  open_sitter, open_studio, point, saved_table, shelved, verdict,
 }
 import ./puzzle { solved_layout }
 
@@ -114,18 +114,6 @@ test "pushing together says when a leak is too wide, and moves nothing" {
   tab.click("Push together")
   expect tab.has_text(css(".toast"), "The leak is too wide to push shut.")
   expect tab.is_disabled("Undo")
-}
-
-test "a hint outlines an object's place until it's there, and the next is for another" {
-  tab = open_studio()
-  expect color_on(tab, "#marks", 217.0, 112.0).a == 0
-  tab.click("Hint")
-  expect tab.is_visible("The gold outline is a place for the goblet.")
-  expect color_on(tab, "#marks", 217.0, 112.0).a > 0 and tab.texts(css(".hinted")) == ["goblet"]
-  drag_from_shelf(tab, "goblet", 217.0, 153.0)
-  expect color_on(tab, "#marks", 228.0, 112.0).a == 0 and tab.count(css(".hinted")) == 0
-  tab.click("Hint")
-  expect tab.texts(css(".hinted")) == ["teapot"]
 }
 
 test "the arrows still work after reading about them in the help" {

@@ -1,10 +1,12 @@
-// Has the page put the hinted object in its place.
+// Hint, Put it there, and the spares that the card names. Where the card has its words is in
+// views/report.tests.
 import test_tabs { css, role }
 import ./helpers { finished_with, with_pose }
 import ./piece { Pose }
 import ./player {
-  color_on, heading, is_covered, likeness_shown, open_sitter, open_studio, play_layout, play_rounds,
-  point, return_to, saved_guests, saved_progress, saved_table, selected, shelved, verdict,
+  color_on, drag_from_shelf, heading, is_covered, likeness_shown, open_sitter, open_studio,
+  play_layout, play_rounds, point, remarks, return_to, saved_guests, saved_progress, saved_table,
+  selected, shelved, verdict,
 }
 import ./puzzle { opening_layout, solved_layout }
 import ./tabletop { Layout }
@@ -18,6 +20,18 @@ fn ada_with_goblet() -> Layout {
 // The gap is closed, though the vase and the scissors aren't quite in their places.
 fn ada_a_little_out() -> Layout {
   with_pose(finished_with(:ada, :vase, 97, 184), :scissors, Pose { x: 158, y: 248, angle: 259 })
+}
+
+test "a hint outlines an object's place until it's there, and the next is for another" {
+  tab = open_studio()
+  expect color_on(tab, "#marks", 217.0, 112.0).a == 0
+  tab.click("Hint")
+  expect tab.is_visible("The gold outline is a place for the goblet.")
+  expect color_on(tab, "#marks", 217.0, 112.0).a > 0 and tab.texts(css(".hinted")) == ["goblet"]
+  drag_from_shelf(tab, "goblet", 217.0, 153.0)
+  expect color_on(tab, "#marks", 228.0, 112.0).a == 0 and tab.count(css(".hinted")) == 0
+  tab.click("Hint")
+  expect tab.texts(css(".hinted")) == ["teapot"]
 }
 
 test "two rounds finish Ada, and the button is on only while there's an outline" {
@@ -78,7 +92,7 @@ test "the outlined object goes from where it lies, though another has been selec
   expect saved_table(tab, :pip) == before
 }
 
-test "it's the player's own move, so it may open the gap" {
+test "Put it there is the player's own move, so it may open the gap" {
   set_time_limit(120s)
   tab = open_sitter(:ada, ada_a_little_out())
   expect likeness_shown(tab) == 96
@@ -145,10 +159,58 @@ test "nudges just before a press are a step of their own" {
     == with_pose(opening_layout(:ada), :vase, Pose { x: 94, y: 184, angle: 346 })
 }
 
-test "it's off while the reversed colors hide the outline" {
+test "Put it there is off while the reversed colors hide the outline" {
   tab = open_sitter(:ada, ada_a_little_out())
   for key in ["h", "r", "shift+h"] { tab.press(key) }
   expect tab.is_visible("Back to the objects") and tab.is_disabled("Undo")
   for key in ["r", "shift+h"] { tab.press(key) }
   expect saved_table(tab, :ada) == finished_with(:ada, :scissors, 158, 248)
+}
+
+test "the card names a spare that's in the head, until it's put back" {
+  set_time_limit(120s)
+  spoiled = finished_with(:queen, :cup, 162, 143)
+  tab = open_sitter(:queen, spoiled)
+  expect likeness_shown(tab) == 82 and tab.is_disabled("Hint")
+  expect remarks(tab) == ["Try it without the cup."] and saved_table(tab, :queen) == spoiled
+  for label in [role(:button, "cup, on the table"), "Put back"] { tab.click(label) }
+  expect likeness_shown(tab) == 97 and remarks(tab) == []
+
+  return_to(tab, :queen, finished_with(:queen, :cup, 150, 130))
+  expect remarks(tab) == ["Try it without the cup."] and verdict(tab) == "The eye is under the cup."
+
+  return_to(tab, :queen, with_pose(spoiled, :boot, none))
+  expect tab.is_enabled("Hint") and remarks(tab) == []
+
+  return_to(tab, :josephine, with_pose(solved_layout(:josephine), :shoe, Pose {
+    x: 179,
+    y: 118,
+    angle: 106,
+  }))
+
+  expect likeness_shown(tab) == 89 and remarks(tab) == ["Try it without the shoe."]
+}
+
+test "the card names every spare in the head, and none that's outside" {
+  set_time_limit(120s)
+  tab = open_sitter(:undertaker, solved_layout(:undertaker))
+  for name in ["shoe", "telephone"] { tab.click(role(:button, name)) }
+  expect likeness_shown(tab) == 95 and remarks(tab) == []
+
+  both = with_pose(finished_with(:undertaker, :telephone, 150, 130), :shoe, Pose { x: 150, y: 170 })
+  return_to(tab, :undertaker, both)
+  expect remarks(tab) == ["Try it without the shoe and the telephone."]
+  tab.screenshot("spares")
+}
+
+test "a guest's spare is named too, but not an object whose place is within the head" {
+  set_time_limit(120s)
+  (x, y, said) = each((265, 220, 1), (160, 140, 0))
+  tab = open_studio()
+  play_layout(tab, "Pip", finished_with(:pip, :goblet, x, y))
+  while tab.is_enabled("Hint") { play_rounds(tab, 1, using: :keys) }
+
+  if tab.is_visible(role(:button, "goblet")) { drag_from_shelf(tab, "goblet", 158.0, 140.0) }
+  expect tab.is_visible("goblet, on the table")
+  expect remarks(tab) == List.filled(said, "Try it without the goblet.")
 }

@@ -1,11 +1,11 @@
 // What Hint and Put it there say, and where. These need a real browser.
 import random
 import test_tabs { BrowserTab, css, role, wait }
-import ./player {
+import ../player {
   Screen, click_table, drag_from_shelf, is_in_sight, likeness_shown, link_to, open_studio,
   play_rounds,
 }
-import ./puzzle { solved_layout }
+import ../puzzle { solved_layout }
 
 with test_tabs
 
