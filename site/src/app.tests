@@ -1,9 +1,9 @@
-import test_tabs { TestColor, css, wait }
+import test_tabs { TestColor, css, role, wait }
 import ./helpers { block, cell, roughly, rearranged }
 import ./outline { Bounds }
 import ./player {
-  click_table, color_on, colors_on, drag, finish_ada, is_covered, open_free_mode, open_sitter,
-  open_studio, verdict,
+  click_table, color_on, colors_on, drag, finish_ada, is_covered, likeness_shown, open_free_mode,
+  open_sitter, open_studio, saved_table, verdict,
 }
 import ./puzzle { solved_layout }
 import ./sitters { Sitter }
@@ -115,6 +115,23 @@ test "the colors can't be reversed while the gap leaks, and Undo turns them back
   expect tab.is_visible("Back to the objects")
   tab.click("Undo")
   expect tab.is_disabled("Reverse the colors") and color_on(tab, "#marks", 140.0, 100.0).a == 0
+}
+
+test "reversed colors outlast the gallery, and a click on the shelf turns them back" {
+  tab = open_sitter(:ada, solved_layout(:ada))
+  for label in ["Reverse the colors", "Gallery", "Sitters"] { tab.click(label) }
+  expect tab.is_visible("Back to the objects")
+  tab.click(role(:button, "vase, on the table"))
+  expect tab.is_enabled("Reverse the colors") and likeness_shown(tab) == 97
+  expect tab.is_disabled("Undo")
+}
+
+test "in free mode an arrow turns the colors back, and moves the eye" {
+  tab = open_free_mode(solved_layout(:ada))
+  tab.click("Reverse the colors")
+  expect tab.is_visible("Back to the objects") and saved_table(tab, none).eye == cell(175, 126)
+  tab.press("left")
+  expect tab.is_enabled("Reverse the colors") and saved_table(tab, none).eye == cell(174, 126)
 }
 
 test "the help opens and closes" {

@@ -1,10 +1,12 @@
+import json
 import test_tabs { BrowserTab, css, role, wait }
 import ./helpers { crowded }
 import ./piece { Pose }
 import ./player {
   click_table, drag, drag_from_shelf, finish_ada, is_covered, likeness_shown, open_free_mode,
-  open_sitter, open_studio, point, saved_table, shelved, verdict,
+  open_sitter, open_studio, point, saved_table, shelved, stored_in, verdict,
 }
+import ./progress { Progress }
 import ./puzzle { solved_layout }
 
 with test_tabs
@@ -82,6 +84,39 @@ test "putting back, starting over, undoing and redoing" {
   expect shelved(tab) == ["goblet", "teapot"] and tab.is_disabled("Undo")
   tab.click("Redo")
   expect shelved(tab) == ["vase", "goblet", "teapot"]
+}
+
+// This doesn't wait, since that would end a run of nudges.
+fn vase_place(tab: BrowserTab) -> (Int, Int)? {
+  progress = json.decode<Progress>(stored_in(tab)["progress"])
+  pose = try progress.layout_for(:ada).entries[0].pose
+  (pose.x, pose.y)
+}
+
+test "a pause ends a run of nudges, and a new step leaves nothing to redo" {
+  tab = open_studio()
+  tab.click(role(:button, "vase, on the table"))
+  press_times(tab, "left", 2)
+  wait(1s)
+  press_times(tab, "left", 3)
+  expect vase_place(tab) == (91, 184)
+  tab.click("Undo")
+  expect vase_place(tab) == (94, 184) and tab.is_enabled("Redo")
+  tab.press("backspace")
+  expect vase_place(tab) is none and tab.is_disabled("Redo")
+  tab.click("Undo")
+  expect vase_place(tab) == (94, 184)
+  tab.click("Undo")
+  expect vase_place(tab) == (96, 184) and tab.is_disabled("Undo")
+}
+
+test "turns that there's no room for get just one notice, and are no step to undo" {
+  before = crowded(:ada, 3)
+  tab = open_free_mode(before)
+  tab.click(role(:button, "vase, on the table"))
+  press_times(tab, "shift+e", 3)
+  expect tab.count(css(".toast")) == 1 and tab.is_visible("There's no room to turn it here.")
+  expect saved_table(tab, none) == before and tab.is_disabled("Undo")
 }
 
 test "Escape or Undo in the middle of a drag takes back just that drag" {

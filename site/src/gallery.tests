@@ -1,5 +1,7 @@
 import test_tabs { BrowserTab, TestColor, becomes_true, css, role }
-import ./player { gallery_names, open_free_mode, save_as, verdict }
+import ./player {
+  gallery_names, link_to, open_free_mode, open_sitter, play_rounds, save_as, verdict,
+}
 import ./puzzle { solved_layout }
 
 with test_tabs
@@ -25,6 +27,19 @@ test "saved faces hang newest first, after a reload too, and a blank name gets a
   size = tab.bounding_box(picture).width
   expect tab.color_at(picture, size * 0.47, size * 0.34)
     == TestColor { r: 246, g: 236, b: 214, a: 255 }
+}
+
+test "a face that's given no name is called after its sitter or guest" {
+  set_time_limit(120s)
+  tab = open_sitter(:queen, solved_layout(:queen))
+  tab.click("Reverse the colors")
+  save_as(tab, " ")
+  tab.visit(link_to("Vera", solved_layout(:ada)))
+  play_rounds(tab, 6)
+  tab.click("Reverse the colors")
+  save_as(tab, "")
+  tab.click("Gallery")
+  expect gallery_names(tab) == ["Vera", "The Queen"]
 }
 
 test "canceling saves nothing" {

@@ -4,9 +4,9 @@ import test_tabs { css, role }
 import ./helpers { finished_with, with_pose }
 import ./piece { Pose }
 import ./player {
-  color_on, drag_from_shelf, heading, is_covered, likeness_shown, open_sitter, open_studio,
-  play_layout, play_rounds, point, remarks, return_to, saved_guests, saved_progress, saved_table,
-  selected, shelved, verdict,
+  click_table, color_on, drag_from_shelf, heading, is_covered, likeness_shown, open_sitter,
+  open_studio, play_layout, play_rounds, point, remarks, return_to, saved_guests, saved_progress,
+  saved_table, selected, shelved, verdict,
 }
 import ./puzzle { opening_layout, solved_layout }
 import ./tabletop { Layout }
@@ -213,4 +213,39 @@ test "a guest's spare is named too, but not an object whose place is within the 
   if tab.is_visible(role(:button, "goblet")) { drag_from_shelf(tab, "goblet", 158.0, 140.0) }
   expect tab.is_visible("goblet, on the table")
   expect remarks(tab) == List.filled(said, "Try it without the goblet.")
+}
+
+type NextStep = arrow | undo | reload | shelf | hint
+
+test "the words about making room outlast a click on the table, and no more than that" {
+  set_time_limit(120s)
+  tab = open_sitter(:ada, with_pose(opening_layout(:ada), :teapot, Pose { x: 230, y: 160 }))
+  play_rounds(tab, 1)
+  click_table(tab, 96.0, 200.0)
+  expect selected(tab) == ["vase"]
+  expect remarks(tab) == ["To make room, the teapot went back on the shelf."]
+  step = each(NextStep.all)
+  match step {
+    :arrow => tab.press("left")
+    :undo => tab.click("Undo")
+    :reload => tab.reload()
+    :shelf => tab.click(role(:button, "vase, on the table"))
+    :hint => tab.click("Hint")
+  }
+
+  expect remarks(tab).join("")
+    == if step == :hint { "The gold outline is a place for the teapot." } else { "" }
+}
+
+test "a hint is for the selected object, and outlasts the gallery and Undo, but not Start over" {
+  tab = open_studio()
+  tab.click(role(:button, "teapot"))
+  for labels in [["Hint"][..], ["Gallery", "Sitters"], ["Undo"], ["Redo"]] {
+    for label in labels { tab.click(label) }
+    expect remarks(tab) == ["The gold outline is a place for the teapot."]
+    expect tab.is_enabled("Put it there")
+  }
+
+  tab.click("Start over")
+  expect remarks(tab) == [] and tab.is_disabled("Put it there")
 }

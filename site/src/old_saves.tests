@@ -1,11 +1,15 @@
 // Tables and faces are saved as recipes and poses, so they come back the same only for as long as
 // each recipe makes the same object. If one of these fails, players' saved work would change.
 import json
+import test_tabs
 import ./guest { Invitation }
 import ./helpers { score_of }
 import ./link { read_link }
 import ./objects/design { Design, Kind }
 import ./piece { Piece, Pose }
+import ./player {
+  Stored, guest_names, heading, likeness_shown, link_to, open_studio, play_rounds, stored_in,
+}
 import ./progress { Progress }
 import ./puzzle { solved_layout }
 import ./tabletop { Tabletop }
@@ -68,4 +72,41 @@ const link_to_ada = [
 
 test "a link that was sent by an earlier version opens as the same puzzle" {
   expect read_link(link_to_ada.join("")) == Invitation.of("Ada", solved_layout(:ada))
+}
+
+const vera_finished = [
+  `{"entries":[`,
+  `{"design":{"kind":"vase","recipe":"pxzazaazfwajcivxeygagylq"},`,
+  `"pose":{"x":96,"y":184,"angle":346}},`,
+  `{"design":{"kind":"goblet","recipe":"kjkvairpnrxtahkhkzskrygh"},`,
+  `"pose":{"x":217,"y":153,"angle":1}},`,
+  `{"design":{"kind":"teapot","recipe":"hwaaoakzaazkzxlmbqjafnma"},`,
+  `"pose":{"x":60,"y":122,"angle":105}},`,
+  `{"design":{"kind":"scissors","recipe":"nfqksrzajxpmiwjfhuupxzje"},`,
+  `"pose":{"x":156,"y":248,"angle":259}},`,
+  `{"design":{"kind":"shoe","recipe":"xfkaezzzgxhakldaaavazoxe"},`,
+  `"pose":{"x":126,"y":72,"angle":143}},`,
+  `{"design":{"kind":"pipe","recipe":"swavaazcirzihabzlenxcdzp"},`,
+  `"pose":{"x":188,"y":69,"angle":50}}],"eye":37975}`,
+]
+
+// All that the page stored when Vera's link was opened, and she was finished in six rounds.
+fn vera_as_stored() -> Stored {
+  layout = vera_finished.join("")
+  var stored = Stored()
+  stored["guests"] = `{"cards":[],"arrivals":1,"latest":` + layout + `}`
+  stored["guest/" + layout] = `{"name":"Vera","place":0,"layout":` + layout + `,"best":100}`
+  stored
+}
+
+test "a guest that was saved under its own key opens as it was left" with test_tabs {
+  tab = open_studio(stored: vera_as_stored())
+  expect heading(tab) == "guest Vera" and likeness_shown(tab) == 100
+  expect guest_names(tab) == ["Vera"] and tab.is_visible("Guest Vera, best 100%")
+}
+
+test "a guest is still saved as that very text, which an older tab can read" with test_tabs {
+  tab = open_studio(at: link_to("Vera", solved_layout(:ada)))
+  play_rounds(tab, 6)
+  expect stored_in(tab) == vera_as_stored()
 }

@@ -235,6 +235,17 @@ test "whatever a tab is doing when its guest is removed elsewhere, it goes to Ad
   expect heading(tab) == "Ada" and shelved(tab) == ["goblet", "teapot"] and tab.is_disabled("Undo")
 }
 
+test "a tab that opened a link comes back to its guest, and the others to whoever was played last" {
+  set_time_limit(120s)
+  first = open_studio(at: link_to("Vera", solved_layout(:ada)))
+  second = open_studio()
+  expect heading(second) == "guest Vera"
+  second.click("The Queen")
+  for tab in [first, second] { tab.reload() }
+  expect [first, second, open_studio()].map(tab => heading(tab))
+    == ["guest Vera", "The Queen", "The Queen"]
+}
+
 // In the rest, several tabs save at the same moment. A browser gives each tab its own copy of
 // what's stored, and passes its writes on to the others a little later. So each tab here has a
 // browser to itself, and `pass_on` imitates that.
