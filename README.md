@@ -89,7 +89,7 @@ The proofs are about the rules' own functions, which work on cells and on the re
 - With no target, as in free mode, letting go while the gap is closed leaves every object where it is (settle.stet, tabletop.stet).
 - Clicking and clinging move no other object, and never lose this one or change it into another. Once the page has found that its hinted place is near, an object does click if that place is free and rule 6 allows it. Otherwise it ends within 6 cells each way and 6 degrees of where it was held (settle.stet, snug.stet).
 - *Push together* keeps every object, and leaves the table alone if the gap is closed or the eye is covered. That the gap ends up closed and that nothing has gone over 16 cells or 16 degrees are checked on every call, by checks that are proved right (snug.stet).
-- If one object's move of one cell would shut a leak, *Push together* makes just one such move, and no other such move has a better likeness, or with no target a larger gap (hairline.stet, snug.stet).
+- If one object's move of one cell would shut a leak, *Push together* makes just one such move, and no other such move has a better likeness, or with no target a larger gap (crack.stet, snug.stet).
 
 **Put it there**
 

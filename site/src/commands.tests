@@ -177,7 +177,7 @@ test "an arrow nudges the chosen object wherever the focus is, except on the tab
   }
 }
 
-test "pushing together shuts a hairline beside the spares by moving just that object back" {
+test "pushing together shuts a crack beside the spares by moving just that object back" {
   set_time_limit(120s)
   tab = open_sitter(:undertaker, solved_layout(:undertaker))
   for name in ["shoe", "telephone"] { tab.click(role(:button, name)) }

@@ -1,10 +1,11 @@
 // What the page adds to a player's move: the object clicks into its place in the answer, or clings.
 import ./board { Board, has_same_objects, leaves_others, with_pose }
+import ./drift { stays_within }
 import ./gap { explore }
 import ./grid { Cell, Region }
 import ./likeness { likeness }
 import ./piece { ObjectId, Pose }
-import ./snug { cling, stays_within }
+import ./snug { cling }
 import ./verdict { judge }
 
 // A gap that was closed still is, and its likeness is at least what was showing. With no likeness

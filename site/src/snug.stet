@@ -1,8 +1,9 @@
 // Closes the small cracks between objects, which would be tedious to close by hand.
 import ./board { Board, has_same_objects, leaves_others }
+import ./crack { has_one_cell_crack, is_best_step_from, shut_by_one_step }
+import ./drift { all_stay_near, stays_within }
 import ./gap { explore, is_sealed }
 import ./grid { Cell, Region }
-import ./hairline { has_hairline, is_best_step_from, shut_by_one_step }
 import ./moves { Spot, Stencil, is_within, spots_around }
 import ./nearness { Nearness }
 import ./piece { ObjectId, Piece, Pose, turn_between }
@@ -18,31 +19,6 @@ const most_drift = 16
 const most_turn = 16
 
 data Lean { toward: Vector, strength: F64 }
-
-// The object has gone at most `reach` cells along each side of the table, and as many degrees
-// round.
-pub spec fn stays_within(reach: Int, after: Board, before: Board, id: ObjectId) -> Bool {
-  if before.pose_of(id) is some(was) {
-    after.pose_of(id) is some(now)
-      and is_within(Spot.of(now), reach, Spot.of(was))
-      and turn_between(was.angle, now.angle).abs() <= reach
-  } else {
-    true
-  }
-}
-
-// The middle has gone at most 16 cells, as the crow flies, and the object has turned at most 16
-// degrees.
-spec fn is_near(now: Pose, was: Pose) -> Bool {
-  (across, down) = (now.x - was.x, now.y - was.y)
-  across * across + down * down <= 16 * 16 and turn_between(was.angle, now.angle).abs() <= 16
-}
-
-pub spec fn all_stay_near(after: Board, before: Board) -> Bool {
-  every id, piece in after.pieces {
-    if before.pose_of(id) is some(was) { is_near(piece.pose, was) }
-  }
-}
 
 // An object that's let go settles against those that it nearly touches.
 pub fn cling(edit board: Board, id: ObjectId) {
@@ -69,7 +45,7 @@ pub fn pushed_shut(board: Board, eye: Cell, target: Region?) -> Board? {
   }
 
   // If one object's move of one cell would shut the leak, the best such move is all that's made.
-  claim if explore(board.walls(), eye) is :leaking(_) and has_hairline(board, eye, target) {
+  claim if explore(board.walls(), eye) is :leaking(_) and has_one_cell_crack(board, eye, target) {
     result is some(shut) and is_best_step_from(shut, board, eye, target)
   }
 

@@ -55,7 +55,7 @@ fn cracked_beside_spares(sitter: Sitter, id: ObjectId, distance: F64) -> Board {
   tabletop.board
 }
 
-test "a spare object beside the ring doesn't keep a hairline crack from shutting" {
+test "a spare object beside the ring doesn't keep a small crack from shutting" {
   scissors = solved_layout(:undertaker).entries.find_where(it => it.design.kind == :scissors)
     else panic("there are no scissors")
 

@@ -1,10 +1,10 @@
-// A crack that one object would shut by moving one cell.
+// Shuts a crack that one object can close by moving one cell.
 import ./board { Board, has_same_objects, leaves_others, with_pose }
+import ./drift { all_stay_near }
 import ./gap { explore, is_leak }
 import ./grid { Cell, Region }
 import ./likeness { likeness }
 import ./piece { ObjectId }
-import ./snug { all_stay_near }
 
 pub table Step | x: Int | y: Int {
   up           | 0      | -1
@@ -35,7 +35,7 @@ fn merit_of(board: Board, id: ObjectId, step: Step, eye: Cell, target: Region?) 
   if target is some(wanted) { likeness(Region.of(gap), wanted) } else { gap.size }
 }
 
-pub spec fn has_hairline(board: Board, eye: Cell, target: Region?) -> Bool {
+pub spec fn has_one_cell_crack(board: Board, eye: Cell, target: Region?) -> Bool {
   any id, _ in board.pieces {
     any step: Step { merit_of(board, id, step, eye, target) is not none }
   }
@@ -62,7 +62,7 @@ pub fn shut_by_one_step(board: Board, eye: Cell, target: Region?, route: [Cell])
   claim match result {
     some(shut) =>
       is_best_step_from(shut, board, eye, target) and explore(shut.walls(), eye) is :enclosed(_)
-    none => not has_hairline(board, eye, target)
+    none => not has_one_cell_crack(board, eye, target)
   }
 
   claim if result is some(shut) { has_same_objects(shut, board) and all_stay_near(shut, board) }
