@@ -11,7 +11,7 @@ fn put(kind: Kind, recipe: Recipe, x: Coordinate, y: Coordinate, angle: Degrees)
   Entry { design: Design { kind, recipe }, pose: Pose { x, y, angle } }
 }
 
-pub fn answer_for(sitter: Sitter) -> List<Entry> {
+pub fn answer_entries(sitter: Sitter) -> List<Entry> {
   match sitter {
     :ada => [
       put(:vase, "pxzazaazfwajcivxeygagylq", 96, 184, 346),

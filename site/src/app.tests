@@ -1,11 +1,11 @@
 import test_tabs { TestColor, css, role, wait }
-import ./helpers { block, cell, roughly, rearranged }
+import ./helpers { block, cell, rearranged, roughly }
 import ./outline { Bounds }
 import ./player {
   click_table, color_on, colors_on, drag, finish_ada, is_covered, likeness_shown, open_free_mode,
   open_sitter, open_studio, saved_table, verdict,
 }
-import ./puzzle { solved_layout }
+import ./puzzle { answer_layout }
 import ./sitters { Sitter }
 import ./tabletop { Tabletop }
 import ./vector { Vector, middle_of, xy }
@@ -44,7 +44,7 @@ fn places_along(bends: [Vector]) -> List<Vector> {
 test "a route that bends through a crack is drawn along each stretch, and nowhere else" {
   set_time_limit(120s)
   sitter = each(Sitter.ada, Sitter.queen)
-  ring = rearranged(Tabletop.from_layout(solved_layout(sitter)), roughly(sitter, 1))
+  ring = rearranged(Tabletop.from_layout(answer_layout(sitter)), roughly(sitter, 1))
   :leaking(leak) = verdicts.judge(ring.board, ring.eye, none) else panic("it doesn't leak")
   expect leak.bends.size >= 3
   route = places_along(leak.bends.map(bend => middle_of(bend)))
@@ -85,9 +85,9 @@ test "a click on the closed gap lights it and darkens the objects, and another t
 
 test "a small face that's far from the table's middle is lit on its own hole" {
   set_time_limit(120s)
-  board = Tabletop.from_layout(solved_layout(:ada)).board
+  board = Tabletop.from_layout(answer_layout(:ada)).board
   :enclosed(hole, _) = verdicts.judge(board, cell(182, 270), none) else panic("it isn't closed")
-  tab = open_free_mode(solved_layout(:ada))
+  tab = open_free_mode(answer_layout(:ada))
   drag(tab, (175.0, 126.0), (182.0, 270.0))
   tab.click("Reverse the colors")
   wait(2s)
@@ -118,7 +118,7 @@ test "the colors can't be reversed while the gap leaks, and Undo turns them back
 }
 
 test "reversed colors outlast the gallery, and a click on the shelf turns them back" {
-  tab = open_sitter(:ada, solved_layout(:ada))
+  tab = open_sitter(:ada, answer_layout(:ada))
   for label in ["Reverse the colors", "Gallery", "Sitters"] { tab.click(label) }
   expect tab.is_visible("Back to the objects")
   tab.click(role(:button, "vase, on the table"))
@@ -127,7 +127,7 @@ test "reversed colors outlast the gallery, and a click on the shelf turns them b
 }
 
 test "in free mode an arrow turns the colors back, and moves the eye" {
-  tab = open_free_mode(solved_layout(:ada))
+  tab = open_free_mode(answer_layout(:ada))
   tab.click("Reverse the colors")
   expect tab.is_visible("Back to the objects") and saved_table(tab, none).eye == cell(175, 126)
   tab.press("left")

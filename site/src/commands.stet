@@ -61,7 +61,7 @@ pub fn can_run(order: Order) -> Bool {
     :push_together => session.verdict is :leaking(_)
     :reverse_colors => session.verdict is :enclosed(_, _)
     :hint => session.next_to_hint is not none
-    :put_there => session.is_outline_showing
+    :put_there => session.is_gold_outline_showing
   }
 }
 
@@ -154,9 +154,9 @@ fn push_together() {
 }
 
 fn put_there() {
-  outlined = copy session.hint else return
+  gold_outline = copy session.gold_outline else return
   session.commit()
-  session.put_there(outlined)
+  session.put_there(gold_outline)
   session.commit()
 }
 

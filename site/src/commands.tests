@@ -3,11 +3,11 @@ import test_tabs { BrowserTab, css, role, wait }
 import ./helpers { crowded }
 import ./piece { Pose }
 import ./player {
-  click_table, drag, drag_from_shelf, finish_ada, is_covered, likeness_shown, open_free_mode,
-  open_sitter, open_studio, point, saved_table, shelved, stored_in, verdict,
+  click_table, drag, drag_from_shelf, finish_ada, is_covered, likeness_shown, on_shelf,
+  open_free_mode, open_sitter, open_studio, point, saved_table, stored_in, verdict,
 }
 import ./progress { Progress }
-import ./puzzle { solved_layout }
+import ./puzzle { answer_layout }
 
 with test_tabs
 
@@ -26,7 +26,7 @@ test "keys alone pick an object, bring it near enough to click into place, and p
   tab.press("shift+left")
   expect verdict(tab) == "The gap is closed."
   tab.press("delete")
-  expect shelved(tab) == ["goblet"]
+  expect on_shelf(tab) == ["goblet"]
 }
 
 test "a nudge opens a crack, without the object clicking straight back" {
@@ -75,15 +75,15 @@ test "putting back, starting over, undoing and redoing" {
   expect tab.is_disabled("Undo") and tab.is_disabled("Redo")
   click_table(tab, 96.0, 200.0)
   tab.click("Put back")
-  expect shelved(tab) == ["vase", "goblet", "teapot"]
+  expect on_shelf(tab) == ["vase", "goblet", "teapot"]
   tab.click("Start over")
-  expect shelved(tab) == ["goblet", "teapot"]
+  expect on_shelf(tab) == ["goblet", "teapot"]
   tab.click("Undo")
-  expect shelved(tab) == ["vase", "goblet", "teapot"]
+  expect on_shelf(tab) == ["vase", "goblet", "teapot"]
   tab.click("Undo")
-  expect shelved(tab) == ["goblet", "teapot"] and tab.is_disabled("Undo")
+  expect on_shelf(tab) == ["goblet", "teapot"] and tab.is_disabled("Undo")
   tab.click("Redo")
-  expect shelved(tab) == ["vase", "goblet", "teapot"]
+  expect on_shelf(tab) == ["vase", "goblet", "teapot"]
 }
 
 // This doesn't wait, since that would end a run of nudges.
@@ -129,7 +129,7 @@ test "Escape or Undo in the middle of a drag takes back just that drag" {
   point(tab, 40.0, 200.0)
   tab.pointer_up()
   expect is_covered(tab, 96.0, 208.0) and not is_covered(tab, 42.0, 208.0)
-  expect shelved(tab) == ["teapot"]
+  expect on_shelf(tab) == ["teapot"]
 }
 
 test "pushing together closes a crack, as a step that can be undone" {
@@ -179,7 +179,7 @@ test "an arrow nudges the chosen object wherever the focus is, except on the tab
 
 test "pushing together shuts a crack beside the spares by moving just that object back" {
   set_time_limit(120s)
-  tab = open_sitter(:undertaker, solved_layout(:undertaker))
+  tab = open_sitter(:undertaker, answer_layout(:undertaker))
   for name in ["shoe", "telephone"] { tab.click(role(:button, name)) }
   before = saved_table(tab, :undertaker)
   expect likeness_shown(tab) == 95

@@ -2,12 +2,12 @@ import test_tabs { BrowserTab, TestColor, becomes_true, css, role }
 import ./player {
   gallery_names, link_to, open_free_mode, open_sitter, play_rounds, save_as, verdict,
 }
-import ./puzzle { solved_layout }
+import ./puzzle { answer_layout }
 
 with test_tabs
 
 fn with_a_face_showing() -> BrowserTab {
-  tab = open_free_mode(solved_layout(:ada))
+  tab = open_free_mode(answer_layout(:ada))
   tab.click("Reverse the colors")
   tab
 }
@@ -31,10 +31,10 @@ test "saved faces hang newest first, after a reload too, and a blank name gets a
 
 test "a face that's given no name is called after its sitter or guest" {
   set_time_limit(120s)
-  tab = open_sitter(:queen, solved_layout(:queen))
+  tab = open_sitter(:queen, answer_layout(:queen))
   tab.click("Reverse the colors")
   save_as(tab, " ")
-  tab.visit(link_to("Vera", solved_layout(:ada)))
+  tab.visit(link_to("Vera", answer_layout(:ada)))
   play_rounds(tab, 6)
   tab.click("Reverse the colors")
   save_as(tab, "")

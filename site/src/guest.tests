@@ -2,7 +2,7 @@ import ./grid { column_of, row_of }
 import ./helpers { cell, crowded, finished_with, guest_of }
 import ./objects/design { Kind }
 import ./piece { Pose }
-import ./puzzle { restocked, solved_layout }
+import ./puzzle { answer_layout, restocked }
 import ./sitters { Sitter }
 import ./tabletop { Entry }
 
@@ -16,41 +16,41 @@ fn spares(guest: Guest) -> List<Kind> {
 }
 
 test "finished Ada makes a guest of her own gap and her six objects" {
-  guest = guest_of(solved_layout(:ada))
+  guest = guest_of(answer_layout(:ada))
   expect guest.gap.size == 14_696 and guest.answer.eye == cell(175, 126)
   expect guest.answer.designs().map(it => it.kind)
     == [:vase, :goblet, :teapot, :scissors, :shoe, :pipe]
-  expect guest.answer == solved_layout(:ada) and score_on(guest.answer, guest) == 100
+  expect guest.answer == answer_layout(:ada) and score_on(guest.answer, guest) == 100
 }
 
 test "an object within the head is a hole in the target, and is needed" {
   guest = guest_of(finished_with(:pip, :goblet, 160, 140))
   expect guest.gap.size == 10_219 and guest.answer.entries[1].pose == Pose { x: 160, y: 140 }
-  expect score_on(solved_layout(:pip), guest) == 69 and score_on(guest.answer, guest) == 100
+  expect score_on(answer_layout(:pip), guest) == 69 and score_on(guest.answer, guest) == 100
 }
 
 test "an object that lay apart from the gap is a spare, and one on the shelf is left out" {
-  (guest, plain) = (guest_of(finished_with(:pip, :goblet, 265, 220)), guest_of(solved_layout(:pip)))
+  (guest, plain) = (guest_of(finished_with(:pip, :goblet, 265, 220)), guest_of(answer_layout(:pip)))
   expect guest.gap.size == 14_765 and guest.answer.entries.size == 7 and spares(guest) == [:goblet]
   expect score_on(guest.answer, guest) == 100
   expect plain.face != guest.face and plain.answer.entries.size == 6
 }
 
 test "the hole in the scissors' handle needs only the scissors" {
-  guest = guest_of(Layout { ..solved_layout(:ada), eye: cell(182, 270) })
+  guest = guest_of(Layout { ..answer_layout(:ada), eye: cell(182, 270) })
   expect guest.gap.size == 153 and spares(guest) == [:vase, :goblet, :teapot, :shoe, :pipe]
   expect score_on(guest.answer, guest) == 100
 }
 
 test "neither the shelf nor its order makes another guest, but the eye does" {
-  ada = solved_layout(:ada)
+  ada = answer_layout(:ada)
   expect face_in(restocked(ada, 7)) == ada
   expect face_in(Layout { ..ada, entries: ada.entries.reversed() }) == ada
   expect face_in(Layout { ..ada, eye: ada.eye + 1 }) != ada
 }
 
 test "a face that the page couldn't have saved is refused" {
-  ada = solved_layout(:ada)
+  ada = answer_layout(:ada)
   expect Guest.of(finished_with(:ada, :goblet, 219, 153)) fails Flaw.not_closed
   expect Guest.of(Layout { ..ada, eye: cell(217, 120) }) fails Flaw.not_closed
   expect Guest.of(Layout { ..ada, entries: [] }) fails Flaw.not_closed
@@ -59,7 +59,7 @@ test "a face that the page couldn't have saved is refused" {
   // The gap would close without the goblet, but it's off the table, on the key, or on the shelf.
   expect Guest.of(finished_with(:pip, :goblet, 295, 220)) fails Flaw.misplaced
   expect Guest.of(finished_with(:pip, :goblet, 230, 160)) fails Flaw.misplaced
-  expect Guest.of(solved_layout(:pip)) fails Flaw.misplaced
+  expect Guest.of(answer_layout(:pip)) fails Flaw.misplaced
 
   second_vase = Entry { design: ada.entries[0].design, pose: Pose { x: 25, y: 240 } }
   expect Guest.of(Layout { ..ada, entries: [second_vase] + ada.entries }) fails Flaw.shared_kind

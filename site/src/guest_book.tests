@@ -1,8 +1,8 @@
 import ./guest { face_in }
-import ./puzzle { solved_layout }
+import ./puzzle { answer_layout }
 import ./sitters { Sitter }
 
-fn face_of(sitter: Sitter) -> Layout { face_in(solved_layout(sitter)) }
+fn face_of(sitter: Sitter) -> Layout { face_in(answer_layout(sitter)) }
 fn names(book: GuestBook) -> List<Text> { book.oldest_first().map(it => copy book.cards[it].name) }
 
 fn book_of(sitters: [Sitter]) -> GuestBook {

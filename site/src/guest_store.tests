@@ -1,9 +1,9 @@
 import test_tabs { BrowserTab, role, wait }
 import ./guest { face_in }
 import ./player {
-  guest_names, heading, likeness_shown, open_studio, play_layout, shelved, stored_in,
+  guest_names, heading, likeness_shown, on_shelf, open_studio, play_layout, stored_in,
 }
-import ./puzzle { solved_layout }
+import ./puzzle { answer_layout }
 import ./sitters { Sitter }
 
 with test_tabs
@@ -33,9 +33,9 @@ pub fn store_guests(tab: BrowserTab, book: GuestBook, saved_by: SavedBy) {
 
 test "guests that an earlier version saved are kept, and can be played, removed and brought back" {
   set_time_limit(120s)
-  var book = GuestBook { latest: solved_layout(:ada) }
+  var book = GuestBook { latest: answer_layout(:ada) }
   for (name, sitter) in [("Vera", Sitter.ada), ("Otto", :senator), ("Pia", :pip)] {
-    face = face_in(solved_layout(sitter))
+    face = face_in(answer_layout(sitter))
     book.admit(name, face)
     book.record(face, face, 100)
   }
@@ -45,11 +45,11 @@ test "guests that an earlier version saved are kept, and can be played, removed 
   tab.reload()
   expect heading(tab) == "guest Vera" and likeness_shown(tab) == 100
   for label in ["Start over", "Remove Otto", "Bring back", "Remove Pia"] { tab.click(label) }
-  play_layout(tab, "Quin", solved_layout(:queen))
+  play_layout(tab, "Quin", answer_layout(:queen))
   tab.reload()
   expect guest_names(tab) == ["Vera", "Otto", "Quin"]
   tab.click("Guest Vera, best 100%")
-  expect shelved(tab).size == 6
+  expect on_shelf(tab).size == 6
   tab.click("Guest Otto, best 100%")
   expect likeness_shown(tab) == 100
 }
@@ -57,10 +57,10 @@ test "guests that an earlier version saved are kept, and can be played, removed 
 test "a newcomer comes after a removed guest that's brought back, and a removal frees its room" {
   set_time_limit(120s)
   tab = open_studio()
-  play_layout(tab, "Otto", solved_layout(:senator))
+  play_layout(tab, "Otto", answer_layout(:senator))
   tab.click("Remove Otto")
   expect tab.stored_keys(:local).count(key => key.starts_with(prefix)) == 0
-  play_layout(tab, "Vera", solved_layout(:ada))
+  play_layout(tab, "Vera", answer_layout(:ada))
   tab.click("Bring back")
   expect book_stored_in(tab).cards.values().map(it => (copy it.name, it.place)).sorted()
     == [("Otto", 0), ("Vera", 1)]
@@ -69,13 +69,13 @@ test "a newcomer comes after a removed guest that's brought back, and a removal 
 test "a table that the browser wouldn't keep is saved with the next change to any guest" {
   set_time_limit(120s)
   tab = open_studio()
-  play_layout(tab, "Vera", solved_layout(:ada))
+  play_layout(tab, "Vera", answer_layout(:ada))
   tab.set_storage_full(true)
   tab.click(role(:button, "vase"))
   expect tab.is_visible("Your changes couldn't be saved on this device.")
   tab.set_storage_full(false)
   wait(11s)
-  play_layout(tab, "Otto", solved_layout(:senator))
+  play_layout(tab, "Otto", answer_layout(:senator))
   tab.reload()
   tab.click("Guest Vera")
   expect tab.is_visible("vase, on the table")
@@ -84,7 +84,7 @@ test "a table that the browser wouldn't keep is saved with the next change to an
 test "a key or a card that can't be read is passed over" {
   tab = open_studio()
   tab.store(:local, "guest/nobody", "null")
-  tab.store(:local, key_for(solved_layout(:senator)), "[")
-  play_layout(tab, "Vera", solved_layout(:ada))
+  tab.store(:local, key_for(answer_layout(:senator)), "[")
+  play_layout(tab, "Vera", answer_layout(:ada))
   expect guest_names(tab) == ["Vera"]
 }

@@ -8,10 +8,10 @@ import ./guest_store { book_stored_in }
 import ./helpers { cell, finished_with, guest_of }
 import ./player {
   color_on, colors_on, copied_link, drag, finish_ada, guest_names, heading, likeness_shown,
-  open_studio, play_layout, play_rounds, point, put_in_place, save_as, save_finished, saved_guests,
-  selected, shelved,
+  on_shelf, open_studio, play_layout, play_rounds, point, put_in_place, save_as, save_finished,
+  saved_guests, selected,
 }
-import ./puzzle { solved_layout }
+import ./puzzle { answer_layout }
 import ./sitters { Sitter }
 import ./tabletop { Tabletop }
 import ./vector { middle_of }
@@ -27,14 +27,14 @@ test "finished Ada is played from a bare table to 100%, apart from the sitter" {
   tab.click("Gallery")
   tab.click("Play Ada")
   expect heading(tab) == "guest Ada" and tab.texts(css("[aria-selected=true]")) == ["Sitters"]
-  expect shelved(tab) == ["vase", "goblet", "teapot", "scissors", "shoe", "pipe"]
+  expect on_shelf(tab) == ["vase", "goblet", "teapot", "scissors", "shoe", "pipe"]
 
   // The eye can't be moved.
   drag(tab, (175.0, 126.0), (96.0, 200.0))
   tab.press("shift+left")
   expect tab.is_disabled("Undo") and color_on(tab, "#marks", 175.5, 126.5).b == 255
 
-  for entry in solved_layout(:ada).entries {
+  for entry in answer_layout(:ada).entries {
     tab.press("h")
     expect tab.texts(css(".hinted")) == [entry.design.kind.name]
     put_in_place(tab, entry)
@@ -47,7 +47,7 @@ test "finished Ada is played from a bare table to 100%, apart from the sitter" {
   }
 
   tab.click("Start over")
-  expect shelved(tab).size == 6 and tab.is_visible("Your best is 100%.")
+  expect on_shelf(tab).size == 6 and tab.is_visible("Your best is 100%.")
   tab.click("Ada, best 97%")
   tab.reload()
   expect heading(tab) == "Ada" and likeness_shown(tab) == 97
@@ -73,7 +73,7 @@ test "an object within the head is hinted, and is needed for 100%" {
   set_time_limit(120s)
   (tab, face) = (open_studio(), finished_with(:pip, :goblet, 160, 140))
   play_layout(tab, "Pip", face)
-  for entry in solved_layout(:pip).entries { put_in_place(tab, entry) }
+  for entry in answer_layout(:pip).entries { put_in_place(tab, entry) }
   expect likeness_shown(tab) == 69 and tab.count(css(".earned")) == 0
   expect color_on(tab, "#marks", 160.0, 140.0).a == 0
   tab.click("Hint")
@@ -86,26 +86,26 @@ test "a spare is on the shelf but is never hinted, and without it the face is an
   set_time_limit(120s)
   tab = open_studio()
   play_layout(tab, "Spare", finished_with(:pip, :goblet, 265, 220))
-  expect shelved(tab).size == 7
-  for entry in solved_layout(:pip).entries.filter(it => it.pose is not none) {
+  expect on_shelf(tab).size == 7
+  for entry in answer_layout(:pip).entries.filter(it => it.pose is not none) {
     tab.press("h")
     expect tab.texts(css(".hinted")) == [entry.design.kind.name]
     put_in_place(tab, entry)
   }
 
-  expect likeness_shown(tab) == 100 and shelved(tab) == ["goblet"] and tab.is_disabled("Hint")
-  play_layout(tab, "Plain", solved_layout(:pip))
+  expect likeness_shown(tab) == 100 and on_shelf(tab) == ["goblet"] and tab.is_disabled("Hint")
+  play_layout(tab, "Plain", answer_layout(:pip))
   expect heading(tab) == "guest Plain" and tab.count(css(".objects button")) == 6
-  expect shelved(tab).size == 6 and saved_guests(tab).cards.size == 2
+  expect on_shelf(tab).size == 6 and saved_guests(tab).cards.size == 2
 }
 
 test "the scissors alone finish the face in their handle" {
   set_time_limit(120s)
-  (tab, ada) = (open_studio(), solved_layout(:ada))
+  (tab, ada) = (open_studio(), answer_layout(:ada))
   play_layout(tab, "Handle", Layout { ..ada, eye: cell(182, 270) })
-  expect shelved(tab).size == 6
+  expect on_shelf(tab).size == 6
   put_in_place(tab, ada.entries[3])
-  expect likeness_shown(tab) == 100 and shelved(tab).size == 5 and tab.is_disabled("Hint")
+  expect likeness_shown(tab) == 100 and on_shelf(tab).size == 5 and tab.is_disabled("Hint")
 }
 
 test "a guest that the browser won't keep can still be played, and the page says so" {
@@ -118,7 +118,7 @@ test "a guest that the browser won't keep can still be played, and the page says
   tab.click(role(:button, "vase"))
   tab.hide()
   tab.show()
-  expect heading(tab) == "guest Ada" and shelved(tab).size == 5 and tab.count(role(:alert)) > 0
+  expect heading(tab) == "guest Ada" and on_shelf(tab).size == 5 and tab.count(role(:alert)) > 0
 }
 
 test "a saved face that no longer closes is refused, with the reason" {
@@ -140,12 +140,12 @@ test "a guest outlasts its face, leaves every tab when it's removed, and is brou
   tab = open_studio()
   tab.click("The Queen")
   for (name, sitter) in [("One", Sitter.pip), ("Two", :senator), ("Three", :queen)] {
-    play_layout(tab, name, solved_layout(sitter))
+    play_layout(tab, name, answer_layout(sitter))
   }
 
   tab.click("Guest Two")
   other = open_studio()
-  for entry in solved_layout(:senator).entries { put_in_place(tab, entry) }
+  for entry in answer_layout(:senator).entries { put_in_place(tab, entry) }
   expect heading(other) == "guest Two" and other.is_visible("Guest Two, best 100%")
   tab.click("Gallery")
   tab.click("Delete Two")
@@ -156,7 +156,7 @@ test "a guest outlasts its face, leaves every tab when it's removed, and is brou
   before = saved_guests(tab).cards
   tab.click("Remove Two")
   for it in [tab, other] {
-    expect heading(it) == "Ada" and shelved(it) == ["goblet", "teapot"]
+    expect heading(it) == "Ada" and on_shelf(it) == ["goblet", "teapot"]
     expect guest_names(it) == ["One", "Three"] and it.is_disabled("Undo")
   }
 
@@ -172,14 +172,14 @@ test "a guest outlasts its face, leaves every tab when it's removed, and is brou
 
   tab.visit(link)
   expect guest_names(tab) == ["One", "Three", "Two"] and heading(tab) == "guest Two"
-  expect shelved(tab).size == 5 and tab.is_visible("Close the gap to score.")
+  expect on_shelf(tab).size == 5 and tab.is_visible("Close the gap to score.")
 }
 
 // In the rest, a guest is brought back that has been played again since it was removed.
 
 fn finish_vera() -> BrowserTab {
   tab = open_studio()
-  play_layout(tab, "Vera", solved_layout(:ada))
+  play_layout(tab, "Vera", answer_layout(:ada))
   play_rounds(tab, 6, using: :keys)
   expect likeness_shown(tab) == 100
   tab
@@ -187,7 +187,7 @@ fn finish_vera() -> BrowserTab {
 
 fn remove_and_play_again(tab: BrowserTab) {
   for label in ["Remove Vera", "Gallery", "Play Vera"] { tab.press_in(label, "enter") }
-  expect heading(tab) == "guest Vera" and shelved(tab).size == 6
+  expect heading(tab) == "guest Vera" and on_shelf(tab).size == 6
 }
 
 // The notices are counted from the newest.
@@ -201,7 +201,7 @@ test "Bring back shows the old table at once, in every tab that's playing the gu
   remove_and_play_again(tab)
   other = open_studio()
   press_bring_back(tab)
-  for it in [tab, other] { expect shelved(it) == [] and likeness_shown(it) == 100 }
+  for it in [tab, other] { expect on_shelf(it) == [] and likeness_shown(it) == 100 }
   tab.click(role(:button, "vase, on the table"))
   expect selected(tab) == ["vase"] and likeness_shown(tab) == 100
   expect other.is_disabled("Undo")
@@ -238,7 +238,7 @@ test "whatever tables a guest has had, every tab shows the one that Bring back s
   set_time_limit(120s)
   var rng = random.new(each(0..4))
   tab = open_studio()
-  play_layout(tab, "Vera", solved_layout(:ada))
+  play_layout(tab, "Vera", answer_layout(:ada))
 
   // Each table is bare or has one object, which tells it from the others.
   var tables = List<List<Text>>()
@@ -283,9 +283,9 @@ test "Bring back takes a drag back, and nudges just before are part of the table
     expect tab.texts(css(".on-table")) == ["vase"]
   } else {
     tab.press("up")
-    nudged = book_stored_in(tab).layout_for(solved_layout(:ada))
+    nudged = book_stored_in(tab).layout_for(answer_layout(:ada))
     press_bring_back(tab)
     tab.click("Undo")
-    expect book_stored_in(tab).layout_for(solved_layout(:ada)) == nudged
+    expect book_stored_in(tab).layout_for(answer_layout(:ada)) == nudged
   }
 }

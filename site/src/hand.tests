@@ -3,11 +3,11 @@ import test_tabs { BrowserTab, css, role }
 import ./helpers { cell }
 import ./piece { Pose }
 import ./player {
-  click_table, color_on, drag, drag_from_shelf, finish_ada, is_covered, likeness_shown,
+  click_table, color_on, drag, drag_from_shelf, finish_ada, is_covered, likeness_shown, on_shelf,
   open_free_mode, open_sitter, open_studio, point, save_finished, saved_progress, saved_table,
-  shelved, verdict,
+  verdict,
 }
-import ./puzzle { solved_layout }
+import ./puzzle { answer_layout }
 import ./tabletop { Layout, Tabletop }
 import ./verdict as verdicts
 
@@ -18,7 +18,7 @@ test "two objects, dragged and turned into place, close Ada's gap" {
   finish_ada(tab)
   expect verdict(tab) == "The gap is closed."
   expect tab.texts(css(".likeness p")) == ["97% likeness"]
-  expect tab.count(css(".earned")) == 3 and shelved(tab) == []
+  expect tab.count(css(".earned")) == 3 and on_shelf(tab) == []
 }
 
 test "pulling an object away opens a leak beside it, and takes away the score" {
@@ -35,7 +35,7 @@ test "clicking an object on the shelf twice brings out only one" {
   expect is_covered(tab, 50.0, 262.0)
   tab.click(role(:button, "teapot, on the table"))
   drag(tab, (50.0, 262.0), (-40.0, 262.0))
-  expect shelved(tab) == ["goblet", "teapot"] and not is_covered(tab, 50.0, 262.0)
+  expect on_shelf(tab) == ["goblet", "teapot"] and not is_covered(tab, 50.0, 262.0)
 }
 
 test "an object that's carried out and back to the shelf stays on the shelf" {
@@ -43,17 +43,17 @@ test "an object that's carried out and back to the shelf stays on the shelf" {
   tab.hover(role(:button, "goblet"))
   tab.pointer_down()
   point(tab, 240.0, 150.0)
-  expect shelved(tab) == ["teapot"]
+  expect on_shelf(tab) == ["teapot"]
   point(tab, -80.0, 80.0)
   tab.pointer_up()
-  expect shelved(tab) == ["goblet", "teapot"]
+  expect on_shelf(tab) == ["goblet", "teapot"]
 }
 
 test "an object that's dropped on another doesn't cover it" {
   tab = open_studio()
   before = color_on(tab, "#cloth", 96.0, 208.0)
   drag_from_shelf(tab, "teapot", 96.0, 208.0)
-  expect shelved(tab) == ["goblet"] and color_on(tab, "#cloth", 96.0, 208.0) == before
+  expect on_shelf(tab) == ["goblet"] and color_on(tab, "#cloth", 96.0, 208.0) == before
 }
 
 test "the page says what's on the eye" {
@@ -77,7 +77,7 @@ test "a second finger doesn't take over a drag, and an interrupted drag is undon
 }
 
 test "in free mode nothing clicks into place, but an object that's let go by a leak clings" {
-  tab = open_free_mode(solved_layout(:ada))
+  tab = open_free_mode(answer_layout(:ada))
   point(tab, 217.0, 120.0)
   tab.pointer_down()
   point(tab, each(219.0, 221.0), 120.0)
@@ -97,7 +97,7 @@ test "in free mode an object that's let go inside the head leaves the face as it
     left = Tabletop.from_layout(saved_table(tab, none))
     expect left.pose_of(1) == Pose { x: 160, y: 140, angle: 0 }
     expect verdicts.judge(left.board, left.eye, none) is :enclosed(gap, _) and gap.size == 10_219
-    expect verdict(tab) == "The gap is closed." and shelved(tab) == []
+    expect verdict(tab) == "The gap is closed." and on_shelf(tab) == []
     tab.reload()
     tab.click("Free mode")
   }
@@ -159,20 +159,20 @@ test "an object clicks into place from a poorer likeness, or from a leak" {
 
 // Clinging here would wall off part of the head, and leave 42%.
 test "an object doesn't cling where that would lower the likeness" {
-  tab = open_sitter(:pip, solved_layout(:pip))
+  tab = open_sitter(:pip, answer_layout(:pip))
   drag_from_shelf(tab, "goblet", 149.0, 131.0)
   expect likeness_shown(tab) == 66
 }
 
 test "in free mode an object doesn't cling where that would cover the eye" {
-  tab = open_free_mode(solved_layout(:queen))
+  tab = open_free_mode(answer_layout(:queen))
   drag_from_shelf(tab, "cup", 149.0, 116.0)
   expect tab.is_visible("cup, on the table") and verdict(tab) == "The gap is closed."
 }
 
 // Pushing would draw the goblet toward the objects around it.
 test "pushing in the middle of a drag takes the drag back, and leaves a closed ring alone" {
-  tab = open_sitter(:pip, solved_layout(:pip))
+  tab = open_sitter(:pip, answer_layout(:pip))
   drag_from_shelf(tab, "goblet", 149.0, 131.0)
   before = saved_progress(tab)
   boot = before.layout_for(:pip).entries.first_where(it => it.design.kind == :boot)?.pose
@@ -194,7 +194,7 @@ test "an object stays on the shelf if its drag is given up before it reaches the
   tab.press("escape")
   point(tab, 150.0, 130.0)
   tab.pointer_up()
-  expect shelved(tab) == ["goblet", "teapot"]
+  expect on_shelf(tab) == ["goblet", "teapot"]
 }
 
 test "an arrow in the middle of a drag from the shelf doesn't move the eye" {
@@ -209,7 +209,7 @@ test "an arrow in the middle of a drag from the shelf doesn't move the eye" {
 }
 
 // The eye is just under the shoe's toe, where a push would uncover it.
-fn with_the_eye_covered() -> Layout { Layout { ..solved_layout(:ada), eye: cell(84, 78) } }
+fn with_the_eye_covered() -> Layout { Layout { ..answer_layout(:ada), eye: cell(84, 78) } }
 
 test "pushing in the middle of a drag leaves the table alone if the eye was covered" {
   tab = open_free_mode(with_the_eye_covered())
@@ -274,7 +274,7 @@ test "an object that's turned in the hand keeps its angle when the pointer stray
 test "wherever it's carried, an object's angle is the sum of the turns that it's been given" {
   set_time_limit(120s)
   var rng = random.new(each(1, 2)), angle = 0
-  tab = open_free_mode(solved_layout(:ada).cleared())
+  tab = open_free_mode(answer_layout(:ada).cleared())
   tab.hover(role(:button, "goblet"))
   for _ in 0..3 {
     tab.pointer_down()

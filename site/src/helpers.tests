@@ -6,7 +6,7 @@ import ./moves { Spot, slide, turn_to }
 import ./objects/design { Design, Kind }
 import ./objects/recipe { random_recipe }
 import ./piece { Degrees, ObjectId, Piece, Pose }
-import ./puzzle { restocked, solved_layout }
+import ./puzzle { answer_layout, restocked }
 import ./sitters { Sitter }
 import ./snug { pushed_shut }
 import ./tabletop { Layout, Tabletop }
@@ -61,7 +61,7 @@ pub fn pose_of(board: Board, id: ObjectId) -> Pose {
 
 // The answer as a hasty player would build it, with every object a little out and askew.
 pub fn roughly(sitter: Sitter, seed: Int) -> Board {
-  var board = Tabletop.from_layout(solved_layout(sitter)).board, rng = random.new(seed)
+  var board = Tabletop.from_layout(answer_layout(sitter)).board, rng = random.new(seed)
   for piece in board.pieces.values() {
     outward = (piece.pose.center() - middle_of(sitter.eye())).unit() * 4.0
     x = piece.pose.x + outward.x.to_int_clamped() + rng.between(-3, 3)
@@ -77,7 +77,7 @@ pub fn roughly(sitter: Sitter, seed: Int) -> Board {
 pub fn own_ring(sitter: Sitter, seed: Int) -> Tabletop {
   board = pushed_shut(roughly(sitter, seed), sitter.eye(), sitter.target())
     else panic("the ring didn't shut")
-  rearranged(Tabletop.from_layout(solved_layout(sitter)), board)
+  rearranged(Tabletop.from_layout(answer_layout(sitter)), board)
 }
 
 // The same shelf and eye, with the objects where they are on `board`.
@@ -120,7 +120,8 @@ pub fn is_inside(point: Vector, outline: [Vector]) -> Bool {
   crossings % 2 == 1
 }
 
-pub fn with_pose(layout: Layout, kind: Kind, pose: Pose?) -> Layout {
+// The same layout, with the object of this kind here, or else on the shelf.
+pub fn with_object(layout: Layout, kind: Kind, pose: Pose?) -> Layout {
   var changed = copy layout
   for edit entry in changed.entries {
     if entry.design.kind == kind { entry.pose = pose }
@@ -131,7 +132,7 @@ pub fn with_pose(layout: Layout, kind: Kind, pose: Pose?) -> Layout {
 
 // A finished sitter, but with one object here, and unturned if it was on the shelf.
 pub fn finished_with(sitter: Sitter, kind: Kind, x: Coordinate, y: Coordinate) -> Layout {
-  var layout = solved_layout(sitter)
+  var layout = answer_layout(sitter)
   for edit entry in layout.entries {
     if entry.design.kind == kind { entry.pose = Pose { x, y, angle: entry.pose?.angle else 0 } }
   }
@@ -141,7 +142,7 @@ pub fn finished_with(sitter: Sitter, kind: Kind, x: Coordinate, y: Coordinate) -
 
 // A finished sitter, with an object of every other kind set down wherever there's room for it.
 pub fn crowded(sitter: Sitter, seed: Int) -> Layout {
-  var tabletop = Tabletop.from_layout(restocked(solved_layout(sitter), seed))
+  var tabletop = Tabletop.from_layout(restocked(answer_layout(sitter), seed))
   var rng = random.new(seed)
   for id in 0..Kind.all.size {
     _ = tabletop.bring_out(id, Spot { x: rng.below(300), y: rng.below(300) })

@@ -1,25 +1,25 @@
 // Hint, Put it there, and the spares that the card names. Where the card has its words is in
 // views/report.tests.
 import test_tabs { css, role }
-import ./helpers { finished_with, with_pose }
+import ./helpers { finished_with, with_object }
 import ./piece { Pose }
 import ./player {
-  click_table, color_on, drag_from_shelf, heading, is_covered, likeness_shown, open_sitter,
-  open_studio, play_layout, play_rounds, point, remarks, return_to, saved_guests, saved_progress,
-  saved_table, selected, shelved, verdict,
+  click_table, color_on, drag_from_shelf, heading, is_covered, likeness_shown, on_shelf,
+  open_sitter, open_studio, play_layout, play_rounds, point, remarks, return_to, saved_guests,
+  saved_progress, saved_table, selected, verdict,
 }
-import ./puzzle { opening_layout, solved_layout }
+import ./puzzle { answer_layout, opening_layout }
 import ./tabletop { Layout }
 
 with test_tabs
 
 fn ada_with_goblet() -> Layout {
-  with_pose(opening_layout(:ada), :goblet, Pose { x: 217, y: 153, angle: 1 })
+  with_object(opening_layout(:ada), :goblet, Pose { x: 217, y: 153, angle: 1 })
 }
 
 // The gap is closed, though the vase and the scissors aren't quite in their places.
 fn ada_a_little_out() -> Layout {
-  with_pose(finished_with(:ada, :vase, 97, 184), :scissors, Pose { x: 158, y: 248, angle: 259 })
+  with_object(finished_with(:ada, :vase, 97, 184), :scissors, Pose { x: 158, y: 248, angle: 259 })
 }
 
 test "a hint outlines an object's place until it's there, and the next is for another" {
@@ -39,7 +39,7 @@ test "two rounds finish Ada, and the button is on only while there's an outline"
   tab = open_studio()
   tab.press("shift+h")
   expect tab.is_disabled("Put it there") and tab.is_disabled("Undo")
-  expect shelved(tab) == ["goblet", "teapot"] and tab.count(css(".hinted")) == 0
+  expect on_shelf(tab) == ["goblet", "teapot"] and tab.count(css(".hinted")) == 0
 
   play_rounds(tab, 1)
   expect saved_table(tab, :ada) == ada_with_goblet() and selected(tab) == ["goblet"]
@@ -54,7 +54,7 @@ test "two rounds finish Ada, and the button is on only while there's an outline"
   }
 
   expect saved_table(tab, :ada)
-    == with_pose(ada_with_goblet(), :teapot, Pose { x: 60, y: 122, angle: 105 })
+    == with_object(ada_with_goblet(), :teapot, Pose { x: 60, y: 122, angle: 105 })
 }
 
 test "a round by the keys is one step to undo, and its likeness stays the best" {
@@ -80,13 +80,13 @@ test "the keys still work once the button has gone off under the focus" {
 
 test "the outlined object goes from where it lies, though another has been selected" {
   set_time_limit(120s)
-  before = with_pose(solved_layout(:pip), :key, Pose { x: 265, y: 220 })
+  before = with_object(answer_layout(:pip), :key, Pose { x: 265, y: 220 })
   tab = open_sitter(:pip, before)
   tab.click("Hint")
   tab.click(role(:button, "vase, on the table"))
   expect selected(tab) == ["vase"]
   tab.click("Put it there")
-  expect saved_table(tab, :pip) == with_pose(before, :key, Pose { x: 210, y: 151, angle: 1 })
+  expect saved_table(tab, :pip) == with_object(before, :key, Pose { x: 210, y: 151, angle: 1 })
   expect selected(tab) == ["key"] and likeness_shown(tab) == 96
   tab.click("Undo")
   expect saved_table(tab, :pip) == before
@@ -100,7 +100,7 @@ test "Put it there is the player's own move, so it may open the gap" {
   expect saved_table(tab, :ada) == finished_with(:ada, :scissors, 158, 248)
   expect verdict(tab) == "The gap leaks between the scissors and the vase."
   play_rounds(tab, 1)
-  expect saved_table(tab, :ada) == solved_layout(:ada) and likeness_shown(tab) == 97
+  expect saved_table(tab, :ada) == answer_layout(:ada) and likeness_shown(tab) == 97
 }
 
 test "six rounds finish a guest and leave its spare, and free mode has no such move" {
@@ -112,7 +112,7 @@ test "six rounds finish a guest and leave its spare, and free mode has no such m
   play_layout(tab, "Spare", face)
   play_rounds(tab, 6)
   expect heading(tab) == "guest Spare" and likeness_shown(tab) == 100
-  expect shelved(tab) == ["goblet"] and tab.is_disabled("Hint")
+  expect on_shelf(tab) == ["goblet"] and tab.is_disabled("Hint")
   expect saved_guests(tab).cards[face].best == 100 and saved_progress(tab) == progress
 
   // An outline is left showing, and doesn't follow the player there.
@@ -140,9 +140,9 @@ test "a drag is taken back first, and letting go then moves nothing" {
 }
 
 test "an object in the way goes back on the shelf, and one Undo brings back both" {
-  before = with_pose(opening_layout(:ada), :teapot, Pose { x: 230, y: 160 })
+  before = with_object(opening_layout(:ada), :teapot, Pose { x: 230, y: 160 })
   tab = open_sitter(:ada, before)
-  expect shelved(tab) == ["goblet"]
+  expect on_shelf(tab) == ["goblet"]
   play_rounds(tab, 1)
   expect saved_table(tab, :ada) == ada_with_goblet()
   expect tab.is_visible("To make room, the teapot went back on the shelf.")
@@ -156,7 +156,7 @@ test "nudges just before a press are a step of their own" {
   tab.click(role(:button, "vase, on the table"))
   for key in ["left", "left", "shift+h", "ctrl+z"] { tab.press(key) }
   expect saved_table(tab, :ada)
-    == with_pose(opening_layout(:ada), :vase, Pose { x: 94, y: 184, angle: 346 })
+    == with_object(opening_layout(:ada), :vase, Pose { x: 94, y: 184, angle: 346 })
 }
 
 test "Put it there is off while the reversed colors hide the outline" {
@@ -179,10 +179,10 @@ test "the card names a spare that's in the head, until it's put back" {
   return_to(tab, :queen, finished_with(:queen, :cup, 150, 130))
   expect remarks(tab) == ["Try it without the cup."] and verdict(tab) == "The eye is under the cup."
 
-  return_to(tab, :queen, with_pose(spoiled, :boot, none))
+  return_to(tab, :queen, with_object(spoiled, :boot, none))
   expect tab.is_enabled("Hint") and remarks(tab) == []
 
-  return_to(tab, :josephine, with_pose(solved_layout(:josephine), :shoe, Pose {
+  return_to(tab, :josephine, with_object(answer_layout(:josephine), :shoe, Pose {
     x: 179,
     y: 118,
     angle: 106,
@@ -193,11 +193,12 @@ test "the card names a spare that's in the head, until it's put back" {
 
 test "the card names every spare in the head, and none that's outside" {
   set_time_limit(120s)
-  tab = open_sitter(:undertaker, solved_layout(:undertaker))
+  tab = open_sitter(:undertaker, answer_layout(:undertaker))
   for name in ["shoe", "telephone"] { tab.click(role(:button, name)) }
   expect likeness_shown(tab) == 95 and remarks(tab) == []
 
-  both = with_pose(finished_with(:undertaker, :telephone, 150, 130), :shoe, Pose { x: 150, y: 170 })
+  both =
+    with_object(finished_with(:undertaker, :telephone, 150, 130), :shoe, Pose { x: 150, y: 170 })
   return_to(tab, :undertaker, both)
   expect remarks(tab) == ["Try it without the shoe and the telephone."]
   tab.screenshot("spares")
@@ -219,7 +220,7 @@ type NextStep = arrow | undo | reload | shelf | hint
 
 test "the words about making room outlast a click on the table, and no more than that" {
   set_time_limit(120s)
-  tab = open_sitter(:ada, with_pose(opening_layout(:ada), :teapot, Pose { x: 230, y: 160 }))
+  tab = open_sitter(:ada, with_object(opening_layout(:ada), :teapot, Pose { x: 230, y: 160 }))
   play_rounds(tab, 1)
   click_table(tab, 96.0, 200.0)
   expect selected(tab) == ["vase"]

@@ -1,12 +1,12 @@
 import ./grid { cell_count }
 import ./guest { face_in }
 import ./helpers { crowded, finished_with }
-import ./puzzle { free_layout, solved_layout }
+import ./puzzle { answer_layout, free_layout }
 import ./sitters { Sitter }
 
 const alphabet = "ABCDEFGHIJKLMNOPQRSTUVWXYZabcdefghijklmnopqrstuvwxyz0123456789-_"
 
-fn ada() -> Invitation { Invitation.of("Ada", solved_layout(:ada)) }
+fn ada() -> Invitation { Invitation.of("Ada", answer_layout(:ada)) }
 
 // A link that's well formed, whatever it holds.
 pub fn forged(name: Text, face: Layout) -> Text { sealed(packed(name, face)) }
@@ -40,7 +40,7 @@ test "a link that's cut anywhere, or has any one character changed or added, is 
 }
 
 test "a well-formed link is refused if the page couldn't have saved its face" {
-  face = solved_layout(:ada)
+  face = answer_layout(:ada)
   expect read_link(forged("Ada", face)) == ada()
   for name in ["", "  ", "a".repeat(41)] { expect read_link(forged(name, face)) is none }
 
@@ -61,7 +61,7 @@ test "a forger who changes a byte and seals it again gets a whole puzzle or noth
   byte: u8,
 ) {
   set_time_limit(120s)
-  var parcel = codec.from_base64(packed("Ada", solved_layout(:ada))) else panic("not base64")
+  var parcel = codec.from_base64(packed("Ada", answer_layout(:ada))) else panic("not base64")
   parcel[Int(at) % parcel.size] = byte
   opened = read_link(sealed(codec.base64_url(parcel)))
   expect if opened is some(invitation) {

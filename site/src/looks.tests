@@ -3,7 +3,7 @@ import test_tabs { BrowserTab, css, role }
 import ./guest { face_in }
 import ./helpers { crowded }
 import ./player { Screen, copied_link, is_in_sight, link_to, open_studio, play_layout }
-import ./puzzle { solved_layout }
+import ./puzzle { answer_layout }
 
 with test_tabs
 
@@ -11,7 +11,7 @@ with test_tabs
 test "keys work straight after Play, and Tab never stops on the panel, which has no ring" {
   set_time_limit(120s)
   tab = open_studio()
-  play_layout(tab, "Aunt Harriet", solved_layout(:ada))
+  play_layout(tab, "Aunt Harriet", answer_layout(:ada))
   tab.press("h")
   tab.screenshot("no-frame")
   expect tab.texts(css(".hinted")) == ["vase"]
@@ -40,7 +40,7 @@ fn expect_to_fit(tab: BrowserTab, screen: Screen, name: Str) {
 test "a link opens on a phone with its name and the whole table in sight" {
   set_time_limit(120s)
   tab = open_studio()
-  play_layout(tab, "Aunt Harriet", solved_layout(:ada))
+  play_layout(tab, "Aunt Harriet", answer_layout(:ada))
   expect not tab.is_visible(css(".guest-name"))
   friend = open_studio(at: copied_link(tab, "Aunt Harriet"), browser: "friend", screen: phone)
   friend.screenshot("link-360")

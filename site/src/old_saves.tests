@@ -11,7 +11,7 @@ import ./player {
   Stored, guest_names, heading, likeness_shown, link_to, open_studio, play_rounds, stored_in,
 }
 import ./progress { Progress }
-import ./puzzle { solved_layout }
+import ./puzzle { answer_layout }
 import ./tabletop { Tabletop }
 
 // How many cells the object covers, and the sum of their numbers.
@@ -71,7 +71,7 @@ const link_to_ada = [
 ]
 
 test "a link that was sent by an earlier version opens as the same puzzle" {
-  expect read_link(link_to_ada.join("")) == Invitation.of("Ada", solved_layout(:ada))
+  expect read_link(link_to_ada.join("")) == Invitation.of("Ada", answer_layout(:ada))
 }
 
 const vera_finished = [
@@ -106,7 +106,7 @@ test "a guest that was saved under its own key opens as it was left" with test_t
 }
 
 test "a guest is still saved as that very text, which an older tab can read" with test_tabs {
-  tab = open_studio(at: link_to("Vera", solved_layout(:ada)))
+  tab = open_studio(at: link_to("Vera", answer_layout(:ada)))
   play_rounds(tab, 6)
   expect stored_in(tab) == vera_as_stored()
 }

@@ -5,12 +5,12 @@ import test_tabs { BrowserTab, css, role, wait }
 import ./guest { face_in }
 import ./guest_store { key_for }
 import ./player {
-  Stored, drag_from_shelf, guest_names, heading, likeness_shown, link_to, open_sitter, open_studio,
-  play_layout, play_rounds, point, saved_guests, saved_progress, saved_table, shelved, stored_in,
-  undo_all,
+  Stored, drag_from_shelf, guest_names, heading, likeness_shown, link_to, on_shelf, open_sitter,
+  open_studio, play_layout, play_rounds, point, saved_guests, saved_progress, saved_table,
+  stored_in, undo_all,
 }
 import ./progress { Progress }
-import ./puzzle { solved_layout }
+import ./puzzle { answer_layout }
 import ./sitters { Sitter }
 import ./tabletop { Layout }
 
@@ -60,7 +60,7 @@ test "whatever a tab is doing, it carries on from the table that another tab has
   set_time_limit(120s)
   (sitter, room) = each((some(Sitter.ada), "Sitters"), (none, "Free mode"))
   doing = each(Doing.all)
-  var theirs = solved_layout(:ada)
+  var theirs = answer_layout(:ada)
   theirs.entries[0].pose = none
   tab = open_studio()
   tab.click(room)
@@ -68,11 +68,11 @@ test "whatever a tab is doing, it carries on from the table that another tab has
   save_elsewhere(tab, sitter, theirs, is_heard: doing != :sleeping)
   finish(tab, doing, room)
   expect saved_table(tab, sitter) == theirs
-  expect tab.count(css(".on-table")) == 5 and shelved(tab) == ["vase"]
+  expect tab.count(css(".on-table")) == 5 and on_shelf(tab) == ["vase"]
   expect tab.is_disabled("Undo") and tab.is_disabled("Redo")
 
   tab.click(role(:button, "vase"))
-  expect saved_table(tab, sitter).entries[1..] == theirs.entries[1..] and shelved(tab) == []
+  expect saved_table(tab, sitter).entries[1..] == theirs.entries[1..] and on_shelf(tab) == []
   tab.click("Undo")
   expect saved_table(tab, sitter) == theirs
 }
@@ -82,12 +82,12 @@ test "another tab's work on another table disturbs nothing here" {
   doing = each(Doing.nothing, Doing.nudging, Doing.dragging)
   tab = open_studio()
   begin(tab, doing)
-  save_elsewhere(tab, each(some(Sitter.pip), none), solved_layout(:pip))
+  save_elsewhere(tab, each(some(Sitter.pip), none), answer_layout(:pip))
   finish(tab, doing, "Sitters")
   wait(1s)
   expect tab.count(css(".on-table")) == (if doing == :dragging { 6 } else { 5 })
   undo_all(tab)
-  expect shelved(tab) == ["goblet", "teapot"]
+  expect on_shelf(tab) == ["goblet", "teapot"]
 }
 
 test "a table that the browser won't save isn't lost by looking away, or to another tab's table" {
@@ -106,7 +106,7 @@ test "a table that the browser won't save isn't lost by looking away, or to anot
   tab.set_storage_full(false)
   var progress = Progress {}
   if tab.stored(:local, "progress") is some(text) { progress = json.decode<Progress>(text) }
-  progress.record(:pip, solved_layout(:pip), none)
+  progress.record(:pip, answer_layout(:pip), none)
   tab.store(:local, "progress", json.encode(progress))
   wait(1s)
   expect tab.is_visible("teapot, on the table")
@@ -122,11 +122,11 @@ test "two tabs that play different sitters keep each other's work" {
   first.reload()
   expect first.is_visible("boot, on the table")
   first.click("Ada")
-  expect shelved(first) == ["teapot"]
+  expect on_shelf(first) == ["teapot"]
 }
 
 test "two tabs that play the same sitter keep the better score, whichever is saved last" {
-  first = open_sitter(:pip, solved_layout(:pip))
+  first = open_sitter(:pip, answer_layout(:pip))
   second = open_studio()
   first.click(role(:button, "goblet"))
   expect likeness_shown(first) == 96
@@ -149,14 +149,14 @@ test "a move in one tab doesn't throw away what was done in another" {
   first.close()
   second.show()
   second.reload()
-  expect shelved(second) == []
+  expect on_shelf(second) == []
 }
 
 test "another tab follows Put it there, and loses the outline that it was showing" {
   (first, second) = (open_studio(), open_studio())
   second.click("Hint")
   play_rounds(first, 1)
-  expect shelved(second) == ["teapot"] and second.is_disabled("Put it there")
+  expect on_shelf(second) == ["teapot"] and second.is_disabled("Put it there")
   play_rounds(second, 1)
   expect likeness_shown(first) == 97
 }
@@ -164,22 +164,22 @@ test "another tab follows Put it there, and loses the outline that it was showin
 test "a guest is still there after a visit to free mode, and another tab follows its table" {
   set_time_limit(120s)
   first = open_studio()
-  play_layout(first, "Vera", solved_layout(:ada))
+  play_layout(first, "Vera", answer_layout(:ada))
   second = open_studio()
   first.click(role(:button, "vase"))
   second.click(role(:button, "pipe"))
-  expect shelved(first) == ["goblet", "teapot", "scissors", "shoe"] and first.is_disabled("Undo")
+  expect on_shelf(first) == ["goblet", "teapot", "scissors", "shoe"] and first.is_disabled("Undo")
   first.click("Free mode")
   second.click("Undo")
   first.click("Sitters")
-  expect heading(first) == "guest Vera" and shelved(first).size == 5
+  expect heading(first) == "guest Vera" and on_shelf(first).size == 5
 }
 
 test "two tabs that play different guests keep each other's work" {
   set_time_limit(120s)
   (first, second) = (open_studio(), open_studio())
-  play_layout(first, "Vera", solved_layout(:ada))
-  play_layout(second, "Walter", solved_layout(:senator))
+  play_layout(first, "Vera", answer_layout(:ada))
+  play_layout(second, "Walter", answer_layout(:senator))
   for tab in [first, second] { tab.click(role(:button, "pipe")) }
   for tab in [first, second] { tab.click(role(:button, "teapot")) }
   first.click("Undo")
@@ -203,7 +203,7 @@ test "whatever a tab is doing when its guest is removed elsewhere, it goes to Ad
   tab.click("The Queen")
 
   // This guest has Ada's objects and eye, so its table would pass for hers.
-  play_layout(tab, "Vera", solved_layout(:ada))
+  play_layout(tab, "Vera", answer_layout(:ada))
   tab.click(role(:button, "vase"))
   expect saved_guests(tab).cards.size == 1
   match doing {
@@ -221,7 +221,7 @@ test "whatever a tab is doing when its guest is removed elsewhere, it goes to Ad
   }
 
   is_heard = doing is :dragging | :nudging | :browsing | :playing_freely
-  tab.store(:local, key_for(solved_layout(:ada)), none, is_heard: is_heard)
+  tab.store(:local, key_for(answer_layout(:ada)), none, is_heard: is_heard)
   match doing {
     :dragging => tab.pointer_up()
     :nudging => {}
@@ -232,12 +232,12 @@ test "whatever a tab is doing when its guest is removed elsewhere, it goes to Ad
   }
 
   expect saved_guests(tab).cards.is_empty() and saved_progress(tab).layouts.is_empty()
-  expect heading(tab) == "Ada" and shelved(tab) == ["goblet", "teapot"] and tab.is_disabled("Undo")
+  expect heading(tab) == "Ada" and on_shelf(tab) == ["goblet", "teapot"] and tab.is_disabled("Undo")
 }
 
 test "a tab that opened a link comes back to its guest, and the others to whoever was played last" {
   set_time_limit(120s)
-  first = open_studio(at: link_to("Vera", solved_layout(:ada)))
+  first = open_studio(at: link_to("Vera", answer_layout(:ada)))
   second = open_studio()
   expect heading(second) == "guest Vera"
   second.click("The Queen")
@@ -276,7 +276,7 @@ const party: List<(Text, Sitter)> = [
 
 fn load_links_together(invited: [(Text, Sitter)]) -> List<BrowserTab> {
   invited.map(((name, sitter)) => {
-    open_studio(at: link_to(name, face_in(solved_layout(sitter))), browser: name, frame_rate: 2)
+    open_studio(at: link_to(name, face_in(answer_layout(sitter))), browser: name, frame_rate: 2)
   })
 }
 
@@ -336,7 +336,7 @@ fn take_a_step(tab: BrowserTab, name: Str, sitter: Sitter, was: Standing, coin: 
       :absent
     }
     :absent => {
-      tab.visit(link_to(name, face_in(solved_layout(sitter))))
+      tab.visit(link_to(name, face_in(answer_layout(sitter))))
       :listed(0)
     }
   }

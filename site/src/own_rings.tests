@@ -9,7 +9,7 @@ import ./player {
   finger_down_at, finger_to, likeness_shown, open_free_mode, open_sitter, point, saved_progress,
   saved_table, undo_all, verdict,
 }
-import ./puzzle { restocked, solved_layout }
+import ./puzzle { answer_layout, restocked }
 import ./sitters { Sitter }
 import ./snug { cling }
 import ./tabletop { Tabletop }
@@ -100,7 +100,7 @@ fn expect_to_stay(tab: BrowserTab, held: Tabletop, by_touch: Bool) {
 test "in free mode an object that's slid or turned stays where it's held, if the gap is closed" {
   set_time_limit(120s)
   sitter = each(Sitter.all)
-  ring = Tabletop.from_layout(solved_layout(sitter))
+  ring = Tabletop.from_layout(answer_layout(sitter))
   tab = open_free_mode(ring.layout())
   var rng = random.new(Int(sitter)), tried = List<Move>()
   for id, piece in ring.board.pieces {
@@ -139,17 +139,17 @@ fn spare_beside(ring: Tabletop, is_inside: Bool, edit rng: random.Rng) -> (Piece
 test "in free mode a spare stays where it's held, inside the head or outside it" {
   set_time_limit(120s)
   sitter = each(Sitter.all)
-  ring = Tabletop.from_layout(restocked(solved_layout(sitter), 1))
+  ring = Tabletop.from_layout(restocked(answer_layout(sitter), 1))
   tab = open_free_mode(ring.layout())
   var rng = random.new(Int(sitter))
   for (is_inside, by_touch) in [(true, false), (true, true), (false, false), (false, true)] {
     (spare, held) = spare_beside(ring, is_inside, edit rng)
-    (on_shelf, place) = (role(:button, spare.design.kind.name), spare.pose.center())
+    (shelf_button, place) = (role(:button, spare.design.kind.name), spare.pose.center())
     if by_touch {
-      tab.finger_down(on_shelf, 20.0, 20.0)
+      tab.finger_down(shelf_button, 20.0, 20.0)
       finger_to(tab, place.x, place.y)
     } else {
-      tab.hover(on_shelf)
+      tab.hover(shelf_button)
       tab.pointer_down()
       point(tab, place.x, place.y)
     }

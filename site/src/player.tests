@@ -5,7 +5,7 @@ import ./guest_book { GuestBook }
 import ./guest_store { book_stored_in }
 import ./link { forged }
 import ./progress { Progress }
-import ./puzzle { solved_layout }
+import ./puzzle { answer_layout }
 import ./sitters { Sitter }
 import ./tabletop { Entry, Layout }
 import ./vector { Vector }
@@ -105,7 +105,7 @@ pub fn drag_from_shelf(tab: BrowserTab, name: Str, x: F64, y: F64) {
 }
 
 // The names of the objects that are still on the shelf.
-pub fn shelved(tab: BrowserTab) -> List<Text> { tab.texts(css(".objects button:not(.on-table)")) }
+pub fn on_shelf(tab: BrowserTab) -> List<Text> { tab.texts(css(".objects button:not(.on-table)")) }
 
 pub fn selected(tab: BrowserTab) -> List<Text> { tab.texts(css(".objects [aria-pressed=true]")) }
 
@@ -176,7 +176,7 @@ pub fn save_as(tab: BrowserTab, name: Str) {
 
 // Saves a finished sitter's face under that sitter's name.
 pub fn save_finished(tab: BrowserTab, sitter: Sitter) {
-  return_to(tab, sitter, solved_layout(sitter))
+  return_to(tab, sitter, answer_layout(sitter))
   tab.click("Reverse the colors")
   save_as(tab, sitter.title)
 }

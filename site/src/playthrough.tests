@@ -5,7 +5,8 @@ import ./grid { Cell, Region, cell_at, cell_count, column_of, row_of }
 import ./helpers { own_ring }
 import ./piece { Piece }
 import ./player {
-  drag, drag_from_shelf, likeness_shown, open_sitter, play_rounds, saved_progress, shelved, verdict,
+  drag, drag_from_shelf, likeness_shown, on_shelf, open_sitter, play_rounds, saved_progress,
+  verdict,
 }
 import ./sitters { Sitter }
 import ./tabletop { Layout }
@@ -58,7 +59,7 @@ fn take_a_step(tab: BrowserTab, pieces: [Piece], edit rng: Rng) {
       (grip.x, grip.y),
       (grip.x + F64(rng.between(-12, 12)), grip.y + F64(rng.between(-12, 12))),
     )
-    2 => if shelved(tab).first() is some(name) {
+    2 => if on_shelf(tab).first() is some(name) {
       drag_from_shelf(tab, name, F64(rng.between(60, 240)), F64(rng.between(60, 240)))
     }
     3 | 4 => {
@@ -85,7 +86,7 @@ test "whatever is done, the page shows and saves what the rules say of the table
     progress = saved_progress(tab)
     layout = copy progress.layouts[sitter.name]
     expect layout.designs() == ring.objects and layout.eye == sitter.eye()
-    expect shelved(tab)
+    expect on_shelf(tab)
       == layout.entries.filter(it => it.pose is none).map(it => "{it.design.kind.name}")
 
     pieces = pieces_in(layout)

@@ -3,13 +3,13 @@ import ./helpers { is_inside, own_ring }
 import ./nearness { Nearness }
 import ./objects/design { Design }
 import ./piece { Pose }
-import ./puzzle { opening_layout, solved_layout }
+import ./puzzle { answer_layout, opening_layout }
 import ./sitters { Sitter }
 import ./tabletop { Entry }
 
 test "each sitter's portrait looks the way that the sitter does" {
   sitter = each(Sitter.all)
-  portrait = Portrait.of(Tabletop.from_layout(solved_layout(sitter))) else panic("it leaks")
+  portrait = Portrait.of(Tabletop.from_layout(answer_layout(sitter))) else panic("it leaks")
   expect portrait.faces_left == sitter.faces_left
   expect (portrait.from_eye(10.0, 0.0).x < portrait.eye.x) == sitter.faces_left
 }
@@ -34,7 +34,7 @@ test "the face is lit just where the gap is scored" {
 }
 
 test "an object within the head isn't lit, and nor are the holes in it" {
-  var layout = solved_layout(:undertaker)
+  var layout = answer_layout(:undertaker)
   scissors = Design { kind: :scissors, recipe: "a".repeat(24) }
   layout.entries.push(Entry { design: scissors, pose: Pose { x: 145, y: 140 } })
   tabletop = Tabletop.from_layout(layout)

@@ -1,9 +1,9 @@
-import ./puzzle { solved_layout }
+import ./puzzle { answer_layout }
 
 test "a layout that was saved for other objects is dropped" {
   var progress = Progress {}
-  progress.record(:ada, solved_layout(:pip), none)
-  progress.record(:pip, solved_layout(:pip), 90)
+  progress.record(:ada, answer_layout(:pip), none)
+  progress.record(:pip, answer_layout(:pip), 90)
   expect progress.layout_for(:ada) == opening_layout(:ada)
-  expect progress.layout_for(:pip) == solved_layout(:pip)
+  expect progress.layout_for(:pip) == answer_layout(:pip)
 }

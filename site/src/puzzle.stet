@@ -1,6 +1,6 @@
 // The objects that come with each sitter, and those of free mode.
 import random
-import ./answers { answer_for }
+import ./answers { answer_entries }
 import ./gap { explore }
 import ./grid { Region, cell_at }
 import ./objects/design { Design, Kind }
@@ -28,8 +28,8 @@ table spare_count(sitter: Sitter) -> Size {
 }
 
 // Every object is in its place in the answer, or on the shelf if it's a spare.
-pub fn solved_layout(sitter: Sitter) -> Layout {
-  var entries = answer_for(sitter), rng = random.new(Int(sitter))
+pub fn answer_layout(sitter: Sitter) -> Layout {
+  var entries = answer_entries(sitter), rng = random.new(Int(sitter))
   unused = Kind.all.filter(kind => not entries.any(entry => entry.design.kind == kind))
   for kind in rng.sample(unused, spare_count(sitter)) {
     entries.push(Entry { design: Design { kind, recipe: random_recipe(edit rng) } })
@@ -40,8 +40,8 @@ pub fn solved_layout(sitter: Sitter) -> Layout {
 }
 
 pub fn opening_layout(sitter: Sitter) -> Layout {
-  solved = solved_layout(sitter)
-  entries = solved.entries.map(entry => {
+  answer = answer_layout(sitter)
+  entries = answer.entries.map(entry => {
     if head_start(sitter).has(entry.design.kind) {
       copy entry
     } else {
@@ -49,7 +49,7 @@ pub fn opening_layout(sitter: Sitter) -> Layout {
     }
   })
 
-  Layout { entries, eye: solved.eye }
+  Layout { entries, eye: answer.eye }
 }
 
 // One new object of every kind, all on the shelf.
@@ -79,21 +79,21 @@ pub fn clicks_into(pose: Pose, home: Pose) -> Bool {
 }
 
 // The object has a hinted place, and isn't in it.
-spec fn is_astray(tabletop: Tabletop, solved: Layout, id: ObjectId) -> Bool {
-  id < solved.entries.size
-    and solved.entries[id].pose is some(home)
+spec fn is_astray(tabletop: Tabletop, answer: Layout, id: ObjectId) -> Bool {
+  id < answer.entries.size
+    and answer.entries[id].pose is some(home)
     and tabletop.pose_of(id) != home
 }
 
 // An object of the answer that isn't in its place, which is `preferred` if that's one.
-pub fn next_hint(tabletop: Tabletop, solved: Layout, preferred: ObjectId?) -> ObjectId? {
+pub fn next_hint(tabletop: Tabletop, answer: Layout, preferred: ObjectId?) -> ObjectId? {
   claim match result {
-    some(id) => is_astray(tabletop, solved, id)
-    none => every id: ObjectId { not is_astray(tabletop, solved, id) }
+    some(id) => is_astray(tabletop, answer, id)
+    none => every id: ObjectId { not is_astray(tabletop, answer, id) }
   }
 
   var astray = List<ObjectId>()
-  for id, entry in solved.entries {
+  for id, entry in answer.entries {
     if entry.pose is not none and tabletop.pose_of(id) != entry.pose { astray.push(id) }
   }
 
@@ -101,8 +101,8 @@ pub fn next_hint(tabletop: Tabletop, solved: Layout, preferred: ObjectId?) -> Ob
 }
 
 // The gap that the hinted objects alone enclose.
-pub fn gap_of(solved: Layout) -> Region {
-  :enclosed(gap) = explore(Tabletop.from_layout(solved).board.walls(), solved.eye)
+pub fn gap_of(answer: Layout) -> Region {
+  :enclosed(gap) = explore(Tabletop.from_layout(answer).board.walls(), answer.eye)
     else panic("the answer doesn't close")
 
   Region.of(gap)
@@ -110,13 +110,13 @@ pub fn gap_of(solved: Layout) -> Region {
 
 // The spares that cover any of `gap`, in the shelf's order, once every other object is in its
 // place.
-pub fn spoilers(tabletop: Tabletop, solved: Layout, gap: Region) -> List<ObjectId> {
-  spec is_finished = every id: ObjectId { not is_astray(tabletop, solved, id) }
+pub fn spoilers(tabletop: Tabletop, answer: Layout, gap: Region) -> List<ObjectId> {
+  spec is_finished = every id: ObjectId { not is_astray(tabletop, answer, id) }
   claim every id: ObjectId {
     result.has(id)
       == (is_finished
-        and id < solved.entries.size
-        and solved.entries[id].pose is none
+        and id < answer.entries.size
+        and answer.entries[id].pose is none
         and tabletop.board.pieces.get(id) is some(spare)
         and any cell in spare.cells { gap.has(cell) })
   }
@@ -124,8 +124,8 @@ pub fn spoilers(tabletop: Tabletop, solved: Layout, gap: Region) -> List<ObjectI
   claim every i in 1..result.size { result[i - 1] < result[i] }
 
   var found = List<ObjectId>()
-  if next_hint(tabletop, solved, none) is not none { return found }
-  for id, entry in solved.entries {
+  if next_hint(tabletop, answer, none) is not none { return found }
+  for id, entry in answer.entries {
     spare = tabletop.board.pieces.get(id) else continue
     if entry.pose is none and spare.cells.any(cell => gap.has(cell)) { found.push(id) }
   }
@@ -143,9 +143,9 @@ pub proof fn rounds_run_out(
 ) {
   require before.objects == finished.objects
   require finished.board.pieces.get(hinted) is some(piece) and has_made_way(after, before, piece)
-  claim if finished.layout() returns solved {
+  claim if finished.layout() returns answer {
     every id: ObjectId {
-      is_astray(after, solved, id) == (id != hinted and is_astray(before, solved, id))
+      is_astray(after, answer, id) == (id != hinted and is_astray(before, answer, id))
     }
   }
 }

@@ -4,10 +4,10 @@ import random { Rng }
 import test_tabs { BrowserTab, becomes_true, css, role, wait }
 import ./objects/design { Kind }
 import ./player {
-  drag_from_shelf, gallery_names, open_free_mode, open_studio, save_as, save_finished, saved_table,
-  shelved, verdict,
+  drag_from_shelf, gallery_names, on_shelf, open_free_mode, open_studio, save_as, save_finished,
+  saved_table, verdict,
 }
-import ./puzzle { restocked, solved_layout }
+import ./puzzle { answer_layout, restocked }
 import ./sitters { Sitter }
 import ./tabletop { Layout }
 
@@ -63,9 +63,9 @@ test "Replace opens the face, and one Undo brings back the table and its shelf" 
   expect tab.texts(css(".confirm-buttons button")) == ["Keep my table", "Replace"]
   tab.click("Replace")
   expect room(tab) == "Free mode" and verdict(tab) == "The gap is closed."
-  expect objects_out(tab).size == 6 and shelved(tab) == []
+  expect objects_out(tab).size == 6 and on_shelf(tab) == []
   tab.click("Undo")
-  expect objects_out(tab) == ["vase", "key"] and shelved(tab).size == 12
+  expect objects_out(tab) == ["vase", "key"] and on_shelf(tab).size == 12
   expect saved_table(tab, none) == mine
 }
 
@@ -95,10 +95,10 @@ test "Open doesn't ask about a bare table, the shelf or a sitter, but does if th
   tab.click("The Senator")
   tab.click(role(:button, "pipe"))
   open_face(tab, "Ada")
-  expect not is_asking(tab) and saved_table(tab, none) == solved_layout(:ada)
+  expect not is_asking(tab) and saved_table(tab, none) == answer_layout(:ada)
   tab.click("New objects")
   open_face(tab, "Pip")
-  expect not is_asking(tab) and saved_table(tab, none) == solved_layout(:pip)
+  expect not is_asking(tab) and saved_table(tab, none) == answer_layout(:pip)
   tab.press("right")
   open_face(tab, "Pip")
   expect is_asking(tab)
@@ -122,7 +122,7 @@ test "a face isn't a copy of the table until the browser has kept it, nor is one
   set_time_limit(120s)
   tab = open_studio()
   save_finished(tab, :pip)
-  tab.store(:local, "free-table", json.encode(solved_layout(:ada)))
+  tab.store(:local, "free-table", json.encode(answer_layout(:ada)))
   tab.click("Free mode")
   tab.click("Reverse the colors")
   is_brought_back = each(false, true)
@@ -184,20 +184,20 @@ test "Undo brings back another tab's table, whether it came unheard or during th
   save_finished(tab, :ada)
   tab.click(each("Sitters", "Free mode"))
   tab.click("Gallery")
-  tab.store(:local, "free-table", json.encode(solved_layout(:pip)), is_heard: false)
+  tab.store(:local, "free-table", json.encode(answer_layout(:pip)), is_heard: false)
   tab.click("Open Ada")
   expect is_asking(tab)
-  latest = solved_layout(each(Sitter.pip, Sitter.queen))
-  if latest != solved_layout(:pip) { tab.store(:local, "free-table", json.encode(latest)) }
+  latest = answer_layout(each(Sitter.pip, Sitter.queen))
+  if latest != answer_layout(:pip) { tab.store(:local, "free-table", json.encode(latest)) }
   tab.click("Replace")
-  expect saved_table(tab, none) == solved_layout(:ada)
+  expect saved_table(tab, none) == answer_layout(:ada)
   tab.click("Undo")
   expect saved_table(tab, none) == latest
 }
 
 test "the question fits a small phone, even with the longest name" {
   name = "W".repeat(40)
-  tab = open_free_mode(solved_layout(:ada))
+  tab = open_free_mode(answer_layout(:ada))
   tab.click("Reverse the colors")
   save_as(tab, name)
   tab.press("right")
@@ -232,7 +232,7 @@ fn change_the_table(tab: BrowserTab, edit rng: Rng) {
     2 => tab.press_in(css("#stage"), "left")
     3 => tab.click("Start over")
     4 => {
-      theirs = restocked(solved_layout(Sitter.all[rng.below(3)]), rng.below(100))
+      theirs = restocked(answer_layout(Sitter.all[rng.below(3)]), rng.below(100))
       tab.click("Sitters")
       tab.store(:local, "free-table", json.encode(theirs))
     }
@@ -253,7 +253,7 @@ test "whatever was done before, Open asks just if work is unsaved, and only Repl
     if rng.below(4) == 0 { tab.reload() }
     before = saved_table(tab, none)
     is_unsaved = not picture_of(before).0.is_empty()
-      and faces.all(it => picture_of(solved_layout(it)) != picture_of(before))
+      and faces.all(it => picture_of(answer_layout(it)) != picture_of(before))
 
     chosen = faces[rng.below(2)]
     open_face(tab, chosen.title)
@@ -270,8 +270,8 @@ test "whatever was done before, Open asks just if work is unsaved, and only Repl
       tab.click("Replace")
     }
 
-    expect room(tab) == "Free mode" and saved_table(tab, none) == solved_layout(chosen)
-    if before != solved_layout(chosen) {
+    expect room(tab) == "Free mode" and saved_table(tab, none) == answer_layout(chosen)
+    if before != answer_layout(chosen) {
       tab.press("ctrl+z")
       expect saved_table(tab, none) == before
       tab.press("ctrl+shift+z")

@@ -1,6 +1,6 @@
 import test_tabs { css, role, wait }
-import ./player { click_table, color_on, drag, open_free_mode, open_studio, shelved, verdict }
-import ./puzzle { solved_layout }
+import ./player { click_table, color_on, drag, on_shelf, open_free_mode, open_studio, verdict }
+import ./puzzle { answer_layout }
 
 with test_tabs
 
@@ -10,7 +10,7 @@ test "free mode has every kind of object and no score, and each mode keeps its o
   expect tab.count(css(".objects button:not(.on-table)")) == 14 and tab.count(css(".likeness")) == 0
   tab.click(role(:button, "banana"))
   tab.click("Sitters")
-  expect shelved(tab) == ["goblet", "teapot"]
+  expect on_shelf(tab) == ["goblet", "teapot"]
   tab.reload()
   tab.click("Free mode")
   expect tab.is_visible("banana, on the table")
@@ -19,7 +19,7 @@ test "free mode has every kind of object and no score, and each mode keeps its o
 }
 
 test "in free mode the eye chooses the gap, by the pointer or the keys" {
-  tab = open_free_mode(solved_layout(:ada))
+  tab = open_free_mode(answer_layout(:ada))
   expect verdict(tab) == "The gap is closed."
   drag(tab, (175.0, 126.0), (275.0, 126.0))
   expect verdict(tab) == "The gap leaks to the outside."
@@ -43,7 +43,7 @@ test "a sitter's eye can't be moved" {
 }
 
 test "new objects replace those on the shelf, and leave the table alone" {
-  tab = open_free_mode(solved_layout(:ada))
+  tab = open_free_mode(answer_layout(:ada))
   tab.click("New objects")
   expect tab.count(css(".on-table")) == 6 and tab.count(css(".objects button")) == 14
   expect verdict(tab) == "The gap is closed."

@@ -68,59 +68,59 @@ var history = undo.History<Layout>.new()
 pub live can_undo = @history.can_undo() or @tabletop.layout() != @committed
 pub live can_redo = @history.can_redo() and @tabletop.layout() == @committed
 
-live solved = @subject.map(it => it.solved())
+live answer = @subject.map(it => it.answer())
 
 // A sitter or a guest is always played with its own objects and eye, which the hints rely on too.
-tested claim if @solved is some(answer) {
+tested claim if @answer is some(answer) {
   @tabletop.objects == answer.designs() and @tabletop.eye == answer.eye
 }
 
 var hinted: ObjectId? = none
 
-pub live next_to_hint = if @solved is some(answer) {
+pub live next_to_hint = if @answer is some(answer) {
   next_hint(@tabletop, answer, @selected)
 } else {
   none
 }
 
-live solved_gap = @solved.map(answer => gap_of(answer))
+live answer_gap = @answer.map(answer => gap_of(answer))
 
-pub live spoiling_spares = if @solved is some(answer) and @solved_gap is some(gap) {
+pub live spoiling_spares = if @answer is some(answer) and @answer_gap is some(gap) {
   spoilers(@tabletop, answer, gap)
 } else {
   []
 }
 
 // The hinted object as it would be in its place, until it's there.
-pub live hint = ghost_of(@hinted)
+pub live gold_outline = gold_outline_of(@hinted)
 
-fn ghost_of(hinted: ObjectId?) -> Piece? {
+fn gold_outline_of(hinted: ObjectId?) -> Piece? {
   id = try hinted
   home = try home_of(id)
   if @tabletop.pose_of(id) == home { none } else { Piece.at(id, @tabletop.objects[id], home) }
 }
 
-// The outline isn't drawn while the colors are reversed.
-pub live is_outline_showing = @hint is not none and @portrait is none
+// The gold outline isn't drawn while the colors are reversed.
+pub live is_gold_outline_showing = @gold_outline is not none and @portrait is none
 
 // What Put it there sent back to the shelf, until the next move or hint.
-pub var shelved = List<ObjectId>()
+pub var sent_back = List<ObjectId>()
 
 pub fn hint_at(id: ObjectId) {
   @hinted = id
-  @shelved = []
+  @sent_back = []
   select(id)
 }
 
-pub fn put_there(outlined: Piece) {
-  @shelved = rearrange((edit it) => it.put_there(outlined))
-  select(outlined.id)
+pub fn put_there(gold_outline: Piece) {
+  @sent_back = rearrange((edit it) => it.put_there(gold_outline))
+  select(gold_outline.id)
 }
 
 fn selected_in(board: Board, id: ObjectId?) -> Piece? { copy board.pieces.get(try id) }
 
 // Where an object belongs in the answer.
-fn home_of(id: ObjectId) -> Pose? { (try @solved).entries[id].pose }
+fn home_of(id: ObjectId) -> Pose? { (try @answer).entries[id].pose }
 
 // The same, if the object would click into it from `pose`.
 pub fn home_near(id: ObjectId, pose: Pose) -> Pose? {
@@ -139,7 +139,7 @@ pub fn rearrange<R: Owned>(change: fn(edit Tabletop) -> R) -> R {
   outcome = change(edit changed)
   @tabletop = changed
   @is_reversed = false
-  @shelved = []
+  @sent_back = []
   outcome
 }
 
@@ -167,7 +167,7 @@ pub action commit_soon() {
 fn record_step() {
   save()
   layout = @tabletop.layout()
-  if @hint is none { @hinted = none }
+  if @gold_outline is none { @hinted = none }
   if layout == @committed { return }
   @history.record(@committed)
   @committed = layout
@@ -196,7 +196,7 @@ pub fn revert() { lay_out(@committed) }
 fn lay_out(layout: Layout) {
   @tabletop = Tabletop.from_layout(layout)
   @is_reversed = false
-  @shelved = []
+  @sent_back = []
 }
 
 pub fn step_back() {

@@ -1,9 +1,10 @@
 import json
 import test_tabs { css, role }
 import ./player {
-  color_on, drag_from_shelf, finish_ada, likeness_shown, open_sitter, open_studio, shelved, verdict,
+  color_on, drag_from_shelf, finish_ada, likeness_shown, on_shelf, open_sitter, open_studio,
+  verdict,
 }
-import ./puzzle { solved_layout }
+import ./puzzle { answer_layout }
 
 with test_tabs
 
@@ -12,7 +13,7 @@ test "the best score outlasts starting over, and a reload" {
   finish_ada(tab)
   tab.click("Start over")
   tab.reload()
-  expect shelved(tab) == ["goblet", "teapot"]
+  expect on_shelf(tab) == ["goblet", "teapot"]
   expect tab.is_visible("Your best is 97%.")
   expect tab.texts(role(:button, "Ada, best 97%")) == ["★★★"]
   expect tab.count(css(".caught")) == 1 and tab.count(css(".sitters i", text: "★★★")) == 7
@@ -24,10 +25,11 @@ test "each sitter's table is kept as it was left, with no undoing into another's
   tab.click("Reverse the colors")
   tab.click("Next sitter")
   expect tab.texts(css("h2")) == ["The Senator"] and tab.is_disabled("Undo")
-  expect shelved(tab) == ["candlestick", "teapot", "pipe"] and tab.is_disabled("Reverse the colors")
+  expect on_shelf(tab) == ["candlestick", "teapot", "pipe"]
+    and tab.is_disabled("Reverse the colors")
   tab.click(role(:button, "pipe"))
   tab.reload()
-  expect shelved(tab) == ["candlestick", "teapot"]
+  expect on_shelf(tab) == ["candlestick", "teapot"]
   tab.click("Ada, best 97%")
   expect verdict(tab) == "The gap is closed."
 }
@@ -37,11 +39,11 @@ test "an undo is saved too" {
   drag_from_shelf(tab, "goblet", 240.0, 160.0)
   tab.click("Undo")
   tab.reload()
-  expect shelved(tab) == ["goblet", "teapot"]
+  expect on_shelf(tab) == ["goblet", "teapot"]
 }
 
 test "a key that closes the gap is saved at once, and so is its score" {
-  var layout = solved_layout(:ada)
+  var layout = answer_layout(:ada)
   layout.entries[1].pose = layout.entries[1].pose?.moved(10, 0)
   tab = open_sitter(:ada, layout)
   tab.click(role(:button, "goblet, on the table"))
@@ -55,7 +57,7 @@ test "saved text that can't be read gives a fresh start" {
   tab = open_studio()
   tab.store(:local, "progress", `{"latest": "nobody", "best_scores": {"ada": 400}}`)
   tab.reload()
-  expect shelved(tab) == ["goblet", "teapot"] and tab.count(css(".caught")) == 0
+  expect on_shelf(tab) == ["goblet", "teapot"] and tab.count(css(".caught")) == 0
 }
 
 test "each sitter's own profile is drawn as the target" {
@@ -70,8 +72,8 @@ test "each sitter's own profile is drawn as the target" {
 
 test "a poorer likeness earns fewer stars, and doesn't replace the best" {
   var earlier = Progress { latest: :pip }
-  earlier.record(:pip, solved_layout(:pip), 96)
-  earlier.record(:ada, solved_layout(:ada), 86)
+  earlier.record(:pip, answer_layout(:pip), 96)
+  earlier.record(:ada, answer_layout(:ada), 86)
   tab = open_studio()
   tab.store(:local, "progress", json.encode(earlier))
   tab.reload()

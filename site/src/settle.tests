@@ -2,7 +2,7 @@ import random
 import ./helpers { Move, after_move, bottle, own_ring, pose_of, score_of }
 import ./moves { Spot, set_down }
 import ./piece { Piece }
-import ./puzzle { solved_layout }
+import ./puzzle { answer_layout }
 import ./sitters { Sitter }
 
 const bystander = 99
@@ -46,7 +46,7 @@ test "an object clicks or else clings, except where that would cost the player s
   ring = own_ring(sitter, 4)
   var rng = random.new(Int(sitter))
   for id in ring.board.pieces.keys() {
-    home = if is_free { none } else { solved_layout(sitter).entries[id].pose }
+    home = if is_free { none } else { answer_layout(sitter).entries[id].pose }
     for _ in 0..10 {
       held = in_hand(ring.board, id, edit rng)
       showing = score_of(held, sitter)

@@ -2,11 +2,10 @@ import test_tabs { BrowserTab, becomes_true, css, role, wait }
 import ./helpers { crowded, finished_with }
 import ./piece { Pose }
 import ./player {
-  copied_link, finish_ada, gallery_names, guest_names, heading, likeness_shown, link_to,
-  open_studio, play_layout, point, put_in_place, save_as, save_layout, saved_guests, shelved,
-  stored_in,
+  copied_link, finish_ada, gallery_names, guest_names, heading, likeness_shown, link_to, on_shelf,
+  open_studio, play_layout, point, put_in_place, save_as, save_layout, saved_guests, stored_in,
 }
-import ./puzzle { solved_layout }
+import ./puzzle { answer_layout }
 import ./tabletop { Entry }
 
 with test_tabs
@@ -15,14 +14,14 @@ fn stored(tab: BrowserTab, keys: [Str]) -> List<Text?> { keys.map(it => tab.stor
 
 test "a friend gets the puzzle and its name, and no progress and no face" {
   set_time_limit(120s)
-  (tab, name, ada) = (open_studio(), "Zoë #1 & <b>李</b> 🙂", solved_layout(:ada))
+  (tab, name, ada) = (open_studio(), "Zoë #1 & <b>李</b> 🙂", answer_layout(:ada))
   play_layout(tab, name, ada)
   for entry in ada.entries { put_in_place(tab, entry) }
   expect likeness_shown(tab) == 100
 
   friend = open_studio(at: copied_link(tab, name), browser: "friend")
   expect heading(friend) == "guest {name}" and guest_names(friend) == [name]
-  expect shelved(friend).size == 6 and friend.is_visible("Close the gap to score.")
+  expect on_shelf(friend).size == 6 and friend.is_visible("Close the gap to score.")
   expect friend.address() == "/" and saved_guests(friend).cards.keys() == [ada]
   for entry in ada.entries { put_in_place(friend, entry) }
   expect likeness_shown(friend) == 100
@@ -77,15 +76,15 @@ test "a link that arrives during a drag takes the drag back" {
   tab.hover(role(:button, "teapot"))
   tab.pointer_down()
   point(tab, 140.0, 140.0)
-  tab.visit(link_to("Vera", solved_layout(:ada)))
+  tab.visit(link_to("Vera", answer_layout(:ada)))
   tab.pointer_up()
-  expect heading(tab) == "guest Vera" and shelved(tab).size == 6
+  expect heading(tab) == "guest Vera" and on_shelf(tab).size == 6
   expect tab.stored(:local, "progress") is none
 }
 
 test "a damaged or forged link is refused, and all that's saved is as it was" {
   set_time_limit(120s)
-  (tab, ada) = (open_studio(), solved_layout(:ada))
+  (tab, ada) = (open_studio(), answer_layout(:ada))
   play_layout(tab, "Ada", ada)
   link = copied_link(tab, "Ada")
   before = stored_in(tab)
@@ -110,7 +109,7 @@ test "a damaged or forged link is refused, and all that's saved is as it was" {
   }
 
   tab.click(role(:button, "vase"))
-  expect heading(tab) == "guest Ada" and shelved(tab).size == 5
+  expect heading(tab) == "guest Ada" and on_shelf(tab).size == 5
 
   friend = open_studio(at: refused[1], browser: "friend")
   expect friend.is_visible("This link isn't a whole puzzle.") and friend.stored_keys(:local) == []
@@ -125,10 +124,10 @@ RefusingCopier is Copier {
 test "a link that the browser won't copy is shown, to be copied by hand"
     with Copier = RefusingCopier {} {
   tab = open_studio()
-  save_layout(tab, "Vera", solved_layout(:ada))
+  save_layout(tab, "Vera", answer_layout(:ada))
   tab.click("Copy link to Vera")
   expect tab.is_focused("Link") and tab.copied() is none
-  expect tab.value("Link").ends_with(link_to("Vera", solved_layout(:ada)))
+  expect tab.value("Link").ends_with(link_to("Vera", answer_layout(:ada)))
   tab.click("Done")
   expect tab.count(css("dialog")) == 0
 }

@@ -1,7 +1,7 @@
 import random
 import ./helpers { any_design, any_pose, board_of, bottle_at, pose_of, roughly, score_of }
 import ./moves { set_down }
-import ./puzzle { solved_layout }
+import ./puzzle { answer_layout }
 import ./sitters { Sitter }
 import ./tabletop { Tabletop }
 
@@ -35,14 +35,14 @@ test "pushing shuts a rough ring, and leaves it a fair likeness" {
 
 test "pushing doesn't crush a ring that has an object missing" {
   sitter = each(Sitter.ada, Sitter.senator)
-  var board = Tabletop.from_layout(solved_layout(sitter)).board
+  var board = Tabletop.from_layout(answer_layout(sitter)).board
   board.remove(0)
   expect pushed_shut(board, sitter.eye(), sitter.target()) is none
 }
 
 // The answer, with one object drawn back a little.
 fn cracked(sitter: Sitter, id: ObjectId, distance: F64) -> Tabletop {
-  var tabletop = Tabletop.from_layout(solved_layout(sitter))
+  var tabletop = Tabletop.from_layout(answer_layout(sitter))
   center = pose_of(tabletop.board, id).center()
   tabletop.slide(id, Spot.near(center + (center - middle_of(sitter.eye())).unit() * distance))
   tabletop
@@ -56,7 +56,7 @@ fn cracked_beside_spares(sitter: Sitter, id: ObjectId, distance: F64) -> Board {
 }
 
 test "a spare object beside the ring doesn't keep a small crack from shutting" {
-  scissors = solved_layout(:undertaker).entries.find_where(it => it.design.kind == :scissors)
+  scissors = answer_layout(:undertaker).entries.find_where(it => it.design.kind == :scissors)
     else panic("there are no scissors")
 
   board = cracked_beside_spares(:undertaker, scissors, 2.0)
@@ -66,7 +66,7 @@ test "a spare object beside the ring doesn't keep a small crack from shutting" {
 test "pushing shuts any small crack in any sitter's ring, with the spares out on the table" {
   set_time_limit(120s)
   sitter = each(Sitter.all)
-  for id, entry in solved_layout(sitter).entries {
+  for id, entry in answer_layout(sitter).entries {
     if entry.pose is none { continue }
     for distance in [2.0, 4.0, 6.0] {
       shut = pushed_shut(cracked_beside_spares(sitter, id, distance), sitter.eye(), sitter.target())
@@ -79,7 +79,7 @@ test "pushing shuts a small crack, whatever else is lying outside the head" {
   set_time_limit(120s)
   sitter = each(Sitter.all)
   (ring, target) =
-    (Tabletop.from_layout(solved_layout(sitter)).board.pieces.keys(), sitter.target())
+    (Tabletop.from_layout(answer_layout(sitter)).board.pieces.keys(), sitter.target())
   var rng = random.new(Int(sitter))
   for _ in 0..30 {
     var board = cracked(sitter, ring[rng.below(ring.size)], F64(rng.between(2, 5))).board

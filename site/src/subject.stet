@@ -5,7 +5,7 @@ import ./guest { Guest }
 import ./guest_book { GuestBook }
 import ./outline { Outline }
 import ./progress { Progress }
-import ./puzzle { opening_layout, solved_layout }
+import ./puzzle { answer_layout, opening_layout }
 import ./sitters { Sitter }
 import ./tabletop { Layout }
 
@@ -19,9 +19,9 @@ pub fn Subject.opening(self) -> Layout {
 }
 
 // Every object is in its hinted place, or on the shelf if it's a spare.
-pub fn Subject.solved(self) -> Layout {
+pub fn Subject.answer(self) -> Layout {
   match self {
-    :sitter(sitter) => solved_layout(sitter)
+    :sitter(sitter) => answer_layout(sitter)
     :guest(guest) => guest.answer
   }
 }

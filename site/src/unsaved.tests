@@ -1,24 +1,24 @@
 import ./helpers { bottle, bottle_at }
-import ./puzzle { free_layout, restocked, solved_layout }
+import ./puzzle { answer_layout, free_layout, restocked }
 import ./sitters { Sitter }
 import ./tabletop { Entry }
 
 expect not has_unsaved_work(free_layout(1), [])
-expect has_unsaved_work(solved_layout(:ada), [])
+expect has_unsaved_work(answer_layout(:ada), [])
 
 test "a table is saved if any face has it, whatever is on either shelf" (seed: u32) {
   sitter = each(Sitter.all)
-  faces = Sitter.all.map(it => solved_layout(it))
-  layout = restocked(solved_layout(sitter), seed)
+  faces = Sitter.all.map(it => answer_layout(it))
+  layout = restocked(answer_layout(sitter), seed)
   expect not has_unsaved_work(layout, faces)
-  expect not has_unsaved_work(solved_layout(sitter), [layout])
-  expect has_unsaved_work(layout, faces.filter(face => face != solved_layout(sitter)))
+  expect not has_unsaved_work(answer_layout(sitter), [layout])
+  expect has_unsaved_work(layout, faces.filter(face => face != answer_layout(sitter)))
 }
 
 type Change = across | down | turned | put_back | added | other_recipe | other_kind | eye
 
 test "the least change to what's on the table is unsaved work" {
-  face = solved_layout(:ada)
+  face = answer_layout(:ada)
   id = each(0..6)
   var layout = copy face
   pose = face.entries[id].pose

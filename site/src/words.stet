@@ -24,8 +24,8 @@ fn name_at(tabletop: Tabletop, cell: Cell) -> Text? {
 }
 
 // This is none if no object had to make room.
-pub fn describe_shelving(shelved: [ObjectId], tabletop: Tabletop) -> Text? {
-  "To make room, {try list_of(shelved, tabletop)} went back on the shelf."
+pub fn describe_sent_back(sent_back: [ObjectId], tabletop: Tabletop) -> Text? {
+  "To make room, {try list_of(sent_back, tabletop)} went back on the shelf."
 }
 
 // This is none if no spare spoils the face.

@@ -56,7 +56,7 @@ pub fn paint_knob(pen: Pen, piece: Piece, pixel: F64) {
   stroke(pen, line_through(arrowhead), "#161c33", 1.8 * pixel)
 }
 
-pub fn paint_hint(pen: Pen, shape: Shape) {
+pub fn paint_gold_outline(pen: Pen, shape: Shape) {
   // Rubbing out the parts afterward leaves just the line around them all.
   path = polygons(shape.outlines())
   stroke(pen, path, "#f2cd78", 1.6)

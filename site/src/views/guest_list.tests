@@ -4,7 +4,7 @@ import ../guest_book { GuestBook }
 import ../guest_store { SavedBy, store_guests }
 import ../helpers { cell, crowded, finished_with }
 import ../player { guest_names, heading, open_sitter, open_studio }
-import ../puzzle { solved_layout }
+import ../puzzle { answer_layout }
 import ../sitters { Sitter }
 import ../tabletop { Layout }
 
@@ -12,13 +12,13 @@ with test_tabs
 
 test "guests are listed oldest first with their stars, and Next sitter goes on through them" {
   set_time_limit(120s)
-  tab = open_sitter(:punch, solved_layout(:punch))
+  tab = open_sitter(:punch, answer_layout(:punch))
   tab.click("Reverse the colors")
   expect not tab.is_visible("Next sitter") and tab.count(css(".guests")) == 0
 
   var book = GuestBook {}
   for (name, sitter, best) in [("Zed", Sitter.pip, 100), ("Amy", :ada, 80), ("Max", :queen, 60)] {
-    face = face_in(solved_layout(sitter))
+    face = face_in(answer_layout(sitter))
     book.admit(name, face)
     book.record(face, face, best)
   }
@@ -39,7 +39,7 @@ test "guests are listed oldest first with their stars, and Next sitter goes on t
 
 test "a small face that's far from the table's middle still fills its silhouette" {
   var book = GuestBook {}
-  book.admit("Handle", Layout { ..solved_layout(:ada), eye: cell(182, 270) })
+  book.admit("Handle", Layout { ..answer_layout(:ada), eye: cell(182, 270) })
   tab = open_studio()
   store_guests(tab, book, each(SavedBy.all))
   wait(1s)

@@ -4,7 +4,7 @@ import ../commands { can_run, choose, run }
 import ../guests
 import ../likeness { Percent, star_marks, stars_for }
 import ../session
-import ../words { describe, describe_shelving, describe_spoilers }
+import ../words { describe, describe_sent_back, describe_spoilers }
 import ./save_face { SaveFace }
 
 pub view Report() {
@@ -32,10 +32,10 @@ pub view Report() {
 // These are on the card, since a notice would lie over the table or the buttons.
 view Remarks() {
   <div class="remarks" role="status">
-    if session.is_outline_showing and session.hint is some(ghost) {
-      <p>"The gold outline is a place for the {ghost.design.kind.name}."</p>
+    if session.is_gold_outline_showing and session.gold_outline is some(gold_outline) {
+      <p>"The gold outline is a place for the {gold_outline.design.kind.name}."</p>
     }
-    if describe_shelving(session.shelved, session.tabletop) is some(words) { <p>{words}</p> }
+    if describe_sent_back(session.sent_back, session.tabletop) is some(words) { <p>{words}</p> }
     if describe_spoilers(session.spoiling_spares, session.tabletop) is some(words) {
       <p>{words}</p>
     }

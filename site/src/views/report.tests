@@ -5,7 +5,7 @@ import ../player {
   Screen, click_table, drag_from_shelf, is_in_sight, likeness_shown, link_to, open_studio,
   play_rounds,
 }
-import ../puzzle { solved_layout }
+import ../puzzle { answer_layout }
 
 with test_tabs
 
@@ -32,7 +32,7 @@ fn mentions(tab: BrowserTab, word: Str) -> Int { tab.screen().split_text(word).l
 
 test "six rounds on a phone need no more scrolling, and Hint speaks only of the outline that shows" {
   set_time_limit(120s)
-  (screen, ada) = (each(sideways, upright), solved_layout(:ada))
+  (screen, ada) = (each(sideways, upright), answer_layout(:ada))
   tab = open_studio(at: link_to("Vera", ada), screen: screen, frame_rate: 4)
   scroll_to_buttons(tab, screen)
   places = tab.bounding_boxes(css("#stage, .hints"))
@@ -54,7 +54,7 @@ test "six rounds on a phone need no more scrolling, and Hint speaks only of the 
 test "the words about making room cover neither the table nor the buttons" {
   set_time_limit(120s)
   screen = each(sideways, upright)
-  tab = open_studio(at: link_to("Vera", solved_layout(:ada)), screen: screen, frame_rate: 4)
+  tab = open_studio(at: link_to("Vera", answer_layout(:ada)), screen: screen, frame_rate: 4)
   scroll_to_buttons(tab, screen)
   drag_from_shelf(tab, "goblet", 96.0, 184.0)
   click_table(tab, 250.0, 60.0)
@@ -80,7 +80,7 @@ const keys = ["h", "h", "shift+h", "shift+h", "ctrl+z", "ctrl+shift+z", "left", 
 test "in any window and after any step, the words name just what's outlined, and cover nothing" {
   set_time_limit(120s)
   screen = each(screens)
-  tab = open_studio(at: link_to("Vera", solved_layout(:senator)), screen: screen, frame_rate: 4)
+  tab = open_studio(at: link_to("Vera", answer_layout(:senator)), screen: screen, frame_rate: 4)
   scroll_to_buttons(tab, screen)
   var rng = random.new(screen.width + screen.height)
   for key in ["h"] + List.filled_by(16, _ => keys[rng.below(keys.size)]) + ["delete", "h"] {

@@ -34,7 +34,7 @@ view ShelfObject(id: ObjectId, design: Design) {
     aria-label={
       if @is_on_table { "{design.kind.name}, on the table" } else { "{design.kind.name}" }
     }
-    class.hinted={session.hint?.id == id}
+    class.hinted={session.gold_outline?.id == id}
     aria-pressed={session.selected_piece?.id == id}
     on.pointerdown={hand.press_shelf(event, id)}
     on.pointermove={if hand.is_holding { hand.move(event) }}
