@@ -14,10 +14,11 @@ pub table Flaw | reason: Str {
   bad_name     | "its name is blank, or over 40 characters"
 }
 
-// `face` has just the objects that were out, in the shelf's order, so it tells one guest from
-// another. `answer` is the same with the spares on the shelf, and `gap` is the target.
+// A `blueprint` has just the objects that were out on a face's table, in the shelf's order, and its
+// eye. So it tells one guest from another. `answer` is the same with the spares on the shelf, and
+// `gap` is the target.
 pub type Guest {
-  pub readonly face: Layout,
+  pub readonly blueprint: Layout,
   pub readonly answer: Layout,
   pub readonly gap: List<Cell>,
 }
@@ -48,20 +49,20 @@ pub proof fn can_be_finished(guest: Guest) {
   }
 }
 
-pub fn Guest.of(face: Layout) -> Guest {
-  spec board = Tabletop.from_layout(face).board
+pub fn Guest.of(blueprint: Layout) -> Guest {
+  spec board = Tabletop.from_layout(blueprint).board
 
-  // The page could have saved just these faces.
+  // The page could have saved just these.
   claim succeeds
-    == (has_kinds_in_order(face)
-      and (every id in 0..face.entries.size { board.pieces.has(id) })
-      and explore(board.walls(), face.eye) is :enclosed(_))
+    == (has_kinds_in_order(blueprint)
+      and (every id in 0..blueprint.entries.size { board.pieces.has(id) })
+      and explore(board.walls(), blueprint.eye) is :enclosed(_))
 
   claim if succeeds {
-    result.face == face
-      and result.answer.eye == face.eye
-      and explore(board.walls(), face.eye) == :enclosed(result.gap)
-      and result.answer.entries.size == face.entries.size
+    result.blueprint == blueprint
+      and result.answer.eye == blueprint.eye
+      and explore(board.walls(), blueprint.eye) == :enclosed(result.gap)
+      and result.answer.entries.size == blueprint.entries.size
   }
 
   claim if succeeds {
@@ -72,17 +73,17 @@ pub fn Guest.of(face: Layout) -> Guest {
     }
   }
 
-  if not has_kinds_in_order(face) { fail Flaw.shared_kind }
-  tabletop = Tabletop.from_layout(face)
-  for id in 0..face.entries.size {
+  if not has_kinds_in_order(blueprint) { fail Flaw.shared_kind }
+  tabletop = Tabletop.from_layout(blueprint)
+  for id in 0..blueprint.entries.size {
     if not tabletop.board.pieces.has(id) { fail Flaw.misplaced }
   }
 
-  :enclosed(gap) = explore(tabletop.board.walls(), face.eye) else fail Flaw.not_closed
+  :enclosed(gap) = explore(tabletop.board.walls(), blueprint.eye) else fail Flaw.not_closed
   needed = without_spares(tabletop, gap)
   prove is_sealed(gap, needed.board.walls())
   proof stays_sealed(needed, gap)
-  Guest { face, answer: needed.layout(), gap }
+  Guest { blueprint, answer: needed.layout(), gap }
 }
 
 proof fn stays_sealed(tabletop: Tabletop, gap: [Cell]) {
@@ -99,15 +100,17 @@ proof fn stays_sealed(tabletop: Tabletop, gap: [Cell]) {
   }
 }
 
-fn has_kinds_in_order(face: Layout) -> Bool {
-  claim result == every later in 0..face.entries.size {
+fn has_kinds_in_order(blueprint: Layout) -> Bool {
+  claim result == every later in 0..blueprint.entries.size {
     every earlier in 0..later {
-      Int(face.entries[earlier].design.kind) < Int(face.entries[later].design.kind)
+      Int(blueprint.entries[earlier].design.kind) < Int(blueprint.entries[later].design.kind)
     }
   }
 
-  for i in 1..face.entries.size {
-    if Int(face.entries[i - 1].design.kind) >= Int(face.entries[i].design.kind) { return false }
+  for i in 1..blueprint.entries.size {
+    if Int(blueprint.entries[i - 1].design.kind) >= Int(blueprint.entries[i].design.kind) {
+      return false
+    }
   }
 
   true
@@ -150,7 +153,7 @@ fn cells_beside(gap: [Cell]) -> Region {
 }
 
 // Just the objects that a saved face shows on the table, in the shelf's usual order.
-pub fn face_in(saved: Layout) -> Layout {
+pub fn blueprint_of(saved: Layout) -> Layout {
   out = Tabletop.from_layout(saved).layout().entries.filter(entry => entry.pose is not none)
   Layout { entries: out.sorted_by(entry => Int(entry.design.kind)), eye: saved.eye }
 }
@@ -160,6 +163,6 @@ pub type Name = Text where it.char_count() <= 40 and not unicode.trim(it).is_emp
 // All that Play needs, and all that a link holds.
 pub data Invitation { name: Name, guest: Guest }
 
-pub fn Invitation.of(name: Text, face: Layout) -> Invitation {
-  Invitation { name: Name.of(name) else fail Flaw.bad_name, guest: Guest.of(face) }
+pub fn Invitation.of(name: Text, blueprint: Layout) -> Invitation {
+  Invitation { name: Name.of(name) else fail Flaw.bad_name, guest: Guest.of(blueprint) }
 }

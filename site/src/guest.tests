@@ -33,7 +33,7 @@ test "an object that lay apart from the gap is a spare, and one on the shelf is 
   (guest, plain) = (guest_of(finished_with(:pip, :goblet, 265, 220)), guest_of(answer_layout(:pip)))
   expect guest.gap.size == 14_765 and guest.answer.entries.size == 7 and spares(guest) == [:goblet]
   expect score_on(guest.answer, guest) == 100
-  expect plain.face != guest.face and plain.answer.entries.size == 6
+  expect plain.blueprint != guest.blueprint and plain.answer.entries.size == 6
 }
 
 test "the hole in the scissors' handle needs only the scissors" {
@@ -44,9 +44,9 @@ test "the hole in the scissors' handle needs only the scissors" {
 
 test "neither the shelf nor its order makes another guest, but the eye does" {
   ada = answer_layout(:ada)
-  expect face_in(restocked(ada, 7)) == ada
-  expect face_in(Layout { ..ada, entries: ada.entries.reversed() }) == ada
-  expect face_in(Layout { ..ada, eye: ada.eye + 1 }) != ada
+  expect blueprint_of(restocked(ada, 7)) == ada
+  expect blueprint_of(Layout { ..ada, entries: ada.entries.reversed() }) == ada
+  expect blueprint_of(Layout { ..ada, eye: ada.eye + 1 }) != ada
 }
 
 test "a face that the page couldn't have saved is refused" {
@@ -72,7 +72,7 @@ test "on a crowded table, any closed gap can be finished by just the objects bes
   set_time_limit(120s)
   sitter = each(Sitter.all)
   saved = crowded(sitter, Int(sitter))
-  board = Tabletop.from_layout(face_in(saved)).board
+  board = Tabletop.from_layout(blueprint_of(saved)).board
 
   // An empty cell between two walls is often in a cranny, which objects may meet at just a corner.
   walls = board.walls()

@@ -1,19 +1,19 @@
-import ./guest { face_in }
+import ./guest { blueprint_of }
 import ./puzzle { answer_layout }
 import ./sitters { Sitter }
 
-fn face_of(sitter: Sitter) -> Layout { face_in(answer_layout(sitter)) }
+fn blueprint_for(sitter: Sitter) -> Layout { blueprint_of(answer_layout(sitter)) }
 fn names(book: GuestBook) -> List<Text> { book.oldest_first().map(it => copy book.cards[it].name) }
 
 fn book_of(sitters: [Sitter]) -> GuestBook {
   var book = GuestBook {}
-  for sitter in sitters { book.admit(sitter.title, face_of(sitter)) }
+  for sitter in sitters { book.admit(sitter.title, blueprint_for(sitter)) }
   book
 }
 
 test "a guest that comes again keeps its first name, its table and its best score" {
   var book = book_of([:ada])
-  ada = face_of(:ada)
+  ada = blueprint_for(:ada)
   book.record(ada, ada.cleared(), 100)
   book.record(ada, ada, 40)
   book.admit("Again", ada)
@@ -23,17 +23,18 @@ test "a guest that comes again keeps its first name, its table and its best scor
 
 test "guests are brought back to their old places in either order, and ahead of a newcomer" {
   var book = book_of([:ada, :pip, :queen])
-  removed =
-    [face_of(:ada), face_of(:queen)].map(it => (copy it, book.remove(it) else panic("no card")))
-  book.admit("New", face_of(:punch))
+  removed = [blueprint_for(:ada), blueprint_for(:queen)].map(
+    it => (copy it, book.remove(it) else panic("no card"))
+  )
+  book.admit("New", blueprint_for(:punch))
   expect names(book) == ["Pip", "New"]
-  for (face, card) in each(removed, removed.reversed()) { book.bring_back(face, card) }
+  for (blueprint, card) in each(removed, removed.reversed()) { book.bring_back(blueprint, card) }
   expect names(book) == ["Ada", "Pip", "The Queen", "New"]
 }
 
 test "a guest that came again before it was brought back is still one guest, with the better score" {
   var book = book_of([:ada, :pip])
-  (ada, since) = (face_of(:ada), each(60, 100))
+  (ada, since) = (blueprint_for(:ada), each(60, 100))
   book.record(ada, ada, 80)
   card = book.remove(ada) else panic("no card")
   book.admit("Again", ada)
@@ -45,6 +46,6 @@ test "a guest that came again before it was brought back is still one guest, wit
 
 test "a table that was saved for other objects is dropped" {
   var book = book_of([:ada])
-  book.record(face_of(:ada), face_of(:pip), none)
-  expect book.layout_for(face_of(:ada)) == face_of(:ada).cleared()
+  book.record(blueprint_for(:ada), blueprint_for(:pip), none)
+  expect book.layout_for(blueprint_for(:ada)) == blueprint_for(:ada).cleared()
 }

@@ -6,11 +6,11 @@ import widgets/toasts
 import ./guest_book { Card, GuestBook }
 import ./tabletop { Layout }
 
-// The rest of a card's key is its guest's face.
+// The rest of a card's key is its guest's blueprint.
 const prefix = "guest/"
 
 // What's under one guest's key. Saving a leaf that has no text removes the key.
-data Leaf { face: Layout, card: Card?, text: Text? }
+data Leaf { blueprint: Layout, card: Card?, text: Text? }
 type Leaves = Map<Text, Leaf>
 
 pub helper guest_store(on.outside_change) {
@@ -38,16 +38,16 @@ pub helper guest_store(on.outside_change) {
   }
 
   // Changes the newest book, and saves the card of this one guest.
-  pub fn change<R: Owned>(face: Layout, make_change: fn(edit GuestBook) -> R) -> R {
+  pub fn change<R: Owned>(blueprint: Layout, make_change: fn(edit GuestBook) -> R) -> R {
     read_again()
     var changed = copy @book
     outcome = make_change(edit changed)
-    card = copy changed.cards.get(face)
-    if card != @book.cards.get(face) {
+    card = copy changed.cards.get(blueprint)
+    if card != @book.cards.get(blueprint) {
       // An earlier version's card is hidden by a null.
-      is_needed = card is not none or @common.value.cards.has(face)
+      is_needed = card is not none or @common.value.cards.has(blueprint)
       text = if is_needed { some(json.encode(card)) } else { none }
-      @unsaved["{prefix}{json.encode(face)}"] = Leaf { face, card, text }
+      @unsaved["{prefix}{json.encode(blueprint)}"] = Leaf { blueprint, card, text }
     }
 
     @unsaved.retain((key, leaf) => not Storage.set(:local, key, leaf.text))
@@ -61,12 +61,12 @@ pub helper guest_store(on.outside_change) {
     outcome
   }
 
-  pub fn set_latest(face: Layout?) { @common.change(it => it.latest = copy face) }
+  pub fn set_latest(blueprint: Layout?) { @common.change(it => it.latest = copy blueprint) }
 }
 
 fn read_leaf(key: Str, text: Str) -> Leaf? {
-  face = try json.try_decode<Layout>(try key.strip_prefix(prefix))
-  Leaf { face, card: try json.try_decode<Card?>(text), text }
+  blueprint = try json.try_decode<Layout>(try key.strip_prefix(prefix))
+  Leaf { blueprint, card: try json.try_decode<Card?>(text), text }
 }
 
 // Decoding every card would slow each move, so this decodes only those that have changed.
@@ -87,8 +87,8 @@ fn stored_leaves(known: Leaves) -> Leaves {
 // Guests that came together can share a place. The keys are sorted, so every tab lists those alike.
 fn book_of(common: GuestBook, stored: Leaves, unsaved: Leaves) -> GuestBook {
   var book = copy common
-  for _, leaf in stored { book.set_card(leaf.face, leaf.card) }
-  for _, leaf in unsaved { book.set_card(leaf.face, leaf.card) }
+  for _, leaf in stored { book.set_card(leaf.blueprint, leaf.card) }
+  for _, leaf in unsaved { book.set_card(leaf.blueprint, leaf.card) }
   book
 }
 

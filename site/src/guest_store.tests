@@ -1,5 +1,5 @@
 import test_tabs { BrowserTab, role, wait }
-import ./guest { face_in }
+import ./guest { blueprint_of }
 import ./player {
   guest_names, heading, likeness_shown, on_shelf, open_studio, play_layout, stored_in,
 }
@@ -15,7 +15,7 @@ pub fn book_stored_in(tab: BrowserTab) -> GuestBook {
   book_of(common, leaves, Leaves())
 }
 
-pub fn key_for(face: Layout) -> Text { "guest/{json.encode(face)}" }
+pub fn key_for(blueprint: Layout) -> Text { "guest/{json.encode(blueprint)}" }
 
 // An earlier version kept every guest under the one key "guests".
 pub type SavedBy = this_version | earlier_version
@@ -24,7 +24,7 @@ pub type SavedBy = this_version | earlier_version
 pub fn store_guests(tab: BrowserTab, book: GuestBook, saved_by: SavedBy) {
   var common = copy book
   if saved_by == :this_version {
-    for face, card in book.cards { tab.store(:local, key_for(face), json.encode(card)) }
+    for blueprint, card in book.cards { tab.store(:local, key_for(blueprint), json.encode(card)) }
     common.cards = Map()
   }
 
@@ -35,9 +35,9 @@ test "guests that an earlier version saved are kept, and can be played, removed 
   set_time_limit(120s)
   var book = GuestBook { latest: answer_layout(:ada) }
   for (name, sitter) in [("Vera", Sitter.ada), ("Otto", :senator), ("Pia", :pip)] {
-    face = face_in(answer_layout(sitter))
-    book.admit(name, face)
-    book.record(face, face, 100)
+    blueprint = blueprint_of(answer_layout(sitter))
+    book.admit(name, blueprint)
+    book.record(blueprint, blueprint, 100)
   }
 
   tab = open_studio()

@@ -56,10 +56,10 @@ test "finished Ada is played from a bare table to 100%, apart from the sitter" {
 // At 160 the goblet's foot touches the ring, and at 155 it's an island.
 test "the dashed outline goes round the place of an object within the head" {
   set_time_limit(120s)
-  (tab, face) = (open_studio(), finished_with(:pip, :goblet, each(160, 155), 140))
-  play_layout(tab, "Pip", face)
-  goblet = Tabletop.from_layout(face).board.pieces[1].cells.map(it => middle_of(it))
-  around = contours(guest_of(face).gap)
+  (tab, saved) = (open_studio(), finished_with(:pip, :goblet, each(160, 155), 140))
+  play_layout(tab, "Pip", saved)
+  goblet = Tabletop.from_layout(saved).board.pieces[1].cells.map(it => middle_of(it))
+  around = contours(guest_of(saved).gap)
     .flat_map(outline => outline.chunks(7).map(it => it[0]))
     .filter(point => goblet.any(it => (it - point).length() < 1.0))
 
@@ -71,15 +71,15 @@ test "the dashed outline goes round the place of an object within the head" {
 
 test "an object within the head is hinted, and is needed for 100%" {
   set_time_limit(120s)
-  (tab, face) = (open_studio(), finished_with(:pip, :goblet, 160, 140))
-  play_layout(tab, "Pip", face)
+  (tab, saved) = (open_studio(), finished_with(:pip, :goblet, 160, 140))
+  play_layout(tab, "Pip", saved)
   for entry in answer_layout(:pip).entries { put_in_place(tab, entry) }
   expect likeness_shown(tab) == 69 and tab.count(css(".earned")) == 0
   expect color_on(tab, "#marks", 160.0, 140.0).a == 0
   tab.click("Hint")
   expect tab.texts(css(".hinted")) == ["goblet"] and color_on(tab, "#marks", 160.0, 140.0).a > 0
-  put_in_place(tab, face.entries[1])
-  expect likeness_shown(tab) == 100 and saved_guests(tab).layout_for(face) == face
+  put_in_place(tab, saved.entries[1])
+  expect likeness_shown(tab) == 100 and saved_guests(tab).layout_for(saved) == saved
 }
 
 test "a spare is on the shelf but is never hinted, and without it the face is another guest" {

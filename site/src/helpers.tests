@@ -1,7 +1,7 @@
 import random
 import ./board { Board }
 import ./grid { Cell, Coordinate, cell_at }
-import ./guest { Guest, face_in }
+import ./guest { Guest, blueprint_of }
 import ./moves { Spot, slide, turn_to }
 import ./objects/design { Design, Kind }
 import ./objects/recipe { random_recipe }
@@ -152,4 +152,4 @@ pub fn crowded(sitter: Sitter, seed: Int) -> Layout {
   tabletop.layout()
 }
 
-pub fn guest_of(saved: Layout) -> Guest { Guest.of(face_in(saved)) }
+pub fn guest_of(saved: Layout) -> Guest { Guest.of(blueprint_of(saved)) }

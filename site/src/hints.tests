@@ -105,21 +105,21 @@ test "Put it there is the player's own move, so it may open the gap" {
 
 test "six rounds finish a guest and leave its spare, and free mode has no such move" {
   set_time_limit(120s)
-  (tab, face) = (open_studio(), finished_with(:pip, :goblet, 265, 220))
+  (tab, saved) = (open_studio(), finished_with(:pip, :goblet, 265, 220))
   return_to(tab, :pip, opening_layout(:pip))
   play_rounds(tab, 1)
   progress = saved_progress(tab)
-  play_layout(tab, "Spare", face)
+  play_layout(tab, "Spare", saved)
   play_rounds(tab, 6)
   expect heading(tab) == "guest Spare" and likeness_shown(tab) == 100
   expect on_shelf(tab) == ["goblet"] and tab.is_disabled("Hint")
-  expect saved_guests(tab).cards[face].best == 100 and saved_progress(tab) == progress
+  expect saved_guests(tab).cards[saved].best == 100 and saved_progress(tab) == progress
 
   // An outline is left showing, and doesn't follow the player there.
   for label in ["Undo", "Hint", "Free mode"] { tab.click(label) }
   tab.press("shift+h")
   expect not tab.is_visible("Put it there") and tab.is_disabled("Undo")
-  expect saved_table(tab, none) == face
+  expect saved_table(tab, none) == saved
 }
 
 test "a drag is taken back first, and letting go then moves nothing" {

@@ -17,7 +17,7 @@ data Parcel { name: Text, objects: Objects, eye: Cell }
 Parcel is Bytes
 
 fn Placed.of(entry: Entry) -> Placed {
-  Pose { x, y, angle } = entry.pose else panic("a guest's face has an object on the shelf")
+  Pose { x, y, angle } = entry.pose else panic("a guest's blueprint has an object on the shelf")
   Placed { kind: entry.design.kind, recipe: entry.design.recipe, x, y, angle }
 }
 
@@ -28,10 +28,15 @@ fn Placed.entry(self) -> Entry {
   }
 }
 
-fn packed(name: Text, face: Layout) -> Text {
-  claim unpacked(result) == some((name, face))
+fn packed(name: Text, blueprint: Layout) -> Text {
+  claim unpacked(result) == some((name, blueprint))
 
-  parcel = Parcel { name, objects: face.entries.map(entry => Placed.of(entry)), eye: face.eye }
+  parcel = Parcel {
+    name,
+    objects: blueprint.entries.map(entry => Placed.of(entry)),
+    eye: blueprint.eye,
+  }
+
   codec.base64_url(bytes.encode(parcel))
 }
 
@@ -43,20 +48,20 @@ fn unpacked(text: [u8]) -> (Text, Layout)? {
 pub fn write_link(invitation: Invitation) -> Text {
   claim result.size <= 1000 and codec.is_alphanumeric_or(result, "-_")
 
-  sealed(packed(invitation.name, invitation.guest.face))
+  sealed(packed(invitation.name, invitation.guest.blueprint))
 }
 
 // This is none if the link is damaged, or has a face that the page couldn't have saved.
 pub fn read_link(link: [u8]) -> Invitation? {
   claim if unsealed(link) is none { result is none }
 
-  (name, face) = try unpacked(try unsealed(link))
-  Invitation.of(name, face) catch _ { return none }
+  (name, blueprint) = try unpacked(try unsealed(link))
+  Invitation.of(name, blueprint) catch _ { return none }
 }
 
 // A link that the page made always opens as the very same puzzle, with the same name.
-pub proof fn opens_as_sent(name: Text, face: Layout) {
-  claim if Invitation.of(name, face) returns sent
+pub proof fn opens_as_sent(name: Text, blueprint: Layout) {
+  claim if Invitation.of(name, blueprint) returns sent
       and write_link(sent) returns link
       and read_link(link) returns opened {
     opened == sent

@@ -1,6 +1,6 @@
 // What can be seen, and where, in a real browser.
 import test_tabs { BrowserTab, css, role }
-import ./guest { face_in }
+import ./guest { blueprint_of }
 import ./helpers { crowded }
 import ./player { Screen, copied_link, is_in_sight, link_to, open_studio, play_layout }
 import ./puzzle { answer_layout }
@@ -54,7 +54,7 @@ test "a link opens on a phone with its name and the whole table in sight" {
 test "so does one with the longest name and the fullest shelf" {
   set_time_limit(120s)
   name = each("李", "W").repeat(40)
-  friend = open_studio(at: link_to(name, face_in(crowded(:ada, 3))), screen: narrow_phone)
+  friend = open_studio(at: link_to(name, blueprint_of(crowded(:ada, 3))), screen: narrow_phone)
   friend.screenshot("longest")
   expect_to_fit(friend, narrow_phone, name)
 }

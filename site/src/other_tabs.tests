@@ -2,7 +2,7 @@
 import json
 import random
 import test_tabs { BrowserTab, css, role, wait }
-import ./guest { face_in }
+import ./guest { blueprint_of }
 import ./guest_store { key_for }
 import ./player {
   Stored, drag_from_shelf, guest_names, heading, likeness_shown, link_to, on_shelf, open_sitter,
@@ -184,7 +184,7 @@ test "two tabs that play different guests keep each other's work" {
   for tab in [first, second] { tab.click(role(:button, "teapot")) }
   first.click("Undo")
   book = saved_guests(first)
-  tables = book.oldest_first().map(face => book.layout_for(face))
+  tables = book.oldest_first().map(blueprint => book.layout_for(blueprint))
   expect tables.map(it => it.entries.count(entry => entry.pose is not none)) == [1, 2]
 }
 
@@ -276,7 +276,11 @@ const party: List<(Text, Sitter)> = [
 
 fn load_links_together(invited: [(Text, Sitter)]) -> List<BrowserTab> {
   invited.map(((name, sitter)) => {
-    open_studio(at: link_to(name, face_in(answer_layout(sitter))), browser: name, frame_rate: 2)
+    open_studio(
+      at: link_to(name, blueprint_of(answer_layout(sitter))),
+      browser: name,
+      frame_rate: 2,
+    )
   })
 }
 
@@ -336,7 +340,7 @@ fn take_a_step(tab: BrowserTab, name: Str, sitter: Sitter, was: Standing, coin: 
       :absent
     }
     :absent => {
-      tab.visit(link_to(name, face_in(answer_layout(sitter))))
+      tab.visit(link_to(name, blueprint_of(answer_layout(sitter))))
       :listed(0)
     }
   }

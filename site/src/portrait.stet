@@ -18,8 +18,8 @@ pub table Backdrop | middle: Literal | rim: Literal {
 }
 
 pub data Portrait {
-  face: List<Outline>,
-  objects: List<Outline>,
+  gap_outlines: List<Outline>,
+  object_outlines: List<Outline>,
   eye: Vector,
   faces_left: Bool,
   scale: F64,
@@ -32,7 +32,7 @@ pub fn Portrait.of(tabletop: Tabletop) -> Portrait? {
   claim every target: Region? {
     match judge(tabletop.board, tabletop.eye, target) {
       :enclosed(gap, _) => result is some(portrait)
-        and identical(portrait.face, contours(gap))
+        and identical(portrait.gap_outlines, contours(gap))
         and identical(portrait.eye, middle_of(tabletop.eye))
       :leaking(_) | :eye_covered => result is none
     }
@@ -41,8 +41,8 @@ pub fn Portrait.of(tabletop: Tabletop) -> Portrait? {
   :enclosed(gap) = explore(tabletop.board.walls(), tabletop.eye) else return none
   region = Region.of(gap)
   Portrait {
-    face: contours(gap),
-    objects: tabletop.board.pieces.values().flat_map(piece => piece.shape().outlines()),
+    gap_outlines: contours(gap),
+    object_outlines: tabletop.board.pieces.values().flat_map(piece => piece.shape().outlines()),
     eye: middle_of(tabletop.eye),
     // An eye is nearer to the front of a head than to its back.
     faces_left: room_beside(tabletop.eye, -1, region) < room_beside(tabletop.eye, 1, region),

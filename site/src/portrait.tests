@@ -19,12 +19,12 @@ expect Portrait.of(Tabletop.from_layout(opening_layout(:ada))) is none
 // Smoothing rounds off the cells' corners, so those within two of the gap's rim may go either way.
 fn expect_lit_just_where_scored(tabletop: Tabletop) {
   :enclosed(gap, _) = judge(tabletop.board, tabletop.eye, none) else panic("it isn't closed")
-  face = Portrait.of(tabletop)?.face else panic("there's no face")
+  outlines = Portrait.of(tabletop)?.gap_outlines else panic("there's no face")
   scored = Region.of(gap)
   from_rim = Nearness.to(gap.filter(cell => scored.is_rim(cell)), 3)
   for cell in 0..cell_count by 7 {
     if from_rim.of([cell]) < 3 { continue }
-    is_lit = face.count(outline => is_inside(middle_of(cell), outline)) % 2 == 1
+    is_lit = outlines.count(outline => is_inside(middle_of(cell), outline)) % 2 == 1
     expect is_lit == scored.has(cell)
   }
 }
@@ -38,6 +38,6 @@ test "an object within the head isn't lit, and nor are the holes in it" {
   scissors = Design { kind: :scissors, recipe: "a".repeat(24) }
   layout.entries.push(Entry { design: scissors, pose: Pose { x: 145, y: 140 } })
   tabletop = Tabletop.from_layout(layout)
-  expect Portrait.of(tabletop)?.face.size == 2
+  expect Portrait.of(tabletop)?.gap_outlines.size == 2
   expect_lit_just_where_scored(tabletop)
 }

@@ -244,8 +244,8 @@ test "whatever was done before, Open asks just if work is unsaved, and only Repl
   set_time_limit(120s)
   var rng = random.new(each(1, 2, 3)), were_asked = List<Bool>()
   tab = open_studio()
-  faces = [Sitter.ada, Sitter.pip]
-  for sitter in faces { save_finished(tab, sitter) }
+  sitters = [Sitter.ada, Sitter.pip]
+  for sitter in sitters { save_finished(tab, sitter) }
   open_face(tab, "Ada")
   for _ in 0..10 {
     change_the_table(tab, edit rng)
@@ -253,9 +253,9 @@ test "whatever was done before, Open asks just if work is unsaved, and only Repl
     if rng.below(4) == 0 { tab.reload() }
     before = saved_table(tab, none)
     is_unsaved = not picture_of(before).0.is_empty()
-      and faces.all(it => picture_of(answer_layout(it)) != picture_of(before))
+      and sitters.all(it => picture_of(answer_layout(it)) != picture_of(before))
 
-    chosen = faces[rng.below(2)]
+    chosen = sitters[rng.below(2)]
     open_face(tab, chosen.title)
     expect is_asking(tab) == is_unsaved
     were_asked.push(is_unsaved)

@@ -29,13 +29,22 @@ live linked = storage.slot<Layout?>("linked-guest", none, area: :session)
 pub var subject: Subject? = subject_to_resume()
 
 // These are none unless a guest is being played.
-pub live guest_face = if @subject is some(:guest(guest)) { some(copy guest.face) } else { none }
-pub live card = if @guest_face is some(face) { copy @guest_book.cards.get(face) } else { none }
+pub live guest_blueprint = if @subject is some(:guest(guest)) {
+  some(copy guest.blueprint)
+} else {
+  none
+}
+
+pub live card = if @guest_blueprint is some(blueprint) {
+  copy @guest_book.cards.get(blueprint)
+} else {
+  none
+}
 
 // What a reload would bring back for the table that's being played.
 live saved_layout = match @subject {
   some(:sitter(sitter)) => @progress.layout_for(sitter)
-  some(:guest(guest)) => @guest_book.layout_for(guest.face)
+  some(:guest(guest)) => @guest_book.layout_for(guest.blueprint)
   none => @free_table.value
 }
 
@@ -179,14 +188,15 @@ fn save() {
   @kept = layout
   match copy @subject {
     some(:sitter(sitter)) => @saved.change(it => it.record(sitter, layout, score_now))
-    some(:guest(guest)) => change_guest(guest.face, it => it.record(guest.face, layout, score_now))
+    some(:guest(guest)) =>
+      change_guest(guest.blueprint, it => it.record(guest.blueprint, layout, score_now))
     none => @free_table.set(layout)
   }
 }
 
 // This may bring news of the guest that's being played, if the tab has missed another's save.
-fn change_guest<R: Owned>(face: Layout, make_change: fn(edit GuestBook) -> R) -> R {
-  outcome = @saved_guests.change(face, make_change)
+fn change_guest<R: Owned>(blueprint: Layout, make_change: fn(edit GuestBook) -> R) -> R {
+  outcome = @saved_guests.change(blueprint, make_change)
   catch_up()
   outcome
 }
@@ -239,13 +249,13 @@ pub fn sit(chosen: Subject) {
   commit()
   @saved_guests.read_again()
   @subject = chosen
-  if @linked.value is not none and @linked.value != @guest_face { @linked.set(none) }
+  if @linked.value is not none and @linked.value != @guest_blueprint { @linked.set(none) }
   match chosen {
     :sitter(sitter) => {
       @saved.change(it => it.latest = sitter)
       if @guest_book.latest is not none { @saved_guests.set_latest(none) }
     }
-    :guest(_) => @saved_guests.set_latest(@guest_face)
+    :guest(_) => @saved_guests.set_latest(@guest_blueprint)
   }
 
   take_up_saved_table()
@@ -254,32 +264,32 @@ pub fn sit(chosen: Subject) {
 
 // Links that load together each have a tab, and a reload mustn't give them all the last one's
 // guest.
-pub fn stay_with_link() { @linked.set(@guest_face) }
+pub fn stay_with_link() { @linked.set(@guest_blueprint) }
 
 pub fn admit(invitation: Invitation) {
-  face = invitation.guest.face
-  change_guest(face, it => it.admit(invitation.name, face))
+  blueprint = invitation.guest.blueprint
+  change_guest(blueprint, it => it.admit(invitation.name, blueprint))
 }
 
 // Returns what `readmit` needs, unless the guest had already gone.
-pub fn dismiss(face: Layout) -> Card? {
-  if @guest_face == face {
+pub fn dismiss(blueprint: Layout) -> Card? {
+  if @guest_blueprint == blueprint {
     hand.let_go()
     sit(:sitter(:ada))
   }
 
-  change_guest(face, it => it.remove(face))
+  change_guest(blueprint, it => it.remove(blueprint))
 }
 
 // If the guest is being played again here, the change of table is a step that can be undone.
-pub fn readmit(face: Layout, removed: Card) {
-  if @guest_face != face {
-    return change_guest(face, it => it.bring_back(face, removed))
+pub fn readmit(blueprint: Layout, removed: Card) {
+  if @guest_blueprint != blueprint {
+    return change_guest(blueprint, it => it.bring_back(blueprint, removed))
   }
 
   hand.let_go()
   commit()
-  @saved_guests.change(face, it => it.bring_back(face, removed))
+  @saved_guests.change(blueprint, it => it.bring_back(blueprint, removed))
   if @saved_layout == @kept { return }
   @kept = @saved_layout
   swap_in(@kept)
@@ -301,7 +311,7 @@ pub fn look_at_free_table() -> Layout {
 // If another tab has changed this table, a move or an Undo from the old one would erase its work.
 // This saves nothing, so that it can't race with that tab.
 fn catch_up() {
-  is_removed = @guest_face is not none and @card is none
+  is_removed = @guest_blueprint is not none and @card is none
   if @saved_layout == @kept and not is_removed { return }
   hand.let_go()
   if is_removed { @subject = :sitter(:ada) }

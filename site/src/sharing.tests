@@ -35,11 +35,11 @@ test "a friend gets the puzzle and its name, and no progress and no face" {
 
 test "fourteen objects and a name of forty Chinese characters make the trip" {
   set_time_limit(120s)
-  (tab, name, face) = (open_studio(), "李".repeat(40), crowded(:ada, 3))
-  expect face.entries.count(it => it.pose is not none) == 14
-  save_layout(tab, name, face)
+  (tab, name, saved) = (open_studio(), "李".repeat(40), crowded(:ada, 3))
+  expect saved.entries.count(it => it.pose is not none) == 14
+  save_layout(tab, name, saved)
   friend = open_studio(at: copied_link(tab, name), browser: "friend")
-  expect heading(friend) == "guest {name}" and saved_guests(friend).cards.keys() == [face]
+  expect heading(friend) == "guest {name}" and saved_guests(friend).cards.keys() == [saved]
   expect tab.stored_keys(:local) == ["free-table"]
 }
 

@@ -33,7 +33,7 @@ table features_of(sitter: Sitter) -> Features {
 }
 
 // Every head is drawn facing right. This is its front, from the forehead to under the chin.
-fn face(features: Features) -> List<Vector> {
+fn front(features: Features) -> List<Vector> {
   Features { brow, nose, hook, droop, lips, chin, jaw } = features
   smooth([
     xy(189, 98),
@@ -127,7 +127,7 @@ pub fn Sitter.next(self) -> Sitter? { try Sitter.all.get(Int(self) + 1) }
 
 pub fn Sitter.profile(self) -> Outline {
   back = hair_and_neck(self).flat_map(curve => smooth(curve.map(((x, y)) => xy(x, y))))
-  (face(features_of(self)) + back).map(point => @turned_to_face(point))
+  (front(features_of(self)) + back).map(point => @turned_to_face(point))
 }
 
 pub fn Sitter.target(self) -> Region {

@@ -14,7 +14,7 @@ pub type Subject = sitter(Sitter) | guest(Guest)
 pub fn Subject.opening(self) -> Layout {
   match self {
     :sitter(sitter) => opening_layout(sitter)
-    :guest(guest) => guest.face.cleared()
+    :guest(guest) => guest.blueprint.cleared()
   }
 }
 
@@ -44,7 +44,7 @@ pub fn Subject.outlines(self) -> List<Outline> {
 // Whoever was played last, unless this tab is for a `linked` guest. Ada stands in for a guest
 // that's been removed, or no longer closes.
 pub fn latest_subject(progress: Progress, book: GuestBook, linked: Layout?) -> Subject {
-  face = linked else book.latest else return :sitter(progress.latest)
-  if not book.cards.has(face) { return :sitter(:ada) }
-  :guest(Guest.of(face) catch _ { return :sitter(:ada) })
+  blueprint = linked else book.latest else return :sitter(progress.latest)
+  if not book.cards.has(blueprint) { return :sitter(:ada) }
+  :guest(Guest.of(blueprint) catch _ { return :sitter(:ada) })
 }

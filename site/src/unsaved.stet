@@ -1,20 +1,23 @@
 // Whether replacing a table would lose something that the gallery doesn't have.
 import ./tabletop { Layout }
 
-pub fn has_unsaved_work(layout: Layout, faces: [Layout]) -> Bool {
+// `gallery` has the layout of each face that's been saved.
+pub fn has_unsaved_work(layout: Layout, gallery: [Layout]) -> Bool {
   // A table that may go unasked is bare, or one face has its eye and every object as it lies.
   claim if not result {
-    (every entry in layout.entries { entry.pose is none }) or any face in faces {
-      face.eye == layout.eye
-        and every entry in layout.entries { entry.pose is none or face.entries.has(entry) }
+    (every entry in layout.entries { entry.pose is none }) or any saved in gallery {
+      saved.eye == layout.eye
+        and every entry in layout.entries { entry.pose is none or saved.entries.has(entry) }
     }
   }
 
   // Nobody is asked about a bare table, or about a face just as it was saved.
-  claim if faces.has(layout) or every entry in layout.entries { entry.pose is none } { not result }
+  claim if gallery.has(layout) or every entry in layout.entries { entry.pose is none } {
+    not result
+  }
 
-  layout.entries.any(entry => entry.pose is not none) and not faces.any(face => {
-    face.eye == layout.eye and has_all_out(face, layout) and has_all_out(layout, face)
+  layout.entries.any(entry => entry.pose is not none) and not gallery.any(saved => {
+    saved.eye == layout.eye and has_all_out(saved, layout) and has_all_out(layout, saved)
   })
 }
 

@@ -8,20 +8,20 @@ expect has_unsaved_work(answer_layout(:ada), [])
 
 test "a table is saved if any face has it, whatever is on either shelf" (seed: u32) {
   sitter = each(Sitter.all)
-  faces = Sitter.all.map(it => answer_layout(it))
+  gallery = Sitter.all.map(it => answer_layout(it))
   layout = restocked(answer_layout(sitter), seed)
-  expect not has_unsaved_work(layout, faces)
+  expect not has_unsaved_work(layout, gallery)
   expect not has_unsaved_work(answer_layout(sitter), [layout])
-  expect has_unsaved_work(layout, faces.filter(face => face != answer_layout(sitter)))
+  expect has_unsaved_work(layout, gallery.filter(saved => saved != answer_layout(sitter)))
 }
 
 type Change = across | down | turned | put_back | added | other_recipe | other_kind | eye
 
 test "the least change to what's on the table is unsaved work" {
-  face = answer_layout(:ada)
+  saved = answer_layout(:ada)
   id = each(0..6)
-  var layout = copy face
-  pose = face.entries[id].pose
+  var layout = copy saved
+  pose = saved.entries[id].pose
   match each(Change.all) {
     :across => layout.entries[id].pose = pose?.moved(1, 0)
     :down => layout.entries[id].pose = pose?.moved(0, 1)
@@ -33,5 +33,5 @@ test "the least change to what's on the table is unsaved work" {
     :eye => layout.eye += 1
   }
 
-  expect has_unsaved_work(layout, [face])
+  expect has_unsaved_work(layout, [saved])
 }

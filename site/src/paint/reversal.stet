@@ -33,16 +33,16 @@ pub fn paint_portrait(pen: Pen, portrait: Portrait, reversal: Reversal = Reversa
   pen.save()
   pen.global_alpha = reversal.light
   paint_ground(pen, portrait.backdrop.middle, portrait.backdrop.rim)
-  for outline in portrait.objects { fill(pen, polygon(outline), ink) }
+  for outline in portrait.object_outlines { fill(pen, polygon(outline), ink) }
 
   // The face grows about its own middle, so that it stays on its hole.
-  (growth, middle) = (0.035 * reversal.step, Bounds.of(portrait.face).center())
+  (growth, middle) = (0.035 * reversal.step, Bounds.of(portrait.gap_outlines).center())
   pen.translate(-growth * middle.x, -growth * middle.y)
   pen.scale(1.0 + growth, 1.0 + growth)
-  face = polygons(portrait.face)
-  paint_shadow(pen, face, reversal.step * 3.0)
-  fill(pen, face, skin)
-  pen.clip(face, :nonzero)
+  path = polygons(portrait.gap_outlines)
+  paint_shadow(pen, path, reversal.step * 3.0)
+  fill(pen, path, skin)
+  pen.clip(path, :nonzero)
   pen.global_alpha = reversal.features
   paint_cheek(pen, portrait)
   paint_eye(pen, portrait, reversal.openness)
@@ -51,10 +51,10 @@ pub fn paint_portrait(pen: Pen, portrait: Portrait, reversal: Reversal = Reversa
   pen.restore()
 }
 
-fn paint_shadow(pen: Pen, face: Path2D, height: F64) {
+fn paint_shadow(pen: Pen, path: Path2D, height: F64) {
   pen.save()
   pen.translate(height * 0.7, height)
-  fill(pen, face, "rgb(10 4 12 / 0.45)")
+  fill(pen, path, "rgb(10 4 12 / 0.45)")
   pen.restore()
 }
 

@@ -13,7 +13,7 @@ import ../tabletop { Layout, Tabletop }
 pub view GuestList() {
   // This scrolls just the list, since scrolling the page would take the table out of sight.
   task show_who_is_playing {
-    restart on session.guest_face
+    restart on session.guest_blueprint
 
     await next_draw()
     list = document.query_selector(".guests ul") else return
@@ -26,18 +26,18 @@ pub view GuestList() {
     <nav class="guests" aria-label="Guests">
       <h3>"Guests"</h3>
       <ul tabindex="-1">
-        for face in guests.oldest_first key face {
-          card = session.guest_book.cards.get(face) else continue
-          <GuestCard face={face} card={card}/>
+        for blueprint in guests.oldest_first key blueprint {
+          card = session.guest_book.cards.get(blueprint) else continue
+          <GuestCard blueprint={blueprint} card={card}/>
         }
       </ul>
     </nav>
   }
 }
 
-view GuestCard(face: Layout, card: Card) {
+view GuestCard(blueprint: Layout, card: Card) {
   live stars = stars_for(card.best else 0)
-  live is_playing = session.guest_face == face
+  live is_playing = session.guest_blueprint == blueprint
   live label = if card.best is some(score) {
     "Guest {card.name}, best {score}%"
   } else {
@@ -50,9 +50,9 @@ view GuestCard(face: Layout, card: Card) {
       class.caught={@stars > 0}
       aria-label={@label}
       aria-pressed={@is_playing}
-      on.click={guests.visit(face)}
+      on.click={guests.visit(blueprint)}
     >
-      <Silhouette face={face}/>
+      <Silhouette blueprint={blueprint}/>
       <span class="name">{card.name}</span>
       <span class="stars">{"★".repeat(@stars)}<i>{"★".repeat(3 - @stars)}</i></span>
     </button>
@@ -60,11 +60,15 @@ view GuestCard(face: Layout, card: Card) {
       <button
         class="ghost small"
         aria-label="Copy link to {card.name}"
-        on.click={sharing.copy_link(card.name, face)}
+        on.click={sharing.copy_link(card.name, blueprint)}
       >
         "Copy link"
       </button>
-      <button class="ghost small" aria-label="Remove {card.name}" on.click={guests.remove(face)}>
+      <button
+        class="ghost small"
+        aria-label="Remove {card.name}"
+        on.click={guests.remove(blueprint)}
+      >
         "Remove"
       </button>
     </div>
@@ -72,14 +76,14 @@ view GuestCard(face: Layout, card: Card) {
 }
 
 // It's painted once it's seen, since finding fifty gaps at once would hold up the page.
-view Silhouette(face: Layout) {
+view Silhouette(blueprint: Layout) {
   var is_painted = false
 
   fn watch(canvas: HTMLCanvasElement) {
     observer = IntersectionObserver(sightings => {
       if @is_painted or not sightings.any(it => it.is_intersecting) { return }
       @is_painted = true
-      paint_silhouette(canvas, face)
+      paint_silhouette(canvas, blueprint)
     })
 
     observer.observe(canvas)
@@ -89,8 +93,8 @@ view Silhouette(face: Layout) {
 }
 
 // A gap of any size, anywhere on the table, just fits in the circle.
-fn paint_silhouette(canvas: HTMLCanvasElement, face: Layout) {
-  outlines = Portrait.of(Tabletop.from_layout(face))?.face else return
+fn paint_silhouette(canvas: HTMLCanvasElement, blueprint: Layout) {
+  outlines = Portrait.of(Tabletop.from_layout(blueprint))?.gap_outlines else return
   bounds = Bounds.of(outlines)
   units = bounds.extent().length() * 1.05
   pen = pen_of_size(canvas, 144, units) else return

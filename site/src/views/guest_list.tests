@@ -1,5 +1,5 @@
 import test_tabs { TestColor, css, wait }
-import ../guest { face_in }
+import ../guest { blueprint_of }
 import ../guest_book { GuestBook }
 import ../guest_store { SavedBy, store_guests }
 import ../helpers { cell, crowded, finished_with }
@@ -18,9 +18,9 @@ test "guests are listed oldest first with their stars, and Next sitter goes on t
 
   var book = GuestBook {}
   for (name, sitter, best) in [("Zed", Sitter.pip, 100), ("Amy", :ada, 80), ("Max", :queen, 60)] {
-    face = face_in(answer_layout(sitter))
-    book.admit(name, face)
-    book.record(face, face, best)
+    blueprint = blueprint_of(answer_layout(sitter))
+    book.admit(name, blueprint)
+    book.record(blueprint, blueprint, best)
   }
 
   store_guests(tab, book, each(SavedBy.all))
@@ -52,9 +52,9 @@ test "a small face that's far from the table's middle still fills its silhouette
 }
 
 test "a guest that no longer closes isn't played, and says why" {
-  face = finished_with(:ada, :goblet, 219, 153)
-  var book = GuestBook { latest: face }
-  book.admit("Old", face)
+  blueprint = finished_with(:ada, :goblet, 219, 153)
+  var book = GuestBook { latest: blueprint }
+  book.admit("Old", blueprint)
   tab = open_studio()
   store_guests(tab, book, each(SavedBy.all))
   tab.reload()
@@ -64,9 +64,9 @@ test "a guest that no longer closes isn't played, and says why" {
 
 fn fifty_guests() -> GuestBook {
   var book = GuestBook {}
-  faces = Sitter.all.map(it => face_in(crowded(it, 1)))
+  blueprints = Sitter.all.map(it => blueprint_of(crowded(it, 1)))
   for i in 0..50 {
-    face = Layout { ..faces[i % 8], eye: faces[i % 8].eye + i / 8 }
+    blueprint = Layout { ..blueprints[i % 8], eye: blueprints[i % 8].eye + i / 8 }
     name = [
       "Aunt Harriet",
       "Number {i}",
@@ -75,8 +75,8 @@ fn fifty_guests() -> GuestBook {
       "Bo",
       "李".repeat(40),
     ][i % 6]
-    book.admit(name, face)
-    if i % 5 < 4 { book.record(face, face, 100 - i % 5 * 10) }
+    book.admit(name, blueprint)
+    if i % 5 < 4 { book.record(blueprint, blueprint, 100 - i % 5 * 10) }
   }
 
   book

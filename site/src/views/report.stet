@@ -87,8 +87,8 @@ view Onward() {
   <SaveFace/>
   if session.subject is some(:sitter(sitter)) and sitter.next() is some(next) {
     <NextSitter on.press={choose(:sitter(next))}/>
-  } else if guests.next is some(face) {
-    <NextSitter on.press={guests.visit(face)}/>
+  } else if guests.next is some(blueprint) {
+    <NextSitter on.press={guests.visit(blueprint)}/>
   }
 }
 
