@@ -1,7 +1,7 @@
 // What's kept of the guests from one visit to the next.
 import json { Json }
 import ./likeness { Percent }
-import ./tabletop { Layout }
+import ./tabletop { Layout, table_to_resume }
 
 // `place` is how many guests came before this one, counting any that have since been removed.
 pub data Card { name: Text, place: Int, layout: Layout, best: Percent? = none }
@@ -91,9 +91,8 @@ pub fn GuestBook.bring_back(edit self, blueprint: Layout, card: Card) {
   }
 
   newer = copy @cards.get(blueprint) else card
-  is_bare = card.layout.entries.all(entry => entry.pose is none)
   @cards[blueprint] = card
-  @record(blueprint, if is_bare { newer.layout } else { card.layout }, newer.best)
+  @record(blueprint, if card.layout.is_bare() { newer.layout } else { card.layout }, newer.best)
 }
 
 pub fn GuestBook.oldest_first(self) -> List<Layout> {
@@ -114,10 +113,5 @@ pub fn GuestBook.layout_for(self, blueprint: Layout) -> Layout {
     result == card.layout
   }
 
-  saved = @cards.get(blueprint)?.layout else return blueprint.cleared()
-  if saved.designs() == blueprint.designs() and saved.eye == blueprint.eye {
-    saved
-  } else {
-    blueprint.cleared()
-  }
+  table_to_resume(@cards.get(blueprint)?.layout, blueprint.cleared())
 }

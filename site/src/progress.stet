@@ -1,9 +1,10 @@
-// What's kept from one visit to the next: each table as it was left, and each sitter's best score.
+// What's kept of the sitters from one visit to the next: each one's table as it was left, each
+// one's best score, and who was played last.
 import json { Json }
 import ./likeness { Percent }
 import ./puzzle { opening_layout }
 import ./sitters { Sitter }
-import ./tabletop { Layout }
+import ./tabletop { Layout, table_to_resume }
 
 // The keys are the sitters' names.
 pub data Progress {
@@ -40,14 +41,11 @@ spec fn is_for(layout: Layout, sitter: Sitter) -> Bool {
   layout.designs() == opening_layout(sitter).designs() and layout.eye == opening_layout(sitter).eye
 }
 
-// A layout is dropped if it's for other objects than the sitter has, as after an update.
 pub fn Progress.layout_for(self, sitter: Sitter) -> Layout {
   // Whatever was saved, the player gets this sitter's objects, and the eye is in this sitter's
   // head.
   claim is_for(result, sitter)
   claim if @layouts.get(sitter.name) is some(left) and is_for(left, sitter) { result == left }
 
-  opening = opening_layout(sitter)
-  saved = @layouts.get(sitter.name) else return opening
-  if saved.designs() == opening.designs() and saved.eye == opening.eye { saved } else { opening }
+  table_to_resume(@layouts.get(sitter.name), opening_layout(sitter))
 }

@@ -98,6 +98,15 @@ pub fn Layout.cleared(self) -> Layout {
   Layout { entries: @entries.map(entry => Entry { design: entry.design }), eye: @eye }
 }
 
+pub fn Layout.is_bare(self) -> Bool { @entries.all(entry => entry.pose is none) }
+
+// A saved table is dropped if it has other objects or another eye than the puzzle's opening one, as
+// after an update.
+pub fn table_to_resume(saved: read Layout?, opening: Layout) -> Layout {
+  left = saved else return opening
+  if left.designs() == opening.designs() and left.eye == opening.eye { left } else { opening }
+}
+
 // The shelf, the eye and every object but this one are as they were.
 spec fn leaves_the_rest(after: Tabletop, before: Tabletop, id: ObjectId) -> Bool {
   after.objects == before.objects

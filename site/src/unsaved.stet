@@ -16,7 +16,7 @@ pub fn has_unsaved_work(layout: Layout, gallery: [Layout]) -> Bool {
     not result
   }
 
-  layout.entries.any(entry => entry.pose is not none) and not gallery.any(saved => {
+  not layout.is_bare() and not gallery.any(saved => {
     saved.eye == layout.eye and has_all_out(saved, layout) and has_all_out(layout, saved)
   })
 }
