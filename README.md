@@ -94,9 +94,9 @@ The proofs are about the rules' own functions, which work on cells and on the re
 **Put it there**
 
 - The object ends exactly in the place that it's given. Any object that it would overlap goes to the shelf, and the others and the eye are as they were (board.stet, tabletop.stet).
-- *Hint* chooses an object that has a hinted place and isn't in it, and runs out just when there's no such object (puzzle.stet).
-- Putting that object there takes no other out of its hinted place. So if you press only *Hint* and *Put it there*, by turns, none is hinted twice (puzzle.stet). That needs the hinted places to fit on the table together, which for the sitters is only tested.
-- The spares to try without are just those that cover a cell of the given gap, in the shelf's order, and there are none until every hinted object is in its place (puzzle.stet). That the page gives it the gap of the hinted objects alone, and the words, are only tested.
+- *Hint* chooses an object that has a hinted place and isn't in it, and runs out just when there's no such object (advice.stet).
+- Putting that object there takes no other out of its hinted place. So if you press only *Hint* and *Put it there*, by turns, none is hinted twice (advice.stet). That needs the hinted places to fit on the table together, which for the sitters is only tested.
+- The spares to try without are just those that cover a cell of the given gap, in the shelf's order, and there are none until every hinted object is in its place (advice.stet). That the page gives it the gap of the hinted objects alone, and the words, are only tested.
 
 **Saving**
 

@@ -64,7 +64,8 @@ test "any object that's pushed at any edge of an empty table ends up against it"
     slide(edit board, 0, Spot { x: 150 + 149 * across, y: 150 + 149 * down })
 
     // Rounding can leave it one cell short.
-    expect board.pieces[0].moved(2 * across, 2 * down) is none
+    beyond = pose_of(board, 0).moved(2 * across, 2 * down) else continue
+    expect Piece.at(0, design, beyond) is none
   }
 }
 

@@ -59,10 +59,6 @@ pub fn Piece.at(id: ObjectId, design: Design, pose: Pose) -> Piece? {
   Piece { id, design, pose, cells: try cells_under(design, pose) }
 }
 
-pub fn Piece.moved(self, across: Int, down: Int, turn: Int = 0) -> Piece? {
-  Piece.at(@id, @design, try @pose.moved(across, down, turn))
-}
-
 // The knob that turns an object floats above its top, but stays on the table.
 pub fn Piece.knob(self) -> Vector {
   reach = @design.shape().bounds().high.y + 13.0

@@ -1,6 +1,7 @@
 // What's being played, and how it stands.
 import storage
 import extra/undo
+import ./advice { next_hint, spoilers }
 import ./board { Board }
 import ./grid { cell_at }
 import ./guest { Invitation }
@@ -11,7 +12,8 @@ import ./moves { Spot }
 import ./piece { ObjectId, Piece, Pose }
 import ./portrait { Portrait }
 import ./progress { Progress }
-import ./puzzle { clicks_into, free_layout, gap_of, next_hint, spoilers }
+import ./puzzle { free_layout }
+import ./settle { clicks_into }
 import ./subject { Subject, latest_subject }
 import ./tabletop { Layout, Tabletop }
 import ./verdict { judge }
@@ -92,7 +94,7 @@ pub live next_to_hint = if @answer is some(answer) {
   none
 }
 
-live answer_gap = @answer.map(answer => gap_of(answer))
+live answer_gap = @subject.map(it => it.answer_gap())
 
 pub live spoiling_spares = if @answer is some(answer) and @answer_gap is some(gap) {
   spoilers(@tabletop, answer, gap)

@@ -4,9 +4,18 @@ import ./drift { stays_within }
 import ./gap { explore }
 import ./grid { Cell, Region }
 import ./likeness { likeness }
-import ./piece { ObjectId, Pose }
+import ./piece { ObjectId, Pose, turn_between }
 import ./snug { cling }
 import ./verdict { judge }
+
+// An object that's let go this near to its place in the answer clicks into it.
+const click_distance = 8.0
+const click_degrees = 15
+
+pub fn clicks_into(pose: Pose, home: Pose) -> Bool {
+  (pose.center() - home.center()).length() <= click_distance
+    and turn_between(pose.angle, home.angle).abs() <= click_degrees
+}
 
 // A gap that was closed still is, and its likeness is at least what was showing. With no likeness
 // to go by, only the player can say which face is better, so nothing may have moved.

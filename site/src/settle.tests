@@ -5,6 +5,10 @@ import ./piece { Piece }
 import ./puzzle { answer_layout }
 import ./sitters { Sitter }
 
+expect clicks_into(Pose { x: 50, y: 58, angle: 352 }, Pose { x: 50, y: 50, angle: 7 })
+expect not clicks_into(Pose { x: 50, y: 58, angle: 351 }, Pose { x: 50, y: 50, angle: 7 })
+expect not clicks_into(Pose { x: 51, y: 58 }, Pose { x: 50, y: 50 })
+
 const bystander = 99
 
 // A ring of the player's own, where one object has been moved a little. There's a bottle somewhere

@@ -1,5 +1,6 @@
 // Whoever the player is trying to match.
 import ./contour { contours }
+import ./gap { explore }
 import ./grid { Region }
 import ./guest { Guest }
 import ./guest_book { GuestBook }
@@ -7,7 +8,7 @@ import ./outline { Outline }
 import ./progress { Progress }
 import ./puzzle { answer_layout, opening_layout }
 import ./sitters { Sitter }
-import ./tabletop { Layout }
+import ./tabletop { Layout, Tabletop }
 
 pub type Subject = sitter(Sitter) | guest(Guest)
 
@@ -31,6 +32,16 @@ pub fn Subject.target(self) -> Region {
     :sitter(sitter) => sitter.target()
     :guest(guest) => Region.of(guest.gap)
   }
+}
+
+// The gap that the hinted objects alone enclose.
+pub fn Subject.answer_gap(self) -> Region {
+  if self is :guest(guest) { return Region.of(guest.gap) }
+  finished = Tabletop.from_layout(@answer())
+  :enclosed(gap) = explore(finished.board.walls(), finished.eye)
+    else panic("the answer doesn't close")
+
+  Region.of(gap)
 }
 
 // These go round the target, and round any holes in it.

@@ -1,6 +1,6 @@
 import ./puzzle { answer_layout }
 
-test "the notice names every object that made room" {
+test "the words about making room name every object that was sent back" {
   ada = Tabletop.from_layout(answer_layout(:ada))
   expect describe_sent_back([], ada) is none
   expect describe_sent_back([0, 3], ada)
