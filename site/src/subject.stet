@@ -38,8 +38,8 @@ pub fn Subject.target(self) -> Region {
 pub fn Subject.answer_gap(self) -> Region {
   if self is :guest(guest) { return Region.of(guest.gap) }
   finished = Tabletop.from_layout(@answer())
-  :enclosed(gap) = explore(finished.board.walls(), finished.eye)
-    else panic("the answer doesn't close")
+  :enclosed(gap) =
+    explore(finished.board.walls(), finished.eye) else panic("the answer doesn't close")
 
   Region.of(gap)
 }

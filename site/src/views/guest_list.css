@@ -30,35 +30,16 @@ li {
 }
 
 .guest {
-  display: grid;
   flex: 1;
   grid-template: "cameo name" "cameo stars" / 3rem minmax(0, 1fr);
   gap: 0 0.625rem;
-  min-width: 0;
-  height: auto;
   padding: 0.125rem;
-  background: none;
   text-align: start;
 }
 
 canvas {
   grid-area: cameo;
   align-self: center;
-  width: 100%;
-  aspect-ratio: 1;
-  border-radius: 50%;
-  background: #2b3454;
-  opacity: 0.6;
-}
-
-.caught canvas {
-  background: #843d43;
-}
-
-.caught canvas,
-.playing canvas,
-.guest:hover canvas {
-  opacity: 1;
 }
 
 .name {
@@ -66,17 +47,6 @@ canvas {
   line-height: 1.25;
   overflow-wrap: anywhere;
   white-space: normal;
-}
-
-.stars {
-  align-self: start;
-  color: var(--gold);
-  font-size: 0.85rem;
-}
-
-i {
-  color: #3c476e;
-  font-style: normal;
 }
 
 .buttons {

@@ -2,13 +2,13 @@
 import browser
 import ../guest_book { Card }
 import ../guests
-import ../likeness { stars_for }
 import ../outline { Bounds }
 import ../paint/strokes { fill, pen_of_size, polygons }
 import ../portrait { Portrait }
 import ../session
 import ../sharing
 import ../tabletop { Layout, Tabletop }
+import ./cameo { Cameo }
 
 pub view GuestList() {
   // This scrolls just the list, since scrolling the page would take the table out of sight.
@@ -18,8 +18,8 @@ pub view GuestList() {
     await next_draw()
     list = document.query_selector(".guests ul") else return
     box = list.get_bounding_client_rect()
-    card = list.query_selector(".playing")?.get_bounding_client_rect() else return
-    list.scroll_top += min(card.top - box.top, 0.0) + max(card.bottom - box.bottom, 0.0)
+    row = list.query_selector(".playing")?.get_bounding_client_rect() else return
+    list.scroll_top += min(row.top - box.top, 0.0) + max(row.bottom - box.bottom, 0.0)
   }
 
   if not guests.oldest_first.is_empty() {
@@ -28,34 +28,27 @@ pub view GuestList() {
       <ul tabindex="-1">
         for blueprint in guests.oldest_first key blueprint {
           card = session.guest_book.cards.get(blueprint) else continue
-          <GuestCard blueprint={blueprint} card={card}/>
+          <GuestRow blueprint={blueprint} card={card}/>
         }
       </ul>
     </nav>
   }
 }
 
-view GuestCard(blueprint: Layout, card: Card) {
-  live stars = stars_for(card.best else 0)
+view GuestRow(blueprint: Layout, card: Card) {
   live is_playing = session.guest_blueprint == blueprint
-  live label = if card.best is some(score) {
-    "Guest {card.name}, best {score}%"
-  } else {
-    "Guest {card.name}"
-  }
 
   <li class.playing={@is_playing}>
-    <button
-      class="plain guest"
-      class.caught={@stars > 0}
-      aria-label={@label}
-      aria-pressed={@is_playing}
+    <Cameo
+      class="guest"
+      name="Guest {card.name}"
+      best={card.best}
+      is_playing={@is_playing}
       on.click={guests.visit(blueprint)}
     >
       <Silhouette blueprint={blueprint}/>
       <span class="name">{card.name}</span>
-      <span class="stars">{"★".repeat(@stars)}<i>{"★".repeat(3 - @stars)}</i></span>
-    </button>
+    </Cameo>
     <div class="buttons">
       <button
         class="ghost small"
