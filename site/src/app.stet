@@ -4,6 +4,7 @@ import widgets/tabs
 import widgets/toasts
 import widgets/tooltips
 import ./commands { can_run, run, shortcut_keys }
+import ./guests
 import ./rooms { Room }
 import ./session
 import ./sharing { BrowserCopier, Copier }
@@ -20,13 +21,13 @@ import ./views/wall { Wall }
 
 with Copier = BrowserCopier {}
 
-// A face never replaces unsaved work unless the player has said so. Nothing else swaps in a layout,
-// apart from the orders to start over and to restock the shelf.
+// A face never replaces unsaved work unless the player has said so.
 claim before rooms.reopen(_) {
   has_unsaved_work returned false or dialog.confirm returned true
 }
 
-claim never uses session.change_to except [rooms.reopen, run]
+// The only other steps that replace a whole table are Start over, New objects and Bring back.
+claim never uses session.change_to except [rooms.reopen, run, guests.bring_back]
 
 var listener = shortcuts.Listener()
 

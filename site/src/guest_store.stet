@@ -13,11 +13,11 @@ const prefix = "guest/"
 data Leaf { blueprint: Layout, card: Card?, text: Text? }
 type Leaves = Map<Text, Leaf>
 
-pub helper guest_store(on.outside_change) {
+pub helper guest_store() {
   // This has `latest` and `arrivals`. Any cards in it are from an earlier version, and are never
   // rewritten. Each counts until its guest has a key.
-  live common = storage.slot("guests", GuestBook {}, on.outside_change: catch_up())
-  live other_tabs = storage.watch(prefix, on.outside_change: catch_up())
+  live common = storage.slot("guests", GuestBook {}, on.outside_change: read_again())
+  live other_tabs = storage.watch(prefix, on.outside_change: read_again())
   var stored = stored_leaves(Leaves())
 
   // These are tried again with the next change, unless another tab has saved that guest by then.
@@ -30,11 +30,6 @@ pub helper guest_store(on.outside_change) {
     fresh = stored_leaves(@stored)
     @unsaved.retain((key, _) => fresh.get(key)?.text == @stored.get(key)?.text)
     @stored = fresh
-  }
-
-  fn catch_up() {
-    read_again()
-    on.outside_change()
   }
 
   // Changes the newest book, and saves the card of this one guest.

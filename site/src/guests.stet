@@ -1,6 +1,9 @@
 // What the player can do with a guest.
 import widgets/toasts
+import ./commands { choose }
 import ./guest { Invitation, blueprint_of }
+import ./guest_book { Card }
+import ./hand
 import ./rooms
 import ./session
 import ./tabletop { Layout }
@@ -29,7 +32,8 @@ pub fn invite(name: Text, saved: Layout) -> Invitation? {
 pub fn play(name: Text, saved: Layout) { receive(invite(name, saved) else return) }
 
 pub fn receive(invitation: Invitation) {
-  session.admit(invitation)
+  blueprint = invitation.guest.blueprint
+  session.change_guest(blueprint, it => it.admit(invitation.name, blueprint))
   rooms.go_to(:guest(invitation.guest))
 }
 
@@ -42,8 +46,21 @@ pub fn visit(blueprint: Layout) {
 pub action remove(blueprint: Layout) {
   overlap if running
 
-  card = session.dismiss(blueprint) else return
+  if session.guest_blueprint == blueprint { choose(:sitter(:ada)) }
+  card = session.change_guest(blueprint, it => it.remove(blueprint)) else return
   if await toasts.show_with_button("“{card.name}” was removed.", "Bring back") {
-    session.readmit(blueprint, card)
+    bring_back(blueprint, card)
   }
+}
+
+// If the guest is being played again here, its change of table is a step that can be undone.
+pub fn bring_back(blueprint: Layout, removed: Card) {
+  is_playing = session.guest_blueprint == blueprint
+  if is_playing {
+    hand.let_go()
+    session.commit()
+  }
+
+  session.change_guest(blueprint, it => it.bring_back(blueprint, removed))
+  if is_playing and session.is_behind { session.change_to(session.saved_layout) }
 }

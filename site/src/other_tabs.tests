@@ -6,7 +6,7 @@ import ./guest { blueprint_of }
 import ./guest_store { key_for }
 import ./player {
   Stored, drag_from_shelf, guest_names, heading, likeness_shown, link_to, on_shelf, open_sitter,
-  open_studio, play_layout, play_rounds, point, saved_guests, saved_progress, saved_table,
+  open_studio, play_layout, play_rounds, point, saved_guests, saved_progress, saved_table, selected,
   stored_in, undo_all,
 }
 import ./progress { Progress }
@@ -86,6 +86,18 @@ test "another tab's work on another table disturbs nothing here" {
   finish(tab, doing, "Sitters")
   wait(1s)
   expect tab.count(css(".on-table")) == (if doing == :dragging { 6 } else { 5 })
+  undo_all(tab)
+  expect on_shelf(tab) == ["goblet", "teapot"]
+}
+
+test "nor does a save that this tab hasn't heard of, which it finds as it saves a move" {
+  set_time_limit(120s)
+  tab = open_studio()
+  tab.click(role(:button, "goblet"))
+  save_elsewhere(tab, :pip, answer_layout(:pip), is_heard: false)
+  tab.click(role(:button, "teapot"))
+  expect on_shelf(tab) == [] and selected(tab) == ["teapot"]
+  expect saved_table(tab, :pip) == answer_layout(:pip)
   undo_all(tab)
   expect on_shelf(tab) == ["goblet", "teapot"]
 }

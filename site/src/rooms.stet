@@ -3,6 +3,7 @@ import widgets/dialog
 import ./commands { choose }
 import ./gallery { Face }
 import ./hand
+import ./other_tabs
 import ./session
 import ./subject { Subject }
 import ./tabletop { Layout }
@@ -38,7 +39,7 @@ pub fn go_to(subject: Subject) {
 pub action open(face: Face) {
   skip if running
 
-  if has_unsaved_work(session.look_at_free_table(), gallery.kept_layouts) {
+  if has_unsaved_work(other_tabs.look_at_free_table(), gallery.kept_layouts) {
     is_agreed = await dialog.confirm(
       "Open “{face.name}”?",
       detail: "It will replace your table in free mode, which isn't saved in the gallery.",

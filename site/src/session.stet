@@ -4,8 +4,7 @@ import extra/undo
 import ./advice { next_hint, spoilers }
 import ./board { Board }
 import ./grid { cell_at }
-import ./guest { Invitation }
-import ./guest_book { Card, GuestBook }
+import ./guest_book { GuestBook }
 import ./guest_store { guest_store }
 import ./hand
 import ./moves { Spot }
@@ -18,10 +17,10 @@ import ./subject { Subject, latest_subject }
 import ./tabletop { Layout, Tabletop }
 import ./verdict { judge }
 
-live saved = storage.slot("progress", Progress {}, on.outside_change: catch_up())
+live saved = storage.slot("progress", Progress {})
 pub live progress = @saved.value
-live free_table = storage.slot("free-table", free_layout(1), on.outside_change: catch_up())
-live saved_guests = guest_store(on.outside_change: catch_up())
+live free_table = storage.slot("free-table", free_layout(1))
+live saved_guests = guest_store()
 pub live guest_book = @saved_guests.book
 
 // The guest of the link that this tab opened, until another subject is chosen here.
@@ -44,7 +43,7 @@ pub live card = if @guest_blueprint is some(blueprint) {
 }
 
 // What a reload would bring back for the table that's being played.
-live saved_layout = match @subject {
+pub live saved_layout = match @subject {
   some(:sitter(sitter)) => @progress.layout_for(sitter)
   some(:guest(guest)) => @guest_book.layout_for(guest.blueprint)
   none => @free_table.value
@@ -71,6 +70,11 @@ pub live selected_piece = selected_in(@tabletop.board, @selected)
 
 // The layout that this tab last saved or loaded. A drag that's under way has moved on from this.
 var kept = @saved_layout
+
+live is_guest_gone = @guest_blueprint is not none and @card is none
+
+// Whether what's saved of this table has been changed by anything but a move here.
+pub live is_behind = @saved_layout != @kept or @is_guest_gone
 
 // The layout after the last whole step. A run of nudges has moved on from this too.
 var committed = @tabletop.layout()
@@ -188,6 +192,9 @@ fn save() {
   (layout, score_now) = (@tabletop.layout(), @score)
   if layout == @kept { return }
   @kept = layout
+
+  // A table that was brought back with its guest is saved already.
+  if layout == @saved_layout { return }
   match copy @subject {
     some(:sitter(sitter)) => @saved.change(it => it.record(sitter, layout, score_now))
     some(:guest(guest)) =>
@@ -196,11 +203,19 @@ fn save() {
   }
 }
 
-// This may bring news of the guest that's being played, if the tab has missed another's save.
-fn change_guest<R: Owned>(blueprint: Layout, make_change: fn(edit GuestBook) -> R) -> R {
-  outcome = @saved_guests.change(blueprint, make_change)
-  catch_up()
-  outcome
+pub fn change_guest<R: Owned>(blueprint: Layout, make_change: fn(edit GuestBook) -> R) -> R {
+  @saved_guests.change(blueprint, make_change)
+}
+
+pub fn read_again() {
+  @saved.read_again()
+  @free_table.read_again()
+  @saved_guests.read_again()
+}
+
+pub fn newest_free_table() -> Layout {
+  @free_table.read_again()
+  @free_table.value
 }
 
 pub fn revert() { lay_out(@committed) }
@@ -228,10 +243,6 @@ pub fn step_forward() {
 // Replaces the whole layout, as a step that can be undone.
 pub fn change_to(layout: Layout) {
   commit()
-  swap_in(layout)
-}
-
-fn swap_in(layout: Layout) {
   lay_out(layout)
   @selected = none
   @hinted = none
@@ -261,41 +272,11 @@ pub fn sit(chosen: Subject) {
   }
 
   take_up_saved_table()
-  catch_up()
 }
 
 // Links that load together each have a tab, and a reload mustn't give them all the last one's
 // guest.
 pub fn stay_with_link() { @linked.set(@guest_blueprint) }
-
-pub fn admit(invitation: Invitation) {
-  blueprint = invitation.guest.blueprint
-  change_guest(blueprint, it => it.admit(invitation.name, blueprint))
-}
-
-// Returns what `readmit` needs, unless the guest had already gone.
-pub fn dismiss(blueprint: Layout) -> Card? {
-  if @guest_blueprint == blueprint {
-    hand.let_go()
-    sit(:sitter(:ada))
-  }
-
-  change_guest(blueprint, it => it.remove(blueprint))
-}
-
-// If the guest is being played again here, the change of table is a step that can be undone.
-pub fn readmit(blueprint: Layout, removed: Card) {
-  if @guest_blueprint != blueprint {
-    return change_guest(blueprint, it => it.bring_back(blueprint, removed))
-  }
-
-  hand.let_go()
-  commit()
-  @saved_guests.change(blueprint, it => it.bring_back(blueprint, removed))
-  if @saved_layout == @kept { return }
-  @kept = @saved_layout
-  swap_in(@kept)
-}
 
 pub fn play_freely() {
   commit()
@@ -303,35 +284,9 @@ pub fn play_freely() {
   take_up_saved_table()
 }
 
-// Free mode's table as it stands, even if a sitter is being played or another tab has just saved
-// it.
-pub fn look_at_free_table() -> Layout {
-  @free_table.read_again()
-  Tabletop.from_layout(@free_table.value).layout()
-}
-
-// If another tab has changed this table, a move or an Undo from the old one would erase its work.
-// This saves nothing, so that it can't race with that tab.
-fn catch_up() {
-  is_removed = @guest_blueprint is not none and @card is none
-  if @saved_layout == @kept and not is_removed { return }
-  hand.let_go()
-  if is_removed { @subject = :sitter(:ada) }
-  take_up_saved_table()
-}
-
-// A tab that the browser has put to sleep isn't told of the others' saves.
-task look_again_on_waking {
-  loop {
-    await Window.wait_for(["visibilitychange"])
-    @saved.read_again()
-    @free_table.read_again()
-    @saved_guests.read_again()
-    catch_up()
-  }
-}
-
-fn take_up_saved_table() {
+// Ada stands in for a guest that has been removed.
+pub fn take_up_saved_table() {
+  if @is_guest_gone { @subject = :sitter(:ada) }
   @kept = @saved_layout
   lay_out(@kept)
   @committed = @tabletop.layout()
