@@ -80,7 +80,7 @@ view Studio() {
   <div class="studio">
     <Shelf/>
     <div class="middle">
-      if session.card is some(card) { <p class="guest-name">{card.name}</p> }
+      if session.guest_record is some(record) { <p class="guest-name">{record.name}</p> }
       <Stage/>
       <Tools/>
     </div>

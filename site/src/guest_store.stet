@@ -1,91 +1,63 @@
-// Keeps the guest book in the browser. If two tabs write one key at the same moment, one write is
-// lost, so each guest's card has a key of its own.
-import json
+// Keeps the guest book in the browser: a key for each guest, and a register for the rest.
+import json { Json }
 import storage
 import widgets/toasts
-import ./guest_book { Card, GuestBook }
+import ./guest_book { GuestBook, GuestRecord }
+import ./guest_keys
 import ./tabletop { Layout }
 
-// The rest of a card's key is its guest's blueprint.
-const prefix = "guest/"
+// `latest` is the guest that was played last, unless a sitter was. An earlier version kept every
+// guest here too. Those `old_records` are never rewritten, and each counts until its guest has a
+// key.
+data Register {
+  old_records: Map<Layout, GuestRecord> = Map(),
+  arrivals: Int = 0,
+  latest: Layout? = none,
+}
 
-// What's under one guest's key. Saving a leaf that has no text removes the key.
-data Leaf { blueprint: Layout, card: Card?, text: Text? }
-type Leaves = Map<Text, Leaf>
+Register is Json { old_records as "cards" }
 
-pub helper guest_store() {
-  // This has `latest` and `arrivals`. Any cards in it are from an earlier version, and are never
-  // rewritten. Each counts until its guest has a key.
-  live common = storage.slot("guests", GuestBook {}, on.outside_change: read_again())
-  live other_tabs = storage.watch(prefix, on.outside_change: read_again())
-  var stored = stored_leaves(Leaves())
+live register = storage.slot("guests", Register {}, on.outside_change: read_again())
+live other_tabs = storage.watch(guest_keys.prefix, on.outside_change: read_again())
 
-  // These are tried again with the next change, unless another tab has saved that guest by then.
-  var unsaved = Leaves()
+pub live book = guest_keys.laid_over(@register.value.old_book())
+pub live latest = @register.value.latest
 
-  pub live book = book_of(@common.value, @stored, @unsaved)
+fn Register.old_book(self) -> GuestBook { GuestBook { records: @old_records, arrivals: @arrivals } }
 
-  pub fn read_again() {
-    @common.read_again()
-    fresh = stored_leaves(@stored)
-    @unsaved.retain((key, _) => fresh.get(key)?.text == @stored.get(key)?.text)
-    @stored = fresh
+// If a removed guest has an old record, it keeps its key, or that record would count again.
+fn set_key(blueprint: Layout, record: GuestRecord?) {
+  if record is none and not @register.value.old_records.has(blueprint) {
+    guest_keys.remove(blueprint)
+  } else {
+    guest_keys.set(blueprint, record)
   }
-
-  // Changes the newest book, and saves the card of this one guest.
-  pub fn change<R: Owned>(blueprint: Layout, make_change: fn(edit GuestBook) -> R) -> R {
-    read_again()
-    var changed = copy @book
-    outcome = make_change(edit changed)
-    card = copy changed.cards.get(blueprint)
-    if card != @book.cards.get(blueprint) {
-      // An earlier version's card is hidden by a null.
-      is_needed = card is not none or @common.value.cards.has(blueprint)
-      text = if is_needed { some(json.encode(card)) } else { none }
-      @unsaved["{prefix}{json.encode(blueprint)}"] = Leaf { blueprint, card, text }
-    }
-
-    @unsaved.retain((key, leaf) => not Storage.set(:local, key, leaf.text))
-    @stored = stored_leaves(@stored)
-    arrivals = changed.arrivals
-    if arrivals > @common.value.arrivals {
-      @common.change(it => it.arrivals = max(it.arrivals, arrivals))
-    }
-
-    if not @unsaved.is_empty() { report_failure() }
-    outcome
-  }
-
-  pub fn set_latest(blueprint: Layout?) { @common.change(it => it.latest = copy blueprint) }
 }
 
-fn read_leaf(key: Str, text: Str) -> Leaf? {
-  blueprint = try json.try_decode<Layout>(try key.strip_prefix(prefix))
-  Leaf { blueprint, card: try json.try_decode<Card?>(text), text }
+pub fn read_again() {
+  @register.read_again()
+  guest_keys.read_again()
 }
 
-// Decoding every card would slow each move, so this decodes only those that have changed.
-fn stored_leaves(known: Leaves) -> Leaves {
-  var leaves = Leaves()
-  for key in Storage.keys(:local).filter(key => key.starts_with(prefix)) {
-    text = Storage.get(:local, key) else continue
-    leaves[key] = if known.get(key) is some(leaf) and leaf.text == text {
-      leaf
-    } else {
-      read_leaf(key, text) else continue
-    }
-  }
-
-  leaves
+// Changes the newest book, and saves the record of this one guest.
+pub fn change<R: Owned>(blueprint: Layout, make_change: fn(edit GuestBook) -> R) -> R {
+  read_again()
+  var changed = copy @book
+  outcome = make_change(edit changed)
+  record = copy changed.records.get(blueprint)
+  if record != @book.records.get(blueprint) { set_key(blueprint, record) }
+  is_saved = guest_keys.save()
+  count_arrivals(changed.arrivals)
+  if not is_saved { report_failure() }
+  outcome
 }
 
-// Guests that came together can share a place. The keys are sorted, so every tab lists those alike.
-fn book_of(common: GuestBook, stored: Leaves, unsaved: Leaves) -> GuestBook {
-  var book = copy common
-  for _, leaf in stored { book.set_card(leaf.blueprint, leaf.card) }
-  for _, leaf in unsaved { book.set_card(leaf.blueprint, leaf.card) }
-  book
+fn count_arrivals(arrivals: Int) {
+  if arrivals <= @register.value.arrivals { return }
+  @register.change(it => it.arrivals = max(it.arrivals, arrivals))
 }
+
+pub fn set_latest(blueprint: Layout?) { @register.change(it => it.latest = copy blueprint) }
 
 // A key that's held down would otherwise pile up a notice for each repeat.
 action report_failure() {

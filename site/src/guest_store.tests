@@ -8,11 +8,15 @@ import ./sitters { Sitter }
 
 with test_tabs
 
+// This reads the stored text for itself, apart from the page's own reading of it.
 pub fn book_stored_in(tab: BrowserTab) -> GuestBook {
-  common = json.decode<GuestBook>(tab.stored(:local, "guests") else panic("nothing is saved"))
-  var leaves = Leaves()
-  for key, text in stored_in(tab) { leaves[key] = read_leaf(key, text) else continue }
-  book_of(common, leaves, Leaves())
+  var found = json.decode<Register>(stored_in(tab)["guests"]).old_book()
+  for key, text in stored_in(tab) {
+    blueprint = json.decode<Layout>(key.strip_prefix("guest/") else continue)
+    found.set_record(blueprint, json.decode<GuestRecord?>(text))
+  }
+
+  found
 }
 
 pub fn key_for(blueprint: Layout) -> Text { "guest/{json.encode(blueprint)}" }
@@ -21,27 +25,29 @@ pub fn key_for(blueprint: Layout) -> Text { "guest/{json.encode(blueprint)}" }
 pub type SavedBy = this_version | earlier_version
 
 // Stores a book's guests as another tab would have.
-pub fn store_guests(tab: BrowserTab, book: GuestBook, saved_by: SavedBy) {
-  var common = copy book
-  if saved_by == :this_version {
-    for blueprint, card in book.cards { tab.store(:local, key_for(blueprint), json.encode(card)) }
-    common.cards = Map()
+pub fn store_guests(tab: BrowserTab, book: GuestBook, saved_by: SavedBy, latest: Layout? = none) {
+  var saved = Register { arrivals: book.arrivals, latest }
+  match saved_by {
+    :this_version => for blueprint, record in book.records {
+      tab.store(:local, key_for(blueprint), json.encode(record))
+    }
+    :earlier_version => saved.old_records = book.records
   }
 
-  tab.store(:local, "guests", json.encode(common))
+  tab.store(:local, "guests", json.encode(saved))
 }
 
 test "guests that an earlier version saved are kept, and can be played, removed and brought back" {
   set_time_limit(120s)
-  var book = GuestBook { latest: answer_layout(:ada) }
+  var earlier = GuestBook {}
   for (name, sitter) in [("Vera", Sitter.ada), ("Otto", :senator), ("Pia", :pip)] {
     blueprint = blueprint_of(answer_layout(sitter))
-    book.admit(name, blueprint)
-    book.record(blueprint, blueprint, 100)
+    earlier.admit(name, blueprint)
+    earlier.keep_table(blueprint, blueprint, 100)
   }
 
   tab = open_studio()
-  store_guests(tab, book, :earlier_version)
+  store_guests(tab, earlier, :earlier_version, latest: answer_layout(:ada))
   tab.reload()
   expect heading(tab) == "guest Vera" and likeness_shown(tab) == 100
   for label in ["Start over", "Remove Otto", "Bring back", "Remove Pia"] { tab.click(label) }
@@ -59,10 +65,10 @@ test "a newcomer comes after a removed guest that's brought back, and a removal 
   tab = open_studio()
   play_layout(tab, "Otto", answer_layout(:senator))
   tab.click("Remove Otto")
-  expect tab.stored_keys(:local).count(key => key.starts_with(prefix)) == 0
+  expect tab.stored_keys(:local).count(key => key.starts_with("guest/")) == 0
   play_layout(tab, "Vera", answer_layout(:ada))
   tab.click("Bring back")
-  expect book_stored_in(tab).cards.values().map(it => (copy it.name, it.place)).sorted()
+  expect book_stored_in(tab).records.values().map(it => (copy it.name, it.place)).sorted()
     == [("Otto", 0), ("Vera", 1)]
 }
 
@@ -81,7 +87,7 @@ test "a table that the browser wouldn't keep is saved with the next change to an
   expect tab.is_visible("vase, on the table")
 }
 
-test "a key or a card that can't be read is passed over" {
+test "a key or a record that can't be read is passed over" {
   tab = open_studio()
   tab.store(:local, "guest/nobody", "null")
   tab.store(:local, key_for(answer_layout(:senator)), "[")

@@ -2,13 +2,14 @@
 import widgets/toasts
 import ./commands { choose }
 import ./guest { Invitation, blueprint_of }
-import ./guest_book { Card }
+import ./guest_book { GuestRecord }
+import ./guest_store
 import ./hand
 import ./rooms
 import ./session
 import ./tabletop { Layout }
 
-pub live oldest_first = session.guest_book.oldest_first()
+pub live oldest_first = guest_store.book.oldest_first()
 
 // Who comes after the last sitter, or after the guest that's being played.
 pub live next = match session.subject {
@@ -33,13 +34,13 @@ pub fn play(name: Text, saved: Layout) { receive(invite(name, saved) else return
 
 pub fn receive(invitation: Invitation) {
   blueprint = invitation.guest.blueprint
-  session.change_guest(blueprint, it => it.admit(invitation.name, blueprint))
+  guest_store.change(blueprint, it => it.admit(invitation.name, blueprint))
   rooms.go_to(:guest(invitation.guest))
 }
 
 // Goes to a guest that's already in the book.
 pub fn visit(blueprint: Layout) {
-  name = session.guest_book.cards.get(blueprint)?.name else return
+  name = guest_store.book.records.get(blueprint)?.name else return
   rooms.go_to(:guest(invite(name, blueprint)?.guest else return))
 }
 
@@ -47,20 +48,20 @@ pub action remove(blueprint: Layout) {
   overlap if running
 
   if session.guest_blueprint == blueprint { choose(:sitter(:ada)) }
-  card = session.change_guest(blueprint, it => it.remove(blueprint)) else return
-  if await toasts.show_with_button("“{card.name}” was removed.", "Bring back") {
-    bring_back(blueprint, card)
+  removed = guest_store.change(blueprint, it => it.remove(blueprint)) else return
+  if await toasts.show_with_button("“{removed.name}” was removed.", "Bring back") {
+    bring_back(blueprint, removed)
   }
 }
 
 // If the guest is being played again here, its change of table is a step that can be undone.
-pub fn bring_back(blueprint: Layout, removed: Card) {
+pub fn bring_back(blueprint: Layout, removed: GuestRecord) {
   is_playing = session.guest_blueprint == blueprint
   if is_playing {
     hand.let_go()
     session.commit()
   }
 
-  session.change_guest(blueprint, it => it.bring_back(blueprint, removed))
+  guest_store.change(blueprint, it => it.bring_back(blueprint, removed))
   if is_playing and session.is_behind { session.change_to(session.saved_layout) }
 }

@@ -96,7 +96,7 @@ test "a spare is on the shelf but is never hinted, and without it the face is an
   expect likeness_shown(tab) == 100 and on_shelf(tab) == ["goblet"] and tab.is_disabled("Hint")
   play_layout(tab, "Plain", answer_layout(:pip))
   expect heading(tab) == "guest Plain" and tab.count(css(".objects button")) == 6
-  expect on_shelf(tab).size == 6 and saved_guests(tab).cards.size == 2
+  expect on_shelf(tab).size == 6 and saved_guests(tab).records.size == 2
 }
 
 test "the scissors alone finish the face in their handle" {
@@ -153,7 +153,7 @@ test "a guest outlasts its face, leaves every tab when it's removed, and is brou
   tab.reload()
   expect heading(tab) == "guest Two" and guest_names(tab) == ["One", "Two", "Three"]
 
-  before = saved_guests(tab).cards
+  before = saved_guests(tab).records
   tab.click("Remove Two")
   for it in [tab, other] {
     expect heading(it) == "Ada" and on_shelf(it) == ["goblet", "teapot"]
@@ -161,7 +161,7 @@ test "a guest outlasts its face, leaves every tab when it's removed, and is brou
   }
 
   tab.click("Bring back")
-  expect guest_names(other) == ["One", "Two", "Three"] and saved_guests(tab).cards == before
+  expect guest_names(other) == ["One", "Two", "Three"] and saved_guests(tab).records == before
   tab.click("Guest Two, best 100%")
   expect likeness_shown(tab) == 100
   link = copied_link(tab, "Two")

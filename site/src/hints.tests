@@ -113,7 +113,7 @@ test "six rounds finish a guest and leave its spare, and free mode has no such m
   play_rounds(tab, 6)
   expect heading(tab) == "guest Spare" and likeness_shown(tab) == 100
   expect on_shelf(tab) == ["goblet"] and tab.is_disabled("Hint")
-  expect saved_guests(tab).cards[saved].best == 100 and saved_progress(tab) == progress
+  expect saved_guests(tab).records[saved].best == 100 and saved_progress(tab) == progress
 
   // An outline is left showing, and doesn't follow the player there.
   for label in ["Undo", "Hint", "Free mode"] { tab.click(label) }

@@ -110,3 +110,14 @@ test "a guest is still saved as that very text, which an older tab can read" wit
   play_rounds(tab, 6)
   expect stored_in(tab) == vera_as_stored()
 }
+
+test "a guest that was saved before each had its own key opens as it was left" with test_tabs {
+  layout = vera_finished.join("")
+  record = `{"name":"Vera","place":0,"layout":` + layout + `,"best":100}`
+  var stored = Stored()
+  stored["guests"] =
+    `{"cards":[[` + layout + `,` + record + `]],"arrivals":1,"latest":` + layout + `}`
+  tab = open_studio(stored: stored)
+  expect heading(tab) == "guest Vera" and likeness_shown(tab) == 100
+  expect guest_names(tab) == ["Vera"] and tab.is_visible("Guest Vera, best 100%")
+}

@@ -52,7 +52,7 @@ fn save_elsewhere(tab: BrowserTab, sitter: Sitter?, layout: Layout, is_heard: Bo
     sitter else return tab.store(:local, "free-table", json.encode(layout), is_heard: is_heard)
   var progress =
     json.decode<Progress>(tab.stored(:local, "progress") else panic("nothing is saved"))
-  progress.record(playing, layout, none)
+  progress.keep_table(playing, layout, none)
   tab.store(:local, "progress", json.encode(progress), is_heard: is_heard)
 }
 
@@ -118,7 +118,7 @@ test "a table that the browser won't save isn't lost by looking away, or to anot
   tab.set_storage_full(false)
   var progress = Progress {}
   if tab.stored(:local, "progress") is some(text) { progress = json.decode<Progress>(text) }
-  progress.record(:pip, answer_layout(:pip), none)
+  progress.keep_table(:pip, answer_layout(:pip), none)
   tab.store(:local, "progress", json.encode(progress))
   wait(1s)
   expect tab.is_visible("teapot, on the table")
@@ -217,7 +217,7 @@ test "whatever a tab is doing when its guest is removed elsewhere, it goes to Ad
   // This guest has Ada's objects and eye, so its table would pass for hers.
   play_layout(tab, "Vera", answer_layout(:ada))
   tab.click(role(:button, "vase"))
-  expect saved_guests(tab).cards.size == 1
+  expect saved_guests(tab).records.size == 1
   match doing {
     :dragging => {
       tab.hover(role(:button, "teapot"))
@@ -243,7 +243,7 @@ test "whatever a tab is doing when its guest is removed elsewhere, it goes to Ad
     :choosing_unaware => tab.click("Guest Vera")
   }
 
-  expect saved_guests(tab).cards.is_empty() and saved_progress(tab).layouts.is_empty()
+  expect saved_guests(tab).records.is_empty() and saved_progress(tab).layouts.is_empty()
   expect heading(tab) == "Ada" and on_shelf(tab) == ["goblet", "teapot"] and tab.is_disabled("Undo")
 }
 

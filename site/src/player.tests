@@ -162,7 +162,7 @@ pub fn open_sitter(sitter: Sitter, layout: Layout) -> BrowserTab {
 
 pub fn return_to(tab: BrowserTab, sitter: Sitter, layout: Layout) {
   var progress = Progress { latest: sitter }
-  progress.record(sitter, layout, none)
+  progress.keep_table(sitter, layout, none)
   tab.store(:local, "progress", json.encode(progress))
   tab.reload()
 }

@@ -17,7 +17,7 @@ Progress is Json
 
 pub fn Progress.best_for(self, sitter: Sitter) -> Percent? { try @best_scores.get(sitter.name) }
 
-pub fn Progress.record(edit self, sitter: Sitter, layout: Layout, score: Percent?) {
+pub fn Progress.keep_table(edit self, sitter: Sitter, layout: Layout, score: Percent?) {
   // Taking a face apart never costs the player a score, and only a real score is ever recorded.
   claim every name, best in old @best_scores { @best_scores.get(name) is some(now) and now >= best }
   claim every name, best in @best_scores {

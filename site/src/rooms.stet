@@ -28,7 +28,7 @@ pub fn enter(chosen: Room) {
   }
 }
 
-// The table may be far above the face or the card that was pressed.
+// The table may be far above the face or the guest that was pressed.
 pub fn go_to(subject: Subject) {
   choose(subject)
   enter(:sitters)

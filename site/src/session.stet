@@ -4,8 +4,7 @@ import extra/undo
 import ./advice { next_hint, spoilers }
 import ./board { Board }
 import ./grid { cell_at }
-import ./guest_book { GuestBook }
-import ./guest_store { guest_store }
+import ./guest_store
 import ./hand
 import ./moves { Spot }
 import ./piece { ObjectId, Piece, Pose }
@@ -20,8 +19,6 @@ import ./verdict { judge }
 live saved = storage.slot("progress", Progress {})
 pub live progress = @saved.value
 live free_table = storage.slot("free-table", free_layout(1))
-live saved_guests = guest_store()
-pub live guest_book = @saved_guests.book
 
 // The guest of the link that this tab opened, until another subject is chosen here.
 live linked = storage.slot<Layout?>("linked-guest", none, area: :session)
@@ -36,8 +33,8 @@ pub live guest_blueprint = if @subject is some(:guest(guest)) {
   none
 }
 
-pub live card = if @guest_blueprint is some(blueprint) {
-  copy @guest_book.cards.get(blueprint)
+pub live guest_record = if @guest_blueprint is some(blueprint) {
+  copy guest_store.book.records.get(blueprint)
 } else {
   none
 }
@@ -45,7 +42,7 @@ pub live card = if @guest_blueprint is some(blueprint) {
 // What a reload would bring back for the table that's being played.
 pub live saved_layout = match @subject {
   some(:sitter(sitter)) => @progress.layout_for(sitter)
-  some(:guest(guest)) => @guest_book.layout_for(guest.blueprint)
+  some(:guest(guest)) => guest_store.book.layout_for(guest.blueprint)
   none => @free_table.value
 }
 
@@ -71,7 +68,7 @@ pub live selected_piece = selected_in(@tabletop.board, @selected)
 // The layout that this tab last saved or loaded. A drag that's under way has moved on from this.
 var kept = @saved_layout
 
-live is_guest_gone = @guest_blueprint is not none and @card is none
+live is_guest_gone = @guest_blueprint is not none and @guest_record is none
 
 // Whether what's saved of this table has been changed by anything but a move here.
 pub live is_behind = @saved_layout != @kept or @is_guest_gone
@@ -196,21 +193,17 @@ fn save() {
   // A table that was brought back with its guest is saved already.
   if layout == @saved_layout { return }
   match copy @subject {
-    some(:sitter(sitter)) => @saved.change(it => it.record(sitter, layout, score_now))
+    some(:sitter(sitter)) => @saved.change(it => it.keep_table(sitter, layout, score_now))
     some(:guest(guest)) =>
-      change_guest(guest.blueprint, it => it.record(guest.blueprint, layout, score_now))
+      guest_store.change(guest.blueprint, it => it.keep_table(guest.blueprint, layout, score_now))
     none => @free_table.set(layout)
   }
-}
-
-pub fn change_guest<R: Owned>(blueprint: Layout, make_change: fn(edit GuestBook) -> R) -> R {
-  @saved_guests.change(blueprint, make_change)
 }
 
 pub fn read_again() {
   @saved.read_again()
   @free_table.read_again()
-  @saved_guests.read_again()
+  guest_store.read_again()
 }
 
 pub fn newest_free_table() -> Layout {
@@ -256,19 +249,21 @@ pub fn reverse_colors() {
   @selected = none
 }
 
-pub fn subject_to_resume() -> Subject { latest_subject(@progress, @guest_book, @linked.value) }
+pub fn subject_to_resume() -> Subject {
+  latest_subject(@progress, guest_store.book, @linked.value else guest_store.latest)
+}
 
 pub fn sit(chosen: Subject) {
   commit()
-  @saved_guests.read_again()
+  guest_store.read_again()
   @subject = chosen
   if @linked.value is not none and @linked.value != @guest_blueprint { @linked.set(none) }
   match chosen {
     :sitter(sitter) => {
       @saved.change(it => it.latest = sitter)
-      if @guest_book.latest is not none { @saved_guests.set_latest(none) }
+      if guest_store.latest is not none { guest_store.set_latest(none) }
     }
-    :guest(_) => @saved_guests.set_latest(@guest_blueprint)
+    :guest(_) => guest_store.set_latest(@guest_blueprint)
   }
 
   take_up_saved_table()

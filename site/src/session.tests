@@ -72,8 +72,8 @@ test "each sitter's own profile is drawn as the target" {
 
 test "a poorer likeness earns fewer stars, and doesn't replace the best" {
   var earlier = Progress { latest: :pip }
-  earlier.record(:pip, answer_layout(:pip), 96)
-  earlier.record(:ada, answer_layout(:ada), 86)
+  earlier.keep_table(:pip, answer_layout(:pip), 96)
+  earlier.keep_table(:ada, answer_layout(:ada), 86)
   tab = open_studio()
   tab.store(:local, "progress", json.encode(earlier))
   tab.reload()

@@ -22,7 +22,7 @@ test "a friend gets the puzzle and its name, and no progress and no face" {
   friend = open_studio(at: copied_link(tab, name), browser: "friend")
   expect heading(friend) == "guest {name}" and guest_names(friend) == [name]
   expect on_shelf(friend).size == 6 and friend.is_visible("Close the gap to score.")
-  expect friend.address() == "/" and saved_guests(friend).cards.keys() == [ada]
+  expect friend.address() == "/" and saved_guests(friend).records.keys() == [ada]
   for entry in ada.entries { put_in_place(friend, entry) }
   expect likeness_shown(friend) == 100
 
@@ -39,7 +39,7 @@ test "fourteen objects and a name of forty Chinese characters make the trip" {
   expect saved.entries.count(it => it.pose is not none) == 14
   save_layout(tab, name, saved)
   friend = open_studio(at: copied_link(tab, name), browser: "friend")
-  expect heading(friend) == "guest {name}" and saved_guests(friend).cards.keys() == [saved]
+  expect heading(friend) == "guest {name}" and saved_guests(friend).records.keys() == [saved]
   expect tab.stored_keys(:local) == ["free-table"]
 }
 
@@ -57,14 +57,15 @@ test "the same face is one guest by any name or link, and playing it disturbs no
   others = stored(tab, ["progress", "free-table"])
   for label in ["Gallery", "Play Ada"] { tab.click(label) }
   tab.click(role(:button, "vase"))
-  book = saved_guests(tab)
+  (book, register) = (saved_guests(tab), stored(tab, ["guests"]))
   for is_pasted in [false, true, true] {
     tab.click("Gallery")
     expect gallery_names(tab) == ["Again", "Ada"]
     if is_pasted { tab.visit(copied_link(tab, "Again")) } else { tab.click("Play Again") }
     expect heading(tab) == "guest Ada" and guest_names(tab) == ["Ada"] and tab.address() == "/"
     expect tab.is_visible("vase, on the table") and tab.count(css("dialog")) == 0
-    expect saved_guests(tab) == book and stored(tab, ["progress", "free-table"]) == others
+    expect saved_guests(tab) == book and stored(tab, ["guests"]) == register
+    expect stored(tab, ["progress", "free-table"]) == others
   }
 
   // So the page wasn't loaded again.

@@ -52,10 +52,10 @@ pub fn Subject.outlines(self) -> List<Outline> {
   }
 }
 
-// Whoever was played last, unless this tab is for a `linked` guest. Ada stands in for a guest
-// that's been removed, or no longer closes.
-pub fn latest_subject(progress: Progress, book: GuestBook, linked: Layout?) -> Subject {
-  blueprint = linked else book.latest else return :sitter(progress.latest)
-  if not book.cards.has(blueprint) { return :sitter(:ada) }
+// The guest that has this blueprint, or with none the sitter who was played last. Ada stands in for
+// a guest that's been removed, or no longer closes.
+pub fn latest_subject(progress: Progress, book: GuestBook, latest_guest: Layout?) -> Subject {
+  blueprint = latest_guest else return :sitter(progress.latest)
+  if not book.records.has(blueprint) { return :sitter(:ada) }
   :guest(Guest.of(blueprint) catch _ { return :sitter(:ada) })
 }

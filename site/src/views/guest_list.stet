@@ -1,6 +1,7 @@
 // The guests to choose from, under the sitters.
 import browser
-import ../guest_book { Card }
+import ../guest_book { GuestRecord }
+import ../guest_store
 import ../guests
 import ../outline { Bounds }
 import ../paint/strokes { fill, pen_of_size, polygons }
@@ -27,39 +28,39 @@ pub view GuestList() {
       <h3>"Guests"</h3>
       <ul tabindex="-1">
         for blueprint in guests.oldest_first key blueprint {
-          card = session.guest_book.cards.get(blueprint) else continue
-          <GuestRow blueprint={blueprint} card={card}/>
+          record = guest_store.book.records.get(blueprint) else continue
+          <GuestRow blueprint={blueprint} record={record}/>
         }
       </ul>
     </nav>
   }
 }
 
-view GuestRow(blueprint: Layout, card: Card) {
+view GuestRow(blueprint: Layout, record: GuestRecord) {
   live is_playing = session.guest_blueprint == blueprint
 
   <li class.playing={@is_playing}>
     <Cameo
       class="guest"
-      name="Guest {card.name}"
-      best={card.best}
+      name="Guest {record.name}"
+      best={record.best}
       is_playing={@is_playing}
       on.click={guests.visit(blueprint)}
     >
       <Silhouette blueprint={blueprint}/>
-      <span class="name">{card.name}</span>
+      <span class="name">{record.name}</span>
     </Cameo>
     <div class="buttons">
       <button
         class="ghost small"
-        aria-label="Copy link to {card.name}"
-        on.click={sharing.copy_link(card.name, blueprint)}
+        aria-label="Copy link to {record.name}"
+        on.click={sharing.copy_link(record.name, blueprint)}
       >
         "Copy link"
       </button>
       <button
         class="ghost small"
-        aria-label="Remove {card.name}"
+        aria-label="Remove {record.name}"
         on.click={guests.remove(blueprint)}
       >
         "Remove"

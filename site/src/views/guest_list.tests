@@ -20,7 +20,7 @@ test "guests are listed oldest first with their stars, and Next sitter goes on t
   for (name, sitter, best) in [("Zed", Sitter.pip, 100), ("Amy", :ada, 80), ("Max", :queen, 60)] {
     blueprint = blueprint_of(answer_layout(sitter))
     book.admit(name, blueprint)
-    book.record(blueprint, blueprint, best)
+    book.keep_table(blueprint, blueprint, best)
   }
 
   store_guests(tab, book, each(SavedBy.all))
@@ -53,10 +53,10 @@ test "a small face that's far from the table's middle still fills its silhouette
 
 test "a guest that no longer closes isn't played, and says why" {
   blueprint = finished_with(:ada, :goblet, 219, 153)
-  var book = GuestBook { latest: blueprint }
+  var book = GuestBook {}
   book.admit("Old", blueprint)
   tab = open_studio()
-  store_guests(tab, book, each(SavedBy.all))
+  store_guests(tab, book, each(SavedBy.all), latest: blueprint)
   tab.reload()
   tab.click("Guest Old")
   expect heading(tab) == "Ada" and tab.has_text(css(".toast"), "its gap no longer closes")
@@ -76,7 +76,7 @@ fn fifty_guests() -> GuestBook {
       "李".repeat(40),
     ][i % 6]
     book.admit(name, blueprint)
-    if i % 5 < 4 { book.record(blueprint, blueprint, 100 - i % 5 * 10) }
+    if i % 5 < 4 { book.keep_table(blueprint, blueprint, 100 - i % 5 * 10) }
   }
 
   book

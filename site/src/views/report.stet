@@ -12,9 +12,9 @@ pub view Report() {
     if session.subject is some(:sitter(sitter)) {
       <hgroup><h2>{sitter.title}</h2><p>{sitter.caption}</p></hgroup>
       <Likeness score={session.score} best={session.progress.best_for(sitter)}/>
-    } else if session.card is some(card) {
-      <hgroup><h2>{card.name}</h2><p>"A guest, found between things"</p></hgroup>
-      <Likeness score={session.score} best={card.best}/>
+    } else if session.guest_record is some(record) {
+      <hgroup><h2>{record.name}</h2><p>"A guest, found between things"</p></hgroup>
+      <Likeness score={session.score} best={record.best}/>
     } else {
       <hgroup><h2>"Whoever turns up"</h2><p>"No target, and no score"</p></hgroup>
       <p class="advice">"Enclose any gap, and drag the eye into it to see who it is."</p>

@@ -18,7 +18,7 @@ view NameDialog(on.close) {
   var name = ""
   live usual_name = match session.subject {
     some(:sitter(sitter)) => "{sitter.title}"
-    else => session.card?.name else "Somebody"
+    else => session.guest_record?.name else "Somebody"
   }
 
   fn save() {
