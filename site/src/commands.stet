@@ -3,6 +3,7 @@ import widgets/shortcuts { Command }
 import widgets/toasts
 import ./grid { column_of, row_of }
 import ./hand
+import ./hints
 import ./moves { Spot }
 import ./piece { Piece }
 import ./puzzle { restocked }
@@ -60,8 +61,8 @@ pub fn can_run(order: Order) -> Bool {
     :restock => session.subject is none
     :push_together => session.verdict is :leaking(_)
     :reverse_colors => session.verdict is :enclosed(_, _)
-    :hint => session.next_to_hint is not none
-    :put_there => session.is_gold_outline_showing
+    :hint => hints.next is not none
+    :put_there => hints.is_gold_outline_showing
   }
 }
 
@@ -83,7 +84,7 @@ pub fn run(order: Order) {
     :start_over => start_over()
     :restock => session.change_to(restocked(session.tabletop.layout(), Random.below(1_000_000_000)))
     :push_together => push_together()
-    :hint => session.hint_at(session.next_to_hint else return)
+    :hint => hints.give()
     :put_there => put_there()
     :reverse_colors => session.reverse_colors()
   }
@@ -120,9 +121,9 @@ action report_no_room() {
 
 // An object clicks home only as it comes into range, so that it can be nudged away again.
 fn finish_small_move(before: Piece) {
-  if session.home_near(before.id, before.pose) is none
+  if hints.home_near(before.id, before.pose) is none
       and session.selected_piece is some(piece)
-      and session.home_near(piece.id, piece.pose) is some(home) {
+      and hints.home_near(piece.id, piece.pose) is some(home) {
     _ = session.rearrange((edit it) => it.click_home(piece.id, home, session.target))
   }
 
@@ -154,9 +155,8 @@ fn push_together() {
 }
 
 fn put_there() {
-  gold_outline = copy session.gold_outline else return
   session.commit()
-  session.put_there(gold_outline)
+  hints.put_there()
   session.commit()
 }
 

@@ -2,6 +2,7 @@
 import page
 import widgets/toasts
 import ./grid { side }
+import ./hints
 import ./moves { Spot }
 import ./piece { Degrees, ObjectId, Pose }
 import ./session
@@ -146,7 +147,7 @@ pub fn release(event: PointerEvent) {
     }
 
     aimed = Pose { x: aim.x, y: aim.y, angle: piece.pose.angle }
-    home = session.home_near(piece.id, aimed) else session.home_near(piece.id, piece.pose)
+    home = hints.home_near(piece.id, aimed) else hints.home_near(piece.id, piece.pose)
     session.rearrange((edit it) => it.settle(piece.id, home, session.target))
   }
 

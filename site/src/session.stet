@@ -1,17 +1,17 @@
 // What's being played, and how it stands.
 import storage
 import extra/undo
-import ./advice { next_hint, spoilers }
 import ./board { Board }
 import ./grid { cell_at }
 import ./guest_store
 import ./hand
+import ./hints
 import ./moves { Spot }
-import ./piece { ObjectId, Piece, Pose }
+import ./overlay { Happening, Overlay }
+import ./piece { ObjectId, Piece }
 import ./portrait { Portrait }
 import ./progress { Progress }
 import ./puzzle { free_layout }
-import ./settle { clicks_into }
 import ./subject { Subject, latest_subject }
 import ./tabletop { Layout, Tabletop }
 import ./verdict { judge }
@@ -56,13 +56,15 @@ pub live target_outlines = @subject?.outlines() else []
 pub live verdict = judge(@tabletop.board, @tabletop.eye, @target)
 pub live score = if @verdict is :enclosed(_, score) { score } else { none }
 
-// Any change to the table turns the colors back.
-var is_reversed = false
+var overlay = Overlay {}
+live is_reversed = @overlay.is_reversed
+pub live selected = @overlay.selected
+pub live hinted = @overlay.hinted
+pub live sent_back = @overlay.sent_back
 
 // This is the face while the colors are reversed. It follows the table, so it's never a stale one.
 pub live portrait = if @is_reversed { Portrait.of(@tabletop) } else { none }
 
-pub var selected: ObjectId? = none
 pub live selected_piece = selected_in(@tabletop.board, @selected)
 
 // The layout that this tab last saved or loaded. A drag that's under way has moved on from this.
@@ -80,78 +82,19 @@ var history = undo.History<Layout>.new()
 pub live can_undo = @history.can_undo() or @tabletop.layout() != @committed
 pub live can_redo = @history.can_redo() and @tabletop.layout() == @committed
 
-live answer = @subject.map(it => it.answer())
-
-// A sitter or a guest is always played with its own objects and eye, which the hints rely on too.
-tested claim if @answer is some(answer) {
-  @tabletop.objects == answer.designs() and @tabletop.eye == answer.eye
-}
-
-var hinted: ObjectId? = none
-
-pub live next_to_hint = if @answer is some(answer) {
-  next_hint(@tabletop, answer, @selected)
-} else {
-  none
-}
-
-live answer_gap = @subject.map(it => it.answer_gap())
-
-pub live spoiling_spares = if @answer is some(answer) and @answer_gap is some(gap) {
-  spoilers(@tabletop, answer, gap)
-} else {
-  []
-}
-
-// The hinted object as it would be in its place, until it's there.
-pub live gold_outline = gold_outline_of(@hinted)
-
-fn gold_outline_of(hinted: ObjectId?) -> Piece? {
-  id = try hinted
-  home = try home_of(id)
-  if @tabletop.pose_of(id) == home { none } else { Piece.at(id, @tabletop.objects[id], home) }
-}
-
-// The gold outline isn't drawn while the colors are reversed.
-pub live is_gold_outline_showing = @gold_outline is not none and @portrait is none
-
-// What Put it there sent back to the shelf, until the next move or hint.
-pub var sent_back = List<ObjectId>()
-
-pub fn hint_at(id: ObjectId) {
-  @hinted = id
-  @sent_back = []
-  select(id)
-}
-
-pub fn put_there(gold_outline: Piece) {
-  @sent_back = rearrange((edit it) => it.put_there(gold_outline))
-  select(gold_outline.id)
-}
-
 fn selected_in(board: Board, id: ObjectId?) -> Piece? { copy board.pieces.get(try id) }
 
-// Where an object belongs in the answer.
-fn home_of(id: ObjectId) -> Pose? { (try @answer).entries[id].pose }
+// The overlay changes only here.
+pub fn note(happening: Happening) { @overlay = @overlay.after(happening) }
 
-// The same, if the object would click into it from `pose`.
-pub fn home_near(id: ObjectId, pose: Pose) -> Pose? {
-  home = try home_of(id)
-  if clicks_into(pose, home) { home } else { none }
-}
-
-pub fn select(id: ObjectId?) {
-  @selected = id
-  @is_reversed = false
-}
+pub fn select(id: ObjectId?) { note(:selection(id)) }
 
 // The change can be taken back by `revert`, until `commit` makes it a step to undo.
 pub fn rearrange<R: Owned>(change: fn(edit Tabletop) -> R) -> R {
   var changed = copy @tabletop
   outcome = change(edit changed)
   @tabletop = changed
-  @is_reversed = false
-  @sent_back = []
+  note(:move)
   outcome
 }
 
@@ -159,7 +102,7 @@ pub fn rearrange<R: Owned>(change: fn(edit Tabletop) -> R) -> R {
 pub fn move_eye(spot: Spot) {
   if @subject is not none { return }
   @tabletop.eye = cell_at(spot.x, spot.y) else return
-  @is_reversed = false
+  note(:move)
 }
 
 pub fn commit() {
@@ -179,7 +122,7 @@ pub action commit_soon() {
 fn record_step() {
   save()
   layout = @tabletop.layout()
-  if @gold_outline is none { @hinted = none }
+  hints.drop_if_followed()
   if layout == @committed { return }
   @history.record(@committed)
   @committed = layout
@@ -215,8 +158,7 @@ pub fn revert() { lay_out(@committed) }
 
 fn lay_out(layout: Layout) {
   @tabletop = Tabletop.from_layout(layout)
-  @is_reversed = false
-  @sent_back = []
+  note(:move)
 }
 
 pub fn step_back() {
@@ -237,16 +179,14 @@ pub fn step_forward() {
 pub fn change_to(layout: Layout) {
   commit()
   lay_out(layout)
-  @selected = none
-  @hinted = none
+  note(:table_replaced)
   commit()
 }
 
 // Reverses the colors if the gap is closed, or else turns them back.
 pub fn reverse_colors() {
   commit()
-  @is_reversed = not @is_reversed and @verdict is :enclosed(_, _)
-  @selected = none
+  note(:colors(not @is_reversed and @verdict is :enclosed(_, _)))
 }
 
 pub fn subject_to_resume() -> Subject {
@@ -286,6 +226,5 @@ pub fn take_up_saved_table() {
   lay_out(@kept)
   @committed = @tabletop.layout()
   @history.clear()
-  @selected = none
-  @hinted = none
+  note(:table_replaced)
 }

@@ -2,6 +2,7 @@
 import icons { Icon }
 import ../commands { can_run, choose, run }
 import ../guests
+import ../hints
 import ../likeness { Percent, star_marks, stars_for }
 import ../session
 import ../words { describe, describe_sent_back, describe_spoilers }
@@ -32,11 +33,11 @@ pub view Report() {
 // These are on the card, since a notice would lie over the table or the buttons.
 view Remarks() {
   <div class="remarks" role="status">
-    if session.is_gold_outline_showing and session.gold_outline is some(gold_outline) {
+    if hints.is_gold_outline_showing and hints.gold_outline is some(gold_outline) {
       <p>"The gold outline is a place for the {gold_outline.design.kind.name}."</p>
     }
     if describe_sent_back(session.sent_back, session.tabletop) is some(words) { <p>{words}</p> }
-    if describe_spoilers(session.spoiling_spares, session.tabletop) is some(words) {
+    if describe_spoilers(hints.spoiling_spares, session.tabletop) is some(words) {
       <p>{words}</p>
     }
   </div>

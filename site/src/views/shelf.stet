@@ -3,6 +3,7 @@ import browser
 import icons { Icon }
 import ../commands { run }
 import ../hand
+import ../hints
 import ../objects/design { Design }
 import ../paint/objects { paint_thumbnail }
 import ../piece { ObjectId }
@@ -34,7 +35,7 @@ view ShelfObject(id: ObjectId, design: Design) {
     aria-label={
       if @is_on_table { "{design.kind.name}, on the table" } else { "{design.kind.name}" }
     }
-    class.hinted={session.gold_outline?.id == id}
+    class.hinted={hints.gold_outline?.id == id}
     aria-pressed={session.selected_piece?.id == id}
     on.pointerdown={hand.press_shelf(event, id)}
     on.pointermove={if hand.is_holding { hand.move(event) }}

@@ -4,6 +4,7 @@ import browser
 import ../commands { turn_by_wheel }
 import ../grid { side }
 import ../hand
+import ../hints
 import ../paint/cloth { paint_cloth }
 import ../paint/marks { paint_eye_mark, paint_gold_outline, paint_knob, paint_leak }
 import ../paint/reversal { Reversal, paint_portrait }
@@ -29,7 +30,7 @@ fn repaint_marks(seconds: F64, is_calm: Bool) {
     return paint_portrait(pen, portrait, if is_calm { Reversal {} } else { Reversal.at(seconds) })
   }
 
-  if session.gold_outline is some(gold_outline) { paint_gold_outline(pen, gold_outline.shape()) }
+  if hints.gold_outline is some(gold_outline) { paint_gold_outline(pen, gold_outline.shape()) }
   if session.verdict is :leaking(leak) {
     paint_leak(pen, leak, if is_calm { 0.0 } else { seconds })
   }
