@@ -25,6 +25,16 @@ test "the first sitter is begun, and has no score while the gap leaks" {
   expect color_on(tab, "#marks", 260.0, 140.0).a == 0
 }
 
+test "each sitter's own profile is drawn as the target" {
+  tab = open_studio()
+
+  // The target is a little lighter. Ada's nose is at the right, and the Queen's at the left.
+  lit = color_on(tab, "#cloth", 207.0, 152.0).b
+  tab.click("The Queen")
+  unlit = color_on(tab, "#cloth", 207.0, 152.0).b
+  expect lit > unlit + 6 and color_on(tab, "#cloth", 93.0, 152.0).b > unlit + 6
+}
+
 fn places_all_over() -> List<Vector> {
   List.filled_by(144, i => xy(F64(i % 12) * 25.0 + 12.5, F64(i / 12) * 25.0 + 12.5))
 }

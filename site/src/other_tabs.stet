@@ -1,5 +1,6 @@
 // Follows what other tabs save. A move or an Undo from an older table would erase their work.
 import ./hand
+import ./saves
 import ./session
 import ./tabletop { Layout, Tabletop }
 
@@ -21,14 +22,14 @@ fn catch_up() {
 task look_again_on_waking {
   loop {
     await Window.wait_for(["visibilitychange"])
-    session.read_again()
+    saves.read_again()
   }
 }
 
 // Free mode's table as it stands, even if a sitter is being played or another tab has just saved
 // it. It catches up at once, since the caller may go on to replace that table.
 pub fn look_at_free_table() -> Layout {
-  newest = session.newest_free_table()
+  newest = saves.newest_free_table()
   if session.is_behind { catch_up() }
   Tabletop.from_layout(newest).layout()
 }

@@ -4,6 +4,7 @@ import ./commands { choose }
 import ./gallery { Face }
 import ./hand
 import ./other_tabs
+import ./saves
 import ./session
 import ./subject { Subject }
 import ./tabletop { Layout }
@@ -22,7 +23,7 @@ pub fn enter(chosen: Room) {
   session.commit()
   @room = chosen
   match chosen {
-    :sitters => if session.subject is none { session.sit(session.subject_to_resume()) }
+    :sitters => if session.subject is none { session.sit(saves.subject_to_resume()) }
     :free => if session.subject is not none { session.play_freely() }
     :gallery => {}
   }

@@ -1,5 +1,4 @@
 // What's being played, and how it stands.
-import storage
 import extra/undo
 import ./board { Board }
 import ./grid { cell_at }
@@ -10,42 +9,23 @@ import ./moves { Spot }
 import ./overlay { Happening, Overlay }
 import ./piece { ObjectId, Piece }
 import ./portrait { Portrait }
-import ./progress { Progress }
-import ./puzzle { free_layout }
-import ./subject { Subject, latest_subject }
+import ./saves
+import ./subject { Subject }
 import ./tabletop { Layout, Tabletop }
 import ./verdict { judge }
 
-live saved = storage.slot("progress", Progress {})
-pub live progress = @saved.value
-live free_table = storage.slot("free-table", free_layout(1))
-
-// The guest of the link that this tab opened, until another subject is chosen here.
-live linked = storage.slot<Layout?>("linked-guest", none, area: :session)
-
 // This is none in free mode.
-pub var subject: Subject? = subject_to_resume()
+pub var subject: Subject? = saves.subject_to_resume()
 
 // These are none unless a guest is being played.
-pub live guest_blueprint = if @subject is some(:guest(guest)) {
-  some(copy guest.blueprint)
-} else {
-  none
-}
-
+pub live guest_blueprint = @subject?.blueprint()
 pub live guest_record = if @guest_blueprint is some(blueprint) {
   copy guest_store.book.records.get(blueprint)
 } else {
   none
 }
 
-// What a reload would bring back for the table that's being played.
-pub live saved_layout = match @subject {
-  some(:sitter(sitter)) => @progress.layout_for(sitter)
-  some(:guest(guest)) => guest_store.book.layout_for(guest.blueprint)
-  none => @free_table.value
-}
-
+pub live saved_layout = saves.table_of(@subject)
 pub var tabletop = Tabletop.from_layout(@saved_layout)
 
 // Nothing but a drag that's under way can be lost by leaving the page.
@@ -129,29 +109,12 @@ fn record_step() {
 }
 
 fn save() {
-  (layout, score_now) = (@tabletop.layout(), @score)
+  layout = @tabletop.layout()
   if layout == @kept { return }
   @kept = layout
 
   // A table that was brought back with its guest is saved already.
-  if layout == @saved_layout { return }
-  match copy @subject {
-    some(:sitter(sitter)) => @saved.change(it => it.keep_table(sitter, layout, score_now))
-    some(:guest(guest)) =>
-      guest_store.change(guest.blueprint, it => it.keep_table(guest.blueprint, layout, score_now))
-    none => @free_table.set(layout)
-  }
-}
-
-pub fn read_again() {
-  @saved.read_again()
-  @free_table.read_again()
-  guest_store.read_again()
-}
-
-pub fn newest_free_table() -> Layout {
-  @free_table.read_again()
-  @free_table.value
+  if layout != @saved_layout { saves.keep_table(@subject, layout, @score) }
 }
 
 pub fn revert() { lay_out(@committed) }
@@ -189,29 +152,12 @@ pub fn reverse_colors() {
   note(:colors(not @is_reversed and @verdict is :enclosed(_, _)))
 }
 
-pub fn subject_to_resume() -> Subject {
-  latest_subject(@progress, guest_store.book, @linked.value else guest_store.latest)
-}
-
 pub fn sit(chosen: Subject) {
   commit()
-  guest_store.read_again()
+  saves.keep_choice(chosen)
   @subject = chosen
-  if @linked.value is not none and @linked.value != @guest_blueprint { @linked.set(none) }
-  match chosen {
-    :sitter(sitter) => {
-      @saved.change(it => it.latest = sitter)
-      if guest_store.latest is not none { guest_store.set_latest(none) }
-    }
-    :guest(_) => guest_store.set_latest(@guest_blueprint)
-  }
-
   take_up_saved_table()
 }
-
-// Links that load together each have a tab, and a reload mustn't give them all the last one's
-// guest.
-pub fn stay_with_link() { @linked.set(@guest_blueprint) }
 
 pub fn play_freely() {
   commit()

@@ -4,7 +4,7 @@ import router
 import widgets/toasts
 import ./guests
 import ./link { read_link, write_link }
-import ./session
+import ./saves
 import ./tabletop { Layout }
 
 // This is a port so that a test can be a browser that won't copy.
@@ -47,7 +47,7 @@ task open_links {
   match read_link(puzzle) {
     some(invitation) => {
       guests.receive(invitation)
-      session.stay_with_link()
+      saves.stay_with_link(invitation.guest.blueprint)
     }
     none => toasts.show("This link isn't a whole puzzle.", kind: :error, duration: 10s)
   }

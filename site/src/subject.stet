@@ -12,6 +12,11 @@ import ./tabletop { Layout, Tabletop }
 
 pub type Subject = sitter(Sitter) | guest(Guest)
 
+// This is none for a sitter.
+pub fn Subject.blueprint(self) -> Layout? {
+  if self is :guest(guest) { copy guest.blueprint } else { none }
+}
+
 pub fn Subject.opening(self) -> Layout {
   match self {
     :sitter(sitter) => opening_layout(sitter)

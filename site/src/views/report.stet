@@ -4,6 +4,7 @@ import ../commands { can_run, choose, run }
 import ../guests
 import ../hints
 import ../likeness { Percent, star_marks, stars_for }
+import ../saves
 import ../session
 import ../words { describe, describe_sent_back, describe_spoilers }
 import ./save_face { SaveFace }
@@ -12,7 +13,7 @@ pub view Report() {
   <section class="report" aria-label="The gap">
     if session.subject is some(:sitter(sitter)) {
       <hgroup><h2>{sitter.title}</h2><p>{sitter.caption}</p></hgroup>
-      <Likeness score={session.score} best={session.progress.best_for(sitter)}/>
+      <Likeness score={session.score} best={saves.progress.best_for(sitter)}/>
     } else if session.guest_record is some(record) {
       <hgroup><h2>{record.name}</h2><p>"A guest, found between things"</p></hgroup>
       <Likeness score={session.score} best={record.best}/>

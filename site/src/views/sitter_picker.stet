@@ -2,6 +2,7 @@
 import browser
 import ../commands { choose }
 import ../paint/strokes { fill, pen_of_size, polygon }
+import ../saves
 import ../session
 import ../sitters { Sitter }
 import ./cameo { Cameo, label_with_best }
@@ -9,7 +10,7 @@ import ./cameo { Cameo, label_with_best }
 pub view SitterPicker() {
   <nav class="sitters" aria-label="Sitters">
     for sitter in Sitter.all {
-      best = session.progress.best_for(sitter)
+      best = saves.progress.best_for(sitter)
       <Cameo
         class="sitter"
         name={sitter.title}

@@ -1,8 +1,7 @@
 import json
 import test_tabs { css, role }
 import ./player {
-  color_on, drag_from_shelf, finish_ada, likeness_shown, on_shelf, open_sitter, open_studio,
-  verdict,
+  drag_from_shelf, finish_ada, likeness_shown, on_shelf, open_sitter, open_studio, verdict,
 }
 import ./puzzle { answer_layout }
 
@@ -58,16 +57,6 @@ test "saved text that can't be read gives a fresh start" {
   tab.store(:local, "progress", `{"latest": "nobody", "best_scores": {"ada": 400}}`)
   tab.reload()
   expect on_shelf(tab) == ["goblet", "teapot"] and tab.count(css(".caught")) == 0
-}
-
-test "each sitter's own profile is drawn as the target" {
-  tab = open_studio()
-
-  // The target is a little lighter. Ada's nose is at the right, and the Queen's at the left.
-  lit = color_on(tab, "#cloth", 207.0, 152.0).b
-  tab.click("The Queen")
-  unlit = color_on(tab, "#cloth", 207.0, 152.0).b
-  expect lit > unlit + 6 and color_on(tab, "#cloth", 93.0, 152.0).b > unlit + 6
 }
 
 test "a poorer likeness earns fewer stars, and doesn't replace the best" {
