@@ -5,6 +5,7 @@ import widgets/toasts
 import widgets/tooltips
 import ./commands { can_run, run, shortcut_keys }
 import ./guests
+import ./history
 import ./rooms { Room }
 import ./session
 import ./sharing { BrowserCopier, Copier }
@@ -27,7 +28,9 @@ claim before rooms.reopen(_) {
 }
 
 // The only other steps that replace a whole table are Start over, New objects and Bring back.
-claim never uses session.change_to except [rooms.reopen, run, guests.bring_back]
+claim never uses history.change_to except [rooms.reopen, run, guests.bring_back]
+claim never uses session.replace_table except [history.change_to, session.load]
+claim never uses session.lay_out except [history.revert]
 
 var listener = shortcuts.Listener()
 

@@ -4,9 +4,11 @@ import widgets/toasts
 import ./grid { column_of, row_of }
 import ./hand
 import ./hints
+import ./history
 import ./moves { Spot }
 import ./piece { Piece }
 import ./puzzle { restocked }
+import ./saves
 import ./session
 import ./subject { Subject }
 
@@ -55,8 +57,8 @@ pub fn can_run(order: Order) -> Bool {
     :nudge(_, _) => session.selected_piece is not none or session.subject is none
     :turn(_) | :put_back => session.selected_piece is not none
     :let_go => hand.is_holding or session.selected is not none
-    :undo => session.can_undo
-    :redo => session.can_redo
+    :undo => history.can_undo
+    :redo => history.can_redo
     :start_over => true
     :restock => session.subject is none
     :push_together => session.verdict is :leaking(_)
@@ -77,16 +79,16 @@ pub fn run(order: Order) {
   match order {
     :nudge(across, down) => nudge(across, down)
     :turn(degrees) => turn(degrees)
-    :put_back => put_back()
+    :put_back => history.in_one_step(() => put_back())
     :let_go => session.select(none)
-    :undo => session.step_back()
-    :redo => session.step_forward()
+    :undo => history.step_back()
+    :redo => history.step_forward()
     :start_over => start_over()
-    :restock => session.change_to(restocked(session.tabletop.layout(), Random.below(1_000_000_000)))
-    :push_together => push_together()
+    :restock => history.change_to(restocked(session.tabletop.layout(), Random.below(1_000_000_000)))
+    :push_together => history.in_one_step(() => push_together())
     :hint => hints.give()
-    :put_there => put_there()
-    :reverse_colors => session.reverse_colors()
+    :put_there => history.in_one_step(() => hints.put_there())
+    :reverse_colors => history.reverse_colors()
   }
 }
 
@@ -100,7 +102,7 @@ fn nudge(across: Int, down: Int) {
 fn nudge_eye(across: Int, down: Int) {
   eye = session.tabletop.eye
   session.move_eye(Spot { x: column_of(eye) + across, y: row_of(eye) + down })
-  session.commit_soon()
+  history.commit_soon()
 }
 
 fn turn(degrees: Int) {
@@ -127,37 +129,26 @@ fn finish_small_move(before: Piece) {
     _ = session.rearrange((edit it) => it.click_home(piece.id, home, session.target))
   }
 
-  session.commit_soon()
+  history.commit_soon()
 }
 
 fn put_back() {
   id = session.selected else return
-  session.commit()
   session.rearrange((edit it) => it.put_back(id))
   session.select(none)
-  session.commit()
 }
 
 fn start_over() {
-  session.change_to(match session.subject {
+  history.change_to(match session.subject {
     some(subject) => subject.opening()
     none => session.tabletop.layout().cleared()
   })
 }
 
 fn push_together() {
-  session.commit()
   if not session.rearrange((edit it) => it.push_together(session.target)) {
     toasts.show("The leak is too wide to push shut. Bring the objects nearer, or add another.")
   }
-
-  session.commit()
-}
-
-fn put_there() {
-  session.commit()
-  hints.put_there()
-  session.commit()
 }
 
 // The wheel scrolls the page as usual, unless it's over an object that's selected.
@@ -170,5 +161,8 @@ pub fn turn_by_wheel(event: PointerEvent) {
 
 pub fn choose(subject: Subject) {
   hand.let_go()
-  if session.subject != subject { session.sit(subject) }
+  if session.subject == subject { return }
+  history.commit()
+  saves.keep_choice(subject)
+  history.start_afresh(subject)
 }

@@ -5,6 +5,7 @@ import ./guest { Invitation, blueprint_of }
 import ./guest_book { GuestRecord }
 import ./guest_store
 import ./hand
+import ./history
 import ./rooms
 import ./session
 import ./tabletop { Layout }
@@ -59,9 +60,9 @@ pub fn bring_back(blueprint: Layout, removed: GuestRecord) {
   is_playing = session.guest_blueprint == blueprint
   if is_playing {
     hand.let_go()
-    session.commit()
+    history.commit()
   }
 
   guest_store.change(blueprint, it => it.bring_back(blueprint, removed))
-  if is_playing and session.is_behind { session.change_to(session.saved_layout) }
+  if is_playing and session.is_behind { history.change_to(session.saved_layout) }
 }

@@ -3,9 +3,11 @@ import page
 import widgets/toasts
 import ./grid { side }
 import ./hints
+import ./history
 import ./moves { Spot }
 import ./piece { Degrees, ObjectId, Pose }
 import ./session
+import ./tabletop { Tabletop }
 import ./vector { Vector, middle_of, xy }
 
 // These are in pixels. A press that wanders less than the first is a click.
@@ -37,6 +39,10 @@ var gesture: Gesture? = none
 pub var has_dragged = false
 pub var is_over_object = false
 pub live is_holding = @gesture is not none
+
+// Nothing but a drag that's under way can be lost by leaving the page.
+tested claim @is_holding
+  or Tabletop.from_layout(session.saved_layout).layout() == session.tabletop.layout()
 
 // A place on the table, with the size there of one of the screen's pixels.
 data Touch { point: Vector, pixel: F64, reach: F64 }
@@ -74,9 +80,9 @@ pub fn press_table(event: PointerEvent) {
   if @is_holding or event.button != 0 { return }
   @has_dragged = false
   touch = touch_of(event)
-  if session.portrait is not none { return session.reverse_colors() }
+  if session.portrait is not none { return history.reverse_colors() }
   if hold_at(touch) is some(hold) { return begin(event, hold) }
-  if is_in_closed_gap(touch.point) { session.reverse_colors() } else { session.select(none) }
+  if is_in_closed_gap(touch.point) { history.reverse_colors() } else { session.select(none) }
 }
 
 fn is_in_closed_gap(point: Vector) -> Bool {
@@ -90,7 +96,7 @@ pub fn press_shelf(event: PointerEvent, id: ObjectId) {
 }
 
 fn begin(event: PointerEvent, hold: Hold) {
-  session.commit()
+  history.commit()
   if hold is :sliding(id, _, _) { session.select(id) }
   if hold is :eye { session.select(none) }
   @gesture = Gesture { pointer: event.id, start: touch_of(event).point, hold }
@@ -151,7 +157,7 @@ pub fn release(event: PointerEvent) {
     session.rearrange((edit it) => it.settle(piece.id, home, session.target))
   }
 
-  session.commit()
+  history.commit()
 }
 
 pub fn interrupt(event: PointerEvent) {
@@ -171,17 +177,16 @@ pub fn let_go() {
   if not @is_holding { return }
   @gesture = none
   @has_dragged = true
-  session.revert()
+  history.revert()
 }
 
 // Selects an object, and first sets it on the table if it's on the shelf.
 pub fn fetch(id: ObjectId) {
   let_go()
-  session.commit()
-  session.select(id)
-  if not session.rearrange((edit it) => it.bring_out(id, landing_spot)) {
-    toasts.show("There's no room on the table for the {session.tabletop.name_of(id)}.")
-  }
-
-  session.commit()
+  history.in_one_step(() => {
+    session.select(id)
+    if not session.rearrange((edit it) => it.bring_out(id, landing_spot)) {
+      toasts.show("There's no room on the table for the {session.tabletop.name_of(id)}.")
+    }
+  })
 }

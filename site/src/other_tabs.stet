@@ -1,5 +1,6 @@
 // Follows what other tabs save. A move or an Undo from an older table would erase their work.
 import ./hand
+import ./history
 import ./saves
 import ./session
 import ./tabletop { Layout, Tabletop }
@@ -15,7 +16,7 @@ task follow_saves {
 // This saves nothing, so that it can't race with the other tab.
 fn catch_up() {
   hand.let_go()
-  session.take_up_saved_table()
+  history.start_afresh(session.subject)
 }
 
 // A tab that the browser has put to sleep isn't told of the others' saves.

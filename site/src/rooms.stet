@@ -3,6 +3,7 @@ import widgets/dialog
 import ./commands { choose }
 import ./gallery { Face }
 import ./hand
+import ./history
 import ./other_tabs
 import ./saves
 import ./session
@@ -20,11 +21,11 @@ pub var room = Room.sitters
 
 pub fn enter(chosen: Room) {
   hand.let_go()
-  session.commit()
+  history.commit()
   @room = chosen
   match chosen {
-    :sitters => if session.subject is none { session.sit(saves.subject_to_resume()) }
-    :free => if session.subject is not none { session.play_freely() }
+    :sitters => if session.subject is none { choose(saves.subject_to_resume()) }
+    :free => if session.subject is not none { history.start_afresh(none) }
     :gallery => {}
   }
 }
@@ -58,5 +59,5 @@ pub action open(face: Face) {
 // Puts a saved face on free mode's table. Undo brings back what was there.
 fn reopen(layout: Layout) {
   enter(:free)
-  session.change_to(layout)
+  history.change_to(layout)
 }

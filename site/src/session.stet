@@ -1,10 +1,7 @@
-// What's being played, and how it stands.
-import extra/undo
+// What's being played, and how it stands. The steps that it changes by are in history.stet.
 import ./board { Board }
 import ./grid { cell_at }
 import ./guest_store
-import ./hand
-import ./hints
 import ./moves { Spot }
 import ./overlay { Happening, Overlay }
 import ./piece { ObjectId, Piece }
@@ -19,6 +16,7 @@ pub var subject: Subject? = saves.subject_to_resume()
 
 // These are none unless a guest is being played.
 pub live guest_blueprint = @subject?.blueprint()
+
 pub live guest_record = if @guest_blueprint is some(blueprint) {
   copy guest_store.book.records.get(blueprint)
 } else {
@@ -28,8 +26,13 @@ pub live guest_record = if @guest_blueprint is some(blueprint) {
 pub live saved_layout = saves.table_of(@subject)
 pub var tabletop = Tabletop.from_layout(@saved_layout)
 
-// Nothing but a drag that's under way can be lost by leaving the page.
-tested claim hand.is_holding or Tabletop.from_layout(@saved_layout).layout() == @tabletop.layout()
+// The layout that this tab last saved or loaded. A drag that's under way has moved on from this.
+var kept = @saved_layout
+
+live is_guest_gone = @guest_blueprint is not none and @guest_record is none
+
+// Whether what's saved of this table has been changed by anything but a move here.
+pub live is_behind = @saved_layout != @kept or @is_guest_gone
 
 pub live target = @subject.map(it => it.target())
 pub live target_outlines = @subject?.outlines() else []
@@ -44,23 +47,7 @@ pub live sent_back = @overlay.sent_back
 
 // This is the face while the colors are reversed. It follows the table, so it's never a stale one.
 pub live portrait = if @is_reversed { Portrait.of(@tabletop) } else { none }
-
 pub live selected_piece = selected_in(@tabletop.board, @selected)
-
-// The layout that this tab last saved or loaded. A drag that's under way has moved on from this.
-var kept = @saved_layout
-
-live is_guest_gone = @guest_blueprint is not none and @guest_record is none
-
-// Whether what's saved of this table has been changed by anything but a move here.
-pub live is_behind = @saved_layout != @kept or @is_guest_gone
-
-// The layout after the last whole step. A run of nudges has moved on from this too.
-var committed = @tabletop.layout()
-var history = undo.History<Layout>.new()
-
-pub live can_undo = @history.can_undo() or @tabletop.layout() != @committed
-pub live can_redo = @history.can_redo() and @tabletop.layout() == @committed
 
 fn selected_in(board: Board, id: ObjectId?) -> Piece? { copy board.pieces.get(try id) }
 
@@ -69,7 +56,12 @@ pub fn note(happening: Happening) { @overlay = @overlay.after(happening) }
 
 pub fn select(id: ObjectId?) { note(:selection(id)) }
 
-// The change can be taken back by `revert`, until `commit` makes it a step to undo.
+// Reverses the colors if the gap is closed, or else turns them back.
+pub fn reverse_colors() {
+  note(:colors(not @is_reversed and @verdict is :enclosed(_, _)))
+}
+
+// The change isn't saved, and can be taken back, until it's committed.
 pub fn rearrange<R: Owned>(change: fn(edit Tabletop) -> R) -> R {
   var changed = copy @tabletop
   outcome = change(edit changed)
@@ -85,92 +77,30 @@ pub fn move_eye(spot: Spot) {
   note(:move)
 }
 
-pub fn commit() {
-  commit_soon.stop()
-  record_step()
+// Goes back or forward to how this table once was.
+pub fn lay_out(layout: Layout) {
+  @tabletop = Tabletop.from_layout(layout)
+  note(:move)
 }
 
-// A run of small nudges is one step to undo, but each is saved as it's made.
-pub action commit_soon() {
-  restart if running
-
-  save()
-  await sleep(500ms)
-  record_step()
+pub fn replace_table(layout: Layout) {
+  @tabletop = Tabletop.from_layout(layout)
+  note(:table_replaced)
 }
 
-fn record_step() {
-  save()
-  layout = @tabletop.layout()
-  hints.drop_if_followed()
-  if layout == @committed { return }
-  @history.record(@committed)
-  @committed = layout
+// Shows the table that's saved for a subject. Ada stands in for a guest that has been removed.
+pub fn load(chosen: read Subject?) {
+  if chosen != @subject { @subject = copy chosen }
+  if @is_guest_gone { @subject = :sitter(:ada) }
+  @kept = @saved_layout
+  replace_table(@kept)
 }
 
-fn save() {
+pub fn save() {
   layout = @tabletop.layout()
   if layout == @kept { return }
   @kept = layout
 
   // A table that was brought back with its guest is saved already.
   if layout != @saved_layout { saves.keep_table(@subject, layout, @score) }
-}
-
-pub fn revert() { lay_out(@committed) }
-
-fn lay_out(layout: Layout) {
-  @tabletop = Tabletop.from_layout(layout)
-  note(:move)
-}
-
-pub fn step_back() {
-  commit()
-  @history.undo(edit @committed)
-  revert()
-  save()
-}
-
-pub fn step_forward() {
-  commit()
-  @history.redo(edit @committed)
-  revert()
-  save()
-}
-
-// Replaces the whole layout, as a step that can be undone.
-pub fn change_to(layout: Layout) {
-  commit()
-  lay_out(layout)
-  note(:table_replaced)
-  commit()
-}
-
-// Reverses the colors if the gap is closed, or else turns them back.
-pub fn reverse_colors() {
-  commit()
-  note(:colors(not @is_reversed and @verdict is :enclosed(_, _)))
-}
-
-pub fn sit(chosen: Subject) {
-  commit()
-  saves.keep_choice(chosen)
-  @subject = chosen
-  take_up_saved_table()
-}
-
-pub fn play_freely() {
-  commit()
-  @subject = none
-  take_up_saved_table()
-}
-
-// Ada stands in for a guest that has been removed.
-pub fn take_up_saved_table() {
-  if @is_guest_gone { @subject = :sitter(:ada) }
-  @kept = @saved_layout
-  lay_out(@kept)
-  @committed = @tabletop.layout()
-  @history.clear()
-  note(:table_replaced)
 }
